@@ -1,0 +1,17 @@
+# Notes
+
+## Open questions
+SPEC.md doesn't settle these. Each says what the package does today.
+- **What if the text gives the same case twice,** as `a=1,2 + a=2,3` does? Two such cases couldn't have different labels, so the case is yielded once, where it first comes.
+- **Are `3.1` and `3.10` one value?** No. A number keeps its spelling, since it may be a version in a build matrix. A condition does compare numbers by amount, so versions that a condition tests should be quoted.
+- **Does a setting vary if exclusions leave it only one value?** No, so it's left out of the labels. That takes a look at the cases, so in a very large sweep it may stay in (README.md, Labels).
+- **How long is a paired list that has a condition inside it?** That's refused, since dropping a case from one side would shift its partners. The condition can go after the pair.
+
+## Rules that must always hold
+1. Lists that I pair are equally long, or I'm told that they aren't. None is cut to fit.
+2. No case gives one setting two values.
+3. I never get a case that I excluded, and a conditional setting is there only when its condition holds.
+4. I get every other case that I described.
+5. The same text always gives me the same cases, in the same order.
+6. No two cases have the same label, and a label has just the settings that vary.
+7. I can start on a huge sweep without waiting for all its cases, or holding them in memory.

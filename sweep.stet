@@ -1,0 +1,3 @@
+// Turns a line such as `size=1,2,4 * (mode=a,b & depth=3,5)` into numbered, labeled cases.
+
+pub module
