@@ -1,0 +1,88 @@
+// The values that a setting can have, and how each is written.
+
+import decimal { Unbounded }
+import unicode
+
+pub type Value = number(Number) | bool(Bool) | text(Text)
+
+// An exact number. It keeps its spelling, so that a version such as 3.10 doesn't turn into 3.1, and
+// two Numbers are only `==` if they're spelled alike.
+pub type Number { pub readonly spelling: Text, amount: Unbounded }
+
+pub Number is Equal
+
+// Reads a number such as "-12", "0.50" or "1e-3".
+pub fn Number.read(spelling: Str) -> Number? {
+  Number { spelling, amount: try Unbounded.read(spelling) }
+}
+
+// Returns -1, 0 or 1 as this number's amount is less than, equal to or greater than the other's.
+pub fn Number.compare(self, other: Number) -> Int { @amount.compare(other.amount) }
+
+// Returns the value that a word stands for when it has no quotes around it.
+pub fn Value.of_word(word: Str) -> Value {
+  if word == "true" { return :bool(true) }
+  if word == "false" { return :bool(false) }
+  if Number.read(word) is some(number) { :number(number) } else { :text(word) }
+}
+
+// Returns none unless the value is a whole number that fits in an Int, such as 12 or 1e6.
+pub fn Value.to_int(self) -> Int? {
+  :number(number) = self else return none
+  number.amount.int()
+}
+
+// Returns the nearest float, or none if the value isn't a number or is too large for one.
+pub fn Value.to_float(self) -> F64? {
+  :number(number) = self else return none
+  number.amount.float()
+}
+
+pub fn Value.to_bool(self) -> Bool? {
+  :bool(truth) = self else return none
+  truth
+}
+
+pub Value is Shown {
+  // Returns the value with no quotes or escapes, as a program would take it in an argument.
+  fn text(self) -> Text {
+    match self {
+      :number(number) => number.spelling
+      :bool(truth) => "{truth}"
+      :text(text) => text
+    }
+  }
+}
+
+// Returns the value as a sweep would spell it, so different values always look different. Text is
+// quoted if it would otherwise be read as something else.
+pub fn Value.notation(self) -> Text {
+  if self is :text(text) and not is_plain_word(text) { quoted(text) } else { "{self}" }
+}
+
+// Whether the character can be part of a value that has no quotes.
+pub fn is_word_char(char: Char) -> Bool {
+  char is '0'..='9' | '_' | '-' | '.' | '/' | ':' | '@' | '%' or unicode.is_letter(char)
+}
+
+fn is_plain_word(text: Str) -> Bool {
+  not text.is_empty()
+    and text.chars.all(is_word_char)
+    and not text.contains("..")
+    and Value.of_word(text) is :text(_)
+}
+
+fn quoted(text: Str) -> Text {
+  var output = "\""
+  for char in text.chars {
+    match char {
+      '"' | '\\' => output.add("\\{char}")
+      '\n' => output.add("\\n")
+      '\t' => output.add("\\t")
+      _ if char.is_unsafe_to_print() => output.add("\\u\{{Int(char).hex(1)}}")
+      else => output.push_char(char)
+    }
+  }
+
+  output + "\""
+}

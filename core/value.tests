@@ -1,0 +1,30 @@
+test "a word's type comes from its spelling" {
+  expect Value.of_word(each("12", "-3", "0.5", ".5", "1e-3", "007")) is :number(_)
+  expect Value.of_word("true") == :bool(true) and Value.of_word("false") == :bool(false)
+  expect Value.of_word(each("fast", "True", "4k", "1.2.3", "-O2", "-", "inf")) is :text(_)
+}
+
+test "a value converts only to a type that can hold it" {
+  expect Value.of_word("1e6").to_int() == 1_000_000 and Value.of_word("2.0").to_int() == 2
+  expect Value.of_word(each("0.5", "9223372036854775808", "true", "a")).to_int() is none
+  expect Value.of_word("1e-3").to_float() == 0.001
+  expect Value.of_word(each("1e999", "true", "a")).to_float() is none
+  expect Value.of_word("false").to_bool() == false and Value.of_word("0").to_bool() is none
+}
+
+test "a number keeps its spelling, and compares by its amount" {
+  expect "{Value.of_word("3.10")}" == "3.10"
+  expect Value.of_word("3.10") != Value.of_word("3.1")
+  expect (try Number.read("3.10")).compare(try Number.read("3.1")) == 0
+  expect (try Number.read("9")).compare(try Number.read("1e1")) == -1
+}
+
+test "text is quoted only where it could be mistaken for something else" {
+  word = each("fast", "gcc-12", "data/a.txt", "Zürich")
+  expect Value.text(word).notation() == word
+
+  lookalike = each("", "1", "true", "a b", "a=b", "g++", "1..3")
+  expect Value.text(lookalike).notation() == "\"{lookalike}\""
+}
+
+expect Value.text("\"a\\\n\t\u{1b}").notation() == `"\"a\\\n\t\u{1b}"`
