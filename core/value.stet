@@ -19,6 +19,9 @@ pub fn Number.read(spelling: Str) -> Number? {
 // Returns -1, 0 or 1 as this number's amount is less than, equal to or greater than the other's.
 pub fn Number.compare(self, other: Number) -> Int { @amount.compare(other.amount) }
 
+// Returns how many decimal places the amount needs.
+pub fn Number.places(self) -> Int { @amount.size().1 }
+
 // Returns the value that a word stands for when it has no quotes around it.
 pub fn Value.of_word(word: Str) -> Value {
   if word == "true" { return :bool(true) }

@@ -1,0 +1,45 @@
+fn number(spelling: Str) -> Number { Number.read(spelling) else panic("not a number") }
+
+fn range(first: Str, last: Str, step: Str) -> Range {
+  Range.new(number(first), number(last), number(step))
+}
+
+fn Range.spellings(self) -> Text { List.filled_by(@size, i => @at(i).spelling).join(" ") }
+
+test "a range includes its end, and never passes it" {
+  expect range("1", "4", "1").spellings() == "1 2 3 4"
+  expect range("1", "9", "3").spellings() == "1 4 7"
+  expect range("2", "-3", "-2").spellings() == "2 0 -2"
+  expect range("5", "5", each("1", "-1")).spellings() == "5"
+  expect range("0", "200", "1e2").spellings() == "0 100 200"
+}
+
+test "decimal steps are exact" {
+  expect range("0", "0.3", "0.1").spellings() == "0 0.1 0.2 0.3"
+  expect range("-0.50", "1", "0.75").spellings() == "-0.5 0.25 1"
+  expect range("1e-18", "2e-18", "1e-18").at(1).spelling == "0.000000000000000002"
+}
+
+test "a range that can't be counted is refused" {
+  expect range("1", "5", "0.0") fails :zero_step
+  expect range("5", "1", "1") fails :wrong_direction
+  expect range("1", "5", "-9") fails :wrong_direction
+  expect range("0", each("1e19", "1e-19"), "1") fails :too_many_digits
+  expect range("0", "9223372036854775807", "1") fails :too_many_values
+}
+
+test "a range can span all of Int" {
+  widest = range("-9223372036854775808", "9223372036854775807", "3")
+  expect widest.at(widest.size - 1).spelling == "9223372036854775807"
+  expect widest.find(number("9223372036854775807")) == widest.size - 1
+}
+
+test "find agrees with a search" (first: i8, steps: u8, step: i8, wanted: i16) {
+  if step == 0 { return }
+  last = Int(first) + Int(step) * steps
+  tenths = range("{first}e-1", "{last}e-1", "{step}e-1")
+  amounts = List.filled_by(Int(steps) + 1, i => Int(first) + Int(step) * i)
+  expect tenths.size == amounts.size
+  expect tenths.find(number("{wanted}e-1")) == amounts.find(wanted)
+  expect tenths.find(tenths.at(steps)) == Int(steps)
+}

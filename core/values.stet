@@ -1,0 +1,70 @@
+// What comes after an equals sign: a list of values and ranges, such as `1,2,10..100 by 10`.
+
+import ./range { Count, Range }
+import ./value { Value }
+
+pub type Item = single(Value) | range(Range)
+
+// An item, and the index that its first value has in the whole list.
+type Run { start: Int, item: Item }
+
+// The ranges are never spelled out. The last two fields let `find` avoid a search of a long list.
+pub type Values {
+  runs: List<Run>,
+  pub readonly size: Count,
+  indexes_of_singles: Map<Value, List<Int>>,
+  ranges: List<(Int, Range)>,
+}
+
+// Returns none if there are no values, or too many to count in an Int.
+pub fn Values.of(items: [Item]) -> Values? {
+  var runs = List<Run>(), size = 0
+  var indexes_of_singles = Map<Value, List<Int>>(), ranges = List<(Int, Range)>()
+  for item in items {
+    runs.push(Run { start: size, item })
+    match item {
+      :single(value) => {
+        indexes_of_singles.get_or_insert(value, []).push(size)
+        size = try size.checked_add(1)
+      }
+      :range(range) => {
+        ranges.push((size, range))
+        size = try size.checked_add(range.size)
+      }
+    }
+  }
+
+  Values { runs, size: try Count.of(size), indexes_of_singles, ranges }
+}
+
+pub fn Values.at(self, index: Int) -> Value {
+  require 0 <= index < @size
+
+  run = @runs[@runs.partition_point(each => each.start <= index) - 1]
+  match run.item {
+    :single(value) => value
+    :range(range) => :number(range.at(index - run.start))
+  }
+}
+
+// Returns the first index from `start` on that has this value, spelled the same way.
+pub fn Values.find(self, value: Value, start: Int) -> Int? {
+  single = @find_single(value, start)
+  ranged = @find_in_ranges(value, start) else return single
+  min(single else ranged, ranged)
+}
+
+fn Values.find_single(self, value: Value, start: Int) -> Int? {
+  indexes = try @indexes_of_singles.get(value)
+  indexes.get(indexes.partition_point(index => index < start))
+}
+
+fn Values.find_in_ranges(self, value: Value, start: Int) -> Int? {
+  :number(number) = value else return none
+  for (offset, range) in @ranges {
+    index = range.find(number) else continue
+    if offset + index >= start and range.at(index) == number { return offset + index }
+  }
+
+  none
+}
