@@ -16,6 +16,10 @@ pub fn Number.read(spelling: Str) -> Number? {
   Number { spelling, amount: try Unbounded.read(spelling) }
 }
 
+pub fn Number.of_int(whole: Int) -> Number {
+  Number { spelling: "{whole}", amount: Unbounded.of_int(whole) }
+}
+
 // Returns -1, 0 or 1 as this number's amount is less than, equal to or greater than the other's.
 pub fn Number.compare(self, other: Number) -> Int { @amount.compare(other.amount) }
 

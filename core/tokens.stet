@@ -1,0 +1,123 @@
+// Reads the small pieces of a sweep: names, keywords, values and lists of values.
+
+import scan { ParseError, Scanner }
+import unicode
+import ./range { Range }
+import ./value { Number, Value, is_word_char }
+import ./values { Item, Values }
+
+const keywords: List<Text> = ["and", "by", "else", "except", "if", "not", "or"]
+
+// Skips whitespace, and returns where the next token starts.
+pub fn next_offset(edit input: Scanner) -> Size {
+  _ = input.skip_to_token()
+  input.offset()
+}
+
+pub fn eat_keyword(edit input: Scanner, keyword: Str) -> Bool {
+  _ = input.skip_to_token()
+  leading_word(input.rest) == keyword and input.eat(keyword)
+}
+
+pub fn read_name(edit input: Scanner) -> Text {
+  start = next_offset(edit input)
+  name = read_word(edit input)
+  starts_well = name.chars.first() is some(first) and (first == '_' or unicode.is_letter(first))
+  if not starts_well { fail input.error_at(start, "expected a setting's name") }
+  if keywords.has(name) {
+    fail input.error_at(start, "`{name}` can't be a setting's name")
+  }
+
+  name
+}
+
+pub fn read_values(edit input: Scanner) -> Values {
+  start = next_offset(edit input)
+  var items: List<Item> = [read_item(edit input)]
+  while input.eat_token(",") { items.push(read_item(edit input)) }
+  Values.of(items) else fail input.error_at(start, "this list has too many values to count")
+}
+
+fn read_item(edit input: Scanner) -> Item {
+  start = next_offset(edit input)
+  value = read_value(edit input)
+  if not input.eat_token("..") { return :single(value) }
+
+  :number(first) =
+    value else fail input.error_at(start, "a range needs numbers, and text with `..` needs quotes")
+
+  // Otherwise `0...5` would be read as the range from 0 to .5.
+  if input.peek_byte() == '.' { fail input.error("a range has just two dots") }
+
+  last = read_number(edit input)
+  step = if eat_keyword(edit input, "by") { read_number(edit input) } else { Number.of_int(1) }
+  :range(Range.new(first, last, step) catch error { fail input.error_at(start, error.message) })
+}
+
+pub fn read_number(edit input: Scanner) -> Number {
+  start = next_offset(edit input)
+  Number.read(read_word(edit input)) else fail input.error_at(start, "expected a number")
+}
+
+fn read_value(edit input: Scanner) -> Value {
+  if input.skip_to_token() == '"' { return :text(read_quoted(edit input)) }
+
+  word = read_word(edit input)
+  if word.is_empty() { fail input.error("expected a value") }
+  Value.of_word(word)
+}
+
+fn read_word(edit input: Scanner) -> Text {
+  word: Text = leading_word(input.rest)
+  _ = input.eat(word)
+  word
+}
+
+// Returns the word that the text starts with, which may be empty.
+fn leading_word(text: Str) -> Str {
+  (word, rest) = unicode.split_prefix_where(text, is_word_char)
+
+  // The plus sign in a number such as 1e+6 isn't an operator.
+  if rest.strip_prefix("+") is some(exponent) {
+    longer = before_dots(text.first_bytes(text.size - skip_word(exponent).size))
+    if Number.read(longer) is not none and not word.is_empty() { return longer }
+  }
+
+  before_dots(word)
+}
+
+fn skip_word(text: Str) -> Str { unicode.split_prefix_where(text, is_word_char).1 }
+
+fn before_dots(word: Str) -> Str { word.cut_text("..").0 }
+
+fn read_quoted(edit input: Scanner) -> Text {
+  start = input.offset()
+  _ = input.eat("\"")
+  var text = ""
+  while input.next() is some(char) {
+    match char {
+      '"' => return text
+      '\\' => text.push_char(read_escape(edit input))
+      else => text.push_char(char)
+    }
+  }
+
+  fail input.error_at(start, "this quote is never closed")
+}
+
+// Reads what follows a backslash.
+fn read_escape(edit input: Scanner) -> Char {
+  if input.eat("\"") { return '"' }
+  if input.eat("\\") { return '\\' }
+  if input.eat("n") { return '\n' }
+  if input.eat("t") { return '\t' }
+
+  start = input.offset()
+  if input.eat("u\{") and hex_char(input.eat_until('}')) is some(char) and input.eat("}") {
+    return char
+  }
+
+  fail input.error_at(start, `expected one of the escapes \" \\ \n \t or \u{hex}`)
+}
+
+fn hex_char(digits: Str) -> Char? { Char.of(try u32.of(try digits.parse_digits(16))) }
