@@ -1,3 +1,55 @@
 // Turns a line such as `size=1,2,4 * (mode=a,b & depth=3,5)` into numbered, labeled cases.
 
 pub module
+
+import scan
+import ./core/odometer { Odometer }
+import ./core/parser
+import ./core/plan { Plan }
+import ./core/setting { lookup }
+import ./core/value
+
+// A number, a Bool or a text.
+pub type Value = value.Value
+pub type Number = value.Number
+
+// A name and its value.
+pub type Setting = setting.Setting
+
+// Says what's wrong with a sweep's text, and at which line and column.
+pub type ParseError = scan.ParseError
+
+// A description of some cases. It's cheap to copy.
+pub type Sweep { plan: Frozen<Plan> }
+
+// Reads a sweep. Every mistake in it is reported here, before there are any cases.
+pub fn parse(text: Str) -> Sweep fails ParseError uses nothing {
+  Sweep { plan: Frozen.of(parser.parse(text)) }
+}
+
+// Returns an iterator over the cases, which makes each one only when it's asked for.
+pub fn Sweep.cases(self) -> Cases { Cases { sweep: self, odometer: Odometer.new(), yielded: 0 } }
+
+// The cases that a sweep has yet to yield. The odometer is none once they've run out.
+pub type Cases { sweep: Sweep, odometer: Odometer?, yielded: Int }
+
+pub Cases is Iterator {
+  fn next(edit self) -> Case? uses nothing {
+    edit odometer = try @odometer
+    var settings = List<Setting>()
+    @sweep.plan.walk(edit odometer, edit settings)
+    if not odometer.advance() { @odometer = none }
+    @yielded += 1
+    Case { number: @yielded, settings }
+  }
+}
+
+// One set of settings. Cases are numbered from 1.
+pub data Case { number: Int, settings: List<Setting> }
+
+// Returns a setting's value, or none if this case doesn't have that setting.
+pub fn Case.get(self, name: Str) -> read Value? {
+  from self
+
+  lookup(@settings, name)
+}

@@ -13,6 +13,14 @@ type Shape = axis(Text, Values) | cross(Plan, Plan)
 
 pub type PlanError = set_twice(Text)
 
+pub PlanError is Shown {
+  fn text(self) -> Text {
+    match self {
+      :set_twice(name) => "both sides set {name}, so a case could get two values for it"
+    }
+  }
+}
+
 // One case for each of the values.
 pub fn Plan.axis(name: Str, take values: Values) -> Plan {
   var names = Set<Text>()

@@ -1,0 +1,83 @@
+// Reads a sweep's text into a plan. From the loosest rule to the tightest, the grammar is:
+//
+//     sweep = cross
+//     cross = term { "*" term }
+//     term  = name "=" values | "(" sweep ")"
+
+import scan { ParseError, Scanner }
+import ./plan { Plan, PlanError }
+import ./tokens { next_offset, read_name, read_values }
+
+// Deeper nesting is refused, so that no text can overflow the stack.
+const max_nesting = 100
+
+type Parser { input: Scanner }
+
+table Operator | symbol: Str {
+  cross        | "*"
+}
+
+pub fn parse(text: Str) -> Plan fails ParseError {
+  var parser = Parser { input: scan.new(text) }
+  plan = parser.sweep() catch TooDeep {} {
+    fail parser.input.error("a sweep can't be nested more than {max_nesting} deep")
+  }
+
+  if parser.input.skip_to_token() is not none { fail parser.unexpected("the end") }
+  plan
+}
+
+fn Parser.sweep(edit self) -> Plan {
+  max_depth max_nesting + 1
+
+  @series(:cross)
+}
+
+// Reads one or more operands with this operator between them.
+fn Parser.series(edit self, operator: Operator) -> Plan {
+  var operands = List<Plan>(), offsets = List<Size>()
+  loop {
+    operands.push(@term())
+    offset = next_offset(edit @input)
+    if not @input.eat(operator.symbol) { break }
+    offsets.push(offset)
+  }
+
+  @join(operator, operands, offsets)
+}
+
+// Joins the operands as a balanced tree, so that a long series doesn't make a deep one. `offsets`
+// says where the operator after each operand is.
+fn Parser.join(self, operator: Operator, take operands: List<Plan>, offsets: [Size]) -> Plan {
+  require operands.size == offsets.size + 1
+
+  if offsets.is_empty() { return operands.remove(0) }
+
+  middle = offsets.size / 2
+  later = operands.split_off(middle + 1)
+  left = @join(operator, operands, offsets[..middle])
+  right = @join(operator, later, offsets[middle + 1..])
+  operator.apply(left, right) catch error { fail @input.error_at(offsets[middle], "{error}") }
+}
+
+fn Operator.apply(self, take left: Plan, take right: Plan) -> Plan fails PlanError {
+  match self {
+    :cross => Plan.cross(left, right)
+  }
+}
+
+fn Parser.term(edit self) -> Plan {
+  if @input.eat_token("(") {
+    inner = @sweep()
+    if not @input.eat_token(")") { fail @unexpected("`)`") }
+    return inner
+  }
+
+  name = read_name(edit @input)
+  if not @input.eat_token("=") { fail @input.error("expected `=` after {name}") }
+  Plan.axis(name, read_values(edit @input))
+}
+
+fn Parser.unexpected(self, closer: Str) -> ParseError {
+  @input.error("expected an operator or {closer}")
+}
