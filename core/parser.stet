@@ -1,7 +1,8 @@
 // Reads a sweep's text into a plan. From the loosest rule to the tightest, the grammar is:
 //
 //     sweep = cross
-//     cross = term { "*" term }
+//     cross = pair { "*" pair }
+//     pair  = term { "&" term }
 //     term  = name "=" values | "(" sweep ")"
 
 import scan { ParseError, Scanner }
@@ -15,6 +16,7 @@ type Parser { input: Scanner }
 
 table Operator | symbol: Str {
   cross        | "*"
+  pair         | "&"
 }
 
 pub fn parse(text: Str) -> Plan fails ParseError {
@@ -37,13 +39,20 @@ fn Parser.sweep(edit self) -> Plan {
 fn Parser.series(edit self, operator: Operator) -> Plan {
   var operands = List<Plan>(), offsets = List<Size>()
   loop {
-    operands.push(@term())
+    operands.push(@operand(operator))
     offset = next_offset(edit @input)
     if not @input.eat(operator.symbol) { break }
     offsets.push(offset)
   }
 
   @join(operator, operands, offsets)
+}
+
+fn Parser.operand(edit self, operator: Operator) -> Plan {
+  match operator {
+    :cross => @series(:pair)
+    :pair => @term()
+  }
 }
 
 // Joins the operands as a balanced tree, so that a long series doesn't make a deep one. `offsets`
@@ -63,6 +72,7 @@ fn Parser.join(self, operator: Operator, take operands: List<Plan>, offsets: [Si
 fn Operator.apply(self, take left: Plan, take right: Plan) -> Plan fails PlanError {
   match self {
     :cross => Plan.cross(left, right)
+    :pair => Plan.pair(left, right)
   }
 }
 

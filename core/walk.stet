@@ -5,9 +5,7 @@ part of plan
 // Adds the settings of the case that the odometer stands at.
 pub fn Plan.walk(self, edit odometer: Odometer, edit settings: List<Setting>) {
   match @shape {
-    :axis(name, values) => {
-      settings.push(Setting { name, value: values.at(odometer.choose(values.size)) })
-    }
+    :axis(_, _) | :pair(_, _) => @add_row(odometer.choose(@row_count()), edit settings)
     :cross(left, right) => {
       left.walk(edit odometer, edit settings)
       right.walk(edit odometer, edit settings)

@@ -1,0 +1,21 @@
+// A plan that has a length is like a table, whose rows can be looked up by their index. That's how
+// the two sides of a pair are lined up.
+
+part of plan
+
+fn Plan.row_count(self) -> Count { @length else panic("only a plan with a length has rows") }
+
+// Adds the settings of one row.
+fn Plan.add_row(self, index: Int, edit settings: List<Setting>) {
+  match @shape {
+    :axis(name, values) => settings.push(Setting { name, value: values.at(index) })
+    :cross(left, right) => {
+      left.add_row(index / right.row_count(), edit settings)
+      right.add_row(index % right.row_count(), edit settings)
+    }
+    :pair(left, right) => {
+      left.add_row(index, edit settings)
+      right.add_row(index, edit settings)
+    }
+  }
+}
