@@ -1,6 +1,7 @@
 // Reads a sweep's text into a plan. From the loosest rule to the tightest, the grammar is:
 //
-//     sweep = cross
+//     sweep = chain
+//     chain = cross { "+" cross }
 //     cross = pair { "*" pair }
 //     pair  = term { "&" term }
 //     term  = name "=" values | "(" sweep ")"
@@ -15,6 +16,7 @@ const max_nesting = 100
 type Parser { input: Scanner }
 
 table Operator | symbol: Str {
+  chain        | "+"
   cross        | "*"
   pair         | "&"
 }
@@ -32,7 +34,7 @@ pub fn parse(text: Str) -> Plan fails ParseError {
 fn Parser.sweep(edit self) -> Plan {
   max_depth max_nesting + 1
 
-  @series(:cross)
+  @series(:chain)
 }
 
 // Reads one or more operands with this operator between them.
@@ -50,6 +52,7 @@ fn Parser.series(edit self, operator: Operator) -> Plan {
 
 fn Parser.operand(edit self, operator: Operator) -> Plan {
   match operator {
+    :chain => @series(:cross)
     :cross => @series(:pair)
     :pair => @term()
   }
@@ -71,6 +74,7 @@ fn Parser.join(self, operator: Operator, take operands: List<Plan>, offsets: [Si
 
 fn Operator.apply(self, take left: Plan, take right: Plan) -> Plan fails PlanError {
   match self {
+    :chain => Plan.chain(left, right)
     :cross => Plan.cross(left, right)
     :pair => Plan.pair(left, right)
   }

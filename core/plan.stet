@@ -11,7 +11,7 @@ import ./values { Values }
 // `length` is how many rows it has for pairing, or none if an Int can't count them.
 pub type Plan { shape: Shape, pub readonly names: Set<Text>, length: Count? }
 
-type Shape = axis(Text, Values) | cross(Plan, Plan) | pair(Plan, Plan)
+type Shape = axis(Text, Values) | cross(Plan, Plan) | pair(Plan, Plan) | chain(Plan, Plan)
 
 pub type PlanError = set_twice(Text) | unequal_lengths(Int, Int) | too_long_to_pair
 
@@ -53,6 +53,17 @@ pub fn Plan.pair(take left: Plan, take right: Plan) -> Plan fails PlanError {
 
   names = left.names.union(right.names)
   Plan { shape: :pair(left, right), names, length }
+}
+
+// The cases of `left`, and then those of `right`.
+pub fn Plan.chain(take left: Plan, take right: Plan) -> Plan {
+  names = left.names.union(right.names)
+  length = total(left.length, right.length)
+  Plan { shape: :chain(left, right), names, length }
+}
+
+fn total(first: Count?, second: Count?) -> Count? {
+  Count.of(try (try first).checked_add(try second))
 }
 
 fn product(first: Count?, second: Count?) -> Count? {

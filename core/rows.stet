@@ -17,5 +17,10 @@ fn Plan.add_row(self, index: Int, edit settings: List<Setting>) {
       left.add_row(index, edit settings)
       right.add_row(index, edit settings)
     }
+    :chain(left, right) => if index < left.row_count() {
+      left.add_row(index, edit settings)
+    } else {
+      right.add_row(index - left.row_count(), edit settings)
+    }
   }
 }

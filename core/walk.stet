@@ -10,5 +10,10 @@ pub fn Plan.walk(self, edit odometer: Odometer, edit settings: List<Setting>) {
       left.walk(edit odometer, edit settings)
       right.walk(edit odometer, edit settings)
     }
+    :chain(left, right) => if odometer.choose(2) == 0 {
+      left.walk(edit odometer, edit settings)
+    } else {
+      right.walk(edit odometer, edit settings)
+    }
   }
 }
