@@ -35,12 +35,16 @@ pub type Cases { sweep: Sweep, odometer: Odometer?, yielded: Int }
 
 pub Cases is Iterator {
   fn next(edit self) -> Case? uses nothing {
-    edit odometer = try @odometer
-    var settings = List<Setting>()
-    @sweep.plan.walk(edit odometer, edit settings)
-    if not odometer.advance() { @odometer = none }
-    @yielded += 1
-    Case { number: @yielded, settings }
+    loop {
+      edit odometer = try @odometer
+      var settings = List<Setting>()
+      is_case = @sweep.plan.walk(edit odometer, edit settings)
+      if not odometer.advance() { @odometer = none }
+      if is_case {
+        @yielded += 1
+        return Case { number: @yielded, settings }
+      }
+    }
   }
 }
 

@@ -1,10 +1,10 @@
 // A sweep as a tree. The functions that build one refuse any that could give a bad case.
 
-part rows, walk
+part repeats, rows, walk
 
 import ./odometer { Odometer }
 import ./range { Count }
-import ./setting { Setting }
+import ./setting { Setting, lookup }
 import ./values { Values }
 
 // `names` has every setting that a case might get from this plan, in the order they're written.

@@ -11,7 +11,7 @@ test "a cross gives every combination, with the last axis changing fastest" {
   var odometer = Odometer.new(), cases = List<Text>()
   loop {
     var settings = List<Setting>()
-    plan.walk(edit odometer, edit settings)
+    expect plan.walk(edit odometer, edit settings)
     cases.push(settings.map(setting => "{setting.name}={setting.value}").join(" "))
     if not odometer.advance() { break }
   }

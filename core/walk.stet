@@ -2,18 +2,21 @@
 
 part of plan
 
-// Adds the settings of the case that the odometer stands at.
-pub fn Plan.walk(self, edit odometer: Odometer, edit settings: List<Setting>) {
+// Adds the settings that the odometer stands at, and returns whether they make a case. It stops
+// choosing as soon as they can't, so the odometer skips all that would have followed.
+pub fn Plan.walk(self, edit odometer: Odometer, edit settings: List<Setting>) -> Bool {
   match @shape {
-    :axis(_, _) | :pair(_, _) => @add_row(odometer.choose(@row_count()), edit settings)
-    :cross(left, right) => {
-      left.walk(edit odometer, edit settings)
-      right.walk(edit odometer, edit settings)
+    :axis(_, _) | :pair(_, _) => {
+      index = odometer.choose(@row_count())
+      @add_row(index, edit settings)
+      @find_row(settings, 0) == index
     }
+    :cross(left, right) =>
+      left.walk(edit odometer, edit settings) and right.walk(edit odometer, edit settings)
     :chain(left, right) => if odometer.choose(2) == 0 {
       left.walk(edit odometer, edit settings)
     } else {
-      right.walk(edit odometer, edit settings)
+      right.walk(edit odometer, edit settings) and not @gives_by(left, settings)
     }
   }
 }

@@ -1,0 +1,60 @@
+// Finding out whether a case has come before. The plan itself is searched, so that the cases don't
+// have to be remembered. Each function ignores the settings that its plan doesn't name.
+
+part of plan
+
+// Whether one of the plan's cases has just these settings.
+fn Plan.gives(self, settings: [Setting]) -> Bool {
+  match @shape {
+    :axis(_, _) | :pair(_, _) => @find_row(settings, 0) is not none
+    :cross(left, right) => left.gives(settings) and right.gives(settings)
+    :chain(left, right) => @gives_by(left, settings) or @gives_by(right, settings)
+  }
+}
+
+// Whether the plan gives these settings by taking this one of its branches.
+fn Plan.gives_by(self, branch: Plan, settings: [Setting]) -> Bool {
+  branch.gives(settings) and @stays_within(branch, settings)
+}
+
+// Whether the settings have nothing that only the plan's other branch could have given them.
+fn Plan.stays_within(self, branch: Plan, settings: [Setting]) -> Bool {
+  settings.all(setting => branch.names.has(setting.name) or not @names.has(setting.name))
+}
+
+// Returns the first row from `start` on that has just these settings.
+fn Plan.find_row(self, settings: [Setting], start: Int) -> Int? {
+  match @shape {
+    :axis(name, values) => values.find(try lookup(settings, name), start)
+    :cross(left, right) => find_crossed_row(left, right, settings, start)
+    :pair(left, right) => find_paired_row(left, right, settings, start)
+    :chain(left, right) => {
+      if left.find_row(settings, start) is some(row) and @stays_within(left, settings) {
+        return row
+      }
+
+      row = try right.find_row(settings, max(start - left.row_count(), 0))
+      if @stays_within(right, settings) { left.row_count() + row } else { none }
+    }
+  }
+}
+
+// A cross has a block of rows for each of the left's rows, and `start` may be partway through one.
+fn find_crossed_row(left: Plan, right: Plan, settings: [Setting], start: Int) -> Int? {
+  width = right.row_count()
+  block = start / width
+  first = try right.find_row(settings, 0)
+  next = if start % width <= first { first } else { right.find_row(settings, start % width) }
+  found_block = try left.find_row(settings, if next is none { block + 1 } else { block })
+  found_block * width + if found_block == block and next is some(row) { row } else { first }
+}
+
+// Each side skips ahead to the other's next match, until they meet.
+fn find_paired_row(left: Plan, right: Plan, settings: [Setting], start: Int) -> Int? {
+  var row = start
+  loop {
+    left_row = try left.find_row(settings, row)
+    row = try right.find_row(settings, left_row)
+    if row == left_row { return row }
+  }
+}
