@@ -3,6 +3,7 @@
 pub module
 
 import scan
+import ./core/labels { Labeler }
 import ./core/odometer { Odometer }
 import ./core/parser
 import ./core/plan { Plan }
@@ -20,11 +21,13 @@ pub type Setting = setting.Setting
 pub type ParseError = scan.ParseError
 
 // A description of some cases. It's cheap to copy.
-pub type Sweep { plan: Frozen<Plan> }
+pub type Sweep { plan: Frozen<Plan>, labeler: Frozen<Labeler> }
 
 // Reads a sweep. Every mistake in it is reported here, before there are any cases.
 pub fn parse(text: Str) -> Sweep fails ParseError uses nothing {
-  Sweep { plan: Frozen.of(parser.parse(text)) }
+  root = parser.parse(text)
+  labeler = Labeler.new(root)
+  Sweep { plan: Frozen.of(root), labeler: Frozen.of(labeler) }
 }
 
 // Returns an iterator over the cases, which makes each one only when it's asked for.
@@ -42,14 +45,14 @@ pub Cases is Iterator {
       if not odometer.advance() { @odometer = none }
       if is_case {
         @yielded += 1
-        return Case { number: @yielded, settings }
+        return Case { number: @yielded, label: @sweep.labeler.label(settings), settings }
       }
     }
   }
 }
 
-// One set of settings. Cases are numbered from 1.
-pub data Case { number: Int, settings: List<Setting> }
+// One set of settings. Cases are numbered from 1, and no two in a sweep have the same label.
+pub data Case { number: Int, label: Text, settings: List<Setting> }
 
 // Returns a setting's value, or none if this case doesn't have that setting.
 pub fn Case.get(self, name: Str) -> read Value? {

@@ -5,6 +5,7 @@ part repeats, rows, walk
 import ./odometer { Odometer }
 import ./range { Count }
 import ./setting { Setting, lookup }
+import ./value { Value }
 import ./values { Values }
 
 // `names` has every setting that a case might get from this plan, in the order they're written.
@@ -60,6 +61,24 @@ pub fn Plan.chain(take left: Plan, take right: Plan) -> Plan {
   names = left.names.union(right.names)
   length = total(left.length, right.length)
   Plan { shape: :chain(left, right), names, length }
+}
+
+// Returns the settings that the plan gives the same value in every case.
+pub fn Plan.fixed_settings(self) -> Map<Text, Value> {
+  var fixed = Map<Text, Value>()
+  match @shape {
+    :axis(name, values) => if values.only() is some(value) { fixed[name] = value }
+    :cross(left, right) | :pair(left, right) => {
+      fixed = left.fixed_settings()
+      for name, value in right.fixed_settings() { fixed[name] = value }
+    }
+    :chain(left, right) => {
+      others = right.fixed_settings()
+      fixed = left.fixed_settings().filter((name, value) => others.get(name) == value)
+    }
+  }
+
+  fixed
 }
 
 fn total(first: Count?, second: Count?) -> Count? {

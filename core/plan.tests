@@ -1,4 +1,3 @@
-import ./value { Value }
 import ./values { Item }
 
 fn axis(name: Str, words: [Str]) -> Plan {

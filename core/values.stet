@@ -47,6 +47,13 @@ pub fn Values.at(self, index: Int) -> Value {
   }
 }
 
+// Returns the list's one value, or none if it has several different ones.
+pub fn Values.only(self) -> Value? {
+  if @ranges.any(((_, range)) => range.size > 1) { return none }
+  first = @at(0)
+  if @runs.all(run => @at(run.start) == first) { first } else { none }
+}
+
 // Returns the first index from `start` on that has this value, spelled the same way.
 pub fn Values.find(self, value: Value, start: Int) -> Int? {
   single = @find_single(value, start)

@@ -12,3 +12,5 @@ pub fn refusal(text: Str) -> Text {
   _ = sweep.parse(text) catch error { return "{error.column}: {error.message}" }
   "accepted"
 }
+
+pub fn labels(text: Str) -> List<Text> { sweep.parse(text).cases().map(case => case.label) }

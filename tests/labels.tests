@@ -1,0 +1,27 @@
+import ./helpers { labels }
+
+test "a label has just the settings that vary" {
+  expect labels("data=mnist * size=1,2 * (mode=a,b & depth=3,3) * seed=7..7")
+    == ["size=1 mode=a", "size=1 mode=b", "size=2 mode=a", "size=2 mode=b"]
+
+  expect labels("os=linux * cc=gcc + os=linux * cc=clang") == ["cc=gcc", "cc=clang"]
+}
+
+test "a setting that only some cases have varies" {
+  expect labels("a=1 * b=2 + a=1 * c=3") == ["b=2", "c=3"]
+}
+
+test "a case with nothing that varies is called default" {
+  expect labels("a=1 * b=2,2") == ["default"]
+  expect labels("a=1 + a=1 * b=default") == ["default", "b=default"]
+}
+
+test "labels keep the settings in the order they were first written" {
+  expect labels("a=1 * b=1 + b=2 * a=2") == ["a=1 b=1", "a=2 b=2"]
+}
+
+test "text can't make one label look like another" {
+  expect labels(`a=1,"1",""`) == ["a=1", `a="1"`, `a=""`]
+  expect labels(`a="x b=y" + a=x * b=y`) == [`a="x b=y"`, "a=x b=y"]
+  expect labels(`a="\n","\\n"`) == [`a="\n"`, `a="\\n"`]
+}
