@@ -33,6 +33,11 @@ pub fn Value.of_word(word: Str) -> Value {
   if Number.read(word) is some(number) { :number(number) } else { :text(word) }
 }
 
+// Whether a condition takes two values to be equal. It ignores how a number is spelled.
+pub fn Value.matches(self, other: Value) -> Bool {
+  if self is :number(a) and other is :number(b) { a.compare(b) == 0 } else { self == other }
+}
+
 // Returns none unless the value is a whole number that fits in an Int, such as 12 or 1e6.
 pub fn Value.to_int(self) -> Int? {
   :number(number) = self else return none

@@ -47,6 +47,14 @@ pub fn Values.at(self, index: Int) -> Value {
   }
 }
 
+// Whether the list has this value. A number may be spelled another way.
+pub fn Values.has_match(self, value: Value) -> Bool {
+  if @indexes_of_singles.has(value) { return true }
+  :number(number) = value else return false
+  @ranges.any(((_, range)) => range.find(number) is not none)
+    or @indexes_of_singles.any((single, _) => single.matches(value))
+}
+
 // Returns the list's one value, or none if it has several different ones.
 pub fn Values.only(self) -> Value? {
   if @ranges.any(((_, range)) => range.size > 1) { return none }

@@ -1,0 +1,73 @@
+// A test of a case's settings, such as `mode=a,b and size>4`.
+
+import ./setting { Setting, lookup }
+import ./value { Value }
+import ./values { Values }
+
+pub type Condition =
+  | one_of(Text, Values)
+  | none_of(Text, Values)
+  | compare(Text, Relation, Operand)
+  | negation(Condition)
+  | all(List<Condition>)
+  | any(List<Condition>)
+
+pub type Operand = constant(Value) | setting(Text)
+
+// A symbol comes before any other that it starts with, so that they can be tried in order.
+pub table Relation | symbol: Str {
+  equal            | "="
+  unequal          | "!="
+  at_most          | "<="
+  at_least         | ">="
+  less             | "<"
+  greater          | ">"
+}
+
+// A test of a setting that the case doesn't have is false, whatever its relation.
+pub fn Condition.holds(self, settings: [Setting]) -> Bool {
+  match self {
+    :one_of(name, values) => lookup(settings, name) is some(value) and values.has_match(value)
+    :none_of(name, values) => lookup(settings, name) is some(value) and not values.has_match(value)
+    :compare(name, relation, :constant(other)) =>
+      lookup(settings, name) is some(value) and relation.holds(value, other)
+    :compare(name, relation, :setting(other_name)) => lookup(settings, name) is some(value)
+      and lookup(settings, other_name) is some(other)
+      and relation.holds(value, other)
+    :negation(inner) => not inner.holds(settings)
+    :all(parts) => parts.all(part => part.holds(settings))
+    :any(parts) => parts.any(part => part.holds(settings))
+  }
+}
+
+// Returns the names of the settings that the condition looks at.
+pub fn Condition.names(self) -> Set<Text> {
+  var names = Set<Text>()
+  match self {
+    :one_of(name, _) | :none_of(name, _) | :compare(name, _, :constant(_)) => names.add(name)
+    :compare(name, _, :setting(other_name)) => {
+      names.add(name)
+      names.add(other_name)
+    }
+    :negation(inner) => names = inner.names()
+    :all(parts) | :any(parts) => for part in parts { names.add_all(part.names()) }
+  }
+
+  names
+}
+
+// Only numbers have an order, so no other value is less or greater than anything.
+fn Relation.holds(self, left: Value, right: Value) -> Bool {
+  match self {
+    :equal => left.matches(right)
+    :unequal => not left.matches(right)
+    :at_most => order(left, right) is some(sign) and sign <= 0
+    :at_least => order(left, right) is some(sign) and sign >= 0
+    :less => order(left, right) == -1
+    :greater => order(left, right) == 1
+  }
+}
+
+fn order(left: Value, right: Value) -> Int? {
+  if left is :number(a) and right is :number(b) { a.compare(b) } else { none }
+}
