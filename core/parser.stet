@@ -1,19 +1,25 @@
 // Reads a sweep's text into a plan. From the loosest rule to the tightest, the grammar is:
 //
-//     sweep = chain
+//     sweep = chain { "except" condition }
 //     chain = cross { "+" cross }
 //     cross = pair { "*" pair }
 //     pair  = term { "&" term }
 //     term  = name "=" values | "(" sweep ")"
 
+part condition_parser
+
 import scan { ParseError, Scanner }
+import ./condition { Condition, Relation }
 import ./plan { Plan, PlanError }
-import ./tokens { next_offset, read_name, read_values }
+import ./tokens { eat_keyword, next_offset, read_name, read_number, read_values }
+import ./values { Values }
 
 // Deeper nesting is refused, so that no text can overflow the stack.
 const max_nesting = 100
 
-type Parser { input: Scanner }
+// `earlier` has the plans whose settings a case will have by this point in the text, which are the
+// ones that a condition may test.
+type Parser { input: Scanner, earlier: List<Plan> = [] }
 
 table Operator | symbol: Str {
   chain        | "+"
@@ -34,19 +40,34 @@ pub fn parse(text: Str) -> Plan fails ParseError {
 fn Parser.sweep(edit self) -> Plan {
   max_depth max_nesting + 1
 
-  @series(:chain)
+  inner = @series(:chain)
+  if not eat_keyword(edit @input, "except") { return inner }
+
+  @earlier.push(inner)
+  var conditions: List<Condition> = [@condition()]
+  while eat_keyword(edit @input, "except") { conditions.push(@condition()) }
+  if @input.skip_to_token() is some('+' | '*' | '&') {
+    fail @input.error("to go on after an exclusion, put it and its sweep in parentheses")
+  }
+
+  Plan.except(@earlier.remove(@earlier.size - 1), :any(conditions))
 }
 
 // Reads one or more operands with this operator between them.
 fn Parser.series(edit self, operator: Operator) -> Plan {
+  outer_count = @earlier.size
   var operands = List<Plan>(), offsets = List<Size>()
   loop {
-    operands.push(@operand(operator))
+    operand = @operand(operator)
+
+    // A side of a plus never shares a case with the next, so only other operands can be tested.
+    if operator == :chain { operands.push(operand) } else { @earlier.push(operand) }
     offset = next_offset(edit @input)
     if not @input.eat(operator.symbol) { break }
     offsets.push(offset)
   }
 
+  if operator != :chain { operands = @earlier.split_off(outer_count) }
   @join(operator, operands, offsets)
 }
 

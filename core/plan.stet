@@ -2,24 +2,41 @@
 
 part repeats, rows, walk
 
+import ./condition { Condition }
 import ./odometer { Odometer }
 import ./range { Count }
 import ./setting { Setting, lookup }
 import ./value { Value }
 import ./values { Values }
 
-// `names` has every setting that a case might get from this plan, in the order they're written.
-// `length` is how many rows it has for pairing, or none if an Int can't count them.
-pub type Plan { shape: Shape, pub readonly names: Set<Text>, length: Count? }
+pub type Plan {
+  shape: Shape,
+  pub readonly names: Set<Text>,  // The settings that it may give, in the order they're written.
+  tested: Set<Text>,  // The settings that its conditions look at.
+  length: Count?,  // Its rows, unless it has a condition or more than an Int can count.
+}
 
-type Shape = axis(Text, Values) | cross(Plan, Plan) | pair(Plan, Plan) | chain(Plan, Plan)
+type Shape =
+  | axis(Text, Values)
+  | cross(Plan, Plan)
+  | pair(Plan, Plan)
+  | chain(Plan, Plan)
+  | except(Plan, Condition)
 
-pub type PlanError = set_twice(Text) | unequal_lengths(Int, Int) | too_long_to_pair
+pub type PlanError =
+  | set_twice(Text)
+  | tested_too_early(Text)
+  | unequal_lengths(Int, Int)
+  | condition_in_pair
+  | too_long_to_pair
 
 pub PlanError is Shown {
   fn text(self) -> Text {
     match self {
       :set_twice(name) => "both sides set {name}, so a case could get two values for it"
+      :tested_too_early(name) => "the right side sets {name}, which the left has already tested"
+      :condition_in_pair =>
+        "a condition inside a pair would shift its positions, so put it after the pair"
       :unequal_lengths(left, right) =>
         "paired lists must be equally long, but the left has {left} and the right has {right}"
       :too_long_to_pair => "a side of this pair has too many cases to count"
@@ -32,38 +49,63 @@ pub fn Plan.axis(name: Str, take values: Values) -> Plan {
   var names = Set<Text>()
   names.add(name)
   length = values.size
-  Plan { shape: :axis(name, values), names, length }
+  Plan { shape: :axis(name, values), names, tested: Set(), length }
 }
 
 // Each case of `left` with each case of `right`.
 pub fn Plan.cross(take left: Plan, take right: Plan) -> Plan fails PlanError {
   if shared_name(left.names, right.names) is some(name) { fail PlanError.set_twice(name) }
+  if shared_name(left.tested, right.names) is some(name) { fail PlanError.tested_too_early(name) }
 
   names = left.names.union(right.names)
+  tested = left.tested.union(right.tested)
   length = product(left.length, right.length)
-  Plan { shape: :cross(left, right), names, length }
+  Plan { shape: :cross(left, right), names, tested, length }
 }
 
 // Each case of `left` with the case of `right` that's in the same position.
 pub fn Plan.pair(take left: Plan, take right: Plan) -> Plan fails PlanError {
   if shared_name(left.names, right.names) is some(name) { fail PlanError.set_twice(name) }
+  if left.has_conditions() or right.has_conditions() { fail PlanError.condition_in_pair }
 
   length = left.length else fail PlanError.too_long_to_pair
   right_length = right.length else fail PlanError.too_long_to_pair
   if length != right_length { fail PlanError.unequal_lengths(length, right_length) }
 
   names = left.names.union(right.names)
-  Plan { shape: :pair(left, right), names, length }
+  Plan { shape: :pair(left, right), names, tested: Set(), length }
 }
 
 // The cases of `left`, and then those of `right`.
 pub fn Plan.chain(take left: Plan, take right: Plan) -> Plan {
   names = left.names.union(right.names)
+  tested = left.tested.union(right.tested)
   length = total(left.length, right.length)
-  Plan { shape: :chain(left, right), names, length }
+  Plan { shape: :chain(left, right), names, tested, length }
 }
 
-// Returns the settings that the plan gives the same value in every case.
+// The cases of `inner` for which the condition doesn't hold.
+pub fn Plan.except(take inner: Plan, take condition: Condition) -> Plan {
+  names = inner.names
+  tested = inner.tested.union(condition.names())
+  Plan { shape: :except(inner, condition), names, tested, length: none }
+}
+
+pub fn Plan.has_conditions(self) -> Bool { not @tested.is_empty() }
+
+// Whether one of the lists that the plan has for this setting passes the test.
+pub fn Plan.any_list(self, name: Str, passes: fn(Values) -> Bool) -> Bool {
+  if not @names.has(name) { return false }
+  match @shape {
+    :axis(_, values) => passes(values)
+    :cross(left, right) | :pair(left, right) | :chain(left, right) =>
+      left.any_list(name, passes) or right.any_list(name, passes)
+    :except(inner, _) => inner.any_list(name, passes)
+  }
+}
+
+// Returns the settings that the plan gives the same value in every case. Its conditions aren't
+// considered, and may leave more such settings.
 pub fn Plan.fixed_settings(self) -> Map<Text, Value> {
   var fixed = Map<Text, Value>()
   match @shape {
@@ -76,6 +118,7 @@ pub fn Plan.fixed_settings(self) -> Map<Text, Value> {
       others = right.fixed_settings()
       fixed = left.fixed_settings().filter((name, value) => others.get(name) == value)
     }
+    :except(inner, _) => fixed = inner.fixed_settings()
   }
 
   fixed

@@ -1,5 +1,5 @@
 // Finding out whether a case has come before. The plan itself is searched, so that the cases don't
-// have to be remembered. Each function ignores the settings that its plan doesn't name.
+// have to be remembered. Settings that a plan doesn't name matter only to its conditions.
 
 part of plan
 
@@ -9,6 +9,7 @@ fn Plan.gives(self, settings: [Setting]) -> Bool {
     :axis(_, _) | :pair(_, _) => @find_row(settings, 0) is not none
     :cross(left, right) => left.gives(settings) and right.gives(settings)
     :chain(left, right) => @gives_by(left, settings) or @gives_by(right, settings)
+    :except(inner, condition) => inner.gives(settings) and not condition.holds(settings)
   }
 }
 
@@ -36,6 +37,7 @@ fn Plan.find_row(self, settings: [Setting], start: Int) -> Int? {
       row = try right.find_row(settings, max(start - left.row_count(), 0))
       if @stays_within(right, settings) { left.row_count() + row } else { none }
     }
+    :except(_, _) => no_rows()
   }
 }
 

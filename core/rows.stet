@@ -3,7 +3,9 @@
 
 part of plan
 
-fn Plan.row_count(self) -> Count { @length else panic("only a plan with a length has rows") }
+fn Plan.row_count(self) -> Count { @length else no_rows() }
+
+fn no_rows() -> never { panic("only a plan with a length has rows") }
 
 // Adds the settings of one row.
 fn Plan.add_row(self, index: Int, edit settings: List<Setting>) {
@@ -22,5 +24,6 @@ fn Plan.add_row(self, index: Int, edit settings: List<Setting>) {
     } else {
       right.add_row(index - left.row_count(), edit settings)
     }
+    :except(_, _) => no_rows()
   }
 }

@@ -55,6 +55,12 @@ pub fn Values.has_match(self, value: Value) -> Bool {
     or @indexes_of_singles.any((single, _) => single.matches(value))
 }
 
+pub fn Values.has_numbers(self) -> Bool {
+  not @ranges.is_empty() or @indexes_of_singles.any((single, _) => single is :number(_))
+}
+
+pub fn Values.items(self) -> List<Item> { @runs.map(run => run.item) }
+
 // Returns the list's one value, or none if it has several different ones.
 pub fn Values.only(self) -> Value? {
   if @ranges.any(((_, range)) => range.size > 1) { return none }

@@ -18,5 +18,7 @@ pub fn Plan.walk(self, edit odometer: Odometer, edit settings: List<Setting>) ->
     } else {
       right.walk(edit odometer, edit settings) and not @gives_by(left, settings)
     }
+    :except(inner, condition) =>
+      inner.walk(edit odometer, edit settings) and not condition.holds(settings)
   }
 }

@@ -1,0 +1,92 @@
+// Reads a condition. A misspelled name or value would quietly match nothing, and leave in cases
+// that were meant to go, so each is checked against the lists that come before it.
+//
+//     condition   = conjunction { "or" conjunction }
+//     conjunction = clause { "and" clause }
+//     clause      = "not" clause | "(" condition ")" | test
+//     test        = name ( "=" | "!=" ) values | name relation ( number | "$" name )
+
+part of parser
+
+fn Parser.condition(edit self) -> Condition {
+  var parts: List<Condition> = [@conjunction()]
+  while eat_keyword(edit @input, "or") { parts.push(@conjunction()) }
+  :any(parts)
+}
+
+fn Parser.conjunction(edit self) -> Condition {
+  var parts: List<Condition> = [@clause()]
+  while eat_keyword(edit @input, "and") { parts.push(@clause()) }
+  :all(parts)
+}
+
+fn Parser.clause(edit self) -> Condition {
+  max_depth max_nesting + 1
+
+  if eat_keyword(edit @input, "not") { return :negation(@clause()) }
+  if not @input.eat_token("(") { return @test() }
+
+  inner = @condition()
+  if not @input.eat_token(")") { fail @input.error("expected `and`, `or` or `)`") }
+  inner
+}
+
+fn Parser.test(edit self) -> Condition {
+  name = @earlier_name()
+  start = next_offset(edit @input)
+  relation = Relation.all.first_where(each => @input.rest.starts_with(each.symbol))
+    else fail @input.error("expected one of = != < <= > >= after {name}")
+
+  _ = @input.eat(relation.symbol)
+  needs_numbers = relation is not (:equal | :unequal)
+  if needs_numbers { @check_has_numbers(name, start) }
+  if @input.eat_token("$") {
+    other = @earlier_name()
+    if needs_numbers { @check_has_numbers(other, start) }
+    return :compare(name, relation, :setting(other))
+  }
+
+  if needs_numbers {
+    return :compare(name, relation, :constant(:number(read_number(edit @input))))
+  }
+
+  values = @values_of(name)
+  if relation == :equal { :one_of(name, values) } else { :none_of(name, values) }
+}
+
+// Reads the name of a setting that a condition may test.
+fn Parser.earlier_name(edit self) -> Text {
+  start = next_offset(edit @input)
+  name = read_name(edit @input)
+  if not @earlier.any(plan => plan.names.has(name)) {
+    fail @input.error_at(start, "{name} isn't set before this condition")
+  }
+
+  name
+}
+
+// Reads a list of values that the setting can have.
+fn Parser.values_of(edit self, name: Str) -> Values {
+  start = next_offset(edit @input)
+  values = read_values(edit @input)
+  for item in values.items() {
+    match item {
+      :range(_) => @check_has_numbers(name, start)
+      :single(value) => if not @any_earlier_list(name, list => list.has_match(value)) {
+        fail @input.error_at(start, "{name} is never {value.notation()}")
+      }
+    }
+  }
+
+  values
+}
+
+fn Parser.check_has_numbers(self, name: Str, offset: Size) {
+  if not @any_earlier_list(name, list => list.has_numbers()) {
+    fail @input.error_at(offset, "{name} is never a number")
+  }
+}
+
+fn Parser.any_earlier_list(self, name: Str, passes: fn(Values) -> Bool) -> Bool {
+  @earlier.any(plan => plan.any_list(name, passes))
+}

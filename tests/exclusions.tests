@@ -1,0 +1,53 @@
+import sweep
+import ./helpers { listed, refusal }
+
+test "except drops the cases that match, and the rest are numbered without gaps" {
+  text = "a=1,2 * b=x,y except a=1 and b=y"
+  expect listed(text) == ["a=1 b=x", "a=2 b=x", "a=2 b=y"]
+  expect sweep.parse(text).cases().map(case => case.number) == [1, 2, 3]
+  expect listed("a=1,2 except a>0").is_empty()
+}
+
+test "conditions have lists, comparisons and logic" {
+  expect listed("n=1..9 except n=1,3..9 by 2,2.0 except n>=8") == ["n=4", "n=6"]
+  expect listed("n=1..9 except n!=2,3") == ["n=2", "n=3"]
+  expect listed("n=1..4 except n=1 or n>1 and n<4") == ["n=4"]
+  expect listed("n=1..4 except not (n=1 or n>2) or not n<=3") == ["n=1", "n=3"]
+  expect listed("a=1..3 * b=1..3 except a>=$b") == ["a=1 b=2", "a=1 b=3", "a=2 b=3"]
+  expect listed("home=x,y * away=x,y except home=$away") == ["home=x away=y", "home=y away=x"]
+  expect listed("jobs=auto,1,8 except jobs>4") == ["jobs=auto", "jobs=1"]
+}
+
+test "an exclusion covers everything before it, back to its opening parenthesis" {
+  expect listed("a=1,2 + a=1 * b=x + c=3 except a=1") == ["a=2", "c=3"]
+  expect listed("(a=1,2 except a=1) + a=1") == ["a=2", "a=1"]
+  expect listed("a=1,2 * (b=1,2 except b=$a)") == ["a=1 b=2", "a=2 b=1"]
+  expect listed("a=1,2,3 & b=x,y,z except b=y") == ["a=1 b=x", "a=3 b=z"]
+}
+
+test "an exclusion in parentheses skips all that would have been crossed with it" {
+  first = try sweep.parse("(a=1,2 except a=1) * b=1..1e18").cases().first()
+  expect first.get("a")?.to_int() == 2
+}
+
+test "a condition that could never match is refused" {
+  expect refusal("mode=a,b except mdoe=a") == "17: mdoe isn't set before this condition"
+  expect refusal("opt=sgd,adam except opt=sgd,adma") == "25: opt is never adma"
+  expect refusal(`v="3.9","3.10" except v!=3.10`) == "26: v is never 3.10"
+  expect refusal(each("v=a except v>1", "n=1 * v=a except n>$v", "v=a except v=1..2"))
+    .ends_with("v is never a number")
+
+  expect refusal("(a=1,2 except b=1) * b=1,2") == "15: b isn't set before this condition"
+  expect refusal("a=1 + (b=1 except a=1)") == "19: a isn't set before this condition"
+}
+
+test "a broken or misplaced exclusion is refused" {
+  expect refusal("a=1 except") == "11: expected a setting's name"
+  expect refusal("a=1 except a") == "13: expected one of = != < <= > >= after a"
+  expect refusal("a=1 except a<x") == "14: expected a number"
+  expect refusal("a=1 except (a=1") == "16: expected `and`, `or` or `)`"
+  expect refusal("a=1,2 except a=1 * b=1").starts_with("18: to go on after an exclusion")
+  expect refusal("(a=1..3 except a=2) & b=x,y").starts_with("21: a condition inside a pair")
+  expect refusal("a=1 * ((b=1 except a=1) * a=2)").starts_with("25: the right side sets a")
+  expect refusal("a=1 except " + each("not ", "(").repeat(10_000)).ends_with("more than 100 deep")
+}
