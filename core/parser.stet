@@ -1,10 +1,11 @@
 // Reads a sweep's text into a plan. From the loosest rule to the tightest, the grammar is:
 //
-//     sweep = chain { "except" condition }
-//     chain = cross { "+" cross }
-//     cross = pair { "*" pair }
-//     pair  = term { "&" term }
-//     term  = name "=" values | "(" sweep ")"
+//     sweep  = chain { "except" condition }
+//     chain  = cross { "+" cross }
+//     cross  = choice { "*" choice }
+//     choice = pair [ "if" condition [ "else" choice ] ]
+//     pair   = term { "&" term }
+//     term   = name "=" values | "(" sweep ")"
 
 part condition_parser
 
@@ -38,8 +39,6 @@ pub fn parse(text: Str) -> Plan fails ParseError {
 }
 
 fn Parser.sweep(edit self) -> Plan {
-  max_depth max_nesting + 1
-
   inner = @series(:chain)
   if not eat_keyword(edit @input, "except") { return inner }
 
@@ -74,7 +73,7 @@ fn Parser.series(edit self, operator: Operator) -> Plan {
 fn Parser.operand(edit self, operator: Operator) -> Plan {
   match operator {
     :chain => @series(:cross)
-    :cross => @series(:pair)
+    :cross => @choice()
     :pair => @term()
   }
 }
@@ -99,6 +98,20 @@ fn Operator.apply(self, take left: Plan, take right: Plan) -> Plan fails PlanErr
     :cross => Plan.cross(left, right)
     :pair => Plan.pair(left, right)
   }
+}
+
+fn Parser.choice(edit self) -> Plan {
+  max_depth max_nesting + 1
+
+  then = @series(:pair)
+  offset = next_offset(edit @input)
+  if not eat_keyword(edit @input, "if") { return then }
+
+  condition = @condition()
+  if @input.skip_to_token() == '&' { fail @input.error("{PlanError.condition_in_pair}") }
+
+  otherwise = if eat_keyword(edit @input, "else") { @choice() } else { Plan.nothing() }
+  Plan.choice(condition, then, otherwise) catch error { fail @input.error_at(offset, "{error}") }
 }
 
 fn Parser.term(edit self) -> Plan {

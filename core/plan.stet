@@ -17,11 +17,13 @@ pub type Plan {
 }
 
 type Shape =
+  | nothing
   | axis(Text, Values)
   | cross(Plan, Plan)
   | pair(Plan, Plan)
   | chain(Plan, Plan)
   | except(Plan, Condition)
+  | choice(Condition, Plan, Plan)
 
 pub type PlanError =
   | set_twice(Text)
@@ -33,8 +35,8 @@ pub type PlanError =
 pub PlanError is Shown {
   fn text(self) -> Text {
     match self {
-      :set_twice(name) => "both sides set {name}, so a case could get two values for it"
-      :tested_too_early(name) => "the right side sets {name}, which the left has already tested"
+      :set_twice(name) => "both sides set {name}, which could give it two values (for alternatives, use `+` or `else`)"
+      :tested_too_early(name) => "{name} can't be set once a condition has tested it"
       :condition_in_pair =>
         "a condition inside a pair would shift its positions, so put it after the pair"
       :unequal_lengths(left, right) =>
@@ -42,6 +44,11 @@ pub PlanError is Shown {
       :too_long_to_pair => "a side of this pair has too many cases to count"
     }
   }
+}
+
+// One case, with no settings.
+pub fn Plan.nothing() -> Plan {
+  Plan { shape: :nothing, names: Set(), tested: Set(), length: 1 }
 }
 
 // One case for each of the values.
@@ -91,14 +98,26 @@ pub fn Plan.except(take inner: Plan, take condition: Condition) -> Plan {
   Plan { shape: :except(inner, condition), names, tested, length: none }
 }
 
+// The cases of `then` if the condition holds for the settings so far, and else those of
+// `otherwise`.
+pub fn Plan.choice(take condition: Condition, take then: Plan, take otherwise: Plan) -> Plan
+    fails PlanError {
+  names = then.names.union(otherwise.names)
+  if shared_name(condition.names(), names) is some(name) { fail PlanError.tested_too_early(name) }
+
+  tested = condition.names().union(then.tested).union(otherwise.tested)
+  Plan { shape: :choice(condition, then, otherwise), names, tested, length: none }
+}
+
 pub fn Plan.has_conditions(self) -> Bool { not @tested.is_empty() }
 
 // Whether one of the lists that the plan has for this setting passes the test.
 pub fn Plan.any_list(self, name: Str, passes: fn(Values) -> Bool) -> Bool {
   if not @names.has(name) { return false }
   match @shape {
+    :nothing => false
     :axis(_, values) => passes(values)
-    :cross(left, right) | :pair(left, right) | :chain(left, right) =>
+    :cross(left, right) | :pair(left, right) | :chain(left, right) | :choice(_, left, right) =>
       left.any_list(name, passes) or right.any_list(name, passes)
     :except(inner, _) => inner.any_list(name, passes)
   }
@@ -109,12 +128,13 @@ pub fn Plan.any_list(self, name: Str, passes: fn(Values) -> Bool) -> Bool {
 pub fn Plan.fixed_settings(self) -> Map<Text, Value> {
   var fixed = Map<Text, Value>()
   match @shape {
+    :nothing => {}
     :axis(name, values) => if values.only() is some(value) { fixed[name] = value }
     :cross(left, right) | :pair(left, right) => {
       fixed = left.fixed_settings()
       for name, value in right.fixed_settings() { fixed[name] = value }
     }
-    :chain(left, right) => {
+    :chain(left, right) | :choice(_, left, right) => {
       others = right.fixed_settings()
       fixed = left.fixed_settings().filter((name, value) => others.get(name) == value)
     }

@@ -6,10 +6,16 @@ part of plan
 // Whether one of the plan's cases has just these settings.
 fn Plan.gives(self, settings: [Setting]) -> Bool {
   match @shape {
+    :nothing => true
     :axis(_, _) | :pair(_, _) => @find_row(settings, 0) is not none
     :cross(left, right) => left.gives(settings) and right.gives(settings)
     :chain(left, right) => @gives_by(left, settings) or @gives_by(right, settings)
     :except(inner, condition) => inner.gives(settings) and not condition.holds(settings)
+    :choice(condition, then, otherwise) => if condition.holds(settings) {
+      @gives_by(then, settings)
+    } else {
+      @gives_by(otherwise, settings)
+    }
   }
 }
 
@@ -26,6 +32,7 @@ fn Plan.stays_within(self, branch: Plan, settings: [Setting]) -> Bool {
 // Returns the first row from `start` on that has just these settings.
 fn Plan.find_row(self, settings: [Setting], start: Int) -> Int? {
   match @shape {
+    :nothing => if start == 0 { 0 } else { none }
     :axis(name, values) => values.find(try lookup(settings, name), start)
     :cross(left, right) => find_crossed_row(left, right, settings, start)
     :pair(left, right) => find_paired_row(left, right, settings, start)
@@ -37,7 +44,7 @@ fn Plan.find_row(self, settings: [Setting], start: Int) -> Int? {
       row = try right.find_row(settings, max(start - left.row_count(), 0))
       if @stays_within(right, settings) { left.row_count() + row } else { none }
     }
-    :except(_, _) => no_rows()
+    :except(_, _) | :choice(_, _, _) => no_rows()
   }
 }
 

@@ -10,6 +10,7 @@ fn no_rows() -> never { panic("only a plan with a length has rows") }
 // Adds the settings of one row.
 fn Plan.add_row(self, index: Int, edit settings: List<Setting>) {
   match @shape {
+    :nothing => {}
     :axis(name, values) => settings.push(Setting { name, value: values.at(index) })
     :cross(left, right) => {
       left.add_row(index / right.row_count(), edit settings)
@@ -24,6 +25,6 @@ fn Plan.add_row(self, index: Int, edit settings: List<Setting>) {
     } else {
       right.add_row(index - left.row_count(), edit settings)
     }
-    :except(_, _) => no_rows()
+    :except(_, _) | :choice(_, _, _) => no_rows()
   }
 }

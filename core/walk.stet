@@ -6,6 +6,7 @@ part of plan
 // choosing as soon as they can't, so the odometer skips all that would have followed.
 pub fn Plan.walk(self, edit odometer: Odometer, edit settings: List<Setting>) -> Bool {
   match @shape {
+    :nothing => true
     :axis(_, _) | :pair(_, _) => {
       index = odometer.choose(@row_count())
       @add_row(index, edit settings)
@@ -20,5 +21,10 @@ pub fn Plan.walk(self, edit odometer: Odometer, edit settings: List<Setting>) ->
     }
     :except(inner, condition) =>
       inner.walk(edit odometer, edit settings) and not condition.holds(settings)
+    :choice(condition, then, otherwise) => if condition.holds(settings) {
+      then.walk(edit odometer, edit settings)
+    } else {
+      otherwise.walk(edit odometer, edit settings)
+    }
   }
 }

@@ -21,7 +21,8 @@ test "a sweep with more cases than an Int can count starts at once" {
 }
 
 test "a setting can't be crossed with itself" {
-  expect refusal("a=1,2 * a=3") == "7: both sides set a, so a case could get two values for it"
+  expect refusal("a=1,2 * a=3")
+    == "7: both sides set a, which could give it two values (for alternatives, use `+` or `else`)"
   expect refusal("a=1 * b=1 * (c=1 * a=1)").starts_with("11: both sides set a")
 }
 

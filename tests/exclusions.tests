@@ -48,6 +48,6 @@ test "a broken or misplaced exclusion is refused" {
   expect refusal("a=1 except (a=1") == "16: expected `and`, `or` or `)`"
   expect refusal("a=1,2 except a=1 * b=1").starts_with("18: to go on after an exclusion")
   expect refusal("(a=1..3 except a=2) & b=x,y").starts_with("21: a condition inside a pair")
-  expect refusal("a=1 * ((b=1 except a=1) * a=2)").starts_with("25: the right side sets a")
+  expect refusal("a=1 * ((b=1 except a=1) * a=2)").starts_with("25: a can't be set once")
   expect refusal("a=1 except " + each("not ", "(").repeat(10_000)).ends_with("more than 100 deep")
 }
