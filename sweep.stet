@@ -24,9 +24,12 @@ pub type ParseError = scan.ParseError
 pub type Sweep { plan: Frozen<Plan>, labeler: Frozen<Labeler> }
 
 // Reads a sweep. Every mistake in it is reported here, before there are any cases.
-pub fn parse(text: Str) -> Sweep fails ParseError uses nothing {
+//
+// Conditions can leave a setting with just one value. To keep such a setting out of the labels,
+// this tries up to `look_ahead` combinations. If the sweep has more, the setting stays in.
+pub fn parse(text: Str, look_ahead: Size = 100_000) -> Sweep fails ParseError uses nothing {
   root = parser.parse(text)
-  labeler = Labeler.new(root)
+  labeler = Labeler.new(root, look_ahead)
   Sweep { plan: Frozen.of(root), labeler: Frozen.of(labeler) }
 }
 

@@ -1,8 +1,9 @@
 // Labels such as "size=2 mode=a". Any two cases differ in a setting that varies, and no two values
 // have the same notation, so their labels differ too.
 
+import ./odometer { Odometer }
 import ./plan { Plan }
-import ./setting { Setting }
+import ./setting { Setting, lookup }
 
 // This can't be mistaken for any other label, since it has no equals sign.
 const bare_label = "default"
@@ -10,9 +11,33 @@ const bare_label = "default"
 // The names are in the order they were first written, which is their order in every label.
 pub type Labeler { varying: Set<Text> }
 
-pub fn Labeler.new(plan: Plan) -> Labeler {
-  fixed = plan.fixed_settings()
-  Labeler { varying: plan.names.filter(name => not fixed.has(name)) }
+pub fn Labeler.new(plan: Plan, look_ahead: Size) -> Labeler {
+  Labeler { varying: plan.names.difference(fixed_names(plan, look_ahead)) }
+}
+
+// Returns the settings that have the same value in every case. Conditions can add to those that the
+// lists fix, and only the cases themselves show that. So this gives up on them after `look_ahead`
+// combinations, which may leave a label longer than it has to be, but never ambiguous.
+fn fixed_names(plan: Plan, look_ahead: Size) -> Set<Text> {
+  fixed_by_lists = Set.of(plan.fixed_settings().keys())
+  if not plan.has_conditions() { return fixed_by_lists }
+
+  var odometer = Odometer.new(), common: List<Setting>? = none
+  for _ in 0..look_ahead {
+    var settings = List<Setting>()
+    if plan.walk(edit odometer, edit settings) {
+      if common is some(earlier) {
+        settings.retain(setting => lookup(earlier, setting.name) == setting.value)
+      }
+
+      if settings.size == fixed_by_lists.size { break }
+      common = settings
+    }
+
+    if not odometer.advance() { return Set.of((common else []).map(setting => setting.name)) }
+  }
+
+  fixed_by_lists
 }
 
 pub fn Labeler.label(self, settings: [Setting]) -> Text {

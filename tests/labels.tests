@@ -1,3 +1,4 @@
+import sweep
 import ./helpers { labels }
 
 test "a label has just the settings that vary" {
@@ -24,4 +25,20 @@ test "text can't make one label look like another" {
   expect labels(`a=1,"1",""`) == ["a=1", `a="1"`, `a=""`]
   expect labels(`a="x b=y" + a=x * b=y`) == [`a="x b=y"`, "a=x b=y"]
   expect labels(`a="\n","\\n"`) == [`a="\n"`, `a="\\n"`]
+}
+
+test "a setting that conditions leave with one value doesn't vary" {
+  expect labels("a=1,2 * b=x,y except a=1") == ["b=x", "b=y"]
+  expect labels("a=1,2 * b=x if a>0") == ["a=1", "a=2"]
+  expect labels("a=1,2 * b=x,y if a=1 except a=1") == ["default"]
+}
+
+test "a sweep that's larger than the look-ahead is labeled by its lists" {
+  text = "fixed=0 * a=1,2 * b=x,y except a=1"
+  expect sweep.parse(text, look_ahead: 4).cases().map(case => case.label) == ["b=x", "b=y"]
+  expect sweep.parse(text, look_ahead: each(0, 3)).cases().map(case => case.label)
+    == ["a=2 b=x", "a=2 b=y"]
+
+  huge = sweep.parse("fixed=0 * a=1..1e18 * b=x,y except a=1")
+  expect huge.cases().first()?.label == "a=2 b=x"
 }
