@@ -63,3 +63,40 @@ pub fn Case.get(self, name: Str) -> read Value? {
 
   lookup(@settings, name)
 }
+
+// Returns a setting that's a whole number, such as 12 or 1e6.
+pub fn Case.int(self, name: Str) -> Int fails SettingError {
+  @needed(name).to_int() else fail SettingError.not_an_int(name)
+}
+
+// Returns the float that's nearest to a setting's number.
+pub fn Case.float(self, name: Str) -> F64 fails SettingError {
+  @needed(name).to_float() else fail SettingError.not_a_float(name)
+}
+
+pub fn Case.bool(self, name: Str) -> Bool fails SettingError {
+  @needed(name).to_bool() else fail SettingError.not_a_bool(name)
+}
+
+// Returns a setting of any type as it was written, without quotes.
+pub fn Case.text(self, name: Str) -> Text fails SettingError { "{@needed(name)}" }
+
+fn Case.needed(self, name: Str) -> read Value fails SettingError {
+  from self
+
+  @get(name) else fail SettingError.missing(name)
+}
+
+// Why a case couldn't give a setting. Each holds the setting's name.
+pub type SettingError = missing(Text) | not_an_int(Text) | not_a_float(Text) | not_a_bool(Text)
+
+pub SettingError is Shown {
+  fn text(self) -> Text {
+    match self {
+      :missing(name) => "this case doesn't set {name}"
+      :not_an_int(name) => "{name} isn't a whole number that fits in an Int"
+      :not_a_float(name) => "{name} isn't a number that fits in a float"
+      :not_a_bool(name) => "{name} isn't true or false"
+    }
+  }
+}
