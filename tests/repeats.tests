@@ -16,6 +16,7 @@ test "a case with more settings than an earlier one isn't a repeat" {
   expect listed("a=1 + a=1 * b=2 + a=1") == ["a=1", "a=1 b=2"]
   expect listed("a=1 * b=2 + a=1") == ["a=1 b=2", "a=1"]
   expect listed("(a=1 + a=1 * b=2 + a=1) & c=0,0,0") == ["a=1 c=0", "a=1 b=2 c=0"]
+  expect listed("(a=1 * b=2 + a=1) & c=1,2 + a=1 * b=2 * c=2").last() == "a=1 b=2 c=2"
 }
 
 test "values that are spelled differently aren't repeats" {
