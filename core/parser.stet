@@ -39,7 +39,7 @@ pub fn parse(text: Str) -> Plan fails ParseError {
 }
 
 fn Parser.sweep(edit self) -> Plan {
-  inner = @series(:chain)
+  inner = @chain()
   if not eat_keyword(edit @input, "except") { return inner }
 
   @earlier.push(inner)
@@ -52,30 +52,64 @@ fn Parser.sweep(edit self) -> Plan {
   Plan.except(@earlier.remove(@earlier.size - 1), :any(conditions))
 }
 
-// Reads one or more operands with this operator between them.
-fn Parser.series(edit self, operator: Operator) -> Plan {
-  outer_count = @earlier.size
-  var operands = List<Plan>(), offsets = List<Size>()
-  loop {
-    operand = @operand(operator)
-
-    // A side of a plus never shares a case with the next, so only other operands can be tested.
-    if operator == :chain { operands.push(operand) } else { @earlier.push(operand) }
-    offset = next_offset(edit @input)
-    if not @input.eat(operator.symbol) { break }
-    offsets.push(offset)
-  }
-
-  if operator != :chain { operands = @earlier.split_off(outer_count) }
-  @join(operator, operands, offsets)
+fn Parser.chain(edit self) -> Plan {
+  var operands: List<Plan> = [@cross()], offsets = List<Size>()
+  while @eat_operator(:chain, edit offsets) { operands.push(@cross()) }
+  @join(:chain, operands, offsets)
 }
 
-fn Parser.operand(edit self, operator: Operator) -> Plan {
-  match operator {
-    :chain => @series(:cross)
-    :cross => @choice()
-    :pair => @term()
+// The operands wait in `earlier`, so that each one's conditions can test those before it.
+fn Parser.cross(edit self) -> Plan {
+  outer_count = @earlier.size
+  var offsets = List<Size>()
+  loop {
+    operand = @choice()
+    @earlier.push(operand)
+    if not @eat_operator(:cross, edit offsets) { break }
   }
+
+  operands = @earlier.split_off(outer_count)
+  @join(:cross, operands, offsets)
+}
+
+fn Parser.choice(edit self) -> Plan {
+  max_depth max_nesting + 1
+
+  then = @pair()
+  offset = next_offset(edit @input)
+  if not eat_keyword(edit @input, "if") { return then }
+
+  condition = @condition()
+  if @input.skip_to_token() == '&' { fail @input.error("{PlanError.condition_in_pair}") }
+
+  otherwise = if eat_keyword(edit @input, "else") { @choice() } else { Plan.nothing() }
+  Plan.choice(condition, then, otherwise) catch error { fail @input.error_at(offset, "{error}") }
+}
+
+fn Parser.pair(edit self) -> Plan {
+  var operands: List<Plan> = [@term()], offsets = List<Size>()
+  while @eat_operator(:pair, edit offsets) { operands.push(@term()) }
+  @join(:pair, operands, offsets)
+}
+
+fn Parser.term(edit self) -> Plan {
+  if @input.eat_token("(") {
+    inner = @sweep()
+    if not @input.eat_token(")") { fail @unexpected("`)`") }
+    return inner
+  }
+
+  name = read_name(edit @input)
+  if not @input.eat_token("=") { fail @input.error("expected `=` after {name}") }
+  Plan.axis(name, read_values(edit @input))
+}
+
+// If the operator comes next, consumes it and notes where it was.
+fn Parser.eat_operator(edit self, operator: Operator, edit offsets: List<Size>) -> Bool {
+  offset = next_offset(edit @input)
+  if not @input.eat(operator.symbol) { return false }
+  offsets.push(offset)
+  true
 }
 
 // Joins the operands as a balanced tree, so that a long series doesn't make a deep one. `offsets`
@@ -98,32 +132,6 @@ fn Operator.apply(self, take left: Plan, take right: Plan) -> Plan fails PlanErr
     :cross => Plan.cross(left, right)
     :pair => Plan.pair(left, right)
   }
-}
-
-fn Parser.choice(edit self) -> Plan {
-  max_depth max_nesting + 1
-
-  then = @series(:pair)
-  offset = next_offset(edit @input)
-  if not eat_keyword(edit @input, "if") { return then }
-
-  condition = @condition()
-  if @input.skip_to_token() == '&' { fail @input.error("{PlanError.condition_in_pair}") }
-
-  otherwise = if eat_keyword(edit @input, "else") { @choice() } else { Plan.nothing() }
-  Plan.choice(condition, then, otherwise) catch error { fail @input.error_at(offset, "{error}") }
-}
-
-fn Parser.term(edit self) -> Plan {
-  if @input.eat_token("(") {
-    inner = @sweep()
-    if not @input.eat_token(")") { fail @unexpected("`)`") }
-    return inner
-  }
-
-  name = read_name(edit @input)
-  if not @input.eat_token("=") { fail @input.error("expected `=` after {name}") }
-  Plan.axis(name, read_values(edit @input))
 }
 
 fn Parser.unexpected(self, closer: Str) -> ParseError {
