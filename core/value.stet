@@ -7,7 +7,7 @@ pub type Value = number(Number) | bool(Bool) | text(Text)
 
 // An exact number. It keeps its spelling, so that a version such as 3.10 doesn't turn into 3.1, and
 // two Numbers are only `==` if they're spelled alike.
-pub type Number { pub readonly spelling: Text, amount: Unbounded }
+pub type Number { pub readonly spelling: Text, internal readonly amount: Unbounded }
 
 pub Number is Equal
 

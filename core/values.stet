@@ -1,5 +1,6 @@
 // What comes after an equals sign: a list of values and ranges, such as `1,2,10..100 by 10`.
 
+import decimal { Unbounded }
 import ./range { Count, Range }
 import ./value { Value }
 
@@ -8,23 +9,25 @@ pub type Item = single(Value) | range(Range)
 // An item, and the index that its first value has in the whole list.
 type Run { start: Int, item: Item }
 
-// The ranges are never spelled out. The last two fields let `find` avoid a search of a long list.
+// The ranges are never spelled out. The last three fields save searching a long list.
 pub type Values {
   runs: List<Run>,
   pub readonly size: Count,
   indexes_of_singles: Map<Value, List<Int>>,
+  amounts_of_singles: Set<Unbounded>,
   ranges: List<(Int, Range)>,
 }
 
 // Returns none if there are no values, or too many to count in an Int.
 pub fn Values.of(items: [Item]) -> Values? {
-  var runs = List<Run>(), size = 0
-  var indexes_of_singles = Map<Value, List<Int>>(), ranges = List<(Int, Range)>()
+  var runs = List<Run>(), ranges = List<(Int, Range)>(), size = 0
+  var indexes_of_singles = Map<Value, List<Int>>(), amounts_of_singles = Set<Unbounded>()
   for item in items {
     runs.push(Run { start: size, item })
     match item {
       :single(value) => {
         indexes_of_singles.get_or_insert(value, []).push(size)
+        if value is :number(number) { amounts_of_singles.add(number.amount) }
         size = try size.checked_add(1)
       }
       :range(range) => {
@@ -34,7 +37,7 @@ pub fn Values.of(items: [Item]) -> Values? {
     }
   }
 
-  Values { runs, size: try Count.of(size), indexes_of_singles, ranges }
+  Values { runs, size: try Count.of(size), indexes_of_singles, amounts_of_singles, ranges }
 }
 
 pub fn Values.at(self, index: Int) -> Value {
@@ -49,14 +52,13 @@ pub fn Values.at(self, index: Int) -> Value {
 
 // Whether the list has this value. A number may be spelled another way.
 pub fn Values.has_match(self, value: Value) -> Bool {
-  if @indexes_of_singles.has(value) { return true }
-  :number(number) = value else return false
-  @ranges.any(((_, range)) => range.find(number) is not none)
-    or @indexes_of_singles.any((single, _) => single.matches(value))
+  :number(number) = value else return @indexes_of_singles.has(value)
+  @amounts_of_singles.has(number.amount)
+    or @ranges.any(((_, range)) => range.find(number) is not none)
 }
 
 pub fn Values.has_numbers(self) -> Bool {
-  not @ranges.is_empty() or @indexes_of_singles.any((single, _) => single is :number(_))
+  not @ranges.is_empty() or not @amounts_of_singles.is_empty()
 }
 
 pub fn Values.items(self) -> List<Item> { @runs.map(run => run.item) }

@@ -51,3 +51,7 @@ test "a broken or misplaced exclusion is refused" {
   expect refusal("a=1 * ((b=1 except a=1) * a=2)").starts_with("25: a can't be set once")
   expect refusal("a=1 except " + each("not ", "(").repeat(10_000)).ends_with("more than 100 deep")
 }
+
+test "zero matches however it's written" {
+  expect listed("n=0,-0,0.0,0e5,-1..1 except n={each("0", "-0.0", "0..0")}") == ["n=-1", "n=1"]
+}
