@@ -7,7 +7,7 @@ import ./core/labels { Labeler }
 import ./core/odometer { Odometer }
 import ./core/parser
 import ./core/plan { Plan }
-import ./core/setting { lookup }
+import ./core/setting { are_distinct, lookup }
 import ./core/value
 
 // A number, a Bool or a text.
@@ -41,6 +41,9 @@ pub type Cases { sweep: Sweep, odometer: Odometer?, yielded: Int }
 
 pub Cases is Iterator {
   fn next(edit self) -> Case? uses nothing {
+    claim if result is some(case) { are_distinct(case.settings) }
+    claim if result is some(case) { case.number == old @yielded + 1 and @yielded == case.number }
+
     loop {
       edit odometer = try @odometer
       var settings = List<Setting>()

@@ -1,11 +1,11 @@
 // A sweep as a tree. The functions that build one refuse any that could give a bad case.
 
-part repeats, rows, walk
+part repeats, rows, rules, walk
 
 import ./condition { Condition }
 import ./odometer { Odometer }
 import ./range { Count }
-import ./setting { Setting, lookup }
+import ./setting { Setting, are_distinct, lookup }
 import ./value { Value }
 import ./values { Values }
 
@@ -15,6 +15,10 @@ pub type Plan {
   tested: Set<Text>,  // The settings that its conditions look at.
   length: Count?,  // Its rows, unless it has a condition or more than an Int can count.
 }
+  claim every name: Text { @names.has(name) == @shape.may_set(name) }
+  claim @shape.keeps_names_apart()
+  claim @shape.pairs_evenly()
+  claim if @length is some(length) { @shape.has_rows(length) }
 
 type Shape =
   | nothing
@@ -72,6 +76,16 @@ pub fn Plan.cross(take left: Plan, take right: Plan) -> Plan fails PlanError {
 
 // Each case of `left` with the case of `right` that's in the same position.
 pub fn Plan.pair(take left: Plan, take right: Plan) -> Plan fails PlanError {
+  claim succeeds
+    == (old (are_apart(left.names, right.names)
+      and not left.has_conditions()
+      and not right.has_conditions()
+      and left.length is not none
+      and left.length == right.length))
+  claim if succeeds {
+    result.length == old left.length and result.length == old right.length
+  }
+
   if shared_name(left.names, right.names) is some(name) { fail PlanError.set_twice(name) }
   if left.has_conditions() or right.has_conditions() { fail PlanError.condition_in_pair }
 
@@ -153,6 +167,8 @@ fn product(first: Count?, second: Count?) -> Count? {
 }
 
 fn shared_name(first: Set<Text>, second: Set<Text>) -> Text? {
+  claim (result is none) == are_apart(first, second)
+
   for name in second {
     if first.has(name) { return name }
   }

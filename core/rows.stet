@@ -9,6 +9,9 @@ fn no_rows() -> never { panic("only a plan with a length has rows") }
 
 // Adds the settings of one row.
 fn Plan.add_row(self, index: Int, edit settings: List<Setting>) {
+  proved require @can_extend(settings)
+  claim @extended(old settings, settings)
+
   match @shape {
     :nothing => {}
     :axis(name, values) => settings.push(Setting { name, value: values.at(index) })

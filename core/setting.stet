@@ -12,3 +12,8 @@ pub fn lookup(settings: [Setting], name: Str) -> read Value? {
 
   none
 }
+
+// No two of the settings have the same name.
+pub spec fn are_distinct(settings: [Setting]) -> Bool {
+  settings.all_distinct(setting => setting.name)
+}

@@ -5,6 +5,9 @@ part of plan
 // Adds the settings that the odometer stands at, and returns whether they make a case. It stops
 // choosing as soon as they can't, so the odometer skips all that would have followed.
 pub fn Plan.walk(self, edit odometer: Odometer, edit settings: List<Setting>) -> Bool {
+  proved require @can_extend(settings)
+  claim @extended(old settings, settings)
+
   match @shape {
     :nothing => true
     :axis(_, _) | :pair(_, _) => {
