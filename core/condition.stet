@@ -1,6 +1,6 @@
 // A test of a case's settings, such as `mode=a,b and size>4`.
 
-import ./setting { Setting, lookup }
+import ./setting { Setting, lookup, value_of }
 import ./value { Value }
 import ./values { Values }
 
@@ -26,6 +26,8 @@ pub table Relation | symbol: Str {
 
 // A test of a setting that the case doesn't have is false, whatever its relation.
 pub fn Condition.holds(self, settings: [Setting]) -> Bool {
+  claim result == @is_met(settings)
+
   match self {
     :one_of(name, values) => lookup(settings, name) is some(value) and values.has_match(value)
     :none_of(name, values) => lookup(settings, name) is some(value) and not values.has_match(value)
@@ -42,6 +44,8 @@ pub fn Condition.holds(self, settings: [Setting]) -> Bool {
 
 // Returns the names of the settings that the condition looks at.
 pub fn Condition.names(self) -> Set<Text> {
+  claim every name: Text { result.has(name) == @mentions(name) }
+
   var names = Set<Text>()
   match self {
     :one_of(name, _) | :none_of(name, _) | :compare(name, _, :constant(_)) => names.add(name)
@@ -70,4 +74,49 @@ fn Relation.holds(self, left: Value, right: Value) -> Bool {
 
 fn order(left: Value, right: Value) -> Int? {
   if left is :number(a) and right is :number(b) { a.compare(b) } else { none }
+}
+
+// What a condition means, for claims.
+pub spec fn Condition.is_met(self, settings: [Setting]) -> Bool {
+  match self {
+    :one_of(name, values) => value_of(settings, name) is some(value) and values.has_match(value)
+    :none_of(name, values) =>
+      value_of(settings, name) is some(value) and not values.has_match(value)
+    :compare(name, relation, :constant(other)) =>
+      value_of(settings, name) is some(value) and relation.holds(value, other)
+    :compare(name, relation, :setting(other_name)) => value_of(settings, name) is some(value)
+      and value_of(settings, other_name) is some(other)
+      and relation.holds(value, other)
+    :negation(inner) => not inner.is_met(settings)
+    :all(parts) => every part in parts { part.is_met(settings) }
+    :any(parts) => any part in parts { part.is_met(settings) }
+  }
+}
+
+pub spec fn Condition.mentions(self, name: Text) -> Bool {
+  match self {
+    :one_of(own, _) | :none_of(own, _) | :compare(own, _, :constant(_)) => name == own
+    :compare(own, _, :setting(other)) => name == own or name == other
+    :negation(inner) => inner.mentions(name)
+    :all(parts) | :any(parts) => any part in parts { part.mentions(name) }
+  }
+}
+
+// A condition isn't affected by the settings that it doesn't mention.
+pub proof fn only_mentions_matter(condition: Condition, a: [Setting], b: [Setting]) {
+  require every name: Text {
+    if condition.mentions(name) { value_of(a, name) == value_of(b, name) }
+  }
+
+  claim condition.is_met(a) == condition.is_met(b)
+
+  match condition {
+    :negation(inner) => only_mentions_matter(inner, a, b)
+    :all(parts) | :any(parts) => {
+      prove every part in parts { part.is_met(a) == part.is_met(b) } by {
+        only_mentions_matter(part, a, b)
+      }
+    }
+    else => {}
+  }
 }

@@ -6,6 +6,8 @@ pub data Setting { name: Text, value: Value }
 pub fn lookup(settings: [Setting], name: Str) -> read Value? {
   from settings
 
+  claim result == value_of(settings, name)
+
   for setting in settings {
     if setting.name == name { return setting.value }
   }
@@ -16,4 +18,8 @@ pub fn lookup(settings: [Setting], name: Str) -> read Value? {
 // No two of the settings have the same name.
 pub spec fn are_distinct(settings: [Setting]) -> Bool {
   settings.all_distinct(setting => setting.name)
+}
+
+pub spec fn value_of(settings: [Setting], name: Str) -> Value? {
+  settings.first_where(setting => setting.name == name)?.value
 }

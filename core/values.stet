@@ -40,12 +40,14 @@ pub fn Values.of(items: [Item]) -> Values? {
   Values { runs, size: try Count.of(size), indexes_of_singles, amounts_of_singles, ranges }
 }
 
-pub fn Values.at(self, index: Int) -> Value {
-  require 0 <= index < @size
+pub fn Values.at(self, index: Int) -> Value { @get(index) else panic("the index is out of range") }
+
+pub fn Values.get(self, index: Int) -> Value? {
+  if not (0 <= index < @size) { return none }
 
   run = @runs[@runs.partition_point(each => each.start <= index) - 1]
   match run.item {
-    :single(value) => value
+    :single(value) => some(value)
     :range(range) => :number(range.at(index - run.start))
   }
 }
