@@ -1,11 +1,11 @@
 // A sweep as a tree. The functions that build one refuse any that could give a bad case.
 
-part repeats, rows, rules, walk
+part lemmas, repeats, rows, rules, walk
 
-import ./condition { Condition }
+import ./condition { Condition, only_mentions_matter }
 import ./odometer { Odometer }
 import ./range { Count }
-import ./setting { Setting, are_distinct, lookup }
+import ./setting { Setting, are_distinct, lookup, value_of }
 import ./value { Value }
 import ./values { Values }
 
@@ -16,7 +16,9 @@ pub type Plan {
   length: Count?,  // Its rows, unless it has a condition or more than an Int can count.
 }
   claim every name: Text { @names.has(name) == @shape.may_set(name) }
+  claim every name: Text { @tested.has(name) == @shape.may_test(name) }
   claim @shape.keeps_names_apart()
+  claim @shape.sets_before_testing()
   claim @shape.pairs_evenly()
   claim if @length is some(length) { @shape.has_rows(length) }
 

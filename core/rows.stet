@@ -9,19 +9,27 @@ fn no_rows() -> never { panic("only a plan with a length has rows") }
 
 // Adds the settings of one row.
 fn Plan.add_row(self, index: Int, edit settings: List<Setting>) {
+  require 0 <= index < @row_count()
   proved require @can_extend(settings)
   claim @extended(old settings, settings)
+  claim @is_row(index, settings)
 
   match @shape {
     :nothing => {}
     :axis(name, values) => settings.push(Setting { name, value: values.at(index) })
     :cross(left, right) => {
       left.add_row(index / right.row_count(), edit settings)
+      spec midway = settings
       right.add_row(index % right.row_count(), edit settings)
+      proof other_settings_stay(right, midway, settings)
+      proof row_stays(left, index / right.row_count(), midway, settings)
     }
     :pair(left, right) => {
       left.add_row(index, edit settings)
+      spec midway = settings
       right.add_row(index, edit settings)
+      proof other_settings_stay(right, midway, settings)
+      proof row_stays(left, index, midway, settings)
     }
     :chain(left, right) => if index < left.row_count() {
       left.add_row(index, edit settings)

@@ -12,6 +12,29 @@ spec fn Shape.may_set(self, name: Text) -> Bool {
   }
 }
 
+spec fn Shape.may_test(self, name: Text) -> Bool {
+  match self {
+    :nothing | :axis(_, _) => false
+    :cross(left, right) | :pair(left, right) | :chain(left, right) =>
+      left.tested.has(name) or right.tested.has(name)
+    :except(inner, condition) => inner.tested.has(name) or condition.mentions(name)
+    :choice(condition, then, otherwise) =>
+      condition.mentions(name) or then.tested.has(name) or otherwise.tested.has(name)
+  }
+}
+
+// Nothing is set after a condition has tested it, so a condition's answer stays true of the whole
+// case.
+spec fn Shape.sets_before_testing(self) -> Bool {
+  match self {
+    :cross(left, right) | :pair(left, right) => are_apart(left.tested, right.names)
+    :choice(condition, _, _) => every name: Text {
+      not (condition.mentions(name) and @may_set(name))
+    }
+    :nothing | :axis(_, _) | :chain(_, _) | :except(_, _) => true
+  }
+}
+
 // Two plans that add to the same case have no setting in common.
 spec fn Shape.keeps_names_apart(self) -> Bool {
   match self {
@@ -41,6 +64,50 @@ spec fn Shape.has_rows(self, count: Int) -> Bool {
 
 spec fn are_apart(first: Set<Text>, second: Set<Text>) -> Bool {
   every name in second { not first.has(name) }
+}
+
+// What a plan means: whether it describes a case with these settings.
+pub spec fn Plan.allows(self, settings: [Setting]) -> Bool {
+  match @shape {
+    :nothing => true
+    :axis(_, _) | :pair(_, _) => @length is some(length)
+      and any index in 0..length { @is_row(index, settings) }
+    :cross(left, right) => left.allows(settings) and right.allows(settings)
+    :chain(left, right) => (left.allows(settings) and @has_only(left, settings))
+      or (right.allows(settings) and @has_only(right, settings))
+    :except(inner, condition) => inner.allows(settings) and not condition.is_met(settings)
+    :choice(condition, then, otherwise) => if condition.is_met(settings) {
+      then.allows(settings) and @has_only(then, settings)
+    } else {
+      otherwise.allows(settings) and @has_only(otherwise, settings)
+    }
+  }
+}
+
+// Whether the plan has these settings in this position. Both sides of a pair use the same one.
+spec fn Plan.is_row(self, index: Int, settings: [Setting]) -> Bool {
+  match @shape {
+    :nothing => index == 0
+    :axis(name, values) => 0 <= index < values.size
+      and values.get(index) is some(value)
+      and value_of(settings, name) == value
+    :cross(left, right) => right.length is some(width)
+      and left.is_row(index / width, settings)
+      and right.is_row(index % width, settings)
+    :pair(left, right) => left.is_row(index, settings) and right.is_row(index, settings)
+    :chain(left, right) => left.length is some(length)
+      and if index < length {
+        left.is_row(index, settings) and @has_only(left, settings)
+      } else {
+        right.is_row(index - length, settings) and @has_only(right, settings)
+      }
+    :except(_, _) | :choice(_, _, _) => false
+  }
+}
+
+// Of the plan's names, the settings have only those of this branch.
+spec fn Plan.has_only(self, branch: Plan, settings: [Setting]) -> Bool {
+  every name in @names { branch.names.has(name) or value_of(settings, name) is none }
 }
 
 // The settings so far are sound, and leave the plan's names free.

@@ -17,12 +17,26 @@ pub type Values {
   amounts_of_singles: Set<Unbounded>,
   ranges: List<(Int, Range)>,
 }
+  claim are_laid_out(@runs, @size)
+
+// The runs cover the indexes from 0 up to `size`, with no gaps.
+spec fn are_laid_out(runs: [Run], size: Int) -> Bool {
+  (every i, run in runs { run.start == end_of(runs, i) }) and size == end_of(runs, runs.size)
+}
+
+// The index that comes after the first few runs.
+spec fn end_of(runs: [Run], count: Int) -> Int {
+  previous = runs.get(count - 1) else return 0
+  previous.start + if previous.item is :range(range) { range.size } else { 1 }
+}
 
 // Returns none if there are no values, or too many to count in an Int.
 pub fn Values.of(items: [Item]) -> Values? {
   var runs = List<Run>(), ranges = List<(Int, Range)>(), size = 0
   var indexes_of_singles = Map<Value, List<Int>>(), amounts_of_singles = Set<Unbounded>()
   for item in items {
+    invariant are_laid_out(runs, size)
+
     runs.push(Run { start: size, item })
     match item {
       :single(value) => {
@@ -43,6 +57,8 @@ pub fn Values.of(items: [Item]) -> Values? {
 pub fn Values.at(self, index: Int) -> Value { @get(index) else panic("the index is out of range") }
 
 pub fn Values.get(self, index: Int) -> Value? {
+  claim (result is none) == not (0 <= index < @size)
+
   if not (0 <= index < @size) { return none }
 
   run = @runs[@runs.partition_point(each => each.start <= index) - 1]

@@ -1,0 +1,66 @@
+// Why the part of a case that one plan has made stays right while other plans add to it.
+
+part of plan
+
+proof fn other_settings_stay(plan: Plan, before: [Setting], after: [Setting]) {
+  require plan.extended(before, after)
+
+  claim every name: Text {
+    plan.names.has(name) or value_of(before, name) == value_of(after, name)
+  }
+}
+
+proof fn row_stays(plan: Plan, index: Int, a: [Setting], b: [Setting]) {
+  require every name in plan.names { value_of(a, name) == value_of(b, name) }
+
+  claim plan.is_row(index, a) == plan.is_row(index, b)
+
+  match plan.shape {
+    :axis(name, _) => {
+      prove plan.names.has(name)
+      prove value_of(a, name) == value_of(b, name)
+    }
+    :cross(left, right) => if right.length is some(width) {
+      row_stays(left, index / width, a, b)
+      row_stays(right, index % width, a, b)
+    }
+    :pair(left, right) => {
+      row_stays(left, index, a, b)
+      row_stays(right, index, a, b)
+    }
+    :chain(left, right) => if left.length is some(length) {
+      row_stays(left, index, a, b)
+      row_stays(right, index - length, a, b)
+    }
+    else => {}
+  }
+}
+
+proof fn case_stays(plan: Plan, a: [Setting], b: [Setting]) {
+  require every name in plan.names { value_of(a, name) == value_of(b, name) }
+  require every name in plan.tested { value_of(a, name) == value_of(b, name) }
+
+  claim plan.allows(a) == plan.allows(b)
+
+  match plan.shape {
+    :nothing => {}
+    :axis(_, _) | :pair(_, _) => if plan.length is some(length) {
+      prove every index in 0..length { plan.is_row(index, a) == plan.is_row(index, b) } by {
+        row_stays(plan, index, a, b)
+      }
+    }
+    :cross(left, right) | :chain(left, right) => {
+      case_stays(left, a, b)
+      case_stays(right, a, b)
+    }
+    :except(inner, condition) => {
+      case_stays(inner, a, b)
+      only_mentions_matter(condition, a, b)
+    }
+    :choice(condition, then, otherwise) => {
+      case_stays(then, a, b)
+      case_stays(otherwise, a, b)
+      only_mentions_matter(condition, a, b)
+    }
+  }
+}
