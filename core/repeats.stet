@@ -31,6 +31,12 @@ fn Plan.stays_within(self, branch: Plan, settings: [Setting]) -> Bool {
 
 // Returns the first row from `start` on that has just these settings.
 fn Plan.find_row(self, settings: [Setting], start: Int) -> Int? {
+  require start >= 0
+
+  claim terminates
+  claim if result is some(row) { row >= start }
+
+  // allow(deep-input): the parser limits a plan's nesting, and balances its long series.
   match @shape {
     :nothing => if start == 0 { 0 } else { none }
     :axis(name, values) => values.find(try lookup(settings, name), start)
@@ -50,6 +56,10 @@ fn Plan.find_row(self, settings: [Setting], start: Int) -> Int? {
 
 // A cross has a block of rows for each of the left's rows, and `start` may be partway through one.
 fn find_crossed_row(left: Plan, right: Plan, settings: [Setting], start: Int) -> Int? {
+  require start >= 0
+
+  claim if result is some(row) { row >= start }
+
   width = right.row_count()
   block = start / width
   first = try right.find_row(settings, 0)
@@ -60,8 +70,12 @@ fn find_crossed_row(left: Plan, right: Plan, settings: [Setting], start: Int) ->
 
 // Each side skips ahead to the other's next match, until they meet.
 fn find_paired_row(left: Plan, right: Plan, settings: [Setting], start: Int) -> Int? {
+  claim if result is some(found) { found >= start }
+
   var row = start
   loop {
+    decreases Int.max_value() - row
+
     left_row = try left.find_row(settings, row)
     row = try right.find_row(settings, left_row)
     if row == left_row { return row }

@@ -90,6 +90,8 @@ pub fn Values.only(self) -> Value? {
 
 // Returns the first index from `start` on that has this value, spelled the same way.
 pub fn Values.find(self, value: Value, start: Int) -> Int? {
+  claim if result is some(index) { index >= start }
+
   single = @find_single(value, start)
   ranged = @find_in_ranges(value, start) else return single
   min(single else ranged, ranged)
