@@ -50,7 +50,14 @@ fn read_item(edit input: Scanner) -> Item {
   if input.peek_byte() == '.' { fail input.error("a range has just two dots") }
 
   last = read_number(edit input)
-  step = if eat_keyword(edit input, "by") { read_number(edit input) } else { Number.of_int(1) }
+  has_step = eat_keyword(edit input, "by")
+
+  // With a step of 1, `0.1..0.5` would quietly be just 0.1.
+  if not has_step and (first.places() > 0 or last.places() > 0) {
+    fail input.error_at(start, "a range with decimals needs a step, such as `by 0.1`")
+  }
+
+  step = if has_step { read_number(edit input) } else { Number.of_int(1) }
   :range(Range.new(first, last, step) catch error { fail input.error_at(start, error.message) })
 }
 
