@@ -21,14 +21,12 @@ fn Plan.add_row(self, index: Int, edit settings: List<Setting>) {
       left.add_row(index / right.row_count(), edit settings)
       spec midway = settings
       right.add_row(index % right.row_count(), edit settings)
-      proof other_settings_stay(right, midway, settings)
       proof row_stays(left, index / right.row_count(), midway, settings)
     }
     :pair(left, right) => {
       left.add_row(index, edit settings)
       spec midway = settings
       right.add_row(index, edit settings)
-      proof other_settings_stay(right, midway, settings)
       proof row_stays(left, index, midway, settings)
     }
     :chain(left, right) => if index < left.row_count() {

@@ -35,8 +35,6 @@ pub fn Values.of(items: [Item]) -> Values? {
   var runs = List<Run>(), ranges = List<(Int, Range)>(), size = 0
   var indexes_of_singles = Map<Value, List<Int>>(), amounts_of_singles = Set<Unbounded>()
   for item in items {
-    invariant are_laid_out(runs, size)
-
     runs.push(Run { start: size, item })
     match item {
       :single(value) => {
