@@ -15,3 +15,14 @@ SPEC.md doesn't settle these. Each says what the package does today.
 5. The same text always gives me the same cases, in the same order.
 6. No two cases have the same label, and a label has just the settings that vary.
 7. I can start on a huge sweep without waiting for all its cases, or holding them in memory.
+
+## Other rules
+- A name starts with a letter or `_`, and goes on like text without quotes. It can't be `and`, `by`, `else`, `except`, `if`, `not` or `or`, though a value can.
+- Names and text are compared exactly, with no folding of case or accents.
+- One list may mix types, as in `jobs=auto,1,8`. Only numbers are less or greater than anything, and such a test is refused for a setting that's never a number.
+- A range steps by 1 unless it says otherwise. One with a fraction at either end needs a step, and so does one that counts down.
+- A range's values are spelled plainly, so `01..03` gives `1`, `2` and `3`. They have to fit in an Int when counted in units of their last decimal place, of which there can be 18.
+- A list, or a side of a pair, can have as many values as an Int can count. A whole sweep has no limit.
+- A repeated value keeps its position for pairing. Repeated cases are dropped afterward.
+- Parentheses, `not` and `else` can nest 100 deep, so that no text can overflow the stack.
+- Empty text is refused. A sweep whose cases are all excluded isn't, and yields nothing.

@@ -1,2 +1,83 @@
 # sweep
-Turns a line such as `size=1,2,4 * (mode=a,b & depth=3,5)` into numbered, labeled sets of settings.
+A Stet package that turns one short line into the cases of a benchmark, a simulation or a build matrix.
+
+```stet
+import local/sweep
+
+fn main() {
+  experiment = sweep.parse("data=mnist * size=1,2,4 * (mode=a,b & depth=3,5) except size=4 and mode=b")
+  for case in experiment.cases() {
+    Console.print("{case.number}. {case.label} has {case.int("size") * case.int("depth")} cells")
+  }
+}
+```
+```text
+1. size=1 mode=a depth=3 has 3 cells
+2. size=1 mode=b depth=5 has 5 cells
+3. size=2 mode=a depth=3 has 6 cells
+4. size=2 mode=b depth=5 has 10 cells
+5. size=4 mode=a depth=3 has 12 cells
+```
+To use it, run `stet add FOLDER local/sweep` in your project, where FOLDER is this one. To try the notation first, build the demo:
+
+    stet build demo/main.stet -o tmp/demo
+    tmp/demo 'opt=sgd,adam * momentum=0,0.9 if opt=sgd * seed=1..3'
+
+## The notation
+The operators are listed from the tightest to the loosest, and parentheses group them. Spaces and line breaks between them don't matter.
+
+| Write | To get |
+|-|-|
+| `size=1,2,4` | A case for each value |
+| `n=1..3`, `p=0..1 by 0.25`, `n=9..1 by -4` | A range, which includes its end if a step lands there. Decimals are exact. A list can hold ranges, as in `n=0,10..12` |
+| `mode=a,b & depth=3,5` | Pairs by position. The sides must be equally long, and can't contain conditions |
+| `opt=sgd,adam * momentum=0,0.9 if opt=sgd` | A setting that's added only where the condition holds. The other cases go without it |
+| `opt=sgd,adam * rate=0.1 if opt=sgd else rate=1e-3` | The same, with something else for the other cases |
+| `size=1,2 * mode=a,b` | Every combination, with the last setting changing fastest |
+| `size=1,2 + mode=a` | One sweep after another. A case that has already come isn't repeated |
+| `a=1,2 * b=1,2 except a=2 and b=1` | Only the cases that don't match. It covers all that's before it, back to its opening parenthesis, and may be repeated |
+
+**Values** are numbers (`8`, `-0.5`, `1e-3`), `true` and `false`, or text (`gcc-12`, `data/a.txt`). Text needs double quotes if it looks like another type, contains `..`, or has anything but letters, digits and `_ - . / : @ %`. Quoted text has the escapes `\"`, `\\`, `\n`, `\t` and `\u{hex}`. A number keeps its spelling, so `python=3.1,3.10` is two cases.
+
+**Conditions** are tests such as `mode=a,b`, `mode!=a`, `n=1..5`, `n<4` (also `<=`, `>` and `>=`) and `low>=$high`, where `$` names another setting. Combine them with `not`, `and`, `or` and parentheses.
+- They can test the settings to their left. A name or a value that isn't there is refused, since it's likely a typo.
+- They compare numbers by amount, so to tell `3.1` from `3.10`, quote them everywhere.
+- A test of a setting that the case doesn't have is false, even with `!=`.
+
+The two sides of a `*` or an `&` can't set the same name. To give it different values in different cases, use `+` or `else`.
+
+## Labels
+A label lists the settings that aren't the same in every case, in the order they were first written, as in `size=2 mode=a`. A case with none of those is called `default`.
+
+If conditions leave a setting with just one value, it's left out too. To find that out, `parse` tries up to 100,000 combinations, or as many as its `look_ahead` argument says. If the sweep has more, such a setting stays in the labels.
+
+## Calls
+| Call | What it does |
+|-|-|
+| `sweep.parse(text)` | Returns a Sweep, or fails with a ParseError that has a `message`, a `line` and a `column` |
+| `experiment.cases()` | Returns an iterator, for a `for` loop or for `next()`, `count()` and `list()` |
+| `case.number`, `case.label` | Its number, counted from 1, and its label |
+| `case.settings` | All its settings, each with a `name` and a `value` |
+| `case.int(name)`, `float`, `bool`, `text` | Returns a setting, or fails with a SettingError if it's missing or isn't of that type. `text` takes any type |
+| `case.get(name)` | Returns a Value, which is `:number`, `:bool` or `:text`, or none if the case doesn't have it |
+
+## Size
+Cases are made one at a time and aren't remembered, so `a=1..1e18 * b=1..1e18` starts at once. The demo printed a million cases of five settings in 1.5 seconds and under 15 MB. Two things take longer:
+- An exclusion tries each case that it covers, so put it in parentheses with just the settings that it tests: `(a=1,2 except a=1) * b=1..1e18`.
+- Each case after a `+` is checked against the earlier parts. A chain of 10,000 parts took 4 seconds.
+
+## What's proved
+These hold for every sweep, as the parser has read it:
+- The two sides of a pair are equally long, and the pair is as long as each of them. Each case takes the same position from both.
+- No case has two settings of the same name.
+- Every case is one that the sweep describes. It breaks no exclusion that covers it, and it has the settings of an `if` or an `else` only where that branch applies.
+- Cases are numbered consecutively.
+
+The compiler also checks that parsing and making cases use no clock, randomness or other outside input, so the same text always gives the same cases in the same order.
+
+## What's only tested
+- Reading the text, working out a list's or a range's values, and comparing one value with another.
+- That no case is missed or repeated, and their order.
+- That labels are different, and have just the settings that vary.
+
+Thousands of generated sweeps are compared with a plain model in tests/model.tests. Indexes and arithmetic that aren't proved safe are checked at run time.
