@@ -73,7 +73,7 @@ These hold for every sweep, as the parser has read it:
 - Every case is one that the sweep describes. It breaks no exclusion that covers it, and it has the settings of an `if` or an `else` only where that branch applies.
 - Cases are numbered consecutively.
 
-The compiler also checks that parsing and making cases use no clock, randomness or other outside input, so the same text always gives the same cases in the same order.
+Reading any text comes to an end. The compiler also checks that parsing and making cases use no clock, randomness or other outside input, so the same text always gives the same cases in the same order.
 
 ## What's only tested
 - Reading the text, working out a list's or a range's values, and comparing one value with another.

@@ -21,6 +21,8 @@ const max_nesting = 100
 // `earlier` has the plans whose settings a case will have by this point in the text, which are the
 // ones that a condition may test.
 type Parser { input: Scanner, earlier: List<Plan> = [] }
+  // It never moves back, so each loop that consumes a token ends.
+  claim every method { @input.remaining() <= old @input.remaining() }
 
 table Operator | symbol: Str {
   chain        | "+"
@@ -29,6 +31,8 @@ table Operator | symbol: Str {
 }
 
 pub fn parse(text: Str) -> Plan fails ParseError {
+  claim terminates
+
   var parser = Parser { input: scan.new(text) }
   plan = parser.sweep() catch TooDeep {} {
     fail parser.input.error("a sweep can't be nested more than {max_nesting} deep")

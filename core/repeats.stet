@@ -36,10 +36,10 @@ fn Plan.find_row(self, settings: [Setting], start: Int) -> Int? {
   claim terminates
   claim if result is some(row) { row >= start }
 
-  // allow(deep-input): the parser limits a plan's nesting, and balances its long series.
   match @shape {
     :nothing => if start == 0 { 0 } else { none }
     :axis(name, values) => values.find(try lookup(settings, name), start)
+    // allow(deep-input): the parser limits a plan's nesting, and balances its long series.
     :cross(left, right) => find_crossed_row(left, right, settings, start)
     :pair(left, right) => find_paired_row(left, right, settings, start)
     :chain(left, right) => {

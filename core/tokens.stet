@@ -10,6 +10,8 @@ const keywords: List<Text> = ["and", "by", "else", "except", "if", "not", "or"]
 
 // Skips whitespace, and returns where the next token starts.
 pub fn next_offset(edit input: Scanner) -> Size {
+  claim input.remaining() <= old input.remaining()
+
   _ = input.skip_to_token()
   input.offset()
 }
@@ -20,6 +22,8 @@ pub fn eat_keyword(edit input: Scanner, keyword: Str) -> Bool {
 }
 
 pub fn read_name(edit input: Scanner) -> Text {
+  claim input.remaining() <= old input.remaining()
+
   start = next_offset(edit input)
   name = read_word(edit input)
   starts_well = name.chars.first() is some(first) and (first == '_' or unicode.is_letter(first))
@@ -32,6 +36,8 @@ pub fn read_name(edit input: Scanner) -> Text {
 }
 
 pub fn read_values(edit input: Scanner) -> Values {
+  claim input.remaining() <= old input.remaining()
+
   start = next_offset(edit input)
   var items: List<Item> = [read_item(edit input)]
   while input.eat_token(",") { items.push(read_item(edit input)) }
@@ -39,6 +45,8 @@ pub fn read_values(edit input: Scanner) -> Values {
 }
 
 fn read_item(edit input: Scanner) -> Item {
+  claim input.remaining() <= old input.remaining()
+
   start = next_offset(edit input)
   value = read_value(edit input)
   if not input.eat_token("..") { return :single(value) }
@@ -62,11 +70,15 @@ fn read_item(edit input: Scanner) -> Item {
 }
 
 pub fn read_number(edit input: Scanner) -> Number {
+  claim input.remaining() <= old input.remaining()
+
   start = next_offset(edit input)
   Number.read(read_word(edit input)) else fail input.error_at(start, "expected a number")
 }
 
 fn read_value(edit input: Scanner) -> Value {
+  claim input.remaining() <= old input.remaining()
+
   if input.skip_to_token() == '"' { return :text(read_quoted(edit input)) }
 
   word = read_word(edit input)
@@ -75,6 +87,8 @@ fn read_value(edit input: Scanner) -> Value {
 }
 
 fn read_word(edit input: Scanner) -> Text {
+  claim input.remaining() <= old input.remaining()
+
   word: Text = leading_word(input.rest)
   _ = input.eat(word)
   word
@@ -98,6 +112,8 @@ fn skip_word(text: Str) -> Str { unicode.split_prefix_where(text, is_word_char).
 fn before_dots(word: Str) -> Str { word.cut_text("..").0 }
 
 fn read_quoted(edit input: Scanner) -> Text {
+  claim input.remaining() <= old input.remaining()
+
   start = input.offset()
   _ = input.eat("\"")
   var text = ""
@@ -114,6 +130,8 @@ fn read_quoted(edit input: Scanner) -> Text {
 
 // Reads what follows a backslash.
 fn read_escape(edit input: Scanner) -> Char {
+  claim input.remaining() <= old input.remaining()
+
   if input.eat("\"") { return '"' }
   if input.eat("\\") { return '\\' }
   if input.eat("n") { return '\n' }
