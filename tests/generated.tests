@@ -1,100 +1,168 @@
-// Compares the package with the model, on generated sweeps. They have few names and values, so that
-// their cases often repeat.
+// Compares the package with the model, on generated sweeps. Each has few names and values, so that
+// its cases often repeat.
 
 import random { Rng }
-import sweep
-import ./helpers { labels, listed }
-import ./model { Pick, Test, Tree }
+import sweep { Setting }
+import ./helpers { labels }
+import ./model { Item, Pick, Test, Tree, Word }
+import ./writer
+
+// The values in a group are easily taken for one another.
+const lookalikes: List<List<Word>> = [
+  [:number("0", 0), :number("-0", 0), :number("0.0", 0), :truth(false), :text("")],
+  [:number("1", 100), :number("1.0", 100), :number("01", 100), :number("1e+0", 100), :text("1")],
+  [:number("0.5", 50), :number(".5", 50), :number("0.50", 50), :number("5e-1", 50), :text("0.5")],
+  [:number("-1", -100), :number("1.5", 150), :number("2", 200), :number("10", 1000)],
+  [:truth(true), :truth(false), :text("true"), :number("1", 100)],
+  [:text("x"), :text("x b=x"), :text("if"), :text("default"), :text("1.2.3"), :text("0..1")],
+]
+
+const steps: List<Int> = [100, 100, 100, 50, 25, 200, -100, -50]
+const symbols: List<Text> = ["<", "<=", ">", ">=", "=", "!="]
+
+// The palette has the items that all of a sweep's lists are drawn from.
+type Grower { rng: Rng, palette: List<Item> }
+
+fn Grower.new(seed: u64) -> Grower {
+  var rng = random.new(seed), palette = List<Item>()
+  for _ in 0..1 + rng.below(2) {
+    group = lookalikes[rng.below(lookalikes.size)]
+    for _ in 0..3 { palette.push(:word(group[rng.below(group.size)])) }
+    palette.push(grow_span(edit rng))
+  }
+
+  Grower { rng, palette }
+}
+
+// Makes a range of up to three numbers, whose last step may fall short of its end.
+fn grow_span(edit rng: Rng) -> Item {
+  first = [0, 0, 100, 100, 50, -100][rng.below(6)]
+  step = steps[rng.below(steps.size)]
+  :span(first, first + step * rng.below(3) + step / 2 * (rng.below(4) / 3), step)
+}
 
 // Makes a tree that sets some of the names. Its conditions may test the earlier picks.
-fn grow(edit rng: Rng, depth: Int, names: [Text], earlier: [Pick]) -> Tree {
-  if depth == 0 { return grow_list(edit rng, names) }
+fn Grower.tree(edit self, depth: Int, names: [Text], earlier: [Pick]) -> Tree {
+  if depth == 0 { return @list(names) }
 
   // Now and then the two sides of a star or a pair get a name in common.
   middle = names.size / 2
-  first_names = names[..if middle == 0 or rng.below(20) == 0 { middle + 1 } else { middle }]
-  match rng.below(8) {
-    0 | 1 if middle > 0 => {
-      left = grow(edit rng, depth - 1, first_names, earlier)
-      :star(left, grow(edit rng, depth - 1, names[middle..], earlier + model.picks(left)))
+  first_names = names[..if middle == 0 or @rng.below(20) == 0 { middle + 1 } else { middle }]
+  match @rng.below(10) {
+    0 | 1 | 2 if middle > 0 => {
+      left = @tree(depth - 1, first_names, earlier)
+      :star(left, @tree(depth - 1, names[middle..], earlier + model.picks(left)))
     }
-    2 | 3 if middle > 0 => grow_zip(edit rng, depth - 1, first_names, names[middle..])
-    4 => {
-      inner = grow(edit rng, depth - 1, names, earlier)
-      :drop(inner, grow_test(edit rng, earlier + model.picks(inner)))
+    3 | 4 if middle > 0 => @zip(depth - 1, first_names, names[middle..])
+    5 | 6 => {
+      inner = @tree(depth - 1, names, earlier)
+      :drop(inner, @test(earlier + model.picks(inner)))
     }
-    5 | 6 if not earlier.is_empty() => {
-      test = grow_test(edit rng, earlier)
-      then = grow(edit rng, depth - 1, names, earlier)
-      if rng.below(2) == 0 { return :when(test, then) }
-      :either(test, then, grow(edit rng, depth - 1, names, earlier))
+    7 | 8 if not earlier.is_empty() => {
+      test = @test(earlier)
+      then = @tree(depth - 1, names, earlier)
+      if @rng.below(2) == 0 { return :when(test, then) }
+      :either(test, then, @tree(depth - 1, names, earlier))
     }
     else => {
-      left = grow(edit rng, rng.below(depth), names, earlier)
-      :plus(left, grow(edit rng, depth - 1, names, earlier))
+      left = @tree(@rng.below(depth), names, earlier)
+      :plus(left, @tree(depth - 1, names, earlier))
     }
   }
 }
 
 // Tries several times for a pair that's allowed, and otherwise settles for one that isn't.
-fn grow_zip(edit rng: Rng, depth: Int, left_names: [Text], right_names: [Text]) -> Tree {
+fn Grower.zip(edit self, depth: Int, left_names: [Text], right_names: [Text]) -> Tree {
   var tries = 0
   loop {
-    left = grow(edit rng, rng.below(depth + 1), left_names, [])
-    zip = Tree.zip(left, grow(edit rng, rng.below(depth + 1), right_names, []))
+    left = @tree(@rng.below(depth + 1), left_names, [])
+    zip = Tree.zip(left, @tree(@rng.below(depth + 1), right_names, []))
     tries += 1
-    if tries == 12 or model.is_allowed(zip) { return zip }
+    if tries == 20 or model.is_allowed(zip, []) { return zip }
   }
 }
 
-fn grow_list(edit rng: Rng, names: [Text]) -> Tree {
-  spans = List.filled_by(1 + rng.below(3), _ => {
-    first = rng.below(2)
-    (first, first + rng.below(4) / 3)
-  })
-
-  :list(names[rng.below(names.size)], spans)
+fn Grower.list(edit self, names: [Text]) -> Tree {
+  items = List.filled_by(1 + @rng.below(3), _ => @item())
+  :list(names[@rng.below(names.size)], items)
 }
 
-fn grow_test(edit rng: Rng, earlier: [Pick]) -> Test {
-  (name, value) = earlier[rng.below(earlier.size)]
-  match rng.below(5) {
-    0 | 1 => :equals(name, value)
-    2 => :differs(name, value)
-    3 => :below(name, earlier[rng.below(earlier.size)].0)
-    else => :neither(:equals(name, value), grow_test(edit rng, earlier))
+fn Grower.item(edit self) -> Item { @palette[@rng.below(@palette.size)] }
+
+fn Grower.pick(edit self, earlier: [Pick]) -> Pick { earlier[@rng.below(earlier.size)] }
+
+fn Grower.test(edit self, earlier: [Pick]) -> Test {
+  (name, word) = @pick(earlier)
+  match @rng.below(12) {
+    0..=3 => :among(name, @tested_items(word))
+    4 => :outside(name, @tested_items(word))
+    5 | 6 if word is :number(_, amount) => :bounded(name, symbols[@rng.below(4)], amount)
+    5..=7 => :related(name, symbols[@rng.below(symbols.size)], @pick(earlier).0)
+    8 => :negated(@test(earlier))
+    9 | 10 => :both(@test(earlier), @test(earlier))
+    else => :one(@test(earlier), @test(earlier))
+  }
+}
+
+// Makes a list that mostly has the word, but may have something that the setting never is.
+fn Grower.tested_items(edit self, word: Word) -> List<Item> {
+  step = steps[@rng.below(steps.size)]
+  match @rng.below(10) {
+    0 => [:word(word), @item()]
+    1 => [grow_span(edit @rng)]
+    2 | 3 if word is :number(_, amount) => [:span(amount - step, amount + step, step)]
+    else => [:word(word)]
   }
 }
 
 // Returns whether the sweep was one that's allowed.
-fn compare(edit rng: Rng) -> Bool {
-  tree = grow(edit rng, 1 + rng.below(4), ["a", "b", "c", "d", "e"], [])
-  text = model.written(tree)
-  if not model.is_allowed(tree) {
-    expect sweep.parse(text) fails sweep.ParseError { .. }
+fn compare(seed: u64) -> Bool {
+  var grower = Grower.new(seed)
+  tree = grower.tree(1 + grower.rng.below(4), ["a", "b", "c", "d", "e"], [])
+  text = writer.written(edit grower.rng, tree)
+  experiment = sweep.parse(text) catch _ {
+    expect (text, model.is_allowed(tree, [])) == (text, false)
     return false
   }
 
-  expected = model.cases(tree).map(row => row.map(((name, value)) => "{name}={value}").join(" "))
-  expect (text, listed(text)) == (text, expected)
-  expect (text, labels(text)) == (text, model.labels(tree))
+  expect (text, model.is_allowed(tree, [])) == (text, true)
+  expected = model.cases(tree).map(row => row.map(describe_pick))
+  cases = experiment.cases().list()
+  expect (text, cases.map(case => case.settings.map(describe_setting))) == (text, expected)
+  expect (text, cases.map(case => case.label)) == (text, model.labels(tree))
 
-  // Labels have to differ even when there's no look-ahead.
-  unaided = sweep.parse(text, look_ahead: 0).cases().map(case => case.label)
-  expect (text, Set.of(unaided).size) == (text, expected.size)
+  // Labels have to differ even when the look-ahead is left out or cut short.
+  for look_ahead in [0, 1 + grower.rng.below(4)] {
+    unaided = sweep.parse(text, look_ahead).cases().map(case => case.label)
+    expect (text, Set.of(unaided).size) == (text, expected.size)
+  }
+
   true
 }
 
-test "any sweep has the model's cases and labels" (seed: u64) {
-  var rng = random.new(seed)
-  _ = compare(edit rng)
+fn describe_pick(pick: Pick) -> Text {
+  match pick.1 {
+    :number(spelling, _) => "{pick.0} is the number {spelling}"
+    :truth(truth) => "{pick.0} is {truth}"
+    :text(text) => "{pick.0} is the text {text}"
+  }
 }
+
+fn describe_setting(setting: Setting) -> Text {
+  match setting.value {
+    :number(number) => "{setting.name} is the number {number.spelling}"
+    :bool(truth) => "{setting.name} is {truth}"
+    :text(text) => "{setting.name} is the text {text}"
+  }
+}
+
+test "any sweep has the model's cases and labels" (seed: u64) { _ = compare(seed) }
 
 test "so do 3,000 fixed sweeps, of which most are allowed and some refused" {
   set_time_limit(120s)
-  var rng = random.new(1), allowed = 0
-  for _ in 0..3000 {
-    if compare(edit rng) { allowed += 1 }
+  var allowed = 0
+  for seed in 0..3000 {
+    if compare(u64(seed)) { allowed += 1 }
   }
 
   expect 2000 < allowed < 2900

@@ -1,14 +1,27 @@
 // A slow and plain model of the notation. It lists all of a sweep's cases at once, and shares no
 // code with the package.
 
-pub type Pick = (Text, Int)
+// A number has its spelling, and its amount in hundredths.
+pub type Word = number(Text, Int) | truth(Bool) | text(Text)
+
+// A range has its first number, its last and its step, in hundredths.
+pub type Item = word(Word) | span(Int, Int, Int)
+
+pub type Pick = (Text, Word)
 pub type Row = List<Pick>
 
-pub type Test = equals(Text, Int) | differs(Text, Int) | below(Text, Text) | neither(Test, Test)
+// A relation is given by its symbol.
+pub type Test =
+  | among(Text, List<Item>)
+  | outside(Text, List<Item>)
+  | bounded(Text, Text, Int)
+  | related(Text, Text, Text)
+  | negated(Test)
+  | both(Test, Test)
+  | one(Test, Test)
 
-// A list's items are ranges, given by their first and last numbers.
 pub type Tree =
-  | list(Text, List<(Int, Int)>)
+  | list(Text, List<Item>)
   | star(Tree, Tree)
   | zip(Tree, Tree)
   | plus(Tree, Tree)
@@ -16,25 +29,38 @@ pub type Tree =
   | when(Test, Tree)
   | either(Test, Tree, Tree)
 
-pub fn written(tree: Tree) -> Text {
-  match tree {
-    :list(name, spans) =>
-      "{name}=" + spans.map(((a, b)) => if a == b { "{a}" } else { "{a}..{b}" }).join(",")
-    :star(a, b) => "({written(a)} * {written(b)})"
-    :zip(a, b) => "({written(a)} & {written(b)})"
-    :plus(a, b) => "({written(a)} + {written(b)})"
-    :drop(a, test) => "({written(a)} except {written_test(test)})"
-    :when(test, a) => "({written(a)} if {written_test(test)})"
-    :either(test, a, b) => "({written(a)} if {written_test(test)} else {written(b)})"
+// The only texts in generated sweeps that don't need quotes.
+pub const plain_texts: List<Text> = ["x", "if", "default", "1.2.3"]
+
+// How a label shows a value.
+pub fn notation(word: Word) -> Text {
+  match word {
+    :number(spelling, _) => spelling
+    :truth(truth) => "{truth}"
+    :text(text) => if plain_texts.has(text) { text } else { "\"{text}\"" }
   }
 }
 
-fn written_test(test: Test) -> Text {
-  match test {
-    :equals(name, n) => "{name}={n}"
-    :differs(name, n) => "{name}!={n}"
-    :below(a, b) => "{a}<${b}"
-    :neither(a, b) => "not ({written_test(a)} or {written_test(b)})"
+// The shortest spelling of an amount that has no exponent.
+pub fn plainly(hundredths: Int) -> Text {
+  sign = if hundredths < 0 { "-" } else { "" }
+  (whole, fraction) = (hundredths.abs() / 100, hundredths.abs() % 100)
+  if fraction == 0 { return "{sign}{whole}" }
+  "{sign}{whole}.{fraction.zero_pad(2).trim_suffix("0")}"
+}
+
+fn words(item: Item) -> List<Word> {
+  match item {
+    :word(word) => [word]
+    :span(first, last, step) => {
+      var found = List<Word>(), amount = first
+      while min(first, last) <= amount <= max(first, last) {
+        found.push(:number(plainly(amount), amount))
+        amount += step
+      }
+
+      found
+    }
   }
 }
 
@@ -47,17 +73,39 @@ pub fn picks(tree: Tree) -> List<Pick> {
   }
 }
 
-pub fn is_allowed(tree: Tree) -> Bool {
+// The tree's conditions may test the earlier picks.
+pub fn is_allowed(tree: Tree, earlier: [Pick]) -> Bool {
   match tree {
     :list(_, _) => true
-    :star(a, b) => is_allowed(a) and is_allowed(b) and are_apart(a, b)
-    :zip(a, b) => is_allowed(:star(a, b)) and is_plain(tree) and length(a) == length(b)
-    :plus(a, b) | :either(_, a, b) => is_allowed(a) and is_allowed(b)
-    :drop(a, _) | :when(_, a) => is_allowed(a)
+    :star(a, b) => is_allowed(a, earlier) and is_allowed(b, earlier + picks(a)) and are_apart(a, b)
+    :zip(a, b) => is_allowed(:star(a, b), []) and is_plain(tree) and length(a) == length(b)
+    :plus(a, b) => is_allowed(a, earlier) and is_allowed(b, earlier)
+    :drop(a, test) => is_allowed(a, earlier) and makes_sense(test, earlier + picks(a))
+    :when(test, a) => is_allowed(a, earlier) and makes_sense(test, earlier)
+    :either(test, a, b) => is_allowed(:plus(a, b), earlier) and makes_sense(test, earlier)
   }
 }
 
-pub fn length(tree: Tree) -> Int { rows(tree, []).size }
+// Whether the test has no name or value that looks like a typo.
+fn makes_sense(test: Test, earlier: [Pick]) -> Bool {
+  match test {
+    :among(name, items) | :outside(name, items) => items.all(item => match item {
+      :word(word) => earlier.any(pick => pick.0 == name and relates(pick.1, "=", word))
+      :span(_, _, _) => can_compare(name, "<", earlier)
+    })
+    :bounded(name, symbol, _) => can_compare(name, symbol, earlier)
+    :related(name, symbol, other) =>
+      can_compare(name, symbol, earlier) and can_compare(other, symbol, earlier)
+    :negated(a) => makes_sense(a, earlier)
+    :both(a, b) | :one(a, b) => makes_sense(a, earlier) and makes_sense(b, earlier)
+  }
+}
+
+fn can_compare(name: Str, symbol: Str, earlier: [Pick]) -> Bool {
+  earlier.any(pick => pick.0 == name and (symbol is ("=" | "!=") or pick.1 is :number(_, _)))
+}
+
+fn length(tree: Tree) -> Int { rows(tree, []).size }
 
 fn are_apart(a: Tree, b: Tree) -> Bool {
   others = picks(b)
@@ -75,8 +123,7 @@ fn is_plain(tree: Tree) -> Bool {
 // All the ways in which the tree can add to a row, repeats included.
 fn rows(tree: Tree, row: Row) -> List<Row> {
   match tree {
-    :list(name, spans) =>
-      spans.flat_map(((a, b)) => List.filled_by(b - a + 1, i => row + [(name, a + i)]))
+    :list(name, items) => items.flat_map(words).map(word => row + [(name, word)])
     :star(a, b) => rows(a, row).flat_map(longer => rows(b, longer))
     :zip(a, b) => {
       lefts = rows(a, row)
@@ -92,18 +139,40 @@ fn rows(tree: Tree, row: Row) -> List<Row> {
 
 fn passes(test: Test, row: Row) -> Bool {
   match test {
-    :equals(name, n) => value_in(row, name) == n
-    :differs(name, n) => value_in(row, name) is some(value) and value != n
-    :below(a, b) => value_in(row, a) is some(x) and value_in(row, b) is some(y) and x < y
-    :neither(a, b) => not passes(a, row) and not passes(b, row)
+    :among(name, items) => value_in(row, name) is some(value)
+      and items.flat_map(words).any(word => relates(value, "=", word))
+    :outside(name, items) => value_in(row, name) is some(value)
+      and items.flat_map(words).all(word => relates(value, "!=", word))
+    :bounded(name, symbol, bound) =>
+      value_in(row, name) is some(value) and relates(value, symbol, :number("", bound))
+    :related(a, symbol, b) =>
+      value_in(row, a) is some(x) and value_in(row, b) is some(y) and relates(x, symbol, y)
+    :negated(a) => not passes(a, row)
+    :both(a, b) => passes(a, row) and passes(b, row)
+    :one(a, b) => passes(a, row) or passes(b, row)
   }
 }
 
-fn value_in(row: Row, name: Str) -> Int? { row.first_where(pick => pick.0 == name)?.1 }
+fn relates(a: Word, symbol: Str, b: Word) -> Bool {
+  if a is :number(_, x) and b is :number(_, y) {
+    match symbol {
+      "=" => x == y
+      "!=" => x != y
+      "<" => x < y
+      "<=" => x <= y
+      ">" => x > y
+      else => x >= y
+    }
+  } else {
+    symbol == if a == b { "=" } else { "!=" }
+  }
+}
+
+fn value_in(row: Row, name: Str) -> Word? { row.first_where(pick => pick.0 == name)?.1 }
 
 pub fn cases(tree: Tree) -> List<Row> {
   var seen = Set<Row>()
-  rows(tree, []).filter(row => seen.add(row.sorted()))
+  rows(tree, []).filter(row => seen.add(row.sorted_by(pick => pick.0)))
 }
 
 pub fn labels(tree: Tree) -> List<Text> {
@@ -112,7 +181,7 @@ pub fn labels(tree: Tree) -> List<Text> {
     .filter(name => all.any(row => value_in(row, name) != value_in(all[0], name)))
 
   all.map(row => {
-    parts = varying.filter_map(name => "{name}={try value_in(row, name)}")
+    parts = varying.filter_map(name => "{name}={notation(try value_in(row, name))}")
     if parts.is_empty() { "default" } else { parts.join(" ") }
   })
 }
