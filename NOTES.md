@@ -19,6 +19,7 @@ SPEC.md doesn't settle these. Each says what the package does today.
 ## Other rules
 - A name starts with a letter or `_`, and goes on like text without quotes. It can't be `and`, `by`, `else`, `except`, `if`, `not` or `or`, though a value can.
 - Names and text are compared exactly, with no folding of case or accents.
+- A word whose exponent is beyond about 2^55 is text, since its amount couldn't be compared exactly.
 - One list may mix types, as in `jobs=auto,1,8`. Only numbers are less or greater than anything, and such a test is refused for a setting that's never a number.
 - A range steps by 1 unless it says otherwise. One with a fraction at either end needs a step, and so does one that counts down.
 - A range's values are spelled plainly, so `01..03` gives `1`, `2` and `3`. They have to fit in an Int when counted in units of their last decimal place, of which there can be 18.

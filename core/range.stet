@@ -49,4 +49,8 @@ pub fn Range.find(self, number: Number) -> Int? {
   if distance % @step == 0 and 0 <= index < @size { Int(index) } else { none }
 }
 
-fn units(number: Number, places: decimal.Places) -> Int? { decimal.read(number.spelling, places) }
+// `decimal.read` takes an exponent of three digits at most, so a spelling such as 1e0000 has to be
+// put in its standard form.
+fn units(number: Number, places: decimal.Places) -> Int? {
+  decimal.read(number.spelling, places) else decimal.read("{number.amount}", places)
+}

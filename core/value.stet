@@ -11,9 +11,14 @@ pub type Number { pub readonly spelling: Text, internal readonly amount: Unbound
 
 pub Number is Equal
 
+// An Unbounded cuts its exponent off at 2^56, so amounts near that size can't be told apart.
+const max_digits = 1 << 55
+
 // Reads a number such as "-12", "0.50" or "1e-3".
 pub fn Number.read(spelling: Str) -> Number? {
-  Number { spelling, amount: try Unbounded.read(spelling) }
+  amount = try Unbounded.read(spelling)
+  (whole_digits, places) = amount.size()
+  if max(whole_digits, places) > max_digits { none } else { Number { spelling, amount } }
 }
 
 pub fn Number.of_int(whole: Int) -> Number {

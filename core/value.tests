@@ -2,6 +2,8 @@ test "a word's type comes from its spelling" {
   expect Value.of_word(each("12", "-3", "0.5", ".5", "1e-3", "007")) is :number(_)
   expect Value.of_word("true") == :bool(true) and Value.of_word("false") == :bool(false)
   expect Value.of_word(each("fast", "True", "4k", "1.2.3", "-O2", "-", "inf")) is :text(_)
+  expect Value.of_word(each("1e9999999999999999", "1e-9999999999999999")) is :number(_)
+  expect Value.of_word(each("1e99999999999999999", "1e-99999999999999999")) is :text(_)
 }
 
 test "a value converts only to a type that can hold it" {

@@ -55,3 +55,14 @@ test "a broken or misplaced exclusion is refused" {
 test "zero matches however it's written" {
   expect listed("n=0,-0,0.0,0e5,-1..1 except n={each("0", "-0.0", "0..0")}") == ["n=-1", "n=1"]
 }
+
+test "a range matches a number whose exponent has many digits" {
+  expect listed("n=0e1000,1e0000,5 except n=0..1") == ["n=5"]
+  expect listed("n=1..3 except n=2e0000") == ["n=1", "n=3"]
+  expect listed("n=9..1e0001") == ["n=9", "n=10"]
+}
+
+test "an exclusion tells apart words whose exponents are too large for a number" {
+  expect listed("id=1e99999999999999999998,1e99999999999999999999 except id=1e99999999999999999999")
+    == ["id=1e99999999999999999998"]
+}

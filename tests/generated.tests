@@ -9,7 +9,14 @@ import ./writer
 
 // The values in a group are easily taken for one another.
 const lookalikes: List<List<Word>> = [
-  [:number("0", 0), :number("-0", 0), :number("0.0", 0), :truth(false), :text("")],
+  [
+    :number("0", 0),
+    :number("-0", 0),
+    :number("0.0", 0),
+    :number("0e1000", 0),
+    :truth(false),
+    :text(""),
+  ],
   [:number("1", 100), :number("1.0", 100), :number("01", 100), :number("1e+0", 100), :text("1")],
   [:number("0.5", 50), :number(".5", 50), :number("0.50", 50), :number("5e-1", 50), :text("0.5")],
   [:number("-1", -100), :number("1.5", 150), :number("2", 200), :number("10", 1000)],
