@@ -21,6 +21,7 @@ SPEC.md doesn't settle these. Each says what the package does today.
 - Names and text are compared exactly, with no folding of case or accents.
 - A word whose exponent is beyond about 2^55 is text, since its amount couldn't be compared exactly.
 - One list may mix types, as in `jobs=auto,1,8`. Only numbers are less or greater than anything, and such a test is refused for a setting that's never a number.
+- A bound such as `n>7` is accepted even if no value passes it, since it names no value. A condition's values are looked for in the lists as they're written, before any exclusion.
 - A range steps by 1 unless it says otherwise. One with a fraction at either end needs a step, and so does one that counts down.
 - A range's values are spelled plainly, so `01..03` gives `1`, `2` and `3`. They have to fit in an Int when counted in units of their last decimal place, of which there can be 18.
 - A list, or a side of a pair, can have as many values as an Int can count. A whole sweep has no limit.

@@ -40,7 +40,7 @@ The operators are listed from the tightest to the loosest, and parentheses group
 **Values** are numbers (`8`, `-0.5`, `1e-3`), `true` and `false`, or text (`gcc-12`, `data/a.txt`). Text needs double quotes if it looks like another type, contains `..`, or has anything but letters, digits and `_ - . / : @ %`. Quoted text has the escapes `\"`, `\\`, `\n`, `\t` and `\u{hex}`. A number keeps its spelling, so `python=3.1,3.10` is two cases.
 
 **Conditions** are tests such as `mode=a,b`, `mode!=a`, `n=1..5`, `n<4` (also `<=`, `>` and `>=`) and `low>=$high`, where `$` names another setting. Combine them with `not`, `and`, `or` and parentheses.
-- They can test the settings to their left. A name or a value that isn't there is refused, since it's likely a typo.
+- They can test the settings to their left. A name or a value that isn't there is refused, since it's likely a typo. So is a range that has none of the setting's values.
 - They compare numbers by amount, so to tell `3.1` from `3.10`, quote them everywhere.
 - A test of a setting that the case doesn't have is false, even with `!=`.
 

@@ -65,13 +65,17 @@ fn Parser.earlier_name(edit self) -> Text {
   name
 }
 
-// Reads a list of values that the setting can have.
+// Reads a list of values that the setting can have. A range needs to have just one of them.
 fn Parser.values_of(edit self, name: Str) -> Values {
   start = next_offset(edit @input)
   values = read_values(edit @input)
   for item in values.items() {
     match item {
-      :range(_) => @check_has_numbers(name, start)
+      :range(range) => if not @any_earlier_list(name, list => list.overlaps(range)) {
+        @check_has_numbers(name, start)
+        ends = "{range.at(0).spelling} to {range.at(range.size - 1).spelling}"
+        fail @input.error_at(start, "{name} is never in the range from {ends}")
+      }
       :single(value) => if not @any_earlier_list(name, list => list.has_match(value)) {
         fail @input.error_at(start, "{name} is never {value.notation()}")
       }

@@ -49,6 +49,48 @@ pub fn Range.find(self, number: Number) -> Int? {
   if distance % @step == 0 and 0 <= index < @size { Int(index) } else { none }
 }
 
+// Whether the two ranges have an amount in common. Neither is spelled out.
+pub fn Range.overlaps(self, other: Range) -> Bool {
+  places = max(@places, other.places)
+  (own, others) = (@rungs(places), other.rungs(places))
+  if @places < other.places { own.meets(others) } else { others.meets(own) }
+}
+
+// A range's amounts in rising order, in units that may be finer than its own.
+type Rungs { low: i128, high: i128, gap: i128 }
+
+fn Range.rungs(self, places: decimal.Places) -> Rungs {
+  scale = i128(10.pow(places - @places))
+  (first, last) = (i128(@first), i128(@first) + i128(@step) * (@size - 1))
+  Rungs {
+    low: min(first, last) * scale,
+    high: max(first, last) * scale,
+    gap: i128(@step).abs() * scale,
+  }
+}
+
+// `fine` has to be in its range's own units. Its gap then has 64 bits, so no product overflows.
+fn Rungs.meets(self, fine: Rungs) -> Bool {
+  start = if @low >= fine.low { @low } else { fine.low + (@low - fine.low).floor_mod(@gap) }
+  end = min(@high, fine.high)
+  start <= end
+    and steps_to_reach((fine.low - start).floor_mod(fine.gap), @gap, fine.gap) is some(steps)
+    and steps <= (end - start) / @gap
+}
+
+// Returns the fewest steps that lead from 0 to the goal around a circle, or none if they never land
+// on it. This is the extended Euclidean algorithm, in which `a_steps` steps lead to `a`.
+fn steps_to_reach(goal: i128, step: i128, circle: i128) -> i128? {
+  var a = circle, b = step % circle, a_steps = i128(0), b_steps = i128(1)
+  while b > 0 {
+    decreases b
+
+    (a, b, a_steps, b_steps) = (b, a % b, b_steps, a_steps - a / b * b_steps)
+  }
+
+  if goal % a == 0 { (goal / a * a_steps).floor_mod(circle / a) } else { none }
+}
+
 // `decimal.read` takes an exponent of three digits at most, so a spelling such as 1e0000 has to be
 // put in its standard form.
 fn units(number: Number, places: decimal.Places) -> Int? {

@@ -43,3 +43,42 @@ test "find agrees with a search" (first: i8, steps: u8, step: i8, wanted: i16) {
   expect tenths.find(number("{wanted}e-1")) == amounts.find(wanted)
   expect tenths.find(tenths.at(steps)) == Int(steps)
 }
+
+test "overlaps agrees with a search, for all small ranges" {
+  var ranges = List<Range>()
+  for first in [-30, -5, 0, 4, 10, 20] {
+    for step in [-20, -15, -1, 2, 6, 10, 25, 30] {
+      for steps in [0, 1, 2, 7] {
+        ranges.push(range("{first}e-1", "{first + step * steps}e-1", "{step}e-1"))
+      }
+    }
+  }
+
+  words = ranges.map(each => Set.of(each.spellings().words().map(word => "{word}")))
+  for i, a in ranges {
+    for j, b in ranges {
+      expect (i, j, a.overlaps(b)) == (i, j, words[i].has_any(words[j]))
+    }
+  }
+}
+
+test "overlaps agrees with a search, whatever a range's size" (long: Range, other: Range) {
+  // A generated range may run past the largest Int, which one that's been read can't.
+  ends = [long, other].map(each => i128(each.first) + i128(each.step) * (each.size - 1))
+  if ends.any(end => Int.of(end) is none) { return }
+
+  short = Range { ..other, size: min(other.size, 20) }
+  found = List.filled_by(short.size, i => long.find(short.at(i))).any(index => index is not none)
+  expect long.overlaps(short) == found and short.overlaps(long) == found
+}
+
+test "huge ranges overlap only where their steps meet" {
+  // These first meet at the product of their steps, which are prime.
+  multiples = range("1000000007", "9e18", "1000000007")
+  expect multiples.overlaps(range("998244353", "998244359987710471", "998244353"))
+  expect not multiples.overlaps(range("998244353", "998244359987710470", "998244353"))
+
+  wide = range("-9e18", "9e18", "9e18")
+  expect wide.overlaps(range("-9", "9", "3e-18"))
+  expect not wide.overlaps(range("-9", "9", "7e-18"))
+}

@@ -73,6 +73,14 @@ pub fn Values.has_match(self, value: Value) -> Bool {
     or @ranges.any(((_, range)) => range.find(number) is not none)
 }
 
+// Whether the list has one of the range's amounts.
+pub fn Values.overlaps(self, range: Range) -> Bool {
+  @runs.any(run => match run.item {
+    :single(value) => value is :number(number) and range.find(number) is not none
+    :range(own) => own.overlaps(range)
+  })
+}
+
 pub fn Values.has_numbers(self) -> Bool {
   not @ranges.is_empty() or not @amounts_of_singles.is_empty()
 }

@@ -41,6 +41,15 @@ test "a condition that could never match is refused" {
   expect refusal("a=1 + (b=1 except a=1)") == "19: a isn't set before this condition"
 }
 
+test "a range in a condition is refused unless the setting can be in it" {
+  expect refusal("a=1..5 except a=7..9") == "17: a is never in the range from 7 to 9"
+  expect refusal("a=1..5 except a!=2,9..7 by -1") == "18: a is never in the range from 9 to 7"
+  expect refusal("a=x,1,5 * b=1 if a=2..4").starts_with("20: a is never in the range")
+  expect refusal("a=0..1e18 by 2 except a=1..1e18 by 2").starts_with("25: a is never in the range")
+  expect listed("a=1..5 except a=5..9") == ["a=1", "a=2", "a=3", "a=4"]
+  expect listed("a=1,2 + a=8.0 except a=7..9") == ["a=1", "a=2"]
+}
+
 test "a broken or misplaced exclusion is refused" {
   expect refusal("a=1 except") == "11: expected a setting's name"
   expect refusal("a=1 except a") == "13: expected one of = != < <= > >= after a"

@@ -89,10 +89,8 @@ pub fn is_allowed(tree: Tree, earlier: [Pick]) -> Bool {
 // Whether the test has no name or value that looks like a typo.
 fn makes_sense(test: Test, earlier: [Pick]) -> Bool {
   match test {
-    :among(name, items) | :outside(name, items) => items.all(item => match item {
-      :word(word) => earlier.any(pick => pick.0 == name and relates(pick.1, "=", word))
-      :span(_, _, _) => can_compare(name, "<", earlier)
-    })
+    :among(name, items) | :outside(name, items) =>
+      items.all(item => earlier.any(pick => passes(:among(name, [item]), [pick])))
     :bounded(name, symbol, _) => can_compare(name, symbol, earlier)
     :related(name, symbol, other) =>
       can_compare(name, symbol, earlier) and can_compare(other, symbol, earlier)
