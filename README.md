@@ -63,7 +63,7 @@ If conditions leave a setting with just one value, it's left out too. To find th
 
 ## Size
 Cases are made one at a time and aren't remembered, so `a=1..1e18 * b=1..1e18` starts at once. The demo printed a million cases of five settings in 1.5 seconds and under 15 MB. Two things take longer:
-- An exclusion tries each case that it covers, so put it in parentheses with just the settings that it tests: `(a=1,2 except a=1) * b=1..1e18`.
+- An exclusion is tested as soon as the last setting that it names has a value, and skips all that would have followed. So `mode=a,b * seed=1..1e9 except mode=a` starts at once. Each side of an `or` counts as an exclusion of its own. But the values up to that point are tried one by one, so `seed=1..1e9 except seed<1e9` takes minutes.
 - Each case after a `+` is checked against the earlier parts. A chain of 10,000 parts took 4 seconds.
 
 ## What's proved

@@ -9,8 +9,11 @@ pub type Condition =
   | none_of(Text, Values)
   | compare(Text, Relation, Operand)
   | negation(Condition)
-  | all(List<Condition>)
-  | any(List<Condition>)
+  | all(List<Part>)
+  | any(List<Part>)
+
+// It's shared, since one exclusion may be tested in many places.
+pub type Part = Frozen<Condition>
 
 pub type Operand = constant(Value) | setting(Text)
 
@@ -58,6 +61,25 @@ pub fn Condition.names(self) -> Set<Text> {
   }
 
   names
+}
+
+// Whether the condition looks at one of these settings.
+pub fn Condition.looks_at(self, names: Set<Text>) -> Bool {
+  match self {
+    :one_of(name, _) | :none_of(name, _) | :compare(name, _, :constant(_)) => names.has(name)
+    :compare(name, _, :setting(other_name)) => names.has(name) or names.has(other_name)
+    :negation(inner) => inner.looks_at(names)
+    :all(parts) | :any(parts) => parts.any(part => part.looks_at(names))
+  }
+}
+
+// Splits the condition at each `or` that isn't inside an `and` or a `not`.
+pub fn Condition.alternatives(self) -> List<Part> {
+  match self {
+    :any(parts) => parts.flat_map(part => part.alternatives())
+    :all(parts) if parts.size == 1 => parts[0].alternatives()
+    else => [Frozen.of(self)]
+  }
 }
 
 // Only numbers have an order, so no other value is less or greater than anything.

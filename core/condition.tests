@@ -45,8 +45,10 @@ test "a test of a missing setting is false" {
 }
 
 test "a condition knows the settings that it looks at" {
-  nested =
-    Condition.any([:negation(:one_of("a", list("1"))), :all([:compare("b", :less, :setting("c"))])])
-
+  comparison = Frozen.of(Condition.compare("b", :less, :setting("c")))
+  parts: List<Condition> = [:negation(:one_of("a", list("1"))), :all([comparison])]
+  nested = Condition.any(parts.map(part => Frozen.of(part)))
   expect nested.names().keys() == ["a", "b", "c"]
+  name: Text = each("a", "b", "c", "d")
+  expect nested.looks_at(Set.of([name])) == (name != "d")
 }

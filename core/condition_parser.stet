@@ -9,14 +9,14 @@
 part of parser
 
 fn Parser.condition(edit self) -> Condition {
-  var parts: List<Condition> = [@conjunction()]
-  while eat_keyword(edit @input, "or") { parts.push(@conjunction()) }
+  var parts: List<Part> = [Frozen.of(@conjunction())]
+  while eat_keyword(edit @input, "or") { parts.push(Frozen.of(@conjunction())) }
   :any(parts)
 }
 
 fn Parser.conjunction(edit self) -> Condition {
-  var parts: List<Condition> = [@clause()]
-  while eat_keyword(edit @input, "and") { parts.push(@clause()) }
+  var parts: List<Part> = [Frozen.of(@clause())]
+  while eat_keyword(edit @input, "and") { parts.push(Frozen.of(@clause())) }
   :all(parts)
 }
 

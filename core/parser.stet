@@ -10,7 +10,7 @@
 part condition_parser
 
 import scan { ParseError, Scanner }
-import ./condition { Condition, Relation }
+import ./condition { Condition, Part, Relation }
 import ./plan { Plan, PlanError }
 import ./tokens { eat_keyword, next_offset, read_name, read_number, read_values }
 import ./values { Values }
@@ -47,8 +47,8 @@ fn Parser.sweep(edit self) -> Plan {
   if not eat_keyword(edit @input, "except") { return inner }
 
   @earlier.push(inner)
-  var conditions: List<Condition> = [@condition()]
-  while eat_keyword(edit @input, "except") { conditions.push(@condition()) }
+  var conditions: List<Part> = [Frozen.of(@condition())]
+  while eat_keyword(edit @input, "except") { conditions.push(Frozen.of(@condition())) }
   if @input.skip_to_token() is some('+' | '*' | '&') {
     fail @input.error("to go on after an exclusion, put it and its sweep in parentheses")
   }

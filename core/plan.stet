@@ -1,8 +1,8 @@
 // A sweep as a tree. The functions that build one refuse any that could give a bad case.
 
-part lemmas, repeats, rows, rules, walk
+part exclusions, lemmas, repeats, rows, rules, walk
 
-import ./condition { Condition, only_mentions_matter }
+import ./condition { Condition, Part, only_mentions_matter }
 import ./odometer { Odometer }
 import ./range { Count }
 import ./setting { Setting, are_distinct, lookup, value_of }
@@ -69,6 +69,11 @@ pub fn Plan.axis(name: Str, take values: Values) -> Plan {
 pub fn Plan.cross(take left: Plan, take right: Plan) -> Plan fails PlanError {
   if shared_name(left.names, right.names) is some(name) { fail PlanError.set_twice(name) }
   if shared_name(left.tested, right.names) is some(name) { fail PlanError.tested_too_early(name) }
+  crossed(left, right)
+}
+
+fn crossed(take left: Plan, take right: Plan) -> Plan {
+  proved require are_apart(left.names, right.names) and are_apart(left.tested, right.names)
 
   names = left.names.union(right.names)
   tested = left.tested.union(right.tested)
@@ -108,19 +113,27 @@ pub fn Plan.chain(take left: Plan, take right: Plan) -> Plan {
 }
 
 // The cases of `inner` for which the condition doesn't hold.
-pub fn Plan.except(take inner: Plan, take condition: Condition) -> Plan {
-  names = inner.names
-  tested = inner.tested.union(condition.names())
-  Plan { shape: :except(inner, condition), names, tested, length: none }
+pub fn Plan.except(inner: Plan, condition: Condition) -> Plan {
+  inner.excluding(condition.alternatives())
 }
 
 // The cases of `then` if the condition holds for the settings so far, and else those of
 // `otherwise`.
 pub fn Plan.choice(take condition: Condition, take then: Plan, take otherwise: Plan) -> Plan
     fails PlanError {
-  names = then.names.union(otherwise.names)
-  if shared_name(condition.names(), names) is some(name) { fail PlanError.tested_too_early(name) }
+  if shared_name(condition.names(), then.names.union(otherwise.names)) is some(name) {
+    fail PlanError.tested_too_early(name)
+  }
 
+  branched(condition, then, otherwise)
+}
+
+fn branched(take condition: Condition, take then: Plan, take otherwise: Plan) -> Plan {
+  proved require every name: Text {
+    not (condition.mentions(name) and (then.names.has(name) or otherwise.names.has(name)))
+  }
+
+  names = then.names.union(otherwise.names)
   tested = condition.names().union(then.tested).union(otherwise.tested)
   Plan { shape: :choice(condition, then, otherwise), names, tested, length: none }
 }

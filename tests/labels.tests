@@ -34,7 +34,7 @@ test "a setting that conditions leave with one value doesn't vary" {
 }
 
 test "a sweep that's larger than the look-ahead is labeled by its lists" {
-  text = "fixed=0 * a=1,2 * b=x,y except a=1"
+  text = "fixed=0 * a=1,2 * b=x,y except a=1 and b=x,y"
   expect sweep.parse(text, look_ahead: 4).cases().map(case => case.label) == ["b=x", "b=y"]
   expect sweep.parse(text, look_ahead: each(0, 3)).cases().map(case => case.label)
     == ["a=2 b=x", "a=2 b=y"]

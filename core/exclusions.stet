@@ -1,0 +1,47 @@
+// Placing each exclusion just after the last setting that it tests. Then it rules out all that
+// would have followed at once, so `mode=a,b * seed=1..1e9 except mode=a` tries no seed with mode a.
+
+part of plan
+
+// Both sides of a chain need their own list of exclusions. For one this short, it's cheaper to try
+// each case.
+const short_chain = 1000
+
+// The plan's cases, in the same order, without those for which one of the conditions holds.
+fn Plan.excluding(self, conditions: [Part]) -> Plan {
+  if conditions.is_empty() { return self }
+
+  (own, settled) = split_by_names(conditions, @names)
+  rest = if own.is_empty() { self } else { @excluding_within(own) }
+  if settled.is_empty() { rest } else { crossed(Plan.nothing().filtered(settled), rest) }
+}
+
+// Hands the conditions on to the plan's parts, if it has any that can take them.
+fn Plan.excluding_within(self, conditions: [Part]) -> Plan {
+  match @shape {
+    :nothing | :axis(_, _) | :pair(_, _) => @filtered(conditions)
+    :cross(left, right) => {
+      (late, early) = split_by_names(conditions, right.names)
+      crossed(left.excluding(early), right.excluding(late))
+    }
+    :chain(_, _) if @length is some(length) and length <= short_chain => @filtered(conditions)
+    :chain(left, right) => Plan.chain(left.excluding(conditions), right.excluding(conditions))
+    :except(inner, own) => inner.excluding(conditions).filtered([Frozen.of(own)])
+    :choice(own, then, otherwise) =>
+      branched(own, then.excluding(conditions), otherwise.excluding(conditions))
+  }
+}
+
+// Tests the conditions on each of the plan's cases, once it's complete.
+fn Plan.filtered(take self, conditions: [Part]) -> Plan {
+  condition = Condition.any(copy conditions)
+  names = @names
+  tested = @tested.union(condition.names())
+  Plan { shape: :except(self, condition), names, tested, length: none }
+}
+
+// Returns the conditions that look at one of the names, and then the others.
+fn split_by_names(conditions: [Part], names: Set<Text>) -> (List<Part>, List<Part>) {
+  others = conditions.filter(condition => not condition.looks_at(names))
+  (conditions.filter(condition => condition.looks_at(names)), others)
+}

@@ -1,0 +1,46 @@
+// Each of these sweeps would take years if its cases were tried one by one.
+
+import sweep
+
+// The settings of the first two cases.
+fn start_of(text: Str) -> List<Text> {
+  var cases = sweep.parse(text).cases()
+  List.filled_by(2, _ => cases.next()).filter_map(case => {
+    (try case).settings.map(setting => "{setting.name}={setting.value}").join(" ")
+  })
+}
+
+test "an exclusion skips all that comes after the settings that it tests" {
+  text = each(
+    "mode=a,b * seed=1..1e18 except mode=a",
+    "mode=a,b * seed=1..1e18 except seed=9 or mode=a",
+    "mode=a,b * seed=1..1e18 except seed=9 except (mode!=b or seed=8)",
+    "(mode=a,b * seed=1..1e18 except seed=9) except mode=a",
+    "mode=a * seed=1..1e18 + mode=b * seed=1..1e18 except mode=a",
+    "other=1..1e18 + mode=b * seed=1..1e18 except not mode=b",
+    "mode=a,b * (seed=1..1e18 except mode=a)",
+    "mode=a,b * other=1..1e18 if mode=a else seed=1..1e18 except mode=a",
+  )
+
+  expect start_of(text) == ["mode=b seed=1", "mode=b seed=2"]
+}
+
+test "so does one in the middle of a sweep, or inside a branch" {
+  expect start_of("a=1,2 * b=1,2 * c=1..1e18 * d=1 except a=$b")
+    == ["a=1 b=2 c=1 d=1", "a=1 b=2 c=2 d=1"]
+
+  expect start_of("a=1 * (b=1,2 * c=1..1e18) if a=1 except b=1") == ["a=1 b=2 c=1", "a=1 b=2 c=2"]
+  expect start_of("(a=1,2 & b=x,y) * c=1..1e18 except b=x") == ["a=2 b=y c=1", "a=2 b=y c=2"]
+}
+
+test "a huge sweep ends at once when the rest of it is excluded" {
+  expect start_of("mode=a,b * seed=1..1e18 except mode=a,b").is_empty()
+  expect start_of("mode=a + mode=b * seed=1..1e18 except mode=b") == ["mode=a"]
+}
+
+test "a sweep can have thousands of exclusions" {
+  parts = List.filled_by(2000, i => "a={i} * b={i}").join(" + ")
+  exclusions = List.filled_by(1999, i => " except a={i}").join("")
+  expect start_of("a=0..1999 * b=1..1e18{exclusions}") == ["a=1999 b=1", "a=1999 b=2"]
+  expect start_of(parts + exclusions) == ["a=1999 b=1999"]
+}
