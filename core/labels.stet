@@ -22,10 +22,11 @@ fn fixed_names(plan: Plan, look_ahead: Size) -> Set<Text> {
   fixed_by_lists = Set.of(plan.fixed_settings().keys())
   if not plan.has_conditions() { return fixed_by_lists }
 
+  pared = plan.without_free_lists()
   var odometer = Odometer.new(), common: List<Setting>? = none
   for _ in 0..look_ahead {
     var settings = List<Setting>()
-    if plan.walk(edit odometer, edit settings) {
+    if pared.walk(edit odometer, edit settings) {
       if common is some(earlier) {
         settings.retain(setting => lookup(earlier, setting.name) == setting.value)
       }

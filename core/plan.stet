@@ -1,6 +1,6 @@
 // A sweep as a tree. The functions that build one refuse any that could give a bad case.
 
-part exclusions, lemmas, repeats, rows, rules, walk
+part exclusions, fixed, lemmas, repeats, rows, rules, walk
 
 import ./condition { Condition, Part, only_mentions_matter }
 import ./odometer { Odometer }
@@ -150,27 +150,6 @@ pub fn Plan.any_list(self, name: Str, passes: fn(Values) -> Bool) -> Bool {
       left.any_list(name, passes) or right.any_list(name, passes)
     :except(inner, _) => inner.any_list(name, passes)
   }
-}
-
-// Returns the settings that the plan gives the same value in every case. Its conditions aren't
-// considered, and may leave more such settings.
-pub fn Plan.fixed_settings(self) -> Map<Text, Value> {
-  var fixed = Map<Text, Value>()
-  match @shape {
-    :nothing => {}
-    :axis(name, values) => if values.only() is some(value) { fixed[name] = value }
-    :cross(left, right) | :pair(left, right) => {
-      fixed = left.fixed_settings()
-      for name, value in right.fixed_settings() { fixed[name] = value }
-    }
-    :chain(left, right) | :choice(_, left, right) => {
-      others = right.fixed_settings()
-      fixed = left.fixed_settings().filter((name, value) => others.get(name) == value)
-    }
-    :except(inner, _) => fixed = inner.fixed_settings()
-  }
-
-  fixed
 }
 
 fn total(first: Count?, second: Count?) -> Count? {

@@ -42,3 +42,19 @@ test "a sweep that's larger than the look-ahead is labeled by its lists" {
   huge = sweep.parse("fixed=0 * a=1..1e18 * b=x,y except a=1")
   expect huge.cases().first()?.label == "a=2 b=x"
 }
+
+test "a list that no condition tests doesn't count against the look-ahead" {
+  text = each(
+    "mode=a,b * seed=1..1e18 except mode=a",
+    "seed=1..1e18 * mode=a,b except mode=a",
+    "opt=sgd,adam * seed=1..1e18 * momentum=0.9 if opt=sgd except opt=adam",
+    "opt=sgd * seed=1..1e18 if opt=sgd else steps=1..1e18",
+    "mode=a,b * seed=1..1e18 + other=1 except mode=a or other=1",
+  )
+
+  expect sweep.parse(text, look_ahead: 5).cases().first()?.label == "seed=1"
+}
+
+test "a setting is fixed by one branch, though it's free in another that's never taken" {
+  expect labels("a=1 * b=x,y * seed=5 if a=1 else seed=1..9") == ["b=x", "b=y"]
+}

@@ -1,0 +1,45 @@
+// Finding the settings that are the same in every case, which labels leave out.
+
+part of plan
+
+// Returns the settings that the plan gives the same value in every case. Its conditions aren't
+// considered, and may leave more such settings.
+pub fn Plan.fixed_settings(self) -> Map<Text, Value> {
+  var fixed = Map<Text, Value>()
+  match @shape {
+    :nothing => {}
+    :axis(name, values) => if values.only() is some(value) { fixed[name] = value }
+    :cross(left, right) | :pair(left, right) => {
+      fixed = left.fixed_settings()
+      for name, value in right.fixed_settings() { fixed[name] = value }
+    }
+    :chain(left, right) | :choice(_, left, right) => {
+      others = right.fixed_settings()
+      fixed = left.fixed_settings().filter((name, value) => others.get(name) == value)
+    }
+    :except(inner, _) => fixed = inner.fixed_settings()
+  }
+
+  fixed
+}
+
+// Returns the plan without its free lists: those that vary, and that no condition tests. Their
+// settings can't be fixed and make no difference to the others, so they needn't be looked at.
+pub fn Plan.without_free_lists(self) -> Plan { @pared(@tested) }
+
+fn Plan.pared(self, tested: Set<Text>) -> Plan {
+  match @shape {
+    :nothing | :axis(_, _) | :pair(_, _) => {
+      is_free = shared_name(tested, @names) is none and @fixed_settings().is_empty()
+      if is_free { Plan.nothing() } else { self }
+    }
+    :cross(left, right) => crossed(left.pared(tested), right.pared(tested))
+    // A setting that's free in one branch may not be in the other.
+    :chain(left, right) | :choice(_, left, right)
+      if shared_name(left.names, right.names) is not none => self
+    :chain(left, right) => Plan.chain(left.pared(tested), right.pared(tested))
+    :except(inner, condition) => inner.pared(tested).filtered([Frozen.of(condition)])
+    :choice(condition, then, otherwise) =>
+      branched(condition, then.pared(tested), otherwise.pared(tested))
+  }
+}
