@@ -65,6 +65,8 @@ pub fn Condition.names(self) -> Set<Text> {
 
 // Whether the condition looks at one of these settings.
 pub fn Condition.looks_at(self, names: Set<Text>) -> Bool {
+  claim result == any name in names { @mentions(name) }
+
   match self {
     :one_of(name, _) | :none_of(name, _) | :compare(name, _, :constant(_)) => names.has(name)
     :compare(name, _, :setting(other_name)) => names.has(name) or names.has(other_name)
@@ -75,6 +77,8 @@ pub fn Condition.looks_at(self, names: Set<Text>) -> Bool {
 
 // Splits the condition at each `or` that isn't inside an `and` or a `not`.
 pub fn Condition.alternatives(self) -> List<Part> {
+  claim every settings: [Setting] { any_is_met(result, settings) == @is_met(settings) }
+
   match self {
     :any(parts) => parts.flat_map(part => part.alternatives())
     :all(parts) if parts.size == 1 => parts[0].alternatives()
@@ -122,6 +126,14 @@ pub spec fn Condition.mentions(self, name: Text) -> Bool {
     :negation(inner) => inner.mentions(name)
     :all(parts) | :any(parts) => any part in parts { part.mentions(name) }
   }
+}
+
+pub spec fn any_is_met(parts: [Part], settings: [Setting]) -> Bool {
+  any part in parts { part.is_met(settings) }
+}
+
+pub spec fn any_mentions(parts: [Part], name: Text) -> Bool {
+  any part in parts { part.mentions(name) }
 }
 
 // A condition isn't affected by the settings that it doesn't mention.

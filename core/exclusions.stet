@@ -9,6 +9,8 @@ const short_chain = 1000
 
 // The plan's cases, in the same order, without those for which one of the conditions holds.
 fn Plan.excluding(self, conditions: [Part]) -> Plan {
+  claim result.is_narrowed(self, conditions)
+
   if conditions.is_empty() { return self }
 
   (own, settled) = split_by_names(conditions, @names)
@@ -18,6 +20,8 @@ fn Plan.excluding(self, conditions: [Part]) -> Plan {
 
 // Hands the conditions on to the plan's parts, if it has any that can take them.
 fn Plan.excluding_within(self, conditions: [Part]) -> Plan {
+  claim result.is_narrowed(self, conditions)
+
   match @shape {
     :nothing | :axis(_, _) | :pair(_, _) => @filtered(conditions)
     :cross(left, right) => {
@@ -34,6 +38,8 @@ fn Plan.excluding_within(self, conditions: [Part]) -> Plan {
 
 // Tests the conditions on each of the plan's cases, once it's complete.
 fn Plan.filtered(take self, conditions: [Part]) -> Plan {
+  claim result.is_narrowed(old self, conditions)
+
   condition = Condition.any(copy conditions)
   names = @names
   tested = @tested.union(condition.names())

@@ -28,6 +28,9 @@ pub fn Plan.fixed_settings(self) -> Map<Text, Value> {
 pub fn Plan.without_free_lists(self) -> Plan { @pared(@tested) }
 
 fn Plan.pared(self, tested: Set<Text>) -> Plan {
+  claim every name in result.names { @names.has(name) }
+  claim every name in result.tested { @tested.has(name) }
+
   match @shape {
     :nothing | :axis(_, _) | :pair(_, _) => {
       is_free = shared_name(tested, @names) is none and @fixed_settings().is_empty()

@@ -2,7 +2,7 @@
 
 part exclusions, fixed, lemmas, repeats, rows, rules, walk
 
-import ./condition { Condition, Part, only_mentions_matter }
+import ./condition { Condition, Part, any_is_met, any_mentions, only_mentions_matter }
 import ./odometer { Odometer }
 import ./range { Count }
 import ./setting { Setting, are_distinct, lookup, value_of }
@@ -114,6 +114,10 @@ pub fn Plan.chain(take left: Plan, take right: Plan) -> Plan {
 
 // The cases of `inner` for which the condition doesn't hold.
 pub fn Plan.except(inner: Plan, condition: Condition) -> Plan {
+  claim every settings: [Setting] {
+    result.allows(settings) == (inner.allows(settings) and not condition.is_met(settings))
+  }
+
   inner.excluding(condition.alternatives())
 }
 

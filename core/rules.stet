@@ -121,3 +121,14 @@ pub spec fn Plan.extended(self, before: [Setting], after: [Setting]) -> Bool {
     and are_distinct(after)
     and every i in before.size..after.size { @names.has(after[i].name) }
 }
+
+// The plan has just those cases of the whole that meet none of the conditions.
+spec fn Plan.is_narrowed(self, whole: Plan, conditions: [Part]) -> Bool {
+  (every name: Text { @names.has(name) == whole.names.has(name) })
+    and (every name: Text {
+      if @tested.has(name) { whole.tested.has(name) or any_mentions(conditions, name) }
+    })
+    and every settings: [Setting] {
+      @allows(settings) == (whole.allows(settings) and not any_is_met(conditions, settings))
+    }
+}
