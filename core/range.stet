@@ -8,6 +8,7 @@ pub type Count = Int where it >= 1
 
 pub type Range { first: Int, step: Int, places: decimal.Places, pub readonly size: Count }
   where step != 0
+  claim Int.min_value() <= @first + @step * (@size - 1) <= Int.max_value()
 
 pub table RangeError | message: Str {
   zero_step          | "a range's step can't be 0"
@@ -36,8 +37,20 @@ pub fn Range.new(first: Number, last: Number, step: Number) -> Range fails Range
 pub fn Range.at(self, index: Int) -> Number {
   require 0 <= index < @size
 
-  spelling = decimal.text(i128(@first) + i128(@step) * index, @places).without_trailing_zeros()
+  // So no two indexes have the same number.
+  claim @find(result) == index
+
+  spelling = plain_spelling(Int(i128(@first) + i128(@step) * index), @places)
   Number.read(spelling) else panic("decimal.text always writes a number")
+}
+
+// Writes a count of units with no zeros at the end of its fraction.
+fn plain_spelling(count: Int, places: decimal.Places) -> Text {
+  claim terminates
+  claim decimal.read(result, places) == count
+
+  if places > 0 and count % 10 == 0 { return plain_spelling(count / 10, places - 1) }
+  decimal.text(count, places)
 }
 
 // Returns the index of the number that has this amount, however it's spelled.

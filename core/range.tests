@@ -63,10 +63,6 @@ test "overlaps agrees with a search, for all small ranges" {
 }
 
 test "overlaps agrees with a search, whatever a range's size" (long: Range, other: Range) {
-  // A generated range may run past the largest Int, which one that's been read can't.
-  ends = [long, other].map(each => i128(each.first) + i128(each.step) * (each.size - 1))
-  if ends.any(end => Int.of(end) is none) { return }
-
   short = Range { ..other, size: min(other.size, 20) }
   found = List.filled_by(short.size, i => long.find(short.at(i))).any(index => index is not none)
   expect long.overlaps(short) == found and short.overlaps(long) == found

@@ -1,5 +1,7 @@
 // What comes after an equals sign: a list of values and ranges, such as `1,2,10..100 by 10`.
 
+part values_rules
+
 import decimal { Unbounded }
 import ./range { Count, Range }
 import ./value { Value }
@@ -18,23 +20,18 @@ pub type Values {
   ranges: List<(Int, Range)>,
 }
   claim are_laid_out(@runs, @size)
-
-// The runs cover the indexes from 0 up to `size`, with no gaps.
-spec fn are_laid_out(runs: [Run], size: Int) -> Bool {
-  (every i, run in runs { run.start == end_of(runs, i) }) and size == end_of(runs, runs.size)
-}
-
-// The index that comes after the first few runs.
-spec fn end_of(runs: [Run], count: Int) -> Int {
-  previous = runs.get(count - 1) else return 0
-  previous.start + if previous.item is :range(range) { range.size } else { 1 }
-}
+  claim lists_singles(@indexes_of_singles, @runs)
+  claim lists_ranges(@ranges, @runs)
 
 // Returns none if there are no values, or too many to count in an Int.
 pub fn Values.of(items: [Item]) -> Values? {
   var runs = List<Run>(), ranges = List<(Int, Range)>(), size = 0
   var indexes_of_singles = Map<Value, List<Int>>(), amounts_of_singles = Set<Unbounded>()
   for item in items {
+    invariant are_laid_out(runs, size)
+    invariant lists_singles(indexes_of_singles, runs)
+    invariant lists_ranges(ranges, runs)
+
     runs.push(Run { start: size, item })
     match item {
       :single(value) => {
@@ -56,6 +53,18 @@ pub fn Values.at(self, index: Int) -> Value { @get(index) else panic("the index 
 
 pub fn Values.get(self, index: Int) -> Value? {
   claim (result is none) == not (0 <= index < @size)
+  claim if result is not none {
+    any run in @runs { run.start <= index < run.end() }
+  }
+
+  claim every run in @runs {
+    if run.start <= index < run.end() {
+      match run.item {
+        :single(value) => result == value
+        :range(range) => result is some(:number(number)) and number == range.at(index - run.start)
+      }
+    }
+  }
 
   if not (0 <= index < @size) { return none }
 
@@ -96,7 +105,8 @@ pub fn Values.only(self) -> Value? {
 
 // Returns the first index from `start` on that has this value, spelled the same way.
 pub fn Values.find(self, value: Value, start: Int) -> Int? {
-  claim if result is some(index) { index >= start }
+  claim if result is some(index) { index >= start and @get(index) == value }
+  claim every index in start..(result else @size) { @get(index) != value }
 
   single = @find_single(value, start)
   ranged = @find_in_ranges(value, start) else return single
@@ -104,11 +114,28 @@ pub fn Values.find(self, value: Value, start: Int) -> Int? {
 }
 
 fn Values.find_single(self, value: Value, start: Int) -> Int? {
+  claim if result is some(index) {
+    index >= start and @runs.has(Run { start: index, item: :single(value) })
+  }
+
+  claim every run in @runs {
+    if run.item == :single(value) and run.start >= start {
+      result is some(index) and index <= run.start
+    }
+  }
+
   indexes = try @indexes_of_singles.get(value)
   indexes.get(indexes.partition_point(index => index < start))
 }
 
 fn Values.find_in_ranges(self, value: Value, start: Int) -> Int? {
+  claim if result is some(index) { index >= start and @get(index) == value }
+  claim every entry in @ranges {
+    every index in max(start, entry.0)..entry.0 + entry.1.size {
+      if @get(index) == value { result is some(found) and found <= index }
+    }
+  }
+
   :number(number) = value else return none
   for (offset, range) in @ranges {
     index = range.find(number) else continue
