@@ -21,6 +21,7 @@ pub type Plan {
   claim @shape.sets_before_testing()
   claim @shape.pairs_evenly()
   claim if @length is some(length) { @shape.has_rows(length) }
+  claim if @shape is (:axis(_, _) | :pair(_, _)) { @length is not none }
 
 type Shape =
   | nothing

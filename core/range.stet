@@ -49,6 +49,7 @@ fn plain_spelling(count: Int, places: decimal.Places) -> Text {
   claim terminates
   claim decimal.read(result, places) == count
 
+  // allow(deep-input): there are at most 18 places.
   if places > 0 and count % 10 == 0 { return plain_spelling(count / 10, places - 1) }
   decimal.text(count, places)
 }

@@ -5,6 +5,8 @@ part of plan
 
 // Whether one of the plan's cases has just these settings.
 fn Plan.gives(self, settings: [Setting]) -> Bool {
+  claim result == @allows(settings)
+
   match @shape {
     :nothing => true
     :axis(_, _) | :pair(_, _) => @find_row(settings, 0) is not none
@@ -21,20 +23,28 @@ fn Plan.gives(self, settings: [Setting]) -> Bool {
 
 // Whether the plan gives these settings by taking this one of its branches.
 fn Plan.gives_by(self, branch: Plan, settings: [Setting]) -> Bool {
+  claim result == (branch.allows(settings) and @has_only(branch, settings))
+
   branch.gives(settings) and @stays_within(branch, settings)
 }
 
 // Whether the settings have nothing that only the plan's other branch could have given them.
 fn Plan.stays_within(self, branch: Plan, settings: [Setting]) -> Bool {
+  claim result == @has_only(branch, settings)
+
   settings.all(setting => branch.names.has(setting.name) or not @names.has(setting.name))
 }
 
 // Returns the first row from `start` on that has just these settings.
 fn Plan.find_row(self, settings: [Setting], start: Int) -> Int? {
   require start >= 0
+  proved require @length is not none
 
   claim terminates
-  claim if result is some(row) { row >= start }
+  claim if result is some(row) { row >= start and @is_row(row, settings) }
+  claim every row: Int {
+    if row >= start and @is_row(row, settings) { result is some(first) and first <= row }
+  }
 
   match @shape {
     :nothing => if start == 0 { 0 } else { none }
@@ -57,8 +67,14 @@ fn Plan.find_row(self, settings: [Setting], start: Int) -> Int? {
 // A cross has a block of rows for each of the left's rows, and `start` may be partway through one.
 fn find_crossed_row(left: Plan, right: Plan, settings: [Setting], start: Int) -> Int? {
   require start >= 0
+  proved require left.length is not none and right.length is not none
 
-  claim if result is some(row) { row >= start }
+  claim if result is some(row) { row >= start and is_crossed_row(left, right, row, settings) }
+  claim every row: Int {
+    if row >= start and is_crossed_row(left, right, row, settings) {
+      result is some(found) and found <= row
+    }
+  }
 
   width = right.row_count()
   block = start / width
@@ -70,11 +86,25 @@ fn find_crossed_row(left: Plan, right: Plan, settings: [Setting], start: Int) ->
 
 // Each side skips ahead to the other's next match, until they meet.
 fn find_paired_row(left: Plan, right: Plan, settings: [Setting], start: Int) -> Int? {
-  claim if result is some(found) { found >= start }
+  proved require left.length is not none and right.length is not none
+
+  claim if result is some(found) {
+    found >= start and left.is_row(found, settings) and right.is_row(found, settings)
+  }
+
+  claim every index: Int {
+    if index >= start and left.is_row(index, settings) and right.is_row(index, settings) {
+      result is some(found) and found <= index
+    }
+  }
 
   var row = start
   loop {
     decreases Int.max_value() - row
+    invariant row >= start
+    invariant every index in start..row {
+      not (left.is_row(index, settings) and right.is_row(index, settings))
+    }
 
     left_row = try left.find_row(settings, row)
     row = try right.find_row(settings, left_row)

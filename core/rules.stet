@@ -86,14 +86,14 @@ pub spec fn Plan.allows(self, settings: [Setting]) -> Bool {
 
 // Whether the plan has these settings in this position. Both sides of a pair use the same one.
 spec fn Plan.is_row(self, index: Int, settings: [Setting]) -> Bool {
+  claim if result and @length is some(length) { 0 <= index < length }
+
   match @shape {
     :nothing => index == 0
     :axis(name, values) => 0 <= index < values.size
       and values.get(index) is some(value)
       and value_of(settings, name) == value
-    :cross(left, right) => right.length is some(width)
-      and left.is_row(index / width, settings)
-      and right.is_row(index % width, settings)
+    :cross(left, right) => is_crossed_row(left, right, index, settings)
     :pair(left, right) => left.is_row(index, settings) and right.is_row(index, settings)
     :chain(left, right) => left.length is some(length)
       and if index < length {
@@ -103,6 +103,12 @@ spec fn Plan.is_row(self, index: Int, settings: [Setting]) -> Bool {
       }
     :except(_, _) | :choice(_, _, _) => false
   }
+}
+
+spec fn is_crossed_row(left: Plan, right: Plan, index: Int, settings: [Setting]) -> Bool {
+  right.length is some(width)
+    and left.is_row(index / width, settings)
+    and right.is_row(index % width, settings)
 }
 
 // Of the plan's names, the settings have only those of this branch.
