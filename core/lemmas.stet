@@ -36,11 +36,43 @@ proof fn row_stays(plan: Plan, index: Int, a: [Setting], b: [Setting]) {
   }
 }
 
+proof fn first_row_stays(plan: Plan, a: [Setting], b: [Setting]) {
+  require agree_on(plan.names, a, b)
+
+  claim plan.first_row(a) == plan.first_row(b)
+
+  prove every index: Int { plan.is_row(index, a) == plan.is_row(index, b) } by {
+    row_stays(plan, index, a, b)
+  }
+}
+
+// A row has just one value for each of the plan's names.
+proof fn rows_agree(plan: Plan, index: Int, a: [Setting], b: [Setting]) {
+  claim if plan.is_row(index, a) and plan.is_row(index, b) { agree_on(plan.names, a, b) }
+
+  match plan.shape {
+    :cross(left, right) => if right.length is some(width) {
+      rows_agree(left, index / width, a, b)
+      rows_agree(right, index % width, a, b)
+    }
+    :pair(left, right) => {
+      rows_agree(left, index, a, b)
+      rows_agree(right, index, a, b)
+    }
+    :chain(left, right) => if left.length is some(length) {
+      rows_agree(left, index, a, b)
+      rows_agree(right, index - length, a, b)
+    }
+    else => {}
+  }
+}
+
 proof fn case_stays(plan: Plan, a: [Setting], b: [Setting]) {
   require every name in plan.names { value_of(a, name) == value_of(b, name) }
   require every name in plan.tested { value_of(a, name) == value_of(b, name) }
 
   claim plan.allows(a) == plan.allows(b)
+  claim plan.route(a) == plan.route(b)
 
   match plan.shape {
     :nothing => {}

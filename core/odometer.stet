@@ -4,16 +4,28 @@
 
 import ./range { Count }
 
-type Choice { index: Int, count: Count }
+pub data Choice { index: Int, count: Count } where 0 <= index < count
 
 // `made` is how many choices the current run has made so far.
-pub type Odometer { choices: List<Choice> = [], made: Size = 0 }
+pub type Odometer { choices: List<Choice> = [], pub readonly made: Size = 0 }
+  claim @made <= @choices.size
 
-pub fn Odometer.new() -> Odometer { Odometer {} }
+pub fn Odometer.new() -> Odometer {
+  claim result.made == 0
+  claim every route: [Choice] { not result.has_passed(route) }
+
+  Odometer {}
+}
 
 // Returns which of `count` options this run takes. Given the same earlier answers, every run has to
 // ask with the same count.
 pub fn Odometer.choose(edit self, count: Count) -> Int {
+  require @made == @choices.size or @choices[@made].count == count
+
+  claim 0 <= result < count
+  claim @taken() == (old self).taken() + [Choice { index: result, count }]
+  claim every route: [Choice] { @has_passed(route) == (old self).has_passed(route) }
+
   if @made == @choices.size { @choices.push(Choice { index: 0, count }) }
   @made += 1
   @choices[@made - 1].index
@@ -21,9 +33,54 @@ pub fn Odometer.choose(edit self, count: Count) -> Int {
 
 // Moves on to the next run. Returns false if there are no more.
 pub fn Odometer.advance(edit self) -> Bool {
+  require @made == @choices.size
+
+  // It passes the run that's just ended, and no other.
+  claim if result { @made == 0 and @has_passed((old self).taken()) }
+  claim every route: [Choice] {
+    if forks(route, (old self).taken()) {
+      (old self).has_passed(route) == (not result or @has_passed(route))
+        and ((old self).has_passed(route) or precedes((old self).taken(), route))
+    }
+  }
+
   last = @choices.find_last_where(choice => choice.index < choice.count - 1) else return false
+  @made = 0
   @choices.truncate(last + 1)
   @choices[last].index += 1
-  @made = 0
   true
+}
+
+// The choices that the current run has made so far. All of a run's choices are its route.
+pub spec fn Odometer.taken(self) -> [Choice] { @choices[..@made] }
+
+// Whether the run with this route is over.
+pub spec fn Odometer.has_passed(self, route: [Choice]) -> Bool { precedes(route, @choices) }
+
+// Where the routes first differ, the first takes the earlier option.
+pub spec fn precedes(first: [Choice], second: [Choice]) -> Bool {
+  any at in 0..min(first.size, second.size) {
+    agree_before(first, second, at) and first[at].index < second[at].index
+  }
+}
+
+// The routes come to the same choice, and take different options.
+pub spec fn forks(a: [Choice], b: [Choice]) -> Bool {
+  any at in 0..min(a.size, b.size) {
+    agree_before(a, b, at) and a[at].count == b[at].count and a[at].index != b[at].index
+  }
+}
+
+spec fn agree_before(a: [Choice], b: [Choice], end: Int) -> Bool {
+  end <= a.size and end <= b.size and every i in 0..end { a[i] == b[i] }
+}
+
+pub proof fn stay_forked(a: [Choice], b: [Choice], longer_a: [Choice], longer_b: [Choice]) {
+  claim if forks(a, b) and a.is_prefix_of(longer_a) and b.is_prefix_of(longer_b) {
+    forks(longer_a, longer_b)
+  }
+}
+
+pub proof fn options_fork(start: [Choice], a: Choice, b: Choice) {
+  claim if a.count == b.count and a.index != b.index { forks(start + [a], start + [b]) }
 }

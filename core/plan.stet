@@ -1,11 +1,11 @@
 // A sweep as a tree. The functions that build one refuse any that could give a bad case.
 
-part exclusions, fixed, lemmas, repeats, rows, rules, walk
+part exclusions, fixed, lemmas, repeats, rows, rules, walk, walk_lemmas
 
 import ./condition { Condition, Part, any_is_met, any_mentions, only_mentions_matter }
-import ./odometer { Odometer }
+import ./odometer { Choice, Odometer, forks, options_fork, stay_forked }
 import ./range { Count }
-import ./setting { Setting, are_distinct, lookup, value_of }
+import ./setting { Setting, agree_on, are_distinct, lookup, value_of }
 import ./value { Value }
 import ./values { Values }
 

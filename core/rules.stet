@@ -84,6 +84,42 @@ pub spec fn Plan.allows(self, settings: [Setting]) -> Bool {
   }
 }
 
+// The choices that lead to a case where it first comes. Cases are in the order of their routes.
+pub spec fn Plan.route(self, settings: [Setting]) -> [Choice] {
+  match @shape {
+    :nothing => []
+    :axis(_, _) | :pair(_, _) => [@first_row(settings)]
+    :cross(left, right) => left.route(settings) + right.route(settings)
+    :chain(left, right) => if left.allows(settings) and @has_only(left, settings) {
+      [side(0)] + left.route(settings)
+    } else {
+      [side(1)] + right.route(settings)
+    }
+    :except(inner, _) => inner.route(settings)
+    :choice(condition, then, otherwise) => if condition.is_met(settings) {
+      then.route(settings)
+    } else {
+      otherwise.route(settings)
+    }
+  }
+}
+
+// The choice of a chain's left or right side.
+spec fn side(index: Int) -> Choice { Choice { index: index.clamp(0, 1), count: 2 } }
+
+spec fn Plan.first_row(self, settings: [Setting]) -> Choice {
+  claim result.count == (@length else 1)
+  claim every index in 0..result.count {
+    if @is_row(index, settings) { result.index <= index and @is_row(result.index, settings) }
+  }
+
+  claim result.index == 0 or @is_row(result.index, settings)
+
+  count = @length else 1
+  index = range_list(0, count).find_where(row => @is_row(row, settings)) else 0
+  Choice { index, count }
+}
+
 // Whether the plan has these settings in this position. Both sides of a pair use the same one.
 spec fn Plan.is_row(self, index: Int, settings: [Setting]) -> Bool {
   claim if result and @length is some(length) { 0 <= index < length }
@@ -137,4 +173,42 @@ spec fn Plan.is_narrowed(self, whole: Plan, conditions: [Part]) -> Bool {
     and every settings: [Setting] {
       @allows(settings) == (whole.allows(settings) and not any_is_met(conditions, settings))
     }
+}
+
+// How far a run has got.
+pub spec data Progress { taken: List<Choice>, settings: List<Setting> }
+
+pub spec fn progress(odometer: Odometer, settings: [Setting]) -> Progress {
+  Progress { taken: odometer.taken(), settings }
+}
+
+// A case is made only by its own route, and a run that keeps to a case's route makes that case.
+pub spec fn Plan.is_walk(self, start: Progress, end: Progress, is_case: Bool) -> Bool {
+  @can_extend(start.settings)
+    and @extended(start.settings, end.settings)
+    and start.taken.is_prefix_of(end.taken)
+    and (if is_case {
+      @allows(end.settings) and end.taken == start.taken + @route(end.settings)
+    })
+    and every case: [Setting] { @accounts_for(case, start, end, is_case) }
+}
+
+// If the run could have made this case, it either did or turned off its route.
+spec fn Plan.accounts_for(
+  self,
+  case: [Setting],
+  start: Progress,
+  end: Progress,
+  is_case: Bool,
+) -> Bool {
+  not @could_reach(case, start.settings)
+    or forks(start.taken + @route(case), end.taken)
+    or (is_case and agree_on(@names, case, end.settings))
+}
+
+// The plan allows the case, whose earlier settings are these as far as its conditions can tell.
+spec fn Plan.could_reach(self, case: [Setting], earlier: [Setting]) -> Bool {
+  @allows(case) and every name in @tested {
+    @names.has(name) or value_of(case, name) == value_of(earlier, name)
+  }
 }

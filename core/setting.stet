@@ -23,3 +23,7 @@ pub spec fn are_distinct(settings: [Setting]) -> Bool {
 pub spec fn value_of(settings: [Setting], name: Str) -> Value? {
   settings.first_where(setting => setting.name == name)?.value
 }
+
+pub spec fn agree_on(names: Set<Text>, a: [Setting], b: [Setting]) -> Bool {
+  every name in names { value_of(a, name) == value_of(b, name) }
+}

@@ -5,32 +5,52 @@ part of plan
 // Adds the settings that the odometer stands at, and returns whether they make a case. It stops
 // choosing as soon as they can't, so the odometer skips all that would have followed.
 pub fn Plan.walk(self, edit odometer: Odometer, edit settings: List<Setting>) -> Bool {
+  spec start = progress(old odometer, old settings)
+
   proved require @can_extend(settings)
   claim @extended(old settings, settings)
   claim if result { @allows(settings) }
+  claim @is_walk(start, progress(odometer, settings), result)
+  claim every route: [Choice] {
+    odometer.has_passed(route) == (old odometer).has_passed(route)
+  }
 
   match @shape {
     :nothing => true
     :axis(_, _) | :pair(_, _) => {
       index = odometer.choose(@row_count())
       @add_row(index, edit settings)
-      @find_row(settings, 0) == index
+      is_first = @find_row(settings, 0) == index
+      proof row_walk(self, index, start, progress(odometer, settings), is_first)
+      is_first
     }
     :cross(left, right) => {
-      if not left.walk(edit odometer, edit settings) { return false }
-      spec midway = settings
+      if not left.walk(edit odometer, edit settings) {
+        proof stopped_walk(self, start, progress(odometer, settings))
+        return false
+      }
+
+      spec midway = progress(odometer, settings)
       is_case = right.walk(edit odometer, edit settings)
-      proof other_settings_stay(right, midway, settings)
-      proof case_stays(left, midway, settings)
+      proof cross_walk(self, start, midway, progress(odometer, settings), is_case)
       is_case
     }
     :chain(left, right) => if odometer.choose(2) == 0 {
-      left.walk(edit odometer, edit settings)
+      spec midway = progress(odometer, settings)
+      is_case = left.walk(edit odometer, edit settings)
+      proof left_walk(self, start, midway, progress(odometer, settings), is_case)
+      is_case
     } else {
-      right.walk(edit odometer, edit settings) and not @gives_by(left, settings)
+      spec midway = progress(odometer, settings)
+      is_case = right.walk(edit odometer, edit settings)
+      proof right_walk(self, start, midway, progress(odometer, settings), is_case)
+      is_case and not @gives_by(left, settings)
     }
-    :except(inner, condition) =>
-      inner.walk(edit odometer, edit settings) and not condition.holds(settings)
+    :except(inner, condition) => {
+      is_case = inner.walk(edit odometer, edit settings)
+      proof except_walk(self, start, progress(odometer, settings), is_case)
+      is_case and not condition.holds(settings)
+    }
     :choice(condition, then, otherwise) => {
       is_case = if condition.holds(settings) {
         then.walk(edit odometer, edit settings)
@@ -38,8 +58,7 @@ pub fn Plan.walk(self, edit odometer: Odometer, edit settings: List<Setting>) ->
         otherwise.walk(edit odometer, edit settings)
       }
 
-      proof other_settings_stay(self, old settings, settings)
-      proof only_mentions_matter(condition, old settings, settings)
+      proof choice_walk(self, start, progress(odometer, settings), is_case)
       is_case
     }
   }
