@@ -3,11 +3,12 @@
 pub module
 
 import scan
+import ./core/cursor { Cursor }
 import ./core/labels { Labeler }
-import ./core/odometer { Odometer }
+import ./core/odometer { precedes }
 import ./core/parser
 import ./core/plan { Plan }
-import ./core/setting { are_distinct, lookup }
+import ./core/setting { are_distinct, are_same, lookup }
 import ./core/value
 
 // A number, a Bool or a text.
@@ -34,13 +35,23 @@ pub fn parse(text: Str, look_ahead: Size = 100_000) -> Sweep fails ParseError us
 }
 
 // Returns an iterator over the cases, which makes each one only when it's asked for.
-pub fn Sweep.cases(self) -> Cases { Cases { sweep: self, odometer: Odometer.new(), yielded: 0 } }
+pub fn Sweep.cases(self) -> Cases {
+  claim identical(result.sweep, self) and result.yielded == 0
+  claim every settings: [Setting] { result.has_ahead(settings) == @plan.describes(settings) }
 
-// The cases that a sweep has yet to yield. The odometer is none once they've run out.
-pub type Cases { sweep: Sweep, odometer: Odometer?, yielded: Int }
+  Cases { sweep: self, cursor: Cursor.new(), yielded: 0 }
+}
+
+// The cases that a sweep has yet to yield.
+pub type Cases { sweep: Sweep, cursor: Cursor, yielded: Int }
+
+spec fn Cases.has_ahead(self, settings: [Setting]) -> Bool {
+  @cursor.has_ahead(@sweep.plan, settings)
+}
 
 pub Cases is Iterator {
   fn next(edit self) -> Case? uses nothing {
+    claim identical(@sweep, old @sweep)
     claim if result is some(case) { are_distinct(case.settings) }
     claim if result is some(case) { (old @sweep).plan.allows(case.settings) }
     claim if result is some(case) {
@@ -49,16 +60,28 @@ pub Cases is Iterator {
 
     claim if result is some(case) { case.number == old @yielded + 1 and @yielded == case.number }
 
-    loop {
-      edit odometer = try @odometer
-      var settings = List<Setting>()
-      is_case = @sweep.plan.walk(edit odometer, edit settings)
-      if not odometer.advance() { @odometer = none }
-      if is_case {
-        @yielded += 1
-        return Case { number: @yielded, label: @sweep.labeler.label(settings), settings }
+    // No case is repeated or skipped, they come in order, and it stops only when none is left.
+    claim if result is some(case) { (old self).has_ahead(case.settings) }
+    claim every other: [Setting] {
+      if result is some(case) {
+        @has_ahead(other) == ((old self).has_ahead(other) and not are_same(case.settings, other))
+          and if @has_ahead(other) {
+            precedes(@sweep.plan.route(case.settings), @sweep.plan.route(other))
+          }
+      } else {
+        not (old self).has_ahead(other) and not @has_ahead(other)
       }
     }
+
+    while not @cursor.is_done() {
+      invariant every other: [Setting] { @has_ahead(other) == (old self).has_ahead(other) }
+
+      settings = @cursor.step(@sweep.plan) else continue
+      @yielded += 1
+      return Case { number: @yielded, label: @sweep.labeler.label(settings), settings }
+    }
+
+    none
   }
 }
 

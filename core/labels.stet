@@ -1,7 +1,7 @@
 // Labels such as "size=2 mode=a". Any two cases differ in a setting that varies, and no two values
 // have the same notation, so their labels differ too.
 
-import ./odometer { Odometer }
+import ./cursor { Cursor }
 import ./plan { Plan }
 import ./setting { Setting, lookup }
 
@@ -23,19 +23,15 @@ fn fixed_names(plan: Plan, look_ahead: Size) -> Set<Text> {
   if not plan.has_conditions() { return fixed_by_lists }
 
   pared = plan.without_free_lists()
-  var odometer = Odometer.new(), common: List<Setting>? = none
+  var cursor = Cursor.new(), common: List<Setting>? = none
   for _ in 0..look_ahead {
-    var settings = List<Setting>()
-    if pared.walk(edit odometer, edit settings) {
-      if common is some(earlier) {
-        settings.retain(setting => lookup(earlier, setting.name) == setting.value)
-      }
-
-      if settings.size == fixed_by_lists.size { break }
-      common = settings
+    if cursor.step(pared) is some(case) {
+      shared = (common else case).filter(setting => lookup(case, setting.name) == setting.value)
+      if shared.size == fixed_by_lists.size { break }
+      common = shared
     }
 
-    if not odometer.advance() { return Set.of((common else []).map(setting => setting.name)) }
+    if cursor.is_done() { return Set.of((common else []).map(setting => setting.name)) }
   }
 
   fixed_by_lists

@@ -6,13 +6,16 @@ import ./range { Count }
 
 pub data Choice { index: Int, count: Count } where 0 <= index < count
 
+// All the choices of a run. In a claim, this covers lists of any length.
+pub spec data Route { choices: List<Choice> }
+
 // `made` is how many choices the current run has made so far.
 pub type Odometer { choices: List<Choice> = [], pub readonly made: Size = 0 }
   claim @made <= @choices.size
 
 pub fn Odometer.new() -> Odometer {
   claim result.made == 0
-  claim every route: [Choice] { not result.has_passed(route) }
+  claim every route: Route { not result.has_passed(route) }
 
   Odometer {}
 }
@@ -24,7 +27,7 @@ pub fn Odometer.choose(edit self, count: Count) -> Int {
 
   claim 0 <= result < count
   claim @taken() == (old self).taken() + [Choice { index: result, count }]
-  claim every route: [Choice] { @has_passed(route) == (old self).has_passed(route) }
+  claim every route: Route { @has_passed(route) == (old self).has_passed(route) }
 
   if @made == @choices.size { @choices.push(Choice { index: 0, count }) }
   @made += 1
@@ -36,11 +39,14 @@ pub fn Odometer.advance(edit self) -> Bool {
   require @made == @choices.size
 
   // It passes the run that's just ended, and no other.
-  claim if result { @made == 0 and @has_passed((old self).taken()) }
-  claim every route: [Choice] {
-    if forks(route, (old self).taken()) {
+  claim if result {
+    @made == 0 and @has_passed(Route { choices: (old self).taken() })
+  }
+
+  claim every route: Route {
+    if forks(route.choices, (old self).taken()) {
       (old self).has_passed(route) == (not result or @has_passed(route))
-        and ((old self).has_passed(route) or precedes((old self).taken(), route))
+        and ((old self).has_passed(route) or precedes((old self).taken(), route.choices))
     }
   }
 
@@ -51,11 +57,11 @@ pub fn Odometer.advance(edit self) -> Bool {
   true
 }
 
-// The choices that the current run has made so far. All of a run's choices are its route.
+// The choices that the current run has made so far.
 pub spec fn Odometer.taken(self) -> [Choice] { @choices[..@made] }
 
 // Whether the run with this route is over.
-pub spec fn Odometer.has_passed(self, route: [Choice]) -> Bool { precedes(route, @choices) }
+pub spec fn Odometer.has_passed(self, route: Route) -> Bool { precedes(route.choices, @choices) }
 
 // Where the routes first differ, the first takes the earlier option.
 pub spec fn precedes(first: [Choice], second: [Choice]) -> Bool {

@@ -3,9 +3,9 @@
 part exclusions, fixed, lemmas, repeats, rows, rules, walk, walk_lemmas
 
 import ./condition { Condition, Part, any_is_met, any_mentions, only_mentions_matter }
-import ./odometer { Choice, Odometer, forks, options_fork, stay_forked }
+import ./odometer { Choice, Odometer, Route, forks, options_fork, stay_forked }
 import ./range { Count }
-import ./setting { Setting, agree_on, are_distinct, lookup, value_of }
+import ./setting { Setting, agree_on, are_distinct, are_same, lookup, value_of }
 import ./value { Value }
 import ./values { Values }
 

@@ -66,7 +66,12 @@ spec fn are_apart(first: Set<Text>, second: Set<Text>) -> Bool {
   every name in second { not first.has(name) }
 }
 
-// What a plan means: whether it describes a case with these settings.
+// What a plan means: whether it describes a case with just these settings.
+pub spec fn Plan.describes(self, settings: [Setting]) -> Bool {
+  @allows(settings) and every setting in settings { @names.has(setting.name) }
+}
+
+// The same, but there may be other plans' settings too.
 pub spec fn Plan.allows(self, settings: [Setting]) -> Bool {
   match @shape {
     :nothing => true

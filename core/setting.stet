@@ -27,3 +27,8 @@ pub spec fn value_of(settings: [Setting], name: Str) -> Value? {
 pub spec fn agree_on(names: Set<Text>, a: [Setting], b: [Setting]) -> Bool {
   every name in names { value_of(a, name) == value_of(b, name) }
 }
+
+// The two have the same settings, in any order.
+pub spec fn are_same(a: [Setting], b: [Setting]) -> Bool {
+  every name: Text { value_of(a, name) == value_of(b, name) }
+}

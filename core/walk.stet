@@ -11,7 +11,7 @@ pub fn Plan.walk(self, edit odometer: Odometer, edit settings: List<Setting>) ->
   claim @extended(old settings, settings)
   claim if result { @allows(settings) }
   claim @is_walk(start, progress(odometer, settings), result)
-  claim every route: [Choice] {
+  claim every route: Route {
     odometer.has_passed(route) == (old odometer).has_passed(route)
   }
 

@@ -2,6 +2,29 @@
 
 part of plan
 
+// A run of a whole plan keeps to a case's route just if it makes that case.
+pub proof fn whole_walk(
+  plan: Plan,
+  case: [Setting],
+  start: Progress,
+  end: Progress,
+  is_case: Bool,
+) {
+  require start.taken.is_empty(), start.settings.is_empty()
+  require plan.is_walk(start, end, is_case), plan.describes(case)
+
+  claim if is_case and are_same(end.settings, case) {
+    plan.route(case) == end.taken
+  } else {
+    forks(plan.route(case), end.taken)
+  }
+
+  prove plan.could_reach(case, start.settings)
+  prove plan.accounts_for(case, start, end, is_case)
+
+  if are_same(end.settings, case) { case_stays(plan, end.settings, case) }
+}
+
 proof fn row_walk(plan: Plan, index: Int, start: Progress, end: Progress, is_first: Bool) {
   require plan.shape is (:axis(_, _) | :pair(_, _))
   require plan.can_extend(start.settings), plan.extended(start.settings, end.settings)

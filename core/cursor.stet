@@ -1,0 +1,77 @@
+// A place among a plan's cases. It makes one try at a time, which finds a case unless it comes to
+// one that's excluded or repeated.
+
+import ./odometer { Odometer, Route, forks, precedes }
+import ./plan { Plan, progress, whole_walk }
+import ./setting { Setting, are_distinct, are_same }
+
+// The odometer is none once every combination has been tried.
+pub type Cursor { odometer: Odometer? }
+  claim if @odometer is some(odometer) { odometer.made == 0 }
+
+pub fn Cursor.new() -> Cursor {
+  claim every plan: Plan {
+    every case: [Setting] { result.has_ahead(plan, case) == plan.describes(case) }
+  }
+
+  Cursor { odometer: Odometer.new() }
+}
+
+pub fn Cursor.is_done(self) -> Bool {
+  claim every plan: Plan {
+    every case: [Setting] { not (result and @has_ahead(plan, case)) }
+  }
+
+  @odometer is none
+}
+
+// Tries the next combination, and returns its settings if they make a case.
+pub fn Cursor.step(edit self, plan: Plan) -> List<Setting>? {
+  claim if result is some(case) { are_distinct(case) and (old self).has_ahead(plan, case) }
+
+  // It passes just the case that it returns, which is the earliest.
+  claim every other: [Setting] {
+    @has_ahead(plan, other)
+      == ((old self).has_ahead(plan, other)
+        and not (result is some(case) and are_same(case, other)))
+  }
+
+  claim every other: [Setting] {
+    if result is some(case) and @has_ahead(plan, other) {
+      precedes(plan.route(case), plan.route(other))
+    }
+  }
+
+  edit odometer = try @odometer
+  var settings = List<Setting>()
+  spec start = progress(odometer, settings)
+  is_case = plan.walk(edit odometer, edit settings)
+  spec walked = odometer
+  if not odometer.advance() { @odometer = none }
+
+  prove every other: [Setting] {
+    @has_ahead(plan, other)
+        == ((old self).has_ahead(plan, other) and not (is_case and are_same(settings, other)))
+      and if @has_ahead(plan, other) { precedes(walked.taken(), plan.route(other)) }
+  } by {
+    if plan.describes(other) {
+      whole_walk(plan, other, start, progress(walked, settings), is_case)
+      prove (old self).has_ahead(plan, other)
+        == not walked.has_passed(Route { choices: plan.route(other) })
+      if is_case and are_same(settings, other) {
+        prove not @has_ahead(plan, other)
+      } else {
+        prove forks(plan.route(other), walked.taken())
+      }
+    }
+  }
+
+  if is_case { settings } else { none }
+}
+
+// Whether the plan has this case, and the cursor has yet to come to it.
+pub spec fn Cursor.has_ahead(self, plan: Plan, case: [Setting]) -> Bool {
+  plan.describes(case)
+    and @odometer is some(odometer)
+    and not odometer.has_passed(Route { choices: plan.route(case) })
+}
