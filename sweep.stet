@@ -23,6 +23,7 @@ pub type ParseError = scan.ParseError
 
 // A description of some cases. It's cheap to copy.
 pub type Sweep { plan: Frozen<Plan>, labeler: Frozen<Labeler> }
+  claim @labeler.suits(@plan)
 
 // Reads a sweep. Every mistake in it is reported here, before there are any cases.
 //

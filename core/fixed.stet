@@ -5,6 +5,8 @@ part of plan
 // Returns the settings that the plan gives the same value in every case. Its conditions aren't
 // considered, and may leave more such settings.
 pub fn Plan.fixed_settings(self) -> Map<Text, Value> {
+  claim every name, value in result { @names.has(name) and @always_has(name, value) }
+
   var fixed = Map<Text, Value>()
   match @shape {
     :nothing => {}
@@ -25,11 +27,28 @@ pub fn Plan.fixed_settings(self) -> Map<Text, Value> {
 
 // Returns the plan without its free lists: those that vary, and that no condition tests. Their
 // settings can't be fixed and make no difference to the others, so they needn't be looked at.
-pub fn Plan.without_free_lists(self) -> Plan { @pared(@tested) }
+pub fn Plan.without_free_lists(self) -> Plan {
+  claim every case: [Setting] {
+    if @describes(case) { result.describes(result.own_settings(case)) }
+  }
+
+  pared = @pared(@tested)
+  prove every case: [Setting] {
+    if @describes(case) { pared.describes(pared.own_settings(case)) }
+  } by {
+    case_stays(pared, case, pared.own_settings(case))
+  }
+
+  pared
+}
 
 fn Plan.pared(self, tested: Set<Text>) -> Plan {
   claim every name in result.names { @names.has(name) }
   claim every name in result.tested { @tested.has(name) }
+  claim every name in tested { result.names.has(name) == @names.has(name) }
+  claim every case: [Setting] {
+    if @allows(case) { result.allows(case) }
+  }
 
   match @shape {
     :nothing | :axis(_, _) | :pair(_, _) => {

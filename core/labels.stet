@@ -3,7 +3,7 @@
 
 import ./cursor { Cursor }
 import ./plan { Plan }
-import ./setting { Setting, lookup }
+import ./setting { Setting, lookup, value_of }
 
 // This can't be mistaken for any other label, since it has no equals sign.
 const bare_label = "default"
@@ -12,6 +12,8 @@ const bare_label = "default"
 pub type Labeler { varying: Set<Text> }
 
 pub fn Labeler.new(plan: Plan, look_ahead: Size) -> Labeler {
+  claim result.suits(plan)
+
   Labeler { varying: plan.names.difference(fixed_names(plan, look_ahead)) }
 }
 
@@ -19,22 +21,67 @@ pub fn Labeler.new(plan: Plan, look_ahead: Size) -> Labeler {
 // lists fix, and only the cases themselves show that. So this gives up on them after `look_ahead`
 // combinations, which may leave a label longer than it has to be, but never ambiguous.
 fn fixed_names(plan: Plan, look_ahead: Size) -> Set<Text> {
+  claim every name in result { is_fixed(plan, name) }
+
   fixed_by_lists = Set.of(plan.fixed_settings().keys())
   if not plan.has_conditions() { return fixed_by_lists }
 
   pared = plan.without_free_lists()
+  common = common_settings(pared, look_ahead, fixed_by_lists.size) else return fixed_by_lists
+  prove every case: [Setting] {
+    if plan.describes(case) { has_all(case, common) }
+  } by {
+    prove if plan.describes(case) { has_all(pared.own_settings(case), common) }
+  }
+
+  Set.of(common.map(setting => setting.name))
+}
+
+// Returns the settings that all the cases have. It gives up if that takes too many tries, or once
+// they're down to the number that are already known.
+fn common_settings(plan: Plan, look_ahead: Size, known: Size) -> List<Setting>? {
+  claim if result is some(common) {
+    every case: [Setting] {
+      if plan.describes(case) { has_all(case, common) }
+    }
+  }
+
   var cursor = Cursor.new(), common: List<Setting>? = none
   for _ in 0..look_ahead {
-    if cursor.step(pared) is some(case) {
+    invariant every case: [Setting] {
+      not plan.describes(case)
+        or cursor.has_ahead(plan, case)
+        or (common is some(shared) and has_all(case, shared))
+    }
+
+    if cursor.step(plan) is some(case) {
       shared = (common else case).filter(setting => lookup(case, setting.name) == setting.value)
-      if shared.size == fixed_by_lists.size { break }
+      if shared.size == known { return none }
       common = shared
     }
 
-    if cursor.is_done() { return Set.of((common else []).map(setting => setting.name)) }
+    if cursor.is_done() { return common else [] }
   }
 
-  fixed_by_lists
+  none
+}
+
+spec fn has_all(case: [Setting], wanted: [Setting]) -> Bool {
+  every setting in wanted { value_of(case, setting.name) == setting.value }
+}
+
+// Any two of the plan's cases have the same value for the setting, or neither has one.
+spec fn is_fixed(plan: Plan, name: Text) -> Bool {
+  every a: [Setting] {
+    every b: [Setting] {
+      if plan.describes(a) and plan.describes(b) { value_of(a, name) == value_of(b, name) }
+    }
+  }
+}
+
+// The labels leave out no setting that varies.
+pub spec fn Labeler.suits(self, plan: Plan) -> Bool {
+  every name in plan.names { @varying.has(name) or is_fixed(plan, name) }
 }
 
 pub fn Labeler.label(self, settings: [Setting]) -> Text {

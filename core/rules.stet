@@ -217,3 +217,24 @@ spec fn Plan.could_reach(self, case: [Setting], earlier: [Setting]) -> Bool {
     @names.has(name) or value_of(case, name) == value_of(earlier, name)
   }
 }
+
+// Every case and every row of the plan gives the setting this value.
+pub spec fn Plan.always_has(self, name: Text, value: Value) -> Bool {
+  (every case: [Setting] {
+    if @allows(case) { value_of(case, name) == value }
+  })
+    and every case: [Setting] {
+      every index: Int {
+        if @is_row(index, case) { value_of(case, name) == value }
+      }
+    }
+}
+
+// The settings that have one of the plan's names.
+pub spec fn Plan.own_settings(self, settings: [Setting]) -> [Setting] {
+  claim every name: Text {
+    value_of(result, name) == if @names.has(name) { value_of(settings, name) } else { none }
+  }
+
+  settings.filter(setting => @names.has(setting.name))
+}

@@ -98,6 +98,10 @@ pub fn Values.items(self) -> List<Item> { @runs.map(run => run.item) }
 
 // Returns the list's one value, or none if it has several different ones.
 pub fn Values.only(self) -> Value? {
+  claim if result is not none {
+    every index in 0..@size { @get(index) == result }
+  }
+
   if @ranges.any(((_, range)) => range.size > 1) { return none }
   first = @at(0)
   if @runs.all(run => @at(run.start) == first) { first } else { none }
