@@ -1,5 +1,7 @@
 // The values that a setting can have, and how each is written.
 
+part notation_lemmas
+
 import decimal { Unbounded }
 import unicode
 
@@ -8,6 +10,8 @@ pub type Value = number(Number) | bool(Bool) | text(Text)
 // An exact number. It keeps its spelling, so that a version such as 3.10 doesn't turn into 3.1, and
 // two Numbers are only `==` if they're spelled alike.
 pub type Number { pub readonly spelling: Text, internal readonly amount: Unbounded }
+  claim amount_of(@spelling) == @amount
+  claim is_one_word(@spelling)
 
 pub Number is Equal
 
@@ -16,13 +20,21 @@ const max_digits = 1 << 55
 
 // Reads a number such as "-12", "0.50" or "1e-3".
 pub fn Number.read(spelling: Str) -> Number? {
+  Number { spelling, amount: try amount_of(spelling) }
+}
+
+fn amount_of(spelling: Str) -> Unbounded? {
+  claim if result is not none {
+    is_one_word(spelling) and spelling != "true" and spelling != "false"
+  }
+
   amount = try Unbounded.read(spelling)
   (whole_digits, places) = amount.size()
-  if max(whole_digits, places) > max_digits { none } else { Number { spelling, amount } }
+  if max(whole_digits, places) > max_digits { none } else { amount }
 }
 
 pub fn Number.of_int(whole: Int) -> Number {
-  Number { spelling: "{whole}", amount: Unbounded.of_int(whole) }
+  Number.read("{whole}") else panic("an Int is always written as a number")
 }
 
 // Returns -1, 0 or 1 as this number's amount is less than, equal to or greater than the other's.
@@ -74,6 +86,8 @@ pub Value is Shown {
 // Returns the value as a sweep would spell it, so different values always look different. Text is
 // quoted if it would otherwise be read as something else.
 pub fn Value.notation(self) -> Text {
+  claim result == @written()
+
   if self is :text(text) and not is_plain_word(text) { quoted(text) } else { "{self}" }
 }
 
@@ -83,6 +97,10 @@ pub fn is_word_char(char: Char) -> Bool {
 }
 
 fn is_plain_word(text: Str) -> Bool {
+  claim if result {
+    is_one_word(text) and text != "true" and text != "false" and amount_of(text) is none
+  }
+
   not text.is_empty()
     and text.chars.all(is_word_char)
     and not text.contains("..")
@@ -90,16 +108,58 @@ fn is_plain_word(text: Str) -> Bool {
 }
 
 fn quoted(text: Str) -> Text {
+  claim result == ['"'] + text.char_list().flat_map(escaped) + ['"']
+
   var output = "\""
   for char in text.chars {
     match char {
       '"' | '\\' => output.add("\\{char}")
       '\n' => output.add("\\n")
       '\t' => output.add("\\t")
-      _ if char.is_unsafe_to_print() => output.add("\\u\{{Int(char).hex(1)}}")
+      _ if char.is_unsafe_to_print() => output.add("\\u\{{hex_code(char)}}")
       else => output.push_char(char)
     }
   }
 
   output + "\""
 }
+
+fn hex_code(char: Char) -> Text {
+  claim result == hex_digits(Int(char))
+
+  Int(char).hex(1)
+}
+
+// What `notation` returns, for claims.
+pub spec fn Value.written(self) -> [u8] {
+  match self {
+    :number(number) => number.spelling.bytes
+    :bool(truth) => if truth { "true".bytes } else { "false".bytes }
+    :text(text) => if is_plain_word(text) {
+      text.bytes
+    } else {
+      ['"'] + text.char_list().flat_map(escaped) + ['"']
+    }
+  }
+}
+
+spec fn escaped(char: Char) -> [u8] {
+  match char {
+    '"' => ['\\', '"']
+    '\\' => ['\\', '\\']
+    '\n' => ['\\', 'n']
+    '\t' => ['\\', 't']
+    _ if char.is_unsafe_to_print() => ['\\', 'u', '{'] + hex_digits(Int(char)) + ['}']
+    else => utf8_of(Int(char))
+  }
+}
+
+spec fn hex_digits(n: Int) -> [u8] {
+  claim not result.has('}') and if n >= 0 { value_of_digits(result, 16) == n }
+
+  digit = n.floor_mod(16)
+  last = u8(if digit < 10 { 48 + digit } else { 87 + digit })
+  if n < 16 { [last] } else { hex_digits(n / 16) + [last] }
+}
+
+spec fn is_one_word(text: [u8]) -> Bool { not text.has(' ') and not text.has('"') }
