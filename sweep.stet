@@ -59,6 +59,7 @@ pub Cases is Iterator {
       every setting in case.settings { (old @sweep).plan.names.has(setting.name) }
     }
 
+    claim if result is some(case) { @sweep.labeler.is_label(case.label, case.settings) }
     claim if result is some(case) { case.number == old @yielded + 1 and @yielded == case.number }
 
     // No case is repeated or skipped, they come in order, and it stops only when none is left.

@@ -1,15 +1,19 @@
 // Labels such as "size=2 mode=a". Any two cases differ in a setting that varies, and no two values
 // have the same notation, so their labels differ too.
 
+part label_lemmas
+
 import ./cursor { Cursor }
 import ./plan { Plan }
-import ./setting { Setting, lookup, value_of }
+import ./setting { Setting, are_distinct, are_same, lookup, value_of }
+import ./value { mark_is_clear, notation_is_clear }
 
 // This can't be mistaken for any other label, since it has no equals sign.
 const bare_label = "default"
 
 // The names are in the order they were first written, which is their order in every label.
 pub type Labeler { varying: Set<Text> }
+  claim every name in @varying { not name.has('=') }
 
 pub fn Labeler.new(plan: Plan, look_ahead: Size) -> Labeler {
   claim result.suits(plan)
@@ -85,11 +89,47 @@ pub spec fn Labeler.suits(self, plan: Plan) -> Bool {
 }
 
 pub fn Labeler.label(self, settings: [Setting]) -> Text {
-  var parts = settings.filter_map(setting => {
-    (try @varying.position(setting.name), "{setting.name}={setting.value.notation()}")
-  })
+  claim @is_label(result, settings)
 
-  if parts.is_empty() { return bare_label }
-  parts.sort_by(((position, _)) => position)
-  parts.map(((_, text)) => text).join(" ")
+  parts = @parts(settings)
+  label: Text = if parts.is_empty() { bare_label } else { parts.join(" ") }
+  prove @are_parts(parts, settings) and label == joined(parts)
+  label
 }
+
+fn Labeler.parts(self, settings: [Setting]) -> List<Text> {
+  claim @are_parts(result, settings)
+
+  var parts =
+    settings.filter_map(setting => (try @varying.position(setting.name), spelled(setting)))
+  parts.sort_by(((position, _)) => position)
+  parts.map(((_, text)) => text)
+}
+
+fn spelled(setting: Setting) -> Text {
+  claim result == written(setting)
+
+  "{setting.name}={setting.value.notation()}"
+}
+
+// The label has just the varying ones of these settings, in some order.
+pub spec fn Labeler.is_label(self, label: [u8], settings: [Setting]) -> Bool {
+  any parts: [Text] { @are_parts(parts, settings) and label == joined(parts) }
+}
+
+spec fn Labeler.are_parts(self, parts: [Text], settings: [Setting]) -> Bool {
+  (every text in parts {
+    any setting in settings { @varying.has(setting.name) and text == written(setting) }
+  })
+    and every setting in settings {
+      if @varying.has(setting.name) {
+        any text in parts { text == written(setting) }
+      }
+    }
+}
+
+spec fn joined(parts: [Text]) -> [u8] {
+  if parts.is_empty() { bare_label.bytes } else { parts.join(" ") }
+}
+
+spec fn written(setting: Setting) -> [u8] { setting.name.bytes + ['='] + setting.value.written() }

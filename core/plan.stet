@@ -17,6 +17,7 @@ pub type Plan {
 }
   claim every name: Text { @names.has(name) == @shape.may_set(name) }
   claim every name: Text { @tested.has(name) == @shape.may_test(name) }
+  claim every name in @names { not name.has('=') }
   claim @shape.keeps_names_apart()
   claim @shape.sets_before_testing()
   claim @shape.pairs_evenly()
@@ -60,6 +61,8 @@ pub fn Plan.nothing() -> Plan {
 
 // One case for each of the values.
 pub fn Plan.axis(name: Str, take values: Values) -> Plan {
+  proved require not name.has('=')
+
   var names = Set<Text>()
   names.add(name)
   length = values.size

@@ -23,11 +23,17 @@ pub fn eat_keyword(edit input: Scanner, keyword: Str) -> Bool {
 
 pub fn read_name(edit input: Scanner) -> Text {
   claim input.remaining() <= old input.remaining()
+  claim if succeeds { not result.has('=') }
 
   start = next_offset(edit input)
   name = read_word(edit input)
   starts_well = name.chars.first() is some(first) and (first == '_' or unicode.is_letter(first))
-  if not starts_well { fail input.error_at(start, "expected a setting's name") }
+
+  // Labels rely on a name having no equals sign.
+  if not (starts_well and name.chars.all(is_word_char)) {
+    fail input.error_at(start, "expected a setting's name")
+  }
+
   if keywords.has(name) {
     fail input.error_at(start, "`{name}` can't be a setting's name")
   }

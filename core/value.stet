@@ -29,6 +29,8 @@ fn amount_of(spelling: Str) -> Unbounded? {
   }
 
   amount = try Unbounded.read(spelling)
+  prove not spelling.has(' ')
+  prove not spelling.has('"')
   (whole_digits, places) = amount.size()
   if max(whole_digits, places) > max_digits { none } else { amount }
 }
