@@ -22,7 +22,7 @@ pub type Setting = setting.Setting
 pub type ParseError = scan.ParseError
 
 // A description of some cases. It's cheap to copy.
-pub type Sweep { plan: Frozen<Plan>, labeler: Frozen<Labeler> }
+pub type Sweep { internal readonly plan: Frozen<Plan>, internal readonly labeler: Frozen<Labeler> }
   claim @labeler.suits(@plan)
 
 // Reads a sweep. Every mistake in it is reported here, before there are any cases.
@@ -44,9 +44,9 @@ pub fn Sweep.cases(self) -> Cases {
 }
 
 // The cases that a sweep has yet to yield.
-pub type Cases { sweep: Sweep, cursor: Cursor, yielded: Int }
+pub type Cases { internal readonly sweep: Sweep, cursor: Cursor, internal readonly yielded: Int }
 
-spec fn Cases.has_ahead(self, settings: [Setting]) -> Bool {
+internal spec fn Cases.has_ahead(self, settings: [Setting]) -> Bool {
   @cursor.has_ahead(@sweep.plan, settings)
 }
 
