@@ -1,8 +1,12 @@
+import scan
+import ./tokens { read_name }
 import ./values { Item }
 
+// A plan takes only the names that the parser would, so this reads one in the same way.
 fn axis(name: Str, words: [Str]) -> Plan {
+  var input = scan.new(name)
   values = Values.of(words.map(word => Item.single(Value.of_word(word)))) else panic("no values")
-  Plan.axis(name, values)
+  Plan.axis(read_name(edit input), values)
 }
 
 test "a cross gives every combination, with the last axis changing fastest" {
