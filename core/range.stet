@@ -19,6 +19,8 @@ pub table RangeError | message: Str {
 
 // Returns the numbers that start at `first`, and go up to `last` without passing it.
 pub fn Range.new(first: Number, last: Number, step: Number) -> Range fails RangeError {
+  claim if succeeds { result.runs_between(first, last, step) }
+
   places = decimal.Places.of(max(first.places(), max(last.places(), step.places())))
     else fail RangeError.too_many_digits
 
@@ -32,6 +34,13 @@ pub fn Range.new(first: Number, last: Number, step: Number) -> Range fails Range
 
   size = Count.of(span / step_units + 1) else fail RangeError.too_many_values
   Range { first: first_units, step: step_units, places, size }
+}
+
+// The range has every step from the first number that doesn't pass the last, and no other.
+spec fn Range.runs_between(self, first: Number, last: Number, step: Number) -> Bool {
+  end = units(last, @places) else return false
+  short_by = (end - (@first + @step * (@size - 1))) * @step.sign()
+  units(first, @places) == @first and units(step, @places) == @step and 0 <= short_by < @step.abs()
 }
 
 pub fn Range.at(self, index: Int) -> Number {

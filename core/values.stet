@@ -25,9 +25,12 @@ pub type Values {
 
 // Returns none if there are no values, or too many to count in an Int.
 pub fn Values.of(items: [Item]) -> Values? {
+  claim if result is some(values) { values.runs.map(run => run.item) == items }
+
   var runs = List<Run>(), ranges = List<(Int, Range)>(), size = 0
   var indexes_of_singles = Map<Value, List<Int>>(), amounts_of_singles = Set<Unbounded>()
-  for item in items {
+  for at, item in items {
+    invariant runs.map(run => run.item) == items[..at]
     invariant are_laid_out(runs, size)
     invariant lists_singles(indexes_of_singles, runs)
     invariant lists_ranges(ranges, runs)
