@@ -25,6 +25,8 @@ test "a range that can't be counted is refused" {
   expect range("5", "1", "1") fails :wrong_direction
   expect range("1", "5", "-9") fails :wrong_direction
   expect range("0", each("1e19", "1e-19"), "1") fails :too_many_digits
+  expect range("-1e19", "0", "1") fails :too_many_digits
+  expect range("0", "1", "1e19") fails :too_many_digits
   expect range("0", "9223372036854775807", "1") fails :too_many_values
 }
 

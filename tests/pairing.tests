@@ -40,4 +40,5 @@ test "long sides are paired without being spelled out" {
   expect second.get("b")?.to_int() == 2 and second.get("id")?.to_int() == 999_999_999_999_999_999
   expect refusal("(a=1..1e18 * b=1..10) & c=1")
     == "23: a side of this pair has too many cases to count"
+  expect refusal("c=1 & (a=1..1e18 * b=1..10)").ends_with("too many cases to count")
 }

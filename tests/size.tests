@@ -1,6 +1,7 @@
-// Each of these sweeps would take years if its cases were tried one by one.
+// Large sweeps, most of which would take years if their cases were tried one by one.
 
 import sweep
+import ./helpers { listed }
 
 // The settings of the first two cases.
 fn start_of(text: Str) -> List<Text> {
@@ -43,4 +44,9 @@ test "a sweep can have thousands of exclusions" {
   exclusions = List.filled_by(1999, i => " except a={i}").join("")
   expect start_of("a=0..1999 * b=1..1e18{exclusions}") == ["a=1999 b=1", "a=1999 b=2"]
   expect start_of(parts + exclusions) == ["a=1999 b=1999"]
+}
+
+test "exclusions keep the order of a chain that's long enough to hand them on" {
+  text = "a=1..600 * b=x,y + b=y,z * a=1..600 except a>2 except b=y and a=1"
+  expect listed(text) == ["a=1 b=x", "a=2 b=x", "a=2 b=y", "b=z a=1", "b=z a=2"]
 }
