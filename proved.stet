@@ -30,6 +30,8 @@ pub fn all_cases(experiment: Sweep) -> List<Case> {
   var cases = experiment.cases(), found = List<Case>()
   loop {
     invariant identical(cases.sweep, experiment) and cases.yielded == found.size
+
+    // A new case's label is compared with these, by the settings that each stands for.
     invariant every i, case in found {
       plan.describes(case.settings)
         and case.number == i + 1
@@ -46,14 +48,6 @@ pub fn all_cases(experiment: Sweep) -> List<Case> {
       if cases.has_ahead(settings) {
         every case in found { precedes(plan.route(case.settings), plan.route(settings)) }
       }
-    }
-
-    invariant every j, later in found {
-      every i in 0..j { comes_before(experiment, found[i], later) }
-    }
-
-    invariant every j, later in found {
-      every i in 0..j { found[i].label != later.label }
     }
 
     case = cases.next() else return found

@@ -56,13 +56,6 @@ pub fn Cursor.step(edit self, plan: Plan) -> List<Setting>? {
   } by {
     if plan.describes(other) {
       whole_walk(plan, other, start, progress(walked, settings), is_case)
-      prove (old self).has_ahead(plan, other)
-        == not walked.has_passed(Route { choices: plan.route(other) })
-      if is_case and are_same(settings, other) {
-        prove not @has_ahead(plan, other)
-      } else {
-        prove forks(plan.route(other), walked.taken())
-      }
     }
   }
 

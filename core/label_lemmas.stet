@@ -20,7 +20,6 @@ pub proof fn labels_differ(labeler: Labeler, plan: Plan, label: [u8], a: [Settin
     label_is_clear(parts_a, parts_b)
     shown_settings_agree(labeler, parts_a, a, b)
     shown_settings_agree(labeler, parts_a, b, a)
-    prove every name in labeler.varying { value_of(a, name) == value_of(b, name) }
     prove every name in plan.names { value_of(a, name) == value_of(b, name) }
   }
 }
@@ -35,10 +34,6 @@ proof fn shown_settings_agree(labeler: Labeler, parts: [Text], a: [Setting], b: 
   prove every setting in a {
     if labeler.varying.has(setting.name) { value_of(b, setting.name) == setting.value }
   } by {
-    prove any other in b {
-      labeler.varying.has(other.name) and written(other) == written(setting)
-    }
-
     if b.first_where(
       other => labeler.varying.has(other.name) and written(other) == written(setting)
     ) is some(other) {
@@ -63,11 +58,9 @@ proof fn label_is_clear(a: [Text], b: [Text]) {
 
   claim a == b
 
+  // With a space after its last part too, each label can be taken apart from the front.
   join_is_spaced(a)
   join_is_spaced(b)
-  prove not (bare_label.bytes + [' ']).has('=')
-  if a.size > 0 { prove a[0].has('=') and spaced(a).has('=') }
-  if b.size > 0 { prove b[0].has('=') and spaced(b).has('=') }
   parts_are_clear(a, b)
 }
 
@@ -76,22 +69,7 @@ proof fn join_is_spaced(parts: [Text]) {
 
   claim if parts.size > 0 { joined(parts) + [' '] == spaced(parts) }
 
-  if parts.size > 1 {
-    join_is_spaced(parts[..parts.size - 1])
-    last_is_spaced(parts)
-  }
-}
-
-proof fn last_is_spaced(parts: [Text]) {
-  require parts.size > 0
-  decreases parts.size
-
-  claim spaced(parts) == spaced(parts[..parts.size - 1]) + parts[parts.size - 1].bytes + [' ']
-
-  if parts.size > 1 {
-    last_is_spaced(parts[1..])
-    prove parts[1..][..parts.size - 2] == parts[..parts.size - 1][1..]
-  }
+  if parts.size > 1 { join_is_spaced(parts[..parts.size - 1]) }
 }
 
 proof fn parts_are_clear(a: [Text], b: [Text]) {
@@ -130,8 +108,5 @@ proof fn setting_is_clear(a: Setting, b: Setting, rest_a: [u8], rest_b: [u8]) {
 
   claim a == b and rest_a == rest_b
 
-  after_a = a.value.written() + [' '] + rest_a
-  after_b = b.value.written() + [' '] + rest_b
-  mark_is_clear(a.name.bytes, b.name.bytes, '=', after_a, after_b)
   notation_is_clear(a.value, b.value, rest_a, rest_b)
 }

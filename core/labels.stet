@@ -32,12 +32,6 @@ fn fixed_names(plan: Plan, look_ahead: Size) -> Set<Text> {
 
   pared = plan.without_free_lists()
   common = common_settings(pared, look_ahead, fixed_by_lists.size) else return fixed_by_lists
-  prove every case: [Setting] {
-    if plan.describes(case) { has_all(case, common) }
-  } by {
-    prove if plan.describes(case) { has_all(pared.own_settings(case), common) }
-  }
-
   Set.of(common.map(setting => setting.name))
 }
 
@@ -92,9 +86,7 @@ pub fn Labeler.label(self, settings: [Setting]) -> Text {
   claim @is_label(result, settings)
 
   parts = @parts(settings)
-  label: Text = if parts.is_empty() { bare_label } else { parts.join(" ") }
-  prove @are_parts(parts, settings) and label == joined(parts)
-  label
+  if parts.is_empty() { bare_label } else { parts.join(" ") }
 }
 
 fn Labeler.parts(self, settings: [Setting]) -> List<Text> {

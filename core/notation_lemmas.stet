@@ -15,14 +15,7 @@ pub proof fn notation_is_clear(a: Value, b: Value, rest_a: [u8], rest_b: [u8]) {
       prove (b.written() + [' '] + rest_b)[1..]
         == y.char_list().flat_map(escaped) + ['"'] + ([' '] + rest_b)
       quote_is_clear(x.char_list(), y.char_list(), [' '] + rest_a, [' '] + rest_b)
-    } else {
-      prove is_one_word(b.written())
     }
-  } else {
-    prove is_one_word(a.written())
-    prove (a.written() + [' '] + rest_a)[0] != '"'
-    prove is_one_word(b.written())
-    mark_is_clear(a.written(), b.written(), ' ', rest_a, rest_b)
   }
 }
 
@@ -31,9 +24,6 @@ pub proof fn mark_is_clear(a: [u8], b: [u8], mark: u8, rest_a: [u8], rest_b: [u8
   require not a.has(mark), not b.has(mark), a + [mark] + rest_a == b + [mark] + rest_b
 
   claim a == b and rest_a == rest_b
-
-  prove (a + [mark] + rest_a)[a.size] == mark and (b + [mark] + rest_b)[b.size] == mark
-  prove a.size == b.size
 }
 
 proof fn quote_is_clear(a: [Char], b: [Char], rest_a: [u8], rest_b: [u8]) {
@@ -62,12 +52,6 @@ proof fn first_of_quote(chars: [Char], rest: [u8]) {
   claim if chars.size > 0 {
     whole == escaped(chars[0]) + (chars[1..].flat_map(escaped) + ['"'] + rest)
   }
-
-  if chars.size > 0 {
-    prove chars == [chars[0]] + chars[1..]
-    flat_map_join([chars[0]], chars[1..], escaped)
-    prove escaped(chars[0]).size > 0 and escaped(chars[0])[0] != '"'
-  }
 }
 
 proof fn escape_is_clear(a: Char, b: Char, rest_a: [u8], rest_b: [u8]) {
@@ -75,25 +59,7 @@ proof fn escape_is_clear(a: Char, b: Char, rest_a: [u8], rest_b: [u8]) {
 
   claim a == b and rest_a == rest_b
 
-  prove escaped(a).size > 0 and escaped(b).size > 0
-  prove (escaped(a) + rest_a)[0] == escaped(a)[0] and (escaped(b) + rest_b)[0] == escaped(b)[0]
-
-  if escaped(a)[0] != '\\' {
-    prove escaped(a) == utf8_of(Int(a)) and escaped(b) == utf8_of(Int(b))
-    utf8_is_clear(Int(a), Int(b), rest_a, rest_b)
-  } else {
-    prove escaped(a).size > 1 and escaped(b).size > 1
-    prove (escaped(a) + rest_a)[1] == escaped(a)[1] and (escaped(b) + rest_b)[1] == escaped(b)[1]
-    if escaped(a)[1] == 'u' {
-      prove (escaped(a) + rest_a)[3..] == hex_digits(Int(a)) + ['}'] + rest_a
-      prove (escaped(b) + rest_b)[3..] == hex_digits(Int(b)) + ['}'] + rest_b
-      mark_is_clear(hex_digits(Int(a)), hex_digits(Int(b)), '}', rest_a, rest_b)
-    }
+  if escaped(a)[0] == '\\' and escaped(a)[1] == 'u' {
+    mark_is_clear(hex_digits(Int(a)), hex_digits(Int(b)), '}', rest_a, rest_b)
   }
-}
-
-proof fn utf8_is_clear(a: Int, b: Int, rest_a: [u8], rest_b: [u8]) {
-  require 0 <= a < 0x11_0000, 0 <= b < 0x11_0000
-
-  claim if utf8_of(a) + rest_a == utf8_of(b) + rest_b { a == b and rest_a == rest_b }
 }

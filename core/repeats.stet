@@ -101,7 +101,8 @@ fn find_paired_row(left: Plan, right: Plan, settings: [Setting], start: Int) -> 
   var row = start
   loop {
     decreases Int.max_value() - row
-    invariant row >= start
+
+    // No row that's been skipped matches on both sides.
     invariant every index in start..row {
       not (left.is_row(index, settings) and right.is_row(index, settings))
     }

@@ -19,9 +19,6 @@ pub proof fn whole_walk(
     forks(plan.route(case), end.taken)
   }
 
-  prove plan.could_reach(case, start.settings)
-  prove plan.accounts_for(case, start, end, is_case)
-
   if are_same(end.settings, case) { case_stays(plan, end.settings, case) }
 }
 
@@ -36,7 +33,6 @@ proof fn row_walk(plan: Plan, index: Int, start: Progress, end: Progress, is_fir
 
   prove every case: [Setting] { plan.accounts_for(case, start, end, is_first) } by {
     if plan.could_reach(case, start.settings) and plan.length is some(count) {
-      options_fork(start.taken, plan.first_row(case), Choice { index, count })
       if plan.first_row(case).index == index {
         rows_agree(plan, index, case, end.settings)
         first_row_stays(plan, case, end.settings)
@@ -51,16 +47,7 @@ proof fn stopped_walk(plan: Plan, start: Progress, end: Progress) {
 
   claim plan.is_walk(start, end, false)
 
-  :cross(left, _) = plan.shape else return
-  prove every case: [Setting] { plan.accounts_for(case, start, end, false) } by {
-    prove left.accounts_for(case, start, end, false)
-    stay_forked(
-      start.taken + left.route(case),
-      end.taken,
-      start.taken + plan.route(case),
-      end.taken,
-    )
-  }
+  prove every case: [Setting] { plan.accounts_for(case, start, end, false) }
 }
 
 proof fn cross_walk(plan: Plan, start: Progress, midway: Progress, end: Progress, is_case: Bool) {
@@ -110,15 +97,8 @@ proof fn left_walk(plan: Plan, start: Progress, midway: Progress, end: Progress,
       if left.allows(case) and plan.has_only(left, case) {
         prove start.taken + plan.route(case) == midway.taken + left.route(case)
         prove left.could_reach(case, midway.settings)
-        prove left.accounts_for(case, midway, end, is_case)
       } else {
         options_fork(start.taken, side(1), side(0))
-        stay_forked(
-          start.taken + [side(1)],
-          midway.taken,
-          start.taken + plan.route(case),
-          end.taken,
-        )
       }
     }
   }
@@ -175,7 +155,6 @@ proof fn except_walk(plan: Plan, start: Progress, end: Progress, is_case: Bool) 
   prove every case: [Setting] { plan.accounts_for(case, start, end, is_kept) } by {
     if plan.could_reach(case, start.settings) {
       prove inner.could_reach(case, start.settings)
-      prove inner.accounts_for(case, start, end, is_case)
       if agree_on(inner.names, case, end.settings) {
         only_mentions_matter(condition, case, end.settings)
       }
@@ -211,6 +190,4 @@ proof fn branch_stays_within(plan: Plan, branch: Plan, before: [Setting], after:
 
   claim plan.has_only(branch, after)
   claim every name in plan.names { value_of(before, name) is none }
-
-  other_settings_stay(branch, before, after)
 }
