@@ -6,6 +6,7 @@ SPEC.md doesn't settle these. Each says what the package does today.
 - **Are `3.1` and `3.10` one value?** No. A number keeps its spelling, since it may be a version in a build matrix. A condition does compare numbers by amount, so versions that a condition tests should be quoted.
 - **Does a setting vary if exclusions leave it only one value?** No, so it's left out of the labels. That takes a look at the cases, so in a very large sweep it may stay in (README.md, Labels).
 - **How long is a paired list that has a condition inside it?** That's refused, since dropping a case from one side would shift its partners. The condition can go after the pair.
+- **How hard should it look for the next case, or for a setting that never varies?** Conditions can state any logic puzzle, so rules 6 and 7 can't be kept for every sweep without trying its cases. Each says where it stops today. Skipping a stretch of a range that a bound excludes, as in `seed=1..1e9 except seed<1e9`, would be possible, and isn't done.
 
 ## Rules that must always hold
 1. Lists that I pair are equally long, or I'm told that they aren't. None is cut to fit.
@@ -13,8 +14,8 @@ SPEC.md doesn't settle these. Each says what the package does today.
 3. I never get a case that I excluded, and a conditional setting is there only when its condition holds.
 4. I get every other case that I described.
 5. The same text always gives me the same cases, in the same order.
-6. No two cases have the same label, and a label has just the settings that vary.
-7. I can start on a huge sweep without waiting for all its cases, or holding them in memory.
+6. No two cases have the same label, and a label has just the settings that vary. The one exception is a setting that only conditions keep from varying: it stays in the labels if finding that out takes more than `look_ahead` tries (README.md, Labels).
+7. I can start on a huge sweep without waiting for all its cases, or holding them in memory. An exclusion doesn't make me wait for the lists that come after the settings it names. I do wait while excluded or repeated values up to there are tried (README.md, Size).
 
 ## Other rules
 - A name starts with a letter or `_`, and goes on like text without quotes. It can't be `and`, `by`, `else`, `except`, `if`, `not` or `or`, though a value can.

@@ -62,22 +62,39 @@ If conditions leave a setting with just one value, it's left out too. To find th
 | `case.get(name)` | Returns a Value, which is `:number`, `:bool` or `:text`, or none if the case doesn't have it |
 
 ## Size
-Cases are made one at a time and aren't remembered, so `a=1..1e18 * b=1..1e18` starts at once. The demo printed a million cases of five settings in 1.5 seconds and under 15 MB. Two things take longer:
-- An exclusion is tested as soon as the last setting that it names has a value, and skips all that would have followed. So `mode=a,b * seed=1..1e9 except mode=a` starts at once. Each side of an `or` counts as an exclusion of its own. But the values up to that point are tried one by one, so `seed=1..1e9 except seed<1e9` takes minutes.
-- Each case after a `+` is checked against the earlier parts. A chain of 10,000 parts took 4 seconds.
+Cases are made one at a time and aren't remembered, so `a=1..1e18 * b=1..1e18` starts at once. The demo printed a million cases of five settings in about a second and under 15 MB.
+
+An exclusion is tested as soon as the last setting that it names has a value, and skips all that would have followed. So `mode=a,b * seed=1..1e9 except mode=a` starts at once too. Conditions that are joined by `or` count as separate exclusions, unless they're inside an `and` or a `not`.
+
+Two things take longer:
+- Up to that last setting, excluded values are tried one by one, at some millions a second. So are repeated ones. `seed=1..1e9 except seed<1e9` takes minutes, so write a shorter range.
+- Each case after a `+` is checked against the earlier parts. A chain of 10,000 parts took between 1 and 4 seconds.
 
 ## What's proved
-These hold for every sweep, as the parser has read it:
+These hold for every sweep, as the parser has read it. proved.stet states those that are about a whole run.
 - The two sides of a pair are equally long, and the pair is as long as each of them. Each case takes the same position from both.
+- A range has every step that doesn't pass its end, and no other.
 - No case has two settings of the same name.
-- Every case is one that the sweep describes. It breaks no exclusion that covers it, and it has the settings of an `if` or an `else` only where that branch applies.
-- Cases are numbered consecutively.
+- Every case is one that the sweep describes. It breaks no exclusion that covers it, and it has the settings of an `if` or an `else` only where that branch applies. Testing an exclusion early doesn't change which cases there are.
+- When the iterator stops, it has given every case that the sweep describes, once each.
+- Cases are numbered consecutively from 1. They come in the order of their lists, with the last changing fastest and the left of a `+` first, and a repeated case comes in its first place.
+- No two cases have the same label, whatever their names and values are, and whatever `look_ahead` is. A label has each of its case's settings that varies.
 
 Reading any text comes to an end. The compiler also checks that parsing and making cases use no clock, randomness or other outside input, so the same text always gives the same cases in the same order.
 
-## What's only tested
-- Reading the text, working out a list's or a range's values, and comparing one value with another.
-- That no case is missed or repeated, and their order.
-- That labels are different, and have just the settings that vary.
+The proofs are about calls that return. They take it as given whether a value matches a condition's list, or is less than another.
 
-Thousands of generated sweeps are compared with a plain model in tests/model.tests. Indexes and arithmetic that aren't proved safe are checked at run time.
+## What's only tested
+- Reading the text: its operators, its values, and which mistakes are refused, likely typos included.
+- Comparing values in a condition, and how a range's numbers are spelled.
+- That testing an exclusion early keeps the order of the other cases.
+- That a label leaves out the settings that don't vary, and the order of those that it has.
+- That the iterator always answers, and how soon.
+- `case.int`, `float`, `bool` and `text`.
+
+Thousands of generated sweeps are compared with a plain model in tests/model.tests. They use every operator and kind of value, mostly without needless parentheses. test/million.sh runs a million cases through the demo. Memory was measured by hand.
+
+## What's checked at run time
+These would panic if they failed:
+- Indexes and arithmetic that aren't proved safe.
+- That the iterator meets the same lists whenever it has made the same choices before them. The proof that no case is missed relies on this check.
