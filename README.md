@@ -75,7 +75,7 @@ These hold for every sweep, as the parser has read it. proved.stet states those 
 - The two sides of a pair are equally long, and the pair is as long as each of them. Each case takes the same position from both.
 - A range has every step that doesn't pass its end, and no other.
 - No case has two settings of the same name.
-- Every case is one that the sweep describes. It breaks no exclusion that covers it, and it has the settings of an `if` or an `else` only where that branch applies. Testing an exclusion early doesn't change which cases there are.
+- Every case is one that the sweep describes. It breaks no exclusion that covers it, and it has the settings of an `if` or an `else` only where that branch applies. Testing an exclusion early doesn't change which cases there are, or their order.
 - When the iterator stops, it has given every case that the sweep describes, once each.
 - Cases are numbered consecutively from 1. They come in the order of their lists, with the last changing fastest and the left of a `+` first, and a repeated case comes in its first place.
 - No two cases have the same label, whatever their names and values are, and whatever `look_ahead` is. A label has each of its case's settings that varies.
@@ -87,7 +87,6 @@ The proofs are about calls that return. They take it as given whether a value ma
 ## What's only tested
 - Reading the text: its operators, its values, and which mistakes are refused, likely typos included.
 - Comparing values in a condition, and how a range's numbers are spelled.
-- That testing an exclusion early keeps the order of the other cases.
 - That a label leaves out the settings that don't vary, and the order of those that it has.
 - That the iterator always answers, and how soon.
 - `case.int`, `float`, `bool` and `text`.

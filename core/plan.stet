@@ -116,10 +116,14 @@ pub fn Plan.chain(take left: Plan, take right: Plan) -> Plan {
   Plan { shape: :chain(left, right), names, tested, length }
 }
 
-// The cases of `inner` for which the condition doesn't hold.
+// The cases of `inner` for which the condition doesn't hold, in the same order.
 pub fn Plan.except(inner: Plan, condition: Condition) -> Plan {
   claim every settings: [Setting] {
     result.allows(settings) == (inner.allows(settings) and not condition.is_met(settings))
+  }
+
+  claim every settings: [Setting] {
+    if result.allows(settings) { result.route(settings) == inner.route(settings) }
   }
 
   inner.excluding(condition.alternatives())

@@ -169,14 +169,17 @@ pub spec fn Plan.extended(self, before: [Setting], after: [Setting]) -> Bool {
     and every i in before.size..after.size { @names.has(after[i].name) }
 }
 
-// The plan has just those cases of the whole that meet none of the conditions.
+// The plan has just those cases of the whole that meet none of the conditions, in the same order.
 spec fn Plan.is_narrowed(self, whole: Plan, conditions: [Part]) -> Bool {
   (every name: Text { @names.has(name) == whole.names.has(name) })
     and (every name: Text {
       if @tested.has(name) { whole.tested.has(name) or any_mentions(conditions, name) }
     })
-    and every settings: [Setting] {
+    and (every settings: [Setting] {
       @allows(settings) == (whole.allows(settings) and not any_is_met(conditions, settings))
+    })
+    and every settings: [Setting] {
+      if @allows(settings) { @route(settings) == whole.route(settings) }
     }
 }
 
