@@ -46,6 +46,8 @@ spec fn Range.runs_between(self, first: Number, last: Number, step: Number) -> B
 pub fn Range.at(self, index: Int) -> Number {
   require 0 <= index < @size
 
+  claim decimal.read(result.spelling, @places) == @first + @step * index
+
   // So no two indexes have the same number.
   claim @find(result) == index
 
