@@ -80,7 +80,7 @@ These hold for every sweep, as the parser has read it. proved.stet states those 
 - Cases are numbered consecutively from 1. They come in the order of their lists, with the last changing fastest and the left of a `+` first, and a repeated case comes in its first place.
 - No two cases have the same label, whatever their names and values are, and whatever `look_ahead` is. A label has each of its case's settings that varies.
 
-Reading any text comes to an end. The compiler also checks that parsing and making cases use no clock, randomness or other outside input, so the same text always gives the same cases in the same order.
+`parse` comes to an end for any text, its look-ahead included. The compiler also checks that parsing and making cases use no clock, randomness or other outside input, so the same text always gives the same cases in the same order.
 
 The proofs are about calls that return. They take it as given whether a value matches a condition's list, or is less than another.
 

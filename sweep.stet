@@ -30,6 +30,8 @@ pub type Sweep { internal readonly plan: Frozen<Plan>, internal readonly labeler
 // Conditions can leave a setting with just one value. To keep such a setting out of the labels,
 // this tries up to `look_ahead` combinations. If the sweep has more, the setting stays in.
 pub fn parse(text: Str, look_ahead: Size = 100_000) -> Sweep fails ParseError uses nothing {
+  claim terminates
+
   root = parser.parse(text)
   labeler = Labeler.new(root, look_ahead)
   Sweep { plan: Frozen.of(root), labeler: Frozen.of(labeler) }
