@@ -34,6 +34,11 @@ test "so does one in the middle of a sweep, or inside a branch" {
   expect start_of("(a=1,2 & b=x,y) * c=1..1e18 except b=x") == ["a=2 b=y c=1", "a=2 b=y c=2"]
 }
 
+test "so does one in parentheses that come later" {
+  expect start_of("mode=a,b * seed=1..1e18 * (size=1,2 except mode=a or size=2)")
+    == ["mode=b seed=1 size=1", "mode=b seed=2 size=1"]
+}
+
 test "a huge sweep ends at once when the rest of it is excluded" {
   expect start_of("mode=a,b * seed=1..1e18 except mode=a,b").is_empty()
   expect start_of("mode=a + mode=b * seed=1..1e18 except mode=b") == ["mode=a"]
