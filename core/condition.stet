@@ -78,6 +78,7 @@ pub fn Condition.looks_at(self, names: Set<Text>) -> Bool {
 // Splits the condition at each `or` that isn't inside an `and` or a `not`.
 pub fn Condition.alternatives(self) -> List<Part> {
   claim every settings: [Setting] { any_is_met(result, settings) == @is_met(settings) }
+  claim every name: Text { any_mentions(result, name) == @mentions(name) }
 
   match self {
     :any(parts) => parts.flat_map(part => part.alternatives())

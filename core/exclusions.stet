@@ -36,6 +36,30 @@ fn Plan.excluding_within(self, conditions: [Part]) -> Plan {
   }
 }
 
+// Returns the exclusions that the plan tests before it gives any setting, and the plan without
+// them. They name only earlier settings, so a cross can hand them on to its left side.
+fn Plan.split_settled(take self) -> (List<Part>, Plan) {
+  spec whole = old self
+
+  claim whole.is_narrowed(result.1, result.0)
+  claim every name in result.1.tested { whole.tested.has(name) }
+  claim every name: Text {
+    if any_mentions(result.0, name) { whole.tested.has(name) and not whole.names.has(name) }
+  }
+
+  match @shape {
+    :except(inner, condition) if inner.shape is :nothing =>
+      (condition.alternatives(), Plan.nothing())
+    :cross(left, right) => {
+      (first, left_rest) = left.split_settled()
+      if left_rest.shape is not :nothing { return (first, crossed(left_rest, right)) }
+      (more, rest) = right.split_settled()
+      (first + more, rest)
+    }
+    else => ([], self)
+  }
+}
+
 // Tests the conditions on each of the plan's cases, once it's complete.
 fn Plan.filtered(take self, conditions: [Part]) -> Plan {
   claim result.is_narrowed(old self, conditions)

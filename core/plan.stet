@@ -71,9 +71,13 @@ pub fn Plan.axis(name: Str, take values: Values) -> Plan {
 
 // Each case of `left` with each case of `right`.
 pub fn Plan.cross(take left: Plan, take right: Plan) -> Plan fails PlanError {
+  claim if succeeds { result.is_cross_of(old left, old right) }
+
   if shared_name(left.names, right.names) is some(name) { fail PlanError.set_twice(name) }
   if shared_name(left.tested, right.names) is some(name) { fail PlanError.tested_too_early(name) }
-  crossed(left, right)
+
+  (settled, rest) = right.split_settled()
+  if settled.is_empty() { crossed(left, rest) } else { crossed(left.excluding(settled), rest) }
 }
 
 fn crossed(take left: Plan, take right: Plan) -> Plan {

@@ -183,6 +183,16 @@ spec fn Plan.is_narrowed(self, whole: Plan, conditions: [Part]) -> Bool {
     }
 }
 
+// The plan has each case of `left` with each case of `right`, which changes fastest.
+spec fn Plan.is_cross_of(self, left: Plan, right: Plan) -> Bool {
+  every settings: [Setting] {
+    @allows(settings) == (left.allows(settings) and right.allows(settings))
+      and if @allows(settings) {
+        @route(settings) == left.route(settings) + right.route(settings)
+      }
+  }
+}
+
 // How far a run has got.
 pub spec data Progress { taken: List<Choice>, settings: List<Setting> }
 
