@@ -44,6 +44,12 @@ test "a huge sweep ends at once when the rest of it is excluded" {
   expect start_of("mode=a + mode=b * seed=1..1e18 except mode=b") == ["mode=a"]
 }
 
+test "hundreds of settings that have one value don't hold up the first case" {
+  fixed = List.filled_by(500, i => "option{i}=on").join(" * ")
+  experiment = sweep.parse("{fixed} * mode=a,b * seed=1..1e18 except mode=a or seed=1")
+  expect experiment.cases().first()?.label == "mode=b seed=2"
+}
+
 test "a sweep can have thousands of exclusions" {
   parts = List.filled_by(2000, i => "a={i} * b={i}").join(" + ")
   exclusions = List.filled_by(1999, i => " except a={i}").join("")
