@@ -1,5 +1,5 @@
-// Counts the tries that generated crosses take. However its lists are grouped, and whichever group
-// an exclusion is in, a try has to stop at the first setting that rules it out.
+// Checks that no work is wasted on a generated cross, however its lists are grouped, and whichever
+// group an exclusion is in.
 
 import random { Rng }
 import /core/cursor { Cursor }
@@ -10,12 +10,13 @@ const list_size = 3
 // An exclusion matches if each of these lists has this value. Lists go by their position.
 type Exclusion = List<(Int, Int)>
 
-type Drafter { rng: Rng, exclusions: List<Exclusion> = [] }
+type Drafter { rng: Rng, exclusions: List<Exclusion> = [], constants: Int = 0 }
 
 // Writes the cross of the lists from `start` up to `end`, with parentheses and exclusions.
 fn Drafter.group(edit self, start: Int, end: Int) -> Text {
   var operands = List<Text>(), at = start
   while at < end {
+    if @rng.below(4) == 0 { operands.push(@constant()) }
     if @rng.below(2) == 0 {
       operands.push("s{at}=1..{list_size}")
       at += 1
@@ -33,6 +34,13 @@ fn Drafter.group(edit self, start: Int, end: Int) -> Text {
   }
 
   text
+}
+
+// Writes one or two settings that have one value, and that no exclusion tests.
+fn Drafter.constant(edit self) -> Text {
+  @constants += 1
+  name = "c{@constants}"
+  if @rng.below(2) == 0 { "{name}=x" } else { "{name}=1..1 & {name}b=y" }
 }
 
 // Writes a condition on some of the lists before `end`.
@@ -65,4 +73,11 @@ test "no list is tried once the settings before it are excluded" (seed: u64) {
   lists = 1 + drafter.rng.below(5)
   text = drafter.group(0, lists)
   expect (text, tries(text)) == (text, needed_tries([], lists, drafter.exclusions))
+}
+
+test "the labels' look-ahead makes just the settings that are tested" (seed: u64) {
+  var drafter = Drafter { rng: random.new(seed) }
+  text = drafter.group(0, 1 + drafter.rng.below(5))
+  tested = drafter.exclusions.flat_map(tests => tests.map(((list, _)) => "s{list}"))
+  expect (text, parser.parse(text).without_free_lists().names) == (text, Set.of(tested))
 }
