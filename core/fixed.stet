@@ -25,14 +25,15 @@ pub fn Plan.fixed_settings(self) -> Map<Text, Value> {
   fixed
 }
 
-// Returns the plan without its free lists: those that vary, and that no condition tests. Their
-// settings can't be fixed and make no difference to the others, so they needn't be looked at.
+// Returns the plan without its free lists: those that no condition tests, and whose settings either
+// vary or are among the plan's `fixed_settings`. The cases can show nothing more about them, and
+// they make no difference to the others, so they needn't be looked at.
 pub fn Plan.without_free_lists(self) -> Plan {
   claim every case: [Setting] {
     if @describes(case) { result.describes(result.own_settings(case)) }
   }
 
-  pared = @pared(@tested)
+  pared = @pared(@tested, @fixed_settings())
   prove every case: [Setting] {
     if @describes(case) { pared.describes(pared.own_settings(case)) }
   } by {
@@ -42,7 +43,7 @@ pub fn Plan.without_free_lists(self) -> Plan {
   pared
 }
 
-fn Plan.pared(self, tested: Set<Text>) -> Plan {
+fn Plan.pared(self, tested: Set<Text>, fixed: Map<Text, Value>) -> Plan {
   claim every name in result.names { @names.has(name) }
   claim every name in result.tested { @tested.has(name) }
   claim every name in tested { result.names.has(name) == @names.has(name) }
@@ -52,16 +53,17 @@ fn Plan.pared(self, tested: Set<Text>) -> Plan {
 
   match @shape {
     :nothing | :axis(_, _) | :pair(_, _) => {
-      is_free = shared_name(tested, @names) is none and @fixed_settings().is_empty()
+      is_free =
+        shared_name(tested, @names) is none and @fixed_settings().all((name, _) => fixed.has(name))
       if is_free { Plan.nothing() } else { self }
     }
-    :cross(left, right) => crossed(left.pared(tested), right.pared(tested))
+    :cross(left, right) => crossed(left.pared(tested, fixed), right.pared(tested, fixed))
     // A setting that's free in one branch may not be in the other.
     :chain(left, right) | :choice(_, left, right)
       if shared_name(left.names, right.names) is not none => self
-    :chain(left, right) => Plan.chain(left.pared(tested), right.pared(tested))
-    :except(inner, condition) => inner.pared(tested).filtered([Frozen.of(condition)])
+    :chain(left, right) => Plan.chain(left.pared(tested, fixed), right.pared(tested, fixed))
+    :except(inner, condition) => inner.pared(tested, fixed).filtered([Frozen.of(condition)])
     :choice(condition, then, otherwise) =>
-      branched(condition, then.pared(tested), otherwise.pared(tested))
+      branched(condition, then.pared(tested, fixed), otherwise.pared(tested, fixed))
   }
 }

@@ -31,13 +31,13 @@ fn fixed_names(plan: Plan, look_ahead: Size) -> Set<Text> {
   if not plan.has_conditions() { return fixed_by_lists }
 
   pared = plan.without_free_lists()
-  common = common_settings(pared, look_ahead, fixed_by_lists.size) else return fixed_by_lists
-  Set.of(common.map(setting => setting.name))
+  common = common_settings(pared, look_ahead, fixed_by_lists) else return fixed_by_lists
+  fixed_by_lists.union(Set.of(common.map(setting => setting.name)))
 }
 
 // Returns the settings that all the cases have. It gives up if that takes too many tries, or once
-// they're down to the number that are already known.
-fn common_settings(plan: Plan, look_ahead: Size, known: Size) -> List<Setting>? {
+// they're down to those that are already known.
+fn common_settings(plan: Plan, look_ahead: Size, known: Set<Text>) -> List<Setting>? {
   claim if result is some(common) {
     every case: [Setting] {
       if plan.describes(case) { has_all(case, common) }
@@ -54,7 +54,7 @@ fn common_settings(plan: Plan, look_ahead: Size, known: Size) -> List<Setting>? 
 
     if cursor.step(plan) is some(case) {
       shared = (common else case).filter(setting => lookup(case, setting.name) == setting.value)
-      if shared.size == known { return none }
+      if shared.all(setting => known.has(setting.name)) { return none }
       common = shared
     }
 
