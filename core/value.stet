@@ -66,7 +66,7 @@ pub fn Value.to_int(self) -> Int? {
 // Returns the nearest float, or none if the value isn't a number or is too large for one.
 pub fn Value.to_float(self) -> F64? {
   :number(number) = self else return none
-  number.amount.float()
+  number.spelling.to_float()  // The amount has no sign if it's zero.
 }
 
 pub fn Value.to_bool(self) -> Bool? {
