@@ -41,7 +41,8 @@ The operators are listed from the tightest to the loosest, and parentheses group
 
 **Conditions** are tests such as `mode=a,b`, `mode!=a`, `n=1..5`, `n<4` (also `<=`, `>` and `>=`) and `low>=$high`, where `$` names another setting. Combine them with `not`, `and`, `or` and parentheses.
 - They can test the settings to their left. A name or a value that isn't there is refused, since it's likely a typo. So is a range that has none of the setting's values.
-- They compare numbers by amount, so to tell `3.1` from `3.10`, quote them everywhere.
+- They compare numbers by amount, so `go=1.2,1.20 except go=1.2` drops both, and `3.9` is greater than `3.10`. Quote versions everywhere, and list them in place of a range or a bound.
+- A range stands for its steps, and not for all that's between its ends. So `rate=1..2` doesn't match 1.5, and `rate>=1 and rate<=2` does.
 - A test of a setting that the case doesn't have is false, even with `!=`.
 
 The two sides of a `*` or an `&` can't set the same name. To give it different values in different cases, use `+` or `else`.
@@ -66,9 +67,11 @@ Cases are made one at a time and aren't remembered, so `a=1..1e18 * b=1..1e18` s
 
 An exclusion is tested as soon as the last setting that it names has a value, and skips all that would have followed. So `mode=a,b * seed=1..1e9 except mode=a` starts at once too. Conditions that are joined by `or` count as separate exclusions, unless they're inside an `and` or a `not`.
 
-Two things take longer:
+These take longer:
 - Up to that last setting, excluded values are tried one by one, at some millions a second. So are repeated ones. `seed=1..1e9 except seed<1e9` takes minutes, so write a shorter range.
-- Each case after a `+` is checked against the earlier parts. A chain of 10,000 parts took between 1 and 4 seconds.
+- A pair's settings get their values together. So `(mode=a,b * seed=1..1e9) & id=1..2e9 except mode=a` tries every seed.
+- An exclusion that's inside one side of a `+`, an `if` or an `else` isn't tested until that side is reached.
+- Each case is checked against the earlier parts of a `+`, the earlier ranges of a list, and the earlier rows of a pair whose lists all repeat their values. That time grows with the square of their number. A chain of 10,000 parts took from 1 to 25 seconds, a list of 5,000 ranges took 2, and ten paired lists of 20,000 values took 5.
 
 ## What's proved
 These hold for every sweep, as the parser has read it. proved.stet states those that are about a whole run.
@@ -86,12 +89,12 @@ The proofs are about calls that return. They take it as given whether a value ma
 
 ## What's only tested
 - Reading the text: its operators, its values, and which mistakes are refused, likely typos included.
-- Comparing values in a condition, and how a range's numbers are spelled.
+- Comparing values in a condition, and how a range's numbers are read and spelled.
 - That a label leaves out the settings that don't vary, and the order of those that it has.
 - That the iterator always answers, and how soon.
 - `case.int`, `float`, `bool` and `text`.
 
-Thousands of generated sweeps are compared with a plain model in tests/model.tests. They use every operator and kind of value, mostly without needless parentheses. test/million.sh runs a million cases through the demo. Memory was measured by hand.
+Thousands of generated sweeps are compared with a plain model in tests/model.tests. They use every operator and kind of value, mostly without needless parentheses. tests/tries.tests checks that generated crosses skip what their exclusions rule out. test/million.sh runs a million cases through the demo. Memory was measured by hand.
 
 ## What's checked at run time
 These would panic if they failed:

@@ -34,3 +34,10 @@ test "the README's notation" {
   expect labels("a=1,2 * b=1,2 except a=2 and b=1") == ["a=1 b=1", "a=1 b=2", "a=2 b=2"]
   expect labels(`python="3.1","3.10" except python="3.1"`) == ["default"]
 }
+
+test "the README's conditions on numbers" {
+  expect labels("go=1.2,1.20 except go=1.2").is_empty()
+  expect labels("python=3.9,3.10 except python>=3.10").is_empty()
+  expect labels("rate=1,1.5,2,3 except rate=1..2") == ["rate=1.5", "rate=3"]
+  expect labels("rate=0,1,1.5,2,3 except rate>=1 and rate<=2") == ["rate=0", "rate=3"]
+}
