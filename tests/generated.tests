@@ -20,6 +20,7 @@ const lookalikes: List<List<Word>> = [
   [:number("1", 100), :number("1.0", 100), :number("01", 100), :number("1e+0", 100), :text("1")],
   [:number("0.5", 50), :number(".5", 50), :number("0.50", 50), :number("5e-1", 50), :text("0.5")],
   [:number("-1", -100), :number("1.5", 150), :number("2", 200), :number("10", 1000)],
+  [:version("1.50"), :version("1.500"), :number("1.5", 150), :number("01.50", 150), :text("1.50")],
   [:truth(true), :truth(false), :text("true"), :number("1", 100)],
   [:text("x"), :text("x b=x"), :text("if"), :text("default"), :text("1.2.3"), :text("0..1")],
 ]
@@ -103,7 +104,7 @@ fn Grower.test(edit self, earlier: [Pick]) -> Test {
   match @rng.below(12) {
     0..=3 => :among(name, @tested_items(word))
     4 => :outside(name, @tested_items(word))
-    5 | 6 if word is :number(_, amount) => :bounded(name, symbols[@rng.below(4)], amount)
+    5 | 6 if word is (:number(_, _) | :version(_)) => :bounded(name, symbols[@rng.below(4)], word)
     5..=7 => :related(name, symbols[@rng.below(symbols.size)], @pick(earlier).0)
     8 => :negated(@test(earlier))
     9 | 10 => :both(@test(earlier), @test(earlier))
@@ -149,7 +150,7 @@ fn compare(seed: u64) -> Bool {
 
 fn describe_pick(pick: Pick) -> Text {
   match pick.1 {
-    :number(spelling, _) => "{pick.0} is the number {spelling}"
+    :number(spelling, _) | :version(spelling) => "{pick.0} is the number {spelling}"
     :truth(truth) => "{pick.0} is {truth}"
     :text(text) => "{pick.0} is the text {text}"
   }

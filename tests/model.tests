@@ -1,8 +1,8 @@
 // A slow and plain model of the notation. It lists all of a sweep's cases at once, and shares no
 // code with the package.
 
-// A number has its spelling, and its amount in hundredths.
-pub type Word = number(Text, Int) | truth(Bool) | text(Text)
+// A number has its spelling, and its amount in hundredths. A version has no amount.
+pub type Word = number(Text, Int) | version(Text) | truth(Bool) | text(Text)
 
 // A range has its first number, its last and its step, in hundredths.
 pub type Item = word(Word) | span(Int, Int, Int)
@@ -14,7 +14,7 @@ pub type Row = List<Pick>
 pub type Test =
   | among(Text, List<Item>)
   | outside(Text, List<Item>)
-  | bounded(Text, Text, Int)
+  | bounded(Text, Text, Word)
   | related(Text, Text, Text)
   | negated(Test)
   | both(Test, Test)
@@ -35,7 +35,7 @@ pub const plain_texts: List<Text> = ["x", "if", "default", "1.2.3"]
 // How a label shows a value.
 pub fn notation(word: Word) -> Text {
   match word {
-    :number(spelling, _) => spelling
+    :number(spelling, _) | :version(spelling) => spelling
     :truth(truth) => "{truth}"
     :text(text) => if plain_texts.has(text) { text } else { "\"{text}\"" }
   }
@@ -86,12 +86,13 @@ pub fn is_allowed(tree: Tree, earlier: [Pick]) -> Bool {
   }
 }
 
-// Whether the test has no name or value that looks like a typo.
+// Whether the test has no name or value that looks like a typo, and puts no version in order.
 fn makes_sense(test: Test, earlier: [Pick]) -> Bool {
   match test {
     :among(name, items) | :outside(name, items) =>
       items.all(item => earlier.any(pick => passes(:among(name, [item]), [pick])))
-    :bounded(name, symbol, _) => can_compare(name, symbol, earlier)
+        and (items.all(item => item is :word(_)) or can_order(name, earlier))
+    :bounded(name, _, bound) => can_order(name, earlier) and bound is :number(_, _)
     :related(name, symbol, other) =>
       can_compare(name, symbol, earlier) and can_compare(other, symbol, earlier)
     :negated(a) => makes_sense(a, earlier)
@@ -100,7 +101,12 @@ fn makes_sense(test: Test, earlier: [Pick]) -> Bool {
 }
 
 fn can_compare(name: Str, symbol: Str, earlier: [Pick]) -> Bool {
-  earlier.any(pick => pick.0 == name and (symbol is ("=" | "!=") or pick.1 is :number(_, _)))
+  symbol is ("=" | "!=") and earlier.any(pick => pick.0 == name) or can_order(name, earlier)
+}
+
+fn can_order(name: Str, earlier: [Pick]) -> Bool {
+  own = earlier.filter(pick => pick.0 == name)
+  own.any(pick => pick.1 is :number(_, _)) and not own.any(pick => pick.1 is :version(_))
 }
 
 fn length(tree: Tree) -> Int { rows(tree, []).size }
@@ -142,7 +148,7 @@ fn passes(test: Test, row: Row) -> Bool {
     :outside(name, items) => value_in(row, name) is some(value)
       and items.flat_map(words).all(word => relates(value, "!=", word))
     :bounded(name, symbol, bound) =>
-      value_in(row, name) is some(value) and relates(value, symbol, :number("", bound))
+      value_in(row, name) is some(value) and relates(value, symbol, bound)
     :related(a, symbol, b) =>
       value_in(row, a) is some(x) and value_in(row, b) is some(y) and relates(x, symbol, y)
     :negated(a) => not passes(a, row)

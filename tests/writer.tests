@@ -33,7 +33,7 @@ fn write_test(edit rng: Rng, test: Test, level: Int) -> Text {
   (own_level, text) = match test {
     :among(name, items) => (2, name + spaced(edit rng, "=") + write_items(edit rng, items))
     :outside(name, items) => (2, name + spaced(edit rng, "!=") + write_items(edit rng, items))
-    :bounded(name, symbol, bound) => (2, name + spaced(edit rng, symbol) + plainly(bound))
+    :bounded(name, symbol, bound) => (2, name + spaced(edit rng, symbol) + model.notation(bound))
     :related(name, symbol, other) => (2, "{name}{spaced(edit rng, symbol)}${other}")
     :negated(a) => (2, "not {write_test(edit rng, a, 2)}")
     :both(a, b) => (1, "{write_test(edit rng, a, 1)} and {write_test(edit rng, b, 1)}")
