@@ -41,9 +41,14 @@ The operators are listed from the tightest to the loosest, and parentheses group
 
 **Conditions** are tests such as `mode=a,b`, `mode!=a`, `n=1..5`, `n<4` (also `<=`, `>` and `>=`) and `low>=$high`, where `$` names another setting. Combine them with `not`, `and`, `or` and parentheses.
 - They can test the settings to their left. A name or a value that isn't there is refused, since it's likely a typo. So is a range that has none of the setting's values.
-- They compare numbers by amount, so `go=1.2,1.20 except go=1.2` drops both, and `3.9` is greater than `3.10`. Quote versions everywhere, and list them in place of a range or a bound.
+- They compare numbers by amount, so `rate=1e-3` matches `0.001`. Versions are the exception.
 - A range stands for its steps, and not for all that's between its ends. So `rate=1..2` doesn't match 1.5, and `rate>=1 and rate<=2` does.
 - A test of a setting that the case doesn't have is false, even with `!=`.
+
+**Versions** are numbers such as `3.10` and `1.20`. They have no sign or exponent, their whole part and their fraction each begin with a digit from 1 to 9, and the fraction ends in 0. So `1.0`, `2.00` and `0.10` aren't versions.
+- A version equals only its own spelling, so `go=1.2,1.20 except go=1.2` keeps 1.20. A program still reads it from a case as a number.
+- It's refused as a bound or as an end of a range. So is a bound or a range that tests a setting with a version among its values. List the versions, or drop the zero if it's an amount.
+- Nothing shows that `3.9` and `3.11` are versions, so 3.9 is still greater than 3.11, and `python=3.9,3.11,3.12 except python>3.11` drops 3.9. List those too.
 
 The two sides of a `*` or an `&` can't set the same name. To give it different values in different cases, use `+` or `else`.
 

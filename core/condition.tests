@@ -21,7 +21,7 @@ fn relations(left: Str, right: Str) -> Text {
 
 test "numbers are compared by amount, and other values have no order" {
   expect relations("9", "10") == "!= <= <"
-  expect relations("1.50", "15e-1") == "= <= >="
+  expect relations("0.50", "5e-1") == "= <= >="
   expect relations("-1", "-2") == "!= >= >"
   expect relations("x", "x") == "="
   expect relations("x", each("y", "1", "true")) == "!="

@@ -39,15 +39,15 @@ fn Parser.test(edit self) -> Condition {
 
   _ = @input.eat(relation.symbol)
   needs_numbers = relation is not (:equal | :unequal)
-  if needs_numbers { @check_has_numbers(name, start) }
+  if needs_numbers { @check_has_order(name, start) }
   if @input.eat_token("$") {
     other = @earlier_name()
-    if needs_numbers { @check_has_numbers(other, start) }
+    if needs_numbers { @check_has_order(other, start) }
     return :compare(name, relation, :setting(other))
   }
 
   if needs_numbers {
-    return :compare(name, relation, :constant(:number(read_number(edit @input))))
+    return :compare(name, relation, :constant(:number(read_bound(edit @input))))
   }
 
   values = @values_of(name)
@@ -69,10 +69,11 @@ fn Parser.earlier_name(edit self) -> Text {
 fn Parser.values_of(edit self, name: Str) -> Values {
   start = next_offset(edit @input)
   values = read_values(edit @input)
-  for item in values.items() {
+  items = values.items()
+  if items.any(item => item is :range(_)) { @check_has_order(name, start) }
+  for item in items {
     match item {
       :range(range) => if not @any_earlier_list(name, list => list.overlaps(range)) {
-        @check_has_numbers(name, start)
         ends = "{range.at(0).spelling} to {range.at(range.size - 1).spelling}"
         fail @input.error_at(start, "{name} is never in the range from {ends}")
       }
@@ -85,7 +86,12 @@ fn Parser.values_of(edit self, name: Str) -> Values {
   values
 }
 
-fn Parser.check_has_numbers(self, name: Str, offset: Size) {
+// A bound or a range can only test a setting that has numbers, and no version.
+fn Parser.check_has_order(self, name: Str, offset: Size) {
+  for plan in @earlier {
+    if plan.first_version(name) is some(version) { check_not_version(@input, version, offset) }
+  }
+
   if not @any_earlier_list(name, list => list.has_numbers()) {
     fail @input.error_at(offset, "{name} is never a number")
   }

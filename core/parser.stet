@@ -12,7 +12,7 @@ part condition_parser
 import scan { ParseError, Scanner }
 import ./condition { Condition, Part, Relation }
 import ./plan { Plan, PlanError }
-import ./tokens { eat_keyword, next_offset, read_name, read_number, read_values }
+import ./tokens { check_not_version, eat_keyword, next_offset, read_bound, read_name, read_values }
 import ./values { Values }
 
 // Deeper nesting is refused, so that no text can overflow the stack.

@@ -6,7 +6,7 @@ import ./condition { Condition, Part, any_is_met, any_mentions, only_mentions_ma
 import ./odometer { Choice, Odometer, Route, forks, options_fork, stay_forked }
 import ./range { Count }
 import ./setting { Setting, agree_on, are_distinct, are_same, lookup, value_of }
-import ./value { Value }
+import ./value { Number, Value }
 import ./values { Values }
 
 pub type Plan {
@@ -165,6 +165,18 @@ pub fn Plan.any_list(self, name: Str, passes: fn(Values) -> Bool) -> Bool {
     :cross(left, right) | :pair(left, right) | :chain(left, right) | :choice(_, left, right) =>
       left.any_list(name, passes) or right.any_list(name, passes)
     :except(inner, _) => inner.any_list(name, passes)
+  }
+}
+
+// Returns the first version in the lists that the plan has for this setting.
+pub fn Plan.first_version(self, name: Str) -> Number? {
+  if not @names.has(name) { return none }
+  match @shape {
+    :nothing => none
+    :axis(_, values) => values.first_version
+    :cross(left, right) | :pair(left, right) | :chain(left, right) | :choice(_, left, right) =>
+      left.first_version(name) else right.first_version(name)
+    :except(inner, _) => inner.first_version(name)
   }
 }
 

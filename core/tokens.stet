@@ -63,7 +63,8 @@ fn read_item(edit input: Scanner) -> Item {
   // Otherwise `0...5` would be read as the range from 0 to .5.
   if input.peek_byte() == '.' { fail input.error("a range has just two dots") }
 
-  last = read_number(edit input)
+  check_not_version(input, first, start)
+  last = read_bound(edit input)
   has_step = eat_keyword(edit input, "by")
 
   // With a step of 1, `0.1..0.5` would quietly be just 0.1.
@@ -75,7 +76,26 @@ fn read_item(edit input: Scanner) -> Item {
   :range(Range.new(first, last, step) catch error { fail input.error_at(start, error.message) })
 }
 
-pub fn read_number(edit input: Scanner) -> Number {
+// Reads a number that others will be put in order with.
+pub fn read_bound(edit input: Scanner) -> Number {
+  claim input.remaining() <= old input.remaining()
+
+  start = next_offset(edit input)
+  number = read_number(edit input)
+  check_not_version(input, number, start)
+  number
+}
+
+// By its amount, 3.10 would quietly come before 3.9.
+pub fn check_not_version(input: Scanner, number: Number, offset: Size) {
+  if number.is_version() {
+    advice = "list the versions, or drop the zero if it's an amount"
+    problem = "{number.spelling} is a version, so it can't be used with a bound or a range"
+    fail input.error_at(offset, "{problem} ({advice})")
+  }
+}
+
+fn read_number(edit input: Scanner) -> Number {
   claim input.remaining() <= old input.remaining()
 
   start = next_offset(edit input)

@@ -33,7 +33,7 @@ test "a bad list is refused at the place that's wrong" {
   expect refusal("1,2,") == "5: expected a value"
   expect refusal("1..x") == "4: expected a number"
   expect refusal("1..5 by") == "8: expected a number"
-  expect refusal(each("0.1..0.5", "3.10..3.12", "0..0.5")).starts_with("1: a range with decimals")
+  expect refusal(each("0.1..0.5", "3.11..3.12", "0..0.5")).starts_with("1: a range with decimals")
   expect refusal("0...5") == "4: a range has just two dots"
   expect refusal("1,a..z") == "3: a range needs numbers, and text with `..` needs quotes"
   expect refusal("7,1..5 by 0") == "3: a range's step can't be 0"

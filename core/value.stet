@@ -45,6 +45,16 @@ pub fn Number.compare(self, other: Number) -> Int { @amount.compare(other.amount
 // Returns how many decimal places the amount needs.
 pub fn Number.places(self) -> Int { @amount.size().1 }
 
+// Whether it's written like 3.10 or 1.20, and not like 1.0, 2.00 or 0.10.
+pub fn Number.is_version(self) -> Bool {
+  (whole, after_point) = @spelling.cut('.')
+  fraction = after_point else return false
+  fraction.ends_with("0")
+    and whole.get(0) is some('1'..='9')
+    and fraction.get(0) is some('1'..='9')
+    and fraction.bytes.all(byte => byte.is_digit())
+}
+
 // Returns the value that a word stands for when it has no quotes around it.
 pub fn Value.of_word(word: Str) -> Value {
   if word == "true" { return :bool(true) }
@@ -52,9 +62,14 @@ pub fn Value.of_word(word: Str) -> Value {
   if Number.read(word) is some(number) { :number(number) } else { :text(word) }
 }
 
-// Whether a condition takes two values to be equal. It ignores how a number is spelled.
+// Whether a condition takes two values to be equal. It ignores how a number is spelled, unless it's
+// a version.
 pub fn Value.matches(self, other: Value) -> Bool {
-  if self is :number(a) and other is :number(b) { a.compare(b) == 0 } else { self == other }
+  if self is :number(a) and other is :number(b) and not a.is_version() and not b.is_version() {
+    a.compare(b) == 0
+  } else {
+    self == other
+  }
 }
 
 // Returns none unless the value is a whole number that fits in an Int, such as 12 or 1e6.

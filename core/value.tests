@@ -21,6 +21,12 @@ test "a number keeps its spelling, and compares by its amount" {
   expect (try Number.read("9")).compare(try Number.read("1e1")) == -1
 }
 
+test "a version has a point, no leading zero on either side of it, and a zero at its end" {
+  expect (try Number.read(each("3.10", "1.20", "10.100", "2.1010"))).is_version()
+  other = each("1.0", "2.00", "0.10", "1.010", "01.10", ".10", "10", "10.", "1.5", "-1.10", "1.1e0")
+  expect not (try Number.read(other)).is_version()
+}
+
 test "text is quoted only where it could be mistaken for something else" {
   word = each("fast", "gcc-12", "data/a.txt", "Zürich")
   expect Value.text(word).notation() == word

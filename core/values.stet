@@ -4,20 +4,21 @@ part values_rules
 
 import decimal { Unbounded }
 import ./range { Count, Range }
-import ./value { Value }
+import ./value { Number, Value }
 
 pub type Item = single(Value) | range(Range)
 
 // An item, and the index that its first value has in the whole list.
 type Run { start: Int, item: Item }
 
-// The ranges are never spelled out. The last three fields save searching a long list.
+// The ranges are never spelled out. The last four fields save searching a long list.
 pub type Values {
   runs: List<Run>,
   pub readonly size: Count,
   indexes_of_singles: Map<Value, List<Int>>,
   amounts_of_singles: Set<Unbounded>,
   ranges: List<(Int, Range)>,
+  pub readonly first_version: Number?,
 }
   claim are_laid_out(@runs, @size)
   claim lists_singles(@indexes_of_singles, @runs)
@@ -29,6 +30,7 @@ pub fn Values.of(items: [Item]) -> Values? {
 
   var runs = List<Run>(), ranges = List<(Int, Range)>(), size = 0
   var indexes_of_singles = Map<Value, List<Int>>(), amounts_of_singles = Set<Unbounded>()
+  var first_version: Number? = none
   for at, item in items {
     invariant runs.map(run => run.item) == items[..at]
     invariant are_laid_out(runs, size)
@@ -39,7 +41,14 @@ pub fn Values.of(items: [Item]) -> Values? {
     match item {
       :single(value) => {
         indexes_of_singles.get_or_insert(value, []).push(size)
-        if value is :number(number) { amounts_of_singles.add(number.amount) }
+        if value is :number(number) {
+          if number.is_version() {
+            first_version = first_version else number
+          } else {
+            amounts_of_singles.add(number.amount)
+          }
+        }
+
         size = try size.checked_add(1)
       }
       :range(range) => {
@@ -49,7 +58,14 @@ pub fn Values.of(items: [Item]) -> Values? {
     }
   }
 
-  Values { runs, size: try Count.of(size), indexes_of_singles, amounts_of_singles, ranges }
+  Values {
+    runs,
+    size: try Count.of(size),
+    indexes_of_singles,
+    amounts_of_singles,
+    ranges,
+    first_version,
+  }
 }
 
 pub fn Values.at(self, index: Int) -> Value { @get(index) else panic("the index is out of range") }
@@ -78,9 +94,10 @@ pub fn Values.get(self, index: Int) -> Value? {
   }
 }
 
-// Whether the list has this value. A number may be spelled another way.
+// Whether the list has this value. A number may be spelled another way, unless it's a version.
 pub fn Values.has_match(self, value: Value) -> Bool {
   :number(number) = value else return @indexes_of_singles.has(value)
+  if number.is_version() { return @indexes_of_singles.has(value) }
   @amounts_of_singles.has(number.amount)
     or @ranges.any(((_, range)) => range.find(number) is not none)
 }
@@ -94,7 +111,7 @@ pub fn Values.overlaps(self, range: Range) -> Bool {
 }
 
 pub fn Values.has_numbers(self) -> Bool {
-  not @ranges.is_empty() or not @amounts_of_singles.is_empty()
+  not @ranges.is_empty() or not @amounts_of_singles.is_empty() or @first_version is not none
 }
 
 pub fn Values.items(self) -> List<Item> { @runs.map(run => run.item) }

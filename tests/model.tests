@@ -89,9 +89,9 @@ pub fn is_allowed(tree: Tree, earlier: [Pick]) -> Bool {
 // Whether the test has no name or value that looks like a typo, and puts no version in order.
 fn makes_sense(test: Test, earlier: [Pick]) -> Bool {
   match test {
-    :among(name, items) | :outside(name, items) =>
-      items.all(item => earlier.any(pick => passes(:among(name, [item]), [pick])))
-        and (items.all(item => item is :word(_)) or can_order(name, earlier))
+    :among(name, items) | :outside(name, items) => items.all(
+      item => earlier.any(pick => passes(:among(name, [item]), [pick]))
+    ) and (items.all(item => item is :word(_)) or can_order(name, earlier))
     :bounded(name, _, bound) => can_order(name, earlier) and bound is :number(_, _)
     :related(name, symbol, other) =>
       can_compare(name, symbol, earlier) and can_compare(other, symbol, earlier)

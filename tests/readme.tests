@@ -1,5 +1,5 @@
 import sweep
-import ./helpers { labels }
+import ./helpers { labels, refusal }
 
 test "the README's first program" {
   text = "data=mnist * size=1,2,4 * (mode=a,b & depth=3,5) except size=4 and mode=b"
@@ -36,8 +36,9 @@ test "the README's notation" {
 }
 
 test "the README's conditions on numbers" {
-  expect labels("go=1.2,1.20 except go=1.2").is_empty()
-  expect labels("python=3.9,3.10 except python>=3.10").is_empty()
+  expect labels("go=1.2,1.20 except go=1.2") == ["default"]
+  expect refusal("python=3.9,3.10 except python>=3.10").contains("3.10 is a version")
+  expect labels("python=3.9,3.11,3.12 except python>3.11") == ["default"]
   expect labels("rate=1,1.5,2,3 except rate=1..2") == ["rate=1.5", "rate=3"]
   expect labels("rate=0,1,1.5,2,3 except rate>=1 and rate<=2") == ["rate=0", "rate=3"]
 }
