@@ -1,5 +1,5 @@
 import sweep
-import ./helpers { listed, refusal }
+import ./helpers { labels, listed, refusal }
 
 test "except drops the cases that match, and the rest are numbered without gaps" {
   text = "a=1,2 * b=x,y except a=1 and b=y"
@@ -48,6 +48,27 @@ test "a range in a condition is refused unless the setting can be in it" {
   expect refusal("a=0..1e18 by 2 except a=1..1e18 by 2").starts_with("25: a is never in the range")
   expect listed("a=1..5 except a=5..9") == ["a=1", "a=2", "a=3", "a=4"]
   expect listed("a=1,2 + a=8.0 except a=7..9") == ["a=1", "a=2"]
+}
+
+test "a range with no step matches every number between its ends" {
+  expect listed("rate=0..1 by 0.25 except rate=0..1").is_empty()
+  expect labels("rate=0..1 by 0.25 except rate=0.25..0.75") == ["rate=0", "rate=1"]
+  expect labels("rate=1,1.5,2,3,auto except rate!=1..2") == ["rate=1", "rate=1.5", "rate=2"]
+  expect labels("rate=1,1.5,2,3 except rate=1..2 by 1") == ["rate=1.5", "rate=3"]
+  expect listed("n=1,1.5,3 * x=1 if n=1..2") == ["n=1 x=1", "n=1.5 x=1", "n=3"]
+  expect listed("n=1..9,x except n=x,2.5..4,5..9 by 2,7.5..1e30") == ["n=1", "n=2", "n=6"]
+  expect listed("n=1e-30,2e-30,1e30,2e30 except n=1.5e-30..1.5e30") == ["n=1e-30", "n=2e30"]
+}
+
+test "such a range is refused if it runs downward, or has none of the setting's values" {
+  expect refusal("rate=1,3 except rate=1.5..2.5")
+    == "22: rate is never in the range from 1.5 to 2.5"
+  expect refusal("n=1e18..0 by -2 except n=2.5..3.5").starts_with("26: n is never in the range")
+  expect refusal("n=0..1 except n=1e-30..2e-30").starts_with("17: n is never in the range")
+  expect refusal(each("n=1..3 except n=3..1", "n=1..3 except n=2.5..2.25"))
+    == "17: this range runs downward, so put its lower end first"
+
+  expect listed("rate=1.5,3 except rate=1..2") == ["rate=3"]
 }
 
 test "a broken or misplaced exclusion is refused" {
