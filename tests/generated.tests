@@ -4,7 +4,7 @@
 import random { Rng }
 import sweep { Setting }
 import ./helpers { labels }
-import ./model { Item, Pick, Test, Tree, Word }
+import ./model { Item, Pick, Term, Test, Tree, Word }
 import ./writer
 
 // The values in a group are easily taken for one another.
@@ -102,8 +102,8 @@ fn Grower.pick(edit self, earlier: [Pick]) -> Pick { earlier[@rng.below(earlier.
 fn Grower.test(edit self, earlier: [Pick]) -> Test {
   (name, word) = @pick(earlier)
   match @rng.below(12) {
-    0..=3 => :among(name, @tested_items(word))
-    4 => :outside(name, @tested_items(word))
+    0..=3 => :among(name, @terms(word))
+    4 => :outside(name, @terms(word))
     5 | 6 if word is (:number(_, _) | :version(_)) => :bounded(name, symbols[@rng.below(4)], word)
     5..=7 => :related(name, symbols[@rng.below(symbols.size)], @pick(earlier).0)
     8 => :negated(@test(earlier))
@@ -113,14 +113,22 @@ fn Grower.test(edit self, earlier: [Pick]) -> Test {
 }
 
 // Makes a list that mostly has the word, but may have something that the setting never is.
-fn Grower.tested_items(edit self, word: Word) -> List<Item> {
+fn Grower.terms(edit self, word: Word) -> List<Term> {
   step = steps[@rng.below(steps.size)]
-  match @rng.below(10) {
-    0 => [:word(word), @item()]
-    1 => [grow_span(edit @rng)]
-    2 | 3 if word is :number(_, amount) => [:span(amount - step, amount + step, step)]
-    else => [:word(word)]
+  match @rng.below(14) {
+    0 => [:item(:word(word)), :item(@item())]
+    1 => [:item(grow_span(edit @rng))]
+    2 | 3 if word is :number(_, amount) => [:item(:span(amount - step, amount + step, step))]
+    4 | 5 | 6 if word is :number(_, amount) => [@ends_near(amount)]
+    7 => [:item(:word(word)), @ends_near(100)]
+    else => [:item(:word(word))]
   }
+}
+
+// Makes a range with no step. Now and then it misses the amount, or runs downward.
+fn Grower.ends_near(edit self, amount: Int) -> Term {
+  margins = [0, 0, 5, 50, 100, 100, 200, -5]
+  :ends(amount - margins[@rng.below(8)], amount + margins[@rng.below(8)])
 }
 
 // Returns whether the sweep was one that's allowed.

@@ -7,13 +7,16 @@ pub type Word = number(Text, Int) | version(Text) | truth(Bool) | text(Text)
 // A range has its first number, its last and its step, in hundredths.
 pub type Item = word(Word) | span(Int, Int, Int)
 
+// In a test, a range may have just its ends.
+pub type Term = item(Item) | ends(Int, Int)
+
 pub type Pick = (Text, Word)
 pub type Row = List<Pick>
 
 // A relation is given by its symbol.
 pub type Test =
-  | among(Text, List<Item>)
-  | outside(Text, List<Item>)
+  | among(Text, List<Term>)
+  | outside(Text, List<Term>)
   | bounded(Text, Text, Word)
   | related(Text, Text, Text)
   | negated(Test)
@@ -89,9 +92,10 @@ pub fn is_allowed(tree: Tree, earlier: [Pick]) -> Bool {
 // Whether the test has no name or value that looks like a typo, and puts no version in order.
 fn makes_sense(test: Test, earlier: [Pick]) -> Bool {
   match test {
-    :among(name, items) | :outside(name, items) => items.all(
-      item => earlier.any(pick => passes(:among(name, [item]), [pick]))
-    ) and (items.all(item => item is :word(_)) or can_order(name, earlier))
+    :among(name, terms) | :outside(name, terms) => terms.all(term => {
+      earlier.any(pick => pick.0 == name and has(term, pick.1))
+        and (term is :item(:word(_)) or can_order(name, earlier))
+    })
     :bounded(name, _, bound) => can_order(name, earlier) and bound is :number(_, _)
     :related(name, symbol, other) =>
       can_compare(name, symbol, earlier) and can_compare(other, symbol, earlier)
@@ -143,10 +147,8 @@ fn rows(tree: Tree, row: Row) -> List<Row> {
 
 fn passes(test: Test, row: Row) -> Bool {
   match test {
-    :among(name, items) => value_in(row, name) is some(value)
-      and items.flat_map(words).any(word => relates(value, "=", word))
-    :outside(name, items) => value_in(row, name) is some(value)
-      and items.flat_map(words).all(word => relates(value, "!=", word))
+    :among(name, terms) => value_in(row, name) is some(value) and terms.any(term => has(term, value))
+    :outside(name, terms) => value_in(row, name) is some(value) and terms.all(term => not has(term, value))
     :bounded(name, symbol, bound) =>
       value_in(row, name) is some(value) and relates(value, symbol, bound)
     :related(a, symbol, b) =>
@@ -154,6 +156,13 @@ fn passes(test: Test, row: Row) -> Bool {
     :negated(a) => not passes(a, row)
     :both(a, b) => passes(a, row) and passes(b, row)
     :one(a, b) => passes(a, row) or passes(b, row)
+  }
+}
+
+fn has(term: Term, value: Word) -> Bool {
+  match term {
+    :item(item) => words(item).any(word => relates(value, "=", word))
+    :ends(low, high) => value is :number(_, amount) and low <= amount <= high
   }
 }
 

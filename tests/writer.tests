@@ -2,7 +2,7 @@
 // operators makes needless, and varies the spacing and the quotes.
 
 import random { Rng }
-import ./model { Item, Test, Tree, plainly }
+import ./model { Item, Term, Test, Tree, plainly }
 
 pub fn written(edit rng: Rng, tree: Tree) -> Text { write_tree(edit rng, tree, 0) }
 
@@ -31,8 +31,8 @@ fn write_series(edit rng: Rng, a: Tree, symbol: Str, b: Tree, level: Int) -> Tex
 // Here the levels go from 0 for `or` to 2 for `not`.
 fn write_test(edit rng: Rng, test: Test, level: Int) -> Text {
   (own_level, text) = match test {
-    :among(name, items) => (2, name + spaced(edit rng, "=") + write_items(edit rng, items))
-    :outside(name, items) => (2, name + spaced(edit rng, "!=") + write_items(edit rng, items))
+    :among(name, terms) => (2, name + spaced(edit rng, "=") + write_terms(edit rng, terms))
+    :outside(name, terms) => (2, name + spaced(edit rng, "!=") + write_terms(edit rng, terms))
     :bounded(name, symbol, bound) => (2, name + spaced(edit rng, symbol) + model.notation(bound))
     :related(name, symbol, other) => (2, "{name}{spaced(edit rng, symbol)}${other}")
     :negated(a) => (2, "not {write_test(edit rng, a, 2)}")
@@ -47,16 +47,34 @@ fn write_items(edit rng: Rng, items: [Item]) -> Text {
   items.map(item => write_item(edit rng, item)).join(spaced(edit rng, ","))
 }
 
+fn write_terms(edit rng: Rng, terms: [Term]) -> Text {
+  terms.map(term => write_term(edit rng, term)).join(spaced(edit rng, ","))
+}
+
+// A test's range keeps its step even if that's 1, since it means something else without it.
+fn write_term(edit rng: Rng, term: Term) -> Text {
+  match term {
+    :ends(low, high) => write_ends(edit rng, low, high)
+    :item(:span(first, last, step)) =>
+      "{write_ends(edit rng, first, last)} by {write_amount(edit rng, step)}"
+    :item(item) => write_item(edit rng, item)
+  }
+}
+
 fn write_item(edit rng: Rng, item: Item) -> Text {
   match item {
     :word(:text(text)) if rng.below(2) == 0 => "\"{text}\""
     :word(word) => model.notation(word)
     :span(first, last, step) => {
-      ends = write_amount(edit rng, first) + spaced(edit rng, "..") + write_amount(edit rng, last)
+      ends = write_ends(edit rng, first, last)
       is_step_implied = step == 100 and first % 100 == 0 and last % 100 == 0
       if is_step_implied { ends } else { "{ends} by {write_amount(edit rng, step)}" }
     }
   }
+}
+
+fn write_ends(edit rng: Rng, first: Int, last: Int) -> Text {
+  write_amount(edit rng, first) + spaced(edit rng, "..") + write_amount(edit rng, last)
 }
 
 fn write_amount(edit rng: Rng, hundredths: Int) -> Text {
