@@ -3,7 +3,6 @@
 ## Open questions
 SPEC.md doesn't settle these. Each says what the package does today.
 - **What if the text gives the same case twice,** as `a=1,2 + a=2,3` does? Two such cases couldn't have different labels, so the case is yielded once, where it first comes.
-- **Is a range in a condition a list or an interval?** A list, as it is everywhere else. So `rate=1,1.5,2 except rate=1..2` keeps 1.5, with no warning. The alternative is for a range with no `by` to match all that's between its ends.
 - **Does a setting vary if exclusions leave it only one value?** No, so it's left out of the labels. That takes a look at the cases, so in a very large sweep it may stay in (README.md, Labels). Lengthening a range can then change every label: `mode=a,b * seed=1..90000 except mode=a or seed=3` starts with `seed=1`, and with 110000 seeds it starts with `mode=b seed=1`. The alternative is to go by the lists alone, which is steady, but keeps more settings that don't vary.
 - **How long is a paired list that has a condition inside it?** That's refused, since dropping a case from one side would shift its partners. The condition can go after the pair.
 - **How hard should it look for the next case, or for a setting that never varies?** Conditions can state any logic puzzle, so rules 6 and 7 can't be kept for every sweep without trying its cases. Each says where it stops today. Skipping a stretch of a range that a bound excludes, as in `seed=1..1e9 except seed<1e9`, would be possible, and isn't done. Nor is skipping a stretch of a pair.
@@ -24,8 +23,8 @@ SPEC.md doesn't settle these. Each says what the package does today.
 - One list may mix types, as in `jobs=auto,1,8`. Only numbers are less or greater than anything, and such a test is refused for a setting that's never a number.
 - A range's step is always an amount, so `by 1.50` is accepted. A version counts among a setting's values if it's in a list that the condition can test, even one that's been excluded.
 - A bound such as `n>7` is accepted even if no value passes it, since it names no value. A condition's values are looked for in the lists as they're written, before any exclusion.
-- A range steps by 1 unless it says otherwise. One with a fraction at either end needs a step, and so does one that counts down.
-- A range's values are spelled plainly, so `01..03` gives `1`, `2` and `3`. They have to fit in an Int when counted in units of their last decimal place, of which there can be 18.
+- A range that gives a setting its values steps by 1 unless it says otherwise. One with a fraction at either end needs a step, and so does one that counts down.
+- A range's values are spelled plainly, so `01..03` gives `1`, `2` and `3`. They have to fit in an Int when counted in units of their last decimal place, of which there can be 18. That doesn't limit the ends of a condition's range that has no `by`.
 - A list, or a side of a pair, can have as many values as an Int can count. A whole sweep has no limit.
 - A repeated value keeps its position for pairing. Repeated cases are dropped afterward.
 - Parentheses, `not` and `else` can nest 100 deep, so that no text can overflow the stack.

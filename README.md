@@ -42,7 +42,7 @@ The operators are listed from the tightest to the loosest, and parentheses group
 **Conditions** are tests such as `mode=a,b`, `mode!=a`, `n=1..5`, `n<4` (also `<=`, `>` and `>=`) and `low>=$high`, where `$` names another setting. Combine them with `not`, `and`, `or` and parentheses.
 - They can test the settings to their left. A name or a value that isn't there is refused, since it's likely a typo. So is a range that has none of the setting's values.
 - They compare numbers by amount, so `rate=1e-3` matches `0.001`. Versions are the exception.
-- A range stands for its steps, and not for all that's between its ends. So `rate=1..2` doesn't match 1.5, and `rate>=1 and rate<=2` does.
+- A range with no `by` matches every number between its ends, both included. Its ends may have decimals, and the lower comes first. A range with a `by` matches just its steps. So `rate=1..2` matches 1.5, and `rate=1..2 by 1` doesn't.
 - A test of a setting that the case doesn't have is false, even with `!=`.
 
 **Versions** are numbers such as `3.10` and `1.20`. They have no sign or exponent, their whole part and their fraction each begin with a digit from 1 to 9, and the fraction ends in 0. So `1.0`, `2.00` and `0.10` aren't versions.

@@ -1,12 +1,12 @@
 // A test of a case's settings, such as `mode=a,b and size>4`.
 
+import ./pattern { Pattern }
 import ./setting { Setting, lookup, value_of }
 import ./value { Value }
-import ./values { Values }
 
 pub type Condition =
-  | one_of(Text, Values)
-  | none_of(Text, Values)
+  | one_of(Text, Pattern)
+  | none_of(Text, Pattern)
   | compare(Text, Relation, Operand)
   | negation(Condition)
   | all(List<Part>)
@@ -32,8 +32,8 @@ pub fn Condition.holds(self, settings: [Setting]) -> Bool {
   claim result == @is_met(settings)
 
   match self {
-    :one_of(name, values) => lookup(settings, name) is some(value) and values.has_match(value)
-    :none_of(name, values) => lookup(settings, name) is some(value) and not values.has_match(value)
+    :one_of(name, pattern) => lookup(settings, name) is some(value) and pattern.matches(value)
+    :none_of(name, pattern) => lookup(settings, name) is some(value) and not pattern.matches(value)
     :compare(name, relation, :constant(other)) =>
       lookup(settings, name) is some(value) and relation.holds(value, other)
     :compare(name, relation, :setting(other_name)) => lookup(settings, name) is some(value)
@@ -106,9 +106,9 @@ fn order(left: Value, right: Value) -> Int? {
 // What a condition means, for claims.
 pub spec fn Condition.is_met(self, settings: [Setting]) -> Bool {
   match self {
-    :one_of(name, values) => value_of(settings, name) is some(value) and values.has_match(value)
-    :none_of(name, values) =>
-      value_of(settings, name) is some(value) and not values.has_match(value)
+    :one_of(name, pattern) => value_of(settings, name) is some(value) and pattern.matches(value)
+    :none_of(name, pattern) =>
+      value_of(settings, name) is some(value) and not pattern.matches(value)
     :compare(name, relation, :constant(other)) =>
       value_of(settings, name) is some(value) and relation.holds(value, other)
     :compare(name, relation, :setting(other_name)) => value_of(settings, name) is some(value)

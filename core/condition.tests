@@ -1,9 +1,9 @@
 import scan
-import ./tokens { read_values }
+import ./tokens { read_pattern }
 
-fn list(text: Str) -> Values {
+fn list(text: Str) -> Pattern {
   var input = scan.new(text)
-  read_values(edit input)
+  read_pattern(edit input)
 }
 
 fn case(pairs: [(Str, Str)]) -> List<Setting> {

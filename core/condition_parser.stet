@@ -4,7 +4,7 @@
 //     condition   = conjunction { "or" conjunction }
 //     conjunction = clause { "and" clause }
 //     clause      = "not" clause | "(" condition ")" | test
-//     test        = name ( "=" | "!=" ) values | name relation ( number | "$" name )
+//     test        = name ( "=" | "!=" ) pattern | name relation ( number | "$" name )
 
 part of parser
 
@@ -50,8 +50,8 @@ fn Parser.test(edit self) -> Condition {
     return :compare(name, relation, :constant(:number(read_bound(edit @input))))
   }
 
-  values = @values_of(name)
-  if relation == :equal { :one_of(name, values) } else { :none_of(name, values) }
+  pattern = @pattern_for(name)
+  if relation == :equal { :one_of(name, pattern) } else { :none_of(name, pattern) }
 }
 
 // Reads the name of a setting that a condition may test.
@@ -66,16 +66,18 @@ fn Parser.earlier_name(edit self) -> Text {
 }
 
 // Reads a list of values that the setting can have. A range needs to have just one of them.
-fn Parser.values_of(edit self, name: Str) -> Values {
+fn Parser.pattern_for(edit self, name: Str) -> Pattern {
   start = next_offset(edit @input)
-  values = read_values(edit @input)
-  items = values.items()
-  if items.any(item => item is :range(_)) { @check_has_order(name, start) }
+  pattern = read_pattern(edit @input)
+  items = pattern.listed?.items() else []
+  if not pattern.intervals.is_empty() or items.any(item => item is :range(_)) {
+    @check_has_order(name, start)
+  }
+
   for item in items {
     match item {
       :range(range) => if not @any_earlier_list(name, list => list.overlaps(range)) {
-        ends = "{range.at(0).spelling} to {range.at(range.size - 1).spelling}"
-        fail @input.error_at(start, "{name} is never in the range from {ends}")
+        fail @never_between(name, start, range.at(0), range.at(range.size - 1))
       }
       :single(value) => if not @any_earlier_list(name, list => list.has_match(value)) {
         fail @input.error_at(start, "{name} is never {value.notation()}")
@@ -83,7 +85,17 @@ fn Parser.values_of(edit self, name: Str) -> Values {
     }
   }
 
-  values
+  for interval in pattern.intervals {
+    if not @any_earlier_list(name, list => list.enters(interval)) {
+      fail @never_between(name, start, interval.low, interval.high)
+    }
+  }
+
+  pattern
+}
+
+fn Parser.never_between(self, name: Str, offset: Size, first: Number, last: Number) -> ParseError {
+  @input.error_at(offset, "{name} is never in the range from {first.spelling} to {last.spelling}")
 }
 
 // A bound or a range can only test a setting that has numbers, and no version.

@@ -11,8 +11,12 @@ part condition_parser
 
 import scan { ParseError, Scanner }
 import ./condition { Condition, Part, Relation }
+import ./pattern { Pattern }
 import ./plan { Plan, PlanError }
-import ./tokens { check_not_version, eat_keyword, next_offset, read_bound, read_name, read_values }
+import ./tokens {
+  check_not_version, eat_keyword, next_offset, read_bound, read_name, read_pattern, read_values,
+}
+import ./value { Number }
 import ./values { Values }
 
 // Deeper nesting is refused, so that no text can overflow the stack.

@@ -10,6 +10,13 @@ pub type Range { first: Int, step: Int, places: decimal.Places, pub readonly siz
   where step != 0
   claim Int.min_value() <= @first + @step * (@size - 1) <= Int.max_value()
 
+// Every number between two ends, both included.
+pub data Interval { low: Number, high: Number }
+
+pub fn Interval.has(self, number: Number) -> Bool {
+  @low.compare(number) <= 0 and number.compare(@high) <= 0
+}
+
 pub table RangeError | message: Str {
   zero_step          | "a range's step can't be 0"
   wrong_direction    | "this range's step leads away from its end (to count down, write `by -1`)"
@@ -72,6 +79,13 @@ pub fn Range.find(self, number: Number) -> Int? {
   distance = i128(try units(number, @places)) - @first
   index = distance / @step
   if distance % @step == 0 and 0 <= index < @size { Int(index) } else { none }
+}
+
+// Whether one of the range's numbers is in the interval.
+pub fn Range.enters(self, interval: Interval) -> Bool {
+  near_end = if @step > 0 { interval.low } else { interval.high }
+  index = @size.partition_point(each => @at(each).compare(near_end) == -@step.sign())
+  index < @size and interval.has(@at(index))
 }
 
 // Whether the two ranges have an amount in common. Neither is spelled out.

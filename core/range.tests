@@ -46,6 +46,16 @@ test "find agrees with a search" (first: i8, steps: u8, step: i8, wanted: i16) {
   expect tenths.find(tenths.at(steps)) == Int(steps)
 }
 
+test "enters agrees with a search" (first: i8, steps: u8, step: i8, low: i16, width: u8) {
+  if step == 0 { return }
+  last = Int(first) + Int(step) * steps
+  high = Int(low) + width
+  interval = Interval { low: number("{low}e-2"), high: number("{high}e-2") }
+  hundredths = List.filled_by(Int(steps) + 1, i => 10 * (Int(first) + Int(step) * i))
+  expect range("{first}e-1", "{last}e-1", "{step}e-1").enters(interval)
+    == hundredths.any(amount => low <= amount <= high)
+}
+
 test "overlaps agrees with a search, for all small ranges" {
   var ranges = List<Range>()
   for first in [-30, -5, 0, 4, 10, 20] {

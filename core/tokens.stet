@@ -2,7 +2,8 @@
 
 import scan { ParseError, Scanner }
 import unicode
-import ./range { Range }
+import ./pattern { Pattern }
+import ./range { Interval, Range }
 import ./value { Number, Value, is_word_char }
 import ./values { Item, Values }
 
@@ -41,21 +42,64 @@ pub fn read_name(edit input: Scanner) -> Text {
   name
 }
 
+// Reads the values that a setting is given.
 pub fn read_values(edit input: Scanner) -> Values {
   claim input.remaining() <= old input.remaining()
 
   start = next_offset(edit input)
-  var items: List<Item> = [read_item(edit input)]
-  while input.eat_token(",") { items.push(read_item(edit input)) }
-  Values.of(items) else fail input.error_at(start, "this list has too many values to count")
+  var items = List<Item>()
+  loop {
+    offset = next_offset(edit input)
+    items.push(match read_term(edit input) {
+      :item(item) => item
+      :ends(first, last) => {
+        // With a step of 1, `0.1..0.5` would quietly be just 0.1.
+        if first.places() > 0 or last.places() > 0 {
+          fail input.error_at(offset, "a range with decimals needs a step, such as `by 0.1`")
+        }
+
+        stepped(input, offset, first, last, Number.of_int(1))
+      }
+    })
+
+    if not input.eat_token(",") { return counted(input, start, items) }
+  }
 }
 
-fn read_item(edit input: Scanner) -> Item {
+// Reads the values that a test looks for.
+pub fn read_pattern(edit input: Scanner) -> Pattern {
+  claim input.remaining() <= old input.remaining()
+
+  start = next_offset(edit input)
+  var items = List<Item>(), intervals = List<Interval>()
+  loop {
+    offset = next_offset(edit input)
+    match read_term(edit input) {
+      :item(item) => items.push(item)
+      :ends(low, high) => {
+        if low.compare(high) > 0 {
+          fail input.error_at(offset, "this range runs downward, so put its lower end first")
+        }
+
+        intervals.push(Interval { low, high })
+      }
+    }
+
+    if not input.eat_token(",") { break }
+  }
+
+  Pattern { listed: if items.is_empty() { none } else { counted(input, start, items) }, intervals }
+}
+
+// What a range with no step means depends on where it's written, so it's left as its two ends.
+type Term = item(Item) | ends(Number, Number)
+
+fn read_term(edit input: Scanner) -> Term {
   claim input.remaining() <= old input.remaining()
 
   start = next_offset(edit input)
   value = read_value(edit input)
-  if not input.eat_token("..") { return :single(value) }
+  if not input.eat_token("..") { return :item(:single(value)) }
 
   :number(first) =
     value else fail input.error_at(start, "a range needs numbers, and text with `..` needs quotes")
@@ -65,15 +109,18 @@ fn read_item(edit input: Scanner) -> Item {
 
   check_not_version(input, first, start)
   last = read_bound(edit input)
-  has_step = eat_keyword(edit input, "by")
+  if not eat_keyword(edit input, "by") { return :ends(first, last) }
 
-  // With a step of 1, `0.1..0.5` would quietly be just 0.1.
-  if not has_step and (first.places() > 0 or last.places() > 0) {
-    fail input.error_at(start, "a range with decimals needs a step, such as `by 0.1`")
-  }
+  step = read_number(edit input)
+  :item(stepped(input, start, first, last, step))
+}
 
-  step = if has_step { read_number(edit input) } else { Number.of_int(1) }
-  :range(Range.new(first, last, step) catch error { fail input.error_at(start, error.message) })
+fn stepped(input: Scanner, offset: Size, first: Number, last: Number, step: Number) -> Item {
+  :range(Range.new(first, last, step) catch error { fail input.error_at(offset, error.message) })
+}
+
+fn counted(input: Scanner, offset: Size, items: [Item]) -> Values {
+  Values.of(items) else fail input.error_at(offset, "this list has too many values to count")
 }
 
 // Reads a number that others will be put in order with.

@@ -3,7 +3,7 @@
 part values_rules
 
 import decimal { Unbounded }
-import ./range { Count, Range }
+import ./range { Count, Interval, Range }
 import ./value { Number, Value }
 
 pub type Item = single(Value) | range(Range)
@@ -107,6 +107,14 @@ pub fn Values.overlaps(self, range: Range) -> Bool {
   @runs.any(run => match run.item {
     :single(value) => value is :number(number) and range.find(number) is not none
     :range(own) => own.overlaps(range)
+  })
+}
+
+// Whether the list has a number that's in the interval.
+pub fn Values.enters(self, interval: Interval) -> Bool {
+  @runs.any(run => match run.item {
+    :single(value) => value is :number(number) and interval.has(number)
+    :range(range) => range.enters(interval)
   })
 }
 

@@ -147,8 +147,10 @@ fn rows(tree: Tree, row: Row) -> List<Row> {
 
 fn passes(test: Test, row: Row) -> Bool {
   match test {
-    :among(name, terms) => value_in(row, name) is some(value) and terms.any(term => has(term, value))
-    :outside(name, terms) => value_in(row, name) is some(value) and terms.all(term => not has(term, value))
+    :among(name, terms) =>
+      value_in(row, name) is some(value) and terms.any(term => has(term, value))
+    :outside(name, terms) =>
+      value_in(row, name) is some(value) and terms.all(term => not has(term, value))
     :bounded(name, symbol, bound) =>
       value_in(row, name) is some(value) and relates(value, symbol, bound)
     :related(a, symbol, b) =>

@@ -39,6 +39,7 @@ test "the README's conditions on numbers" {
   expect labels("go=1.2,1.20 except go=1.2") == ["default"]
   expect refusal("python=3.9,3.10 except python>=3.10").contains("3.10 is a version")
   expect labels("python=3.9,3.11,3.12 except python>3.11") == ["default"]
-  expect labels("rate=1,1.5,2,3 except rate=1..2") == ["rate=1.5", "rate=3"]
+  expect labels("rate=1,1.5,2,3 except rate=1..2") == ["default"]
+  expect labels("rate=1,1.5,2,3 except rate=1..2 by 1") == ["rate=1.5", "rate=3"]
   expect labels("rate=0,1,1.5,2,3 except rate>=1 and rate<=2") == ["rate=0", "rate=3"]
 }
