@@ -11,6 +11,10 @@ fn start_of(text: Str) -> List<Text> {
   })
 }
 
+fn numbered(text: Str) -> List<Text> {
+  sweep.parse(text).cases().map(case => "{case.number}. {case.label}")
+}
+
 test "an exclusion skips all that comes after the settings that it tests" {
   text = each(
     "mode=a,b * seed=1..1e18 except mode=a",
@@ -42,6 +46,32 @@ test "so does one in parentheses that come later" {
 test "a huge sweep ends at once when the rest of it is excluded" {
   expect start_of("mode=a,b * seed=1..1e18 except mode=a,b").is_empty()
   expect start_of("mode=a + mode=b * seed=1..1e18 except mode=b") == ["mode=a"]
+}
+
+test "a stretch of a range that a bound or a range excludes is passed at once" {
+  expect numbered("seed=1..1e18 except seed<1e18") == ["1. default"]
+  expect numbered("seed=1..1e18 except seed=3..999999999999999999")
+    == ["1. seed=1", "2. seed=2", "3. seed=1000000000000000000"]
+
+  expect listed("seed=1..1e18 except seed!=7..8") == ["seed=7", "seed=8"]
+  expect listed("seed=1e18..1 by -1 except seed>2") == ["seed=2", "seed=1"]
+  expect listed("p=0..1 by 1e-18 except p=1e-30..0.9999999999999999995") == ["p=0", "p=1"]
+  expect listed("n=x,1..1e18,y,-1e18..0 except n<1e30 and n>-1e30") == ["n=x", "n=y"]
+  expect listed("a=1..1e9 * b=1..1e9 except a<1e9 or b>1") == ["a=1000000000 b=1"]
+  expect listed("a=1,2 * b=1..1e18 except b>$a") == ["a=1 b=1", "a=2 b=1", "a=2 b=2"]
+  expect listed("a=1..1e18 & b=1e18..1 by -1 except b>1") == ["a=1000000000000000000 b=1"]
+  expect listed("(n=1..1e18 except n>1) + (n=1..1e18 except n>2)") == ["n=1", "n=2"]
+}
+
+test "an exclusion skips the lists that come after its settings in a pair" {
+  expect start_of("(mode=a,b * seed=1..1e9) & id=1..2e9 except mode=a")
+    == ["mode=b seed=1 id=1000000001", "mode=b seed=2 id=1000000002"]
+
+  expect start_of("id=1..4e9 & (a=1,2 * b=1,2 * seed=1..1e9) except a=$b").first()
+    == "id=1000000001 a=1 b=2 seed=1"
+
+  expect start_of("(seed=1..1e9 + mode=b) & id=0..1e9 except not mode=b")
+    == ["mode=b id=1000000000"]
 }
 
 test "hundreds of settings that have one value don't hold up the first case" {
