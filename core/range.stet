@@ -58,18 +58,7 @@ pub fn Range.at(self, index: Int) -> Number {
   // So no two indexes have the same number.
   claim @find(result) == index
 
-  spelling = plain_spelling(Int(i128(@first) + i128(@step) * index), @places)
-  Number.read(spelling) else panic("decimal.text always writes a number")
-}
-
-// Writes a count of units with no zeros at the end of its fraction.
-fn plain_spelling(count: Int, places: decimal.Places) -> Text {
-  claim terminates
-  claim decimal.read(result, places) == count
-
-  // allow(deep-input): there are at most 18 places.
-  if places > 0 and count % 10 == 0 { return plain_spelling(count / 10, places - 1) }
-  decimal.text(count, places)
+  Number.of_units(Int(i128(@first) + i128(@step) * index), @places)
 }
 
 // Returns the index of the number that has this amount, however it's spelled.

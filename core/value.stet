@@ -4,13 +4,19 @@ part notation_lemmas
 
 import decimal { Unbounded }
 import unicode
+import ./rank { rank_of_spelling, rank_of_units }
 
 pub type Value = number(Number) | bool(Bool) | text(Text)
 
 // An exact number. It keeps its spelling, so that a version such as 3.10 doesn't turn into 3.1, and
 // two Numbers are only `==` if they're spelled alike.
-pub type Number { pub readonly spelling: Text, internal readonly amount: Unbounded }
+pub type Number {
+  pub readonly spelling: Text,
+  internal readonly amount: Unbounded,
+  internal readonly rank: i128,
+}
   claim amount_of(@spelling) == @amount
+  claim rank_of_spelling(@spelling) == @rank
   claim is_one_word(@spelling)
 
 pub Number is Equal
@@ -20,7 +26,26 @@ const max_digits = 1 << 55
 
 // Reads a number such as "-12", "0.50" or "1e-3".
 pub fn Number.read(spelling: Str) -> Number? {
-  Number { spelling, amount: try amount_of(spelling) }
+  Number { spelling, amount: try amount_of(spelling), rank: try rank_of_spelling(spelling) }
+}
+
+// Returns a count of units that each have this many decimal places, spelled plainly.
+internal fn Number.of_units(count: Int, places: decimal.Places) -> Number {
+  claim decimal.read(result.spelling, places) == count
+
+  spelling = plain_spelling(count, places)
+  amount = amount_of(spelling) else panic("decimal.text always writes a number")
+  Number { spelling, amount, rank: rank_of_units(count, places) }
+}
+
+// Writes a count of units with no zeros at the end of its fraction.
+fn plain_spelling(count: Int, places: decimal.Places) -> Text {
+  claim terminates
+  claim decimal.read(result, places) == count
+
+  // allow(deep-input): there are at most 18 places.
+  if places > 0 and count % 10 == 0 { return plain_spelling(count / 10, places - 1) }
+  decimal.text(count, places)
 }
 
 fn amount_of(spelling: Str) -> Unbounded? {
@@ -40,7 +65,10 @@ pub fn Number.of_int(whole: Int) -> Number {
 }
 
 // Returns -1, 0 or 1 as this number's amount is less than, equal to or greater than the other's.
-pub fn Number.compare(self, other: Number) -> Int { @amount.compare(other.amount) }
+pub fn Number.compare(self, other: Number) -> Int {
+  if @rank == other.rank { return @amount.compare(other.amount) }
+  if @rank < other.rank { -1 } else { 1 }
+}
 
 // Returns how many decimal places the amount needs.
 pub fn Number.places(self) -> Int { @amount.size().1 }

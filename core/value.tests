@@ -21,6 +21,18 @@ test "a number keeps its spelling, and compares by its amount" {
   expect (try Number.read("9")).compare(try Number.read("1e1")) == -1
 }
 
+type Power = Int where -45 <= it <= 25
+
+test "ranks put numbers in the order of their amounts" (a: Int, b: i8, up: Power, down: Power) {
+  padded = "{if up < 0 { "-" } else { "" }}000{up.abs()}"
+  tails = ["e{up}", ".5e{up}", ".0000000000000000000001e{up}", "e{down}", "e{padded}"]
+  numbers = tails.flat_map(tail => ["{a}{tail}", "{b}{tail}"]).filter_map(word => Number.read(word))
+  expect numbers.size == 10
+  for x in numbers {
+    for y in numbers { expect x.compare(y) == x.amount.compare(y.amount) }
+  }
+}
+
 test "a version has a point, no leading zero on either side of it, and a zero at its end" {
   expect (try Number.read(each("3.10", "1.20", "10.100", "2.1010"))).is_version()
   other = each("1.0", "2.00", "0.10", "1.010", "01.10", ".10", "10", "10.", "1.5", "-1.10", "1.1e0")
