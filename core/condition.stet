@@ -1,5 +1,8 @@
 // A test of a case's settings, such as `mode=a,b and size>4`.
 
+part verdicts
+
+import ./fact { Fact, Known, recall }
 import ./pattern { Pattern }
 import ./setting { Setting, lookup, value_of }
 import ./value { Value }

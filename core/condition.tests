@@ -1,5 +1,5 @@
 import scan
-import ./tokens { read_pattern }
+import ./tokens { read_pattern, read_values }
 
 fn list(text: Str) -> Pattern {
   var input = scan.new(text)
@@ -51,4 +51,29 @@ test "a condition knows the settings that it looks at" {
   expect nested.names().keys() == ["a", "b", "c"]
   name: Text = each("a", "b", "c", "d")
   expect nested.looks_at(Set.of([name])) == (name != "d")
+}
+
+// What's known of a setting called `a` that has any of these values.
+fn stretch(text: Str) -> List<Fact> {
+  var input = scan.new(text)
+  values = read_values(edit input)
+  known = values.known_of(0, values.size - 1) else return []
+  [Fact { name: "a", known }]
+}
+
+test "a pattern has a verdict on a stretch that's all inside it, or all outside" {
+  listed = Condition.one_of("a", list("x,5,10..20,100..1e18 by 50"))
+  expect listed.verdict(stretch(each("x", "10", "11..19 by 0.5", "1e9..200 by -100"))) == true
+  expect listed.verdict(stretch(each("y", "-1e18..4", "2..8 by 2", "101..149"))) == false
+  expect listed.verdict(stretch(each("x,5", "1..5", "15..25", "100..200 by 25"))) is none
+}
+
+test "logic gives a verdict as soon as the known parts settle it" {
+  small = Frozen.of(Condition.compare("a", :less, :constant(Value.of_word("1e30"))))
+  unknown = Frozen.of(Condition.compare("a", :less, :setting("b")))
+  facts = stretch("1..1e18")
+  expect Condition.any([unknown, small]).verdict(facts) == true
+  expect Condition.all([unknown, small]).verdict(facts) is none
+  expect Condition.all([unknown, Frozen.of(Condition.negation(small))]).verdict(facts) == false
+  expect unknown.verdict(facts + [Fact { name: "b", known: :missing }]) == false
 }

@@ -2,6 +2,7 @@
 // place, so no error builds up and the end is never missed by a rounding.
 
 import decimal
+import ./rank { rank_of_units }
 import ./value { Number }
 
 pub type Count = Int where it >= 1
@@ -72,10 +73,19 @@ pub fn Range.find(self, number: Number) -> Int? {
 
 // Whether one of the range's numbers is in the interval.
 pub fn Range.enters(self, interval: Interval) -> Bool {
-  near_end = if @step > 0 { interval.low } else { interval.high }
-  index = @size.partition_point(each => @at(each).compare(near_end) == -@step.sign())
-  index < @size and interval.has(@at(index))
+  @all_ranks().has_between(interval.low.rank, interval.high.rank)
 }
+
+// Returns the ranks of the numbers from one index to another.
+pub fn Range.ranks(self, first: Int, last: Int) -> Rungs {
+  require 0 <= first <= last < @size
+
+  a = rank_of_units(i128(@first) + i128(@step) * first, @places)
+  b = rank_of_units(i128(@first) + i128(@step) * last, @places)
+  Rungs { low: min(a, b), high: max(a, b), gap: rank_of_units(i128(@step).abs(), @places) }
+}
+
+pub fn Range.all_ranks(self) -> Rungs { @ranks(0, @size - 1) }
 
 // Whether the two ranges have an amount in common. Neither is spelled out.
 pub fn Range.overlaps(self, other: Range) -> Bool {
@@ -84,8 +94,21 @@ pub fn Range.overlaps(self, other: Range) -> Bool {
   if @places < other.places { own.meets(others) } else { others.meets(own) }
 }
 
-// A range's amounts in rising order, in units that may be finer than its own.
-type Rungs { low: i128, high: i128, gap: i128 }
+// A range's amounts in rising order, as ranks or in units that may be finer than its own.
+pub data Rungs { low: i128, high: i128, gap: i128 } where gap > 0
+
+pub fn Rungs.has(self, rung: i128) -> Bool { @low <= rung <= @high and (rung - @low) % @gap == 0 }
+
+// Whether there's a rung from `low` to `high`, both included.
+pub fn Rungs.has_between(self, low: i128, high: i128) -> Bool {
+  first = if @low >= low { @low } else { low + (@low - low).floor_mod(@gap) }
+  first <= min(@high, high)
+}
+
+// Whether every one of the other's rungs is among these, going by its ends and its gap.
+pub fn Rungs.includes(self, other: Rungs) -> Bool {
+  @has(other.low) and other.high <= @high and other.gap % @gap == 0
+}
 
 fn Range.rungs(self, places: decimal.Places) -> Rungs {
   scale = i128(10.pow(places - @places))

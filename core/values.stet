@@ -3,7 +3,8 @@
 part values_rules
 
 import decimal { Unbounded }
-import ./range { Count, Interval, Range }
+import ./fact { Known }
+import ./range { Count, Interval, Range, Rungs }
 import ./value { Number, Value }
 
 pub type Item = single(Value) | range(Range)
@@ -16,7 +17,7 @@ pub type Values {
   runs: List<Run>,
   pub readonly size: Count,
   indexes_of_singles: Map<Value, List<Int>>,
-  amounts_of_singles: Set<Unbounded>,
+  amounts_of_singles: Set<(i128, Unbounded)>,
   ranges: List<(Int, Range)>,
   pub readonly first_version: Number?,
 }
@@ -29,7 +30,7 @@ pub fn Values.of(items: [Item]) -> Values? {
   claim if result is some(values) { values.runs.map(run => run.item) == items }
 
   var runs = List<Run>(), ranges = List<(Int, Range)>(), size = 0
-  var indexes_of_singles = Map<Value, List<Int>>(), amounts_of_singles = Set<Unbounded>()
+  var indexes_of_singles = Map<Value, List<Int>>(), amounts_of_singles = Set<(i128, Unbounded)>()
   var first_version: Number? = none
   for at, item in items {
     invariant runs.map(run => run.item) == items[..at]
@@ -45,7 +46,7 @@ pub fn Values.of(items: [Item]) -> Values? {
           if number.is_version() {
             first_version = first_version else number
           } else {
-            amounts_of_singles.add(number.amount)
+            amounts_of_singles.add((number.rank, number.amount))
           }
         }
 
@@ -87,19 +88,48 @@ pub fn Values.get(self, index: Int) -> Value? {
 
   if not (0 <= index < @size) { return none }
 
-  run = @runs[@runs.partition_point(each => each.start <= index) - 1]
+  run = @run_at(index)
   match run.item {
     :single(value) => some(value)
     :range(range) => :number(range.at(index - run.start))
   }
 }
 
+fn Values.run_at(self, index: Int) -> read Run {
+  from self
+
+  @runs[@runs.partition_point(each => each.start <= index) - 1]
+}
+
+// Returns what the values from one index to another have in common, if they're all of one item.
+pub fn Values.known_of(self, first: Int, last: Int) -> Known? {
+  require 0 <= first <= last < @size
+
+  if first == last { return :exactly(@at(first)) }
+
+  run = @run_at(first)
+  :range(range) = run.item else return none
+  if last - run.start >= range.size { return none }
+  :among(range.ranks(first - run.start, last - run.start))
+}
+
 // Whether the list has this value. A number may be spelled another way, unless it's a version.
 pub fn Values.has_match(self, value: Value) -> Bool {
   :number(number) = value else return @indexes_of_singles.has(value)
   if number.is_version() { return @indexes_of_singles.has(value) }
-  @amounts_of_singles.has(number.amount)
-    or @ranges.any(((_, range)) => range.find(number) is not none)
+  @amounts_of_singles.has((number.rank, number.amount))
+    or @ranges.any(((_, range)) => range.all_ranks().has(number.rank))
+}
+
+// Whether one of the list's ranges is sure to have every number that has one of these ranks.
+pub fn Values.matches_all(self, ranks: Rungs) -> Bool {
+  @ranges.any(((_, range)) => range.all_ranks().includes(ranks))
+}
+
+// Whether the list might match a number of a range that has these ranks.
+pub fn Values.may_match(self, ranks: Rungs) -> Bool {
+  @amounts_of_singles.any(((rank, _)) => ranks.has(rank))
+    or @ranges.any(((_, range)) => range.all_ranks().has_between(ranks.low, ranks.high))
 }
 
 // Whether the list has one of the range's amounts.

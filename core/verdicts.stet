@@ -1,0 +1,52 @@
+// Testing a whole group of cases at once, by what's known of them.
+
+part of condition
+
+// Returns the answer that the condition has in every case of the group, or none if the facts don't
+// settle it.
+pub fn Condition.verdict(self, facts: [Fact]) -> Bool? {
+  match self {
+    :one_of(name, pattern) => pattern_verdict(pattern, try recall(facts, name), true)
+    :none_of(name, pattern) => pattern_verdict(pattern, try recall(facts, name), false)
+    :compare(name, relation, :constant(other)) =>
+      relation.verdict(try recall(facts, name), :exactly(other))
+    :compare(name, relation, :setting(other_name)) =>
+      relation.verdict(try recall(facts, name), try recall(facts, other_name))
+    :negation(inner) => not try inner.verdict(facts)
+    :all(parts) => not try any_answers(parts, facts, false)
+    :any(parts) => any_answers(parts, facts, true)
+  }
+}
+
+// Whether one of the parts gives this answer.
+fn any_answers(parts: [Part], facts: [Fact], answer: Bool) -> Bool? {
+  var is_settled = true
+  for part in parts {
+    verdict = part.verdict(facts)
+    if verdict == answer { return true }
+    if verdict is none { is_settled = false }
+  }
+
+  if is_settled { false } else { none }
+}
+
+fn pattern_verdict(pattern: Pattern, known: Known, should_match: Bool) -> Bool? {
+  match known {
+    :missing => false
+    :exactly(value) => pattern.matches(value) == should_match
+    :among(ranks) if pattern.matches_all(ranks) => should_match
+    :among(ranks) if pattern.matches_none(ranks) => not should_match
+    :among(_) => none
+  }
+}
+
+fn Relation.verdict(self, left: Known, right: Known) -> Bool? {
+  if left is :missing or right is :missing { return false }
+  if left is :exactly(a) and right is :exactly(b) { return @holds(a, b) }
+
+  (left_low, left_high) = try left.limits()
+  (right_low, right_high) = try right.limits()
+  if left_high < right_low { return self is (:unequal | :at_most | :less) }
+  if left_low > right_high { return self is (:unequal | :at_least | :greater) }
+  none
+}
