@@ -1,20 +1,24 @@
 // A place among a plan's cases. It makes one try at a time, which finds a case unless it comes to
-// one that's excluded or repeated.
+// one that's excluded or repeated. After many such misses, it looks for a way past the rest of
+// them.
 
 import ./odometer { Odometer, Route, forks, precedes }
 import ./plan { Plan, progress, whole_walk }
+import ./range { Count }
 import ./setting { Setting, are_distinct, are_same }
 
-// The odometer is none once every combination has been tried.
-pub type Cursor { odometer: Odometer? }
+// The odometer is none once every combination has been tried. `misses` counts those since the last
+// case.
+pub type Cursor { odometer: Odometer?, patience: Count, misses: Int = 0 }
   claim if @odometer is some(odometer) { odometer.made == 0 }
 
-pub fn Cursor.new() -> Cursor {
+// A look costs as much as several tries, so there's one only after each `patience` misses.
+pub fn Cursor.new(patience: Count = 200) -> Cursor {
   claim every plan: Plan {
     every case: [Setting] { result.has_ahead(plan, case) == plan.describes(case) }
   }
 
-  Cursor { odometer: Odometer.new() }
+  Cursor { odometer: Odometer.new(), patience }
 }
 
 pub fn Cursor.is_done(self) -> Bool {
@@ -47,6 +51,8 @@ pub fn Cursor.step(edit self, plan: Plan) -> List<Setting>? {
   spec start = progress(odometer, settings)
   is_case = plan.walk(edit odometer, edit settings)
   spec walked = odometer
+  @misses = if is_case { 0 } else { @misses + 1 }
+  if not is_case and @misses % @patience == 0 { pass_empty_block(edit odometer, plan) }
   if not odometer.advance() { @odometer = none }
 
   prove every other: [Setting] {
@@ -60,6 +66,11 @@ pub fn Cursor.step(edit self, plan: Plan) -> List<Setting>? {
   }
 
   if is_case { settings } else { none }
+}
+
+fn pass_empty_block(edit odometer: Odometer, plan: Plan) {
+  choices = copy odometer.choices
+  if plan.empty_block(choices) is some(block) { odometer.pass(block) }
 }
 
 // Whether the plan has this case, and the cursor has yet to come to it.

@@ -9,8 +9,17 @@ pub data Choice { index: Int, count: Count } where 0 <= index < count
 // All the choices of a run. In a claim, this covers lists of any length.
 pub spec data Route { choices: List<Choice> }
 
+// The runs that start with these choices, or that take one of the `extra` next options at the last.
+pub data Block { choices: [Choice], extra: Int }
+
+// Returns the first and the last option that its runs take at a choice, or none if they're free.
+pub fn Block.options(self, at: Size) -> (Int, Int)? {
+  index = (try @choices.get(at)).index
+  (index, if at == @choices.size - 1 { index + @extra } else { index })
+}
+
 // `made` is how many choices the current run has made so far.
-pub type Odometer { choices: List<Choice> = [], pub readonly made: Size = 0 }
+pub type Odometer { pub readonly choices: List<Choice> = [], pub readonly made: Size = 0 }
   claim @made <= @choices.size
 
 pub fn Odometer.new() -> Odometer {
@@ -32,6 +41,13 @@ pub fn Odometer.choose(edit self, count: Count) -> Int {
   if @made == @choices.size { @choices.push(Choice { index: 0, count }) }
   @made += 1
   @choices[@made - 1].index
+}
+
+// Goes to the end of a block that the current run is in, so that the next run is the one after it.
+pub fn Odometer.pass(edit self, block: Block) {
+  @made = block.choices.size
+  @choices.truncate(@made)
+  if @made > 0 { @choices[@made - 1].index += block.extra }
 }
 
 // Moves on to the next run. Returns false if there are no more.

@@ -1,9 +1,10 @@
 // A sweep as a tree. The functions that build one refuse any that could give a bad case.
 
-part exclusions, fixed, lemmas, repeats, rows, rules, walk, walk_lemmas
+part exclusions, fixed, lemmas, repeats, rows, rules, skips, walk, walk_lemmas
 
 import ./condition { Condition, Part, any_is_met, any_mentions, only_mentions_matter }
-import ./odometer { Choice, Odometer, Route, forks, options_fork, stay_forked }
+import ./fact { Fact }
+import ./odometer { Block, Choice, Odometer, Route, forks, options_fork, stay_forked }
 import ./range { Count }
 import ./setting { Setting, agree_on, are_distinct, are_same, lookup, value_of }
 import ./value { Number, Value }

@@ -3,6 +3,8 @@
 
 import random { Rng }
 import sweep { Setting }
+import /core/cursor { Cursor }
+import /core/parser
 import ./helpers { labels }
 import ./model { Item, Pick, Term, Test, Tree, Word }
 import ./writer
@@ -147,6 +149,8 @@ fn compare(seed: u64) -> Bool {
   expect (text, cases.map(case => case.settings.map(describe_setting))) == (text, expected)
   expect (text, cases.map(case => case.label)) == (text, model.labels(tree))
 
+  expect (text, impatient_cases(text).map(case => case.map(describe_setting))) == (text, expected)
+
   // Labels have to differ even when the look-ahead is left out or cut short.
   for look_ahead in [0, 1 + grower.rng.below(4)] {
     unaided = sweep.parse(text, look_ahead).cases().map(case => case.label)
@@ -154,6 +158,14 @@ fn compare(seed: u64) -> Bool {
   }
 
   true
+}
+
+// These sweeps are too small for an ordinary cursor to skip anything. This one tries at every miss.
+fn impatient_cases(text: Str) -> List<List<Setting>> {
+  plan = parser.parse(text)
+  var cursor = Cursor.new(patience: 1), cases = List<List<Setting>>()
+  while not cursor.is_done() { cases.push(cursor.step(plan) else continue) }
+  cases
 }
 
 fn describe_pick(pick: Pick) -> Text {

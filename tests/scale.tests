@@ -75,7 +75,7 @@ fn drafted(seed: u64, size: Int) -> Text {
 }
 
 test "a huge sweep starts as a small one does, and as soon" (seed: u64) {
-  (small, huge) = (16, 1_000_000_000_000)
+  (small, huge) = (20, 1_000_000_000_000)
   text = drafted(seed, huge)
   expected = start(drafted(seed, small), small) else panic("a small sweep is soon over")
   expect (text, start(text, huge)) == (text, some(expected))

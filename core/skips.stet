@@ -1,0 +1,126 @@
+// Finding a block of runs that has no case in it, so that the odometer can pass it at once. The
+// plan's conditions are tested on what all the runs of a block have in common.
+
+part of plan
+
+// Returns a block that has no case, and that the run with these choices is in. It's as large as a
+// quick search can find.
+pub fn Plan.empty_block(self, choices: [Choice]) -> Block? {
+  from choices
+
+  if not @rules_out(Block { choices, extra: 0 }) { return none }
+
+  // The fewer choices a block keeps, the more runs it has.
+  var fewest = 0, depth = choices.size
+  while fewest < depth {
+    middle = (fewest + depth) / 2
+    if @rules_out(Block { choices: choices[..middle], extra: 0 }) {
+      depth = middle
+    } else {
+      fewest = middle + 1
+    }
+  }
+
+  @widened(Block { choices: choices[..depth], extra: 0 })
+}
+
+// Adds options to an empty block's last choice, by strides that double until one is too long, and
+// then halve.
+fn Plan.widened(self, block: Block) -> Block {
+  from block
+
+  last = block.choices.last() else return block
+  var extra = 0, stride = 1, is_growing = true
+  while stride > 0 {
+    if stride < last.count - last.index - extra
+        and @rules_out(Block { ..block, extra: extra + stride }) {
+      extra += stride
+    } else {
+      is_growing = false
+    }
+
+    stride = if is_growing { extra + 1 } else { stride / 2 }
+  }
+
+  Block { ..block, extra }
+}
+
+// Whether it's certain that no run in the block makes a case.
+fn Plan.rules_out(self, block: Block) -> Bool {
+  var probe = Probe {}
+  not @may_reach(block, edit probe)
+}
+
+// How many of a block's choices have been followed, and what they've shown.
+type Probe { made: Size = 0, facts: List<Fact> = [] }
+
+// Follows the block's choices through the plan, as `walk` follows those of one run. Returns false
+// only if none of its runs can get through.
+fn Plan.may_reach(self, block: Block, edit probe: Probe) -> Bool {
+  (first, last) = block.options(probe.made) else return true
+  match @shape {
+    :nothing => true
+    :axis(_, _) | :pair(_, _) => {
+      probe.made += 1
+      probe.facts += @row_facts(first, last)
+      true
+    }
+    :cross(left, right) => left.may_reach(block, edit probe) and right.may_reach(block, edit probe)
+    :chain(left, right) if first == last => {
+      probe.made += 1
+      @may_reach_by(if first == 0 { left } else { right }, block, edit probe)
+    }
+    :except(inner, condition) =>
+      inner.may_reach(block, edit probe) and condition.verdict(probe.facts) != true
+    :choice(condition, then, otherwise) if condition.verdict(probe.facts) is some(holds) =>
+      @may_reach_by(if holds { then } else { otherwise }, block, edit probe)
+
+    // The runs part ways here, so there's nothing more to follow.
+    :chain(_, _) | :choice(_, _, _) => {
+      probe.made = block.choices.size
+      true
+    }
+  }
+}
+
+fn Plan.may_reach_by(self, branch: Plan, block: Block, edit probe: Probe) -> Bool {
+  probe.facts += @missing_from(branch)
+  branch.may_reach(block, edit probe)
+}
+
+// A case that takes this branch has none of the settings that only the other one gives.
+fn Plan.missing_from(self, branch: Plan) -> List<Fact> {
+  @names.filter_map(name => if branch.names.has(name) {
+    none
+  } else {
+    Fact { name, known: :missing }
+  })
+}
+
+// Returns what the rows from `first` to `last` have in common.
+fn Plan.row_facts(self, first: Int, last: Int) -> List<Fact> {
+  require 0 <= first <= last < @row_count()
+
+  match @shape {
+    :nothing => []
+    :axis(name, values) => [Fact { name, known: values.known_of(first, last) else return [] }]
+    :cross(left, right) => {
+      width = right.row_count()
+      (low, high) = if first / width == last / width {
+        (first % width, last % width)
+      } else {
+        (0, width - 1)
+      }
+
+      left.row_facts(first / width, last / width) + right.row_facts(low, high)
+    }
+    :pair(left, right) => left.row_facts(first, last) + right.row_facts(first, last)
+    :chain(left, right) => {
+      split = left.row_count()
+      if last < split { return @missing_from(left) + left.row_facts(first, last) }
+      if first < split { return [] }
+      @missing_from(right) + right.row_facts(first - split, last - split)
+    }
+    :except(_, _) | :choice(_, _, _) => no_rows()
+  }
+}
