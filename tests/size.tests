@@ -74,6 +74,41 @@ test "an exclusion skips the lists that come after its settings in a pair" {
     == ["mode=b id=1000000000"]
 }
 
+test "a huge sweep ends at once when one of its lists has nothing left" {
+  text = each(
+    "seed=1..1e9 * mode=a,b except mode=a,b",
+    "seed=1..1e9 * mode=a,b except mode=a or mode=b",
+    "seed=1..1e18 * n=1..1e18 except n<5 except n>=5",
+    "seed=1..1e18 * n=1..999 except n=1..999 by 2 or n=2..999 by 2",
+    "seed=1..1e9 * (mode=a + mode=b) except mode=a,b",
+    "seed=1..1e9 * (a=1..1e9 + b=1..1e9) except not a=7 or not b=7",
+    "seed=1..1e9 * (mode=a,b & depth=3,5) except mode=a or depth=5",
+    "(seed=1..1e9 * mode=a,b) & id=1..2e9 except mode=a or mode=b",
+    "seed=1..1e9 * x=1 if seed=1..1e9 by 2 * (mode=a except mode=a)",
+  )
+
+  expect listed(text).is_empty()
+  expect listed("({text}) + last=1") == ["last=1"]
+}
+
+test "an exclusion inside a branch skips the lists before that branch" {
+  text = "mode=a,b * seed=1..1e9 * ((size=1,2 except mode=a) + (k=1 except mode=a))"
+  var cases = sweep.parse(text).cases()
+  for i, label in ["seed=1 size=1", "seed=1 size=2", "seed=1 k=1"] {
+    case = try cases.next()
+    expect case.number == i + 1 and case.label == label and case.text("mode") == "b"
+  }
+
+  branches = each(
+    "(k=1 except mode=a) if mode=a",
+    "(k=1 except mode=a) if seed>0",
+    "(k=1 except mode=a) if seed=1..1e9 by 2 else (k=2 except mode!=b)",
+    "((k=1 except mode=a) + (k=2 except k=2))",
+  )
+
+  expect start_of("mode=a,b * seed=1..1e9 * {branches}")[0].starts_with("mode=b seed=1")
+}
+
 test "hundreds of settings that have one value don't hold up the first case" {
   fixed = List.filled_by(500, i => "option{i}=on").join(" * ")
   experiment = sweep.parse("{fixed} * mode=a,b * seed=1..1e18 except mode=a or seed=1")
