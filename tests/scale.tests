@@ -12,7 +12,9 @@ const max_tries = 50_000
 type Drafter { rng: Rng, size: Int, names: Int = 0, exclusions: List<Text> = [] }
 
 fn Drafter.sweep(edit self) -> Text {
-  operands = List.filled_by(1 + @rng.below(4), _ => @operand())
+  var operands = List.filled_by(1 + @rng.below(4), _ => @operand())
+  operands.insert(0, "first=a,b")
+  if @rng.below(2) == 0 { operands.push(@branches(3)) }
   operands.join(" * ") + @exclusions.map(exclusion => " except {exclusion}").join("")
 }
 
@@ -26,24 +28,46 @@ fn Drafter.operand(edit self) -> Text {
   }
 }
 
+// Writes some branches, most of which end in an exclusion.
+fn Drafter.branches(edit self, depth: Int) -> Text {
+  match if depth == 0 { 0 } else { @rng.below(5) } {
+    0 => {
+      name = @name()
+      endings = [" except first=a", " except first!=b", " except {name}=a,b", " except first=b", ""]
+      "({name}=a,b{endings[@rng.below(endings.size)]})"
+    }
+    1 => "({@branches(depth - 1)} + {@branches(depth - 1)})"
+    2 => "({@branches(depth - 1)} * {@branches(depth - 1)})"
+    3 => "({@branches(depth - 1)} if first={@mode()})"
+    else => "({@branches(depth - 1)} if first={@mode()} else {@branches(depth - 1)})"
+  }
+}
+
+fn Drafter.mode(edit self) -> Text {
+  if @rng.below(2) == 0 { "a" } else { "b" }
+}
+
 fn Drafter.name(edit self) -> Text {
   @names += 1
   "s{@names}"
 }
 
-// Writes a list of two values, and may exclude one.
+// Writes a list of two values, and may exclude one or both.
 fn Drafter.modes(edit self) -> Text {
   name = @name()
-  if @rng.below(2) == 0 { @exclusions.push("{name}={["a", "b"][@rng.below(2)]}") }
+  for _ in 0..@rng.below(3) { @exclusions.push("{name}={@mode()}") }
   "{name}=a,b"
 }
 
-// Writes a range, and may exclude all but a few values at its ends.
+// Writes a range, and may exclude all of it, or all but a few values at its ends.
 fn Drafter.seeds(edit self) -> Text {
   name = @name()
   (low, high) = (2 + @rng.below(2), @size - 1 - @rng.below(2))
   tests = ["<{high}", "<={high}", ">{low}", ">={low}", "={low}..{high}", "!={high}..{@size}"]
-  if @rng.below(4) > 0 { @exclusions.push(name + tests[@rng.below(tests.size)]) }
+  for _ in 0..[0, 1, 1, 1, 2][@rng.below(5)] {
+    @exclusions.push(name + tests[@rng.below(tests.size)])
+  }
+
   if @rng.below(2) == 0 { "{name}=1..{@size}" } else { "{name}={@size}..1 by -1" }
 }
 
