@@ -72,11 +72,10 @@ Cases are made one at a time and aren't remembered, so `a=1..1e18 * b=1..1e18` s
 
 An exclusion is tested as soon as the last setting that it names has a value, and skips all that would have followed. So `mode=a,b * seed=1..1e9 except mode=a` starts at once too. Conditions that are joined by `or` count as separate exclusions, unless they're inside an `and` or a `not`.
 
-After 200 tries in a row that make no case, the iterator looks for a way past the rest. It passes at once over a stretch of a range that a bound or a range with no `by` excludes, as in `seed=1..1e18 except seed<1e18`. It does the same for a stretch of a pair, as in `(mode=a,b * seed=1..1e9) & id=1..2e9 except mode=a`.
+After 200 tries in a row that make no case, the iterator looks for a way past the rest. It passes at once over a stretch of a range that a bound or a range with no `by` excludes, as in `seed=1..1e18 except seed<1e18`. It does the same for a stretch of a pair, as in `(mode=a,b * seed=1..1e9) & id=1..2e9 except mode=a`. It also sees when a later list has nothing left, as in `seed=1..1e9 * mode=a,b except mode=a,b`, or when every later branch is excluded.
 
 These take longer:
 - Other excluded values are tried one by one, at some millions a second. So are repeated ones.
-- An exclusion that's inside one side of a `+`, an `if` or an `else` isn't tested until that side is reached.
 - Each case is checked against the earlier parts of a `+`, the earlier ranges of a list, and the earlier rows of a pair whose lists all repeat their values. That time grows with the square of their number. A chain of 10,000 parts took from 1 to 25 seconds, a list of 5,000 ranges took 2, and ten paired lists of 20,000 values took 5.
 
 ## What's proved

@@ -7,9 +7,8 @@ import ./plan { Plan, progress, whole_walk }
 import ./range { Count }
 import ./setting { Setting, are_distinct, are_same }
 
-// The odometer is none once every combination has been tried. `misses` counts those since the last
-// case.
-pub type Cursor { odometer: Odometer?, patience: Count, misses: Int = 0 }
+// The odometer is none once every combination has been tried.
+pub type Cursor { odometer: Odometer?, skipper: Skipper }
   claim if @odometer is some(odometer) { odometer.made == 0 }
 
 // A look costs as much as several tries, so there's one only after each `patience` misses.
@@ -18,7 +17,7 @@ pub fn Cursor.new(patience: Count = 200) -> Cursor {
     every case: [Setting] { result.has_ahead(plan, case) == plan.describes(case) }
   }
 
-  Cursor { odometer: Odometer.new(), patience }
+  Cursor { odometer: Odometer.new(), skipper: Skipper { patience } }
 }
 
 pub fn Cursor.is_done(self) -> Bool {
@@ -51,8 +50,12 @@ pub fn Cursor.step(edit self, plan: Plan) -> List<Setting>? {
   spec start = progress(odometer, settings)
   is_case = plan.walk(edit odometer, edit settings)
   spec walked = odometer
-  @misses = if is_case { 0 } else { @misses + 1 }
-  if not is_case and @misses % @patience == 0 { pass_empty_block(edit odometer, plan) }
+  if is_case {
+    @skipper = Skipper { patience: @skipper.patience }
+  } else {
+    @skipper.note_miss(plan, edit odometer)
+  }
+
   if not odometer.advance() { @odometer = none }
 
   prove every other: [Setting] {
@@ -68,9 +71,22 @@ pub fn Cursor.step(edit self, plan: Plan) -> List<Setting>? {
   if is_case { settings } else { none }
 }
 
-fn pass_empty_block(edit odometer: Odometer, plan: Plan) {
+// Decides when to look for a block to pass. `misses` counts those since the last case, and `debt`
+// is how many more there have to be to pay for the last look. So looking never costs much more than
+// the tries do, even if it finds nothing.
+type Skipper { patience: Count, misses: Int = 0, debt: Int = 0 }
+
+fn Skipper.note_miss(edit self, plan: Plan, edit odometer: Odometer) {
+  @misses += 1
+  @debt -= 1
+  if @debt > 0 or @misses % @patience != 0 { return }
+
+  // The longer the wait has been, the harder it looks.
+  var effort = @misses
   choices = copy odometer.choices
-  if plan.empty_block(choices) is some(block) { odometer.pass(block) }
+  block = plan.empty_block(choices, edit effort)
+  @debt = max(@misses - effort - (block?.extra else 0), 0)
+  if block is some(empty) { odometer.pass(empty) }
 }
 
 // Whether the plan has this case, and the cursor has yet to come to it.

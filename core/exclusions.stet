@@ -30,7 +30,7 @@ fn Plan.excluding_within(self, conditions: [Part]) -> Plan {
     }
     :chain(_, _) if @length is some(length) and length <= short_chain => @filtered(conditions)
     :chain(left, right) => Plan.chain(left.excluding(conditions), right.excluding(conditions))
-    :except(inner, own) => inner.excluding(conditions).filtered([Frozen.of(own)])
+    :except(inner, own) => inner.filtered(conditions + own.alternatives())
     :choice(own, then, otherwise) =>
       branched(own, then.excluding(conditions), otherwise.excluding(conditions))
   }

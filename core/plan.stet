@@ -1,6 +1,6 @@
 // A sweep as a tree. The functions that build one refuse any that could give a bad case.
 
-part exclusions, fixed, lemmas, repeats, rows, rules, skips, walk, walk_lemmas
+part dead_ends, exclusions, fixed, lemmas, repeats, rows, rules, skips, walk, walk_lemmas
 
 import ./condition { Condition, Part, any_is_met, any_mentions, only_mentions_matter }
 import ./fact { Fact }

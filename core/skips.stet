@@ -4,36 +4,37 @@
 part of plan
 
 // Returns a block that has no case, and that the run with these choices is in. It's as large as a
-// quick search can find.
-pub fn Plan.empty_block(self, choices: [Choice]) -> Block? {
+// quick search can find. `effort` limits the search of the lists that come after the block's
+// choices.
+pub fn Plan.empty_block(self, choices: [Choice], edit effort: Int) -> Block? {
   from choices
 
-  if not @rules_out(Block { choices, extra: 0 }) { return none }
+  if not @rules_out(Block { choices, extra: 0 }, edit effort) { return none }
 
   // The fewer choices a block keeps, the more runs it has.
   var fewest = 0, depth = choices.size
   while fewest < depth {
     middle = (fewest + depth) / 2
-    if @rules_out(Block { choices: choices[..middle], extra: 0 }) {
+    if @rules_out(Block { choices: choices[..middle], extra: 0 }, edit effort) {
       depth = middle
     } else {
       fewest = middle + 1
     }
   }
 
-  @widened(Block { choices: choices[..depth], extra: 0 })
+  @widened(Block { choices: choices[..depth], extra: 0 }, edit effort)
 }
 
 // Adds options to an empty block's last choice, by strides that double until one is too long, and
 // then halve.
-fn Plan.widened(self, block: Block) -> Block {
+fn Plan.widened(self, block: Block, edit effort: Int) -> Block {
   from block
 
   last = block.choices.last() else return block
   var extra = 0, stride = 1, is_growing = true
   while stride > 0 {
     if stride < last.count - last.index - extra
-        and @rules_out(Block { ..block, extra: extra + stride }) {
+        and @rules_out(Block { ..block, extra: extra + stride }, edit effort) {
       extra += stride
     } else {
       is_growing = false
@@ -46,9 +47,9 @@ fn Plan.widened(self, block: Block) -> Block {
 }
 
 // Whether it's certain that no run in the block makes a case.
-fn Plan.rules_out(self, block: Block) -> Bool {
+fn Plan.rules_out(self, block: Block, edit effort: Int) -> Bool {
   var probe = Probe {}
-  not @may_reach(block, edit probe)
+  not @may_reach(block, edit probe, edit effort)
 }
 
 // How many of a block's choices have been followed, and what they've shown.
@@ -56,8 +57,8 @@ type Probe { made: Size = 0, facts: List<Fact> = [] }
 
 // Follows the block's choices through the plan, as `walk` follows those of one run. Returns false
 // only if none of its runs can get through.
-fn Plan.may_reach(self, block: Block, edit probe: Probe) -> Bool {
-  (first, last) = block.options(probe.made) else return true
+fn Plan.may_reach(self, block: Block, edit probe: Probe, edit effort: Int) -> Bool {
+  (first, last) = block.options(probe.made) else return @may_give(probe.facts, edit effort)
   match @shape {
     :nothing => true
     :axis(_, _) | :pair(_, _) => {
@@ -65,27 +66,34 @@ fn Plan.may_reach(self, block: Block, edit probe: Probe) -> Bool {
       probe.facts += @row_facts(first, last)
       true
     }
-    :cross(left, right) => left.may_reach(block, edit probe) and right.may_reach(block, edit probe)
+    :cross(left, right) => left.may_reach(block, edit probe, edit effort)
+      and right.may_reach(block, edit probe, edit effort)
     :chain(left, right) if first == last => {
       probe.made += 1
-      @may_reach_by(if first == 0 { left } else { right }, block, edit probe)
+      @may_reach_by(if first == 0 { left } else { right }, block, edit probe, edit effort)
     }
     :except(inner, condition) =>
-      inner.may_reach(block, edit probe) and condition.verdict(probe.facts) != true
+      inner.may_reach(block, edit probe, edit effort) and condition.verdict(probe.facts) != true
     :choice(condition, then, otherwise) if condition.verdict(probe.facts) is some(holds) =>
-      @may_reach_by(if holds { then } else { otherwise }, block, edit probe)
+      @may_reach_by(if holds { then } else { otherwise }, block, edit probe, edit effort)
 
     // The runs part ways here, so there's nothing more to follow.
     :chain(_, _) | :choice(_, _, _) => {
       probe.made = block.choices.size
-      true
+      @may_give(probe.facts, edit effort)
     }
   }
 }
 
-fn Plan.may_reach_by(self, branch: Plan, block: Block, edit probe: Probe) -> Bool {
+fn Plan.may_reach_by(
+  self,
+  branch: Plan,
+  block: Block,
+  edit probe: Probe,
+  edit effort: Int,
+) -> Bool {
   probe.facts += @missing_from(branch)
-  branch.may_reach(block, edit probe)
+  branch.may_reach(block, edit probe, edit effort)
 }
 
 // A case that takes this branch has none of the settings that only the other one gives.

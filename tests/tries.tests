@@ -57,9 +57,10 @@ fn needed_tries(values: List<Int>, lists: Int, exclusions: [Exclusion]) -> Int {
   List.filled_by(list_size, i => needed_tries(values + [i + 1], lists, exclusions)).sum()
 }
 
+// The cursor never looks for a block to pass, so this counts what the plan's own layout saves.
 fn tries(text: Str) -> Int {
   plan = parser.parse(text)
-  var cursor = Cursor.new(), count = 0
+  var cursor = Cursor.new(patience: Int.max_value()), count = 0
   while not cursor.is_done() {
     _ = cursor.step(plan)
     count += 1

@@ -1,0 +1,68 @@
+// Finding out that a plan has no case, before it's reached. That can mean going through its lists,
+// so each test of a stretch takes one from `effort`. Once that runs out, the plan may have a case.
+
+part of plan
+
+// Returns false only if the plan has no case that agrees with the facts.
+fn Plan.may_give(self, facts: [Fact], edit effort: Int) -> Bool {
+  if not @has_conditions() { return true }
+  match @shape {
+    :nothing | :axis(_, _) | :pair(_, _) => true
+    :cross(left, right) => left.may_give(facts, edit effort) and right.may_give(facts, edit effort)
+    :chain(left, right) =>
+      @may_give_by(left, facts, edit effort) or @may_give_by(right, facts, edit effort)
+    :except(inner, condition) =>
+      inner.length is none or inner.may_pass(condition, facts, edit effort)
+    :choice(condition, then, otherwise) => {
+      verdict = condition.verdict(facts)
+      (verdict != false and @may_give_by(then, facts, edit effort))
+        or (verdict != true and @may_give_by(otherwise, facts, edit effort))
+    }
+  }
+}
+
+fn Plan.may_give_by(self, branch: Plan, facts: [Fact], edit effort: Int) -> Bool {
+  branch.may_give(facts + @missing_from(branch), edit effort)
+}
+
+// Returns false only if the exclusion leaves none of the plan's rows. Its parts go first, since a
+// short list with nothing left may be in a great many rows.
+fn Plan.may_pass(self, exclusion: Condition, facts: [Fact], edit effort: Int) -> Bool {
+  match @shape {
+    :chain(left, right) => return left.may_pass(exclusion, facts + @missing_from(left), edit effort)
+      or right.may_pass(exclusion, facts + @missing_from(right), edit effort)
+    :cross(left, right) | :pair(left, right) => {
+      if not left.may_pass(exclusion, facts, edit effort) { return false }
+      if not right.may_pass(exclusion, facts, edit effort) { return false }
+    }
+    else => {}
+  }
+
+  @skip_excluded(0, exclusion, facts, edit effort) < @row_count()
+}
+
+// Returns the first row from `start` on that isn't known to be excluded, or else the number of
+// rows.
+fn Plan.skip_excluded(
+  self,
+  start: Int,
+  exclusion: Condition,
+  facts: [Fact],
+  edit effort: Int,
+) -> Int {
+  var row = start, stride = 1
+  while row < @row_count() and stride > 0 and effort > 0 {
+    decreases effort
+
+    effort -= 1
+    size = min(stride, @row_count() - row)
+    if exclusion.verdict(facts + @row_facts(row, row + size - 1)) == true {
+      row += size
+      stride = size.saturating_add(size)
+    } else {
+      stride = size / 2
+    }
+  }
+
+  row
+}
