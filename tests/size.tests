@@ -109,6 +109,18 @@ test "an exclusion inside a branch skips the lists before that branch" {
   expect start_of("mode=a,b * seed=1..1e9 * {branches}")[0].starts_with("mode=b seed=1")
 }
 
+test "so does one whose branch depends on a later list" {
+  branches = each(
+    "opt=sgd * (k=1 except mode=a) if opt=sgd",
+    "opt=sgd,adam * (k=1 except mode=a) if opt=sgd * (j=1 except mode=a) if opt=adam",
+    "opt=sgd,adam * k=1 if opt=adam else (k=2 except mode=a) except opt=adam",
+    "n=1..1e9 * ((k=1 except mode=a) + (k=2 except mode=a)) if n>0",
+    "opt=sgd * ((k=1 except mode=a) if opt=sgd + (k=2 except mode=a))",
+  )
+
+  expect start_of("mode=a,b * seed=1..1e9 * {branches}")[0].starts_with("mode=b seed=1")
+}
+
 test "hundreds of settings that have one value don't hold up the first case" {
   fixed = List.filled_by(500, i => "option{i}=on").join(" * ")
   experiment = sweep.parse("{fixed} * mode=a,b * seed=1..1e18 except mode=a or seed=1")
