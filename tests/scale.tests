@@ -14,7 +14,15 @@ type Drafter { rng: Rng, size: Int, names: Int = 0, exclusions: List<Text> = [] 
 fn Drafter.sweep(edit self) -> Text {
   var operands = List.filled_by(1 + @rng.below(4), _ => @operand())
   operands.insert(0, "first=a,b")
-  if @rng.below(2) == 0 { operands.push(@branches(3)) }
+  match @rng.below(3) {
+    0 => operands.push(@branches(3, "first"))
+    1 => {
+      operands.push(@modes())
+      operands.push(@branches(3, "s{@names}"))
+    }
+    else => {}
+  }
+
   operands.join(" * ") + @exclusions.map(exclusion => " except {exclusion}").join("")
 }
 
@@ -28,18 +36,21 @@ fn Drafter.operand(edit self) -> Text {
   }
 }
 
-// Writes some branches, most of which end in an exclusion.
-fn Drafter.branches(edit self, depth: Int) -> Text {
+// Writes some branches, most of which end in an exclusion. Each `if` tests the key.
+fn Drafter.branches(edit self, depth: Int, key: Str) -> Text {
   match if depth == 0 { 0 } else { @rng.below(5) } {
     0 => {
       name = @name()
-      endings = [" except first=a", " except first!=b", " except {name}=a,b", " except first=b", ""]
+
+      // An emptied list is only seen ahead if it's known to be reached (README.md, Size).
+      emptied = if key == "first" { " except {name}=a,b" } else { " except first=a,b" }
+      endings = [" except first=a", " except first!=b", emptied, " except first=b", ""]
       "({name}=a,b{endings[@rng.below(endings.size)]})"
     }
-    1 => "({@branches(depth - 1)} + {@branches(depth - 1)})"
-    2 => "({@branches(depth - 1)} * {@branches(depth - 1)})"
-    3 => "({@branches(depth - 1)} if first={@mode()})"
-    else => "({@branches(depth - 1)} if first={@mode()} else {@branches(depth - 1)})"
+    1 => "({@branches(depth - 1, key)} + {@branches(depth - 1, key)})"
+    2 => "({@branches(depth - 1, key)} * {@branches(depth - 1, key)})"
+    3 => "({@branches(depth - 1, key)} if {key}={@mode()})"
+    else => "({@branches(depth - 1, key)} if {key}={@mode()} else {@branches(depth - 1, key)})"
   }
 }
 
