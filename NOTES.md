@@ -14,7 +14,7 @@ SPEC.md doesn't settle these. Each says what the package does today.
 4. I get every other case that I described.
 5. The same text always gives me the same cases, in the same order.
 6. No two cases have the same label, and a label has just the settings that vary. The one exception is a setting that only conditions keep from varying: it stays in the labels if finding that out takes more than `look_ahead` tries (README.md, Labels).
-7. I can start on a huge sweep without waiting for all its cases, or holding them in memory. An exclusion doesn't make me wait for the lists that come after the settings it names, unless it's inside an `if` that tests one of them. Nor do I wait for a stretch of a range that a bound, or a range with no `by`, excludes by itself, or for a sweep with a list that has nothing left. I do wait while other excluded or repeated values are tried (README.md, Size).
+7. I can start on a huge sweep without waiting for all its cases, or holding them in memory. An exclusion doesn't make me wait for the lists that come after the settings it names. Nor do I wait for a stretch of a range that a bound, or a range with no `by`, excludes by itself, or for a sweep with a list that has nothing left. I do wait while other excluded or repeated values are tried (README.md, Size).
 
 ## Other rules
 - A name starts with a letter or `_`, and goes on like text without quotes. It can't be `and`, `by`, `else`, `except`, `if`, `not` or `or`, though a value can.

@@ -50,8 +50,10 @@ fn Plan.skip_excluded(
   facts: [Fact],
   edit effort: Int,
 ) -> Int {
+  // A list that has to be tested value by value mustn't use up the effort that later lists need.
+  reserve = effort / 2
   var row = start, stride = 1
-  while row < @row_count() and stride > 0 and effort > 0 {
+  while row < @row_count() and stride > 0 and effort > reserve {
     decreases effort
 
     effort -= 1

@@ -60,6 +60,35 @@ fn Plan.split_settled(take self) -> (List<Part>, Plan) {
   }
 }
 
+// A chain or a choice has no case if the branches that it could take are excluded before they give
+// any setting. This puts that test in front of it, where a cross can hand it on to its left side.
+pub fn Plan.lifting_exclusions(take self) -> Plan {
+  conditions: List<Part> = match @shape {
+    :chain(left, right) => both(left.opening_exclusions(), right.opening_exclusions())
+    :choice(own, then, otherwise) => both([Frozen.of(own)], then.opening_exclusions())
+      + both([Frozen.of(Condition.negation(own))], otherwise.opening_exclusions())
+    else => []
+  }
+
+  if conditions.is_empty() { self } else { @excluding(conditions) }
+}
+
+// Returns the exclusions that the plan tests before it gives any setting.
+fn Plan.opening_exclusions(self) -> List<Part> {
+  match @shape {
+    :except(inner, condition) if inner.shape is :nothing => condition.alternatives()
+    :cross(left, right) => left.opening_exclusions() + right.opening_exclusions()
+    else => []
+  }
+}
+
+// Returns a condition that's met if one of the first is, and one of the second. If it never could
+// be, the list is empty.
+fn both(take first: List<Part>, take second: List<Part>) -> List<Part> {
+  if first.is_empty() or second.is_empty() { return [] }
+  [Frozen.of(Condition.all([Frozen.of(Condition.any(first)), Frozen.of(Condition.any(second))]))]
+}
+
 // Tests the conditions on each of the plan's cases, once it's complete.
 fn Plan.filtered(take self, conditions: [Part]) -> Plan {
   claim result.is_narrowed(old self, conditions)

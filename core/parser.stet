@@ -91,7 +91,11 @@ fn Parser.choice(edit self) -> Plan {
   if @input.skip_to_token() == '&' { fail @input.error("{PlanError.condition_in_pair}") }
 
   otherwise = if eat_keyword(edit @input, "else") { @choice() } else { Plan.nothing() }
-  Plan.choice(condition, then, otherwise) catch error { fail @input.error_at(offset, "{error}") }
+  plan = Plan.choice(condition, then, otherwise) catch error {
+    fail @input.error_at(offset, "{error}")
+  }
+
+  plan.lifting_exclusions()
 }
 
 fn Parser.pair(edit self) -> Plan {
@@ -136,7 +140,7 @@ fn Parser.join(self, operator: Operator, take operands: List<Plan>, offsets: [Si
 
 fn Operator.apply(self, take left: Plan, take right: Plan) -> Plan fails PlanError {
   match self {
-    :chain => Plan.chain(left, right)
+    :chain => Plan.chain(left, right).lifting_exclusions()
     :cross => Plan.cross(left, right)
     :pair => Plan.pair(left, right)
   }
