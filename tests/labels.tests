@@ -43,6 +43,42 @@ test "a sweep that's larger than the look-ahead is labeled by its lists" {
   expect huge.cases().first()?.label == "a=2 b=x"
 }
 
+test "a crossed list that its own exclusions leave with one value is left out at any size" {
+  last = each("9", "90000", "110000", "1e18")
+  var cases = sweep.parse("mode=a,b * seed=1..{last} except mode=a or seed=3").cases()
+  expect List.filled_by(3, _ => cases.next()?.label) == ["seed=1", "seed=2", "seed=4"]
+}
+
+test "so is one that's long itself, or whose exclusions are apart" {
+  text = each(
+    "n=1..1e18 * seed=1..1e18 except n>1 or seed=3",
+    "seed=1..1e18 * n=1..1e18,7,1..9 except n!=7 or seed=3",
+    "n=1..1e18 * seed=1..1e18 except n=2..1e18 by 1 or seed=3",
+    "n=1..999 * seed=1..1e18 except n=2..999 by 2 or n=3..999 by 2 or seed=3",
+    "(n=a,b,c except n=a) * seed=1..1e18 * (k=1 except n=c) except seed=3",
+    "n=a,b * seed=1..1e18 * ((k=1 except n=a) + (k=1 except n=a)) except seed=3",
+  )
+
+  expect sweep.parse(text, look_ahead: 0).cases().first()?.label is some(label)
+    and label.starts_with("seed=1")
+    and not label.contains("n=")
+}
+
+test "the look-ahead isn't needed for that, however many lists are tested" {
+  experiment = sweep.parse("a=1..400 * b=1..400 * m=x,y except m=x except a=1 and b=1")
+  expect experiment.cases().first()?.label == "a=1 b=2" and experiment.cases().count() == 159_999
+}
+
+test "a list stays in the labels if it has two spellings left, or only some cases get it" {
+  expect unaided_labels("n=1,1.0,2 except n=2") == ["n=1", "n=1.0"]
+  expect unaided_labels("a=1,2 * n=x,y if a=1 except n=x") == ["a=1 n=y", "a=2"]
+  expect unaided_labels("n=x,y + a=1 except n=x") == ["n=y", "a=1"]
+}
+
+fn unaided_labels(text: Str) -> List<Text> {
+  sweep.parse(text, look_ahead: 0).cases().map(case => case.label)
+}
+
 test "a list that no condition tests doesn't count against the look-ahead" {
   text = each(
     "mode=a,b * seed=1..1e18 except mode=a",
