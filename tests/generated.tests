@@ -155,6 +155,12 @@ fn compare(seed: u64) -> Bool {
   for look_ahead in [0, 1 + grower.rng.below(4)] {
     unaided = sweep.parse(text, look_ahead).cases().map(case => case.label)
     expect (text, Set.of(unaided).size) == (text, expected.size)
+
+    // Nor do they need it to leave out a list that its own exclusions fix.
+    for (name, word) in model.lone_picks(tree) {
+      part = "{name}={model.notation(word)}"
+      expect (text, unaided.any(label => " {label} ".contains(" {part} "))) == (text, false)
+    }
   }
 
   true

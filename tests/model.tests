@@ -200,3 +200,44 @@ pub fn labels(tree: Tree) -> List<Text> {
     if parts.is_empty() { "default" } else { parts.join(" ") }
   })
 }
+
+// The crossed lists that are left with one value by the exclusions that name nothing else.
+pub fn lone_picks(tree: Tree) -> List<Pick> {
+  (lists, tests) = crossed_parts(tree)
+  lists.filter_map(list => {
+    left = Set.of(picks(list).filter(pick => {
+      not tests.any(test => names(test).all(name => name == pick.0) and passes(test, [pick]))
+    }))
+
+    if left.size == 1 { left.keys()[0] } else { none }
+  })
+}
+
+// The lists that every case takes a value from, and the exclusions that cover every case.
+fn crossed_parts(tree: Tree) -> (List<Tree>, List<Test>) {
+  match tree {
+    :list(_, _) => ([tree], [])
+    :star(a, b) => {
+      (left, right) = (crossed_parts(a), crossed_parts(b))
+      (left.0 + right.0, left.1 + right.1)
+    }
+    :drop(a, test) => {
+      (lists, tests) = crossed_parts(a)
+      (lists, tests + alternatives(test))
+    }
+    else => ([], [])
+  }
+}
+
+fn alternatives(test: Test) -> List<Test> {
+  if test is :one(a, b) { alternatives(a) + alternatives(b) } else { [test] }
+}
+
+fn names(test: Test) -> List<Text> {
+  match test {
+    :among(name, _) | :outside(name, _) | :bounded(name, _, _) => [name]
+    :related(a, _, b) => [a, b]
+    :negated(a) => names(a)
+    :both(a, b) | :one(a, b) => names(a) + names(b)
+  }
+}
