@@ -3,7 +3,6 @@
 ## Open questions
 SPEC.md doesn't settle these. Each says what the package does today.
 - **What if the text gives the same case twice,** as `a=1,2 + a=2,3` does? Two such cases couldn't have different labels, so the case is yielded once, where it first comes.
-- **Does a setting vary if exclusions leave it only one value?** No, so it's left out of the labels. That takes a look at the cases, so in a very large sweep it may stay in (README.md, Labels). Lengthening a range can then change every label: `mode=a,b * seed=1..90000 except mode=a or seed=3` starts with `seed=1`, and with 110000 seeds it starts with `mode=b seed=1`. The alternative is to go by the lists alone, which is steady, but keeps more settings that don't vary.
 - **How long is a paired list that has a condition inside it?** That's refused, since dropping a case from one side would shift its partners. The condition can go after the pair.
 - **How hard should it look for the next case, or for a setting that never varies?** Conditions can state any logic puzzle, so rules 6 and 7 can't be kept for every sweep without trying its cases. Each says where it stops today.
 
@@ -13,7 +12,7 @@ SPEC.md doesn't settle these. Each says what the package does today.
 3. I never get a case that I excluded, and a conditional setting is there only when its condition holds.
 4. I get every other case that I described.
 5. The same text always gives me the same cases, in the same order.
-6. No two cases have the same label, and a label has just the settings that vary. The one exception is a setting that only conditions keep from varying: it stays in the labels if finding that out takes more than `look_ahead` tries (README.md, Labels).
+6. No two cases have the same label, and a label has just the settings that vary. The one exception is a setting that only conditions keep from varying: it stays in the labels if finding that out takes more than `look_ahead` tries. That never goes for a crossed list that's left with one value by exclusions that name only its setting (README.md, Labels).
 7. I can start on a huge sweep without waiting for all its cases, or holding them in memory. An exclusion doesn't make me wait for the lists that come after the settings it names. Nor do I wait for a stretch of a range that a bound, or a range with no `by`, excludes by itself, or for a sweep with a list that has nothing left. I do wait while other excluded or repeated values are tried (README.md, Size).
 
 ## Other rules

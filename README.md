@@ -55,7 +55,9 @@ The two sides of a `*` or an `&` can't set the same name. To give it different v
 ## Labels
 A label lists the settings that aren't the same in every case, in the order they were first written, as in `size=2 mode=a`. A case with none of those is called `default`.
 
-If conditions leave a setting with just one value, it's left out too. To find that out, `parse` tries up to 100,000 combinations, or as many as its `look_ahead` argument says. If the sweep has more, such a setting stays in the labels. A list that no condition tests doesn't add to that count, unless it's in a `+` or an `else` whose sides set the same name, or is paired with a list that's tested, or with a setting that has one value and only some cases get.
+If conditions leave a setting with just one value, it's left out too. That holds at any size for a list that's crossed with the rest of the sweep, and is left with one value by the exclusions that name only its setting. So `mode=a,b * seed=1..1e9 except mode=a or seed=3` starts with `seed=1`. Conditions that are joined by `or` count separately, and an exclusion inside an `if` or an `else` also names the settings that the `if` tests.
+
+To find any other such setting, `parse` tries up to 100,000 combinations, or as many as its `look_ahead` argument says. If the sweep has more, such a setting stays in the labels. A list that no condition tests doesn't add to that count, unless it's in a `+` or an `else` whose sides set the same name, or is paired with a list that's tested, or with a setting that has one value and only some cases get.
 
 ## Calls
 | Call | What it does |

@@ -27,8 +27,9 @@ pub type Sweep { internal readonly plan: Frozen<Plan>, internal readonly labeler
 
 // Reads a sweep. Every mistake in it is reported here, before there are any cases.
 //
-// Conditions can leave a setting with just one value. To keep such a setting out of the labels,
-// this tries up to `look_ahead` combinations. If the sweep has more, the setting stays in.
+// Conditions can leave a setting with just one value. If it's a crossed list and its own exclusions
+// do that, it's always kept out of the labels. To find any other, this tries up to `look_ahead`
+// combinations. If the sweep has more, the setting stays in.
 pub fn parse(text: Str, look_ahead: Size = 100_000) -> Sweep fails ParseError uses nothing {
   claim terminates
 

@@ -25,6 +25,28 @@ pub fn Plan.fixed_settings(self) -> Map<Text, Value> {
   fixed
 }
 
+// Returns the settings of the crossed lists that their own exclusions leave with one value. It
+// doesn't look inside a branch, whose list might be slow to search and never be reached.
+pub fn Plan.narrowed_settings(self) -> List<Setting> {
+  match @shape {
+    :cross(left, right) => left.narrowed_settings() + right.narrowed_settings()
+    :except(inner, exclusion) if inner.shape is :axis(name, values) => [
+      Setting { name, value: inner.only_value_left(values, exclusion) else return [] },
+    ]
+    else => []
+  }
+}
+
+// Searches the plan's one list, with no limit, until it finds two values that aren't excluded.
+fn Plan.only_value_left(self, values: Values, exclusion: Condition) -> Value? {
+  var effort = Int.max_value()
+  var row = @skip_excluded(0, exclusion, [], edit effort)
+  first = try values.get(row)
+  while values.get(row) == first { row = @skip_excluded(row + 1, exclusion, [], edit effort) }
+
+  if row == values.size { first } else { none }
+}
+
 // Returns the plan without its free lists: those that no condition tests, and whose settings either
 // vary or are among the plan's `fixed_settings`. The cases can show nothing more about them, and
 // they make no difference to the others, so they needn't be looked at.

@@ -21,18 +21,19 @@ pub fn Labeler.new(plan: Plan, look_ahead: Size) -> Labeler {
   Labeler { varying: plan.names.difference(fixed_names(plan, look_ahead)) }
 }
 
-// Returns the settings that have the same value in every case. Conditions can add to those that the
-// lists fix, and only the cases themselves show that. So this gives up on them after `look_ahead`
-// combinations, which may leave a label longer than it has to be, but never ambiguous.
+// Returns the settings that have the same value in every case. Some are fixed by their lists, or by
+// their own exclusions. Only the cases themselves show any others. So this gives up on those after
+// `look_ahead` combinations, which may leave a label longer than it has to be, but never ambiguous.
 fn fixed_names(plan: Plan, look_ahead: Size) -> Set<Text> {
   claim every name in result { is_fixed(plan, name) }
 
   fixed_by_lists = Set.of(plan.fixed_settings().keys())
   if not plan.has_conditions() { return fixed_by_lists }
 
+  known = fixed_by_lists.union(Set.of(plan.narrowed_settings().map(setting => setting.name)))
   pared = plan.without_free_lists()
-  common = common_settings(pared, look_ahead, fixed_by_lists) else return fixed_by_lists
-  fixed_by_lists.union(Set.of(common.map(setting => setting.name)))
+  common = common_settings(pared, look_ahead, known) else return known
+  known.union(Set.of(common.map(setting => setting.name)))
 }
 
 // Returns the settings that all the cases have. It gives up if that takes too many tries, or once

@@ -124,7 +124,7 @@ test "so does one whose branch depends on a later list" {
 test "hundreds of settings that have one value don't hold up the first case" {
   fixed = List.filled_by(500, i => "option{i}=on").join(" * ")
   experiment = sweep.parse("{fixed} * mode=a,b * seed=1..1e18 except mode=a or seed=1")
-  expect experiment.cases().first()?.label == "mode=b seed=2"
+  expect experiment.cases().first()?.label == "seed=2"
 }
 
 test "a sweep can have thousands of exclusions" {
