@@ -22,7 +22,9 @@ fn Plan.may_give(self, facts: [Fact], edit effort: Int) -> Bool {
 }
 
 fn Plan.may_give_by(self, branch: Plan, facts: [Fact], edit effort: Int) -> Bool {
-  branch.may_give(facts + @missing_from(branch), edit effort)
+  // Otherwise each part of a long chain would get a fact for every other part's settings.
+  relevant = (facts + @missing_from(branch)).filter(fact => branch.tested.has(fact.name))
+  branch.may_give(relevant, edit effort)
 }
 
 // Returns false only if the exclusion leaves none of the plan's rows. Its parts go first, since a
