@@ -2,7 +2,7 @@
 
 part verdicts
 
-import ./fact { Fact, Known, recall }
+import ./fact { Fact, Known, fits, recall }
 import ./pattern { Pattern }
 import ./setting { Setting, lookup, value_of }
 import ./value { Value }

@@ -61,7 +61,7 @@ pub fn Cursor.step(edit self, plan: Plan) -> List<Setting>? {
   prove every other: [Setting] {
     @has_ahead(plan, other)
         == ((old self).has_ahead(plan, other) and not (is_case and are_same(settings, other)))
-      and if @has_ahead(plan, other) { precedes(walked.taken(), plan.route(other)) }
+      and if is_case and @has_ahead(plan, other) { precedes(walked.taken(), plan.route(other)) }
   } by {
     if plan.describes(other) {
       whole_walk(plan, other, start, progress(walked, settings), is_case)
@@ -77,6 +77,15 @@ pub fn Cursor.step(edit self, plan: Plan) -> List<Setting>? {
 type Skipper { patience: Count, misses: Int = 0, debt: Int = 0 }
 
 fn Skipper.note_miss(edit self, plan: Plan, edit odometer: Odometer) {
+  // It passes no case.
+  claim every case: [Setting] {
+    route = Route { choices: plan.route(case) }
+    if plan.allows(case) and forks(route.choices, (old odometer).taken()) {
+      forks(route.choices, odometer.taken())
+        and odometer.has_passed(route) == (old odometer).has_passed(route)
+    }
+  }
+
   @misses += 1
   @debt -= 1
   if @debt > 0 or @misses % @patience != 0 { return }

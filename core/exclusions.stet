@@ -63,6 +63,8 @@ fn Plan.split_settled(take self) -> (List<Part>, Plan) {
 // A chain or a choice has no case if the branches that it could take are excluded before they give
 // any setting. This puts that test in front of it, where a cross can hand it on to its left side.
 pub fn Plan.lifting_exclusions(take self) -> Plan {
+  claim result.is_narrowed(old self, [])
+
   conditions: List<Part> = match @shape {
     :chain(left, right) => both(left.opening_exclusions(), right.opening_exclusions())
     :choice(own, then, otherwise) => both([Frozen.of(own)], then.opening_exclusions())
@@ -75,6 +77,11 @@ pub fn Plan.lifting_exclusions(take self) -> Plan {
 
 // Returns the exclusions that the plan tests before it gives any setting.
 fn Plan.opening_exclusions(self) -> List<Part> {
+  claim every settings: [Setting] { not (any_is_met(result, settings) and @allows(settings)) }
+  claim every name: Text {
+    if any_mentions(result, name) { @tested.has(name) }
+  }
+
   match @shape {
     :except(inner, condition) if inner.shape is :nothing => condition.alternatives()
     :cross(left, right) => left.opening_exclusions() + right.opening_exclusions()
@@ -85,6 +92,17 @@ fn Plan.opening_exclusions(self) -> List<Part> {
 // Returns a condition that's met if one of the first is, and one of the second. If it never could
 // be, the list is empty.
 fn both(take first: List<Part>, take second: List<Part>) -> List<Part> {
+  claim every settings: [Setting] {
+    any_is_met(result, settings)
+      == (any_is_met(old first, settings) and any_is_met(old second, settings))
+  }
+
+  claim every name: Text {
+    if any_mentions(result, name) {
+      any_mentions(old first, name) or any_mentions(old second, name)
+    }
+  }
+
   if first.is_empty() or second.is_empty() { return [] }
   [Frozen.of(Condition.all([Frozen.of(Condition.any(first)), Frozen.of(Condition.any(second))]))]
 }

@@ -1,6 +1,7 @@
 // What's known of a setting in a whole group of cases, without making any of them.
 
 import ./range { Rungs }
+import ./setting { Setting, value_of }
 import ./value { Value }
 
 // In every case of the group it's missing, or has this value, or is a number with one of these
@@ -13,6 +14,10 @@ pub data Fact { name: Text, known: Known }
 pub fn recall(facts: [Fact], name: Str) -> read Known? {
   from facts
 
+  claim every case: [Setting] {
+    if fits(case, facts) and result is some(known) { known.covers(value_of(case, name)) }
+  }
+
   (try facts.last_where(fact => fact.name == name)).known
 }
 
@@ -22,5 +27,18 @@ pub fn Known.limits(self) -> (i128, i128)? {
     :among(ranks) => (ranks.low, ranks.high)
     :exactly(:number(number)) => (number.rank, number.rank)
     else => none
+  }
+}
+
+// The facts are true of the case.
+pub spec fn fits(case: [Setting], facts: [Fact]) -> Bool {
+  every fact in facts { fact.known.covers(value_of(case, fact.name)) }
+}
+
+pub spec fn Known.covers(self, value: Value?) -> Bool {
+  match self {
+    :missing => value is none
+    :exactly(own) => value == own
+    :among(ranks) => value is some(:number(number)) and ranks.covers(number)
   }
 }

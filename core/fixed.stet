@@ -28,6 +28,12 @@ pub fn Plan.fixed_settings(self) -> Map<Text, Value> {
 // Returns the settings of the crossed lists that their own exclusions leave with one value. It
 // doesn't look inside a branch, whose list might be slow to search and never be reached.
 pub fn Plan.narrowed_settings(self) -> List<Setting> {
+  claim every case: [Setting] {
+    if @allows(case) {
+      every setting in result { value_of(case, setting.name) == setting.value }
+    }
+  }
+
   match @shape {
     :cross(left, right) => left.narrowed_settings() + right.narrowed_settings()
     :except(inner, exclusion) if inner.shape is :axis(name, values) => [
@@ -39,10 +45,25 @@ pub fn Plan.narrowed_settings(self) -> List<Setting> {
 
 // Searches the plan's one list, with no limit, until it finds two values that aren't excluded.
 fn Plan.only_value_left(self, values: Values, exclusion: Condition) -> Value? {
+  claim every case: [Setting] {
+    every row in 0..values.size {
+      if result is not none and @is_kept_row(row, case, exclusion) { values.get(row) == result }
+    }
+  }
+
   var effort = Int.max_value()
   var row = @skip_excluded(0, exclusion, [], edit effort)
   first = try values.get(row)
-  while values.get(row) == first { row = @skip_excluded(row + 1, exclusion, [], edit effort) }
+  while values.get(row) == first {
+    decreases values.size - row
+    invariant every case: [Setting] {
+      every passed in 0..row {
+        if @is_kept_row(passed, case, exclusion) { values.get(passed) == first }
+      }
+    }
+
+    row = @skip_excluded(row + 1, exclusion, [], edit effort)
+  }
 
   if row == values.size { first } else { none }
 }

@@ -96,3 +96,26 @@ proof fn case_stays(plan: Plan, a: [Setting], b: [Setting]) {
     }
   }
 }
+
+// If a plan has rows, each of its cases is one of them.
+proof fn case_is_row(plan: Plan, case: [Setting]) {
+  require plan.length is not none, plan.allows(case)
+
+  claim plan.is_row(plan.first_row(case).index, case)
+
+  match plan.shape {
+    :cross(left, right) => if right.length is some(width) {
+      case_is_row(left, case)
+      case_is_row(right, case)
+      prove plan.is_row(left.first_row(case).index * width + right.first_row(case).index, case)
+    }
+    :chain(left, right) => if left.allows(case) and plan.has_only(left, case) {
+      case_is_row(left, case)
+      prove plan.is_row(left.first_row(case).index, case)
+    } else if left.length is some(length) {
+      case_is_row(right, case)
+      prove plan.is_row(length + right.first_row(case).index, case)
+    }
+    else => {}
+  }
+}

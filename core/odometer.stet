@@ -18,6 +18,14 @@ pub fn Block.options(self, at: Size) -> (Int, Int)? {
   (index, if at == @choices.size - 1 { index + @extra } else { index })
 }
 
+// The block has runs that make these choices, once they've made `made` others.
+pub spec fn Block.admits(self, made: Int, route: [Choice]) -> Bool {
+  every at in max(made, 0)..min(made + route.size, @choices.size) {
+    leeway = if at == @choices.size - 1 { @extra } else { 0 }
+    @choices[at].index <= route[at - made].index <= @choices[at].index + leeway
+  }
+}
+
 // `made` is how many choices the current run has made so far.
 pub type Odometer { pub readonly choices: List<Choice> = [], pub readonly made: Size = 0 }
   claim @made <= @choices.size
@@ -45,6 +53,16 @@ pub fn Odometer.choose(edit self, count: Count) -> Int {
 
 // Goes to the end of a block that the current run is in, so that the next run is the one after it.
 pub fn Odometer.pass(edit self, block: Block) {
+  require @made == @choices.size
+  proved require block.choices.is_prefix_of(@choices) and block.extra >= 0
+
+  // It makes no difference to a run that's outside the block.
+  claim every route: Route {
+    if forks(route.choices, (old self).taken()) and not block.admits(0, route.choices) {
+      forks(route.choices, @taken()) and @has_passed(route) == (old self).has_passed(route)
+    }
+  }
+
   @made = block.choices.size
   @choices.truncate(@made)
   if @made > 0 { @choices[@made - 1].index += block.extra }

@@ -12,14 +12,24 @@ pub fn Pattern.matches(self, value: Value) -> Bool {
     or (value is :number(number) and @intervals.any(interval => interval.has(number)))
 }
 
-// Whether one of its ranges is sure to match every number that has one of these ranks.
-pub fn Pattern.matches_all(self, ranks: Rungs) -> Bool {
-  (@listed is some(values) and values.matches_all(ranks))
-    or @intervals.any(each => each.low.rank < ranks.low and ranks.high < each.high.rank)
-}
+// Returns whether it matches the numbers of a range that has these ranks, if that's sure to be the
+// same for them all.
+pub fn Pattern.verdict(self, ranks: Rungs) -> Bool? {
+  claim every value: Value {
+    if result is some(answer) and value is :number(number) and ranks.covers(number) {
+      @matches(value) == answer
+    }
+  }
 
-// Whether it's sure to match no number that has one of these ranks.
-pub fn Pattern.matches_none(self, ranks: Rungs) -> Bool {
-  not (@listed is some(values) and values.may_match(ranks))
-    and @intervals.all(each => each.high.rank < ranks.low or ranks.high < each.low.rank)
+  if @intervals.any(each => each.low.rank < ranks.low and ranks.high < each.high.rank) {
+    return true
+  }
+
+  if @listed is some(values) {
+    if values.matches_all(ranks) { return true }
+    if values.may_match(ranks) { return none }
+  }
+
+  is_apart = @intervals.all(each => each.high.rank < ranks.low or ranks.high < each.low.rank)
+  if is_apart { false } else { none }
 }

@@ -3,7 +3,7 @@
 part dead_ends, exclusions, fixed, lemmas, repeats, rows, rules, skips, walk, walk_lemmas
 
 import ./condition { Condition, Part, any_is_met, any_mentions, only_mentions_matter }
-import ./fact { Fact }
+import ./fact { Fact, fits }
 import ./odometer { Block, Choice, Odometer, Route, forks, options_fork, stay_forked }
 import ./range { Count }
 import ./setting { Setting, agree_on, are_distinct, are_same, lookup, value_of }

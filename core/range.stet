@@ -2,8 +2,8 @@
 // place, so no error builds up and the end is never missed by a rounding.
 
 import decimal
-import ./rank { rank_of_units }
-import ./value { Number }
+import ./rank { rank_of_units, unit_rank }
+import ./value { Number, looks_like_version }
 
 pub type Count = Int where it >= 1
 
@@ -56,6 +56,9 @@ pub fn Range.at(self, index: Int) -> Number {
 
   claim decimal.read(result.spelling, @places) == @first + @step * index
 
+  claim result.rank == (@first + @step * index) * unit_rank(@places)
+  claim not looks_like_version(result.spelling)
+
   // So no two indexes have the same number.
   claim @find(result) == index
 
@@ -80,9 +83,20 @@ pub fn Range.enters(self, interval: Interval) -> Bool {
 pub fn Range.ranks(self, first: Int, last: Int) -> Rungs {
   require 0 <= first <= last < @size
 
+  claim every index in first..=last {
+    if @at(index) returns number { result.covers(number) }
+  }
+
   a = rank_of_units(i128(@first) + i128(@step) * first, @places)
   b = rank_of_units(i128(@first) + i128(@step) * last, @places)
-  Rungs { low: min(a, b), high: max(a, b), gap: rank_of_units(i128(@step).abs(), @places) }
+  ranks = Rungs { low: min(a, b), high: max(a, b), gap: rank_of_units(i128(@step).abs(), @places) }
+  prove every index in first..=last {
+    ranks.holds((@first + @step * index) * unit_rank(@places))
+  } by {
+    steps_are_rungs(ranks, @first, @step, unit_rank(@places), first, index, last)
+  }
+
+  ranks
 }
 
 pub fn Range.all_ranks(self) -> Rungs { @ranks(0, @size - 1) }
@@ -95,18 +109,36 @@ pub fn Range.overlaps(self, other: Range) -> Bool {
 }
 
 // A range's amounts in rising order, as ranks or in units that may be finer than its own.
-pub data Rungs { low: i128, high: i128, gap: i128 } where gap > 0
+pub data Rungs { low: i128, high: i128, gap: i128 }
+  where gap > 0 and -(1 << 125) < low <= high < 1 << 125
 
 pub fn Rungs.has(self, rung: i128) -> Bool { @low <= rung <= @high and (rung - @low) % @gap == 0 }
 
+// The number could be one of those of a range that has these ranks.
+pub spec fn Rungs.covers(self, number: Number) -> Bool {
+  @holds(number.rank) and not looks_like_version(number.spelling)
+}
+
+pub spec fn Rungs.holds(self, rung: Int) -> Bool {
+  @low <= rung <= @high and (rung - @low) % @gap == 0
+}
+
 // Whether there's a rung from `low` to `high`, both included.
 pub fn Rungs.has_between(self, low: i128, high: i128) -> Bool {
+  claim every rung: i128 {
+    if @holds(rung) and low <= rung <= high { result }
+  }
+
   first = if @low >= low { @low } else { low + (@low - low).floor_mod(@gap) }
   first <= min(@high, high)
 }
 
 // Whether every one of the other's rungs is among these, going by its ends and its gap.
 pub fn Rungs.includes(self, other: Rungs) -> Bool {
+  claim every rung: i128 {
+    if result and other.holds(rung) { @holds(rung) }
+  }
+
   @has(other.low) and other.high <= @high and other.gap % @gap == 0
 }
 
@@ -146,4 +178,29 @@ fn steps_to_reach(goal: i128, step: i128, circle: i128) -> i128? {
 // put in its standard form.
 fn units(number: Number, places: decimal.Places) -> Int? {
   decimal.read(number.spelling, places) else decimal.read("{number.amount}", places)
+}
+
+proof fn steps_are_rungs(
+  rungs: Rungs,
+  start: Int,
+  step: Int,
+  unit: Int,
+  first: Int,
+  index: Int,
+  last: Int,
+) {
+  spec a = (start + step * first) * unit
+  spec b = (start + step * last) * unit
+
+  require unit > 0, first <= index <= last
+  require rungs.low == min(a, b), rungs.high == max(a, b), rungs.gap == step.abs() * unit
+
+  claim rungs.holds((start + step * index) * unit)
+
+  rung = (start + step * index) * unit
+  if step > 0 {
+    prove rung - a == (index - first) * rungs.gap and b - rung == (last - index) * rungs.gap
+  } else {
+    prove a - rung == (index - first) * rungs.gap and rung - b == (last - index) * rungs.gap
+  }
 }

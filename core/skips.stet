@@ -9,11 +9,18 @@ part of plan
 pub fn Plan.empty_block(self, choices: [Choice], edit effort: Int) -> Block? {
   from choices
 
+  claim if result is some(block) {
+    @has_none_in(block) and block.choices.is_prefix_of(choices) and block.extra >= 0
+  }
+
   if not @rules_out(Block { choices, extra: 0 }, edit effort) { return none }
 
   // The fewer choices a block keeps, the more runs it has.
   var fewest = 0, depth = choices.size
   while fewest < depth {
+    invariant 0 <= fewest <= depth <= choices.size
+    invariant @has_none_in(Block { choices: choices[..depth], extra: 0 })
+
     middle = (fewest + depth) / 2
     if @rules_out(Block { choices: choices[..middle], extra: 0 }, edit effort) {
       depth = middle
@@ -30,9 +37,15 @@ pub fn Plan.empty_block(self, choices: [Choice], edit effort: Int) -> Block? {
 fn Plan.widened(self, block: Block, edit effort: Int) -> Block {
   from block
 
+  proved require @has_none_in(block) and block.extra == 0
+  claim @has_none_in(result) and result.choices == block.choices and result.extra >= 0
+
   last = block.choices.last() else return block
   var extra = 0, stride = 1, is_growing = true
   while stride > 0 {
+    decreases (last.count - extra, stride)
+    invariant 0 <= extra < last.count and @has_none_in(Block { ..block, extra })
+
     if stride < last.count - last.index - extra
         and @rules_out(Block { ..block, extra: extra + stride }, edit effort) {
       extra += stride
@@ -48,6 +61,8 @@ fn Plan.widened(self, block: Block, edit effort: Int) -> Block {
 
 // Whether it's certain that no run in the block makes a case.
 fn Plan.rules_out(self, block: Block, edit effort: Int) -> Bool {
+  claim if result { @has_none_in(block) }
+
   var probe = Probe {}
   not @may_reach(block, edit probe, edit effort)
 }
@@ -58,6 +73,14 @@ type Probe { made: Size = 0, facts: List<Fact> = [] }
 // Follows the block's choices through the plan, as `walk` follows those of one run. Returns false
 // only if none of its runs can get through.
 fn Plan.may_reach(self, block: Block, edit probe: Probe, edit effort: Int) -> Bool {
+  spec before = old probe
+
+  claim every case: [Setting] {
+    if @allows(case) and before.leads_to(case, @route(case), block) {
+      result and probe.is_after(before, case, @route(case), block)
+    }
+  }
+
   (first, last) = block.options(probe.made) else return @may_give(probe.facts, edit effort)
   match @shape {
     :nothing => true
@@ -92,12 +115,26 @@ fn Plan.may_reach_by(
   edit probe: Probe,
   edit effort: Int,
 ) -> Bool {
+  spec before = old probe
+
+  claim every case: [Setting] {
+    if branch.allows(case)
+        and @has_only(branch, case)
+        and before.leads_to(case, branch.route(case), block) {
+      result and probe.is_after(before, case, branch.route(case), block)
+    }
+  }
+
   probe.facts += @missing_from(branch)
   branch.may_reach(block, edit probe, edit effort)
 }
 
 // A case that takes this branch has none of the settings that only the other one gives.
 fn Plan.missing_from(self, branch: Plan) -> List<Fact> {
+  claim every case: [Setting] {
+    if @has_only(branch, case) { fits(case, result) }
+  }
+
   @names.filter_map(name => if branch.names.has(name) {
     none
   } else {
@@ -108,6 +145,12 @@ fn Plan.missing_from(self, branch: Plan) -> List<Fact> {
 // Returns what the rows from `first` to `last` have in common.
 fn Plan.row_facts(self, first: Int, last: Int) -> List<Fact> {
   require 0 <= first <= last < @row_count()
+
+  claim every case: [Setting] {
+    every row in first..=last {
+      if @is_row(row, case) { fits(case, result) }
+    }
+  }
 
   match @shape {
     :nothing => []
@@ -131,4 +174,25 @@ fn Plan.row_facts(self, first: Int, last: Int) -> List<Fact> {
     }
     :except(_, _) | :choice(_, _, _) => no_rows()
   }
+}
+
+// None of the plan's cases is made by a run in the block.
+pub spec fn Plan.has_none_in(self, block: Block) -> Bool {
+  every case: [Setting] { not (@allows(case) and block.admits(0, @route(case))) }
+}
+
+// The case agrees with what's been found so far, and goes on by a route that stays in the block.
+spec fn Probe.leads_to(self, case: [Setting], route: [Choice], block: Block) -> Bool {
+  fits(case, @facts) and block.admits(@made, route)
+}
+
+// The case still agrees, and the probe has followed its route as far as the block goes.
+spec fn Probe.is_after(
+  self,
+  before: Probe,
+  case: [Setting],
+  route: [Choice],
+  block: Block,
+) -> Bool {
+  fits(case, @facts) and (@made == before.made + route.size or @made >= block.choices.size)
 }

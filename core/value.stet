@@ -4,7 +4,7 @@ part notation_lemmas
 
 import decimal { Unbounded }
 import unicode
-import ./rank { rank_of_spelling, rank_of_units }
+import ./rank { rank_of_spelling, rank_of_units, unit_rank }
 
 pub type Value = number(Number) | bool(Bool) | text(Text)
 
@@ -26,12 +26,15 @@ const max_digits = 1 << 55
 
 // Reads a number such as "-12", "0.50" or "1e-3".
 pub fn Number.read(spelling: Str) -> Number? {
+  claim (result is none) == (amount_of(spelling) is none)
+
   Number { spelling, amount: try amount_of(spelling), rank: try rank_of_spelling(spelling) }
 }
 
 // Returns a count of units that each have this many decimal places, spelled plainly.
 internal fn Number.of_units(count: Int, places: decimal.Places) -> Number {
   claim decimal.read(result.spelling, places) == count
+  claim result.rank == count * unit_rank(places) and not looks_like_version(result.spelling)
 
   spelling = plain_spelling(count, places)
   amount = amount_of(spelling) else panic("decimal.text always writes a number")
@@ -42,6 +45,7 @@ internal fn Number.of_units(count: Int, places: decimal.Places) -> Number {
 fn plain_spelling(count: Int, places: decimal.Places) -> Text {
   claim terminates
   claim decimal.read(result, places) == count
+  claim not looks_like_version(result)
 
   // allow(deep-input): there are at most 18 places.
   if places > 0 and count % 10 == 0 { return plain_spelling(count / 10, places - 1) }
@@ -75,6 +79,8 @@ pub fn Number.places(self) -> Int { @amount.size().1 }
 
 // Whether it's written like 3.10 or 1.20, and not like 1.0, 2.00 or 0.10.
 pub fn Number.is_version(self) -> Bool {
+  claim if result { looks_like_version(@spelling) }
+
   (whole, after_point) = @spelling.cut('.')
   fraction = after_point else return false
   fraction.ends_with("0")
@@ -205,6 +211,11 @@ spec fn hex_digits(n: Int) -> [u8] {
   digit = n.floor_mod(16)
   last = u8(if digit < 10 { 48 + digit } else { 87 + digit })
   if n < 16 { [last] } else { hex_digits(n / 16) + [last] }
+}
+
+// Every version does, and no number of a range.
+pub spec fn looks_like_version(spelling: [u8]) -> Bool {
+  spelling.has('.') and spelling.last() == '0'
 }
 
 spec fn is_one_word(text: [u8]) -> Bool { not text.has(' ') and not text.has('"') }

@@ -12,13 +12,14 @@ pub type Item = single(Value) | range(Range)
 // An item, and the index that its first value has in the whole list.
 type Run { start: Int, item: Item }
 
-// The ranges are never spelled out. The last four fields save searching a long list.
+// The ranges are never spelled out. The last five fields save searching a long list.
 pub type Values {
   runs: List<Run>,
   pub readonly size: Count,
   indexes_of_singles: Map<Value, List<Int>>,
-  amounts_of_singles: Set<(i128, Unbounded)>,
+  ranks_of_singles: Map<Unbounded, i128>,
   ranges: List<(Int, Range)>,
+  ranks_of_ranges: List<Rungs>,
   pub readonly first_version: Number?,
 }
   claim are_laid_out(@runs, @size)
@@ -30,7 +31,7 @@ pub fn Values.of(items: [Item]) -> Values? {
   claim if result is some(values) { values.runs.map(run => run.item) == items }
 
   var runs = List<Run>(), ranges = List<(Int, Range)>(), size = 0
-  var indexes_of_singles = Map<Value, List<Int>>(), amounts_of_singles = Set<(i128, Unbounded)>()
+  var indexes_of_singles = Map<Value, List<Int>>(), ranks_of_singles = Map<Unbounded, i128>()
   var first_version: Number? = none
   for at, item in items {
     invariant runs.map(run => run.item) == items[..at]
@@ -46,7 +47,7 @@ pub fn Values.of(items: [Item]) -> Values? {
           if number.is_version() {
             first_version = first_version else number
           } else {
-            amounts_of_singles.add((number.rank, number.amount))
+            ranks_of_singles[number.amount] = number.rank
           }
         }
 
@@ -63,7 +64,8 @@ pub fn Values.of(items: [Item]) -> Values? {
     runs,
     size: try Count.of(size),
     indexes_of_singles,
-    amounts_of_singles,
+    ranks_of_singles,
+    ranks_of_ranges: ranges.map(((_, range)) => range.all_ranks()),
     ranges,
     first_version,
   }
@@ -105,6 +107,10 @@ fn Values.run_at(self, index: Int) -> read Run {
 pub fn Values.known_of(self, first: Int, last: Int) -> Known? {
   require 0 <= first <= last < @size
 
+  claim every index in first..=last {
+    if result is some(known) and @get(index) is some(value) { known.covers(value) }
+  }
+
   if first == last { return :exactly(@at(first)) }
 
   run = @run_at(first)
@@ -117,19 +123,27 @@ pub fn Values.known_of(self, first: Int, last: Int) -> Known? {
 pub fn Values.has_match(self, value: Value) -> Bool {
   :number(number) = value else return @indexes_of_singles.has(value)
   if number.is_version() { return @indexes_of_singles.has(value) }
-  @amounts_of_singles.has((number.rank, number.amount))
-    or @ranges.any(((_, range)) => range.all_ranks().has(number.rank))
+  @ranks_of_singles.get(number.amount) == number.rank
+    or @ranks_of_ranges.any(own => own.has(number.rank))
 }
 
 // Whether one of the list's ranges is sure to have every number that has one of these ranks.
 pub fn Values.matches_all(self, ranks: Rungs) -> Bool {
-  @ranges.any(((_, range)) => range.all_ranks().includes(ranks))
+  claim every number: Number {
+    if result and ranks.covers(number) { @has_match(:number(number)) }
+  }
+
+  @ranks_of_ranges.any(own => own.includes(ranks))
 }
 
 // Whether the list might match a number of a range that has these ranks.
 pub fn Values.may_match(self, ranks: Rungs) -> Bool {
-  @amounts_of_singles.any(((rank, _)) => ranks.has(rank))
-    or @ranges.any(((_, range)) => range.all_ranks().has_between(ranks.low, ranks.high))
+  claim every number: Number {
+    if ranks.covers(number) and @has_match(:number(number)) { result }
+  }
+
+  @ranks_of_singles.any((_, rank) => ranks.has(rank))
+    or @ranks_of_ranges.any(own => own.has_between(ranks.low, ranks.high))
 }
 
 // Whether the list has one of the range's amounts.
@@ -149,7 +163,7 @@ pub fn Values.enters(self, interval: Interval) -> Bool {
 }
 
 pub fn Values.has_numbers(self) -> Bool {
-  not @ranges.is_empty() or not @amounts_of_singles.is_empty() or @first_version is not none
+  not @ranges.is_empty() or not @ranks_of_singles.is_empty() or @first_version is not none
 }
 
 pub fn Values.items(self) -> List<Item> { @runs.map(run => run.item) }

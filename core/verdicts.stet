@@ -5,6 +5,10 @@ part of condition
 // Returns the answer that the condition has in every case of the group, or none if the facts don't
 // settle it.
 pub fn Condition.verdict(self, facts: [Fact]) -> Bool? {
+  claim every case: [Setting] {
+    if fits(case, facts) and result is some(answer) { @is_met(case) == answer }
+  }
+
   match self {
     :one_of(name, pattern) => pattern_verdict(pattern, try recall(facts, name), true)
     :none_of(name, pattern) => pattern_verdict(pattern, try recall(facts, name), false)
@@ -20,6 +24,12 @@ pub fn Condition.verdict(self, facts: [Fact]) -> Bool? {
 
 // Whether one of the parts gives this answer.
 fn any_answers(parts: [Part], facts: [Fact], answer: Bool) -> Bool? {
+  claim every case: [Setting] {
+    if fits(case, facts) and result is some(found) {
+      found == any part in parts { part.is_met(case) == answer }
+    }
+  }
+
   var is_settled = true
   for part in parts {
     verdict = part.verdict(facts)
@@ -31,16 +41,29 @@ fn any_answers(parts: [Part], facts: [Fact], answer: Bool) -> Bool? {
 }
 
 fn pattern_verdict(pattern: Pattern, known: Known, should_match: Bool) -> Bool? {
+  claim if known is :missing { result == false }
+  claim every value: Value {
+    if known.covers(value) and result is some(answer) {
+      answer == (pattern.matches(value) == should_match)
+    }
+  }
+
   match known {
     :missing => false
     :exactly(value) => pattern.matches(value) == should_match
-    :among(ranks) if pattern.matches_all(ranks) => should_match
-    :among(ranks) if pattern.matches_none(ranks) => not should_match
-    :among(_) => none
+    :among(ranks) => (try pattern.verdict(ranks)) == should_match
   }
 }
 
 fn Relation.verdict(self, left: Known, right: Known) -> Bool? {
+  claim every a: Value? {
+    every b: Value? {
+      if left.covers(a) and right.covers(b) and result is some(answer) {
+        answer == (a is some(x) and b is some(y) and @holds(x, y))
+      }
+    }
+  }
+
   if left is :missing or right is :missing { return false }
   if left is :exactly(a) and right is :exactly(b) { return @holds(a, b) }
 
