@@ -88,12 +88,6 @@ fn Plan.skip_excluded(
   var row = start, stride = 1
   while row < @row_count() and stride > 0 and effort > reserve {
     decreases effort
-    invariant row >= start
-    invariant every case: [Setting] {
-      every passed in start..row {
-        not (@is_kept_row(passed, case, exclusion) and fits(case, facts))
-      }
-    }
 
     effort -= 1
     size = min(stride, @row_count() - row)

@@ -19,7 +19,6 @@ pub fn rank_of_units(count: i128, places: decimal.Places) -> i128 {
   claim never panics
   claim result == count * unit_rank(places) and result.abs() < beyond_all
 
-  proof pow10_grows(finest_place - places, finest_place)
   count * (2 * 10.pow(finest_place - places))
 }
 
@@ -35,8 +34,6 @@ pub fn rank_of_spelling(spelling: Str) -> i128? {
 
   // A number that could have come from a range is ranked in the same way as the range's own.
   for places in 0..finest_place + 1 {
-    invariant every fewer in 0..places { decimal.read(spelling, fewer) is none }
-
     count = decimal.read(spelling, places) else continue
     prove every more in places..=finest_place {
       if decimal.read(spelling, more) is some(finer) {

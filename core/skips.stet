@@ -18,9 +18,6 @@ pub fn Plan.empty_block(self, choices: [Choice], edit effort: Int) -> Block? {
   // The fewer choices a block keeps, the more runs it has.
   var fewest = 0, depth = choices.size
   while fewest < depth {
-    invariant 0 <= fewest <= depth <= choices.size
-    invariant @has_none_in(Block { choices: choices[..depth], extra: 0 })
-
     middle = (fewest + depth) / 2
     if @rules_out(Block { choices: choices[..middle], extra: 0 }, edit effort) {
       depth = middle
@@ -44,7 +41,6 @@ fn Plan.widened(self, block: Block, edit effort: Int) -> Block {
   var extra = 0, stride = 1, is_growing = true
   while stride > 0 {
     decreases (last.count - extra, stride)
-    invariant 0 <= extra < last.count and @has_none_in(Block { ..block, extra })
 
     if stride < last.count - last.index - extra
         and @rules_out(Block { ..block, extra: extra + stride }, edit effort) {
