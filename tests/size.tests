@@ -121,6 +121,13 @@ test "so does one whose branch depends on a later list" {
   expect start_of("mode=a,b * seed=1..1e9 * {branches}")[0].starts_with("mode=b seed=1")
 }
 
+test "a dead end is seen ahead if the later lists can only lead to it" {
+  text = "mode=a,b * seed=1..1e9 * opt=sgd * n=1..9 * (k=1 except mode=a) if opt=sgd and n>0"
+  expect start_of(each(text, "{text} + last=1"))[0] == "mode=b seed=1 opt=sgd n=1 k=1"
+  expect listed("seed=1..1e9 * opt=sgd * momentum=0,0.9 if opt=sgd except momentum=0,0.9")
+    .is_empty()
+}
+
 test "hundreds of settings that have one value don't hold up the first case" {
   fixed = List.filled_by(500, i => "option{i}=on").join(" * ")
   experiment = sweep.parse("{fixed} * mode=a,b * seed=1..1e18 except mode=a or seed=1")
