@@ -14,12 +14,13 @@ type Drafter { rng: Rng, size: Int, names: Int = 0, exclusions: List<Text> = [] 
 fn Drafter.sweep(edit self) -> Text {
   var operands = List.filled_by(1 + @rng.below(4), _ => @operand())
   operands.insert(0, "first=a,b")
-  match @rng.below(3) {
+  match @rng.below(4) {
     0 => operands.push(@branches(3, "first"))
     1 => {
       operands.push(@modes())
       operands.push(@branches(3, "s{@names}"))
     }
+    2 => operands.push("fixed=a * {@branches(3, "fixed")}")
     else => {}
   }
 
@@ -43,19 +44,23 @@ fn Drafter.branches(edit self, depth: Int, key: Str) -> Text {
       name = @name()
 
       // An emptied list is only seen ahead if it's known to be reached (README.md, Size).
-      emptied = if key == "first" { " except {name}=a,b" } else { " except first=a,b" }
+      emptied = if key is ("first" | "fixed") { " except {name}=a,b" } else { " except first=a,b" }
       endings = [" except first=a", " except first!=b", emptied, " except first=b", ""]
       "({name}=a,b{endings[@rng.below(endings.size)]})"
     }
     1 => "({@branches(depth - 1, key)} + {@branches(depth - 1, key)})"
     2 => "({@branches(depth - 1, key)} * {@branches(depth - 1, key)})"
-    3 => "({@branches(depth - 1, key)} if {key}={@mode()})"
-    else => "({@branches(depth - 1, key)} if {key}={@mode()} else {@branches(depth - 1, key)})"
+    3 => "({@branches(depth - 1, key)} if {key}{@sign()}a)"
+    else => "({@branches(depth - 1, key)} if {key}{@sign()}a else {@branches(depth - 1, key)})"
   }
 }
 
 fn Drafter.mode(edit self) -> Text {
   if @rng.below(2) == 0 { "a" } else { "b" }
+}
+
+fn Drafter.sign(edit self) -> Text {
+  if @rng.below(2) == 0 { "=" } else { "!=" }
 }
 
 fn Drafter.name(edit self) -> Text {
