@@ -59,12 +59,12 @@ fn Plan.widened(self, block: Block, edit effort: Int) -> Block {
 fn Plan.rules_out(self, block: Block, edit effort: Int) -> Bool {
   claim if result { @has_none_in(block) }
 
-  var probe = Probe {}
+  var probe = Probe { facts: @common_facts() }
   not @may_reach(block, edit probe, edit effort)
 }
 
 // How many of a block's choices have been followed, and what they've shown.
-type Probe { made: Size = 0, facts: List<Fact> = [] }
+type Probe { made: Size = 0, facts: List<Fact> }
 
 // Follows the block's choices through the plan, as `walk` follows those of one run. Returns false
 // only if none of its runs can get through.
@@ -121,7 +121,7 @@ fn Plan.may_reach_by(
     }
   }
 
-  probe.facts += @missing_from(branch)
+  probe.facts += @missing_from(branch) + branch.common_facts()
   branch.may_reach(block, edit probe, edit effort)
 }
 
@@ -136,6 +136,20 @@ fn Plan.missing_from(self, branch: Plan) -> List<Fact> {
   } else {
     Fact { name, known: :missing }
   })
+}
+
+// Returns what the plan's crossed lists show of all its cases, before any choice is made.
+fn Plan.common_facts(self) -> List<Fact> {
+  claim every case: [Setting] {
+    if @allows(case) { fits(case, result) }
+  }
+
+  match @shape {
+    :axis(_, _) | :pair(_, _) => @row_facts(0, @row_count() - 1)
+    :cross(left, right) => left.common_facts() + right.common_facts()
+    :except(inner, _) => inner.common_facts()
+    :nothing | :chain(_, _) | :choice(_, _, _) => []
+  }
 }
 
 // Returns what the rows from `first` to `last` have in common.
