@@ -71,9 +71,12 @@ pub fn Cursor.step(edit self, plan: Plan) -> List<Setting>? {
   if is_case { settings } else { none }
 }
 
+// How many misses pay for one unit of a look's effort.
+const misses_per_effort = 4
+
 // Decides when to look for a block to pass. `misses` counts those since the last case, and `debt`
-// is how many more there have to be to pay for the last look. So looking never costs much more than
-// the tries do, even if it finds nothing.
+// is how many more there have to be to pay for the last look. So looking adds little to the cost of
+// the tries, even if it finds nothing.
 type Skipper { patience: Count, misses: Int = 0, debt: Int = 0 }
 
 fn Skipper.note_miss(edit self, plan: Plan, edit odometer: Odometer) {
@@ -91,10 +94,11 @@ fn Skipper.note_miss(edit self, plan: Plan, edit odometer: Odometer) {
   if @debt > 0 or @misses % @patience != 0 { return }
 
   // The longer the wait has been, the harder it looks.
-  var effort = @misses
+  allowance = @misses.ceil_div(misses_per_effort)
+  var effort = allowance
   choices = copy odometer.choices
   block = plan.empty_block(choices, edit effort)
-  @debt = max(@misses - effort - (block?.extra else 0), 0)
+  @debt = max((allowance - effort) * misses_per_effort - (block?.extra else 0), 0)
   if block is some(empty) { odometer.pass(empty) }
 }
 
