@@ -1,5 +1,5 @@
 #!/bin/sh
-# Runs a million cases through the built demo, and then starts on a sweep that's far larger.
+# Runs a million cases through the built demo, and then some sweeps that are far larger.
 set -eu
 
 folder=$(mktemp -d)
@@ -19,3 +19,9 @@ expect "$labels" 1000000
 
 first=$("$folder/demo" 'mode=a,b * seed=1..1e18 except mode=a' | head -n 1)
 expect "$first" '1. seed=1: --mode=b --seed=1'
+
+# Nearly all of these are excluded.
+last=$("$folder/demo" 'n=1..9223372036854775807 except n<9223372036854775807')
+expect "$last" '1. default: --n=9223372036854775807'
+last=$("$folder/demo" '(a=1..3e9 * b=1..3e9) & id=1..9e18 except a<3e9 or b=1..2999999999')
+expect "$last" '1. default: --a=3000000000 --b=3000000000 --id=9000000000000000000'
