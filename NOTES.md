@@ -1,10 +1,7 @@
 # Notes
 
 ## Open questions
-SPEC.md doesn't settle these. Each says what the package does today.
-- **What if the text gives the same case twice,** as `a=1,2 + a=2,3` does? Two such cases couldn't have different labels, so the case is yielded once, where it first comes.
-- **How long is a paired list that has a condition inside it?** That's refused, since dropping a case from one side would shift its partners. The condition can go after the pair.
-- **How hard should it look for the next case, or for a setting that never varies?** Conditions can state any logic puzzle, so rules 6 and 7 can't be kept for every sweep without trying its cases. Each says where it stops today.
+- **Should `parse` give up on a list that only hard conditions leave with one value?** It doesn't, since rule 6 holds at any size. So it tries every value of `n=1..1e9 except n=2..1e9 by 2 or n=3..1e9 by 2` before the first case, to learn that the label is `default`. The alternative is a limit, past which a longer list would rename the cases.
 
 ## Rules that must always hold
 1. Lists that I pair are equally long, or I'm told that they aren't. None is cut to fit.
@@ -13,7 +10,8 @@ SPEC.md doesn't settle these. Each says what the package does today.
 4. I get every other case that I described.
 5. The same text always gives me the same cases, in the same order.
 6. No two cases have the same label, and a label has just the settings that vary. The one exception is a setting that only conditions keep from varying: it stays in the labels if finding that out takes more than `look_ahead` tries. That never goes for a crossed list that's left with one value by exclusions that name only its setting (README.md, Labels).
-7. I can start on a huge sweep without waiting for all its cases, or holding them in memory. An exclusion doesn't make me wait for the lists that come after the settings it names. Nor do I wait for a stretch of a range that a bound, or a range with no `by`, excludes by itself, or for a sweep with a list that has nothing left. I do wait while other excluded or repeated values are tried (README.md, Size).
+7. I can start on a huge sweep without waiting for all its cases, or holding them in memory. An exclusion doesn't make me wait for the lists that come after the settings it names. Nor do I wait for a stretch of a range that a bound, or a range with no `by`, excludes by itself, or for a sweep that's crossed with a list that has nothing left. Harder conditions and repeated values may be tried one by one (README.md, Size).
+8. Passing over excluded values never changes which cases I get, their order or their numbers.
 
 ## Other rules
 - A name starts with a letter or `_`, and goes on like text without quotes. It can't be `and`, `by`, `else`, `except`, `if`, `not` or `or`, though a value can.
@@ -21,10 +19,15 @@ SPEC.md doesn't settle these. Each says what the package does today.
 - A word whose exponent is beyond about 2^55 is text, since its amount couldn't be compared exactly.
 - One list may mix types, as in `jobs=auto,1,8`. Only numbers are less or greater than anything, and such a test is refused for a setting that's never a number.
 - A range's step is always an amount, so `by 1.50` is accepted. A version counts among a setting's values if it's in a list that the condition can test, even one that's been excluded.
+- For rules 6 and 7, an exclusion inside an `if` or an `else` also names the settings that the `if` tests.
 - A bound such as `n>7` is accepted even if no value passes it, since it names no value. A condition's values are looked for in the lists as they're written, before any exclusion.
 - A range that gives a setting its values steps by 1 unless it says otherwise. One with a fraction at either end needs a step, and so does one that counts down.
 - A range's values are spelled plainly, so `01..03` gives `1`, `2` and `3`. They have to fit in an Int when counted in units of their last decimal place, of which there can be 18. That doesn't limit the ends of a condition's range that has no `by`.
 - A list, or a side of a pair, can have as many values as an Int can count. A whole sweep has no limit.
+- A case that the text gives twice, as `a=1,2 + a=2,3` does, comes once, in its first place, since two such cases couldn't have different labels.
+- A number keeps its spelling, so `1` and `1.0` are two values, even though a condition matches both.
+- A condition inside a pair is refused, since dropping a case from one side would shift its partners. It can go after the pair.
 - A repeated value keeps its position for pairing. Repeated cases are dropped afterward.
 - Parentheses, `not` and `else` can nest 100 deep, so that no text can overflow the stack.
+- A very long text may take the times that README.md gives under Size.
 - Empty text is refused. A sweep whose cases are all excluded isn't, and yields nothing.

@@ -57,7 +57,7 @@ A label lists the settings that aren't the same in every case, in the order they
 
 If conditions leave a setting with just one value, it's left out too. That holds at any size for a list that's crossed with the rest of the sweep, and is left with one value by the exclusions that name only its setting. So `mode=a,b * seed=1..1e9 except mode=a or seed=3` starts with `seed=1`. Conditions that are joined by `or` count separately, and an exclusion inside an `if` or an `else` also names the settings that the `if` tests.
 
-To find any other such setting, `parse` tries up to 100,000 combinations, or as many as its `look_ahead` argument says. If the sweep has more, such a setting stays in the labels. A list that no condition tests doesn't add to that count, unless it's in a `+` or an `else` whose sides set the same name, or is paired with a list that's tested, or with a setting that has one value and only some cases get.
+To find any other such setting, `parse` tries up to 100,000 combinations, or as many as its `look_ahead` argument says. If the sweep has more, such a setting stays in the labels. A stretch that's passed at once (see Size) counts as just the tries that it took. A list that no condition tests doesn't add to that count, unless it's in a `+` or an `else` whose sides set the same name, or is paired with a list that's tested, or with a setting that has one value and only some cases get.
 
 ## Calls
 | Call | What it does |
@@ -74,11 +74,20 @@ Cases are made one at a time and aren't remembered, so `a=1..1e18 * b=1..1e18` s
 
 An exclusion is tested as soon as the last setting that it names has a value, and skips all that would have followed. So `mode=a,b * seed=1..1e9 except mode=a` starts at once too. Conditions that are joined by `or` count as separate exclusions, unless they're inside an `and` or a `not`.
 
-After 200 tries in a row that make no case, the iterator looks for a way past the rest. It passes at once over a stretch of a range that a bound or a range with no `by` excludes, as in `seed=1..1e18 except seed<1e18`. It does the same for a stretch of a pair, as in `(mode=a,b * seed=1..1e9) & id=1..2e9 except mode=a`. It also sees when a later list has nothing left, as in `seed=1..1e9 * mode=a,b except mode=a,b`, or when every later branch is excluded.
+After 200 tries in a row that make no case, the iterator looks for a way past the rest. Whatever the size of the ranges, it passes at once over:
+- A stretch of a range that a bound or a range with no `by` excludes, as in `seed=1..1e18 except seed<1e18`.
+- A stretch of a pair, as in `(mode=a,b * seed=1..1e9) & id=1..2e9 except mode=a`.
+- The lists before one that has nothing left, as in `seed=1..1e9 * mode=a,b except mode=a,b`.
+- The lists before a `+`, an `if` or an `else` whose branches are excluded, as in `mode=a,b * seed=1..1e9 * (k=1 except mode=a) if mode=a`.
 
-These take longer:
-- Other excluded values are tried one by one, at some millions a second. So are repeated ones.
-- Each case is checked against the earlier parts of a `+`, the earlier ranges of a list, and the earlier rows of a pair whose lists all repeat their values. That time grows with the square of their number. A chain of 10,000 parts took from 1 to 25 seconds, a list of 5,000 ranges took 2, and ten paired lists of 20,000 values took 5.
+These are still tried value by value, at some millions a second:
+- A stretch that only ranges with a `by` exclude between them, as in `n=1..1e9 except n=1..1e9 by 2 or n=2..1e9 by 2`. If such a list is crossed with the rest of the sweep, `parse` waits too, until it has found two of its values for the labels.
+- A `$` test of settings that change together, as in `a=1..1e9 & b=1..1e9 except a=$b`.
+- A list that leads to no case only because of how two later lists combine, as in `seed=1..1e9 * a=x,y * b=x,y except a=$b or a!=$b`. A list under an `if` combines with those that the `if` tests.
+- A stretch of a pair that's excluded only by way of a list that keeps starting again in it, as in `(seed=1..1e9 * m=a,b + k=1) & id=0..2e9 except m=a,b`.
+- Repeated values.
+
+Long texts take longer too. Each case is checked against the earlier parts of a `+`, the earlier ranges of a list, and the earlier rows of a pair whose lists all repeat their values. That time grows with the square of their number. A chain of 10,000 parts took from 1 to 25 seconds, a list of 5,000 ranges took 2, and ten paired lists of 20,000 values took 5.
 
 ## What's proved
 These hold for every sweep, as the parser has read it. proved.stet states those that are about a whole run.
@@ -86,6 +95,7 @@ These hold for every sweep, as the parser has read it. proved.stet states those 
 - A range has every step that doesn't pass its end, and no other.
 - No case has two settings of the same name.
 - Every case is one that the sweep describes. It breaks no exclusion that covers it, and it has the settings of an `if` or an `else` only where that branch applies. Testing an exclusion early doesn't change which cases there are, or their order.
+- Passing over excluded values never changes which cases come, their order or their numbers.
 - When the iterator stops, it has given every case that the sweep describes, once each.
 - Cases are numbered consecutively from 1. They come in the order of their lists, with the last changing fastest and the left of a `+` first, and a repeated case comes in its first place.
 - No two cases have the same label, whatever their names and values are, and whatever `look_ahead` is. A label has each of its case's settings that varies.
@@ -95,13 +105,13 @@ These hold for every sweep, as the parser has read it. proved.stet states those 
 The proofs are about calls that return. They take it as given whether a value matches a condition's list, or is less than another.
 
 ## What's only tested
-- Reading the text: its operators, its values, and which mistakes are refused, likely typos included.
-- Comparing values in a condition, and how a range's numbers are read and spelled.
+- Reading the text: its operators, its values, and which mistakes are refused, likely typos and bounds on versions included.
+- Comparing values in a condition, versions and ranges included, and how a range's numbers are read and spelled.
 - That a label leaves out the settings that don't vary, and the order of those that it has.
 - That the iterator always answers, and how soon.
 - `case.int`, `float`, `bool` and `text`.
 
-Thousands of generated sweeps are compared with a plain model in tests/model.tests. They use every operator and kind of value, mostly without needless parentheses. tests/tries.tests checks that generated crosses skip what their exclusions rule out. test/million.sh runs a million cases through the demo. Memory was measured by hand.
+Thousands of generated sweeps are compared with a plain model in tests/model.tests. They use every operator and kind of value, mostly without needless parentheses. tests/tries.tests checks that generated crosses skip what their exclusions rule out, and tests/scale.tests that generated sweeps start as soon with huge ranges as with short ones. test/million.sh runs a million cases through the demo. Memory was measured by hand.
 
 ## What's checked at run time
 These would panic if they failed:
