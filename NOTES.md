@@ -1,7 +1,7 @@
 # Notes
 
 ## Open questions
-- **Should `parse` give up on a list that only hard conditions leave with one value?** It doesn't, since rule 6 holds at any size. So it tries every value of `n=1..1e9 except n=2..1e9 by 2 or n=3..1e9 by 2` before the first case, to learn that the label is `default`. The alternative is a limit, past which a longer list would rename the cases.
+- **Does the promise of speed cover an exclusion that's inside one side of a `+`?** In `seed=1..1e9 * ((k=1 except seed=13) + k=2)` it names just `seed`, but decides what follows a seed, and not whether that seed is kept. Such a range takes one try for each stretch between the numbers that it's tested against, so its length doesn't matter. But several of them multiply their stretches, so dozens are slow. No method is quick for all such sweeps, since they can state any counting problem in logic.
 
 ## Rules that must always hold
 1. Lists that I pair are equally long, or I'm told that they aren't. None is cut to fit.
@@ -12,8 +12,16 @@
 6. No two cases have the same label, and a label has just the settings that vary. The one exception is a setting that only conditions keep from varying: it stays in the labels if finding that out takes more than `look_ahead` tries. That never goes for a crossed list that's left with one value by exclusions that name only its setting (README.md, Labels).
 7. I can start on a huge sweep without waiting for all its cases, or holding them in memory. An exclusion doesn't make me wait for the lists that come after the settings it names. Nor do I wait for a stretch of a range that a bound, or a range with no `by`, excludes by itself, or for a sweep that's crossed with a list that has nothing left. Harder conditions and repeated values may be tried one by one (README.md, Size).
 8. Passing over excluded values never changes which cases I get, their order or their numbers.
+9. Between them, the shares of any number of workers have every case exactly once.
+10. However I reach a case, it has the same number, label and settings, and the count is how many cases a walk gives.
+11. A count or a case's number is never cut or wrapped. Past 2^63 − 1 it fails as too large, and a share or a resumed walk ends.
+12. Reaching a case never takes much longer than walking to it, nor a whole share than a whole walk. A crossed list that repeats no value adds next to nothing, if no condition tests it, or only its own plain exclusions do (README.md, Size).
 
 ## Other rules
+- `parse` never gives up on a crossed list that its own exclusions may leave with one value, since steady labels are worth that rare wait. So it tries every value of `n=1..1e9 except n=2..1e9 by 2 or n=3..1e9 by 2` before the first case.
+- A later start is a case's number in the whole sweep, and not a position in a share.
+- If both a worker and a start are wrong, the worker is reported.
+- A label that no case has fails as unknown, and never as too large, however large the sweep is.
 - A name starts with a letter or `_`, and goes on like text without quotes. It can't be `and`, `by`, `else`, `except`, `if`, `not` or `or`, though a value can.
 - Names and text are compared exactly, with no folding of case or accents.
 - A word whose exponent is beyond about 2^55 is text, since its amount couldn't be compared exactly.
