@@ -8,6 +8,7 @@ import ./core/labels { Labeler }
 import ./core/odometer { precedes }
 import ./core/parser
 import ./core/plan { Plan }
+import ./core/seeker { Seeker }
 import ./core/setting { are_distinct, are_same, lookup }
 import ./core/value
 
@@ -90,6 +91,24 @@ pub Cases is Iterator {
   }
 }
 
+// Returns how many cases a walk gives.
+pub fn Sweep.count(self) -> Int fails CaseError uses nothing {
+  Seeker.new(@plan).count() else fail CaseError.too_large
+}
+
+// Returns the case that has this number.
+pub fn Sweep.case(self, number: Int) -> Case fails CaseError uses nothing {
+  if number < 1 { fail CaseError.number_below_one(number) }
+
+  var seeker = Seeker.new(@plan)
+  if not seeker.seek(number - 1) { fail CaseError.past_the_end(number, seeker.passed) }
+  @labeled(number, seeker.settings())
+}
+
+fn Sweep.labeled(self, number: Int, take settings: List<Setting>) -> Case {
+  Case { number, label: @labeler.label(settings), settings }
+}
+
 // One set of settings. Cases are numbered from 1, and no two in a sweep have the same label.
 pub data Case { number: Int, label: Text, settings: List<Setting> }
 
@@ -133,6 +152,22 @@ pub SettingError is Shown {
       :not_an_int(name) => "{name} isn't a whole number that fits in an Int"
       :not_a_float(name) => "{name} isn't a number that fits in a float"
       :not_a_bool(name) => "{name} isn't true or false"
+    }
+  }
+}
+
+// Why a sweep couldn't give a count, a case or some of its cases.
+pub type CaseError =
+  | number_below_one(Int)
+  | past_the_end(Int, Int)  // The number that was asked for, and the count.
+  | too_large
+
+pub CaseError is Shown {
+  fn text(self) -> Text {
+    match self {
+      :number_below_one(number) => "there's no case {number}, since cases are numbered from 1"
+      :past_the_end(number, count) => "there's no case {number}, since the sweep's count is {count}"
+      :too_large => "the answer is too large, since case numbers end at {Int.max_value()}"
     }
   }
 }

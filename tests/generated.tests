@@ -5,7 +5,7 @@ import random { Rng }
 import sweep { Setting }
 import /core/cursor { Cursor }
 import /core/parser
-import ./helpers { labels }
+import ./helpers { check_against_walk, labels }
 import ./model { Item, Pick, Term, Test, Tree, Word }
 import ./writer
 
@@ -150,6 +150,8 @@ fn compare(seed: u64) -> Bool {
   expect (text, cases.map(case => case.label)) == (text, model.labels(tree))
 
   expect (text, impatient_cases(text).map(case => case.map(describe_setting))) == (text, expected)
+
+  check_against_walk(text, edit grower.rng)
 
   // Labels have to differ even when the look-ahead is left out or cut short.
   for look_ahead in [0, 1 + grower.rng.below(4)] {

@@ -1,4 +1,5 @@
-import sweep
+import random { Rng }
+import sweep { Case }
 
 // Each case's settings, as in "a=1 b=x".
 pub fn listed(text: Str) -> List<Text> {
@@ -14,3 +15,21 @@ pub fn refusal(text: Str) -> Text {
 }
 
 pub fn labels(text: Str) -> List<Text> { sweep.parse(text).cases().map(case => case.label) }
+
+// A case's number and label, as in "3. a=1 b=x".
+pub fn title(case: Case) -> Text { "{case.number}. {case.label}" }
+
+// Checks that the other ways to reach a sweep's cases agree with a walk. Of a long sweep it fetches
+// a sample.
+pub fn check_against_walk(text: Str, edit rng: Rng) {
+  experiment = sweep.parse(text)
+  cases = experiment.cases().list()
+  expect (text, experiment.count()) == (text, cases.size)
+
+  beyond = cases.size + 1 + rng.below(3)
+  expect experiment.case(beyond) fails :past_the_end(beyond, cases.size)
+  for case in cases {
+    if rng.below(cases.size) >= 8 { continue }
+    expect (text, experiment.case(case.number)) == (text, case)
+  }
+}

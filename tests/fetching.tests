@@ -1,0 +1,35 @@
+// Counting a sweep's cases, and fetching one.
+
+import sweep { CaseError }
+import ./helpers { title }
+
+const sample = "size=1,2,4 * (mode=a,b & depth=3,5) except size=4 and mode=b"
+
+test "the count leaves out excluded and repeated cases" {
+  expect sweep.parse(sample).count() == 5
+  expect sweep.parse("a=1,2,1 + a=2,3 + a=3 * b=x").count() == 4
+  expect sweep.parse("a=1,2 except a=1,2").count() == 0
+}
+
+test "a case is fetched by its number" {
+  expect title(sweep.parse(sample).case(4)) == "4. size=2 mode=b depth=5"
+  expect title(sweep.parse("a=1,2,1 + a=2,3 + a=3 * b=x").case(4)) == "4. a=3 b=x"
+}
+
+test "a number below 1 fails" {
+  number = each(0, -1, Int.min_value())
+  expect sweep.parse(sample).case(number) fails :number_below_one(number)
+}
+
+test "a number past the last case fails, and gives the count" {
+  number = each(6, 7, Int.max_value())
+  expect sweep.parse(sample).case(number) fails :past_the_end(number, 5)
+  expect sweep.parse("a=1,2 except a=1,2").case(1) fails :past_the_end(1, 0)
+}
+
+test "a failure's message says what's wrong" {
+  expect "{CaseError.number_below_one(0)}" == "there's no case 0, since cases are numbered from 1"
+  expect "{CaseError.past_the_end(6, 5)}" == "there's no case 6, since the sweep's count is 5"
+  expect "{CaseError.too_large}"
+    == "the answer is too large, since case numbers end at 9223372036854775807"
+}
