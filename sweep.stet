@@ -4,6 +4,7 @@ pub module
 
 import scan
 import ./core/cursor { Cursor }
+import ./core/hand { Hand }
 import ./core/labels { Labeler }
 import ./core/odometer { precedes }
 import ./core/parser
@@ -105,6 +106,32 @@ pub fn Sweep.case(self, number: Int) -> Case fails CaseError uses nothing {
   @labeled(number, seeker.settings())
 }
 
+// Returns an iterator over the cases that have this number or a higher one.
+pub fn Sweep.cases_from(self, start: Int) -> Share fails CaseError uses nothing {
+  @share(1, 1, start)
+}
+
+// Returns an iterator over one worker's cases. They're dealt in turn, and workers count from 1. It
+// leaves out those whose numbers are below `start`.
+pub fn Sweep.share(self, worker: Int, workers: Int, start: Int = 1) -> Share fails CaseError
+    uses nothing {
+  if not (1 <= worker <= workers) { fail CaseError.no_such_worker(worker, workers) }
+  if start < 1 { fail CaseError.start_below_one(start) }
+
+  Share { sweep: self, seeker: Seeker.new(@plan), hand: Hand.new(worker, workers, start) }
+}
+
+// The cases that a worker, or a resumed walk, has yet to get.
+pub type Share { sweep: Sweep, seeker: Seeker, hand: Hand }
+
+pub Share is Iterator {
+  fn next(edit self) -> Case? uses nothing {
+    number = try @hand.next()
+    if not @seeker.seek(number - 1) { return none }
+    @sweep.labeled(number, @seeker.settings())
+  }
+}
+
 fn Sweep.labeled(self, number: Int, take settings: List<Setting>) -> Case {
   Case { number, label: @labeler.label(settings), settings }
 }
@@ -159,7 +186,9 @@ pub SettingError is Shown {
 // Why a sweep couldn't give a count, a case or some of its cases.
 pub type CaseError =
   | number_below_one(Int)
-  | past_the_end(Int, Int)  // The number that was asked for, and the count.
+  | past_the_end(Int, Int)    // The number that was asked for, and the count.
+  | no_such_worker(Int, Int)  // The worker, and how many there are.
+  | start_below_one(Int)
   | too_large
 
 pub CaseError is Shown {
@@ -167,6 +196,9 @@ pub CaseError is Shown {
     match self {
       :number_below_one(number) => "there's no case {number}, since cases are numbered from 1"
       :past_the_end(number, count) => "there's no case {number}, since the sweep's count is {count}"
+      :no_such_worker(worker, workers) =>
+        "there's no worker {worker} of {workers}, since workers go from 1 to how many there are"
+      :start_below_one(start) => "a walk can't start from {start}, since cases are numbered from 1"
       :too_large => "the answer is too large, since case numbers end at {Int.max_value()}"
     }
   }

@@ -30,6 +30,8 @@ test "a number past the last case fails, and gives the count" {
 test "a failure's message says what's wrong" {
   expect "{CaseError.number_below_one(0)}" == "there's no case 0, since cases are numbered from 1"
   expect "{CaseError.past_the_end(6, 5)}" == "there's no case 6, since the sweep's count is 5"
+  expect "{CaseError.no_such_worker(3, 2)}".starts_with("there's no worker 3 of 2,")
+  expect "{CaseError.start_below_one(0)}".starts_with("a walk can't start from 0,")
   expect "{CaseError.too_large}"
     == "the answer is too large, since case numbers end at 9223372036854775807"
 }

@@ -32,4 +32,18 @@ pub fn check_against_walk(text: Str, edit rng: Rng) {
     if rng.below(cases.size) >= 8 { continue }
     expect (text, experiment.case(case.number)) == (text, case)
   }
+
+  start = 1 + rng.below(cases.size + 2)
+  later = cases.filter(case => case.number >= start)
+  expect (text, experiment.cases_from(start).list()) == (text, later)
+
+  // The cases are dealt like cards.
+  workers = 1 + rng.below(min(cases.size + 2, 12))
+  var hands = List.filled(workers, List<Case>())
+  for at, case in cases { hands[at % workers].push(case) }
+  for at, hand in hands {
+    expect (text, experiment.share(at + 1, workers).list()) == (text, hand)
+    expect (text, experiment.share(at + 1, workers, start).list())
+      == (text, hand.filter(case => case.number >= start))
+  }
 }
