@@ -11,13 +11,15 @@ import ./setting { Setting, are_distinct, are_same }
 pub type Cursor { odometer: Odometer?, skipper: Skipper }
   claim if @odometer is some(odometer) { odometer.made == 0 }
 
-// A look costs as much as several tries, so there's one only after each `patience` misses.
-pub fn Cursor.new(patience: Count = 200) -> Cursor {
+// A look costs as much as several tries, so there's one only after this many misses.
+pub const usual_patience = 200
+
+pub fn Cursor.new(patience: Count = usual_patience) -> Cursor {
   claim every plan: Plan {
     every case: [Setting] { result.has_ahead(plan, case) == plan.describes(case) }
   }
 
-  Cursor { odometer: Odometer.new(), skipper: Skipper { patience } }
+  Cursor { odometer: Odometer.new(), skipper: Skipper.new(patience) }
 }
 
 pub fn Cursor.is_done(self) -> Bool {
@@ -50,11 +52,7 @@ pub fn Cursor.step(edit self, plan: Plan) -> List<Setting>? {
   spec start = progress(odometer, settings)
   is_case = plan.walk(edit odometer, edit settings)
   spec walked = odometer
-  if is_case {
-    @skipper = Skipper { patience: @skipper.patience }
-  } else {
-    @skipper.note_miss(plan, edit odometer)
-  }
+  if is_case { @skipper.note_case() } else { @skipper.note_miss(plan, edit odometer) }
 
   if not odometer.advance() { @odometer = none }
 
@@ -77,9 +75,13 @@ const misses_per_effort = 4
 // Decides when to look for a block to pass. `misses` counts those since the last case, and `debt`
 // is how many more there have to be to pay for the last look. So looking adds little to the cost of
 // the tries, even if it finds nothing.
-type Skipper { patience: Count, misses: Int = 0, debt: Int = 0 }
+pub type Skipper { patience: Count, misses: Int = 0, debt: Int = 0 }
 
-fn Skipper.note_miss(edit self, plan: Plan, edit odometer: Odometer) {
+pub fn Skipper.new(patience: Count) -> Skipper { Skipper { patience } }
+
+pub fn Skipper.note_case(edit self) { self = Skipper.new(@patience) }
+
+pub fn Skipper.note_miss(edit self, plan: Plan, edit odometer: Odometer) {
   // It passes no case.
   claim every case: [Setting] {
     route = Route { choices: plan.route(case) }

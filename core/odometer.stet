@@ -84,11 +84,16 @@ pub fn Odometer.advance(edit self) -> Bool {
     }
   }
 
-  last = @choices.find_last_where(choice => choice.index < choice.count - 1) else return false
+  last = @next_to_turn() else return false
   @made = 0
   @choices.truncate(last + 1)
   @choices[last].index += 1
   true
+}
+
+// Returns the position of the last choice that has an option left.
+pub fn Odometer.next_to_turn(self) -> Size? {
+  @choices.find_last_where(choice => choice.index < choice.count - 1)
 }
 
 // The choices that the current run has made so far.

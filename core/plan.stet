@@ -1,6 +1,6 @@
 // A sweep as a tree. The functions that build one refuse any that could give a bad case.
 
-part dead_ends, exclusions, fixed, lemmas, repeats, rows, rules, skips, walk, walk_lemmas
+part dead_ends, exclusions, factors, fixed, lemmas, repeats, rows, rules, skips, walk, walk_lemmas
 
 import ./condition { Condition, Part, any_is_met, any_mentions, only_mentions_matter }
 import ./fact { Fact, fits }
@@ -13,7 +13,7 @@ import ./values { Values }
 pub type Plan {
   shape: Shape,
   pub readonly names: Set<Text>,  // The settings that it may give, in the order they're written.
-  tested: Set<Text>,  // The settings that its conditions look at.
+  pub readonly tested: Set<Text>,  // The settings that its conditions look at.
   length: Count?,  // Its rows, unless it has a condition or more than an Int can count.
 }
   claim every name: Text { @names.has(name) == @shape.may_set(name) }

@@ -168,6 +168,34 @@ pub fn Values.has_numbers(self) -> Bool {
 
 pub fn Values.items(self) -> List<Item> { @runs.map(run => run.item) }
 
+// Whether the list has a value twice, spelled the same way.
+pub fn Values.has_repeats(self) -> Bool {
+  if @indexes_of_singles.size + @ranges.size < @runs.size { return true }
+  if @ranges.is_empty() { return false }
+
+  @indexes_of_singles.any((value, _) => @is_in_ranges(value)) or @has_overlapping_ranges()
+}
+
+// A rank is much quicker to test than a spelling, and rules out most values.
+fn Values.is_in_ranges(self, value: Value) -> Bool {
+  value is :number(number)
+    and @ranks_of_ranges.any(own => own.has(number.rank))
+    and @find_in_ranges(value, 0) is not none
+}
+
+// Each range is compared with just those that start within it.
+fn Values.has_overlapping_ranges(self) -> Bool {
+  rising = @ranges.map(((_, range)) => (range.all_ranks(), range)).sorted_by(each => each.0.low)
+  for at, (ranks, range) in rising {
+    for (later_ranks, later) in rising[at + 1..] {
+      if later_ranks.low > ranks.high { break }
+      if range.overlaps(later) { return true }
+    }
+  }
+
+  false
+}
+
 // Returns the list's one value, or none if it has several different ones.
 pub fn Values.only(self) -> Value? {
   claim if result is not none {

@@ -33,6 +33,7 @@ test "a list with ranges acts like one that's spelled out" (list: [Written], wan
   }
 
   expect List.filled_by(values.size, i => "{values.at(i)}") == words
+  expect values.has_repeats() == (Set.of(words).size < words.size)
   for word in ["{wanted}", "{wanted}.0"] {
     for start in 0..=words.size {
       expect values.find(Value.of_word(word), start)

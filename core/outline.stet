@@ -1,0 +1,89 @@
+// A plan that's laid out for counting. It has the same cases in the same order, but a run makes
+// just one choice for each bundle, and none of its settings.
+
+import ./bundle { Bundle }
+import ./odometer { Choice, Odometer }
+import ./plan { Listing, Plan }
+import ./setting { Setting }
+
+// A factor is tied if it has to be walked to know what it gives, or what comes after it.
+type Stage = free(Bundle) | tied(Plan)
+
+// `plan` makes the same choices as the stages, so it can be searched for blocks that have no case.
+pub type Outline { stages: List<Stage>, pub readonly plan: Plan }
+
+pub fn Outline.new(whole: Plan) -> Outline {
+  var stages = List<Stage>(), listings = List<Listing>()
+  for factor in whole.factors() {
+    if not factor.names.has_any(whole.tested) and Listing.of(factor) is some(listing) {
+      listings.push(listing)
+      continue
+    }
+
+    if not listings.is_empty() { stages.push(:free(Bundle.new(replace(edit listings, [])))) }
+    stages.push(:tied(factor))
+  }
+
+  if not listings.is_empty() { stages.push(:free(Bundle.new(listings))) }
+
+  // No setting's name starts with a digit.
+  factors = List.filled_by(stages.size, at => match stages[at] {
+    :free(bundle) => bundle.stand_in("{at}")
+    :tied(factor) => factor
+  })
+
+  Outline { stages, plan: Plan.of_factors(factors) }
+}
+
+// Whether it has more cases than an Int can count, if it has any.
+pub fn Outline.is_cut_short(self) -> Bool {
+  @stages.any(stage => stage is :free(bundle) and bundle.is_cut_short)
+}
+
+// What a run has made: its tied factors' settings, and a mark for each stage that it reached.
+pub type Run { settings: List<Setting> = [], marks: List<Mark> = [] }
+
+// How many choices and settings a run had made before a stage.
+data Mark { choices: Size, settings: Size }
+
+pub fn Run.new() -> Run { Run {} }
+
+// Makes the run that the odometer stands at, and returns whether it's a case.
+pub fn Outline.walk(self, edit odometer: Odometer, edit run: Run) -> Bool {
+  run.settings.clear()
+  run.marks.clear()
+  for stage in @stages {
+    run.marks.push(Mark { choices: odometer.made, settings: run.settings.size })
+    match stage {
+      :free(bundle) => _ = odometer.choose(bundle.size)
+      :tied(factor) => if not factor.walk(edit odometer, edit run.settings) { return false }
+    }
+  }
+
+  true
+}
+
+// Returns all the settings of a run that's a case.
+pub fn Outline.settings(self, run: Run, choices: [Choice]) -> List<Setting> {
+  var settings = List<Setting>()
+  for at, mark in run.marks {
+    end = run.marks.get(at + 1)?.settings else run.settings.size
+    match @stages[at] {
+      :free(bundle) => bundle.add_settings(choices[mark.choices].index, edit settings)
+      :tied(_) => settings.extend(run.settings[mark.settings..end])
+    }
+  }
+
+  settings
+}
+
+// Returns how many of the next options are sure to lead to as many cases as the one that the run
+// took, at the last of these choices.
+pub fn Outline.options_alike(self, run: Run, choices: [Choice]) -> Int {
+  depth = choices.size - 1
+  choice = choices[depth]
+  match @stages[run.marks.partition_point(mark => mark.choices <= depth) - 1] {
+    :free(_) => choice.count - 1 - choice.index
+    :tied(_) => 0
+  }
+}

@@ -1,0 +1,102 @@
+// Counting and fetching in sweeps that would take years to walk.
+
+import sweep
+import ./helpers { title }
+
+const last = Int.max_value()
+
+fn count(text: Str) -> Int { sweep.parse(text).count() }
+
+fn fetched(text: Str, number: Int) -> Text { sweep.parse(text).case(number).label }
+
+// A cross of this many lists, which all have these values.
+fn lists(prefix: Str, how_many: Size, values: Str) -> Text {
+  List.filled_by(how_many, i => "{prefix}{i}={values}").join(" * ")
+}
+
+test "a list that no condition tests isn't walked" {
+  text = "opt=sgd,adam * seed=1..1e9 * momentum=0,0.9 if opt=sgd"
+  expect count(text) == 3_000_000_000
+  expect fetched(text, 2_000_000_000) == "opt=sgd seed=1000000000 momentum=0.9"
+  expect fetched(text, 2_000_000_007) == "opt=adam seed=7"
+  expect sweep.parse(text).case(last) fails :past_the_end(last, 3_000_000_000)
+
+  digits = "a=0..99 * b=0..99 * c=0..99 * d=0..99 * e=0..99 * f=0..99"
+  expect count(digits) == 1_000_000_000_000
+  expect fetched(digits, 123_456_789_012) == "a=12 b=34 c=56 d=78 e=90 f=11"
+}
+
+test "nor is a pair, if one of its sides repeats no value" {
+  text = "(id=1..1e9 & port=1e9..1 by -1) * m=a,b"
+  expect count(text) == 2_000_000_000
+  expect fetched(text, 1_999_999_999) == "id=1000000000 port=1 m=a"
+  expect count("(n=1..1e9 + n=1..1e9) & (m=a,b * seed=1..1e9)") == 2_000_000_000
+}
+
+test "nor is a list of several ranges and values that don't meet" {
+  expect count("n=x,0,1.0,1..1e12 by 2,2..1e12 by 2,0.5..1e12 by 1") == 2_000_000_000_003
+}
+
+test "such lists may be anywhere among the ones that are tested" {
+  text = "x=1..1e4 * a=1..10 * (y=1..1e4 * b=1..10 except a>=$b) * z=1..1e9"
+  expect count(text) == 45 * 100_000_000_000_000_000
+  expect fetched(text, 45 * 100_000_000_000_000_000) == "x=10000 a=9 y=10000 b=10 z=1000000000"
+  expect count("x=1..1e18 * a=x,y * y=1..1e18 * b=x,y except a=$b or a!=$b") == 0
+}
+
+test "there may be any number of them" {
+  text = "{lists("x", 20, "0,1")} * a=1..30 * {lists("y", 30, "0,1")} * b=1..30 except a>=$b"
+  expect count(text) == 435 * (1 << 50)
+  expect sweep.parse(text).case(435 * (1 << 50)).int("a") == 29
+
+  wide = sweep.parse(lists("x", 500, "0..1e18"))
+  expect wide.count() fails :too_large
+  expect wide.case(last).int("x498") == 9
+}
+
+test "a count that's too large fails, but the earlier cases can be fetched and shared" {
+  experiment = sweep.parse("a=1..1e18 * b=1..1e18")
+  expect experiment.count() fails :too_large
+  expect experiment.case(1_000_000_000_000_000_001).label == "a=2 b=1"
+  expect experiment.share(2, 1_000_000_000_000_000_000).map(case => case.label)
+    == List.filled_by(10, i => "a={i + 1} b=2")
+
+  expect experiment.cases_from(last).map(title) == ["{last}. a=10 b=223372036854775807"]
+  expect count("a=1..1e18 * b=1..1e18 * m=x except m=x") == 0
+}
+
+test "the count may be the largest number, and no more" {
+  expect count(each("n=1..{last}", "a=1..7 * b=1..{last / 7}")) == last
+  expect count("a=1..7 * b=1..{last / 7} * k=1 if a=1") == last
+
+  experiment = sweep.parse("a=1,2 * b=1..{1 << 62}" + each("", " * k=1 if a=1"))
+  expect experiment.count() fails :too_large
+  expect experiment.cases_from(last - 1).map(case => case.number) == [last - 1, last]
+}
+
+test "a count fails as soon as it's known to be too large" {
+  free = each("a=1..1e18 * b=1..1e18", "a=1..1e18")
+  expect count("c=1..1e9 * d=1..1e9 * {free} except c=$d") fails :too_large
+}
+
+test "an early case doesn't wait for a count that would be slow" {
+  text = "a=1..1e9 * b=1..1e9 except a=$b"
+  expect fetched(text, 3) == "a=1 b=4"
+  expect fetched("seed=1..1e9 * {text}", 3) == "seed=1 a=1 b=4"
+
+  var share = sweep.parse(text).share(2, 3)
+  expect List.filled_by(2, _ => share.next()?.label else "") == ["a=1 b=3", "a=1 b=6"]
+}
+
+test "what a walk passes at once is passed at once" {
+  expect count("a=1,2 * b=1..1e18 except b>$a") == 3
+  expect count("a=1..1e9 * b=1..1e9 * m=x,x except a=$b or m=x") == 0
+  expect fetched("(m=a,b * seed=1..1e9) & id=1..2e9 except m=a", 2) == "m=b seed=2 id=1000000002"
+}
+
+test "the rest is tried one by one" {
+  set_time_limit(120s)
+  text = "a=1..1000 * b=1..1000 except a>=$b"
+  expect count(text) == 499_500
+  expect fetched(text, 499_500) == "a=999 b=1000"
+}
