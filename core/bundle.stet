@@ -17,6 +17,8 @@ pub type Bundle {
 }
 
 pub fn Bundle.new(take listings: List<Listing>) -> Bundle {
+  require listings.all(listing => listing.size > 0)
+
   var widths = List<Count>(), size: Count = 1, is_cut_short = false
   for listing in reverse listings {
     widths.push(size)

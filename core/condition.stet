@@ -78,6 +78,24 @@ pub fn Condition.looks_at(self, names: Set<Text>) -> Bool {
   }
 }
 
+// Returns the ranks of the numbers that the condition tests a setting against. It can't tell two
+// numbers of a range apart unless one of these is from one to the other. Returns none if it has a
+// test that can, which is a `$` or a range with a step.
+pub fn Condition.thresholds(self, name: Str) -> List<i128>? {
+  match self {
+    :one_of(own, pattern) | :none_of(own, pattern) if own == name => pattern.thresholds()
+    :compare(own, _, :constant(:number(bound))) if own == name => [bound.rank]
+    :compare(own, _, :setting(other)) if own == name or other == name => none
+    :one_of(_, _) | :none_of(_, _) | :compare(_, _, _) => []
+    :negation(inner) => inner.thresholds(name)
+    :all(parts) | :any(parts) => {
+      var ranks = List<i128>()
+      for part in parts { ranks.append(try part.thresholds(name)) }
+      ranks
+    }
+  }
+}
+
 // Splits the condition at each `or` that isn't inside an `and` or a `not`.
 pub fn Condition.alternatives(self) -> List<Part> {
   claim every settings: [Setting] { any_is_met(result, settings) == @is_met(settings) }

@@ -18,29 +18,3 @@ pub fn Plan.of_factors(take factors: List<Plan>) -> Plan {
 
   crossed(left, right)
 }
-
-// Whether the plan has rows that are sure to differ, so that each is a case.
-pub fn Plan.has_distinct_rows(self) -> Bool {
-  match @shape {
-    :nothing => true
-    :axis(_, values) => not values.has_repeats()
-    :cross(left, right) => left.has_distinct_rows() and right.has_distinct_rows()
-    :pair(left, right) => left.has_distinct_rows() or right.has_distinct_rows()
-    :chain(_, _) | :except(_, _) | :choice(_, _, _) => false
-  }
-}
-
-// A list or a pair whose cases can be looked up by their position.
-pub type Listing { rows: Plan, pub readonly size: Count }
-
-// Returns none if the factor's cases have to be tried one by one.
-pub fn Listing.of(factor: Plan) -> Listing? {
-  if not factor.has_distinct_rows() { return none }
-  Listing { rows: factor, size: factor.row_count() }
-}
-
-pub fn Listing.settings(self, position: Int) -> List<Setting> {
-  var settings = List<Setting>()
-  @rows.add_row(position, edit settings)
-  settings
-}

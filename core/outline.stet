@@ -13,9 +13,17 @@ type Stage = free(Bundle) | tied(Plan)
 pub type Outline { stages: List<Stage>, pub readonly plan: Plan }
 
 pub fn Outline.new(whole: Plan) -> Outline {
+  factors = whole.factors()
+
+  // The settings that one factor gives and another tests.
+  var links = Set<Text>()
+  for factor in factors { links.add_all(factor.tested.difference(factor.names)) }
+
   var stages = List<Stage>(), listings = List<Listing>()
-  for factor in whole.factors() {
-    if not factor.names.has_any(whole.tested) and Listing.of(factor) is some(listing) {
+  for factor in take factors {
+    is_linked = factor.names.union(factor.tested).any(name => links.has(name))
+    if not is_linked and Listing.of(factor) is some(listing) {
+      if listing.size == 0 { return Outline.of([:tied(Plan.without_cases())]) }
       listings.push(listing)
       continue
     }
@@ -25,7 +33,10 @@ pub fn Outline.new(whole: Plan) -> Outline {
   }
 
   if not listings.is_empty() { stages.push(:free(Bundle.new(listings))) }
+  Outline.of(stages)
+}
 
+fn Outline.of(take stages: List<Stage>) -> Outline {
   // No setting's name starts with a digit.
   factors = List.filled_by(stages.size, at => match stages[at] {
     :free(bundle) => bundle.stand_in("{at}")

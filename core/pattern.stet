@@ -33,3 +33,11 @@ pub fn Pattern.verdict(self, ranks: Rungs) -> Bool? {
   is_apart = @intervals.all(each => each.high.rank < ranks.low or ranks.high < each.low.rank)
   if is_apart { false } else { none }
 }
+
+// Returns the ranks of its numbers and of its intervals' ends, or none if it has a range with a
+// step.
+pub fn Pattern.thresholds(self) -> List<i128>? {
+  var ranks = if @listed is some(values) { try values.ranks() } else { List<i128>() }
+  for interval in @intervals { ranks.extend([interval.low.rank, interval.high.rank]) }
+  ranks
+}

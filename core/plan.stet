@@ -1,6 +1,7 @@
 // A sweep as a tree. The functions that build one refuse any that could give a bad case.
 
-part dead_ends, exclusions, factors, fixed, lemmas, repeats, rows, rules, skips, walk, walk_lemmas
+part dead_ends, exclusions, factors, fixed, lemmas, listing, repeats, rows, rules, skips, stretches
+part walk, walk_lemmas
 
 import ./condition { Condition, Part, any_is_met, any_mentions, only_mentions_matter }
 import ./fact { Fact, fits }
@@ -59,6 +60,8 @@ pub PlanError is Shown {
 pub fn Plan.nothing() -> Plan {
   Plan { shape: :nothing, names: Set(), tested: Set(), length: 1 }
 }
+
+pub fn Plan.without_cases() -> Plan { Plan.nothing().filtered([Frozen.of(Condition.all([]))]) }
 
 // One case for each of the values.
 pub fn Plan.axis(name: Str, take values: Values) -> Plan {

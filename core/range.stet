@@ -101,6 +101,20 @@ pub fn Range.ranks(self, first: Int, last: Int) -> Rungs {
 
 pub fn Range.all_ranks(self) -> Rungs { @ranks(0, @size - 1) }
 
+// Returns the index that parts the numbers whose ranks are below this one from the others.
+pub fn Range.cut_below(self, rank: i128) -> Int {
+  ranks = @all_ranks()
+  below = if rank <= ranks.low {
+    0
+  } else if rank > ranks.high {
+    @size
+  } else {
+    Int((rank - 1 - ranks.low) / ranks.gap + 1)
+  }
+
+  if @step > 0 { below } else { @size - below }
+}
+
 // Whether the two ranges have an amount in common. Neither is spelled out.
 pub fn Range.overlaps(self, other: Range) -> Bool {
   places = max(@places, other.places)

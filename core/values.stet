@@ -168,6 +168,26 @@ pub fn Values.has_numbers(self) -> Bool {
 
 pub fn Values.items(self) -> List<Item> { @runs.map(run => run.item) }
 
+// Returns the ranks of the list's amounts, or none if it has a range.
+pub fn Values.ranks(self) -> List<i128>? {
+  if @ranges.is_empty() { @ranks_of_singles.values() } else { none }
+}
+
+// Returns the indexes at which an item starts, or a range reaches or leaves one of these ranks.
+// They're in no order, and may be repeated.
+pub fn Values.cuts(self, thresholds: [i128]) -> List<Int> {
+  var cuts = @runs.map(run => run.start)
+  for at, (start, range) in @ranges {
+    own = @ranks_of_ranges[at]
+    for rank in thresholds {
+      if not (own.low <= rank <= own.high) { continue }
+      cuts.extend([start + range.cut_below(rank), start + range.cut_below(rank + 1)])
+    }
+  }
+
+  cuts
+}
+
 // Whether the list has a value twice, spelled the same way.
 pub fn Values.has_repeats(self) -> Bool {
   if @indexes_of_singles.size + @ranges.size < @runs.size { return true }

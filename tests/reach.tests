@@ -54,6 +54,33 @@ test "there may be any number of them" {
   expect wide.case(last).int("x498") == 9
 }
 
+test "a range isn't walked if only its own plain exclusions test it" {
+  text = "seed=1..1e9 * (model=s * rate=1,2 + model=s,l * rate=2) except seed=13 or seed>9e8"
+  expect count(text) == 2_699_999_997
+  expect fetched(text, 37) == "seed=14 model=s rate=1"
+  expect sweep.parse(text).cases_from(2_699_999_997).map(case => case.label)
+    == ["seed=900000000 model=l rate=2"]
+
+  expect count("n=1e18..1 by -1 except n!=5..1e17 or (n>9 and not n>=20) or n=7,21.0")
+    == 100_000_000_000_000_000 - 16
+
+  expect count("p=0..1 by 1e-18 except p=1e-30..0.4999999999999999995") == 500_000_000_000_000_002
+  expect count("n=x,1..1e18,-1e18..0 except n<=-7") == 1_000_000_000_000_000_008
+  expect count("id=1..1e18 & port=1e18..1 by -1 except id<=9 or port=5")
+    == 1_000_000_000_000_000_000 - 10
+  expect count("a=1..1e9 * b=1..1e9 * n=1..1e18 except a=$b or n<5 or n>=5") == 0
+}
+
+test "there may be any number of those ranges, and of their exclusions" {
+  holes = List.filled_by(39, i => " except x{i}=2,4").join("")
+  expect count(lists("x", 39, "1..5") + holes) == 3.pow(39)
+
+  excluded = List.filled_by(3000, i => "{1000 * (i + 1)}")
+  text = "seed=1..1e18 except seed=" + excluded.join(each(",", " except seed="))
+  expect count(text) == 1_000_000_000_000_000_000 - 3000
+  expect fetched(text, 999 * 2000 + 1) == "seed=2000001"
+}
+
 test "a count that's too large fails, but the earlier cases can be fetched and shared" {
   experiment = sweep.parse("a=1..1e18 * b=1..1e18")
   expect experiment.count() fails :too_large

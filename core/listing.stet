@@ -1,0 +1,55 @@
+// A list or a pair, less its own exclusions, whose cases can be looked up by their position.
+
+part of plan
+
+pub type Listing { rows: Plan, kept: List<Stretch> = [], pub readonly size: Int = 0 }
+
+// Where some rows that aren't excluded start, among all the rows and among those that are kept.
+data Stretch { row: Int, position: Int }
+
+// Returns none if the factor's cases have to be tried one by one. Its conditions may test only its
+// own settings.
+pub fn Listing.of(factor: Plan) -> Listing? {
+  rows = factor.without_exclusions()
+  bounds = try rows.stretch_bounds(factor)
+  var listing = Listing { rows }
+  listing.keep(bounds, if factor.shape is :except(_, own) { own.alternatives() } else { [] })
+  listing
+}
+
+fn Plan.without_exclusions(self) -> read Plan {
+  from self
+
+  if @shape is :except(inner, _) { inner } else { self }
+}
+
+// Adds the stretches between these bounds that aren't excluded. It halves them, and hands on just
+// the exclusions that are still in doubt, so that thousands aren't each tested on every stretch.
+fn Listing.keep(edit self, bounds: [Int], exclusions: [Part]) {
+  (first, end) = (bounds[0], bounds[bounds.size - 1])
+  facts = @rows.row_facts(first, end - 1)
+  doubtful = exclusions.filter(exclusion => exclusion.verdict(facts) != false)
+  if bounds.size > 2 and not doubtful.is_empty() {
+    @keep(bounds[..=bounds.size / 2], doubtful)
+    @keep(bounds[bounds.size / 2..], doubtful)
+    return
+  }
+
+  sample = @rows.row(first)
+  if doubtful.any(exclusion => exclusion.holds(sample)) { return }
+  @kept.push(Stretch { row: first, position: @size })
+  @size += end - first
+}
+
+pub fn Listing.settings(self, position: Int) -> List<Setting> {
+  require 0 <= position < @size
+
+  stretch = @kept[@kept.partition_point(each => each.position <= position) - 1]
+  @rows.row(stretch.row + (position - stretch.position))
+}
+
+fn Plan.row(self, index: Int) -> List<Setting> {
+  var settings = List<Setting>()
+  @add_row(index, edit settings)
+  settings
+}
