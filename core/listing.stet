@@ -10,17 +10,10 @@ data Stretch { row: Int, position: Int }
 // Returns none if the factor's cases have to be tried one by one. Its conditions may test only its
 // own settings.
 pub fn Listing.of(factor: Plan) -> Listing? {
-  rows = factor.without_exclusions()
-  bounds = try rows.stretch_bounds(factor)
-  var listing = Listing { rows }
+  bounds = try factor.stretch_bounds(factor)
+  var listing = Listing { rows: factor.without_exclusions() }
   listing.keep(bounds, if factor.shape is :except(_, own) { own.alternatives() } else { [] })
   listing
-}
-
-fn Plan.without_exclusions(self) -> read Plan {
-  from self
-
-  if @shape is :except(inner, _) { inner } else { self }
 }
 
 // Adds the stretches between these bounds that aren't excluded. It halves them, and hands on just

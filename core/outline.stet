@@ -6,8 +6,9 @@ import ./odometer { Choice, Odometer }
 import ./plan { Listing, Plan }
 import ./setting { Setting }
 
-// A factor is tied if it has to be walked to know what it gives, or what comes after it.
-type Stage = free(Bundle) | tied(Plan)
+// A factor is tied if it has to be walked to know what it gives, or what comes after it. If it's
+// a list or a pair, it may have the bounds of stretches in which every row has the same outcome.
+type Stage = free(Bundle) | tied(Plan, List<Int>?)
 
 // `plan` makes the same choices as the stages, so it can be searched for blocks that have no case.
 pub type Outline { stages: List<Stage>, pub readonly plan: Plan }
@@ -23,13 +24,14 @@ pub fn Outline.new(whole: Plan) -> Outline {
   for factor in take factors {
     is_linked = factor.names.union(factor.tested).any(name => links.has(name))
     if not is_linked and Listing.of(factor) is some(listing) {
-      if listing.size == 0 { return Outline.of([:tied(Plan.without_cases())]) }
+      if listing.size == 0 { return Outline.of([:tied(Plan.without_cases(), none)]) }
       listings.push(listing)
       continue
     }
 
     if not listings.is_empty() { stages.push(:free(Bundle.new(replace(edit listings, [])))) }
-    stages.push(:tied(factor))
+    bounds = factor.stretch_bounds(whole)
+    stages.push(:tied(factor, bounds))
   }
 
   if not listings.is_empty() { stages.push(:free(Bundle.new(listings))) }
@@ -40,7 +42,7 @@ fn Outline.of(take stages: List<Stage>) -> Outline {
   // No setting's name starts with a digit.
   factors = List.filled_by(stages.size, at => match stages[at] {
     :free(bundle) => bundle.stand_in("{at}")
-    :tied(factor) => factor
+    :tied(factor, _) => factor
   })
 
   Outline { stages, plan: Plan.of_factors(factors) }
@@ -67,7 +69,7 @@ pub fn Outline.walk(self, edit odometer: Odometer, edit run: Run) -> Bool {
     run.marks.push(Mark { choices: odometer.made, settings: run.settings.size })
     match stage {
       :free(bundle) => _ = odometer.choose(bundle.size)
-      :tied(factor) => if not factor.walk(edit odometer, edit run.settings) { return false }
+      :tied(factor, _) => if not factor.walk(edit odometer, edit run.settings) { return false }
     }
   }
 
@@ -81,7 +83,7 @@ pub fn Outline.settings(self, run: Run, choices: [Choice]) -> List<Setting> {
     end = run.marks.get(at + 1)?.settings else run.settings.size
     match @stages[at] {
       :free(bundle) => bundle.add_settings(choices[mark.choices].index, edit settings)
-      :tied(_) => settings.extend(run.settings[mark.settings..end])
+      :tied(_, _) => settings.extend(run.settings[mark.settings..end])
     }
   }
 
@@ -95,6 +97,8 @@ pub fn Outline.options_alike(self, run: Run, choices: [Choice]) -> Int {
   choice = choices[depth]
   match @stages[run.marks.partition_point(mark => mark.choices <= depth) - 1] {
     :free(_) => choice.count - 1 - choice.index
-    :tied(_) => 0
+    :tied(_, some(bounds)) =>
+      bounds[bounds.partition_point(row => row <= choice.index)] - 1 - choice.index
+    :tied(_, none) => 0
   }
 }

@@ -81,6 +81,15 @@ test "there may be any number of those ranges, and of their exclusions" {
   expect fetched(text, 999 * 2000 + 1) == "seed=2000001"
 }
 
+test "a range that decides what follows it takes one try for each stretch" {
+  text = "seed=1..1e18 * ((k=1 except seed=13) + k=2) except seed>9e17"
+  expect count(text) == 1_799_999_999_999_999_999
+  expect fetched(text, 1_799_999_999_999_999_998) == "seed=900000000000000000 k=1"
+
+  expect count("n=1..1e18 * m=a,b if n<=100") == 1_000_000_000_000_000_100
+  expect count("a=1..1e9 * b=1..1e9 except a>5 and b=3..7") == 999_999_995_000_000_025
+}
+
 test "a count that's too large fails, but the earlier cases can be fetched and shared" {
   experiment = sweep.parse("a=1..1e18 * b=1..1e18")
   expect experiment.count() fails :too_large
