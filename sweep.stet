@@ -106,6 +106,18 @@ pub fn Sweep.case(self, number: Int) -> Case fails CaseError uses nothing {
   @labeled(number, seeker.settings())
 }
 
+// Returns the case that has this label, written exactly as the sweep gives it.
+pub fn Sweep.case_labeled(self, label: Str) -> Case fails CaseError uses nothing {
+  var seeker = Seeker.new(@plan)
+  if not seeker.seek(0) { fail CaseError.unknown_label(label) }
+
+  settings =
+    @labeler.settings_for(label, seeker.settings()) else fail CaseError.unknown_label(label)
+  if not @plan.gives(settings) { fail CaseError.unknown_label(label) }
+  if not seeker.seek_case(settings) { fail CaseError.too_large }
+  @labeled(seeker.passed + 1, seeker.settings())
+}
+
 // Returns an iterator over the cases that have this number or a higher one.
 pub fn Sweep.cases_from(self, start: Int) -> Share fails CaseError uses nothing {
   @share(1, 1, start)
@@ -186,7 +198,8 @@ pub SettingError is Shown {
 // Why a sweep couldn't give a count, a case or some of its cases.
 pub type CaseError =
   | number_below_one(Int)
-  | past_the_end(Int, Int)    // The number that was asked for, and the count.
+  | past_the_end(Int, Int)  // The number that was asked for, and the count.
+  | unknown_label(Text)
   | no_such_worker(Int, Int)  // The worker, and how many there are.
   | start_below_one(Int)
   | too_large
@@ -196,6 +209,7 @@ pub CaseError is Shown {
     match self {
       :number_below_one(number) => "there's no case {number}, since cases are numbered from 1"
       :past_the_end(number, count) => "there's no case {number}, since the sweep's count is {count}"
+      :unknown_label(label) => "no case has the label `{label}`"
       :no_such_worker(worker, workers) =>
         "there's no worker {worker} of {workers}, since workers go from 1 to how many there are"
       :start_below_one(start) => "a walk can't start from {start}, since cases are numbered from 1"

@@ -37,6 +37,16 @@ pub fn Bundle.add_settings(self, index: Int, edit settings: List<Setting>) {
   }
 }
 
+// Returns the combination that one of the sweep's cases takes, or none if that's been cut off.
+pub fn Bundle.index(self, case: [Setting]) -> Int? {
+  var index = 0
+  for listing in @listings {
+    index = try (try index.checked_mul(listing.size)).checked_add(listing.position(case))
+  }
+
+  if index < @size { index } else { none }
+}
+
 // Returns one list that's as long as the bundle.
 pub fn Bundle.stand_in(self, name: Str) -> Plan {
   proved require not name.has('=')

@@ -3,9 +3,11 @@
 
 part label_lemmas
 
+import scan { ParseError }
 import ./cursor { Cursor }
 import ./plan { Plan }
 import ./setting { Setting, are_distinct, are_same, lookup, value_of }
+import ./tokens { read_name, read_value }
 import ./value { mark_is_clear, notation_is_clear }
 
 // This can't be mistaken for any other label, since it has no equals sign.
@@ -88,6 +90,29 @@ pub fn Labeler.label(self, settings: [Setting]) -> Text {
 
   parts = @parts(settings)
   if parts.is_empty() { bare_label } else { parts.join(" ") }
+}
+
+// Returns the settings that a case with this label would have, or none if no label is written that
+// way. Any of the sweep's cases shows the settings that labels leave out.
+pub fn Labeler.settings_for(self, label: Str, any_case: [Setting]) -> List<Setting>? {
+  var settings = any_case.filter(setting => not @varying.has(setting.name))
+  if label != bare_label {
+    settings += read_parts(label) catch _ { return none }
+  }
+
+  are_names_unique = Set.of(settings.map(setting => setting.name)).size == settings.size
+  if are_names_unique and @label(settings) == label { settings } else { none }
+}
+
+fn read_parts(label: Str) -> List<Setting> fails ParseError {
+  var input = scan.new(label), settings = List<Setting>()
+  while input.skip_to_token() is not none {
+    name = read_name(edit input)
+    if not input.eat("=") { fail input.error("expected `=`") }
+    settings.push(Setting { name, value: read_value(edit input) })
+  }
+
+  settings
 }
 
 fn Labeler.parts(self, settings: [Setting]) -> List<Text> {

@@ -41,6 +41,13 @@ pub fn Listing.settings(self, position: Int) -> List<Setting> {
   @rows.row(stretch.row + (position - stretch.position))
 }
 
+// Returns the position that one of the sweep's cases takes.
+pub fn Listing.position(self, case: [Setting]) -> Int {
+  row = @rows.row_of(case)
+  stretch = @kept[@kept.partition_point(each => each.row <= row) - 1]
+  stretch.position + (row - stretch.row)
+}
+
 fn Plan.row(self, index: Int) -> List<Setting> {
   var settings = List<Setting>()
   @add_row(index, edit settings)

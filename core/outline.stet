@@ -90,6 +90,19 @@ pub fn Outline.settings(self, run: Run, choices: [Choice]) -> List<Setting> {
   settings
 }
 
+// Returns the choices that lead to one of the cases, or none if it's been cut off.
+pub fn Outline.find_route(self, case: [Setting]) -> List<Choice>? {
+  var route = List<Choice>()
+  for stage in @stages {
+    match stage {
+      :free(bundle) => route.push(Choice { index: try bundle.index(case), count: bundle.size })
+      :tied(factor, _) => route.append(factor.find_route(case))
+    }
+  }
+
+  route
+}
+
 // Returns how many of the next options are sure to lead to as many cases as the one that the run
 // took, at the last of these choices.
 pub fn Outline.options_alike(self, run: Run, choices: [Choice]) -> Int {

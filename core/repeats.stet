@@ -4,7 +4,7 @@
 part of plan
 
 // Whether one of the plan's cases has just these settings.
-fn Plan.gives(self, settings: [Setting]) -> Bool {
+pub fn Plan.gives(self, settings: [Setting]) -> Bool {
   claim result == @allows(settings)
 
   match @shape {
@@ -33,6 +33,32 @@ fn Plan.stays_within(self, branch: Plan, settings: [Setting]) -> Bool {
   claim result == @has_only(branch, settings)
 
   settings.all(setting => branch.names.has(setting.name) or not @names.has(setting.name))
+}
+
+// Returns the choices that lead to one of the plan's cases, where it first comes.
+pub fn Plan.find_route(self, case: [Setting]) -> List<Choice> {
+  match @shape {
+    :nothing => []
+    :axis(_, _) | :pair(_, _) => [Choice { index: @row_of(case), count: @row_count() }]
+    :cross(left, right) => left.find_route(case) + right.find_route(case)
+    :chain(left, right) => if @gives_by(left, case) {
+      [Choice { index: 0, count: 2 }] + left.find_route(case)
+    } else {
+      [Choice { index: 1, count: 2 }] + right.find_route(case)
+    }
+    :except(inner, _) => inner.find_route(case)
+    :choice(condition, then, otherwise) => if condition.holds(case) {
+      then.find_route(case)
+    } else {
+      otherwise.find_route(case)
+    }
+  }
+}
+
+fn Plan.row_of(self, case: [Setting]) -> Int {
+  require @length is not none
+
+  @find_row(case, 0) else panic("the plan gives this case")
 }
 
 // Returns the first row from `start` on that has just these settings.

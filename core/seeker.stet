@@ -3,7 +3,7 @@
 // like it by multiplying. So it never has to look beyond the case that it's going to.
 
 import ./cursor { Skipper, usual_patience }
-import ./odometer { Block, Odometer }
+import ./odometer { Block, Choice, Odometer }
 import ./outline { Outline, Run }
 import ./plan { Plan }
 import ./range { Count }
@@ -22,6 +22,10 @@ pub type Seeker {
   passed_before: List<Int> = [],  // For each choice, the cases before its current option.
 }
 
+// A seeker stops at the case that has `position` others before it, or sooner at the one that has
+// this route.
+data Goal { position: Int, route: [Choice]? = none }
+
 pub fn Seeker.new(plan: Plan, patience: Count = usual_patience) -> Seeker {
   Seeker {
     outline: Frozen.of(Outline.new(plan)),
@@ -32,16 +36,29 @@ pub fn Seeker.new(plan: Plan, patience: Count = usual_patience) -> Seeker {
 }
 
 // Goes on to the case that has this many before it. Returns false if there's no such case.
-pub fn Seeker.seek(edit self, position: Int) -> Bool {
-  require position >= @passed
+pub fn Seeker.seek(edit self, position: Int) -> Bool { @go_to(Goal { position }) }
+
+// Goes on to one of the plan's cases, which mustn't have been passed. Returns false if its number
+// wouldn't fit in an Int.
+pub fn Seeker.seek_case(edit self, case: [Setting]) -> Bool {
+  route = @outline.find_route(case) else return false
+  if not @go_to(Goal { position: Int.max_value() - 1, route }) { panic("the case was passed") }
+  @odometer.choices == route
+}
+
+fn Seeker.go_to(edit self, goal: Goal) -> Bool {
+  require goal.position >= @passed
 
   while @state is not :done {
     if @state is :at_case {
-      if @passed == position { return true }
+      if @passed == goal.position or (goal.route is some(route) and route == @odometer.choices) {
+        return true
+      }
+
       @passed += 1
     }
 
-    if @state is :unstarted or @advance(position) { @try_run() } else { @state = :done }
+    if @state is :unstarted or @advance(goal) { @try_run() } else { @state = :done }
   }
 
   false
@@ -72,10 +89,10 @@ fn Seeker.try_run(edit self) {
   }
 }
 
-// Moves to the next run that has to be tried on the way to this position. Returns false if there
-// are no more.
-fn Seeker.advance(edit self, position: Int) -> Bool {
-  while @odometer.next_to_turn() is some(depth) and @pass_alike(depth, position) {}
+// Moves to the next run that has to be tried on the way to the goal. Returns false if there are no
+// more.
+fn Seeker.advance(edit self, goal: Goal) -> Bool {
+  while @odometer.next_to_turn() is some(depth) and @pass_alike(depth, goal) {}
   if not @odometer.advance() { return false }
 
   @passed_before.truncate(@odometer.choices.size - 1)
@@ -84,11 +101,15 @@ fn Seeker.advance(edit self, position: Int) -> Bool {
 }
 
 // The choice at this depth has finished an option. This passes the next ones that are like it,
-// unless they have the case at this position, and returns whether there were any.
-fn Seeker.pass_alike(edit self, depth: Size, position: Int) -> Bool {
+// as far as the one that has the goal, and returns whether there were any.
+fn Seeker.pass_alike(edit self, depth: Size, goal: Goal) -> Bool {
   var extra = @outline.options_alike(@run, @odometer.choices[..=depth])
   cases_each = @passed - @passed_before[depth]
-  if cases_each > 0 { extra = min(extra, (position - @passed) / cases_each) }
+  if cases_each > 0 { extra = min(extra, (goal.position - @passed) / cases_each) }
+  if goal.route is some(route) and route.first_items(depth) == @odometer.choices[..depth] {
+    extra = min(extra, route[depth].index - @odometer.choices[depth].index - 1)
+  }
+
   if extra <= 0 { return false }
 
   choices = copy @odometer.choices[..=depth]

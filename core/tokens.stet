@@ -149,7 +149,7 @@ fn read_number(edit input: Scanner) -> Number {
   Number.read(read_word(edit input)) else fail input.error_at(start, "expected a number")
 }
 
-fn read_value(edit input: Scanner) -> Value {
+pub fn read_value(edit input: Scanner) -> Value {
   claim input.remaining() <= old input.remaining()
 
   if input.skip_to_token() == '"' { return :text(read_quoted(edit input)) }

@@ -4,6 +4,7 @@ import sweep { CaseError }
 import ./helpers { title }
 
 const sample = "size=1,2,4 * (mode=a,b & depth=3,5) except size=4 and mode=b"
+const tagged = `data=mnist * rate=1e-3,0.01 * tag="a b",c`
 
 test "the count leaves out excluded and repeated cases" {
   expect sweep.parse(sample).count() == 5
@@ -27,9 +28,54 @@ test "a number past the last case fails, and gives the count" {
   expect sweep.parse("a=1,2 except a=1,2").case(1) fails :past_the_end(1, 0)
 }
 
+test "a case is fetched by its label" {
+  expect sweep.parse("a=1,2,1 + a=2,3 + a=3 * b=x").case_labeled("a=3").number == 3
+
+  bare = sweep.parse("a=1,2 except a=1").case_labeled("default")
+  expect bare.number == 1 and bare.int("a") == 2
+
+  case = sweep.parse(tagged).case_labeled(`rate=0.01 tag="a b"`)
+  expect case.number == 3 and case.text("data") == "mnist"
+}
+
+test "the label of a case that the sweep doesn't have fails" {
+  (text, label) = each(
+    (sample, "size=4 mode=b depth=5"),
+    (sample, "size=4 mode=a depth=5"),
+    ("a=1,2 except a=1", "a=2"),
+    ("a=1,2 except a=1,2", "default"),
+    ("a=1,2 + b=1,2", "a=1 b=1"),
+  )
+
+  expect sweep.parse(text).case_labeled(label) fails :unknown_label(label)
+}
+
+test "so does a label that's written in any other way" {
+  label = each(
+    "rate=0.001 tag=c",
+    "tag=c rate=0.01",
+    "data=mnist rate=0.01 tag=c",
+    "rate=0.01",
+    "rate=0.01 rate=0.01 tag=c",
+    "rate=0.01 rate=1e-3 tag=c",
+    "rate=0.01 tag=c other=1",
+    "rate=0.01  tag=c",
+    "rate=0.01 tag=c\n",
+    `rate=0.01 tag="c"`,
+    `rate=0.01 tag="a\u{20}b"`,
+    `rate=0.01 tag="a b`,
+    "rate=0.01 tag=a b",
+    "default",
+    "",
+  )
+
+  expect sweep.parse(tagged).case_labeled(label) fails :unknown_label(label)
+}
+
 test "a failure's message says what's wrong" {
   expect "{CaseError.number_below_one(0)}" == "there's no case 0, since cases are numbered from 1"
   expect "{CaseError.past_the_end(6, 5)}" == "there's no case 6, since the sweep's count is 5"
+  expect "{CaseError.unknown_label(`tag="a b"`)}" == "no case has the label `tag=\"a b\"`"
   expect "{CaseError.no_such_worker(3, 2)}".starts_with("there's no worker 3 of 2,")
   expect "{CaseError.start_below_one(0)}".starts_with("a walk can't start from 0,")
   expect "{CaseError.too_large}"

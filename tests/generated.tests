@@ -206,9 +206,13 @@ test "so do 3,000 fixed sweeps, of which most are allowed and some refused" {
 
 test "cases with any text for values have different labels" (a: Text, b: Text, c: Text) {
   (x, y, z) = (quote(a), quote(b), quote(c))
-  found = labels("p={x},{y},{z} * q={x},{y},{z} + p={x},{y},{z}")
+  text = "p={x},{y},{z} * q={x},{y},{z} + p={x},{y},{z}"
+  found = labels(text)
   distinct = Set.of([a, b, c]).size
   expect found.size == distinct * distinct + distinct and Set.of(found).size == found.size
+
+  experiment = sweep.parse(text)
+  for at, label in found { expect experiment.case_labeled(label).number == at + 1 }
 }
 
 fn quote(text: Str) -> Text { "\"{text.replace(`\`, `\\`).replace(`"`, `\"`)}\"" }

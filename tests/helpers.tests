@@ -28,9 +28,18 @@ pub fn check_against_walk(text: Str, edit rng: Rng) {
 
   beyond = cases.size + 1 + rng.below(3)
   expect experiment.case(beyond) fails :past_the_end(beyond, cases.size)
+  numbers = Map.of(cases, case => (case.label, case.number))
   for case in cases {
     if rng.below(cases.size) >= 8 { continue }
     expect (text, experiment.case(case.number)) == (text, case)
+    expect (text, experiment.case_labeled(case.label)) == (text, case)
+
+    // A label that's pieced together from two others may or may not be a case's.
+    parts = case.label.split(' ').list()
+    others = cases[rng.below(cases.size)].label.split(' ').list()
+    pieced = (parts.first_items(rng.below(4)) + others.last_items(rng.below(4))).join(" ")
+    found = experiment.case_labeled(pieced).number catch :unknown_label(_) { 0 }
+    expect (text, pieced, found) == (text, pieced, numbers.get(pieced) else 0)
   }
 
   start = 1 + rng.below(cases.size + 2)

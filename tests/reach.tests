@@ -7,7 +7,13 @@ const last = Int.max_value()
 
 fn count(text: Str) -> Int { sweep.parse(text).count() }
 
-fn fetched(text: Str, number: Int) -> Text { sweep.parse(text).case(number).label }
+// Returns a case's label, once that has led back to the same case.
+fn fetched(text: Str, number: Int) -> Text {
+  experiment = sweep.parse(text)
+  case = experiment.case(number)
+  expect experiment.case_labeled(case.label) == case
+  case.label
+}
 
 // A cross of this many lists, which all have these values.
 fn lists(prefix: Str, how_many: Size, values: Str) -> Text {
@@ -99,6 +105,22 @@ test "a count that's too large fails, but the earlier cases can be fetched and s
 
   expect experiment.cases_from(last).map(title) == ["{last}. a=10 b=223372036854775807"]
   expect count("a=1..1e18 * b=1..1e18 * m=x except m=x") == 0
+}
+
+test "a label fails as too large just if its case's number would be" {
+  experiment = sweep.parse("a=1..1e18 * b=1..1e18" + each("", " * k=1 if a<20", " except a=50"))
+  ending = experiment.case(1).label.trim_prefix("a=1 b=1")
+  expect experiment.case_labeled("a=10 b=1{ending}").number == 9_000_000_000_000_000_001
+  expect experiment.case_labeled("a=10 b=223372036854775807{ending}").number == last
+  expect experiment.case_labeled("a=10 b=223372036854775808{ending}") fails :too_large
+  expect experiment.case_labeled("a=11 b=1{ending}") fails :too_large
+  expect experiment.case_labeled("a=11 b=0{ending}") fails :unknown_label(_)
+}
+
+test "so it does when the lists that are too long come last" {
+  experiment = sweep.parse("m=x,y,x * a=1..1e18 * b=1..1e18")
+  expect experiment.case_labeled("m=x a=2 b=1").number == 1_000_000_000_000_000_001
+  expect experiment.case_labeled("m=y a=1 b=1") fails :too_large
 }
 
 test "the count may be the largest number, and no more" {
