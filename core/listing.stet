@@ -12,26 +12,25 @@ data Stretch { row: Int, position: Int }
 pub fn Listing.of(factor: Plan) -> Listing? {
   bounds = try factor.stretch_bounds(factor)
   var listing = Listing { rows: factor.without_exclusions() }
-  listing.keep(bounds, if factor.shape is :except(_, own) { own.alternatives() } else { [] })
+  listing.keep(bounds, if factor.shape is :except(_, own) { own } else { :any([]) })
   listing
 }
 
 // Adds the stretches between these bounds that aren't excluded. It halves them, and hands on just
-// the exclusions that are still in doubt, so that thousands aren't each tested on every stretch.
-fn Listing.keep(edit self, bounds: [Int], exclusions: [Part]) {
+// the tests that still matter, so that thousands aren't each made on every stretch.
+fn Listing.keep(edit self, bounds: [Int], exclusion: Condition) {
   (first, end) = (bounds[0], bounds[bounds.size - 1])
-  facts = @rows.row_facts(first, end - 1)
-  doubtful = exclusions.filter(exclusion => exclusion.verdict(facts) != false)
-  if bounds.size > 2 and not doubtful.is_empty() {
-    @keep(bounds[..=bounds.size / 2], doubtful)
-    @keep(bounds[bounds.size / 2..], doubtful)
+  if bounds.size == 2 {
+    if exclusion.holds(@rows.row(first)) { return }
+    @kept.push(Stretch { row: first, position: @size })
+    @size += end - first
     return
   }
 
-  sample = @rows.row(first)
-  if doubtful.any(exclusion => exclusion.holds(sample)) { return }
-  @kept.push(Stretch { row: first, position: @size })
-  @size += end - first
+  facts = @rows.row_facts(first, end - 1)
+  for half in [bounds[..=bounds.size / 2], bounds[bounds.size / 2..]] {
+    if facts.is_empty() { @keep(half, exclusion) } else { @keep(half, exclusion.within(facts)) }
+  }
 }
 
 pub fn Listing.settings(self, position: Int) -> List<Setting> {

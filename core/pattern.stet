@@ -41,3 +41,14 @@ pub fn Pattern.thresholds(self) -> List<i128>? {
   for interval in @intervals { ranks.extend([interval.low.rank, interval.high.rank]) }
   ranks
 }
+
+// Returns the pattern without the items that are sure to match no number with one of these ranks.
+pub fn Pattern.within(self, ranks: Rungs) -> Pattern {
+  items = (@listed?.items() else []).filter(item => match item {
+    :single(value) => value is :number(number) and ranks.has(number.rank)
+    :range(_) => true
+  })
+
+  intervals = @intervals.filter(each => ranks.has_between(each.low.rank, each.high.rank))
+  Pattern { listed: Values.of(items), intervals }
+}

@@ -22,6 +22,25 @@ pub fn Condition.verdict(self, facts: [Fact]) -> Bool? {
   }
 }
 
+// Returns the condition without the tests and values that make no difference in this group.
+pub fn Condition.within(self, facts: [Fact]) -> Condition {
+  match self {
+    :one_of(name, pattern) if recall(facts, name) is some(:among(ranks)) =>
+      :one_of(name, pattern.within(ranks))
+    :none_of(name, pattern) if recall(facts, name) is some(:among(ranks)) =>
+      :none_of(name, pattern.within(ranks))
+    :one_of(_, _) | :none_of(_, _) | :compare(_, _, _) => self
+    :negation(inner) => :negation(inner.within(facts))
+    :all(parts) => :all(parts_within(parts, facts, false))
+    :any(parts) => :any(parts_within(parts, facts, true))
+  }
+}
+
+// Returns the parts that might give this answer.
+fn parts_within(parts: [Part], facts: [Fact], answer: Bool) -> List<Part> {
+  parts.filter(part => part.verdict(facts) != not answer).map(part => Frozen.of(part.within(facts)))
+}
+
 // Whether one of the parts gives this answer.
 fn any_answers(parts: [Part], facts: [Fact], answer: Bool) -> Bool? {
   claim every case: [Setting] {

@@ -87,6 +87,12 @@ test "there may be any number of those ranges, and of their exclusions" {
   expect fetched(text, 999 * 2000 + 1) == "seed=2000001"
 }
 
+test "one test may have thousands of ranges" {
+  ranges = List.filled_by(5000, i => "{1000 * i + 1}..{1000 * i + 10}").join(",")
+  expect count("seed=1..1e18 except seed={ranges}") == 1_000_000_000_000_000_000 - 50_000
+  expect count("seed=1..1e18 except seed!={ranges}") == 50_000
+}
+
 test "a range that decides what follows it takes one try for each stretch" {
   text = "seed=1..1e18 * ((k=1 except seed=13) + k=2) except seed>9e17"
   expect count(text) == 1_799_999_999_999_999_999
