@@ -28,7 +28,7 @@ pub type Plan {
 
 type Shape =
   | nothing
-  | axis(Text, Values)
+  | axis(Text, Frozen<Values>)  // The list is shared, since an outline copies its plan's parts.
   | cross(Plan, Plan)
   | pair(Plan, Plan)
   | chain(Plan, Plan)
@@ -70,7 +70,7 @@ pub fn Plan.axis(name: Str, take values: Values) -> Plan {
   var names = Set<Text>()
   names.add(name)
   length = values.size
-  Plan { shape: :axis(name, values), names, tested: Set(), length }
+  Plan { shape: :axis(name, Frozen.of(values)), names, tested: Set(), length }
 }
 
 // Each case of `left` with each case of `right`.
