@@ -8,6 +8,17 @@ pub fn Plan.factors(self) -> List<Plan> {
 
 // Crosses factors as a balanced tree, and leaves each one as it is.
 pub fn Plan.of_factors(take factors: List<Plan>) -> Plan {
+  spec given = old factors
+
+  claim terminates
+  claim every factor in given {
+    every name in factor.names { result.names.has(name) }
+  }
+
+  claim every j, later in given {
+    every i in 0..j { are_apart(given[i].names, later.names) }
+  }
+
   if factors.size <= 1 { return factors.pop() else Plan.nothing() }
 
   right = Plan.of_factors(factors.split_off(factors.size / 2))

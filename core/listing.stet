@@ -12,13 +12,17 @@ data Stretch { row: Int, position: Int }
 pub fn Listing.of(factor: Plan) -> Listing? {
   bounds = try factor.stretch_bounds(factor)
   var listing = Listing { rows: factor.without_exclusions() }
-  listing.keep(bounds, if factor.shape is :except(_, own) { own } else { :any([]) })
+  exclusion: Condition = if factor.shape is :except(_, own) { own } else { :any([]) }
+  listing.keep(bounds, Frozen.of(exclusion))
   listing
 }
 
 // Adds the stretches between these bounds that aren't excluded. It halves them, and hands on just
 // the tests that still matter, so that thousands aren't each made on every stretch.
-fn Listing.keep(edit self, bounds: [Int], exclusion: Condition) {
+fn Listing.keep(edit self, bounds: [Int], exclusion: Part) {
+  require bounds.size >= 2
+  decreases bounds.size
+
   (first, end) = (bounds[0], bounds[bounds.size - 1])
   if bounds.size == 2 {
     if exclusion.holds(@rows.row(first)) { return }
@@ -28,9 +32,11 @@ fn Listing.keep(edit self, bounds: [Int], exclusion: Condition) {
   }
 
   facts = @rows.row_facts(first, end - 1)
-  for half in [bounds[..=bounds.size / 2], bounds[bounds.size / 2..]] {
-    if facts.is_empty() { @keep(half, exclusion) } else { @keep(half, exclusion.within(facts)) }
-  }
+  narrowed = if facts.is_empty() { exclusion } else { Frozen.of(exclusion.within(facts)) }
+
+  // allow(deep-input): each call has half as many stretches.
+  @keep(bounds[..=bounds.size / 2], narrowed)
+  @keep(bounds[bounds.size / 2..], narrowed)
 }
 
 pub fn Listing.settings(self, position: Int) -> List<Setting> {

@@ -3,8 +3,8 @@
 
 import ./bundle { Bundle }
 import ./odometer { Choice, Odometer }
-import ./plan { Listing, Plan }
-import ./setting { Setting }
+import ./plan { Listing, Plan, are_apart }
+import ./setting { Setting, are_distinct }
 
 // A factor is tied if it has to be walked to know what it gives, or what comes after it. If it's
 // a list or a pair, it may have the bounds of stretches in which every row has the same outcome.
@@ -12,6 +12,11 @@ type Stage = free(Bundle) | tied(Plan, List<Int>?)
 
 // `plan` makes the same choices as the stages, so it can be searched for blocks that have no case.
 pub type Outline { stages: List<Stage>, pub readonly plan: Plan }
+  claim every j, later in @stages {
+    every i in 0..j {
+      if @stages[i] is :tied(a, _) and later is :tied(b, _) { are_apart(a.names, b.names) }
+    }
+  }
 
 pub fn Outline.new(whole: Plan) -> Outline {
   factors = whole.factors()
@@ -65,7 +70,12 @@ pub fn Run.new() -> Run { Run {} }
 pub fn Outline.walk(self, edit odometer: Odometer, edit run: Run) -> Bool {
   run.settings.clear()
   run.marks.clear()
-  for stage in @stages {
+  for at, stage in @stages {
+    invariant are_distinct(run.settings)
+    invariant every later in @stages[at..] {
+      if later is :tied(factor, _) { factor.can_extend(run.settings) }
+    }
+
     run.marks.push(Mark { choices: odometer.made, settings: run.settings.size })
     match stage {
       :free(bundle) => _ = odometer.choose(bundle.size)

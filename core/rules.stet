@@ -62,7 +62,7 @@ spec fn Shape.has_rows(self, count: Int) -> Bool {
   }
 }
 
-spec fn are_apart(first: Set<Text>, second: Set<Text>) -> Bool {
+pub spec fn are_apart(first: Set<Text>, second: Set<Text>) -> Bool {
   every name in second { not first.has(name) }
 }
 

@@ -24,12 +24,15 @@ pub fn Condition.verdict(self, facts: [Fact]) -> Bool? {
 
 // Returns the condition without the tests and values that make no difference in this group.
 pub fn Condition.within(self, facts: [Fact]) -> Condition {
+  claim terminates
+
   match self {
     :one_of(name, pattern) if recall(facts, name) is some(:among(ranks)) =>
       :one_of(name, pattern.within(ranks))
     :none_of(name, pattern) if recall(facts, name) is some(:among(ranks)) =>
       :none_of(name, pattern.within(ranks))
     :one_of(_, _) | :none_of(_, _) | :compare(_, _, _) => self
+    // allow(deep-input): the parser limits a condition's nesting.
     :negation(inner) => :negation(inner.within(facts))
     :all(parts) => :all(parts_within(parts, facts, false))
     :any(parts) => :any(parts_within(parts, facts, true))
