@@ -1,6 +1,7 @@
 // The rules that are about all of a sweep's cases together. This is here to be proved, and the
 // package doesn't use it.
 
+import ./core/hand { dealt_to }
 import ./core/labels { labels_differ }
 import ./core/odometer { precedes }
 import ./core/setting { Setting, are_distinct, are_same }
@@ -62,4 +63,16 @@ pub fn all_cases(experiment: Sweep) -> List<Case> {
 spec fn comes_before(experiment: Sweep, a: Case, b: Case) -> Bool {
   not are_same(a.settings, b.settings)
     and precedes(experiment.plan.route(a.settings), experiment.plan.route(b.settings))
+}
+
+// However many workers there are, each number is due to one of them, and to no other.
+pub proof fn shares_split_the_numbers(experiment: Sweep, workers: Int, number: Int) {
+  require 1 <= workers <= Int.max_value(), 1 <= number <= Int.max_value()
+
+  claim 1 <= dealt_to(number, workers) <= workers
+  claim every worker in 1..=workers {
+    if experiment.share(worker, workers) returns share {
+      share.is_due(number) == (worker == dealt_to(number, workers))
+    }
+  }
 }

@@ -4,7 +4,7 @@ pub module
 
 import scan
 import ./core/cursor { Cursor }
-import ./core/hand { Hand }
+import ./core/hand { Hand, dealt_to }
 import ./core/labels { Labeler }
 import ./core/odometer { precedes }
 import ./core/parser
@@ -99,6 +99,9 @@ pub fn Sweep.count(self) -> Int fails CaseError uses nothing {
 
 // Returns the case that has this number.
 pub fn Sweep.case(self, number: Int) -> Case fails CaseError uses nothing {
+  claim if succeeds { result.number == number >= 1 }
+  claim if succeeds { @labeler.is_label(result.label, result.settings) }
+
   if number < 1 { fail CaseError.number_below_one(number) }
 
   var seeker = Seeker.new(@plan)
@@ -120,6 +123,11 @@ pub fn Sweep.case_labeled(self, label: Str) -> Case fails CaseError uses nothing
 
 // Returns an iterator over the cases that have this number or a higher one.
 pub fn Sweep.cases_from(self, start: Int) -> Share fails CaseError uses nothing {
+  claim fails == (start < 1)
+  claim every number in 1..=Int.max_value() {
+    if succeeds { result.is_due(number) == (number >= start) }
+  }
+
   @share(1, 1, start)
 }
 
@@ -127,6 +135,13 @@ pub fn Sweep.cases_from(self, start: Int) -> Share fails CaseError uses nothing 
 // leaves out those whose numbers are below `start`.
 pub fn Sweep.share(self, worker: Int, workers: Int, start: Int = 1) -> Share fails CaseError
     uses nothing {
+  claim succeeds == (1 <= worker <= workers and start >= 1)
+  claim every number in 1..=Int.max_value() {
+    if succeeds {
+      result.is_due(number) == (number >= start and dealt_to(number, workers) == worker)
+    }
+  }
+
   if not (1 <= worker <= workers) { fail CaseError.no_such_worker(worker, workers) }
   if start < 1 { fail CaseError.start_below_one(start) }
 
@@ -136,8 +151,22 @@ pub fn Sweep.share(self, worker: Int, workers: Int, start: Int = 1) -> Share fai
 // The cases that a worker, or a resumed walk, has yet to get.
 pub type Share { sweep: Sweep, seeker: Seeker, hand: Hand }
 
+// Whether the share has yet to come to this number. The sweep may have no such case.
+internal spec fn Share.is_due(self, number: Int) -> Bool { @hand.has(number) }
+
 pub Share is Iterator {
   fn next(edit self) -> Case? uses nothing {
+    claim if result is some(case) { @sweep.labeler.is_label(case.label, case.settings) }
+
+    // A case has the lowest number that was due, and the others stay due.
+    claim if result is some(case) { (old self).is_due(case.number) }
+    claim every other in 1..=Int.max_value() {
+      if result is some(case) {
+        @is_due(other) == ((old self).is_due(other) and other != case.number)
+          and if @is_due(other) { other > case.number }
+      }
+    }
+
     number = try @hand.next()
     if not @seeker.seek(number - 1) { return none }
     @sweep.labeled(number, @seeker.settings())

@@ -103,6 +103,11 @@ pub fn Range.all_ranks(self) -> Rungs { @ranks(0, @size - 1) }
 
 // Returns the index that parts the numbers whose ranks are below this one from the others.
 pub fn Range.cut_below(self, rank: i128) -> Int {
+  claim 0 <= result <= @size
+  claim every index in 0..@size {
+    ((@first + @step * index) * unit_rank(@places) < rank) == ((index < result) == (@step > 0))
+  }
+
   ranks = @all_ranks()
   below = if rank <= ranks.low {
     0
@@ -112,7 +117,14 @@ pub fn Range.cut_below(self, rank: i128) -> Int {
     Int((rank - 1 - ranks.low) / ranks.gap + 1)
   }
 
-  if @step > 0 { below } else { @size - below }
+  cut = if @step > 0 { below } else { @size - below }
+  prove every index in 0..@size {
+    ((@first + @step * index) * unit_rank(@places) < rank) == ((index < cut) == (@step > 0))
+  } by {
+    rungs_below(ranks, @first, @step, unit_rank(@places), @size, index, rank, below)
+  }
+
+  cut
 }
 
 // Whether the two ranges have an amount in common. Neither is spelled out.
@@ -217,4 +229,35 @@ proof fn steps_are_rungs(
   } else {
     prove a - rung == (index - first) * rungs.gap and rung - b == (last - index) * rungs.gap
   }
+}
+
+proof fn rungs_below(
+  rungs: Rungs,
+  start: Int,
+  step: Int,
+  unit: Int,
+  size: Int,
+  index: Int,
+  rank: Int,
+  below: Int,
+) {
+  spec a = start * unit
+  spec b = (start + step * (size - 1)) * unit
+  spec height = if step > 0 { index } else { size - 1 - index }
+
+  require unit > 0, 0 <= index < size
+  require rungs.low == min(a, b), rungs.high == max(a, b), rungs.gap == step.abs() * unit
+  require below
+    == if rank <= rungs.low {
+      0
+    } else if rank > rungs.high {
+      size
+    } else {
+      (rank - 1 - rungs.low) / rungs.gap + 1
+    }
+
+  claim ((start + step * index) * unit < rank) == (height < below)
+
+  prove (start + step * index) * unit == rungs.low + height * rungs.gap
+  prove rungs.high == rungs.low + (size - 1) * rungs.gap
 }

@@ -37,6 +37,8 @@ fn Plan.stays_within(self, branch: Plan, settings: [Setting]) -> Bool {
 
 // Returns the choices that lead to one of the plan's cases, where it first comes.
 pub fn Plan.find_route(self, case: [Setting]) -> List<Choice> {
+  claim result == @route(case)
+
   match @shape {
     :nothing => []
     :axis(_, _) | :pair(_, _) => [Choice { index: @row_of(case), count: @row_count() }]
@@ -57,6 +59,8 @@ pub fn Plan.find_route(self, case: [Setting]) -> List<Choice> {
 
 fn Plan.row_of(self, case: [Setting]) -> Int {
   require @length is not none
+
+  claim result == @first_row(case).index
 
   @find_row(case, 0) else panic("the plan gives this case")
 }
