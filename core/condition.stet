@@ -3,7 +3,7 @@
 part verdicts
 
 import ./fact { Fact, Known, fits, recall }
-import ./pattern { Pattern }
+import ./pattern { Pattern, separates }
 import ./setting { Setting, lookup, value_of }
 import ./value { Value }
 
@@ -82,6 +82,12 @@ pub fn Condition.looks_at(self, names: Set<Text>) -> Bool {
 // numbers of a range apart unless one of these is from one to the other. Returns none if it has a
 // test that can, which is a `$` or a range with a step.
 pub fn Condition.thresholds(self, name: Str) -> List<i128>? {
+  claim every a: [Setting] {
+    every b: [Setting] {
+      if result is some(ranks) and are_alike(a, b, name, ranks) { @is_met(a) == @is_met(b) }
+    }
+  }
+
   match self {
     :one_of(own, pattern) | :none_of(own, pattern) if own == name => pattern.thresholds()
     :compare(own, _, :constant(:number(bound))) if own == name => [bound.rank]
@@ -90,7 +96,18 @@ pub fn Condition.thresholds(self, name: Str) -> List<i128>? {
     :negation(inner) => inner.thresholds(name)
     :all(parts) | :any(parts) => {
       var ranks = List<i128>()
-      for part in parts { ranks.append(try part.thresholds(name)) }
+      for at, part in parts {
+        invariant every a: [Setting] {
+          every b: [Setting] {
+            if are_alike(a, b, name, ranks) {
+              every done in parts[..at] { done.is_met(a) == done.is_met(b) }
+            }
+          }
+        }
+
+        ranks.append(try part.thresholds(name))
+      }
+
       ranks
     }
   }
@@ -148,6 +165,14 @@ pub spec fn Condition.mentions(self, name: Text) -> Bool {
     :negation(inner) => inner.mentions(name)
     :all(parts) | :any(parts) => any part in parts { part.mentions(name) }
   }
+}
+
+// The two differ only in this setting, whose values none of the thresholds separates.
+spec fn are_alike(a: [Setting], b: [Setting], name: Text, thresholds: [i128]) -> Bool {
+  (every other: Text { other == name or value_of(a, other) == value_of(b, other) })
+    and value_of(a, name) is some(x)
+    and value_of(b, name) is some(y)
+    and not separates(thresholds, x, y)
 }
 
 pub spec fn any_is_met(parts: [Part], settings: [Setting]) -> Bool {

@@ -1,7 +1,7 @@
 // What comes after the sign of an `=` or `!=` test, such as `auto,0.5..2,10..100 by 10`.
 
 import ./range { Interval, Rungs }
-import ./value { Value }
+import ./value { Value, looks_like_version }
 import ./values { Values }
 
 // A range with no step is an interval here. The other items make a list, if there are any.
@@ -37,9 +37,14 @@ pub fn Pattern.verdict(self, ranks: Rungs) -> Bool? {
 // Returns the ranks of its numbers and of its intervals' ends, or none if it has a range with a
 // step.
 pub fn Pattern.thresholds(self) -> List<i128>? {
-  var ranks = if @listed is some(values) { try values.ranks() } else { List<i128>() }
-  for interval in @intervals { ranks.extend([interval.low.rank, interval.high.rank]) }
-  ranks
+  claim every a: Value {
+    every b: Value {
+      if result is some(ranks) and not separates(ranks, a, b) { @matches(a) == @matches(b) }
+    }
+  }
+
+  singles = if @listed is some(values) { try values.ranks() } else { List<i128>() }
+  singles + @intervals.map(each => each.low.rank) + @intervals.map(each => each.high.rank)
 }
 
 // Returns the pattern without the items that are sure to match no number with one of these ranks.
@@ -51,4 +56,13 @@ pub fn Pattern.within(self, ranks: Rungs) -> Pattern {
 
   intervals = @intervals.filter(each => ranks.has_between(each.low.rank, each.high.rank))
   Pattern { listed: Values.of(items), intervals }
+}
+
+// It's false only of two numbers that could be a range's, with no threshold from one to the other.
+pub spec fn separates(thresholds: [i128], a: Value, b: Value) -> Bool {
+  :number(x) = a else return true
+  :number(y) = b else return true
+  looks_like_version(x.spelling)
+    or looks_like_version(y.spelling)
+    or any rank in thresholds { min(x.rank, y.rank) <= rank <= max(x.rank, y.rank) }
 }

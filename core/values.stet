@@ -5,7 +5,7 @@ part values_rules
 import decimal { Unbounded }
 import ./fact { Known }
 import ./range { Count, Interval, Range, Rungs }
-import ./value { Number, Value }
+import ./value { Number, Value, looks_like_version }
 
 pub type Item = single(Value) | range(Range)
 
@@ -170,7 +170,13 @@ pub fn Values.items(self) -> List<Item> { @runs.map(run => run.item) }
 
 // Returns the ranks of the list's amounts, or none if it has a range.
 pub fn Values.ranks(self) -> List<i128>? {
-  if @ranges.is_empty() { @ranks_of_singles.values() } else { none }
+  claim every number: Number {
+    if result is some(ranks) and @has_match(:number(number)) {
+      ranks.has(number.rank) or looks_like_version(number.spelling)
+    }
+  }
+
+  if @ranks_of_ranges.is_empty() { @ranks_of_singles.values() } else { none }
 }
 
 // Returns the indexes at which an item starts, or a range reaches or leaves one of these ranks.
