@@ -3,6 +3,7 @@
 // first cases, after a number of tries that has nothing to do with its size.
 
 import random { Rng }
+import sweep
 import /core/cursor { Cursor }
 import /core/parser
 
@@ -119,4 +120,20 @@ test "a huge sweep starts as a small one does, and as soon" (seed: u64) {
   text = drafted(seed, huge)
   expected = start(drafted(seed, small), small) else panic("a small sweep is soon over")
   expect (text, start(text, huge)) == (text, some(expected))
+}
+
+test "its first cases can be fetched and shared as soon as a walk gets to them" (seed: u64) {
+  text = drafted(seed, 1_000_000_000_000)
+  experiment = sweep.parse(text, look_ahead: 0)
+  var cases = experiment.cases(), share = experiment.share(2, 3)
+  for number in 1..=8 {
+    case = cases.next() else {
+      expect (text, experiment.count()) == (text, number - 1)
+      return
+    }
+
+    expect (text, experiment.case(number)) == (text, case)
+    expect (text, experiment.case_labeled(case.label)) == (text, case)
+    if number % 3 == 2 { expect (text, share.next()) == (text, some(case)) }
+  }
 }

@@ -1,0 +1,35 @@
+// Counts, fetches and shares the cases of the largest sweeps, in a built program.
+
+import sweep
+
+const last = Int.max_value()
+
+type Mismatch { found: Int, expected: Int }
+
+fn check(found: Int, expected: Int) {
+  if found != expected { fail Mismatch { found, expected } }
+}
+
+// The last case has to be the same by its number, by its label and at the end of a share.
+fn check_end(text: Str, count: Int) {
+  experiment = sweep.parse(text)
+  check(experiment.count(), count)
+  check(experiment.case_labeled(experiment.case(count).label).number, count)
+  check(experiment.share(1, count - 1).last()?.number else 0, count)
+}
+
+fn main() {
+  check_end("n=1..{last}", last)
+  check_end(
+    "x=1..1e4 * a=1..1000 * y=1..1e4 * b=1..1000 * z=1..1e4 except a>=$b",
+    4995 * 10.pow(14),
+  )
+  check_end(List.filled_by(62, i => "x{i}=0,1").join(" * "), 1 << 62)
+
+  holes = List.filled_by(20_000, i => "{1000 * i + 1}..{1000 * i + 10}")
+  for separator in [",", " or n="] {
+    check_end("n=1..{last} except n={holes.join(separator)}", last - 200_000)
+  }
+
+  check(sweep.parse("a=1..1e18 * b=1..1e18").share(1, 10.pow(13)).count(), 922_338)
+}
