@@ -64,10 +64,85 @@ To find any other such setting, `parse` tries up to 100,000 combinations, or as 
 |-|-|
 | `sweep.parse(text)` | Returns a Sweep, or fails with a ParseError that has a `message`, a `line` and a `column` |
 | `experiment.cases()` | Returns an iterator, for a `for` loop or for `next()`, `count()` and `list()` |
+| `experiment.count()` | Returns how many cases there are, after exclusions and repeats. It may be 0 |
+| `experiment.case(number)` | Returns the case that has this number |
+| `experiment.case_labeled(label)` | Returns the case that has this label, written exactly as the sweep gives it, `default` included |
+| `experiment.share(worker, workers)` | Returns an iterator over one worker's cases. Worker K of W gets the numbers K, K+W, K+2W and so on, and may get none |
+| `experiment.cases_from(start)`, `experiment.share(worker, workers, start)` | Returns an iterator over just those cases whose numbers are `start` or higher. There may be none |
 | `case.number`, `case.label` | Its number, counted from 1, and its label |
 | `case.settings` | All its settings, each with a `name` and a `value` |
 | `case.int(name)`, `float`, `bool`, `text` | Returns a setting, or fails with a SettingError if it's missing or isn't of that type. `text` takes any type |
 | `case.get(name)` | Returns a Value, which is `:number`, `:bool` or `:text`, or none if the case doesn't have it |
+
+However you reach a case, it has the number, label and settings that `cases()` gives it. The calls that count, fetch, share or resume may fail with a CaseError:
+
+| Failure | When |
+|-|-|
+| `:number_below_one(number)` | A case's number is below 1 |
+| `:past_the_end(number, count)` | It's past the last case |
+| `:unknown_label(label)` | No case has this label |
+| `:no_such_worker(worker, workers)` | The worker isn't from 1 to `workers` |
+| `:start_below_one(start)` | A start is below 1 |
+| `:too_large` | The count, or the number of the case with this label, is above the limit |
+
+**The largest case number is 2^63 − 1,** which is 9,223,372,036,854,775,807. The earlier cases of a larger sweep can still be fetched and shared, and a share or a resumed walk ends with the last number that fits.
+
+## A job array
+Tell the scheduler the count, and give each job its number. If there are too many cases for that, give each job a share. This program is demo/job.stet:
+
+```stet
+// Prints the count, or runs the case with a number or a label, or runs one worker's share.
+import local/sweep { Case }
+
+// Every worker needs this same text.
+const text = "opt=sgd,adam * seed=1..3 * momentum=0,0.9 if opt=sgd"
+
+fn run(case: Case) { Console.print("{case.number}. {case.label}") }
+
+fn main() -> u8 {
+  experiment = sweep.parse(text)
+  arguments = Env.args()
+  match arguments.map(argument => argument.to_int()) {
+    [] => Console.print("{experiment.count()}")
+    [some(number)] => run(experiment.case(number))
+    [none] => run(experiment.case_labeled(arguments[0].utf8_lossy()))
+    [some(worker), some(workers), some(start)] => for case in experiment.share(
+      worker, workers, start,
+    ) {
+      run(case)
+    }
+    else => {
+      Log.line("give nothing, a number, a label, or WORKER WORKERS START")
+      return 2
+    }
+  }
+
+  0
+}
+```
+```sh
+stet build demo/job.stet -o tmp/job
+for number in $(seq "$(tmp/job)"); do tmp/job "$number"; done  # One job for each case.
+tmp/job 'opt=adam seed=2'  # A failure, run again from the label in its log.
+tmp/job 2 3 4              # Worker 2 of 3, resuming from case 4.
+```
+```text
+1. opt=sgd seed=1 momentum=0
+2. opt=sgd seed=1 momentum=0.9
+3. opt=sgd seed=2 momentum=0
+4. opt=sgd seed=2 momentum=0.9
+5. opt=sgd seed=3 momentum=0
+6. opt=sgd seed=3 momentum=0.9
+7. opt=adam seed=1
+8. opt=adam seed=2
+9. opt=adam seed=3
+8. opt=adam seed=2
+5. opt=sgd seed=3 momentum=0
+8. opt=adam seed=2
+```
+A scheduler takes the loop's place, as in `sbatch --array=1-"$(tmp/job)" --wrap 'tmp/job $SLURM_ARRAY_TASK_ID'`.
+
+**Editing the text can renumber the cases, so all workers need the same text.** So does a run that's resumed. Even one more seed here would move every case of `opt=adam`. An edit or another `look_ahead` can change the labels too.
 
 ## Size
 Cases are made one at a time and aren't remembered, so `a=1..1e18 * b=1..1e18` starts at once. The demo printed a million cases of five settings in about a second and under 15 MB.
@@ -89,8 +164,25 @@ These are still tried value by value, at some millions a second:
 
 Long texts take longer too. Each case is checked against the earlier parts of a `+`, the earlier ranges of a list, and the earlier rows of a pair whose lists all repeat their values. That time grows with the square of their number. A chain of 10,000 parts took from 1 to 25 seconds, a list of 5,000 ranges took 2, and ten paired lists of 20,000 values took 5.
 
+### Counting, fetching, sharing and resuming
+These add next to nothing to the time, however long they are, however many there are, and wherever they are in the cross:
+- A list that's crossed with the rest of the sweep, repeats no value, and is tested by no condition. So too a pair that no condition tests, if one of its sides is a list that repeats no value.
+- Such a list, if it's tested only by exclusions that name just its setting, with single values, bounds or ranges with no `by`.
+
+So `opt=sgd,adam * seed=1..1e9 * momentum=0,0.9 if opt=sgd except seed=13` is counted at once, and any of its cases is fetched at once.
+
+Such tests may also decide what follows a crossed range, as they do in an `if`, in one side of a `+`, or in an exclusion that names other settings too. Then the range takes one try for each stretch between the numbers in those tests, and several such ranges multiply their stretches.
+
+The rest is tried one by one, in every combination, and isn't held in memory:
+- A list that's tested with a `$`, or by a range with a `by`. Counting `a=1..1000 * b=1..1000 except a>=$b` took 0.2 seconds.
+- A list that repeats a value, or a pair whose sides all do.
+- The lists inside a `+`, an `if` or an `else`. So `seed=1..1e9 * (a=1 + b=1)` is quick, and `seed=1..1e9 * a=1 + seed=1..1e9 * b=1` isn't.
+- A pair with a `*` or a `+` inside it, if a condition tests a setting of that side.
+
+Even then, these calls pass over what a walk passes over, and go no further than the case that you asked for. So reaching a case never takes much longer than walking to it, nor a whole share than a whole walk. Each call first goes through the sweep's lists and conditions, which took 0.2 seconds for 20,000 exclusions, and 0.5 for a list of 5,000 interleaved ranges. For many cases, use one iterator.
+
 ## What's proved
-These hold for every sweep, as the parser has read it. proved.stet states those that are about a whole run.
+These hold for every sweep, as the parser has read it, and for the iterator that `cases()` returns. proved.stet states those that are about a whole run.
 - The two sides of a pair are equally long, and the pair is as long as each of them. Each case takes the same position from both.
 - A range has every step that doesn't pass its end, and no other.
 - No case has two settings of the same name.
@@ -100,6 +192,10 @@ These hold for every sweep, as the parser has read it. proved.stet states those 
 - Cases are numbered consecutively from 1. They come in the order of their lists, with the last changing fastest and the left of a `+` first, and a repeated case comes in its first place.
 - No two cases have the same label, whatever their names and values are, and whatever `look_ahead` is. A label has each of its case's settings that varies.
 
+These hold for shares and resumed walks:
+- Each number up to 2^63 − 1 is dealt to exactly one of the workers, in turn. A share gives its numbers from the start on, in order, and skips none until it ends. That it ends only after the sweep's last case is just tested.
+- They're refused if the worker isn't from 1 to `workers` or the start is below 1, and never otherwise.
+
 `parse` comes to an end for any text, its look-ahead included. The compiler also checks that parsing and making cases use no clock, randomness or other outside input, so the same text always gives the same cases in the same order.
 
 The proofs are about calls that return. They take it as given whether a value matches a condition's list, or is less than another.
@@ -108,10 +204,11 @@ The proofs are about calls that return. They take it as given whether a value ma
 - Reading the text: its operators, its values, and which mistakes are refused, likely typos and bounds on versions included.
 - Comparing values in a condition, versions and ranges included, and how a range's numbers are read and spelled.
 - That a label leaves out the settings that don't vary, and the order of those that it has.
-- That the iterator always answers, and how soon.
+- That the count is a walk's, and that a case which is fetched, shared or resumed is the one that a walk gives that number. So too when counting and fetching fail, and reading a label.
+- That the iterators and the other calls always answer, and how soon.
 - `case.int`, `float`, `bool` and `text`.
 
-Thousands of generated sweeps are compared with a plain model in tests/model.tests. They use every operator and kind of value, mostly without needless parentheses. tests/tries.tests checks that generated crosses skip what their exclusions rule out, and tests/scale.tests that generated sweeps start as soon with huge ranges as with short ones. test/million.sh runs a million cases through the demo. Memory was measured by hand.
+Thousands of generated sweeps are compared with a plain model in tests/model.tests. They use every operator and kind of value, mostly without needless parentheses. tests/tries.tests checks that generated crosses skip what their exclusions rule out, and tests/scale.tests that generated sweeps start as soon with huge ranges as with short ones. The model's sweeps, and the crosses of tests/seeking.tests, are also counted, fetched and shared, and compared with a walk. test/million.sh runs a million cases through the demo, test/huge.stet reaches the last cases of the largest sweeps, and test/job_array.sh runs the job array above. Memory was measured by hand.
 
 ## What's checked at run time
 These would panic if they failed:

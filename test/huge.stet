@@ -4,7 +4,7 @@ import sweep
 
 const last = Int.max_value()
 
-type Mismatch { found: Int, expected: Int }
+data Mismatch { found: Int, expected: Int }
 
 fn check(found: Int, expected: Int) {
   if found != expected { fail Mismatch { found, expected } }
