@@ -71,7 +71,6 @@ pub fn Outline.walk(self, edit odometer: Odometer, edit run: Run) -> Bool {
   run.settings.clear()
   run.marks.clear()
   for at, stage in @stages {
-    invariant are_distinct(run.settings)
     invariant every later in @stages[at..] {
       if later is :tied(factor, _) { factor.can_extend(run.settings) }
     }

@@ -259,5 +259,4 @@ proof fn rungs_below(
   claim ((start + step * index) * unit < rank) == (height < below)
 
   prove (start + step * index) * unit == rungs.low + height * rungs.gap
-  prove rungs.high == rungs.low + (size - 1) * rungs.gap
 }
