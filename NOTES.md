@@ -1,7 +1,8 @@
 # Notes
 
 ## Open questions
-- **Does the promise of speed cover an exclusion that's inside one side of a `+`?** In `seed=1..1e9 * ((k=1 except seed=13) + k=2)` it names just `seed`, but decides what follows a seed, and not whether that seed is kept. Such a range takes one try for each stretch between the numbers that it's tested against, so its length doesn't matter. But several of them multiply their stretches, so dozens are slow. No method is quick for all such sweeps, since they can state any counting problem in logic.
+- **Should a folder label keep combining marks?** The ticket keeps "letters and digits, in any script", and allows nothing else. Unicode counts the vowel signs of Hindi or Thai, and an accent that's typed apart from its letter, as marks and not as letters. So today each becomes a `_`.
+- **Should folder labels that differ only in case be told apart?** `mode=a` and `mode=A` are two labels, as the ticket's form asks, but one folder on a disk that ignores case. Today neither gets a number.
 
 ## Rules that must always hold
 1. Lists that I pair are equally long, or I'm told that they aren't. None is cut to fit.
@@ -9,15 +10,19 @@
 3. I never get a case that I excluded, and a conditional setting is there only when its condition holds.
 4. I get every other case that I described.
 5. The same text always gives me the same cases, in the same order.
-6. No two cases have the same label, and a label has just the settings that vary. The one exception is a setting that only conditions keep from varying: it stays in the labels if finding that out takes more than `look_ahead` tries. That never goes for a crossed list that's left with one value by exclusions that name only its setting (README.md, Labels).
+6. No two cases have the same label, whether it's an ordinary one or a folder label, and a label has just the settings that vary. The one exception is a setting that only conditions keep from varying: it stays in the labels if finding that out takes more than `look_ahead` tries. That never goes for a crossed list that's left with one value by exclusions that name only its setting (README.md, Labels).
 7. I can start on a huge sweep without waiting for all its cases, or holding them in memory. An exclusion doesn't make me wait for the lists that come after the settings it names. Nor do I wait for a stretch of a range that a bound, or a range with no `by`, excludes by itself, or for a sweep that's crossed with a list that has nothing left. Harder conditions and repeated values may be tried one by one (README.md, Size).
 8. Passing over excluded values never changes which cases I get, their order or their numbers.
 9. Between them, the shares of any number of workers have every case exactly once.
 10. However I reach a case, it has the same number, label and settings, and the count is how many cases a walk gives.
 11. A count or a case's number is never cut or wrapped. Past 2^63 − 1 it fails as too large, and a share or a resumed walk ends.
-12. Reaching a case never takes much longer than walking to it, nor a whole share than a whole walk. A crossed list that repeats no value adds next to nothing, if no condition tests it, or only its own plain exclusions do (README.md, Size).
+12. Reaching a case never takes much longer than walking to it, nor a whole share than a whole walk. A crossed list that repeats no value adds next to nothing, if no condition tests it, or only its own plain exclusions do (README.md, Size). That promise doesn't cover an exclusion that decides what follows a range, as in `seed=1..1e9 * ((k=1 except seed=13) + k=2)`.
+13. A folder label has from 1 to 100 bytes, and nothing but letters, digits and `_ - . + = ,`.
+14. Asking for folder labels changes no case's number or settings. They're then the sweep's only labels, however I reach a case, and each one fetches its own case.
 
 ## Other rules
+- Rule 6 outranks the form of a folder label. Where cases would share one, the first keeps it, and the others end in their numbers, as every shortened label does. A case that's excluded, or that only has a value like another's, causes no number.
+- If such cases have different names, as `a/b=1 + a_b=1` do, the label goes to the names that were written first, even if their case comes later.
 - `parse` never gives up on a crossed list that its own exclusions may leave with one value, since steady labels are worth that rare wait. So it tries every value of `n=1..1e9 except n=2..1e9 by 2 or n=3..1e9 by 2` before the first case.
 - A later start is a case's number in the whole sweep, and not a position in a share.
 - If both a worker and a start are wrong, the worker is reported.
