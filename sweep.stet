@@ -111,12 +111,10 @@ pub fn Sweep.case(self, number: Int) -> Case fails CaseError uses nothing {
 
 // Returns the case that has this label, written exactly as the sweep gives it.
 pub fn Sweep.case_labeled(self, label: Str) -> Case fails CaseError uses nothing {
-  var seeker = Seeker.new(@plan)
-  if not seeker.seek(0) { fail CaseError.unknown_label(label) }
-
-  settings =
-    @labeler.settings_for(label, seeker.settings()) else fail CaseError.unknown_label(label)
+  settings = @labeler.settings_for(label) else fail CaseError.unknown_label(label)
   if not @plan.gives(settings) { fail CaseError.unknown_label(label) }
+
+  var seeker = Seeker.new(@plan)
   if not seeker.seek_case(settings) { fail CaseError.too_large }
   @labeled(seeker.passed + 1, seeker.settings())
 }

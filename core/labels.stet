@@ -8,34 +8,40 @@ import ./cursor { Cursor }
 import ./plan { Plan }
 import ./setting { Setting, are_distinct, are_same, lookup, value_of }
 import ./tokens { read_name, read_value }
-import ./value { mark_is_clear, notation_is_clear }
+import ./value { Value, mark_is_clear, notation_is_clear }
 
 // This can't be mistaken for any other label, since it has no equals sign.
 const bare_label = "default"
 
-// The names are in the order they were first written, which is their order in every label.
-pub type Labeler { varying: Set<Text> }
+// The names are in the order they were first written, which is their order in every label. Every
+// case also has the fixed settings, which labels leave out.
+pub type Labeler { pub readonly varying: Set<Text>, pub readonly fixed: List<Setting> }
   claim every name in @varying { not name.has('=') }
 
 pub fn Labeler.new(plan: Plan, look_ahead: Size) -> Labeler {
   claim result.suits(plan)
 
-  Labeler { varying: plan.names.difference(fixed_names(plan, look_ahead)) }
+  fixed = fixed_values(plan, look_ahead)
+  Labeler {
+    varying: plan.names.difference(Set.of(fixed.keys())),
+    fixed: fixed.map((name, value) => Setting { name, value }),
+  }
 }
 
 // Returns the settings that have the same value in every case. Some are fixed by their lists, or by
 // their own exclusions. Only the cases themselves show any others. So this gives up on those after
 // `look_ahead` combinations, which may leave a label longer than it has to be, but never ambiguous.
-fn fixed_names(plan: Plan, look_ahead: Size) -> Set<Text> {
-  claim every name in result { is_fixed(plan, name) }
+fn fixed_values(plan: Plan, look_ahead: Size) -> Map<Text, Value> {
+  claim every name, _ in result { is_fixed(plan, name) }
 
-  fixed_by_lists = Set.of(plan.fixed_settings().keys())
-  if not plan.has_conditions() { return fixed_by_lists }
+  var fixed = plan.fixed_settings()
+  if not plan.has_conditions() { return fixed }
 
-  known = fixed_by_lists.union(Set.of(plan.narrowed_settings().map(setting => setting.name)))
+  for setting in plan.narrowed_settings() { fixed[setting.name] = setting.value }
   pared = plan.without_free_lists()
-  common = common_settings(pared, look_ahead, known) else return known
-  known.union(Set.of(common.map(setting => setting.name)))
+  common = common_settings(pared, look_ahead, Set.of(fixed.keys())) else return fixed
+  for setting in common { fixed[setting.name] = setting.value }
+  fixed
 }
 
 // Returns the settings that all the cases have. It gives up if that takes too many tries, or once
@@ -93,9 +99,9 @@ pub fn Labeler.label(self, settings: [Setting]) -> Text {
 }
 
 // Returns the settings that a case with this label would have, or none if no label is written that
-// way. Any of the sweep's cases shows the settings that labels leave out.
-pub fn Labeler.settings_for(self, label: Str, any_case: [Setting]) -> List<Setting>? {
-  var settings = any_case.filter(setting => not @varying.has(setting.name))
+// way.
+pub fn Labeler.settings_for(self, label: Str) -> List<Setting>? {
+  var settings = @fixed
   if label != bare_label {
     settings += read_parts(label) catch _ { return none }
   }
