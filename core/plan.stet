@@ -1,15 +1,17 @@
 // A sweep as a tree. The functions that build one refuse any that could give a bad case.
 
-part dead_ends, exclusions, factors, fixed, lemmas, listing, repeats, rows, rules, skips, stretches
-part walk, walk_lemmas
+part dead_ends, exclusions, factors, fixed, lemmas, listing, lookalikes, repeats, rows, rules, skips
+part stretches, walk, walk_lemmas
 
+import ./blur { blur_value }
 import ./condition { Condition, Part, any_is_met, any_mentions, only_mentions_matter }
 import ./fact { Fact, fits }
 import ./odometer { Block, Choice, Odometer, Route, forks, options_fork, stay_forked }
 import ./range { Count }
 import ./setting { Setting, agree_on, are_distinct, are_same, lookup, value_of }
+import ./trail { Trail }
 import ./value { Number, Value }
-import ./values { Values }
+import ./values { Item, Values }
 
 pub type Plan {
   shape: Shape,

@@ -1,0 +1,131 @@
+// Finding a case from how its settings look in a folder label, where several cases may look alike.
+
+part of plan
+
+// One of a case's settings: its blurred value, and the names that it may have, in the plan's order.
+pub data Clue { names: List<Text>, look: Value }
+
+// Returns the plan with its values blurred and its conditions left out. Each list keeps its rows,
+// and a range looks like itself, so the rows that have some look can be found at once.
+pub fn Plan.blurred(self) -> Plan {
+  claim every name in result.names { @names.has(name) }
+  claim every name: Text { not result.tested.has(name) }
+
+  match @shape {
+    :nothing => self
+    :axis(name, values) => {
+      items = values.items().map(item => match item {
+        :single(value) => Item.single(blur_value(value))
+        :range(_) => item
+      })
+
+      Plan.axis(name, Values.of(items) else panic("the list is as long as it was"))
+    }
+    :cross(left, right) => crossed(left.blurred(), right.blurred())
+    :pair(left, right) => Plan.pair(left.blurred(), right.blurred()) catch _ {
+      panic("the sides are as long as they were")
+    }
+    :chain(left, right) | :choice(_, left, right) => Plan.chain(left.blurred(), right.blurred())
+    :except(inner, _) => inner.blurred()
+  }
+}
+
+// Returns the first case that has one setting for each clue, in the order that their names were
+// first written, and otherwise just the `known` ones, which are blurred too. If the clues leave a
+// choice of names, the earlier names come first.
+pub fn Plan.first_like(self, blurred: Plan, clues: [Clue], known: [Setting]) -> List<Setting>? {
+  var search = Search { clues, trail: Trail.new() }
+  loop {
+    search.looks = copy known
+    if search.choose_names(@names) and search.follow(self, blurred) { return take search.settings }
+    if not search.trail.back_up() { return none }
+    search.settings.clear()
+    search.depths.clear()
+  }
+}
+
+// A run first chooses a name for each clue, which gives it the `looks` that a case has to have.
+// Then it chooses branches and rows. `depths` says which choice gave each of the settings.
+type Search {
+  clues: [Clue],
+  trail: Trail,
+  looks: List<Setting> = [],
+  settings: List<Setting> = [],
+  depths: List<Int> = [],
+}
+
+fn Search.choose_names(edit self, order: Set<Text>) -> Bool {
+  var previous = -1
+  for depth, clue in @clues {
+    option = @trail.choose(start => {
+      start + try clue.names[start..].find_where(name => place_in(order, name) > previous)
+    }) else {
+      if clue.names.any(name => place_in(order, name) <= previous) { @trail.blame(depth - 1) }
+      return false
+    }
+
+    previous = place_in(order, clue.names[option])
+    @looks.push(Setting { name: clue.names[option], value: clue.look })
+  }
+
+  true
+}
+
+fn place_in(order: Set<Text>, name: Text) -> Int {
+  order.position(name) else panic("a clue has only the plan's names")
+}
+
+// Adds the plan's settings, as a walk would, and returns whether they can be part of the case.
+fn Search.follow(edit self, plan: Plan, blurred: Plan) -> Bool {
+  depth = @trail.made
+  match (plan.shape, blurred.shape) {
+    (:nothing, _) => true
+    (:axis(_, _), :axis(_, _)) | (:pair(_, _), :pair(_, _)) => {
+      row = @trail.choose(start => blurred.find_row(@looks, start)) else return @blame(plan.names)
+      @settings.append(plan.row(row))
+      @depths.grow_to(@settings.size, depth)
+      true
+    }
+    (:cross(left, right), :cross(blurred_left, blurred_right)) =>
+      @follow(left, blurred_left) and @follow(right, blurred_right)
+    (:chain(left, right), :chain(blurred_left, blurred_right)) => {
+      side = @trail.choose(start => {
+        if start == 0 and blurred.gives_by(blurred_left, @looks) { return 0 }
+        if start <= 1 and blurred.gives_by(blurred_right, @looks) { 1 } else { none }
+      }) else return @blame(plan.names)
+
+      is_found = if side == 0 { @follow(left, blurred_left) } else { @follow(right, blurred_right) }
+      if not is_found { @trail.blame(depth) }
+      is_found
+    }
+    (:except(inner, condition), _) =>
+      @follow(inner, blurred) and (not condition.holds(@settings) or @blame(condition.names()))
+    (:choice(condition, then, otherwise), :chain(blurred_then, blurred_otherwise)) => {
+      is_found = if condition.holds(@settings) {
+        @follow_branch(plan, then, blurred_then)
+      } else {
+        @follow_branch(plan, otherwise, blurred_otherwise)
+      }
+
+      is_found or @blame(condition.names())
+    }
+    else => panic("a blurred plan keeps its shape")
+  }
+}
+
+fn Search.follow_branch(edit self, choice: Plan, branch: Plan, blurred: Plan) -> Bool {
+  if choice.stays_within(branch, @looks) { @follow(branch, blurred) } else { @blame(choice.names) }
+}
+
+// Blames a dead end on the choices that decided what these settings are. Always returns false.
+fn Search.blame(edit self, names: Set<Text>) -> Bool {
+  for depth, clue in @clues {
+    if clue.names.any(name => names.has(name)) { @trail.blame(depth) }
+  }
+
+  for at, setting in @settings {
+    if names.has(setting.name) { @trail.blame(@depths[at]) }
+  }
+
+  false
+}

@@ -1,0 +1,40 @@
+// Finding a case from how its settings look.
+
+import /core/parser
+import /core/plan { Clue }
+import /core/value { Value }
+
+// Each clue is written with the names that it may have, as in "a/b|a_b=1".
+fn first_like(text: Str, clues: [Str]) -> Text {
+  whole = parser.parse(text)
+  read_clues = clues.map(clue => {
+    (names, look) = clue.cut('=')
+    Clue { names: names.split('|').map(name => "{name}"), look: Value.of_word(look else "") }
+  })
+
+  case = whole.first_like(whole.blurred(), read_clues, []) else return "none"
+  case.map(setting => "{setting.name}={setting.value.notation()}").join(" ")
+}
+
+test "the first case with a look is found" {
+  expect first_like(`a=x,"x y",x_y * b=1..1e18`, ["a=x_y", "b=7"]) == `a="x y" b=7`
+  expect first_like(`a="7",1..9`, ["a=7"]) == `a="7"`
+  expect first_like(`a=1..9,"7"`, ["a=7"]) == "a=7"
+  expect first_like("a=1..9", ["a=7.0"]) == "none"
+}
+
+test "it has to be one of the plan's cases" {
+  expect first_like(`a="x y",x_y * b=1,2 except a="x y" and b=1`, ["a=x_y", "b=1"]) == "a=x_y b=1"
+  expect first_like(`a="x y",x_y & b=1,2`, ["a=x_y", "b=2"]) == "a=x_y b=2"
+  expect first_like(`a="1",1 * b=2 if a="1"`, ["a=1"]) == "a=1"
+  expect first_like(`a="1",1 * b=2 if a=1`, ["a=1", "b=2"]) == "a=1 b=2"
+  expect first_like(`a=1,2 * ((b="1" except a=1) + b=1)`, ["a=1", "b=1"]) == "a=1 b=1"
+  expect first_like("a=1 + b=1", ["a=1", "b=1"]) == "none"
+}
+
+test "a clue takes whichever name fits, in the order that they were written" {
+  expect first_like("a/b=1 + a_b=2", ["a/b|a_b=2"]) == "a_b=2"
+  expect first_like("a/b=1,2 * a_b=1,2", ["a/b|a_b=2", "a/b|a_b=1"]) == "a/b=2 a_b=1"
+  expect first_like("a/b=1 * c=1 + c=1 * a_b=1", ["c=1", "a/b|a_b=1"]) == "c=1 a_b=1"
+  expect first_like("a=1 * b=1", ["b=1", "a=1"]) == "none"
+}
