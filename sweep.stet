@@ -4,6 +4,7 @@ pub module
 
 import scan
 import ./core/cursor { Cursor }
+import ./core/folders { Address, FolderLabeler }
 import ./core/hand { Hand, dealt_to }
 import ./core/labels { Labeler }
 import ./core/odometer { precedes }
@@ -24,7 +25,11 @@ pub type Setting = setting.Setting
 pub type ParseError = scan.ParseError
 
 // A description of some cases. It's cheap to copy.
-pub type Sweep { internal readonly plan: Frozen<Plan>, internal readonly labeler: Frozen<Labeler> }
+pub type Sweep {
+  internal readonly plan: Frozen<Plan>,
+  internal readonly labeler: Frozen<Labeler>,
+  internal readonly folders: Frozen<FolderLabeler>?,  // It's none unless they were asked for.
+}
   claim @labeler.suits(@plan)
 
 // Reads a sweep. Every mistake in it is reported here, before there are any cases.
@@ -32,12 +37,16 @@ pub type Sweep { internal readonly plan: Frozen<Plan>, internal readonly labeler
 // Conditions can leave a setting with just one value. If it's a crossed list and its own exclusions
 // do that, it's always kept out of the labels. To find any other, this tries up to `look_ahead`
 // combinations. If the sweep has more, the setting stays in.
-pub fn parse(text: Str, look_ahead: Size = 100_000) -> Sweep fails ParseError uses nothing {
+//
+// With `folder_labels`, the sweep's labels can all name a folder, as in `size=2,mode=a`.
+pub fn parse(text: Str, look_ahead: Size = 100_000, folder_labels: Bool = false) -> Sweep
+    fails ParseError uses nothing {
   claim terminates
 
-  root = parser.parse(text)
+  root = Frozen.of(parser.parse(text))
   labeler = Labeler.new(root, look_ahead)
-  Sweep { plan: Frozen.of(root), labeler: Frozen.of(labeler) }
+  folders = if folder_labels { some(Frozen.of(FolderLabeler.new(root, labeler))) } else { none }
+  Sweep { plan: root, labeler: Frozen.of(labeler), folders }
 }
 
 // Returns an iterator over the cases, which makes each one only when it's asked for.
@@ -64,7 +73,7 @@ pub Cases is Iterator {
       every setting in case.settings { (old @sweep).plan.names.has(setting.name) }
     }
 
-    claim if result is some(case) { @sweep.labeler.is_label(case.label, case.settings) }
+    claim if result is some(case) { @sweep.has_labeled(case) }
     claim if result is some(case) { case.number == old @yielded + 1 and @yielded == case.number }
 
     // No case is repeated or skipped, they come in order, and it stops only when none is left.
@@ -85,7 +94,7 @@ pub Cases is Iterator {
 
       settings = @cursor.step(@sweep.plan) else continue
       @yielded += 1
-      return Case { number: @yielded, label: @sweep.labeler.label(settings), settings }
+      return @sweep.labeled(@yielded, settings)
     }
 
     none
@@ -100,7 +109,7 @@ pub fn Sweep.count(self) -> Int fails CaseError uses nothing {
 // Returns the case that has this number.
 pub fn Sweep.case(self, number: Int) -> Case fails CaseError uses nothing {
   claim if succeeds { result.number == number >= 1 }
-  claim if succeeds { @labeler.is_label(result.label, result.settings) }
+  claim if succeeds { @has_labeled(result) }
 
   if number < 1 { fail CaseError.number_below_one(number) }
 
@@ -111,12 +120,25 @@ pub fn Sweep.case(self, number: Int) -> Case fails CaseError uses nothing {
 
 // Returns the case that has this label, written exactly as the sweep gives it.
 pub fn Sweep.case_labeled(self, label: Str) -> Case fails CaseError uses nothing {
-  settings = @labeler.settings_for(label) else fail CaseError.unknown_label(label)
-  if not @plan.gives(settings) { fail CaseError.unknown_label(label) }
+  address = @address_of(label) else fail CaseError.unknown_label(label)
+  case = match address {
+    :number(number) => @case(number) catch _ { fail CaseError.unknown_label(label) }
+    :settings(settings) => {
+      var seeker = Seeker.new(@plan)
+      if not seeker.seek_case(settings) { fail CaseError.too_large }
+      @labeled(seeker.passed + 1, seeker.settings())
+    }
+  }
 
-  var seeker = Seeker.new(@plan)
-  if not seeker.seek_case(settings) { fail CaseError.too_large }
-  @labeled(seeker.passed + 1, seeker.settings())
+  if case.label != label { fail CaseError.unknown_label(label) }
+  case
+}
+
+fn Sweep.address_of(self, label: Str) -> Address? {
+  if @folders is some(folders) { return folders.address_of(label) }
+
+  settings = try @labeler.settings_for(label)
+  if @plan.gives(settings) { :settings(settings) } else { none }
 }
 
 // Returns an iterator over the cases that have this number or a higher one.
@@ -154,7 +176,7 @@ internal spec fn Share.is_due(self, number: Int) -> Bool { @hand.has(number) }
 
 pub Share is Iterator {
   fn next(edit self) -> Case? uses nothing {
-    claim if result is some(case) { @sweep.labeler.is_label(case.label, case.settings) }
+    claim if result is some(case) { @sweep.has_labeled(case) }
 
     // A case has the lowest number that was due, and the others stay due.
     claim if result is some(case) { (old self).is_due(case.number) }
@@ -172,7 +194,20 @@ pub Share is Iterator {
 }
 
 fn Sweep.labeled(self, number: Int, take settings: List<Setting>) -> Case {
-  Case { number, label: @labeler.label(settings), settings }
+  label = match @folders {
+    some(folders) => folders.label(number, settings)
+    none => @labeler.label(settings)
+  }
+
+  Case { number, label, settings }
+}
+
+// The case's label is the one for its settings, or a folder label that leads back to it.
+internal spec fn Sweep.has_labeled(self, case: Case) -> Bool {
+  match @folders {
+    some(folders) => folders.leads_to(case.label, case.number, case.settings)
+    none => @labeler.is_label(case.label, case.settings)
+  }
 }
 
 // One set of settings. Cases are numbered from 1, and no two in a sweep have the same label.

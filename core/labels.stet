@@ -11,7 +11,7 @@ import ./tokens { read_name, read_value }
 import ./value { Value, mark_is_clear, notation_is_clear }
 
 // This can't be mistaken for any other label, since it has no equals sign.
-const bare_label = "default"
+pub const bare_label = "default"
 
 // The names are in the order they were first written, which is their order in every label. Every
 // case also has the fixed settings, which labels leave out.

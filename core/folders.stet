@@ -1,0 +1,85 @@
+// Labels that can name a folder, such as "size=2,mode=a". That form can be too long, and several
+// cases can have the same one. So a case gets it only if it leads back to that case, and otherwise
+// its label ends in its number.
+
+import ./blur { blur, blur_value }
+import ./labels { Labeler, bare_label }
+import ./plan { Clue, Plan }
+import ./setting { Setting }
+import ./value { Value }
+
+const max_bytes = 100
+
+// This follows a comma. It can't be mistaken for a setting, since it has no equals sign.
+const number_prefix = "case"
+
+pub type FolderLabeler {
+  plan: Frozen<Plan>,
+  blurred: Plan,
+  varying: Set<Text>,
+  names_by_look: Map<Text, List<Text>>,
+  fixed_looks: List<Setting>,
+}
+
+pub fn FolderLabeler.new(plan: Frozen<Plan>, labeler: Labeler) -> FolderLabeler {
+  var names_by_look = Map<Text, List<Text>>()
+  for name in labeler.varying { names_by_look.get_or_insert(blur(name), []).push(name) }
+
+  FolderLabeler {
+    plan,
+    blurred: plan.blurred(),
+    varying: labeler.varying,
+    names_by_look,
+    fixed_looks: labeler.fixed.map(fixed => Setting { ..fixed, value: blur_value(fixed.value) }),
+  }
+}
+
+pub fn FolderLabeler.label(self, number: Int, settings: [Setting]) -> Text {
+  plain = @plain_label(settings)
+  if @address_of(plain) is some(:settings(owner)) and owner == settings { return plain }
+
+  ending = ",{number_prefix}{number}"
+  "{plain.first_bytes(max_bytes - ending.size)}{ending}"
+}
+
+fn FolderLabeler.plain_label(self, settings: [Setting]) -> Text {
+  var parts = settings.filter_map(setting => (try @varying.position(setting.name), shown(setting)))
+  parts.sort_by(((position, _)) => position)
+  if parts.is_empty() { bare_label } else { parts.map(((_, text)) => text).join(",") }
+}
+
+fn shown(setting: Setting) -> Text { "{blur(setting.name)}={blur("{setting.value}")}" }
+
+// What a label says about which case it belongs to.
+pub type Address = number(Int) | settings(List<Setting>)
+
+// Returns the only case that could have this label, if there is one. A number isn't looked up.
+pub fn FolderLabeler.address_of(self, label: Str) -> Address? {
+  if label.size > max_bytes { return none }
+  if number_in(label) is some(number) { return :number(number) }
+  :settings(try @plan.first_like(@blurred, try @clues(label), @fixed_looks))
+}
+
+fn number_in(label: Str) -> Int? {
+  (try (try label.cut_last(',').1).strip_prefix(number_prefix)).to_int()
+}
+
+fn FolderLabeler.clues(self, label: Str) -> List<Clue>? {
+  var clues = List<Clue>()
+  if label == bare_label { return clues }
+
+  for part in label.split(',') {
+    (name, look) = part.cut('=')
+    clues.push(Clue { names: try @names_by_look.get(name), look: Value.of_word(try look) })
+  }
+
+  clues
+}
+
+pub spec fn FolderLabeler.leads_to(self, label: Text, number: Int, settings: [Setting]) -> Bool {
+  match @address_of(label) {
+    some(:number(found)) => found == number
+    some(:settings(found)) => found == settings
+    none => false
+  }
+}
