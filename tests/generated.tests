@@ -3,6 +3,7 @@
 
 import random { Rng }
 import sweep { Setting }
+import unicode
 import /core/cursor { Cursor }
 import /core/parser
 import ./helpers { check_against_walk, labels }
@@ -27,16 +28,24 @@ const lookalikes: List<List<Word>> = [
   [:text("x"), :text("x b=x"), :text("if"), :text("default"), :text("1.2.3"), :text("0..1")],
 ]
 
+// These make folder labels that are the same, or too long.
+const folder_lookalikes: List<List<Word>> = [
+  [:text("x y"), :text("x_y"), :text("x,y"), :text("x=y"), :text("x")],
+  [:number("1", 100), :text("1"), :number("0", 0), :text("0"), :text("")],
+  [:truth(true), :text("true"), :number("1e+0", 100), :text("1e+0")],
+  [:text("é".repeat(22) + "/"), :text("é".repeat(22) + "_"), :text("é".repeat(49)), :text("é")],
+]
+
 const steps: List<Int> = [100, 100, 100, 50, 25, 200, -100, -50]
 const symbols: List<Text> = ["<", "<=", ">", ">=", "=", "!="]
 
 // The palette has the items that all of a sweep's lists are drawn from.
 type Grower { rng: Rng, palette: List<Item> }
 
-fn Grower.new(seed: u64) -> Grower {
+fn Grower.new(seed: u64, groups: [List<Word>]) -> Grower {
   var rng = random.new(seed), palette = List<Item>()
   for _ in 0..1 + rng.below(2) {
-    group = lookalikes[rng.below(lookalikes.size)]
+    group = groups[rng.below(groups.size)]
     for _ in 0..3 { palette.push(:word(group[rng.below(group.size)])) }
     palette.push(grow_span(edit rng))
   }
@@ -135,7 +144,7 @@ fn Grower.ends_near(edit self, amount: Int) -> Term {
 
 // Returns whether the sweep was one that's allowed.
 fn compare(seed: u64) -> Bool {
-  var grower = Grower.new(seed)
+  var grower = Grower.new(seed, lookalikes)
   tree = grower.tree(1 + grower.rng.below(4), ["a", "b", "c", "d", "e"], [])
   text = writer.written(edit grower.rng, tree)
   experiment = sweep.parse(text) catch _ {
@@ -202,6 +211,42 @@ test "so do 3,000 fixed sweeps, of which most are allowed and some refused" {
   }
 
   expect 2000 < allowed < 2900
+}
+
+// Returns whether the sweep had a folder label that ends in a number.
+fn compare_folders(seed: u64) -> Bool {
+  var grower = Grower.new(seed, folder_lookalikes)
+  var names: List<Text> = ["a/", "a_", "a:", "b@", "b_", "c", "d"]
+  grower.rng.shuffle(edit names)
+  tree = grower.tree(1 + grower.rng.below(4), names[..5], [])
+  if not model.is_allowed(tree, []) { return false }
+
+  text = writer.written(edit grower.rng, tree)
+  cases = sweep.parse(text, folder_labels: true).cases().list()
+  expect (text, cases.map(case => case.label)) == (text, model.folder_labels(tree))
+  expect cases.map(case => (case.number, case.settings))
+    == sweep.parse(text).cases().map(case => (case.number, case.settings))
+
+  check_against_walk(text, edit grower.rng, folder_labels: true)
+  cases.any(case => case.label.contains(",case"))
+}
+
+test "any sweep has the model's folder labels" (seed: u64) { _ = compare_folders(seed) }
+
+test "so do 2,000 fixed sweeps, of which many need numbers in their labels" {
+  set_time_limit(120s)
+  expect List.filled_by(2000, seed => compare_folders(u64(seed))).count(has_one => has_one) > 400
+}
+
+test "cases with any text for values have folders of their own" (a: Text, b: Text, c: Text) {
+  values = [a, b, c, a + b, a.repeat(30) + b, a.repeat(30) + c].map(quote).join(",")
+  experiment = sweep.parse("p={values} * q={values} + p={values}", folder_labels: true)
+  for case in experiment.cases() {
+    expect experiment.case_labeled(case.label) == case
+    expect 1 <= case.label.size <= 100 and case.label.chars.all(char => {
+      unicode.is_letter(char) or unicode.is_digit(char) or "_-.+=,".contains("{char}")
+    })
+  }
 }
 
 test "cases with any text for values have different labels" (a: Text, b: Text, c: Text) {

@@ -21,8 +21,9 @@ pub fn title(case: Case) -> Text { "{case.number}. {case.label}" }
 
 // Checks that the other ways to reach a sweep's cases agree with a walk. Of a long sweep it fetches
 // a sample.
-pub fn check_against_walk(text: Str, edit rng: Rng) {
-  experiment = sweep.parse(text)
+pub fn check_against_walk(text: Str, edit rng: Rng, folder_labels: Bool = false) {
+  experiment = sweep.parse(text, folder_labels: folder_labels)
+  separator: Str = if folder_labels { "," } else { " " }
   cases = experiment.cases().list()
   expect (text, experiment.count()) == (text, cases.size)
 
@@ -35,9 +36,9 @@ pub fn check_against_walk(text: Str, edit rng: Rng) {
     expect (text, experiment.case_labeled(case.label)) == (text, case)
 
     // A label that's pieced together from two others may or may not be a case's.
-    parts = case.label.split(' ').list()
-    others = cases[rng.below(cases.size)].label.split(' ').list()
-    pieced = (parts.first_items(rng.below(4)) + others.last_items(rng.below(4))).join(" ")
+    parts = case.label.split_text(separator).list()
+    others = cases[rng.below(cases.size)].label.split_text(separator).list()
+    pieced = (parts.first_items(rng.below(4)) + others.last_items(rng.below(4))).join(separator)
     found = experiment.case_labeled(pieced).number catch :unknown_label(_) { 0 }
     expect (text, pieced, found) == (text, pieced, numbers.get(pieced) else 0)
   }

@@ -190,15 +190,55 @@ pub fn cases(tree: Tree) -> List<Row> {
   rows(tree, []).filter(row => seen.add(row.sorted_by(pick => pick.0)))
 }
 
-pub fn labels(tree: Tree) -> List<Text> {
+fn varying_names(tree: Tree) -> Set<Text> {
   all = cases(tree)
-  varying = Set.of(picks(tree).map(pick => pick.0))
+  Set.of(picks(tree).map(pick => pick.0))
     .filter(name => all.any(row => value_in(row, name) != value_in(all[0], name)))
+}
 
-  all.map(row => {
+pub fn labels(tree: Tree) -> List<Text> {
+  varying = varying_names(tree)
+  cases(tree).map(row => {
     parts = varying.filter_map(name => "{name}={notation(try value_in(row, name))}")
     if parts.is_empty() { "default" } else { parts.join(" ") }
   })
+}
+
+pub fn folder_labels(tree: Tree) -> List<Text> {
+  (all, varying) = (cases(tree), varying_names(tree).keys())
+  wanted = all.map(row => {
+    parts = varying.filter_map(name => "{tidy(name)}={tidy(unquoted(try value_in(row, name)))}")
+    if parts.is_empty() { "default" } else { parts.join(",") }
+  })
+
+  // A label goes to the case with the earliest names, and of those to the first.
+  var taken = Set<Text>(), found = wanted
+  claimants = List.filled_by(all.size, at => {
+    (all[at].filter_map(pick => varying.find(pick.0)).sorted(), at)
+  })
+
+  for (_, at) in claimants.sorted() {
+    if taken.add(wanted[at]) and wanted[at].size <= 100 { continue }
+    ending = ",case{at + 1}"
+    while found[at].size + ending.size > 100 { _ = found[at].pop() }
+    found[at] += ending
+  }
+
+  found
+}
+
+fn unquoted(word: Word) -> Text {
+  if word is :text(text) { text } else { notation(word) }
+}
+
+// The only letter in generated sweeps that isn't ASCII is é.
+fn tidy(text: Str) -> Text {
+  text.chars
+    .map(char => match char {
+      'a'..='z' | 'A'..='Z' | 'é' | '0'..='9' | '_' | '-' | '.' | '+' => "{char}"
+      else => "_"
+    })
+    .join("")
 }
 
 // The crossed lists that are left with one value by the exclusions that name nothing else.
