@@ -98,8 +98,11 @@ fn Search.follow(edit self, plan: Plan, blurred: Plan) -> Bool {
       if not is_found { @trail.blame(depth) }
       is_found
     }
-    (:except(inner, condition), _) =>
-      @follow(inner, blurred) and (not condition.holds(@settings) or @blame(condition.names()))
+    (:except(inner, condition), _) => {
+      if not @follow(inner, blurred) { return false }
+      broken = condition.alternatives().first_where(part => part.holds(@settings)) else return true
+      @blame(broken.names())
+    }
     (:choice(condition, then, otherwise), :chain(blurred_then, blurred_otherwise)) => {
       is_found = if condition.holds(@settings) {
         @follow_branch(plan, then, blurred_then)

@@ -12,10 +12,12 @@ fn check(found: Int, expected: Int) {
 
 // The last case has to be the same by its number, by its label and at the end of a share.
 fn check_end(text: Str, count: Int) {
-  experiment = sweep.parse(text)
-  check(experiment.count(), count)
-  check(experiment.case_labeled(experiment.case(count).label).number, count)
-  check(experiment.share(1, count - 1).last()?.number else 0, count)
+  for folder_labels in [false, true] {
+    experiment = sweep.parse(text, folder_labels: folder_labels)
+    check(experiment.count(), count)
+    check(experiment.case_labeled(experiment.case(count).label).number, count)
+    check(experiment.share(1, count - 1).last()?.number else 0, count)
+  }
 }
 
 fn main() {
@@ -30,6 +32,10 @@ fn main() {
   for separator in [",", " or n="] {
     check_end("n=1..{last} except n={holes.join(separator)}", last - 200_000)
   }
+
+  // Half of these cases have the same folder label as an earlier one.
+  alike = sweep.parse(`tag="a b",a_b * seed=1..5e5`, folder_labels: true)
+  check(Set.of(alike.cases().map(case => case.label)).size, 1_000_000)
 
   check(sweep.parse("a=1..1e18 * b=1..1e18").share(1, 10.pow(13)).count(), 922_338)
 }
