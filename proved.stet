@@ -5,7 +5,7 @@ import ./core/hand { dealt_to }
 import ./core/labels { labels_differ }
 import ./core/odometer { precedes }
 import ./core/setting { Setting, are_distinct, are_same }
-import ./sweep { Case, Sweep }
+import ./sweep { Case, Sweep, parse }
 
 // Takes cases until the iterator stops, as a caller's loop does.
 pub fn all_cases(experiment: Sweep) -> List<Case> {
@@ -37,7 +37,7 @@ pub fn all_cases(experiment: Sweep) -> List<Case> {
       plan.describes(case.settings)
         and case.number == i + 1
         and are_distinct(case.settings)
-        and experiment.labeler.is_label(case.label, case.settings)
+        and experiment.has_labeled(case)
     }
 
     invariant every settings: [Setting] {
@@ -63,6 +63,14 @@ pub fn all_cases(experiment: Sweep) -> List<Case> {
 spec fn comes_before(experiment: Sweep, a: Case, b: Case) -> Bool {
   not are_same(a.settings, b.settings)
     and precedes(experiment.plan.route(a.settings), experiment.plan.route(b.settings))
+}
+
+// A sweep's cases, their order and their numbers come from its plan alone, as `all_cases` says.
+pub proof fn folder_labels_change_no_case(text: Str, look_ahead: Size) {
+  claim if parse(text, look_ahead, true) returns asked
+      and parse(text, look_ahead, false) returns other {
+    identical(asked.plan, other.plan)
+  }
 }
 
 // However many workers there are, each number is due to one of them, and to no other.

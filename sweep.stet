@@ -4,7 +4,7 @@ pub module
 
 import scan
 import ./core/cursor { Cursor }
-import ./core/folders { Address, FolderLabeler }
+import ./core/folders { Address, FolderLabeler, is_folder_name }
 import ./core/hand { Hand, dealt_to }
 import ./core/labels { Labeler }
 import ./core/odometer { precedes }
@@ -42,6 +42,7 @@ pub type Sweep {
 pub fn parse(text: Str, look_ahead: Size = 100_000, folder_labels: Bool = false) -> Sweep
     fails ParseError uses nothing {
   claim terminates
+  claim if succeeds { (result.folders is not none) == folder_labels }
 
   root = Frozen.of(parser.parse(text))
   labeler = Labeler.new(root, look_ahead)
@@ -120,6 +121,8 @@ pub fn Sweep.case(self, number: Int) -> Case fails CaseError uses nothing {
 
 // Returns the case that has this label, written exactly as the sweep gives it.
 pub fn Sweep.case_labeled(self, label: Str) -> Case fails CaseError uses nothing {
+  claim if succeeds { result.label == label and @has_labeled(result) }
+
   address = @address_of(label) else fail CaseError.unknown_label(label)
   case = match address {
     :number(number) => @case(number) catch _ { fail CaseError.unknown_label(label) }
@@ -194,6 +197,8 @@ pub Share is Iterator {
 }
 
 fn Sweep.labeled(self, number: Int, take settings: List<Setting>) -> Case {
+  claim result.number == number and result.settings == old settings and @has_labeled(result)
+
   label = match @folders {
     some(folders) => folders.label(number, settings)
     none => @labeler.label(settings)
@@ -205,7 +210,8 @@ fn Sweep.labeled(self, number: Int, take settings: List<Setting>) -> Case {
 // The case's label is the one for its settings, or a folder label that leads back to it.
 internal spec fn Sweep.has_labeled(self, case: Case) -> Bool {
   match @folders {
-    some(folders) => folders.leads_to(case.label, case.number, case.settings)
+    some(folders) =>
+      is_folder_name(case.label) and folders.leads_to(case.label, case.number, case.settings)
     none => @labeler.is_label(case.label, case.settings)
   }
 }

@@ -2,7 +2,9 @@
 // cases can have the same one. So a case gets it only if it leads back to that case, and otherwise
 // its label ends in its number.
 
-import ./blur { blur, blur_value }
+part folder_lemmas
+
+import ./blur { blur, blur_value, is_safe, is_safe_code }
 import ./labels { Labeler, bare_label }
 import ./plan { Clue, Plan }
 import ./setting { Setting }
@@ -35,20 +37,46 @@ pub fn FolderLabeler.new(plan: Frozen<Plan>, labeler: Labeler) -> FolderLabeler 
 }
 
 pub fn FolderLabeler.label(self, number: Int, settings: [Setting]) -> Text {
+  claim @leads_to(result, number, settings)
+  claim is_folder_name(result)
+
   plain = @plain_label(settings)
   if @address_of(plain) is some(:settings(owner)) and owner == settings { return plain }
+  numbered(plain, number)
+}
+
+fn numbered(plain: Str, number: Int) -> Text {
+  claim number_in(result) == number
+  claim 1 <= result.size <= max_bytes
+  claim if is_safe(plain) { is_safe(result) }
 
   ending = ",{number_prefix}{number}"
-  "{plain.first_bytes(max_bytes - ending.size)}{ending}"
+  proof int_reads_back(number, 0)
+  start = plain.first_bytes(max_bytes - ending.size)
+  proof utf8_chars_cut(plain, start.size)
+  proof ascii_is_safe(ending)
+  proof utf8_chars_join(start, ending)
+  "{start}{ending}"
 }
 
 fn FolderLabeler.plain_label(self, settings: [Setting]) -> Text {
+  claim result.size >= 1 and is_safe(result)
+
   var parts = settings.filter_map(setting => (try @varying.position(setting.name), shown(setting)))
   parts.sort_by(((position, _)) => position)
-  if parts.is_empty() { bare_label } else { parts.map(((_, text)) => text).join(",") }
+  texts = parts.map(((_, text)) => text)
+  proof ascii_is_safe(bare_label)
+  proof join_is_safe(texts)
+  if texts.is_empty() { bare_label } else { texts.join(",") }
 }
 
-fn shown(setting: Setting) -> Text { "{blur(setting.name)}={blur("{setting.value}")}" }
+fn shown(setting: Setting) -> Text {
+  claim result.size >= 1 and is_safe(result)
+
+  (name, value) = (blur(setting.name), blur("{setting.value}"))
+  proof mark_is_safe(name, '=', value)
+  "{name}={value}"
+}
 
 // What a label says about which case it belongs to.
 pub type Address = number(Int) | settings(List<Setting>)
@@ -76,6 +104,9 @@ fn FolderLabeler.clues(self, label: Str) -> List<Clue>? {
   clues
 }
 
+pub spec fn is_folder_name(label: [u8]) -> Bool { 1 <= label.size <= 100 and is_safe(label) }
+
+// The label is read as this case's address, and so as no other's.
 pub spec fn FolderLabeler.leads_to(self, label: Text, number: Int, settings: [Setting]) -> Bool {
   match @address_of(label) {
     some(:number(found)) => found == number

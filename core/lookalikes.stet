@@ -19,6 +19,7 @@ pub fn Plan.blurred(self) -> Plan {
         :range(_) => item
       })
 
+      prove @names.has(name)
       Plan.axis(name, Values.of(items) else panic("the list is as long as it was"))
     }
     :cross(left, right) => crossed(left.blurred(), right.blurred())
