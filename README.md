@@ -59,10 +59,60 @@ If conditions leave a setting with just one value, it's left out too. That holds
 
 To find any other such setting, `parse` tries up to 100,000 combinations, or as many as its `look_ahead` argument says. If the sweep has more, such a setting stays in the labels. A stretch that's passed at once (see Size) counts as just the tries that it took. A list that no condition tests doesn't add to that count, unless it's in a `+` or an `else` whose sides set the same name, or is paired with a list that's tested, or with a setting that has one value and only some cases get.
 
+## Folder labels
+`sweep.parse(text, folder_labels: true)` gives labels that can name a folder. They're then that sweep's only labels: in a walk, a share or a fetched case, and for `case_labeled`. No case's number or settings change.
+
+A folder label has the ordinary label's settings, in the same order, and `default` stays as it is.
+- The settings are joined by commas, as in `size=2,mode=a`, and values have no quotes or escapes.
+- Names and values keep their letters and decimal digits, in any script, and `_ - . +`. A `_` stands in for each other character, a combining mark included.
+- If several cases would have the same label, the first keeps it. Each of the others ends in a comma, `case` and its number, so `tag="a b",a_b` gives `tag=a_b` and `tag=a_b,case2`. Where it's names that look alike, such as `a/b` and `a_b`, the case with the names that were written first keeps the label.
+- A label has at most 100 bytes in UTF-8. One that would be longer is cut between characters, keeps at least its first 73 bytes, and ends in its number in the same way.
+
+This program is demo/folders.stet:
+
+```stet
+// Runs each case in a folder of its own, or runs again just the cases whose folders it's given.
+import io
+import local/sweep { Case }
+
+const text = `data=sets/train.txt,sets/test.txt * tag="first try",first_try`
+
+fn run(case: Case) {
+  io.make_folders("results/{case.label}")
+  io.save("results/{case.label}/log", "{case.text("data")} with {case.text("tag")}\n")
+}
+
+fn main() {
+  experiment = sweep.parse(text, folder_labels: true)
+  names = Env.args()
+  if names.is_empty() {
+    for case in experiment.cases() { run(case) }
+  }
+
+  for name in names { run(experiment.case_labeled(name.utf8_lossy())) }
+}
+```
+```sh
+stet build demo/folders.stet -o tmp/folders
+tmp/folders && LC_ALL=C ls results
+rm results/data=sets_test.txt,tag=first_try/log
+tmp/folders data=sets_test.txt,tag=first_try  # One case, run again from its folder's name.
+cat results/data=sets_test.txt,tag=first_try/log
+```
+```text
+data=sets_test.txt,tag=first_try
+data=sets_test.txt,tag=first_try,case4
+data=sets_train.txt,tag=first_try
+data=sets_train.txt,tag=first_try,case2
+sets/test.txt with first try
+```
+**Keep the text with its results.** An edit can renumber the cases or change which one comes first, and then a folder's name may fetch another case, or none. Labels also tell `a` from `A`, which some disks don't.
+
 ## Calls
 | Call | What it does |
 |-|-|
 | `sweep.parse(text)` | Returns a Sweep, or fails with a ParseError that has a `message`, a `line` and a `column` |
+| `sweep.parse(text, folder_labels: true)` | The same, with labels that can name a folder |
 | `experiment.cases()` | Returns an iterator, for a `for` loop or for `next()`, `count()` and `list()` |
 | `experiment.count()` | Returns how many cases there are, after exclusions and repeats. It may be 0 |
 | `experiment.case(number)` | Returns the case that has this number |
@@ -181,6 +231,11 @@ The rest is tried one by one, in every combination, and isn't held in memory:
 
 Even then, these calls pass over what a walk passes over, and go no further than the case that you asked for. So reaching a case never takes much longer than walking to it, nor a whole share than a whole walk. Each call first goes through the sweep's lists and conditions, which took 0.2 seconds for 20,000 exclusions, and 0.5 for a list of 5,000 interleaved ranges. For many cases, use one iterator.
 
+### With folder labels
+Each label is looked up as it's made, to see whether another case has it, so a walk takes about three times as long. No cases are remembered, and a range's length doesn't matter. A label that ends in a number takes as long to fetch, or to refuse, as that number does.
+
+Values or names that look alike are tried one by one only where a condition rules some of them out, or where alike names share a label. That's done again for each case: with 1,998 of 2,000 alike values excluded, a case took a millisecond. Several such lists multiply their tries if the same condition tests them, or if they're in one pair.
+
 ## What's proved
 These hold for every sweep, as the parser has read it, and for the iterator that `cases()` returns. proved.stet states those that are about a whole run.
 - The two sides of a pair are equally long, and the pair is as long as each of them. Each case takes the same position from both.
@@ -190,7 +245,10 @@ These hold for every sweep, as the parser has read it, and for the iterator that
 - Passing over excluded values never changes which cases come, their order or their numbers.
 - When the iterator stops, it has given every case that the sweep describes, once each.
 - Cases are numbered consecutively from 1. They come in the order of their lists, with the last changing fastest and the left of a `+` first, and a repeated case comes in its first place.
-- No two cases have the same label, whatever their names and values are, and whatever `look_ahead` is. A label has each of its case's settings that varies.
+- No two cases have the same label, whatever their names and values are, and whatever `look_ahead` is. That goes for folder labels too. An ordinary label has each of its case's settings that varies.
+- Asking for folder labels changes no case's number or settings.
+
+However a case is reached, its folder label has from 1 to 100 bytes, and nothing but letters, digits and `_ - . + = ,`. If `case_labeled` gives a case, that case has the label that was asked for.
 
 These hold for shares and resumed walks:
 - Each number up to 2^63 − 1 is dealt to exactly one of the workers, in turn. A share gives its numbers from the start on, in order, and skips none until it ends. That it ends only after the sweep's last case is just tested.
@@ -204,11 +262,12 @@ The proofs are about calls that return. They take it as given whether a value ma
 - Reading the text: its operators, its values, and which mistakes are refused, likely typos and bounds on versions included.
 - Comparing values in a condition, versions and ranges included, and how a range's numbers are read and spelled.
 - That a label leaves out the settings that don't vary, and the order of those that it has.
+- The rest of a folder label's form: its settings, what stands in for a character, which labels end in a number, and how much a shortened one keeps.
 - That the count is a walk's, and that a case which is fetched, shared or resumed is the one that a walk gives that number. So too when counting and fetching fail, and reading a label.
 - That the iterators and the other calls always answer, and how soon.
 - `case.int`, `float`, `bool` and `text`.
 
-Thousands of generated sweeps are compared with a plain model in tests/model.tests. They use every operator and kind of value, mostly without needless parentheses. tests/tries.tests checks that generated crosses skip what their exclusions rule out, and tests/scale.tests that generated sweeps start as soon with huge ranges as with short ones. The model's sweeps, and the crosses of tests/seeking.tests, are also counted, fetched and shared, and compared with a walk. test/million.sh runs a million cases through the demo, test/huge.stet reaches the last cases of the largest sweeps, and test/job_array.sh runs the job array above. Memory was measured by hand.
+Thousands of generated sweeps are compared with a plain model in tests/model.tests, with both kinds of label. They use every operator and kind of value, mostly without needless parentheses. tests/tries.tests checks that generated crosses skip what their exclusions rule out, and tests/scale.tests that generated sweeps start as soon with huge ranges as with short ones. The model's sweeps, and the crosses of tests/seeking.tests, are also counted, fetched and shared, and compared with a walk. test/million.sh runs a million cases through the demo, test/huge.stet reaches the last cases of the largest sweeps, and test/readme.sh runs the two demos above. Memory was measured by hand.
 
 ## What's checked at run time
 These would panic if they failed:
