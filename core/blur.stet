@@ -32,7 +32,7 @@ pub spec fn is_safe(text: [u8]) -> Bool {
   is_utf8(text) and every code in utf8_chars(text) { is_safe_code(code) }
 }
 
-pub spec fn is_safe_code(code: Int) -> Bool {
+spec fn is_safe_code(code: Int) -> Bool {
   any char: Char {
     Int(char) == code
       and (unicode.is_letter(char)

@@ -4,7 +4,7 @@
 
 part folder_lemmas
 
-import ./blur { blur, blur_value, is_safe, is_safe_code }
+import ./blur { blur, blur_value, is_safe }
 import ./labels { Labeler, bare_label }
 import ./plan { Clue, Plan }
 import ./setting { Setting }
@@ -51,11 +51,9 @@ fn numbered(plain: Str, number: Int) -> Text {
   claim if is_safe(plain) { is_safe(result) }
 
   ending = ",{number_prefix}{number}"
-  proof int_reads_back(number, 0)
   start = plain.first_bytes(max_bytes - ending.size)
   proof utf8_chars_cut(plain, start.size)
   proof ascii_is_safe(ending)
-  proof utf8_chars_join(start, ending)
   "{start}{ending}"
 }
 
@@ -73,9 +71,7 @@ fn FolderLabeler.plain_label(self, settings: [Setting]) -> Text {
 fn shown(setting: Setting) -> Text {
   claim result.size >= 1 and is_safe(result)
 
-  (name, value) = (blur(setting.name), blur("{setting.value}"))
-  proof mark_is_safe(name, '=', value)
-  "{name}={value}"
+  "{blur(setting.name)}={blur("{setting.value}")}"
 }
 
 // What a label says about which case it belongs to.
