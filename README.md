@@ -237,39 +237,42 @@ Each label is looked up as it's made, to see whether another case has it, so a w
 Values or names that look alike are tried one by one only where a condition rules some of them out, or where alike names share a label. That's done again for each case: with 1,998 of 2,000 alike values excluded, a case took a millisecond. Several such lists multiply their tries if the same condition tests them, or if they're in one pair.
 
 ## What's proved
-These hold for every sweep, as the parser has read it, and for the iterator that `cases()` returns. proved.stet states those that are about a whole run.
+The proofs start from the sweep as the parser has read it. Reading the text is only tested, and so is how a condition compares values. The proofs are about calls that return, so they don't rule out a panic or a long wait.
+
+These hold for a walk with `cases()`, and proved.stet states those that are about a whole walk. That counting, fetching, sharing and resuming agree with that walk is only tested.
 - The two sides of a pair are equally long, and the pair is as long as each of them. Each case takes the same position from both.
 - A range has every step that doesn't pass its end, and no other.
 - No case has two settings of the same name.
-- Every case is one that the sweep describes. It breaks no exclusion that covers it, and it has the settings of an `if` or an `else` only where that branch applies. Testing an exclusion early doesn't change which cases there are, or their order.
-- Passing over excluded values never changes which cases come, their order or their numbers.
+- Every case is one that the sweep describes. It breaks no exclusion that covers it, and it has the settings of an `if` or an `else` only where that branch applies.
+- The shortcuts that pass over excluded values never change which cases come, their order or their numbers.
 - When the iterator stops, it has given every case that the sweep describes, once each.
 - Cases are numbered consecutively from 1. They come in the order of their lists, with the last changing fastest and the left of a `+` first, and a repeated case comes in its first place.
 - No two cases have the same label, whatever their names and values are, and whatever `look_ahead` is. That goes for folder labels too. An ordinary label has each of its case's settings that varies.
 - Asking for folder labels changes no case's number or settings.
 
-However a case is reached, its folder label has from 1 to 100 bytes, and nothing but letters, digits and `_ - . + = ,`. If `case_labeled` gives a case, that case has the label that was asked for.
+However a case is reached, its folder label has from 1 to 100 bytes, and nothing but letters, digits and `_ - . + = ,`.
 
 These hold for shares and resumed walks:
-- Each number up to 2^63 − 1 is dealt to exactly one of the workers, in turn. A share gives its numbers from the start on, in order, and skips none until it ends. That it ends only after the sweep's last case is just tested.
+- Each number up to 2^63 − 1 is dealt to exactly one of the workers, in turn. A share gives its numbers in order, from `start` on, and skips none until it ends. That it doesn't end too soon is only tested.
 - They're refused if the worker isn't from 1 to `workers` or the start is below 1, and never otherwise.
 
 `parse` comes to an end for any text, its look-ahead included. The compiler also checks that parsing and making cases use no clock, randomness or other outside input, so the same text always gives the same cases in the same order.
-
-The proofs are about calls that return. They take it as given whether a value matches a condition's list, or is less than another.
 
 ## What's only tested
 - Reading the text: its operators, its values, and which mistakes are refused, likely typos and bounds on versions included.
 - Comparing values in a condition, versions and ranges included, and how a range's numbers are read and spelled.
 - That a label leaves out the settings that don't vary, and the order of those that it has.
 - The rest of a folder label's form: its settings, what stands in for a character, which labels end in a number, and how much a shortened one keeps.
-- That the count is a walk's, and that a case which is fetched, shared or resumed is the one that a walk gives that number. So too when counting and fetching fail, and reading a label.
+- That the count is a walk's, and that a case which is fetched, shared or resumed is the one that a walk gives that number.
+- That `case_labeled` finds every label that the sweep gives, and that counting and fetching fail only when they should.
 - That the iterators and the other calls always answer, and how soon.
 - `case.int`, `float`, `bool` and `text`.
 
 Thousands of generated sweeps are compared with a plain model in tests/model.tests, with both kinds of label. They use every operator and kind of value, mostly without needless parentheses. tests/tries.tests checks that generated crosses skip what their exclusions rule out, and tests/scale.tests that generated sweeps start as soon with huge ranges as with short ones. The model's sweeps, and the crosses of tests/seeking.tests, are also counted, fetched and shared, and compared with a walk. test/million.sh runs a million cases through the demo, test/huge.stet reaches the last cases of the largest sweeps, and test/readme.sh runs the two demos above. Memory was measured by hand.
 
 ## What's checked at run time
+`case_labeled` never gives a case with another label than the one that you asked for. That's checked on every call, which would otherwise fail with `:unknown_label`.
+
 These would panic if they failed:
 - Indexes and arithmetic that aren't proved safe.
 - That the iterator meets the same lists whenever it has made the same choices before them. The proof that no case is missed relies on this check.
