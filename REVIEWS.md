@@ -37,3 +37,48 @@ README.md or NOTES.md names each of these, so I don't count them as bugs. I saw 
 4. **Some versions are silently taken as amounts.** `python=3.9,3.11,3.12 except python>3.11` drops 3.9, and `v=0.1,0.9,0.10 except v=0.1` drops 0.10.
 5. **More seeds can rename every folder.** `mode=a,b * seed=1..1000 except mode=b and seed>0` starts with `seed=1`. With `seed=1..200000`, it starts with `mode=a,seed=1`, since the look-ahead gives up.
 6. **With many tested settings, the first case is slow to come.** Cross `a1=true,false` to `a100=true,false`, and exclude `a1=true and a2=true`, and so on for each two neighbors. The first case took 5 seconds with ordinary labels, and 25 with 300 settings. Every job of an array would wait that long. README.md allows `parse` 100,000 tries, but doesn't say that they can take so long.
+
+## 2027-01-09, at 287187d
+I looked where the review above didn't, and found no wrong case and no panic. There are three bugs: two long waits with ordinary labels, and a garbled message. The code hasn't changed since that review, so its bugs are still open too.
+
+### What I tried
+All of it went through built callers that aren't committed.
+- 40,000 generated sweeps whose numbers have odd spellings, up to 30 decimal places, or are near the ends of an Int, against exact fractions. They agreed on which texts are refused, about half of them, and on the cases of the rest.
+- About 14,000 generated sweeps with ranges of hundreds or thousands of values, which is enough to set off the shortcuts. Counts, fetches and shares matched a walk, with both kinds of label, and none took much longer than a whole walk.
+- The time to parse, to reach case 1 and to walk, with long lists, pairs and exclusions, and with exclusions inside deep `else` and `+` branches.
+- `case.int`, `float`, `bool` and `text` at their edges, and the wording and positions of errors.
+- A separate project that gets the package by `stet add`, with 16 tasks that share one sweep, and iterators that are copied midway or used past their end.
+
+### Bugs
+**1. If a range is paired with a list that has a long exclusion, fetching case 1 takes a minute.** Give 50,000 files an id each, and leave out the 25,000 that have been run. Both lists are written out:
+
+    id=1..50000 & file=data/f1.txt,…,data/f50000.txt except file=data/f2.txt,data/f4.txt,…,data/f50000.txt
+
+`case(1)` should come about as soon as a walk gives it, by rule 12 in NOTES.md: "Reaching a case never takes much longer than walking to it, nor a whole share than a whole walk." It gave the right case after **66 seconds**, though the whole walk takes 0.03. `count`, `case_labeled` and `share` wait as long, so every job of an array would. README.md allows each call a pass through the lists and conditions, but gives 0.2 seconds for 20,000 exclusions.
+
+| Input, with every other value of the list excluded | Whole walk | `case(1)` |
+|-|-|-|
+| The above, with 10,000 files | 0.006 s | 2.5 s |
+| The above, with 20,000 files | 0.015 s | 11 s |
+| `id=1..20000 & lr=7,14,…,140000` | 0.012 s | 17 s |
+| 20,000 files, with the ids written out and not as a range | 0.011 s | 0.008 s |
+
+**2. `parse` takes most of a minute if a long list excludes the start of a range.** This is a lesser one, since it takes a megabyte of text, and a range would avoid it.
+
+    seed=1..1e6 except seed=1,2,3,…,200000
+
+It should start in under a second, as it does if the list is `3,4,…,200002`. `parse` took **50 seconds**, and 11 with 100,000 seeds. Walking all 800,000 cases then took 0.3. NOTES.md lets `parse` try such a list's values one by one, but README.md says that goes "at some millions a second", and this is 4,000.
+
+**3. The message for a bad escape is garbled.** This is only a nuisance. For `dir="C:\data"`, printing the error as `"{error}"` should list the escapes as README.md does, ending in `\u{hex}`. Its `message` field does, but this is what's printed:
+
+    expected one of the escapes \" \\ \n \t or \u{5c}u{hex}, on line 1, column 9
+
+The demo logs the same list as `\x5c\x22 \x5c\x5c \x5cn \x5ct or \x5cu{5c}u{hex}`.
+
+### For the owner to decide
+README.md or NOTES.md gives the rule behind each of these, so I don't count them as bugs. I saw each one, and none is in the list above.
+1. **A range of versions silently gives a wrong one.** `go=1.18..1.22 by 0.01` gives 1.18, 1.19, **1.2**, 1.21 and 1.22, so a build matrix would run Go 1.2 and never 1.20.
+2. **A bound silently keeps values that only look like numbers.** `size=512,1k,2k,4096 except size>1000` keeps `2k`, and `v=1.2.3,1.9,2.1 except v<2` keeps `1.2.3`. A bound is refused only if the setting is never a number.
+3. **Excluding many single cases makes `parse` slow.** Take `m=a,b * seed=1..1e6 except m=a and seed=7 or m=a and seed=14 or …`. `parse` took 3 seconds with 1,000 such cases, 28 with 5,000 and 113 with 20,000. This is the look-ahead of item 6 above, but with just two settings.
+4. **A walk can take long where a share of the same cases doesn't.** `n=1..1e7 * gpus=1,2,4 * batch=32,64 except n>100 and gpus<8 and batch>16` has 600 cases. `cases()` took 21 seconds to end, and `share(1, 1)` under a millisecond. README.md lists two later lists that combine as slow.
+5. **A Windows path can silently change.** `dir="C:\temp\new"` is accepted, with a tab and a line break in it.
