@@ -1,0 +1,37 @@
+// A folder label that ends in a number mustn't pass to another case when its sweep is edited.
+
+import sweep { Case, Sweep }
+
+fn parsed(text: Str) -> Sweep { sweep.parse(text, folder_labels: true) }
+
+// In the edited sweep, the case's label has to fetch the same settings or fail as unknown.
+fn check_not_taken(case: Case, edited: Sweep) {
+  found = edited.case_labeled(case.label) catch :unknown_label(_) { return }
+  expect (case.label, Set.of(found.settings)) == (case.label, Set.of(case.settings))
+}
+
+test "another seed gives no case another's folder" {
+  start = "model=meta-llama/Meta-Llama-3.1-8B-Instruct,mistralai/Mistral-7B-Instruct-v0.3"
+    + " * dataset=gsm8k,hellaswag * learning_rate=1e-4,3e-4 * batch_size=16,32 * warmup=0,100"
+
+  (before, after) = (parsed("{start} * seed=1..2"), parsed("{start} * seed=1..3"))
+  expect (before.count(), after.count()) == (64, 96)
+  for case in before.cases() { check_not_taken(case, after) }
+
+  (first, second) = (before.case(3).label, after.case(3).label)
+  expect first != second
+  expect each(first, second).starts_with("model=meta-llama_Meta-Llama-3.1-8B-Instruct,datase")
+}
+
+test "nor does a value that looks like the one that it replaces" {
+  experiment = parsed(`tag="a b",a_b`)
+  label = experiment.case(2).label
+  expect experiment.case(1).label == "tag=a_b"
+  expect label.starts_with("tag=a_b,") and experiment.case_labeled(label).number == 2
+  expect parsed(`tag="a b",a/b`).case_labeled(label) fails :unknown_label(label)
+}
+
+test "nor does a new value for a setting that labels leave out" {
+  label = parsed(`lr=1 * tag="a b",a_b`).case(2).label
+  expect parsed(`lr=2 * tag="a b",a_b`).case_labeled(label) fails :unknown_label(label)
+}
