@@ -1,14 +1,9 @@
 // A folder label that ends in a number mustn't pass to another case when its sweep is edited.
 
-import sweep { Case, Sweep }
+import sweep { Sweep }
+import ./helpers { check_not_taken }
 
 fn parsed(text: Str) -> Sweep { sweep.parse(text, folder_labels: true) }
-
-// In the edited sweep, the case's label has to fetch the same settings or fail as unknown.
-fn check_not_taken(case: Case, edited: Sweep) {
-  found = edited.case_labeled(case.label) catch :unknown_label(_) { return }
-  expect (case.label, Set.of(found.settings)) == (case.label, Set.of(case.settings))
-}
 
 test "another seed gives no case another's folder" {
   start = "model=meta-llama/Meta-Llama-3.1-8B-Instruct,mistralai/Mistral-7B-Instruct-v0.3"
@@ -34,4 +29,36 @@ test "nor does a value that looks like the one that it replaces" {
 test "nor does a new value for a setting that labels leave out" {
   label = parsed(`lr=1 * tag="a b",a_b`).case(2).label
   expect parsed(`lr=2 * tag="a b",a_b`).case_labeled(label) fails :unknown_label(label)
+}
+
+test "a numbered label tells apart any two sets of settings that it doesn't show" {
+  hidden = [
+    "",
+    "a=1",
+    "a=1.0",
+    `a="1"`,
+    "A=1",
+    "b=1",
+    "a=true",
+    `a="true"`,
+    `a=""`,
+    "a=x/y",
+    "a=x_y",
+    "a=1 * b=2",
+    "a=2 * b=1",
+    "a=1 * b=1",
+    `a="1 b=2"`,
+    `a="1,b=2"`,
+    `a="1b=2"`,
+    `a="x" * b="y"`,
+    `a="x\" b=\"y"`,
+    `a="\u{e9}"`,
+    `a="e\u{301}"`,
+    "a={"x".repeat(200)}1",
+    "a={"x".repeat(200)}2",
+  ]
+
+  ending = each(`tag="a b",a_b`, "tag=a,{"x".repeat(100)}")
+  texts = hidden.map(start => if start.is_empty() { ending } else { "{start} * {ending}" })
+  expect Set.of(texts.map(text => parsed(text).case(2).label)).size == texts.size
 }

@@ -6,7 +6,7 @@ import sweep { Setting }
 import unicode
 import /core/cursor { Cursor }
 import /core/parser
-import ./helpers { check_against_walk, labels }
+import ./helpers { check_against_walk, check_not_taken, labels }
 import ./model { Item, Pick, Term, Test, Tree, Word }
 import ./writer
 
@@ -236,6 +236,48 @@ test "any sweep has the model's folder labels" (seed: u64) { _ = compare_folders
 test "so do 2,000 fixed sweeps, of which many need numbers in their labels" {
   set_time_limit(120s)
   expect List.filled_by(2000, seed => compare_folders(u64(seed))).count(has_one => has_one) > 400
+}
+
+// Changes one of the tree's lists. It gets another name, or gains, loses or swaps a value.
+fn Grower.edited(edit self, tree: Tree) -> Tree {
+  is_left = @rng.below(2) == 0
+  match tree {
+    :list(name, items) => match @rng.below(4) {
+      0 => :list(name.replace("_", "%"), items)
+      1 => :list(name, [@item()] + items)
+      2 if items.size > 1 => :list(name, items[1..])
+      else => :list(name, items[1..] + [@item()])
+    }
+    :star(a, b) => if is_left { :star(@edited(a), b) } else { :star(a, @edited(b)) }
+    :zip(a, b) => if is_left { :zip(@edited(a), b) } else { :zip(a, @edited(b)) }
+    :plus(a, b) => if is_left { :plus(@edited(a), b) } else { :plus(a, @edited(b)) }
+    :drop(a, test) => :drop(@edited(a), test)
+    :when(test, a) => :when(test, @edited(a))
+    :either(test, a, b) => :either(test, @edited(a), @edited(b))
+  }
+}
+
+// Returns how many labels were looked up in the edited sweep.
+fn compare_edit(seed: u64) -> Int {
+  var grower = Grower.new(seed, folder_lookalikes)
+  tree = grower.tree(1 + grower.rng.below(3), ["a/", "a_", "b_", "c"], [])
+  edited = grower.edited(tree)
+  if not (model.is_allowed(tree, []) and model.is_allowed(edited, [])) { return 0 }
+
+  before = sweep.parse(writer.written(edit grower.rng, tree), folder_labels: true)
+  after = sweep.parse(writer.written(edit grower.rng, edited), folder_labels: true)
+  numbered = before.cases().filter(case => case.label.ends_with(",case{case.number}"))
+  for case in numbered { check_not_taken(case, after) }
+  numbered.size
+}
+
+test "no edit passes a numbered label to a case with other settings" (seed: u64) {
+  _ = compare_edit(seed)
+}
+
+test "nor do 1,000 fixed edits, of sweeps that have many such labels" {
+  set_time_limit(120s)
+  expect List.filled_by(1000, seed => compare_edit(u64(seed))).sum() > 1000
 }
 
 test "cases with any text for values have folders of their own" (a: Text, b: Text, c: Text) {

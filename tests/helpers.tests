@@ -1,5 +1,5 @@
 import random { Rng }
-import sweep { Case }
+import sweep { Case, Sweep }
 
 // Each case's settings, as in "a=1 b=x".
 pub fn listed(text: Str) -> List<Text> {
@@ -18,6 +18,12 @@ pub fn labels(text: Str) -> List<Text> { sweep.parse(text).cases().map(case => c
 
 // A case's number and label, as in "3. a=1 b=x".
 pub fn title(case: Case) -> Text { "{case.number}. {case.label}" }
+
+// In the edited sweep, the case's label has to fetch the same settings or fail as unknown.
+pub fn check_not_taken(case: Case, edited: Sweep) {
+  found = edited.case_labeled(case.label) catch :unknown_label(_) { return }
+  expect (case.label, Set.of(found.settings)) == (case.label, Set.of(case.settings))
+}
 
 // Checks that the other ways to reach a sweep's cases agree with a walk. Of a long sweep it fetches
 // a sample.
