@@ -19,10 +19,12 @@
 12. Reaching a case never takes much longer than walking to it, nor a whole share than a whole walk. A crossed list that repeats no value adds next to nothing, if no condition tests it, or only its own plain exclusions do (README.md, Size). That promise doesn't cover an exclusion that decides what follows a range, as in `seed=1..1e9 * ((k=1 except seed=13) + k=2)`.
 13. A folder label has from 1 to 100 bytes, and nothing but letters, digits and `_ - . + = ,`.
 14. Asking for folder labels changes no case's number or settings. They're then the sweep's only labels, however I reach a case, and each one fetches its own case.
+15. A label that ends in a number doesn't pass to a case with other settings when I edit the sweep, except by a chance of at most one in a billion.
 
 ## Other rules
 - Rule 6 outranks the form of a folder label. Where cases would share one, the first keeps it, and the others end in their numbers, as every shortened label does. A case that's excluded, or that only has a value like another's, causes no number.
 - If such cases have different names, as `a/b=1 + a_b=1` do, the label goes to the names that were written first, even if their case comes later.
+- For rule 15, settings are the same if they have the same names, types and spellings, in any order. So `1`, `1.0` and `"1"` give three digests.
 - `parse` never gives up on a crossed list that its own exclusions may leave with one value, since steady labels are worth that rare wait. So it tries every value of `n=1..1e9 except n=2..1e9 by 2 or n=3..1e9 by 2` before the first case.
 - A later start is a case's number in the whole sweep, and not a position in a share.
 - If both a worker and a start are wrong, the worker is reported.

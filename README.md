@@ -65,8 +65,9 @@ To find any other such setting, `parse` tries up to 100,000 combinations, or as 
 A folder label has the ordinary label's settings, in the same order, and `default` stays as it is.
 - The settings are joined by commas, as in `size=2,mode=a`, and values have no quotes or escapes.
 - Names and values keep their letters and decimal digits, in any script, and `_ - . +`. A `_` stands in for each other character, a combining mark included.
-- If several cases would have the same label, the first keeps it. Each of the others ends in a comma, `case` and its number, so `tag="a b",a_b` gives `tag=a_b` and `tag=a_b,case2`. Where it's names that look alike, such as `a/b` and `a_b`, the case with the names that were written first keeps the label.
-- A label has at most 100 bytes in UTF-8. One that would be longer is cut between characters, keeps at least its first 73 bytes, and ends in its number in the same way.
+- If several cases would have the same label, the first keeps it. Each of the others ends in a digest and its number, so `tag="a b",a_b` gives `tag=a_b` and `tag=a_b,9ded536de4878c8c,case2`. Where it's names that look alike, such as `a/b` and `a_b`, the case with the names that were written first keeps the label.
+- A label has at most 100 bytes in UTF-8. One that would be longer is cut between characters, keeps at least its first 56 bytes, and ends in a digest and its number in the same way.
+- The digest is 16 hex digits that come from all of the case's settings, shown or not. So in another sweep, a label that ends in a number fetches a case with the same settings, or fails as unknown. The chance that other settings have the same digest is about 1 in 2^64.
 
 This program is demo/folders.stet:
 
@@ -101,12 +102,12 @@ cat results/data=sets_test.txt,tag=first_try/log
 ```
 ```text
 data=sets_test.txt,tag=first_try
-data=sets_test.txt,tag=first_try,case4
+data=sets_test.txt,tag=first_try,21bf59c9d41bd3f6,case4
 data=sets_train.txt,tag=first_try
-data=sets_train.txt,tag=first_try,case2
+data=sets_train.txt,tag=first_try,2cad7fa1172e017a,case2
 sets/test.txt with first try
 ```
-**Keep the text with its results.** An edit can renumber the cases or change which one comes first, and then a folder's name may fetch another case, or none. Labels also tell `a` from `A`, which some disks don't.
+**Keep the text with its results.** A label with no number can pass to another case, if an edit changes a setting that it doesn't show, or which of two look-alikes comes first. A label with a number doesn't, but its case gets a new one if an edit renumbers it. Labels also tell `a` from `A`, which some disks don't.
 
 ## Calls
 | Call | What it does |
@@ -263,6 +264,7 @@ These hold for shares and resumed walks:
 - Comparing values in a condition, versions and ranges included, and how a range's numbers are read and spelled.
 - That a label leaves out the settings that don't vary, and the order of those that it has.
 - The rest of a folder label's form: its settings, what stands in for a character, which labels end in a number, and how much a shortened one keeps.
+- That a label which ends in a number doesn't pass to other settings after an edit.
 - That the count is a walk's, and that a case which is fetched, shared or resumed is the one that a walk gives that number.
 - That `case_labeled` finds every label that the sweep gives, and that counting and fetching fail only when they should.
 - That the iterators and the other calls always answer, and how soon.

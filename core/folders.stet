@@ -1,11 +1,13 @@
 // Labels that can name a folder, such as "size=2,mode=a". That form can be too long, and several
 // cases can have the same one. So a case gets it only if it leads back to that case, and otherwise
-// its label ends in its number.
+// its label ends in a digest of its settings and its number.
 
 part folder_lemmas
 
+import codec
+import xxh
 import ./blur { blur, blur_value, is_safe }
-import ./labels { Labeler, bare_label }
+import ./labels { Labeler, bare_label, spelled }
 import ./plan { Clue, Plan }
 import ./setting { Setting }
 import ./value { Value }
@@ -42,19 +44,27 @@ pub fn FolderLabeler.label(self, number: Int, settings: [Setting]) -> Text {
 
   plain = @plain_label(settings)
   if @address_of(plain) is some(:settings(owner)) and owner == settings { return plain }
-  numbered(plain, number)
+  numbered(plain, number, settings)
 }
 
-fn numbered(plain: Str, number: Int) -> Text {
+fn numbered(plain: Str, number: Int, settings: [Setting]) -> Text {
   claim number_in(result) == number
   claim 1 <= result.size <= max_bytes
   claim if is_safe(plain) { is_safe(result) }
 
-  ending = ",{number_prefix}{number}"
+  ending = ",{digest(settings)},{number_prefix}{number}"
   start = plain.first_bytes(max_bytes - ending.size)
   proof utf8_chars_cut(plain, start.size)
   proof ascii_is_safe(ending)
   "{start}{ending}"
+}
+
+// An edit can give a number to another case, so this stands for all of a case's settings, shown or
+// not. Folders are named by it, so it has to stay the same from one release to the next.
+fn digest(settings: [Setting]) -> Text {
+  claim result.size == 16 and every byte in result { byte is '0'..='9' | 'a'..='f' }
+
+  codec.hex(xxh.xxh64(settings.map(spelled).sorted().join(" ")).be_bytes())
 }
 
 fn FolderLabeler.plain_label(self, settings: [Setting]) -> Text {

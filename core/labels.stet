@@ -130,7 +130,7 @@ fn Labeler.parts(self, settings: [Setting]) -> List<Text> {
   parts.map(((_, text)) => text)
 }
 
-fn spelled(setting: Setting) -> Text {
+pub fn spelled(setting: Setting) -> Text {
   claim result == written(setting)
 
   "{setting.name}={setting.value.notation()}"

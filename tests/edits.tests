@@ -31,6 +31,11 @@ test "nor does a new value for a setting that labels leave out" {
   expect parsed(`lr=2 * tag="a b",a_b`).case_labeled(label) fails :unknown_label(label)
 }
 
+test "a numbered label stays if its case keeps its number and settings, in any order" {
+  label = parsed(`lr=1 * tag="a b",a_b`).case(2).label
+  expect parsed(`tag="a b",a_b,c * lr=1`).case(2).label == label
+}
+
 test "a numbered label tells apart any two sets of settings that it doesn't show" {
   hidden = [
     "",

@@ -1,6 +1,7 @@
 // Folder labels in sweeps whose cases, or whose look-alikes, are too many to try one by one.
 
 import sweep
+import ./helpers { masked }
 
 const last = Int.max_value()
 
@@ -9,7 +10,7 @@ fn fetched(text: Str, number: Int) -> Text {
   experiment = sweep.parse(text, folder_labels: true)
   case = experiment.case(number)
   expect experiment.case_labeled(case.label) == case
-  case.label
+  masked(case.label)
 }
 
 // Writes the pattern for each of the letters from b to p, which takes the place of its `#`.
@@ -23,18 +24,29 @@ const marks = `"!","?","*","/","~"`
 test "a label that ends in a number is fetched at once" {
   text = `tag="a b",a_b * seed=1..1e18`
   expect fetched(text, 1_000_000_000_000_000_000) == "tag=a_b,seed=1000000000000000000"
-  expect fetched(text, 1_000_000_000_000_000_007) == "tag=a_b,seed=7,case1000000000000000007"
-  expect fetched(`n=1..1e18,"7"`, 1_000_000_000_000_000_001) == "n=7,case1000000000000000001"
+  expect fetched(text, 1_000_000_000_000_000_007) == "tag=a_b,seed=7,#,case1000000000000000007"
+  expect fetched(`n=1..1e18,"7"`, 1_000_000_000_000_000_001) == "n=7,#,case1000000000000000001"
 
   long = fetched("note=a,{"語".repeat(50)} * seed=1..{last - 1}", last)
-  expect long == "note={"語".repeat(23)},case{last}"
+  expect long == "note={"語".repeat(18)},#,case{last}"
+
+  x = "x".repeat(95)
+  expect fetched("data={x}1,{x}2 * seed=1..1e9", 2_000_000_000)
+    == "data={"x".repeat(63)},#,case2000000000"
+}
+
+test "the longest ending leaves a shortened label at least its first 56 bytes" {
+  start = "n=" + "x".repeat(each(0..4))
+  label = fetched("{start}{"𠀀".repeat(30)},a * seed=1..{last}", last)
+  kept = label.trim_suffix(",#,case{last}")
+  expect 56 <= kept.size <= 59 and (start + "𠀀".repeat(30)).starts_with(kept)
 }
 
 test "so is a row of a huge pair" {
   text = `(tag="a b",a_b * seed=1..1e9) & `
   expect fetched(text + "id=1..2e9", 2_000_000_000) == "tag=a_b,seed=1000000000,id=2000000000"
   expect fetched(text + `(k=1,"1" * n=1..1e9)`, 1_000_000_007)
-    == "tag=a_b,seed=7,k=1,n=7,case1000000007"
+    == "tag=a_b,seed=7,k=1,n=7,#,case1000000007"
 }
 
 test "a folder label fails as too large just if its case's number would be" {
@@ -47,11 +59,11 @@ test "a folder label fails as too large just if its case's number would be" {
 test "the combinations of values that look alike aren't tried" {
   plain = repeated("#=_", ",")
   crossed = repeated("#={marks}", " * ")
-  expect fetched(crossed, 1) == plain and fetched(crossed, 5.pow(15)) == "{plain},case{5.pow(15)}"
+  expect fetched(crossed, 1) == plain and fetched(crossed, 5.pow(15)) == "{plain},#,case{5.pow(15)}"
   expect fetched(repeated("#={marks}", " & ") + " & z=1..5", 5) == "{plain},z=5"
 
   narrowed = "{crossed} except {repeated(`#="!","?","*"`, " or ")}"
-  expect fetched(narrowed, 1) == plain and fetched(narrowed, 2) == "{plain},case2"
+  expect fetched(narrowed, 1) == plain and fetched(narrowed, 2) == "{plain},#,case2"
 }
 
 test "nor are they when a later condition rules out an earlier look-alike" {
@@ -77,7 +89,7 @@ test "the combinations of names that look alike aren't tried" {
   text = "{chains} except {repeated("#/=1 or #:=1 or #@=1", " or ")}"
   experiment = sweep.parse(text, look_ahead: 0, folder_labels: true)
   plain = repeated("#_=1", ",")
-  expect fetched(chains, 1) == plain and experiment.case(3).label == "{plain},case3"
+  expect fetched(chains, 1) == plain and masked(experiment.case(3).label) == "{plain},#,case3"
   expect experiment.case_labeled(plain).number == 1
   expect experiment.case_labeled(plain.replace("p_=1", "p_=3")) fails :unknown_label(_)
 }

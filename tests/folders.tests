@@ -1,7 +1,7 @@
 // Labels that can name a folder.
 
 import sweep { Sweep }
-import ./helpers { title }
+import ./helpers { masked, title }
 
 const sample = "size=1,2,4 * (mode=a,b & depth=3,5) except size=4 and mode=b"
 
@@ -12,7 +12,7 @@ fn folders(text: Str) -> List<Text> {
   experiment = parsed(text)
   experiment.cases().map(case => {
     expect experiment.case_labeled(case.label) == case
-    case.label
+    masked(case.label)
   })
 }
 
@@ -64,26 +64,27 @@ test "a folder label has the ordinary label's settings, in its order" {
 test "a label of more than 100 bytes is shortened, and ends in its number" {
   (x, e) = ("x".repeat(95), "é".repeat(150))
   text = "note=short,{x},{e}"
-  shortened = "note={"é".repeat(44)},case3"
-  expect folders(text) == ["note=short", "note={x}", shortened]
-  expect parsed(text).case_labeled(shortened).text("note") == e
+  expect folders(text) == ["note=short", "note={x}", "note={"é".repeat(36)},#,case3"]
+  expect parsed(text).case_labeled(parsed(text).case(3).label).text("note") == e
   expect parsed(text).case_labeled("note={e}") fails :unknown_label(_)
 
-  start = "note={"x".repeat(89)}"
-  expect folders("note={x}a,{x}b") == ["{start},case1", "{start},case2"]
-  expect folders("{x}{x}=1,2") == ["{"x".repeat(94)},case1", "{"x".repeat(94)},case2"]
+  start = "note={"x".repeat(72)}"
+  expect folders("note={x}a,{x}b") == ["{start},#,case1", "{start},#,case2"]
+  expect folders("{x}{x}=1,2") == ["{"x".repeat(77)},#,case1", "{"x".repeat(77)},#,case2"]
 }
 
 test "of the cases that would share a label, all but the first end in their numbers" {
-  expect folders(`tag="a b",a_b,a/b,c`) == ["tag=a_b", "tag=a_b,case2", "tag=a_b,case3", "tag=c"]
-  expect folders(`a=1..2,"2",true,"true"`) == ["a=1", "a=2", "a=2,case3", "a=true", "a=true,case5"]
-  expect folders("a/b=1 + a_b=1,2") == ["a_b=1", "a_b=1,case2", "a_b=2"]
-  expect folders("a/b=2 + a_b=1 + a/b=1") == ["a_b=2", "a_b=1,case2", "a_b=1"]
+  expect folders(`tag="a b",a_b,a/b,c`)
+    == ["tag=a_b", "tag=a_b,#,case2", "tag=a_b,#,case3", "tag=c"]
+  expect folders(`a=1..2,"2",true,"true"`)
+    == ["a=1", "a=2", "a=2,#,case3", "a=true", "a=true,#,case5"]
+  expect folders("a/b=1 + a_b=1,2") == ["a_b=1", "a_b=1,#,case2", "a_b=2"]
+  expect folders("a/b=2 + a_b=1 + a/b=1") == ["a_b=2", "a_b=1,#,case2", "a_b=1"]
 }
 
 test "a label that has just enough room for its settings is shortened for its number" {
   x = "x".repeat(97)
-  expect folders("a={x}/,{x}_") == ["a={x}_", "a={"x".repeat(92)},case2"]
+  expect folders("a={x}/,{x}_") == ["a={x}_", "a={"x".repeat(75)},#,case2"]
 }
 
 test "values that look alike need no number if their cases' labels differ" {
@@ -96,10 +97,11 @@ test "values that look alike need no number if their cases' labels differ" {
 
 test "a setting can't be mistaken for a case's number" {
   expect folders(`a=1,"1" + a=1 * case2="" + a="1,case2"`)
-    == ["a=1", "a=1,case2", "a=1,case2=", "a=1_case2"]
+    == ["a=1", "a=1,#,case2", "a=1,case2=", "a=1_case2"]
 }
 
 test "a folder label that's written in any other way is unknown" {
+  digest = "72084f572e40811a"  // This is xxHash64 of `n=1 os=linux tag=a_b`.
   label = each(
     "tag=a b,n=1",
     "tag=\"a_b\",n=1",
@@ -109,13 +111,17 @@ test "a folder label that's written in any other way is unknown" {
     "tag=a_b,n=1.0",
     "tag=a_b,n=1,n=1",
     "os=linux,tag=a_b,n=1",
-    "tag=a_b,n=1,case1",
-    "tag=a_b,n=2,case3",
-    "tag=a_b,n=1,case03",
-    "tag=a_b,n=1,case+3",
-    "tag=a_b,n=1,case0",
-    "tag=a_b,n=1,case5",
-    "tag=a_b,n=1,case99999999999999999999",
+    "tag=a_b,n=1,{digest},case1",
+    "tag=a_b,n=2,{digest},case3",
+    "tag=a_b,n=1,{digest},case03",
+    "tag=a_b,n=1,{digest},case+3",
+    "tag=a_b,n=1,{digest},case0",
+    "tag=a_b,n=1,{digest},case5",
+    "tag=a_b,n=1,{digest},case99999999999999999999",
+    "tag=a_b,n=1,0123456789abcdef,case3",
+    "tag=a_b,n=1,{digest}",
+    "tag=a_b,n=1,case3",
+    "{digest},case3",
     "case3",
     ",case3",
     "default",
@@ -123,7 +129,7 @@ test "a folder label that's written in any other way is unknown" {
   )
 
   experiment = parsed(`os=linux * tag="a b",a_b * n=1,2`)
-  expect experiment.case_labeled("tag=a_b,n=1,case3").number == 3
+  expect experiment.case_labeled("tag=a_b,n=1,{digest},case3").number == 3
   expect experiment.case_labeled(label) fails :unknown_label(label)
   expect parsed("a=1,2 except a=1,2").case_labeled(each("default", "a=1")) fails :unknown_label(_)
 }
@@ -132,7 +138,7 @@ test "a share and a resumed walk have the same folder labels" {
   expect parsed("opt=sgd,adam * momentum=0,0.9 if opt=sgd").share(1, 2).map(case => case.label)
     == ["opt=sgd,momentum=0", "opt=adam"]
 
-  expect parsed(`a=1,"1",2`).cases_from(2).map(title) == ["2. a=1,case2", "3. a=2"]
+  expect parsed(`a=1,"1",2`).cases_from(2).map(title) == ["2. a=1,3d946842ad2e4570,case2", "3. a=2"]
 }
 
 test "a huge sweep starts at once, and its labels are fetched at once" {

@@ -6,7 +6,7 @@ import sweep { Setting }
 import unicode
 import /core/cursor { Cursor }
 import /core/parser
-import ./helpers { check_against_walk, check_not_taken, labels }
+import ./helpers { check_against_walk, check_not_taken, labels, masked }
 import ./model { Item, Pick, Term, Test, Tree, Word }
 import ./writer
 
@@ -223,7 +223,7 @@ fn compare_folders(seed: u64) -> Bool {
 
   text = writer.written(edit grower.rng, tree)
   cases = sweep.parse(text, folder_labels: true).cases().list()
-  expect (text, cases.map(case => case.label)) == (text, model.folder_labels(tree))
+  expect (text, cases.map(case => masked(case.label))) == (text, model.folder_labels(tree))
   expect cases.map(case => (case.number, case.settings))
     == sweep.parse(text).cases().map(case => (case.number, case.settings))
 
@@ -275,9 +275,9 @@ test "no edit passes a numbered label to a case with other settings" (seed: u64)
   _ = compare_edit(seed)
 }
 
-test "nor do 1,000 fixed edits, of sweeps that have many such labels" {
+test "nor do 2,000 fixed edits, of sweeps that have many such labels" {
   set_time_limit(120s)
-  expect List.filled_by(1000, seed => compare_edit(u64(seed))).sum() > 1000
+  expect List.filled_by(2000, seed => compare_edit(u64(seed))).sum() > 1000
 }
 
 test "cases with any text for values have folders of their own" (a: Text, b: Text, c: Text) {

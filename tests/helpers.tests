@@ -19,6 +19,17 @@ pub fn labels(text: Str) -> List<Text> { sweep.parse(text).cases().map(case => c
 // A case's number and label, as in "3. a=1 b=x".
 pub fn title(case: Case) -> Text { "{case.number}. {case.label}" }
 
+// A folder label, with a `#` in place of the 16 hex digits that come before its number.
+pub fn masked(label: Str) -> Text {
+  (before, last) = label.cut_last(',')
+  if last is not some(ending) or ending.has('=') { return label }
+
+  (start, digest) = before.cut_last(',')
+  expect digest is some(digits) and digits.size == 16
+  expect (digest else "").bytes.all(byte => byte is '0'..='9' | 'a'..='f')
+  "{start},#,{ending}"
+}
+
 // In the edited sweep, the case's label has to fetch the same settings or fail as unknown.
 pub fn check_not_taken(case: Case, edited: Sweep) {
   found = edited.case_labeled(case.label) catch :unknown_label(_) { return }

@@ -204,6 +204,7 @@ pub fn labels(tree: Tree) -> List<Text> {
   })
 }
 
+// A `#` stands for a digest, which takes 16 bytes.
 pub fn folder_labels(tree: Tree) -> List<Text> {
   (all, varying) = (cases(tree), varying_names(tree).keys())
   wanted = all.map(row => {
@@ -219,8 +220,8 @@ pub fn folder_labels(tree: Tree) -> List<Text> {
 
   for (_, at) in claimants.sorted() {
     if taken.add(wanted[at]) and wanted[at].size <= 100 { continue }
-    ending = ",case{at + 1}"
-    while found[at].size + ending.size > 100 { _ = found[at].pop() }
+    ending = ",#,case{at + 1}"
+    while found[at].size + (ending.size - 1) + 16 > 100 { _ = found[at].pop() }
     found[at] += ending
   }
 
