@@ -89,7 +89,8 @@ pub fn is_allowed(tree: Tree, earlier: [Pick]) -> Bool {
   }
 }
 
-// Whether the test has no name or value that looks like a typo, and puts no version in order.
+// Whether the test has no name or value that looks like a typo, and puts in order no version, nor
+// text that starts like a number.
 fn makes_sense(test: Test, earlier: [Pick]) -> Bool {
   match test {
     :among(name, terms) | :outside(name, terms) => terms.all(term => {
@@ -110,7 +111,13 @@ fn can_compare(name: Str, symbol: Str, earlier: [Pick]) -> Bool {
 
 fn can_order(name: Str, earlier: [Pick]) -> Bool {
   own = earlier.filter(pick => pick.0 == name)
-  own.any(pick => pick.1 is :number(_, _)) and not own.any(pick => pick.1 is :version(_))
+  own.any(pick => pick.1 is :number(_, _)) and own.all(pick => match pick.1 {
+    :version(_) => false
+    :text(text) => not List
+      .filled_by(10, digit => digit)
+      .any(digit => { text.starts_with("{digit}") or text.starts_with("-{digit}") })
+    else => true
+  })
 }
 
 fn length(tree: Tree) -> Int { rows(tree, []).size }

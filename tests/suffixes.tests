@@ -26,3 +26,38 @@ test "such values can be listed, and other text and settings can be bounded" {
   expect labels("jobs=auto,1,8 except jobs>4") == ["jobs=auto", "jobs=1"]
   expect labels("size=1k,2k * n=1,2 except n>1") == ["size=1k", "size=2k"]
 }
+
+// Each has a `#` among the values that a bound or a range tests.
+const bounded: List<Text> = [
+  "n=1,# except n<2",
+  "n=#,1 * k=1 if n>=1",
+  "n=1,# except n=0..2",
+  "n=1,# except n!=1..3 by 2",
+  "n=1,# except not (n=1 or n<=0)",
+  "n=1 + n=# except n>0",
+  "n=1,# & k=1,2 except n>0",
+  "n=1,# * k=1,2 except n<$k",
+  "n=1,# * k=1,2 except k>$n",
+  "k=1,2 * n=1 if k=1 else n=# except n>0",
+  "(n=1,# except n=#) except n>0",
+  "n=1,# * (k=1 + (k=2 except n>0))",
+]
+
+test "wherever a version is refused, so is just the text that starts like a number" {
+  text = bounded[each(0..bounded.size)]
+  expect refusal(text.replace("#", "3.10")).contains("3.10 is a version")
+
+  for digit in 0..=9 {
+    for value in ["{digit}k", "-{digit}k", "\"{digit}\"", "{digit}:00"] {
+      expect culprit(text.replace("#", value)) == value
+    }
+  }
+
+  for value in ["auto", "k2", "-O2", "-", "--1", ".5k", `"+1k"`, `" 1"`, `""`, `"٤k"`, "true"] {
+    expect (value, refusal(text.replace("#", value))) == (value, "accepted")
+  }
+}
+
+test "a setting that has only such text is refused for it too" {
+  expect culprit("size=1k,2k except size>1000") == "1k"
+}
