@@ -33,7 +33,7 @@
 - Names and text are compared exactly, with no folding of case or accents.
 - A word whose exponent is beyond about 2^55 is text, since its amount couldn't be compared exactly.
 - One list may mix types, as in `jobs=auto,1,8`. Only numbers are less or greater than anything, and such a test is refused for a setting that's never a number.
-- A range's step is always an amount, so `by 1.50` is accepted. A version counts among a setting's values if it's in a list that the condition can test, even one that's been excluded.
+- A range's step is always an amount, so `by 1.50` is accepted. A version, or text that starts like a number, counts among a setting's values if it's in a list that the condition can test, even one that's been excluded. The message names the first such value.
 - For rules 6 and 7, an exclusion inside an `if` or an `else` also names the settings that the `if` tests.
 - A bound such as `n>7` is accepted even if no value passes it, since it names no value. A condition's values are looked for in the lists as they're written, before any exclusion.
 - A range that gives a setting its values steps by 1 unless it says otherwise. One with a fraction at either end needs a step, and so does one that counts down.

@@ -50,6 +50,10 @@ The operators are listed from the tightest to the loosest, and parentheses group
 - It's refused as a bound or as an end of a range. So is a bound or a range that tests a setting with a version among its values. List the versions, or drop the zero if it's an amount.
 - Nothing shows that `3.9` and `3.11` are versions, so 3.9 is still greater than 3.11, and `python=3.9,3.11,3.12 except python>3.11` drops 3.9. List those too.
 
+**Text that starts like a number,** such as `2k`, `-1k`, `1.2.3` or `"7"`, has no amount. So a bound or a range is refused if it tests a setting with such a value, as in `size=512,2k except size>1000`. List the values, or write them as plain numbers.
+- That goes for text that begins with a digit from 0 to 9, or with a minus and such a digit.
+- Any other text is accepted, and no bound or range ever matches it. So `jobs=auto,1,8 except jobs>4` keeps `auto`, and `size=.5k,1,8 except size>4` keeps `.5k`.
+
 The two sides of a `*` or an `&` can't set the same name. To give it different values in different cases, use `+` or `else`.
 
 ## Labels
@@ -260,7 +264,7 @@ These hold for shares and resumed walks:
 `parse` comes to an end for any text, its look-ahead included. The compiler also checks that parsing and making cases use no clock, randomness or other outside input, so the same text always gives the same cases in the same order.
 
 ## What's only tested
-- Reading the text: its operators, its values, and which mistakes are refused, likely typos and bounds on versions included.
+- Reading the text: its operators, its values, and which mistakes are refused, likely typos included, and bounds on versions or on text such as `2k`.
 - Comparing values in a condition, versions and ranges included, and how a range's numbers are read and spelled.
 - That a label leaves out the settings that don't vary, and the order of those that it has.
 - The rest of a folder label's form: its settings, what stands in for a character, which labels end in a number, and how much a shortened one keeps.

@@ -98,13 +98,13 @@ fn Parser.never_between(self, name: Str, offset: Size, first: Number, last: Numb
   @input.error_at(offset, "{name} is never in the range from {first.spelling} to {last.spelling}")
 }
 
-// A bound or a range can only test a setting that has numbers, and no version.
+// A bound or a range can only test a setting that has numbers, and no value that it would misjudge.
 fn Parser.check_has_order(self, name: Str, offset: Size) {
   for plan in @earlier {
-    if plan.first_version(name) is some(version) { check_not_version(@input, version, offset) }
+    if plan.first_defying_bounds(name) is some(value) { fail cannot_bound(@input, value, offset) }
   }
 
-  if not @any_earlier_list(name, list => list.has_numbers()) {
+  if not @any_earlier_list(name, list => list.has_amounts()) {
     fail @input.error_at(offset, "{name} is never a number")
   }
 }

@@ -14,7 +14,7 @@ import ./condition { Condition, Part, Relation }
 import ./pattern { Pattern }
 import ./plan { Plan, PlanError }
 import ./tokens {
-  check_not_version, eat_keyword, next_offset, read_bound, read_name, read_pattern, read_values,
+  cannot_bound, eat_keyword, next_offset, read_bound, read_name, read_pattern, read_values,
 }
 import ./value { Number }
 import ./values { Values }

@@ -10,7 +10,7 @@ import ./odometer { Block, Choice, Odometer, Route, forks, options_fork, stay_fo
 import ./range { Count }
 import ./setting { Setting, agree_on, are_distinct, are_same, lookup, value_of }
 import ./trail { Trail }
-import ./value { Number, Value }
+import ./value { Value }
 import ./values { Item, Values }
 
 pub type Plan {
@@ -174,15 +174,15 @@ pub fn Plan.any_list(self, name: Str, passes: fn(Values) -> Bool) -> Bool {
   }
 }
 
-// Returns the first version in the lists that the plan has for this setting.
-pub fn Plan.first_version(self, name: Str) -> Number? {
+// Returns the first value that defies bounds, in the lists that the plan has for this setting.
+pub fn Plan.first_defying_bounds(self, name: Str) -> Value? {
   if not @names.has(name) { return none }
   match @shape {
     :nothing => none
-    :axis(_, values) => values.first_version
+    :axis(_, values) => values.first_defying_bounds
     :cross(left, right) | :pair(left, right) | :chain(left, right) | :choice(_, left, right) =>
-      left.first_version(name) else right.first_version(name)
-    :except(inner, _) => inner.first_version(name)
+      left.first_defying_bounds(name) else right.first_defying_bounds(name)
+    :except(inner, _) => inner.first_defying_bounds(name)
   }
 }
 

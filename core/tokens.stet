@@ -134,12 +134,20 @@ pub fn read_bound(edit input: Scanner) -> Number {
 }
 
 // By its amount, 3.10 would quietly come before 3.9.
-pub fn check_not_version(input: Scanner, number: Number, offset: Size) {
-  if number.is_version() {
-    advice = "list the versions, or drop the zero if it's an amount"
-    problem = "{number.spelling} is a version, so it can't be used with a bound or a range"
-    fail input.error_at(offset, "{problem} ({advice})")
+fn check_not_version(input: Scanner, number: Number, offset: Size) {
+  if number.is_version() { fail cannot_bound(input, :number(number), offset) }
+}
+
+// Says what to do about a value that defies bounds.
+pub fn cannot_bound(input: Scanner, value: Value, offset: Size) -> ParseError {
+  (kind, advice) = if value is :text(_) {
+    ("text that starts like a number", "list the values, or write them as plain numbers")
+  } else {
+    ("a version", "list the versions, or drop the zero if it's an amount")
   }
+
+  problem = "{value.notation()} is {kind}, so it can't be used with a bound or a range"
+  input.error_at(offset, "{problem} ({advice})")
 }
 
 fn read_number(edit input: Scanner) -> Number {

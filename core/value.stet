@@ -89,6 +89,16 @@ pub fn Number.is_version(self) -> Bool {
     and fraction.bytes.all(byte => byte.is_digit())
 }
 
+// Whether a bound or a range would quietly misjudge the value. By its amount, the version 3.10 is
+// below 3.9, and text such as 2k or 1.2.3 looks as if it had an amount, but has none.
+pub fn Value.defies_bounds(self) -> Bool {
+  match self {
+    :number(number) => number.is_version()
+    :bool(_) => false
+    :text(text) => text.trim_prefix("-").get(0) is some('0'..='9')
+  }
+}
+
 // Returns the value that a word stands for when it has no quotes around it.
 pub fn Value.of_word(word: Str) -> Value {
   if word == "true" { return :bool(true) }

@@ -20,7 +20,7 @@ pub type Values {
   ranks_of_singles: Map<Unbounded, i128>,
   ranges: List<(Int, Range)>,
   ranks_of_ranges: List<Rungs>,
-  pub readonly first_version: Number?,
+  pub readonly first_defying_bounds: Value?,
 }
   claim are_laid_out(@runs, @size)
   claim lists_singles(@indexes_of_singles, @runs)
@@ -32,7 +32,7 @@ pub fn Values.of(items: [Item]) -> Values? {
 
   var runs = List<Run>(), ranges = List<(Int, Range)>(), size = 0
   var indexes_of_singles = Map<Value, List<Int>>(), ranks_of_singles = Map<Unbounded, i128>()
-  var first_version: Number? = none
+  var first_defying_bounds: Value? = none
   for at, item in items {
     invariant runs.map(run => run.item) == items[..at]
     invariant are_laid_out(runs, size)
@@ -43,12 +43,10 @@ pub fn Values.of(items: [Item]) -> Values? {
     match item {
       :single(value) => {
         indexes_of_singles.get_or_insert(value, []).push(size)
-        if value is :number(number) {
-          if number.is_version() {
-            first_version = first_version else number
-          } else {
-            ranks_of_singles[number.amount] = number.rank
-          }
+        if value.defies_bounds() {
+          first_defying_bounds = first_defying_bounds else value
+        } else if value is :number(number) {
+          ranks_of_singles[number.amount] = number.rank
         }
 
         size = try size.checked_add(1)
@@ -67,7 +65,7 @@ pub fn Values.of(items: [Item]) -> Values? {
     ranks_of_singles,
     ranks_of_ranges: ranges.map(((_, range)) => range.all_ranks()),
     ranges,
-    first_version,
+    first_defying_bounds,
   }
 }
 
@@ -162,8 +160,9 @@ pub fn Values.enters(self, interval: Interval) -> Bool {
   })
 }
 
-pub fn Values.has_numbers(self) -> Bool {
-  not @ranges.is_empty() or not @ranks_of_singles.is_empty() or @first_version is not none
+// Whether the list has a number that isn't a version.
+pub fn Values.has_amounts(self) -> Bool {
+  not (@ranges.is_empty() and @ranks_of_singles.is_empty())
 }
 
 pub fn Values.items(self) -> List<Item> { @runs.map(run => run.item) }
