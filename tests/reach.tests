@@ -1,7 +1,7 @@
 // Counting and fetching in sweeps that would take years to walk.
 
 import sweep
-import ./helpers { title }
+import ./helpers { series, title }
 
 const last = Int.max_value()
 
@@ -91,6 +91,18 @@ test "one test may have thousands of ranges" {
   ranges = List.filled_by(5000, i => "{1000 * i + 1}..{1000 * i + 10}").join(",")
   expect count("seed=1..1e18 except seed={ranges}") == 1_000_000_000_000_000_000 - 50_000
   expect count("seed=1..1e18 except seed!={ranges}") == 50_000
+}
+
+test "a list that's paired with a range may have a long exclusion" {
+  (files, done) = (series("data/f#.txt", 1, 50_000), series("data/f#.txt", 2, 50_000))
+  experiment = sweep.parse("id=1..50000 & file={files} except file={done}")
+  expect experiment.case(1).label == "id=1 file=data/f1.txt"
+  expect experiment.count() == 25_000
+  expect experiment.case_labeled("id=49999 file=data/f49999.txt").number == 25_000
+  expect experiment.share(2, 100).count() == 250
+
+  text = "id=1..20000 & lr={series("#", 7, 140_000)} except lr={series("#", 14, 140_000)}"
+  expect sweep.parse(text).case(1).label == "id=1 lr=7"
 }
 
 test "a range that decides what follows it takes one try for each stretch" {
