@@ -7,9 +7,10 @@ import ./pattern { Pattern, separates }
 import ./setting { Setting, lookup, value_of }
 import ./value { Value }
 
+// A pattern may have thousands of values, so it's shared, and copying a test is cheap.
 pub type Condition =
-  | one_of(Text, Pattern)
-  | none_of(Text, Pattern)
+  | one_of(Text, Frozen<Pattern>)
+  | none_of(Text, Frozen<Pattern>)
   | compare(Text, Relation, Operand)
   | negation(Condition)
   | all(List<Part>)

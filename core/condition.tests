@@ -1,9 +1,9 @@
 import scan
 import ./tokens { read_pattern, read_values }
 
-fn list(text: Str) -> Pattern {
+fn list(text: Str) -> Frozen<Pattern> {
   var input = scan.new(text)
-  read_pattern(edit input)
+  Frozen.of(read_pattern(edit input))
 }
 
 fn case(pairs: [(Str, Str)]) -> List<Setting> {

@@ -50,7 +50,7 @@ fn Parser.test(edit self) -> Condition {
     return :compare(name, relation, :constant(:number(read_bound(edit @input))))
   }
 
-  pattern = @pattern_for(name)
+  pattern = Frozen.of(@pattern_for(name))
   if relation == :equal { :one_of(name, pattern) } else { :none_of(name, pattern) }
 }
 

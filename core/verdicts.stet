@@ -28,9 +28,9 @@ pub fn Condition.within(self, facts: [Fact]) -> Condition {
 
   match self {
     :one_of(name, pattern) if recall(facts, name) is some(:among(ranks)) =>
-      :one_of(name, pattern.within(ranks))
+      :one_of(name, Frozen.of(pattern.within(ranks)))
     :none_of(name, pattern) if recall(facts, name) is some(:among(ranks)) =>
-      :none_of(name, pattern.within(ranks))
+      :none_of(name, Frozen.of(pattern.within(ranks)))
     :one_of(_, _) | :none_of(_, _) | :compare(_, _, _) => self
     // allow(deep-input): the parser limits a condition's nesting.
     :negation(inner) => :negation(inner.within(facts))
@@ -39,9 +39,13 @@ pub fn Condition.within(self, facts: [Fact]) -> Condition {
   }
 }
 
-// Returns the parts that might give this answer.
+// Returns the parts that might give this answer. Those that no fact bears on are shared.
 fn parts_within(parts: [Part], facts: [Fact], answer: Bool) -> List<Part> {
-  parts.filter(part => part.verdict(facts) != not answer).map(part => Frozen.of(part.within(facts)))
+  known = Set.of(facts.map(fact => fact.name))
+  parts.filter_map(part => {
+    if not part.looks_at(known) { return part }
+    if part.verdict(facts) == not answer { none } else { Frozen.of(part.within(facts)) }
+  })
 }
 
 // Whether one of the parts gives this answer.
