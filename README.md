@@ -234,7 +234,7 @@ The rest is tried one by one, in every combination, and isn't held in memory:
 - The lists inside a `+`, an `if` or an `else`. So `seed=1..1e9 * (a=1 + b=1)` is quick, and `seed=1..1e9 * a=1 + seed=1..1e9 * b=1` isn't.
 - A pair with a `*` or a `+` inside it, if a condition tests a setting of that side.
 
-Even then, these calls pass over what a walk passes over, and go no further than the case that you asked for. So reaching a case never takes much longer than walking to it, nor a whole share than a whole walk. Each call first goes through the sweep's lists and conditions, which took 0.2 seconds for 20,000 exclusions, and 0.5 for a list of 5,000 interleaved ranges. For many cases, use one iterator.
+Even then, these calls pass over what a walk passes over, and go no further than the case that you asked for. So reaching a case never takes much longer than walking to it, nor a whole share than a whole walk. Each call first goes through the sweep's lists and conditions, which took 0.2 seconds for 20,000 exclusions, and 0.5 for a list of 5,000 interleaved ranges. A list that's written out has each of its values tested in that pass. That's quick if its exclusions just list values, but thousands of bounds, ranges or tests that are joined by `and` make it take about as long as a walk of the whole list. For many cases, use one iterator.
 
 ### With folder labels
 Each label is looked up as it's made, to see whether another case has it, so a walk takes about three times as long. No cases are remembered, and a range's length doesn't matter. A label that ends in a number takes as long to fetch, or to refuse, as that number does.

@@ -12,9 +12,29 @@ data Stretch { row: Int, position: Int }
 pub fn Listing.of(factor: Plan) -> Listing? {
   bounds = try factor.stretch_bounds(factor)
   var listing = Listing { rows: factor.without_exclusions() }
-  exclusion: Condition = if factor.shape is :except(_, own) { own } else { :any([]) }
+  exclusion: Condition = if factor.shape is :except(_, own) { merged(own) } else { :any([]) }
   listing.keep(bounds, Frozen.of(exclusion))
   listing
+}
+
+// Joins the alternatives that list values for the same setting. Then a row of a list that's written
+// out, which can't be narrowed by, is looked up once and not tested against each of them.
+fn merged(exclusion: Condition) -> Condition {
+  var parts = List<Part>(), items_by_name = Map<Text, List<Item>>()
+  for part in exclusion.alternatives() {
+    if part is :one_of(name, pattern) and pattern.intervals.is_empty() {
+      items_by_name.get_or_insert(name, []).append(pattern.listed?.items() else [])
+    } else {
+      parts.push(part)
+    }
+  }
+
+  for name, items in items_by_name {
+    listed = Values.of(items) else panic("a listing's tests have only single values to count")
+    parts.push(Frozen.of(Condition.one_of(name, Frozen.of(Pattern { listed, intervals: [] }))))
+  }
+
+  :any(parts)
 }
 
 // Adds the stretches between these bounds that aren't excluded. It halves them, and hands on just

@@ -105,6 +105,12 @@ test "a list that's paired with a range may have a long exclusion" {
   expect sweep.parse(text).case(1).label == "id=1 lr=7"
 }
 
+test "or it may have thousands of exclusions of one value each" {
+  (files, done) = (series("f#", 1, 60_000), series("file=f#", 2, 60_000, each(" or ", " except ")))
+  text = "id=1..60000 & file={files} except id=3..4 or {done} or id=1 or file=f5 and id=5"
+  expect sweep.parse(text, look_ahead: 0).case(1).label == "id=7 file=f7"
+}
+
 test "a range that decides what follows it takes one try for each stretch" {
   text = "seed=1..1e18 * ((k=1 except seed=13) + k=2) except seed>9e17"
   expect count(text) == 1_799_999_999_999_999_999
