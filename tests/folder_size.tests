@@ -1,7 +1,7 @@
 // Folder labels in sweeps whose cases, or whose look-alikes, are too many to try one by one.
 
 import sweep
-import ./helpers { masked }
+import ./helpers { masked, series }
 
 const last = Int.max_value()
 
@@ -92,4 +92,27 @@ test "the combinations of names that look alike aren't tried" {
   expect fetched(chains, 1) == plain and masked(experiment.case(3).label) == "{plain},#,case3"
   expect experiment.case_labeled(plain).number == 1
   expect experiment.case_labeled(plain.replace("p_=1", "p_=3")) fails :unknown_label(_)
+}
+
+// Returns the labels of a whole walk.
+fn walked(text: Str) -> List<Text> {
+  sweep.parse(text, folder_labels: true).cases().map(case => case.label)
+}
+
+test "a long exclusion of numbers doesn't slow the walk" {
+  start = "opt=sgd,adam * lr=0.1,0.01,0.001,0.0001,0.00001 * seed=1..30000"
+  labels = walked("{start} except seed={series("#", 3, 15_000)}")
+  expect (labels.size, labels[2]) == (250_000, "opt=sgd,lr=0.1,seed=4")
+  expect labels.last() == "opt=adam,lr=0.00001,seed=30000"
+}
+
+test "nor does one of text" {
+  (files, done) = (series("data/f#.txt", 1, 10_000), series("data/f#.txt", 2, 10_000))
+  labels = walked("file={files} * seed=1..10 except file={done}")
+  expect labels.size == 50_000 and labels.last() == "file=data_f9999.txt,seed=10"
+}
+
+test "nor does a long chain whose parts have conditions" {
+  labels = walked(series("(a=1..1000 * b=1..3 except a!=#)", 1, 1000, " + "))
+  expect labels.size == 3000 and labels[0] == "a=1,b=1" and labels.last() == "a=1000,b=3"
 }
