@@ -1,4 +1,4 @@
-// Times calls on long sweeps against the plain walk that they should keep pace with, in a built
+// Times calls on long sweeps against the plain ones that they should keep pace with, in a built
 // program. A call that repeats its work for each row or case is tens or hundreds of times slower.
 
 import sweep
@@ -6,9 +6,12 @@ import sweep
 const max_ratio = 6
 const leeway = 30ms
 
-table Call | has_folders: Bool {
-  walk     | false
-  count    | false
+table Call     | has_folders: Bool {
+  walk         | false
+  count        | false
+  share        | false
+  folder_walk  | true
+  folder_share | true
 }
 
 data Lag { shape: Text, call: Call, taken: Duration, usual: Duration }
@@ -18,8 +21,9 @@ fn timed(text: Str, call: Call) -> Duration {
   start = Clock.monotonic()
   experiment = sweep.parse(text, folder_labels: call.has_folders)
   cases = match call {
-    :walk => experiment.cases().count()
+    :walk | :folder_walk => experiment.cases().count()
     :count => experiment.count()
+    :share | :folder_share => experiment.share(2, 25).count()
   }
 
   if cases == 0 { panic("each of these sweeps has cases") }
@@ -79,4 +83,31 @@ fn check_counts() {
   }
 }
 
-fn main() { check_counts() }
+// Each folder label is looked up as it's made, to see whether another case has it.
+fn check_folder_labels() {
+  long_exclusions = [
+    "n=1..6000 except n=[#|3|6000|,]",
+    "n=1..3000 except [n=#|3|3000| or ]",
+    "n=[f/#|1|6000|,] except n=[f/#|3|6000|,]",
+    "n=[f/#|1|3000|,] except [n=f/#|3|3000| or ]",
+    `n=["#"|1|3000|,] except [n="#"|3|3000| or ]`,
+    "id=1..3000 & n/a=[f/#|1|3000|,] except [n/a=f/#|3|3000| or ]",
+  ]
+
+  chains = [
+    "[(a=1..200 * b=1..3 except a!=#)|1|200| + ]",
+    "[(a=1..200 * b=x/y,z except a!=#)|1|200| + ]",
+    "m=1..200 * ([lr=1,2 if m=#|1|200| + ])",
+    "m=1..200 * ([(lr=1,2 except m!=#)|1|200| + ])",
+  ]
+
+  for shape in long_exclusions[..] + chains { check(shape, :folder_walk, :walk) }
+
+  // A share doesn't test each of its cases, so its labels mustn't either.
+  for shape in long_exclusions { check("({shape}) * k=1..200", :folder_share, :share) }
+}
+
+fn main() {
+  check_counts()
+  check_folder_labels()
+}
