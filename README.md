@@ -237,7 +237,7 @@ The rest is tried one by one, in every combination, and isn't held in memory:
 Even then, these calls pass over what a walk passes over, and go no further than the case that you asked for. So reaching a case never takes much longer than walking to it, nor a whole share than a whole walk. Each call first goes through the sweep's lists and conditions, which took 0.2 seconds for 20,000 exclusions, and 0.5 for a list of 5,000 interleaved ranges. A list that's written out has each of its values tested in that pass. That's quick if its exclusions just list values, but thousands of bounds, ranges or tests that are joined by `and` make it take about as long as a walk of the whole list. For many cases, use one iterator.
 
 ### With folder labels
-Each label is looked up as it's made, to see whether another case has it, so a walk takes about three times as long. No cases are remembered, and a range's length doesn't matter. A label that ends in a number takes as long to fetch, or to refuse, as that number does.
+Each label is read back as it's made, to see whether another case has it, so a walk or a share takes up to about three times as long. No condition is tested for that, unless one of the label's names or values looks like another. No cases are remembered, and a range's length doesn't matter. A label that ends in a number takes as long to fetch, or to refuse, as that number does.
 
 Values or names that look alike are tried one by one only where a condition rules some of them out, or where alike names share a label. That's done again for each case: with 1,998 of 2,000 alike values excluded, a case took a millisecond. Several such lists multiply their tries if the same condition tests them, or if they're in one pair.
 

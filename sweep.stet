@@ -127,6 +127,8 @@ pub fn Sweep.case_labeled(self, label: Str) -> Case fails CaseError uses nothing
   case = match address {
     :number(number) => @case(number) catch _ { fail CaseError.unknown_label(label) }
     :settings(settings) => {
+      if not @plan.gives(settings) { fail CaseError.unknown_label(label) }
+
       var seeker = Seeker.new(@plan)
       if not seeker.seek_case(settings) { fail CaseError.too_large }
       @labeled(seeker.passed + 1, seeker.settings())
@@ -139,9 +141,7 @@ pub fn Sweep.case_labeled(self, label: Str) -> Case fails CaseError uses nothing
 
 fn Sweep.address_of(self, label: Str) -> Address? {
   if @folders is some(folders) { return folders.address_of(label) }
-
-  settings = try @labeler.settings_for(label)
-  if @plan.gives(settings) { :settings(settings) } else { none }
+  :settings(try @labeler.settings_for(label))
 }
 
 // Returns an iterator over the cases that have this number or a higher one.

@@ -8,8 +8,9 @@ import codec
 import xxh
 import ./blur { blur, blur_value, is_safe }
 import ./labels { Labeler, bare_label, spelled }
+import ./originals { Originals }
 import ./plan { Clue, Plan }
-import ./setting { Setting }
+import ./setting { Setting, are_same, have_same_settings }
 import ./value { Value }
 
 const max_bytes = 100
@@ -22,6 +23,8 @@ pub type FolderLabeler {
   blurred: Plan,
   varying: Set<Text>,
   names_by_look: Map<Text, List<Text>>,
+  originals: Map<Text, Originals>,
+  fixed: List<Setting>,
   fixed_looks: List<Setting>,
 }
 
@@ -34,6 +37,8 @@ pub fn FolderLabeler.new(plan: Frozen<Plan>, labeler: Labeler) -> FolderLabeler 
     blurred: plan.blurred(),
     varying: labeler.varying,
     names_by_look,
+    originals: Map.of(labeler.varying.keys(), name => (name, Originals.of(plan.items_of(name)))),
+    fixed: labeler.fixed,
     fixed_looks: labeler.fixed.map(fixed => Setting { ..fixed, value: blur_value(fixed.value) }),
   }
 }
@@ -43,7 +48,10 @@ pub fn FolderLabeler.label(self, number: Int, settings: [Setting]) -> Text {
   claim is_folder_name(result)
 
   plain = @plain_label(settings)
-  if @address_of(plain) is some(:settings(owner)) and owner == settings { return plain }
+  if @address_of(plain) is some(:settings(owner)) and have_same_settings(owner, settings) {
+    return plain
+  }
+
   numbered(plain, number, settings)
 }
 
@@ -87,11 +95,31 @@ fn shown(setting: Setting) -> Text {
 // What a label says about which case it belongs to.
 pub type Address = number(Int) | settings(List<Setting>)
 
-// Returns the only case that could have this label, if there is one. A number isn't looked up.
+// Returns the only case that could have this label, though the sweep may not have that case. The
+// plan is searched only if one of the label's parts could stand for several settings.
 pub fn FolderLabeler.address_of(self, label: Str) -> Address? {
   if label.size > max_bytes { return none }
   if number_in(label) is some(number) { return :number(number) }
-  :settings(try @plan.first_like(@blurred, try @clues(label), @fixed_looks))
+
+  clues = try @clues(label)
+  sure = clues.filter_map(clue => @only_setting(clue))
+  if sure.size < clues.size {
+    return :settings(try @plan.first_like(@blurred, clues, @fixed_looks))
+  }
+
+  if @are_in_order(sure) { :settings(sure + @fixed) } else { none }
+}
+
+fn FolderLabeler.only_setting(self, clue: Clue) -> Setting? {
+  [name] = clue.names else return none
+  Setting { name, value: try (try @originals.get(name)).only(clue.look) }
+}
+
+// Whether a label would list these settings in this order, and so has none of them twice.
+fn FolderLabeler.are_in_order(self, settings: [Setting]) -> Bool {
+  var positions = settings.filter_map(setting => @varying.position(setting.name))
+  positions.dedup()
+  positions.size == settings.size and positions.is_sorted()
 }
 
 fn number_in(label: Str) -> Int? {
@@ -116,7 +144,7 @@ pub spec fn is_folder_name(label: [u8]) -> Bool { 1 <= label.size <= 100 and is_
 pub spec fn FolderLabeler.leads_to(self, label: Text, number: Int, settings: [Setting]) -> Bool {
   match @address_of(label) {
     some(:number(found)) => found == number
-    some(:settings(found)) => found == settings
+    some(:settings(found)) => are_same(found, settings)
     none => false
   }
 }

@@ -175,6 +175,18 @@ pub fn Plan.any_list(self, name: Str, passes: fn(Values) -> Bool) -> Bool {
   }
 }
 
+// Returns the items of all the lists that the plan has for this setting.
+pub fn Plan.items_of(self, name: Str) -> List<Item> {
+  if not @names.has(name) { return [] }
+  match @shape {
+    :nothing => []
+    :axis(_, values) => values.items()
+    :cross(left, right) | :pair(left, right) | :chain(left, right) | :choice(_, left, right) =>
+      left.items_of(name) + right.items_of(name)
+    :except(inner, _) => inner.items_of(name)
+  }
+}
+
 // Returns the first value that defies bounds, in the lists that the plan has for this setting.
 pub fn Plan.first_defying_bounds(self, name: Str) -> Value? {
   if not @names.has(name) { return none }

@@ -15,6 +15,14 @@ pub fn lookup(settings: [Setting], name: Str) -> read Value? {
   none
 }
 
+// Whether the two have the same settings, in any order. Neither should have a name twice.
+pub fn have_same_settings(a: [Setting], b: [Setting]) -> Bool {
+  claim if result { are_same(a, b) }
+
+  a.all(setting => lookup(b, setting.name) == setting.value)
+    and b.all(setting => lookup(a, setting.name) == setting.value)
+}
+
 // No two of the settings have the same name.
 pub spec fn are_distinct(settings: [Setting]) -> Bool {
   settings.all_distinct(setting => setting.name)

@@ -54,6 +54,9 @@ test "a folder label fails as too large just if its case's number would be" {
   expect experiment.case_labeled("a=10,b=223372036854775807").number == last
   expect experiment.case_labeled(each("a=10,b=223372036854775808", "a=x_y,b=1")) fails :too_large
   expect experiment.case_labeled(each("a=11,b=0", "a=1,b=1,case{last}0")) fails :unknown_label(_)
+
+  miswritten = each("b=1,a=11", "a=11,a=11,b=1", "a=11,b=1,a=12", "a=x y,b=1", "a=11.0,b=1", "a=11")
+  expect experiment.case_labeled(miswritten) fails :unknown_label(_)
 }
 
 test "the combinations of values that look alike aren't tried" {
