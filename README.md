@@ -239,7 +239,7 @@ Even then, these calls pass over what a walk passes over, and go no further than
 ### With folder labels
 Each label is read back as it's made, to see whether another case has it, so a walk or a share takes up to about three times as long. No condition is tested for that, unless one of the label's names or values looks like another. No cases are remembered, and a range's length doesn't matter. A label that ends in a number takes as long to fetch, or to refuse, as that number does.
 
-Values or names that look alike are tried one by one only where a condition rules some of them out, or where alike names share a label. That's done again for each case: with 1,998 of 2,000 alike values excluded, a case took a millisecond. Several such lists multiply their tries if the same condition tests them, or if they're in one pair.
+A label that has a look-alike needs a search, which tests the sweep's conditions once more. That can slow a share more than a walk, since a share may not have tested them for each case. Values or names that look alike are tried one by one only where a condition rules some of them out, or where alike names share a label. That's done again for each case: with 1,998 of 2,000 alike values excluded, a case took a millisecond. Several such lists multiply their tries if the same condition tests them, or if they're in one pair. The parts of a `+` are tried in turn if their conditions test such a setting.
 
 ## What's proved
 The proofs start from the sweep as the parser has read it. Reading the text is only tested, and so is how a condition compares values. The proofs are about calls that return, so they don't rule out a panic or a long wait.

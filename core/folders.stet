@@ -104,7 +104,7 @@ pub fn FolderLabeler.address_of(self, label: Str) -> Address? {
   clues = try @clues(label)
   sure = clues.filter_map(clue => @only_setting(clue))
   if sure.size < clues.size {
-    return :settings(try @plan.first_like(@blurred, clues, @fixed_looks))
+    return :settings(try @plan.first_like(@blurred, clues, @fixed_looks, sure + @fixed))
   }
 
   if @are_in_order(sure) { :settings(sure + @fixed) } else { none }

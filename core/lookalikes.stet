@@ -33,11 +33,19 @@ pub fn Plan.blurred(self) -> Plan {
 
 // Returns the first case that has one setting for each clue, in the order that their names were
 // first written, and otherwise just the `known` ones, which are blurred too. If the clues leave a
-// choice of names, the earlier names come first.
-pub fn Plan.first_like(self, blurred: Plan, clues: [Clue], known: [Setting]) -> List<Setting>? {
-  var search = Search { clues, trail: Trail.new() }
+// choice of names, the earlier names come first. `sure` has the real values of the known settings,
+// and of the clues that can stand for just one.
+pub fn Plan.first_like(
+  self,
+  blurred: Plan,
+  clues: [Clue],
+  known: [Setting],
+  sure: [Setting],
+) -> List<Setting>? {
+  unsure = Set.of(clues.flat_map(clue => clue.names)).filter(name => lookup(sure, name) is none)
+  var search = Search { clues, target: Target { sure, unsure }, trail: Trail.new() }
   loop {
-    search.looks = copy known
+    search.target.looks = copy known
     if search.choose_names(@names) and search.follow(self, blurred) { return take search.settings }
     if not search.trail.back_up() { return none }
     search.settings.clear()
@@ -45,12 +53,12 @@ pub fn Plan.first_like(self, blurred: Plan, clues: [Clue], known: [Setting]) -> 
   }
 }
 
-// A run first chooses a name for each clue, which gives it the `looks` that a case has to have.
+// A run first chooses a name for each clue, which gives its target the rest of its looks.
 // Then it chooses branches and rows. `depths` says which choice gave each of the settings.
 type Search {
   clues: [Clue],
+  target: Target,
   trail: Trail,
-  looks: List<Setting> = [],
   settings: List<Setting> = [],
   depths: List<Int> = [],
 }
@@ -66,7 +74,7 @@ fn Search.choose_names(edit self, order: Set<Text>) -> Bool {
     }
 
     previous = place_in(order, clue.names[option])
-    @looks.push(Setting { name: clue.names[option], value: clue.look })
+    @target.looks.push(Setting { name: clue.names[option], value: clue.look })
   }
 
   true
@@ -82,7 +90,8 @@ fn Search.follow(edit self, plan: Plan, blurred: Plan) -> Bool {
   match (plan.shape, blurred.shape) {
     (:nothing, _) => true
     (:axis(_, _), :axis(_, _)) | (:pair(_, _), :pair(_, _)) => {
-      row = @trail.choose(start => blurred.find_row(@looks, start)) else return @blame(plan.names)
+      row = @trail.choose(start => blurred.find_row(@target.looks, start))
+        else return @blame(plan.names)
       @settings.append(plan.row(row))
       @depths.grow_to(@settings.size, depth)
       true
@@ -91,8 +100,8 @@ fn Search.follow(edit self, plan: Plan, blurred: Plan) -> Bool {
       @follow(left, blurred_left) and @follow(right, blurred_right)
     (:chain(left, right), :chain(blurred_left, blurred_right)) => {
       side = @trail.choose(start => {
-        if start == 0 and blurred.gives_by(blurred_left, @looks) { return 0 }
-        if start <= 1 and blurred.gives_by(blurred_right, @looks) { 1 } else { none }
+        if start == 0 and @target.may_take(plan, left, blurred_left) { return 0 }
+        if start <= 1 and @target.may_take(plan, right, blurred_right) { 1 } else { none }
       }) else return @blame(plan.names)
 
       is_found = if side == 0 { @follow(left, blurred_left) } else { @follow(right, blurred_right) }
@@ -101,8 +110,9 @@ fn Search.follow(edit self, plan: Plan, blurred: Plan) -> Bool {
     }
     (:except(inner, condition), _) => {
       if not @follow(inner, blurred) { return false }
-      broken = condition.alternatives().first_where(part => part.holds(@settings)) else return true
-      @blame(broken.names())
+      if not condition.holds(@settings) { return true }
+      broken = condition.alternatives().first_where(part => part.holds(@settings))
+      @blame((broken else panic("one of the alternatives holds")).names())
     }
     (:choice(condition, then, otherwise), :chain(blurred_then, blurred_otherwise)) => {
       is_found = if condition.holds(@settings) {
@@ -118,7 +128,11 @@ fn Search.follow(edit self, plan: Plan, blurred: Plan) -> Bool {
 }
 
 fn Search.follow_branch(edit self, choice: Plan, branch: Plan, blurred: Plan) -> Bool {
-  if choice.stays_within(branch, @looks) { @follow(branch, blurred) } else { @blame(choice.names) }
+  if choice.stays_within(branch, @target.looks) {
+    @follow(branch, blurred)
+  } else {
+    @blame(choice.names)
+  }
 }
 
 // Blames a dead end on the choices that decided what these settings are. Always returns false.
@@ -132,4 +146,35 @@ fn Search.blame(edit self, names: Set<Text>) -> Bool {
   }
 
   false
+}
+
+// The looks that the case has to have. Of its real settings, just those that have one of the
+// `unsure` names depend on the search's choices.
+type Target { sure: [Setting], unsure: Set<Text>, looks: List<Setting> = [] }
+
+// Whether the case might take this branch. It tests what conditions it can, so that the parts of a
+// long chain aren't each a dead end that costs a new run.
+fn Target.may_take(self, plan: Plan, branch: Plan, blurred: Plan) -> Bool {
+  @may_give(branch, blurred) and plan.stays_within(branch, @looks)
+}
+
+fn Target.may_give(self, plan: Plan, blurred: Plan) -> Bool {
+  match (plan.shape, blurred.shape) {
+    (:cross(left, right), :cross(blurred_left, blurred_right)) =>
+      @may_give(left, blurred_left) and @may_give(right, blurred_right)
+    (:chain(left, right), :chain(blurred_left, blurred_right)) =>
+      @may_take(plan, left, blurred_left) or @may_take(plan, right, blurred_right)
+    (:except(inner, condition), _) => @verdict(condition) != true and @may_give(inner, blurred)
+    (:choice(condition, then, otherwise), :chain(blurred_then, blurred_otherwise)) => {
+      verdict = @verdict(condition)
+      (verdict != false and @may_take(plan, then, blurred_then))
+        or (verdict != true and @may_take(plan, otherwise, blurred_otherwise))
+    }
+    else => blurred.gives(@looks)
+  }
+}
+
+// Returns none if the answer may depend on the search's choices. So no choice is to blame for one.
+fn Target.verdict(self, condition: Condition) -> Bool? {
+  if condition.looks_at(@unsure) { none } else { condition.holds(@sure) }
 }

@@ -101,7 +101,12 @@ fn check_folder_labels() {
     "m=1..200 * ([(lr=1,2 except m!=#)|1|200| + ])",
   ]
 
-  for shape in long_exclusions[..] + chains { check(shape, :folder_walk, :walk) }
+  for shape in long_exclusions[..] + chains {
+    check(shape, :folder_walk, :walk)
+
+    // These labels need a search, but no condition tests the values that look alike.
+    check("tag=a/b,a_b * ({shape})", :folder_walk, :walk)
+  }
 
   // A share doesn't test each of its cases, so its labels mustn't either.
   for shape in long_exclusions { check("({shape}) * k=1..200", :folder_share, :share) }

@@ -12,7 +12,7 @@ fn first_like(text: Str, clues: [Str]) -> Text {
     Clue { names: names.split('|').map(name => "{name}"), look: Value.of_word(look else "") }
   })
 
-  case = whole.first_like(whole.blurred(), read_clues, []) else return "none"
+  case = whole.first_like(whole.blurred(), read_clues, [], []) else return "none"
   case.map(setting => "{setting.name}={setting.value.notation()}").join(" ")
 }
 
