@@ -53,6 +53,23 @@ test "names and values keep their letters, their digits and four marks" {
     == ["名=東京", "名=٤٢", "名=a____", "名=u_", "名=1e+3", "名=true", "名=.._.."]
 }
 
+test "a letter keeps its combining marks, and any other mark is blurred" {
+  expect folders(`city="दिल्ली","กรุงเทพ"`) == ["city=दिल्ली", "city=กรุงเทพ"]
+  expect folders(`word="की","का","को"`) == ["word=की", "word=का", "word=को"]
+  expect parsed(`word="की","का","को"`).case_labeled("word=को").number == 3
+  expect folders(`w="a \u{301}",b`) == ["w=a__", "w=b"]
+}
+
+test "such values still need their quotes, which their ordinary labels have" {
+  expect sweep.parse("word=की,का") fails sweep.ParseError { .. }
+  expect sweep.parse(`word="की","का"`).case(1).label == `word="की"`
+}
+
+test "labels that differ only in case, or in how an accent is typed, get no number" {
+  expect folders("mode=a,A") == ["mode=a", "mode=A"]
+  expect folders(`w="\u{e9}","e\u{301}"`) == ["w=\u{e9}", "w=e\u{301}"]
+}
+
 test "a folder label has the ordinary label's settings, in its order" {
   expect folders("a=1,2 except a=1") == ["default"]
   expect folders(`a=1,"1" except a=1`) == ["default"]
