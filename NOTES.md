@@ -1,8 +1,7 @@
 # Notes
 
 ## Open questions
-- **Should a folder label keep combining marks?** The ticket keeps "letters and digits, in any script", and allows nothing else. Unicode counts the vowel signs of Hindi or Thai, and an accent that's typed apart from its letter, as marks and not as letters. So today each becomes a `_`.
-- **Should folder labels that differ only in case be told apart?** `mode=a` and `mode=A` are two labels, as the ticket's form asks, but one folder on a disk that ignores case. Today neither gets a number.
+- **Does rule 12 cover the pass that each call first makes through the lists?** A list that's written out has all its values tested then. So if it has thousands of bounds, ranges or tests that are joined by `and`, fetching case 1 takes about as long as walking the whole list, and not as long as walking to case 1 (README.md, Size).
 
 ## Rules that must always hold
 1. Lists that I pair are equally long, or I'm told that they aren't. None is cut to fit.
@@ -17,13 +16,15 @@
 10. However I reach a case, it has the same number, label and settings, and the count is how many cases a walk gives.
 11. A count or a case's number is never cut or wrapped. Past 2^63 − 1 it fails as too large, and a share or a resumed walk ends.
 12. Reaching a case never takes much longer than walking to it, nor a whole share than a whole walk. A crossed list that repeats no value adds next to nothing, if no condition tests it, or only its own plain exclusions do (README.md, Size). That promise doesn't cover an exclusion that decides what follows a range, as in `seed=1..1e9 * ((k=1 except seed=13) + k=2)`.
-13. A folder label has from 1 to 100 bytes, and nothing but letters, digits and `_ - . + = ,`.
+13. A folder label has from 1 to 100 bytes, and nothing but letters, their marks, digits and `_ - . + = ,`.
 14. Asking for folder labels changes no case's number or settings. They're then the sweep's only labels, however I reach a case, and each one fetches its own case.
 15. A label that ends in a number doesn't pass to a case with other settings when I edit the sweep, except by a chance of at most one in a billion.
 
 ## Other rules
 - Rule 6 outranks the form of a folder label. Where cases would share one, the first keeps it, and the others end in their numbers, as every shortened label does. A case that's excluded, or that only has a value like another's, causes no number.
 - If such cases have different names, as `a/b=1 + a_b=1` do, the label goes to the names that were written first, even if their case comes later.
+- Folder labels that differ only in case, or only in how an accent is typed, are different labels, and get no number.
+- A shortened label may be cut between a letter and its marks.
 - For rule 15, settings are the same if they have the same names, types and spellings, in any order. So `1`, `1.0` and `"1"` give three digests.
 - `parse` never gives up on a crossed list that its own exclusions may leave with one value, since steady labels are worth that rare wait. So it tries every value of `n=1..1e9 except n=2..1e9 by 2 or n=3..1e9 by 2` before the first case.
 - A later start is a case's number in the whole sweep, and not a position in a share.

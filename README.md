@@ -37,7 +37,7 @@ The operators are listed from the tightest to the loosest, and parentheses group
 | `size=1,2 + mode=a` | One sweep after another. A case that has already come isn't repeated |
 | `a=1,2 * b=1,2 except a=2 and b=1` | Only the cases that don't match. It covers all that's before it, back to its opening parenthesis, and may be repeated |
 
-**Values** are numbers (`8`, `-0.5`, `1e-3`), `true` and `false`, or text (`gcc-12`, `data/a.txt`). Text needs double quotes if it looks like another type, contains `..`, or has anything but letters, digits and `_ - . / : @ %`. Quoted text has the escapes `\"`, `\\`, `\n`, `\t` and `\u{hex}`. A number keeps its spelling, so `python=3.1,3.10` is two cases.
+**Values** are numbers (`8`, `-0.5`, `1e-3`), `true` and `false`, or text (`gcc-12`, `data/a.txt`). Text needs double quotes if it looks like another type, contains `..`, or has anything but letters, digits and `_ - . / : @ %`, even a combining mark. Quoted text has the escapes `\"`, `\\`, `\n`, `\t` and `\u{hex}`. A number keeps its spelling, so `python=3.1,3.10` is two cases.
 
 **Conditions** are tests such as `mode=a,b`, `mode!=a`, `n=1..5`, `n<4` (also `<=`, `>` and `>=`) and `low>=$high`, where `$` names another setting. Combine them with `not`, `and`, `or` and parentheses.
 - They can test the settings to their left. A name or a value that isn't there is refused, since it's likely a typo. So is a range that has none of the setting's values.
@@ -68,7 +68,7 @@ To find any other such setting, `parse` tries up to 100,000 combinations, or as 
 
 A folder label has the ordinary label's settings, in the same order, and `default` stays as it is.
 - The settings are joined by commas, as in `size=2,mode=a`, and values have no quotes or escapes.
-- Names and values keep their letters and decimal digits, in any script, and `_ - . +`. A `_` stands in for each other character, a combining mark included.
+- Names and values keep their letters and decimal digits, in any script, and `_ - . +`. They also keep a combining mark that follows a letter or a mark that's kept, so `city="दिल्ली"` gives `city=दिल्ली`. A `_` stands in for each other character.
 - If several cases would have the same label, the first keeps it. Each of the others ends in a digest and its number, so `tag="a b",a_b` gives `tag=a_b` and `tag=a_b,9ded536de4878c8c,case2`. Where it's names that look alike, such as `a/b` and `a_b`, the case with the names that were written first keeps the label.
 - A label has at most 100 bytes in UTF-8. One that would be longer is cut between characters, keeps at least its first 56 bytes, and ends in a digest and its number in the same way.
 - The digest is 16 hex digits that come from all of the case's settings, shown or not. So in another sweep, a label that ends in a number fetches a case with the same settings, or fails as unknown. The chance that other settings have the same digest is about 1 in 2^64.
@@ -111,7 +111,9 @@ data=sets_train.txt,tag=first_try
 data=sets_train.txt,tag=first_try,2cad7fa1172e017a,case2
 sets/test.txt with first try
 ```
-**Keep the text with its results.** A label with no number can pass to another case, if an edit changes a setting that it doesn't show, or which of two look-alikes comes first. A label with a number doesn't, but its case gets a new one if an edit renumbers it. Labels also tell `a` from `A`, which some disks don't.
+**Keep the text with its results.** A label with no number can pass to another case, if an edit changes a setting that it doesn't show, or which of two look-alikes comes first. A label with a number doesn't, but its case gets a new one if an edit renumbers it.
+
+**Some disks take two labels for one folder,** if they differ only in case, as `mode=a` and `mode=A` do, or only in how an accent is typed, as `é` and an `e` with a combining accent do. Such labels get no number, so on those disks their cases would overwrite each other's results.
 
 ## Calls
 | Call | What it does |
@@ -255,7 +257,7 @@ These hold for a walk with `cases()`, and proved.stet states those that are abou
 - No two cases have the same label, whatever their names and values are, and whatever `look_ahead` is. That goes for folder labels too. An ordinary label has each of its case's settings that varies.
 - Asking for folder labels changes no case's number or settings.
 
-However a case is reached, its folder label has from 1 to 100 bytes, and nothing but letters, digits and `_ - . + = ,`.
+However a case is reached, its folder label has from 1 to 100 bytes, and nothing but letters, their combining marks, digits and `_ - . + = ,`.
 
 These hold for shares and resumed walks:
 - Each number up to 2^63 − 1 is dealt to exactly one of the workers, in turn. A share gives its numbers in order, from `start` on, and skips none until it ends. That it doesn't end too soon is only tested.

@@ -50,7 +50,7 @@ test "names and values keep their letters, their digits and four marks" {
   expect folders(`city=Zürich,"São Paulo"`) == ["city=Zürich", "city=São_Paulo"]
   expect folders(`flags=-O2,"-DN=1,2"`) == ["flags=-O2", "flags=-DN_1_2"]
   expect folders(`名=東京,"٤٢","a🙂\n\"²","u\u{308}",1e+3,true,"../.."`)
-    == ["名=東京", "名=٤٢", "名=a____", "名=u_", "名=1e+3", "名=true", "名=.._.."]
+    == ["名=東京", "名=٤٢", "名=a____", "名=u\u{308}", "名=1e+3", "名=true", "名=.._.."]
 }
 
 test "a letter keeps its combining marks, and any other mark is blurred" {

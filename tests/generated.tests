@@ -34,6 +34,7 @@ const folder_lookalikes: List<List<Word>> = [
   [:number("1", 100), :text("1"), :number("0", 0), :text("0"), :text("")],
   [:truth(true), :text("true"), :number("1e+0", 100), :text("1e+0")],
   [:text("é".repeat(22) + "/"), :text("é".repeat(22) + "_"), :text("é".repeat(49)), :text("é")],
+  [:text("e\u{301}"), :text("e_"), :text("e \u{301}"), :text("e\u{301}\u{301}"), :text("e__")],
 ]
 
 const steps: List<Int> = [100, 100, 100, 50, 25, 200, -100, -50]
@@ -281,13 +282,23 @@ test "nor do 2,000 fixed edits, of sweeps that have many such labels" {
 }
 
 test "cases with any text for values have folders of their own" (a: Text, b: Text, c: Text) {
-  values = [a, b, c, a + b, a.repeat(30) + b, a.repeat(30) + c].map(quote).join(",")
+  marked = "{a}\u{301}{b}की\u{301}"
+  values = [a, b, c, a + b, a.repeat(30) + b, a.repeat(30) + c, marked, marked.repeat(9)].map(quote)
+    .join(",")
   experiment = sweep.parse("p={values} * q={values} + p={values}", folder_labels: true)
   for case in experiment.cases() {
     expect experiment.case_labeled(case.label) == case
-    expect 1 <= case.label.size <= 100 and case.label.chars.all(char => {
-      unicode.is_letter(char) or unicode.is_digit(char) or "_-.+=,".contains("{char}")
-    })
+    expect 1 <= case.label.size <= 100
+
+    var base = ' '
+    for char in case.label.chars {
+      if unicode.category(char).label.starts_with("M") {
+        expect unicode.is_letter(base)
+      } else {
+        expect unicode.is_letter(char) or unicode.is_digit(char) or "_-.+=,".contains("{char}")
+        base = char
+      }
+    }
   }
 }
 

@@ -239,14 +239,18 @@ fn unquoted(word: Word) -> Text {
   if word is :text(text) { text } else { notation(word) }
 }
 
-// The only letter in generated sweeps that isn't ASCII is é.
+// The only letter in generated sweeps that isn't ASCII is é, and the only mark is an acute accent.
 fn tidy(text: Str) -> Text {
-  text.chars
-    .map(char => match char {
-      'a'..='z' | 'A'..='Z' | 'é' | '0'..='9' | '_' | '-' | '.' | '+' => "{char}"
-      else => "_"
+  var tidied = ""
+  for char in text.chars {
+    tidied.push_char(match char {
+      'a'..='z' | 'A'..='Z' | 'é' | '0'..='9' | '_' | '-' | '.' | '+' => char
+      '\u{301}' if tidied.chars.last() is some('a'..='z' | 'A'..='Z' | 'é' | '\u{301}') => char
+      else => '_'
     })
-    .join("")
+  }
+
+  tidied
 }
 
 // The crossed lists that are left with one value by the exclusions that name nothing else.
