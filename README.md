@@ -269,14 +269,14 @@ These hold for shares and resumed walks:
 - Reading the text: its operators, its values, and which mistakes are refused, likely typos included, and bounds on versions or on text such as `2k`.
 - Comparing values in a condition, versions and ranges included, and how a range's numbers are read and spelled.
 - That a label leaves out the settings that don't vary, and the order of those that it has.
-- The rest of a folder label's form: its settings, what stands in for a character, which labels end in a number, and how much a shortened one keeps.
+- The rest of a folder label's form: its settings, which characters it keeps and what stands in for the others, which labels end in a number, and how much a shortened one keeps.
 - That a label which ends in a number doesn't pass to other settings after an edit.
 - That the count is a walk's, and that a case which is fetched, shared or resumed is the one that a walk gives that number.
 - That `case_labeled` finds every label that the sweep gives, and that counting and fetching fail only when they should.
 - That the iterators and the other calls always answer, and how soon.
 - `case.int`, `float`, `bool` and `text`.
 
-Thousands of generated sweeps are compared with a plain model in tests/model.tests, with both kinds of label. They use every operator and kind of value, mostly without needless parentheses. tests/tries.tests checks that generated crosses skip what their exclusions rule out, and tests/scale.tests that generated sweeps start as soon with huge ranges as with short ones. The model's sweeps, and the crosses of tests/seeking.tests, are also counted, fetched and shared, and compared with a walk. test/million.sh runs a million cases through the demo, test/huge.stet reaches the last cases of the largest sweeps, and test/readme.sh runs the two demos above. Memory was measured by hand.
+Thousands of generated sweeps are compared with a plain model in tests/model.tests, with both kinds of label. They use every operator and kind of value, mostly without needless parentheses. tests/tries.tests checks that generated crosses skip what their exclusions rule out, and tests/scale.tests that generated sweeps start as soon with huge ranges as with short ones. The model's sweeps, and the crosses of tests/seeking.tests, are also counted, fetched and shared, and compared with a walk. Generated edits check that no numbered label changes hands. test/pace.stet times counts against walks, and folder labels against ordinary ones, with long exclusions and chains. test/million.sh runs a million cases through the demo, test/huge.stet reaches the last cases of the largest sweeps, and test/readme.sh runs the two demos above. Memory was measured by hand.
 
 ## What's checked at run time
 `case_labeled` never gives a case with another label than the one that you asked for. That's checked on every call, which would otherwise fail with `:unknown_label`.

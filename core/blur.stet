@@ -44,7 +44,10 @@ pub spec fn is_safe(text: [u8]) -> Bool {
 }
 
 spec fn is_mark_code(code: Int) -> Bool {
-  any char: Char { Int(char) == code and is_mark(char) }
+  any char: Char {
+    Int(char) == code
+      and unicode.category(char) is (:nonspacing_mark | :spacing_mark | :enclosing_mark)
+  }
 }
 
 spec fn takes_marks(code: Int) -> Bool {
