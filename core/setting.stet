@@ -19,6 +19,7 @@ pub fn lookup(settings: [Setting], name: Str) -> read Value? {
 pub fn have_same_settings(a: [Setting], b: [Setting]) -> Bool {
   claim if result { are_same(a, b) }
 
+  if a == b { return true }
   a.all(setting => lookup(b, setting.name) == setting.value)
     and b.all(setting => lookup(a, setting.name) == setting.value)
 }
