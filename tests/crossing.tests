@@ -37,6 +37,11 @@ test "broken text is refused at the place that's wrong" {
   expect sweep.parse("a=1 *\n b=") fails sweep.ParseError { line: 2, column: 4, .. }
 }
 
+test "a plus sign ends a value that has no quotes, and a combining mark ends a name" {
+  expect refusal("cc=g++,clang++") == "6: expected a setting's name"
+  expect refusal("नाम=1,2") == "2: expected `=` after न"
+}
+
 test "nesting has a limit, and length has none" {
   expect listed("(".repeat(100) + "a=1" + ")".repeat(100)) == ["a=1"]
   expect refusal("(".repeat(100_000)) == "102: a sweep can't be nested more than 100 deep"

@@ -41,6 +41,11 @@ test "a condition that could never match is refused" {
   expect refusal("a=1 + (b=1 except a=1)") == "19: a isn't set before this condition"
 }
 
+test "a bound that no value passes is accepted, and so is a value that's been excluded" {
+  expect labels("n=1..3 except n>7") == ["n=1", "n=2", "n=3"]
+  expect labels("(n=1..3 except n=2) * k=1 if n=2") == ["n=1", "n=3"]
+}
+
 test "a range in a condition is refused unless the setting can be in it" {
   expect refusal("a=1..5 except a=7..9") == "17: a is never in the range from 7 to 9"
   expect refusal("a=1..5 except a!=2,9..7 by -1") == "18: a is never in the range from 9 to 7"

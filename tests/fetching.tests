@@ -38,6 +38,15 @@ test "a case is fetched by its label" {
   expect case.number == 3 and case.text("data") == "mnist"
 }
 
+test "a pair's excluded rows are left out, however its cases are reached" {
+  experiment = sweep.parse("id=1..6 & file=a,b,c,d,e,f except file=b or id=4..5 or file=f")
+  second = experiment.case(2)
+  expect experiment.count() == 2 and second.label == "id=3 file=c"
+  expect experiment.case_labeled("id=3 file=c") == second
+  expect experiment.share(2, 2).list() == [second]
+  expect experiment.case_labeled("id=4 file=d") fails :unknown_label("id=4 file=d")
+}
+
 test "the label of a case that the sweep doesn't have fails" {
   (text, label) = each(
     (sample, "size=4 mode=b depth=5"),

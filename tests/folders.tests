@@ -90,6 +90,13 @@ test "a label of more than 100 bytes is shortened, and ends in its number" {
   expect folders("{x}{x}=1,2") == ["{"x".repeat(77)},#,case1", "{"x".repeat(77)},#,case2"]
 }
 
+test "it may be cut between a letter and its mark" {
+  experiment = parsed("w=a,\"{"की".repeat(17)}\"")
+  label = "w={"की".repeat(12)}क,d20c9c248439981c,case2"
+  expect experiment.case(2).label == label and label.size == 100
+  expect experiment.case_labeled(label).number == 2
+}
+
 test "of the cases that would share a label, all but the first end in their numbers" {
   expect folders(`tag="a b",a_b,a/b,c`)
     == ["tag=a_b", "tag=a_b,#,case2", "tag=a_b,#,case3", "tag=c"]
@@ -97,6 +104,26 @@ test "of the cases that would share a label, all but the first end in their numb
     == ["a=1", "a=2", "a=2,#,case3", "a=true", "a=true,#,case5"]
   expect folders("a/b=1 + a_b=1,2") == ["a_b=1", "a_b=1,#,case2", "a_b=2"]
   expect folders("a/b=2 + a_b=1 + a/b=1") == ["a_b=2", "a_b=1,#,case2", "a_b=1"]
+}
+
+test "a digest depends on the type and the spelling of a setting that isn't shown" {
+  (k, digest) =
+    each(("1", "9fd5fa6aead36add"), ("1.0", "a341994908e3df66"), (`"1"`, "3e172abe8a079d2e"))
+
+  expect parsed("k={k} * " + `tag="a b",a_b`).case(2).label == "tag=a_b,{digest},case2"
+}
+
+test "a look-alike that's excluded leaves its label to the next" {
+  experiment = parsed(`tag="a b",a_b * n=1..3 except tag="a b" and n=2`)
+  expect experiment.cases().map(case => case.label) == [
+    "tag=a_b,n=1",
+    "tag=a_b,n=3",
+    "tag=a_b,n=1,1c594a9f3f3a156f,case3",
+    "tag=a_b,n=2",
+    "tag=a_b,n=3,070e090f399d2658,case5",
+  ]
+
+  expect experiment.share(2, 2, start: 3).map(title) == ["4. tag=a_b,n=2"]
 }
 
 test "a label that has just enough room for its settings is shortened for its number" {

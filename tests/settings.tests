@@ -12,6 +12,11 @@ test "a setting is read as the type that the caller asks for" {
   expect case.text("python") == "3.10" and case.text("note") == `a "b"`
 }
 
+test "a backslash in quotes starts an escape, unless it's doubled" {
+  expect sweep.parse(`dir="C:\temp\new"`).case(1).text("dir") == "C:\temp\new"
+  expect sweep.parse(`dir="C:\\temp"`).case(1).text("dir") == `C:\temp`
+}
+
 test "a float keeps the sign of a zero" {
   floats = sweep.parse("x=0.0,-0.0,-0,-0e5,-1e-999").cases().map(case => case.float("x"))
   expect floats.map(float => 1.0 / float < 0.0) == [false, true, true, true, true]

@@ -61,3 +61,8 @@ test "wherever a version is refused, so is just the text that starts like a numb
 test "a setting that has only such text is refused for it too" {
   expect culprit("size=1k,2k except size>1000") == "1k"
 }
+
+test "a refusal names the first value that can't be bounded" {
+  expect refusal("n=1,3.10,2k except n>0").contains(": 3.10 is a version")
+  expect culprit(each("n=1,2k,3.10 except n>0", "n=1 + n=2k + n=3.10 except n>0")) == "2k"
+}

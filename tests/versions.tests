@@ -53,3 +53,11 @@ test "a program reads a version as a number" {
   case = try sweep.parse("go=1.20").cases().first()
   expect case.get("go") is some(:number(_)) and case.float("go") == 1.2
 }
+
+test "a range's values are amounts, and so is 0.10" {
+  expect labels("go=1.18..1.22 by 0.01") == ["go=1.18", "go=1.19", "go=1.2", "go=1.21", "go=1.22"]
+  expect labels("n=01..03") == ["n=1", "n=2", "n=3"]
+
+  text = "v=0.1,0.9,0.10 except v=0.1"
+  expect labels(text) == ["default"] and listed(text) == ["v=0.9"]
+}
