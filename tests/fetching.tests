@@ -1,9 +1,8 @@
 // Counting a sweep's cases, and fetching one.
 
 import sweep { CaseError }
-import ./helpers { title }
+import ./helpers { sample, title }
 
-const sample = "size=1,2,4 * (mode=a,b & depth=3,5) except size=4 and mode=b"
 const tagged = `data=mnist * rate=1e-3,0.01 * tag="a b",c`
 
 test "the count leaves out excluded and repeated cases" {

@@ -1,17 +1,11 @@
 // Folder labels in sweeps whose cases, or whose look-alikes, are too many to try one by one.
 
 import sweep
-import ./helpers { masked, series }
+import ./helpers { fetched, masked, series, with_folders }
 
 const last = Int.max_value()
 
-// Returns a case's label, once that has led back to the same case.
-fn fetched(text: Str, number: Int) -> Text {
-  experiment = sweep.parse(text, folder_labels: true)
-  case = experiment.case(number)
-  expect experiment.case_labeled(case.label) == case
-  masked(case.label)
-}
+fn folder(text: Str, number: Int) -> Text { masked(fetched(with_folders(text), number)) }
 
 // Writes the pattern for each of the letters from b to p, which takes the place of its `#`.
 fn repeated(pattern: Str, separator: Str) -> Text {
@@ -19,38 +13,38 @@ fn repeated(pattern: Str, separator: Str) -> Text {
 }
 
 // These are all `_` in a folder label.
-const marks = `"!","?","*","/","~"`
+const punctuation = `"!","?","*","/","~"`
 
 test "a label that ends in a number is fetched at once" {
   text = `tag="a b",a_b * seed=1..1e18`
-  expect fetched(text, 1_000_000_000_000_000_000) == "tag=a_b,seed=1000000000000000000"
-  expect fetched(text, 1_000_000_000_000_000_007) == "tag=a_b,seed=7,#,case1000000000000000007"
-  expect fetched(`n=1..1e18,"7"`, 1_000_000_000_000_000_001) == "n=7,#,case1000000000000000001"
+  expect folder(text, 1_000_000_000_000_000_000) == "tag=a_b,seed=1000000000000000000"
+  expect folder(text, 1_000_000_000_000_000_007) == "tag=a_b,seed=7,#,case1000000000000000007"
+  expect folder(`n=1..1e18,"7"`, 1_000_000_000_000_000_001) == "n=7,#,case1000000000000000001"
 
-  long = fetched("note=a,{"語".repeat(50)} * seed=1..{last - 1}", last)
+  long = folder("note=a,{"語".repeat(50)} * seed=1..{last - 1}", last)
   expect long == "note={"語".repeat(18)},#,case{last}"
 
   x = "x".repeat(95)
-  expect fetched("data={x}1,{x}2 * seed=1..1e9", 2_000_000_000)
+  expect folder("data={x}1,{x}2 * seed=1..1e9", 2_000_000_000)
     == "data={"x".repeat(63)},#,case2000000000"
+}
+
+test "a label for a row of a huge pair is fetched at once" {
+  text = `(tag="a b",a_b * seed=1..1e9) & `
+  expect folder(text + "id=1..2e9", 2_000_000_000) == "tag=a_b,seed=1000000000,id=2000000000"
+  expect folder(text + `(k=1,"1" * n=1..1e9)`, 1_000_000_007)
+    == "tag=a_b,seed=7,k=1,n=7,#,case1000000007"
 }
 
 test "the longest ending leaves a shortened label at least its first 56 bytes" {
   start = "n=" + "x".repeat(each(0..4))
-  label = fetched("{start}{"𠀀".repeat(30)},a * seed=1..{last}", last)
+  label = folder("{start}{"𠀀".repeat(30)},a * seed=1..{last}", last)
   kept = label.trim_suffix(",#,case{last}")
   expect 56 <= kept.size <= 59 and (start + "𠀀".repeat(30)).starts_with(kept)
 }
 
-test "so is a row of a huge pair" {
-  text = `(tag="a b",a_b * seed=1..1e9) & `
-  expect fetched(text + "id=1..2e9", 2_000_000_000) == "tag=a_b,seed=1000000000,id=2000000000"
-  expect fetched(text + `(k=1,"1" * n=1..1e9)`, 1_000_000_007)
-    == "tag=a_b,seed=7,k=1,n=7,#,case1000000007"
-}
-
 test "a folder label fails as too large just if its case's number would be" {
-  experiment = sweep.parse(`a=1..1e18,"x y" * b=1..1e18`, folder_labels: true)
+  experiment = with_folders(`a=1..1e18,"x y" * b=1..1e18`)
   expect experiment.case_labeled("a=10,b=223372036854775807").number == last
   expect experiment.case_labeled(each("a=10,b=223372036854775808", "a=x_y,b=1")) fails :too_large
   expect experiment.case_labeled(each("a=11,b=0", "a=1,b=1,case{last}0")) fails :unknown_label(_)
@@ -61,28 +55,28 @@ test "a folder label fails as too large just if its case's number would be" {
 
 test "the combinations of values that look alike aren't tried" {
   plain = repeated("#=_", ",")
-  crossed = repeated("#={marks}", " * ")
-  expect fetched(crossed, 1) == plain and fetched(crossed, 5.pow(15)) == "{plain},#,case{5.pow(15)}"
-  expect fetched(repeated("#={marks}", " & ") + " & z=1..5", 5) == "{plain},z=5"
+  crossed = repeated("#={punctuation}", " * ")
+  expect folder(crossed, 1) == plain and folder(crossed, 5.pow(15)) == "{plain},#,case{5.pow(15)}"
+  expect folder(repeated("#={punctuation}", " & ") + " & z=1..5", 5) == "{plain},z=5"
 
   narrowed = "{crossed} except {repeated(`#="!","?","*"`, " or ")}"
-  expect fetched(narrowed, 1) == plain and fetched(narrowed, 2) == "{plain},#,case2"
+  expect folder(narrowed, 1) == plain and folder(narrowed, 2) == "{plain},#,case2"
 }
 
 test "nor are they when a later condition rules out an earlier look-alike" {
-  middle = repeated("(#={marks} except #=\"!\")", " * ")
+  middle = repeated("(#={punctuation} except #=\"!\")", " * ")
   ending = each(`z=x,y except a="1" and z=x`, `z=y if a="1" else z=x,y`)
   text = `a="1",1 * ` + "{middle} * {ending}"
-  expect fetched(text, 4.pow(15) + 1) == "a=1,{repeated("#=_", ",")},z=x"
+  expect folder(text, 4.pow(15) + 1) == "a=1,{repeated("#=_", ",")},z=x"
 
-  dead_end = sweep.parse("{middle} * y=1,2 * z=1,2 except y=$z", folder_labels: true)
+  dead_end = with_folders("{middle} * y=1,2 * z=1,2 except y=$z")
   expect dead_end.case_labeled("{repeated("#=_", ",")},y=1,z=1") fails :unknown_label(_)
 }
 
 test "just the exclusion that's broken decides which look-alikes are tried" {
   others = repeated(`#="~" and z=y`, " or ")
-  text = "a=1,2 * {repeated("#={marks}", " * ")} * z=x,y except a=1 and z=x or {others}"
-  experiment = sweep.parse(text, folder_labels: true)
+  text = "a=1,2 * {repeated("#={punctuation}", " * ")} * z=x,y except a=1 and z=x or {others}"
+  experiment = with_folders(text)
   expect experiment.case_labeled("a=1,{repeated("#=_", ",")},z=y").number == 1
   expect experiment.case_labeled("a=1,{repeated("#=_", ",")},z=x") fails :unknown_label(_)
 }
@@ -92,15 +86,13 @@ test "the combinations of names that look alike aren't tried" {
   text = "{chains} except {repeated("#/=1 or #:=1 or #@=1", " or ")}"
   experiment = sweep.parse(text, look_ahead: 0, folder_labels: true)
   plain = repeated("#_=1", ",")
-  expect fetched(chains, 1) == plain and masked(experiment.case(3).label) == "{plain},#,case3"
+  expect folder(chains, 1) == plain and masked(experiment.case(3).label) == "{plain},#,case3"
   expect experiment.case_labeled(plain).number == 1
   expect experiment.case_labeled(plain.replace("p_=1", "p_=3")) fails :unknown_label(_)
 }
 
 // Returns the labels of a whole walk.
-fn walked(text: Str) -> List<Text> {
-  sweep.parse(text, folder_labels: true).cases().map(case => case.label)
-}
+fn walked(text: Str) -> List<Text> { with_folders(text).cases().map(case => case.label) }
 
 test "a long exclusion of numbers doesn't slow the walk" {
   start = "opt=sgd,adam * lr=0.1,0.01,0.001,0.0001,0.00001 * seed=1..30000"

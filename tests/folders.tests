@@ -1,15 +1,11 @@
 // Labels that can name a folder.
 
-import sweep { Sweep }
-import ./helpers { masked, title }
-
-const sample = "size=1,2,4 * (mode=a,b & depth=3,5) except size=4 and mode=b"
-
-fn parsed(text: Str) -> Sweep { sweep.parse(text, folder_labels: true) }
+import sweep
+import ./helpers { masked, sample, title, with_folders }
 
 // Returns the labels of a walk, once each has led back to its case.
 fn folders(text: Str) -> List<Text> {
-  experiment = parsed(text)
+  experiment = with_folders(text)
   experiment.cases().map(case => {
     expect experiment.case_labeled(case.label) == case
     masked(case.label)
@@ -18,9 +14,9 @@ fn folders(text: Str) -> List<Text> {
 
 test "a sweep has folder labels if it asks for them, and then no others" {
   (folder, ordinary) = ("size=2,mode=b,depth=5", "size=2 mode=b depth=5")
-  expect parsed(sample).count() == 5 and parsed(sample).case(4).label == folder
-  expect parsed(sample).case_labeled(folder).number == 4
-  expect parsed(sample).case_labeled(ordinary) fails :unknown_label(ordinary)
+  expect with_folders(sample).count() == 5 and with_folders(sample).case(4).label == folder
+  expect with_folders(sample).case_labeled(folder).number == 4
+  expect with_folders(sample).case_labeled(ordinary) fails :unknown_label(ordinary)
 
   expect sweep.parse(sample).case_labeled(ordinary).number == 4
   expect sweep.parse(sample).case_labeled(folder) fails :unknown_label(folder)
@@ -35,11 +31,11 @@ test "a folder label fetches the values as they were written" {
     "data=sets_test.txt,tag=final",
   ]
 
-  case = parsed(text).case_labeled("data=sets_test.txt,tag=first_try")
+  case = with_folders(text).case_labeled("data=sets_test.txt,tag=first_try")
   expect (case.number, case.text("data"), case.text("tag")) == (3, "sets/test.txt", "first try")
 }
 
-test "names and values keep their letters, their digits and four marks" {
+test "names and values keep their letters, their digits and `_ - . +`" {
   builds = folders(`cc="g++",clang * rate=1e-3,-0.5 * batch_size=32,64 * os=linux`)
   expect builds[0] == "cc=g++,rate=1e-3,batch_size=32"
   expect builds[7] == "cc=clang,rate=-0.5,batch_size=64"
@@ -56,7 +52,7 @@ test "names and values keep their letters, their digits and four marks" {
 test "a letter keeps its combining marks, and any other mark is blurred" {
   expect folders(`city="दिल्ली","กรุงเทพ"`) == ["city=दिल्ली", "city=กรุงเทพ"]
   expect folders(`word="की","का","को"`) == ["word=की", "word=का", "word=को"]
-  expect parsed(`word="की","का","को"`).case_labeled("word=को").number == 3
+  expect with_folders(`word="की","का","को"`).case_labeled("word=को").number == 3
   expect folders(`w="a \u{301}",b`) == ["w=a__", "w=b"]
 }
 
@@ -82,8 +78,8 @@ test "a label of more than 100 bytes is shortened, and ends in its number" {
   (x, e) = ("x".repeat(95), "é".repeat(150))
   text = "note=short,{x},{e}"
   expect folders(text) == ["note=short", "note={x}", "note={"é".repeat(36)},#,case3"]
-  expect parsed(text).case_labeled(parsed(text).case(3).label).text("note") == e
-  expect parsed(text).case_labeled("note={e}") fails :unknown_label(_)
+  expect with_folders(text).case_labeled(with_folders(text).case(3).label).text("note") == e
+  expect with_folders(text).case_labeled("note={e}") fails :unknown_label(_)
 
   start = "note={"x".repeat(72)}"
   expect folders("note={x}a,{x}b") == ["{start},#,case1", "{start},#,case2"]
@@ -91,7 +87,7 @@ test "a label of more than 100 bytes is shortened, and ends in its number" {
 }
 
 test "it may be cut between a letter and its mark" {
-  experiment = parsed("w=a,\"{"की".repeat(17)}\"")
+  experiment = with_folders("w=a,\"{"की".repeat(17)}\"")
   label = "w={"की".repeat(12)}क,d20c9c248439981c,case2"
   expect experiment.case(2).label == label and label.size == 100
   expect experiment.case_labeled(label).number == 2
@@ -110,11 +106,11 @@ test "a digest depends on the type and the spelling of a setting that isn't show
   (k, digest) =
     each(("1", "9fd5fa6aead36add"), ("1.0", "a341994908e3df66"), (`"1"`, "3e172abe8a079d2e"))
 
-  expect parsed("k={k} * " + `tag="a b",a_b`).case(2).label == "tag=a_b,{digest},case2"
+  expect with_folders("k={k} * " + `tag="a b",a_b`).case(2).label == "tag=a_b,{digest},case2"
 }
 
 test "a look-alike that's excluded leaves its label to the next" {
-  experiment = parsed(`tag="a b",a_b * n=1..3 except tag="a b" and n=2`)
+  experiment = with_folders(`tag="a b",a_b * n=1..3 except tag="a b" and n=2`)
   expect experiment.cases().map(case => case.label) == [
     "tag=a_b,n=1",
     "tag=a_b,n=3",
@@ -172,21 +168,25 @@ test "a folder label that's written in any other way is unknown" {
     "",
   )
 
-  experiment = parsed(`os=linux * tag="a b",a_b * n=1,2`)
+  experiment = with_folders(`os=linux * tag="a b",a_b * n=1,2`)
   expect experiment.case_labeled("tag=a_b,n=1,{digest},case3").number == 3
   expect experiment.case_labeled(label) fails :unknown_label(label)
-  expect parsed("a=1,2 except a=1,2").case_labeled(each("default", "a=1")) fails :unknown_label(_)
+  expect with_folders("a=1,2 except a=1,2")
+    .case_labeled(each("default", "a=1")) fails :unknown_label(_)
 }
 
 test "a share and a resumed walk have the same folder labels" {
-  expect parsed("opt=sgd,adam * momentum=0,0.9 if opt=sgd").share(1, 2).map(case => case.label)
+  expect with_folders("opt=sgd,adam * momentum=0,0.9 if opt=sgd")
+      .share(1, 2)
+      .map(case => case.label)
     == ["opt=sgd,momentum=0", "opt=adam"]
 
-  expect parsed(`a=1,"1",2`).cases_from(2).map(title) == ["2. a=1,3d946842ad2e4570,case2", "3. a=2"]
+  expect with_folders(`a=1,"1",2`).cases_from(2).map(title)
+    == ["2. a=1,3d946842ad2e4570,case2", "3. a=2"]
 }
 
 test "a huge sweep starts at once, and its labels are fetched at once" {
-  experiment = parsed("opt=sgd,adam * seed=1..1e9 * momentum=0,0.9 if opt=sgd")
+  experiment = with_folders("opt=sgd,adam * seed=1..1e9 * momentum=0,0.9 if opt=sgd")
   expect experiment.cases().first()?.label == "opt=sgd,seed=1,momentum=0"
   expect experiment.case_labeled("opt=adam,seed=7").number == 2_000_000_007
 }

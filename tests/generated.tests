@@ -6,7 +6,7 @@ import sweep { Setting }
 import unicode
 import /core/cursor { Cursor }
 import /core/parser
-import ./helpers { check_against_walk, check_not_taken, labels, masked }
+import ./helpers { check_against_walk, check_not_taken, labels, masked, with_folders }
 import ./model { Item, Pick, Term, Test, Tree, Word }
 import ./writer
 
@@ -223,7 +223,7 @@ fn compare_folders(seed: u64) -> Bool {
   if not model.is_allowed(tree, []) { return false }
 
   text = writer.written(edit grower.rng, tree)
-  cases = sweep.parse(text, folder_labels: true).cases().list()
+  cases = with_folders(text).cases().list()
   expect (text, cases.map(case => masked(case.label))) == (text, model.folder_labels(tree))
   expect cases.map(case => (case.number, case.settings))
     == sweep.parse(text).cases().map(case => (case.number, case.settings))
@@ -265,8 +265,8 @@ fn compare_edit(seed: u64) -> Int {
   edited = grower.edited(tree)
   if not (model.is_allowed(tree, []) and model.is_allowed(edited, [])) { return 0 }
 
-  before = sweep.parse(writer.written(edit grower.rng, tree), folder_labels: true)
-  after = sweep.parse(writer.written(edit grower.rng, edited), folder_labels: true)
+  before = with_folders(writer.written(edit grower.rng, tree))
+  after = with_folders(writer.written(edit grower.rng, edited))
   numbered = before.cases().filter(case => case.label.ends_with(",case{case.number}"))
   for case in numbered { check_not_taken(case, after) }
   numbered.size
@@ -285,7 +285,7 @@ test "cases with any text for values have folders of their own" (a: Text, b: Tex
   marked = "{a}\u{301}{b}की\u{301}"
   values = [a, b, c, a + b, a.repeat(30) + b, a.repeat(30) + c, marked, marked.repeat(9)].map(quote)
     .join(",")
-  experiment = sweep.parse("p={values} * q={values} + p={values}", folder_labels: true)
+  experiment = with_folders("p={values} * q={values} + p={values}")
   for case in experiment.cases() {
     expect experiment.case_labeled(case.label) == case
     expect 1 <= case.label.size <= 100

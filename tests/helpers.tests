@@ -1,12 +1,17 @@
 import random { Rng }
 import sweep { Case, Sweep }
 
-// Each case's settings, as in "a=1 b=x".
-pub fn listed(text: Str) -> List<Text> {
-  sweep.parse(text).cases().map(case => {
-    case.settings.map(setting => "{setting.name}={setting.value}").join(" ")
-  })
+// It has five cases.
+pub const sample = "size=1,2,4 * (mode=a,b & depth=3,5) except size=4 and mode=b"
+
+pub fn with_folders(text: Str) -> Sweep { sweep.parse(text, folder_labels: true) }
+
+// All of a case's settings, as in "a=1 b=x".
+pub fn settings_text(case: Case) -> Text {
+  case.settings.map(setting => "{setting.name}={setting.value}").join(" ")
 }
+
+pub fn listed(text: Str) -> List<Text> { sweep.parse(text).cases().map(settings_text) }
 
 // The column and the message of the error that the text is refused with.
 pub fn refusal(text: Str) -> Text {
@@ -23,6 +28,13 @@ pub fn series(pattern: Str, step: Int, last: Int, separator: Str = ",") -> Text 
 
 // A case's number and label, as in "3. a=1 b=x".
 pub fn title(case: Case) -> Text { "{case.number}. {case.label}" }
+
+// Returns a case's label, once that has led back to the same case.
+pub fn fetched(experiment: Sweep, number: Int) -> Text {
+  case = experiment.case(number)
+  expect experiment.case_labeled(case.label) == case
+  case.label
+}
 
 // A folder label, with a `#` in place of the 16 hex digits that come before its number.
 pub fn masked(label: Str) -> Text {

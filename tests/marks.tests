@@ -1,14 +1,11 @@
 // A folder label keeps a combining mark just if it belongs to a letter.
 
-import sweep
 import unicode
+import ./helpers { fetched, with_folders }
 
 // The value's part of a folder label, which has to fetch its case.
 fn look(value: Str) -> Text {
-  experiment = sweep.parse("w=\"{value}\",other", folder_labels: true)
-  case = experiment.case(1)
-  expect experiment.case_labeled(case.label) == case
-  case.label.trim_prefix("w=")
+  fetched(with_folders("w=\"{value}\",other"), 1).trim_prefix("w=")
 }
 
 test "every mark in Unicode is kept after a letter, and not after anything else" {

@@ -1,19 +1,11 @@
 // Counting and fetching in sweeps that would take years to walk.
 
 import sweep
-import ./helpers { series, title }
+import ./helpers { fetched, series, title }
 
 const last = Int.max_value()
 
 fn count(text: Str) -> Int { sweep.parse(text).count() }
-
-// Returns a case's label, once that has led back to the same case.
-fn fetched(text: Str, number: Int) -> Text {
-  experiment = sweep.parse(text)
-  case = experiment.case(number)
-  expect experiment.case_labeled(case.label) == case
-  case.label
-}
 
 // A cross of this many lists, which all have these values.
 fn lists(prefix: Str, how_many: Size, values: Str) -> Text {
@@ -23,19 +15,19 @@ fn lists(prefix: Str, how_many: Size, values: Str) -> Text {
 test "a list that no condition tests isn't walked" {
   text = "opt=sgd,adam * seed=1..1e9 * momentum=0,0.9 if opt=sgd"
   expect count(text) == 3_000_000_000
-  expect fetched(text, 2_000_000_000) == "opt=sgd seed=1000000000 momentum=0.9"
-  expect fetched(text, 2_000_000_007) == "opt=adam seed=7"
+  expect fetched(sweep.parse(text), 2_000_000_000) == "opt=sgd seed=1000000000 momentum=0.9"
+  expect fetched(sweep.parse(text), 2_000_000_007) == "opt=adam seed=7"
   expect sweep.parse(text).case(last) fails :past_the_end(last, 3_000_000_000)
 
   digits = "a=0..99 * b=0..99 * c=0..99 * d=0..99 * e=0..99 * f=0..99"
   expect count(digits) == 1_000_000_000_000
-  expect fetched(digits, 123_456_789_012) == "a=12 b=34 c=56 d=78 e=90 f=11"
+  expect fetched(sweep.parse(digits), 123_456_789_012) == "a=12 b=34 c=56 d=78 e=90 f=11"
 }
 
 test "nor is a pair, if one of its sides repeats no value" {
   text = "(id=1..1e9 & port=1e9..1 by -1) * m=a,b"
   expect count(text) == 2_000_000_000
-  expect fetched(text, 1_999_999_999) == "id=1000000000 port=1 m=a"
+  expect fetched(sweep.parse(text), 1_999_999_999) == "id=1000000000 port=1 m=a"
   expect count("(n=1..1e9 + n=1..1e9) & (m=a,b * seed=1..1e9)") == 2_000_000_000
 }
 
@@ -46,7 +38,8 @@ test "nor is a list of several ranges and values that don't meet" {
 test "such lists may be anywhere among the ones that are tested" {
   text = "x=1..1e4 * a=1..10 * (y=1..1e4 * b=1..10 except a>=$b) * z=1..1e9"
   expect count(text) == 45 * 100_000_000_000_000_000
-  expect fetched(text, 45 * 100_000_000_000_000_000) == "x=10000 a=9 y=10000 b=10 z=1000000000"
+  expect fetched(sweep.parse(text), 45 * 100_000_000_000_000_000)
+    == "x=10000 a=9 y=10000 b=10 z=1000000000"
   expect count("x=1..1e18 * a=x,y * y=1..1e18 * b=x,y except a=$b or a!=$b") == 0
 }
 
@@ -63,7 +56,7 @@ test "there may be any number of them" {
 test "a range isn't walked if only its own plain exclusions test it" {
   text = "seed=1..1e9 * (model=s * rate=1,2 + model=s,l * rate=2) except seed=13 or seed>9e8"
   expect count(text) == 2_699_999_997
-  expect fetched(text, 37) == "seed=14 model=s rate=1"
+  expect fetched(sweep.parse(text), 37) == "seed=14 model=s rate=1"
   expect sweep.parse(text).cases_from(2_699_999_997).map(case => case.label)
     == ["seed=900000000 model=l rate=2"]
 
@@ -84,7 +77,7 @@ test "there may be any number of those ranges, and of their exclusions" {
   excluded = List.filled_by(3000, i => "{1000 * (i + 1)}")
   text = "seed=1..1e18 except seed=" + excluded.join(each(",", " except seed="))
   expect count(text) == 1_000_000_000_000_000_000 - 3000
-  expect fetched(text, 999 * 2000 + 1) == "seed=2000001"
+  expect fetched(sweep.parse(text), 999 * 2000 + 1) == "seed=2000001"
 }
 
 test "one test may have thousands of ranges" {
@@ -114,7 +107,7 @@ test "or it may have thousands of exclusions of one value each" {
 test "a range that decides what follows it takes one try for each stretch" {
   text = "seed=1..1e18 * ((k=1 except seed=13) + k=2) except seed>9e17"
   expect count(text) == 1_799_999_999_999_999_999
-  expect fetched(text, 1_799_999_999_999_999_998) == "seed=900000000000000000 k=1"
+  expect fetched(sweep.parse(text), 1_799_999_999_999_999_998) == "seed=900000000000000000 k=1"
 
   expect count("n=1..1e18 * m=a,b if n<=100") == 1_000_000_000_000_000_100
   expect count("a=1..1e9 * b=1..1e9 except a>5 and b=3..7") == 999_999_995_000_000_025
@@ -163,8 +156,8 @@ test "a count fails as soon as it's known to be too large" {
 
 test "an early case doesn't wait for a count that would be slow" {
   text = "a=1..1e9 * b=1..1e9 except a=$b"
-  expect fetched(text, 3) == "a=1 b=4"
-  expect fetched("seed=1..1e9 * {text}", 3) == "seed=1 a=1 b=4"
+  expect fetched(sweep.parse(text), 3) == "a=1 b=4"
+  expect fetched(sweep.parse("seed=1..1e9 * {text}"), 3) == "seed=1 a=1 b=4"
 
   var share = sweep.parse(text).share(2, 3)
   expect List.filled_by(2, _ => share.next()?.label else "") == ["a=1 b=3", "a=1 b=6"]
@@ -173,12 +166,13 @@ test "an early case doesn't wait for a count that would be slow" {
 test "what a walk passes at once is passed at once" {
   expect count("a=1,2 * b=1..1e18 except b>$a") == 3
   expect count("a=1..1e9 * b=1..1e9 * m=x,x except a=$b or m=x") == 0
-  expect fetched("(m=a,b * seed=1..1e9) & id=1..2e9 except m=a", 2) == "m=b seed=2 id=1000000002"
+  expect fetched(sweep.parse("(m=a,b * seed=1..1e9) & id=1..2e9 except m=a"), 2)
+    == "m=b seed=2 id=1000000002"
 }
 
 test "the rest is tried one by one" {
   set_time_limit(120s)
   text = "a=1..1000 * b=1..1000 except a>=$b"
   expect count(text) == 499_500
-  expect fetched(text, 499_500) == "a=999 b=1000"
+  expect fetched(sweep.parse(text), 499_500) == "a=999 b=1000"
 }

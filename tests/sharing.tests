@@ -1,38 +1,37 @@
 // Dealing a sweep's cases to workers, and resuming a run.
 
-import sweep { Share, Sweep }
-
-fn sample() -> Sweep {
-  sweep.parse("size=1,2,4 * (mode=a,b & depth=3,5) except size=4 and mode=b")
-}
+import sweep { Share }
+import ./helpers { sample }
 
 fn numbers(take share: Share) -> List<Int> { (take share).map(case => case.number) }
 
 test "a walk can start from any number" {
-  expect numbers(sample().cases_from(4)) == [4, 5]
-  expect numbers(sample().cases_from(each(6, Int.max_value()))).is_empty()
+  expect numbers(sweep.parse(sample).cases_from(4)) == [4, 5]
+  expect numbers(sweep.parse(sample).cases_from(each(6, Int.max_value()))).is_empty()
 }
 
 test "cases are dealt in turn" {
-  expect numbers(sample().share(1, 2)) == [1, 3, 5]
-  expect numbers(sample().share(1, 2, start: 2)) == [3, 5]
-  expect numbers(sample().share(2, 2)) == [2, 4]
-  expect numbers(sample().share(7, 8)).is_empty()
+  expect numbers(sweep.parse(sample).share(1, 2)) == [1, 3, 5]
+  expect numbers(sweep.parse(sample).share(1, 2, start: 2)) == [3, 5]
+  expect numbers(sweep.parse(sample).share(2, 2)) == [2, 4]
+  expect numbers(sweep.parse(sample).share(7, 8)).is_empty()
 }
 
 test "a start below 1 is refused" {
   start = each(0, Int.min_value())
-  expect sample().cases_from(start) fails :start_below_one(start)
-  expect sample().share(1, 2, start) fails :start_below_one(start)
+  expect sweep.parse(sample).cases_from(start) fails :start_below_one(start)
+  expect sweep.parse(sample).share(1, 2, start) fails :start_below_one(start)
 }
 
 test "a worker that isn't one of the workers is refused" {
   (worker, workers) = each((0, 2), (3, 2), (1, 0), (-1, -1))
-  expect sample().share(worker, workers, each(0, 1)) fails :no_such_worker(worker, workers)
+  expect sweep.parse(sample).share(worker, workers, each(0, 1)) fails :no_such_worker(
+    worker, workers,
+  )
 }
 
 test "a share that has ended stays that way" {
-  var share = sample().share(2, 2)
+  var share = sweep.parse(sample).share(2, 2)
   expect List.filled_by(5, _ => share.next()?.number else 0) == [2, 4, 0, 0, 0]
 }
 

@@ -1,18 +1,12 @@
 // Large sweeps, most of which would take years if their cases were tried one by one.
 
 import sweep
-import ./helpers { listed }
+import ./helpers { listed, settings_text, title }
 
 // The settings of the first two cases.
 fn start_of(text: Str) -> List<Text> {
   var cases = sweep.parse(text).cases()
-  List.filled_by(2, _ => cases.next()).filter_map(case => {
-    (try case).settings.map(setting => "{setting.name}={setting.value}").join(" ")
-  })
-}
-
-fn numbered(text: Str) -> List<Text> {
-  sweep.parse(text).cases().map(case => "{case.number}. {case.label}")
+  List.filled_by(2, _ => cases.next()).filter_map(case => settings_text(try case))
 }
 
 test "an exclusion skips all that comes after the settings that it tests" {
@@ -49,8 +43,8 @@ test "a huge sweep ends at once when the rest of it is excluded" {
 }
 
 test "a stretch of a range that a bound or a range excludes is passed at once" {
-  expect numbered("seed=1..1e18 except seed<1e18") == ["1. default"]
-  expect numbered("seed=1..1e18 except seed=3..999999999999999999")
+  expect sweep.parse("seed=1..1e18 except seed<1e18").cases().map(title) == ["1. default"]
+  expect sweep.parse("seed=1..1e18 except seed=3..999999999999999999").cases().map(title)
     == ["1. seed=1", "2. seed=2", "3. seed=1000000000000000000"]
 
   expect listed("seed=1..1e18 except seed!=7..8") == ["seed=7", "seed=8"]
