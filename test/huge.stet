@@ -1,6 +1,7 @@
 // Counts, fetches and shares the cases of the largest sweeps, in a built program.
 
 import sweep
+import /tests/long_texts { numbers, series }
 
 const last = Int.max_value()
 
@@ -26,11 +27,11 @@ fn main() {
     "x=1..1e4 * a=1..1000 * y=1..1e4 * b=1..1000 * z=1..1e4 except a>=$b",
     4995 * 10.pow(14),
   )
-  check_end(List.filled_by(62, i => "x{i}=0,1").join(" * "), 1 << 62)
+  check_end(series("x#=0,1", numbers(0, 61), " * "), 1 << 62)
 
-  holes = List.filled_by(20_000, i => "{1000 * i + 1}..{1000 * i + 10}")
   for separator in [",", " or n="] {
-    check_end("n=1..{last} except n={holes.join(separator)}", last - 200_000)
+    holes = series("#001..#010", numbers(0, 19_999), separator)
+    check_end("n=1..{last} except n={holes}", last - 200_000)
   }
 
   // Half of these cases have the same folder label as an earlier one.

@@ -1,5 +1,6 @@
 import sweep
 import ./helpers { labels, listed, refusal }
+import ./long_texts { numbers, series }
 
 test "if adds a setting only where its condition holds" {
   expect labels("opt=sgd,adam * momentum=0,0.9 if opt=sgd * seed=1,2") == [
@@ -33,7 +34,7 @@ test "two branches that both add nothing make one case" {
 }
 
 test "a list that doesn't apply costs nothing" {
-  options = List.filled_by(30, i => "x{i}=1..10 if kind={i}").join(" * ")
+  options = series("x#=1..10 if kind=#", numbers(0, 29), " * ")
   expect sweep.parse("kind=0..29 * {options}").cases().count() == 300
 }
 

@@ -1,5 +1,6 @@
 import sweep
 import ./helpers { listed, refusal }
+import ./long_texts { numbers, series }
 
 test "a star gives every combination, with the last setting changing fastest" {
   expect listed("a=1,2") == ["a=1", "a=2"]
@@ -46,6 +47,6 @@ test "nesting has a limit, and length has none" {
   expect listed("(".repeat(100) + "a=1" + ")".repeat(100)) == ["a=1"]
   expect refusal("(".repeat(100_000)) == "102: a sweep can't be nested more than 100 deep"
 
-  wide = sweep.parse(List.filled_by(2000, i => "s{i}=1").join("*"))
+  wide = sweep.parse(series("s#=1", numbers(0, 1999), "*"))
   expect wide.cases().map(case => case.settings.size) == [2000]
 }

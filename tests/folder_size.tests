@@ -1,16 +1,14 @@
 // Folder labels in sweeps whose cases, or whose look-alikes, are too many to try one by one.
 
 import sweep
-import ./helpers { fetched, masked, series, with_folders }
+import ./helpers { fetched, masked, with_folders }
+import ./long_texts { multiples, numbers, series }
 
 const last = Int.max_value()
 
 fn folder(text: Str, number: Int) -> Text { masked(fetched(with_folders(text), number)) }
 
-// Writes the pattern for each of the letters from b to p, which takes the place of its `#`.
-fn repeated(pattern: Str, separator: Str) -> Text {
-  "bcdefghijklmnop".chars.map(letter => pattern.replace("#", "{letter}")).join(separator)
-}
+const letters = "bcdefghijklmnop".char_list()
 
 // These are all `_` in a folder label.
 const punctuation = `"!","?","*","/","~"`
@@ -54,38 +52,39 @@ test "a folder label fails as too large just if its case's number would be" {
 }
 
 test "the combinations of values that look alike aren't tried" {
-  plain = repeated("#=_", ",")
-  crossed = repeated("#={punctuation}", " * ")
+  plain = series("#=_", letters)
+  crossed = series("#={punctuation}", letters, " * ")
   expect folder(crossed, 1) == plain and folder(crossed, 5.pow(15)) == "{plain},#,case{5.pow(15)}"
-  expect folder(repeated("#={punctuation}", " & ") + " & z=1..5", 5) == "{plain},z=5"
+  expect folder(series("#={punctuation}", letters, " & ") + " & z=1..5", 5) == "{plain},z=5"
 
-  narrowed = "{crossed} except {repeated(`#="!","?","*"`, " or ")}"
+  narrowed = "{crossed} except {series(`#="!","?","*"`, letters, " or ")}"
   expect folder(narrowed, 1) == plain and folder(narrowed, 2) == "{plain},#,case2"
 }
 
 test "nor are they when a later condition rules out an earlier look-alike" {
-  middle = repeated("(#={punctuation} except #=\"!\")", " * ")
+  middle = series("(#={punctuation} except #=\"!\")", letters, " * ")
   ending = each(`z=x,y except a="1" and z=x`, `z=y if a="1" else z=x,y`)
   text = `a="1",1 * ` + "{middle} * {ending}"
-  expect folder(text, 4.pow(15) + 1) == "a=1,{repeated("#=_", ",")},z=x"
+  expect folder(text, 4.pow(15) + 1) == "a=1,{series("#=_", letters)},z=x"
 
   dead_end = with_folders("{middle} * y=1,2 * z=1,2 except y=$z")
-  expect dead_end.case_labeled("{repeated("#=_", ",")},y=1,z=1") fails :unknown_label(_)
+  expect dead_end.case_labeled("{series("#=_", letters)},y=1,z=1") fails :unknown_label(_)
 }
 
 test "just the exclusion that's broken decides which look-alikes are tried" {
-  others = repeated(`#="~" and z=y`, " or ")
-  text = "a=1,2 * {repeated("#={punctuation}", " * ")} * z=x,y except a=1 and z=x or {others}"
+  others = series(`#="~" and z=y`, letters, " or ")
+  text =
+    "a=1,2 * {series("#={punctuation}", letters, " * ")} * z=x,y except a=1 and z=x or {others}"
   experiment = with_folders(text)
-  expect experiment.case_labeled("a=1,{repeated("#=_", ",")},z=y").number == 1
-  expect experiment.case_labeled("a=1,{repeated("#=_", ",")},z=x") fails :unknown_label(_)
+  expect experiment.case_labeled("a=1,{series("#=_", letters)},z=y").number == 1
+  expect experiment.case_labeled("a=1,{series("#=_", letters)},z=x") fails :unknown_label(_)
 }
 
 test "the combinations of names that look alike aren't tried" {
-  chains = repeated("(#/=1 + #:=1 + #@=1 + #%=1,2 + #_=1,2)", " * ")
-  text = "{chains} except {repeated("#/=1 or #:=1 or #@=1", " or ")}"
+  chains = series("(#/=1 + #:=1 + #@=1 + #%=1,2 + #_=1,2)", letters, " * ")
+  text = "{chains} except {series("#/=1 or #:=1 or #@=1", letters, " or ")}"
   experiment = sweep.parse(text, look_ahead: 0, folder_labels: true)
-  plain = repeated("#_=1", ",")
+  plain = series("#_=1", letters)
   expect folder(chains, 1) == plain and masked(experiment.case(3).label) == "{plain},#,case3"
   expect experiment.case_labeled(plain).number == 1
   expect experiment.case_labeled(plain.replace("p_=1", "p_=3")) fails :unknown_label(_)
@@ -96,18 +95,19 @@ fn walked(text: Str) -> List<Text> { with_folders(text).cases().map(case => case
 
 test "a long exclusion of numbers doesn't slow the walk" {
   start = "opt=sgd,adam * lr=0.1,0.01,0.001,0.0001,0.00001 * seed=1..30000"
-  labels = walked("{start} except seed={series("#", 3, 15_000)}")
+  labels = walked("{start} except seed={series("#", multiples(3, 15_000))}")
   expect (labels.size, labels[2]) == (250_000, "opt=sgd,lr=0.1,seed=4")
   expect labels.last() == "opt=adam,lr=0.00001,seed=30000"
 }
 
 test "nor does one of text" {
-  (files, done) = (series("data/f#.txt", 1, 10_000), series("data/f#.txt", 2, 10_000))
+  files = series("data/f#.txt", numbers(1, 10_000))
+  done = series("data/f#.txt", multiples(2, 10_000))
   labels = walked("file={files} * seed=1..10 except file={done}")
   expect labels.size == 50_000 and labels.last() == "file=data_f9999.txt,seed=10"
 }
 
 test "nor does a long chain whose parts have conditions" {
-  labels = walked(series("(a=1..1000 * b=1..3 except a!=#)", 1, 1000, " + "))
+  labels = walked(series("(a=1..1000 * b=1..3 except a!=#)", numbers(1, 1000), " + "))
   expect labels.size == 3000 and labels[0] == "a=1,b=1" and labels.last() == "a=1000,b=3"
 }

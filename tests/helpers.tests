@@ -21,11 +21,6 @@ pub fn refusal(text: Str) -> Text {
 
 pub fn labels(text: Str) -> List<Text> { sweep.parse(text).cases().map(case => case.label) }
 
-// Writes the pattern for each multiple of `step` up to `last`, which takes the place of its `#`.
-pub fn series(pattern: Str, step: Int, last: Int, separator: Str = ",") -> Text {
-  List.filled_by(last / step, i => pattern.replace("#", "{step * (i + 1)}")).join(separator)
-}
-
 // A case's number and label, as in "3. a=1 b=x".
 pub fn title(case: Case) -> Text { "{case.number}. {case.label}" }
 

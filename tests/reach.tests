@@ -1,16 +1,12 @@
 // Counting and fetching in sweeps that would take years to walk.
 
 import sweep
-import ./helpers { fetched, series, title }
+import ./helpers { fetched, title }
+import ./long_texts { multiples, numbers, series }
 
 const last = Int.max_value()
 
 fn count(text: Str) -> Int { sweep.parse(text).count() }
-
-// A cross of this many lists, which all have these values.
-fn lists(prefix: Str, how_many: Size, values: Str) -> Text {
-  List.filled_by(how_many, i => "{prefix}{i}={values}").join(" * ")
-}
 
 test "a list that no condition tests isn't walked" {
   text = "opt=sgd,adam * seed=1..1e9 * momentum=0,0.9 if opt=sgd"
@@ -44,11 +40,12 @@ test "such lists may be anywhere among the ones that are tested" {
 }
 
 test "there may be any number of them" {
-  text = "{lists("x", 20, "0,1")} * a=1..30 * {lists("y", 30, "0,1")} * b=1..30 except a>=$b"
+  (xs, ys) = (series("x#=0,1", numbers(0, 19), " * "), series("y#=0,1", numbers(0, 29), " * "))
+  text = "{xs} * a=1..30 * {ys} * b=1..30 except a>=$b"
   expect count(text) == 435 * (1 << 50)
   expect sweep.parse(text).case(435 * (1 << 50)).int("a") == 29
 
-  wide = sweep.parse(lists("x", 500, "0..1e18"))
+  wide = sweep.parse(series("x#=0..1e18", numbers(0, 499), " * "))
   expect wide.count() fails :too_large
   expect wide.case(last).int("x498") == 9
 }
@@ -71,35 +68,37 @@ test "a range isn't walked if only its own plain exclusions test it" {
 }
 
 test "there may be any number of those ranges, and of their exclusions" {
-  holes = List.filled_by(39, i => " except x{i}=2,4").join("")
-  expect count(lists("x", 39, "1..5") + holes) == 3.pow(39)
+  holes = series(" except x#=2,4", numbers(0, 38), "")
+  expect count(series("x#=1..5", numbers(0, 38), " * ") + holes) == 3.pow(39)
 
-  excluded = List.filled_by(3000, i => "{1000 * (i + 1)}")
-  text = "seed=1..1e18 except seed=" + excluded.join(each(",", " except seed="))
+  excluded = series("#", multiples(1000, 3_000_000), each(",", " except seed="))
+  text = "seed=1..1e18 except seed={excluded}"
   expect count(text) == 1_000_000_000_000_000_000 - 3000
   expect fetched(sweep.parse(text), 999 * 2000 + 1) == "seed=2000001"
 }
 
 test "one test may have thousands of ranges" {
-  ranges = List.filled_by(5000, i => "{1000 * i + 1}..{1000 * i + 10}").join(",")
+  ranges = series("#001..#010", numbers(0, 4999))
   expect count("seed=1..1e18 except seed={ranges}") == 1_000_000_000_000_000_000 - 50_000
   expect count("seed=1..1e18 except seed!={ranges}") == 50_000
 }
 
 test "a list that's paired with a range may have a long exclusion" {
-  (files, done) = (series("data/f#.txt", 1, 50_000), series("data/f#.txt", 2, 50_000))
+  files = series("data/f#.txt", numbers(1, 50_000))
+  done = series("data/f#.txt", multiples(2, 50_000))
   experiment = sweep.parse("id=1..50000 & file={files} except file={done}")
   expect experiment.case(1).label == "id=1 file=data/f1.txt"
   expect experiment.count() == 25_000
   expect experiment.case_labeled("id=49999 file=data/f49999.txt").number == 25_000
   expect experiment.share(2, 100).count() == 250
 
-  text = "id=1..20000 & lr={series("#", 7, 140_000)} except lr={series("#", 14, 140_000)}"
-  expect sweep.parse(text).case(1).label == "id=1 lr=7"
+  (rates, tried) = (series("#", multiples(7, 140_000)), series("#", multiples(14, 140_000)))
+  expect sweep.parse("id=1..20000 & lr={rates} except lr={tried}").case(1).label == "id=1 lr=7"
 }
 
 test "or it may have thousands of exclusions of one value each" {
-  (files, done) = (series("f#", 1, 60_000), series("file=f#", 2, 60_000, each(" or ", " except ")))
+  files = series("f#", numbers(1, 60_000))
+  done = series("file=f#", multiples(2, 60_000), each(" or ", " except "))
   text = "id=1..60000 & file={files} except id=3..4 or {done} or id=1 or file=f5 and id=5"
   expect sweep.parse(text, look_ahead: 0).case(1).label == "id=7 file=f7"
 }

@@ -2,6 +2,7 @@
 
 import sweep
 import ./helpers { listed, settings_text, title }
+import ./long_texts { numbers, series }
 
 // The settings of the first two cases.
 fn start_of(text: Str) -> List<Text> {
@@ -123,14 +124,14 @@ test "a dead end is seen ahead if the later lists can only lead to it" {
 }
 
 test "hundreds of settings that have one value don't hold up the first case" {
-  fixed = List.filled_by(500, i => "option{i}=on").join(" * ")
+  fixed = series("option#=on", numbers(0, 499), " * ")
   experiment = sweep.parse("{fixed} * mode=a,b * seed=1..1e18 except mode=a or seed=1")
   expect experiment.cases().first()?.label == "seed=2"
 }
 
 test "a sweep can have thousands of exclusions" {
-  parts = List.filled_by(2000, i => "a={i} * b={i}").join(" + ")
-  exclusions = List.filled_by(1999, i => " except a={i}").join("")
+  parts = series("a=# * b=#", numbers(0, 1999), " + ")
+  exclusions = series(" except a=#", numbers(0, 1998), "")
   expect start_of("a=0..1999 * b=1..1e18{exclusions}") == ["a=1999 b=1", "a=1999 b=2"]
   expect start_of(parts + exclusions) == ["a=1999 b=1999"]
 }
