@@ -276,7 +276,7 @@ These hold for shares and resumed walks:
 - That the iterators and the other calls always answer, and how soon.
 - `case.int`, `float`, `bool` and `text`.
 
-Thousands of generated sweeps are compared with a plain model in tests/model.tests, with both kinds of label. They use every operator and kind of value, mostly without needless parentheses. tests/tries.tests checks that generated crosses skip what their exclusions rule out, and tests/scale.tests that generated sweeps start as soon with huge ranges as with short ones. The model's sweeps, and the crosses of tests/seeking.tests, are also counted, fetched and shared, and compared with a walk. Generated edits check that no numbered label changes hands. test/pace.stet times counts against walks, and folder labels against ordinary ones, with long exclusions and chains. test/million.sh runs a million cases through the demo, test/huge.stet reaches the last cases of the largest sweeps, and test/readme.sh runs the two demos above. Memory was measured by hand.
+Thousands of generated sweeps are compared with a plain model in tests/model.tests, with both kinds of label. They use every operator and kind of value, mostly without needless parentheses. tests/generated_wasted_tries.tests checks that generated crosses skip what their exclusions rule out, and tests/generated_huge_ranges.tests that generated sweeps start as soon with huge ranges as with short ones. The model's sweeps, and the crosses of tests/generated_fetches.tests, are also counted, fetched and shared, and compared with a walk. Generated edits check that no numbered label changes hands. test/pace.stet times counts against walks, and folder labels against ordinary ones, with long exclusions and chains. test/million.sh runs a million cases through the demo, test/huge.stet reaches the last cases of the largest sweeps, and test/readme.sh runs the two demos above. Memory was measured by hand.
 
 ## What's checked at run time
 `case_labeled` never gives a case with another label than the one that you asked for. That's checked on every call, which would otherwise fail with `:unknown_label`.

@@ -1,4 +1,4 @@
-// Large sweeps, most of which would take years if their cases were tried one by one.
+// Walks of large sweeps, most of which would take years if their cases were tried one by one.
 
 import sweep
 import ./helpers { listed, settings_text, title }
