@@ -1,5 +1,5 @@
 // A place among a plan's cases. It makes one try at a time, which finds a case unless it comes to
-// one that's excluded or repeated. After many such misses, it looks for a way past the rest of
+// one that's excluded or repeated. After many such misses, it searches for a way past the rest of
 // them.
 
 import ./odometer { Odometer, Route, forks, precedes }
@@ -11,7 +11,7 @@ import ./setting { Setting, are_distinct, are_same }
 pub type Cursor { odometer: Odometer?, skipper: Skipper }
   claim if @odometer is some(odometer) { odometer.made == 0 }
 
-// A look costs as much as several tries, so there's one only after this many misses.
+// A search for a block to pass costs several tries, so there's one only after this many misses.
 pub const usual_patience = 200
 
 pub fn Cursor.new(patience: Count = usual_patience) -> Cursor {
@@ -69,12 +69,12 @@ pub fn Cursor.step(edit self, plan: Plan) -> List<Setting>? {
   if is_case { settings } else { none }
 }
 
-// How many misses pay for one unit of a look's effort.
+// How many misses pay for one unit of a search's effort.
 const misses_per_effort = 4
 
-// Decides when to look for a block to pass. `misses` counts those since the last case, and `debt`
-// is how many more there have to be to pay for the last look. So looking adds little to the cost of
-// the tries, even if it finds nothing.
+// Decides when to search for a block to pass. `misses` counts those since the last case, and `debt`
+// is how many more there have to be to pay for the last search. So searching adds little to the
+// cost of the tries, even if it finds nothing.
 pub type Skipper { patience: Count, misses: Int = 0, debt: Int = 0 }
 
 pub fn Skipper.new(patience: Count) -> Skipper { Skipper { patience } }
@@ -95,7 +95,7 @@ pub fn Skipper.note_miss(edit self, plan: Plan, edit odometer: Odometer) {
   @debt -= 1
   if @debt > 0 or @misses % @patience != 0 { return }
 
-  // The longer the wait has been, the harder it looks.
+  // The longer the wait has been, the harder it searches.
   allowance = @misses.ceil_div(misses_per_effort)
   var effort = allowance
   choices = copy odometer.choices

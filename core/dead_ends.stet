@@ -27,7 +27,7 @@ fn Plan.may_give(self, facts: [Fact], edit effort: Int) -> Bool {
 
       inner.may_pass(condition, facts, edit effort)
     }
-    :choice(condition, then, otherwise) => {
+    :conditional(condition, then, otherwise) => {
       verdict = condition.verdict(facts)
       (verdict != false and @may_give_by(then, facts, edit effort))
         or (verdict != true and @may_give_by(otherwise, facts, edit effort))

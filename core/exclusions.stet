@@ -31,7 +31,7 @@ fn Plan.excluding_within(self, conditions: [Part]) -> Plan {
     :chain(_, _) if @length is some(length) and length <= short_chain => @filtered(conditions)
     :chain(left, right) => Plan.chain(left.excluding(conditions), right.excluding(conditions))
     :except(inner, own) => inner.filtered(conditions + own.alternatives())
-    :choice(own, then, otherwise) =>
+    :conditional(own, then, otherwise) =>
       branched(own, then.excluding(conditions), otherwise.excluding(conditions))
   }
 }
@@ -60,14 +60,14 @@ fn Plan.split_settled(take self) -> (List<Part>, Plan) {
   }
 }
 
-// A chain or a choice has no case if the branches that it could take are excluded before they give
-// any setting. This puts that test in front of it, where a cross can hand it on to its left side.
+// A chain or a conditional has no case if the branches that it could take are excluded before they
+// give any setting. This puts that test in front, where a cross can hand it on to its left side.
 pub fn Plan.lifting_exclusions(take self) -> Plan {
   claim result.is_narrowed(old self, [])
 
   conditions: List<Part> = match @shape {
     :chain(left, right) => both(left.opening_exclusions(), right.opening_exclusions())
-    :choice(own, then, otherwise) => both([Frozen.of(own)], then.opening_exclusions())
+    :conditional(own, then, otherwise) => both([Frozen.of(own)], then.opening_exclusions())
       + both([Frozen.of(Condition.negation(own))], otherwise.opening_exclusions())
     else => []
   }

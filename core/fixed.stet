@@ -15,7 +15,7 @@ pub fn Plan.fixed_settings(self) -> Map<Text, Value> {
       fixed = left.fixed_settings()
       for name, value in right.fixed_settings() { fixed[name] = value }
     }
-    :chain(left, right) | :choice(_, left, right) => {
+    :chain(left, right) | :conditional(_, left, right) => {
       others = right.fixed_settings()
       fixed = left.fixed_settings().filter((name, value) => others.get(name) == value)
     }
@@ -102,11 +102,11 @@ fn Plan.pared(self, tested: Set<Text>, fixed: Map<Text, Value>) -> Plan {
     }
     :cross(left, right) => crossed(left.pared(tested, fixed), right.pared(tested, fixed))
     // A setting that's free in one branch may not be in the other.
-    :chain(left, right) | :choice(_, left, right)
+    :chain(left, right) | :conditional(_, left, right)
       if shared_name(left.names, right.names) is not none => self
     :chain(left, right) => Plan.chain(left.pared(tested, fixed), right.pared(tested, fixed))
     :except(inner, condition) => inner.pared(tested, fixed).filtered([Frozen.of(condition)])
-    :choice(condition, then, otherwise) =>
+    :conditional(condition, then, otherwise) =>
       branched(condition, then.pared(tested, fixed), otherwise.pared(tested, fixed))
   }
 }

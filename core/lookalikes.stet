@@ -26,7 +26,8 @@ pub fn Plan.blurred(self) -> Plan {
     :pair(left, right) => Plan.pair(left.blurred(), right.blurred()) catch _ {
       panic("the sides are as long as they were")
     }
-    :chain(left, right) | :choice(_, left, right) => Plan.chain(left.blurred(), right.blurred())
+    :chain(left, right) | :conditional(_, left, right) =>
+      Plan.chain(left.blurred(), right.blurred())
     :except(inner, _) => inner.blurred()
   }
 }
@@ -114,7 +115,7 @@ fn Search.follow(edit self, plan: Plan, blurred: Plan) -> Bool {
       broken = condition.alternatives().first_where(part => part.holds(@settings))
       @blame((broken else panic("one of the alternatives holds")).names())
     }
-    (:choice(condition, then, otherwise), :chain(blurred_then, blurred_otherwise)) => {
+    (:conditional(condition, then, otherwise), :chain(blurred_then, blurred_otherwise)) => {
       is_found = if condition.holds(@settings) {
         @follow_branch(plan, then, blurred_then)
       } else {
@@ -127,11 +128,11 @@ fn Search.follow(edit self, plan: Plan, blurred: Plan) -> Bool {
   }
 }
 
-fn Search.follow_branch(edit self, choice: Plan, branch: Plan, blurred: Plan) -> Bool {
-  if choice.stays_within(branch, @target.looks) {
+fn Search.follow_branch(edit self, conditional: Plan, branch: Plan, blurred: Plan) -> Bool {
+  if conditional.stays_within(branch, @target.looks) {
     @follow(branch, blurred)
   } else {
-    @blame(choice.names)
+    @blame(conditional.names)
   }
 }
 
@@ -155,17 +156,17 @@ type Target { sure: [Setting], unsure: Set<Text>, looks: List<Setting> = [] }
 // Whether the case might take this branch. It tests what conditions it can, so that the parts of a
 // long chain aren't each a dead end that costs a new run.
 fn Target.may_take(self, plan: Plan, branch: Plan, blurred: Plan) -> Bool {
-  @may_give(branch, blurred) and plan.stays_within(branch, @looks)
+  @may_fit(branch, blurred) and plan.stays_within(branch, @looks)
 }
 
-fn Target.may_give(self, plan: Plan, blurred: Plan) -> Bool {
+fn Target.may_fit(self, plan: Plan, blurred: Plan) -> Bool {
   match (plan.shape, blurred.shape) {
     (:cross(left, right), :cross(blurred_left, blurred_right)) =>
-      @may_give(left, blurred_left) and @may_give(right, blurred_right)
+      @may_fit(left, blurred_left) and @may_fit(right, blurred_right)
     (:chain(left, right), :chain(blurred_left, blurred_right)) =>
       @may_take(plan, left, blurred_left) or @may_take(plan, right, blurred_right)
-    (:except(inner, condition), _) => @verdict(condition) != true and @may_give(inner, blurred)
-    (:choice(condition, then, otherwise), :chain(blurred_then, blurred_otherwise)) => {
+    (:except(inner, condition), _) => @verdict(condition) != true and @may_fit(inner, blurred)
+    (:conditional(condition, then, otherwise), :chain(blurred_then, blurred_otherwise)) => {
       verdict = @verdict(condition)
       (verdict != false and @may_take(plan, then, blurred_then))
         or (verdict != true and @may_take(plan, otherwise, blurred_otherwise))

@@ -1,11 +1,11 @@
 // Reads a sweep's text into a plan. From the loosest rule to the tightest, the grammar is:
 //
-//     sweep  = chain { "except" condition }
-//     chain  = cross { "+" cross }
-//     cross  = choice { "*" choice }
-//     choice = pair [ "if" condition [ "else" choice ] ]
-//     pair   = term { "&" term }
-//     term   = name "=" values | "(" sweep ")"
+//     sweep       = chain { "except" condition }
+//     chain       = cross { "+" cross }
+//     cross       = conditional { "*" conditional }
+//     conditional = pair [ "if" condition [ "else" conditional ] ]
+//     pair        = term { "&" term }
+//     term        = name "=" values | "(" sweep ")"
 
 part condition_parser
 
@@ -71,7 +71,7 @@ fn Parser.cross(edit self) -> Plan {
   outer_count = @earlier.size
   var offsets = List<Size>()
   loop {
-    operand = @choice()
+    operand = @conditional()
     @earlier.push(operand)
     if not @eat_operator(:cross, edit offsets) { break }
   }
@@ -80,7 +80,7 @@ fn Parser.cross(edit self) -> Plan {
   @join(:cross, operands, offsets)
 }
 
-fn Parser.choice(edit self) -> Plan {
+fn Parser.conditional(edit self) -> Plan {
   max_depth max_nesting + 1
 
   then = @pair()
@@ -90,8 +90,8 @@ fn Parser.choice(edit self) -> Plan {
   condition = @condition()
   if @input.skip_to_token() == '&' { fail @input.error("{PlanError.condition_in_pair}") }
 
-  otherwise = if eat_keyword(edit @input, "else") { @choice() } else { Plan.nothing() }
-  plan = Plan.choice(condition, then, otherwise) catch error {
+  otherwise = if eat_keyword(edit @input, "else") { @conditional() } else { Plan.nothing() }
+  plan = Plan.conditional(condition, then, otherwise) catch error {
     fail @input.error_at(offset, "{error}")
   }
 

@@ -1,7 +1,7 @@
 // A sweep as a tree. The functions that build one refuse any that could give a bad case.
 
-part dead_ends, exclusions, factors, fixed, lemmas, listing, lookalikes, repeats, rows, rules, skips
-part stretches, walk, walk_lemmas
+part dead_ends, exclusions, factors, fixed, listing, lookalikes, repeats, rows, skips, stretches
+part walk, plan_rules, plan_lemmas, walk_lemmas
 
 import ./blur { blur_value }
 import ./condition { Condition, Part, any_is_met, any_mentions, only_mentions_matter }
@@ -36,7 +36,7 @@ type Shape =
   | pair(Plan, Plan)
   | chain(Plan, Plan)
   | except(Plan, Condition)
-  | choice(Condition, Plan, Plan)
+  | conditional(Condition, Plan, Plan)  // An `if`, and its `else`.
 
 pub type PlanError =
   | set_twice(Text)
@@ -142,7 +142,7 @@ pub fn Plan.except(inner: Plan, condition: Condition) -> Plan {
 
 // The cases of `then` if the condition holds for the settings so far, and else those of
 // `otherwise`.
-pub fn Plan.choice(take condition: Condition, take then: Plan, take otherwise: Plan) -> Plan
+pub fn Plan.conditional(take condition: Condition, take then: Plan, take otherwise: Plan) -> Plan
     fails PlanError {
   if shared_name(condition.names(), then.names.union(otherwise.names)) is some(name) {
     fail PlanError.tested_too_early(name)
@@ -158,7 +158,7 @@ fn branched(take condition: Condition, take then: Plan, take otherwise: Plan) ->
 
   names = then.names.union(otherwise.names)
   tested = condition.names().union(then.tested).union(otherwise.tested)
-  Plan { shape: :choice(condition, then, otherwise), names, tested, length: none }
+  Plan { shape: :conditional(condition, then, otherwise), names, tested, length: none }
 }
 
 pub fn Plan.has_conditions(self) -> Bool { not @tested.is_empty() }
@@ -169,7 +169,7 @@ pub fn Plan.any_list(self, name: Str, passes: fn(Values) -> Bool) -> Bool {
   match @shape {
     :nothing => false
     :axis(_, values) => passes(values)
-    :cross(left, right) | :pair(left, right) | :chain(left, right) | :choice(_, left, right) =>
+    :cross(left, right) | :pair(left, right) | :chain(left, right) | :conditional(_, left, right) =>
       left.any_list(name, passes) or right.any_list(name, passes)
     :except(inner, _) => inner.any_list(name, passes)
   }
@@ -181,7 +181,7 @@ pub fn Plan.items_of(self, name: Str) -> List<Item> {
   match @shape {
     :nothing => []
     :axis(_, values) => values.items()
-    :cross(left, right) | :pair(left, right) | :chain(left, right) | :choice(_, left, right) =>
+    :cross(left, right) | :pair(left, right) | :chain(left, right) | :conditional(_, left, right) =>
       left.items_of(name) + right.items_of(name)
     :except(inner, _) => inner.items_of(name)
   }
@@ -193,7 +193,7 @@ pub fn Plan.first_defying_bounds(self, name: Str) -> Value? {
   match @shape {
     :nothing => none
     :axis(_, values) => values.first_defying_bounds
-    :cross(left, right) | :pair(left, right) | :chain(left, right) | :choice(_, left, right) =>
+    :cross(left, right) | :pair(left, right) | :chain(left, right) | :conditional(_, left, right) =>
       left.first_defying_bounds(name) else right.first_defying_bounds(name)
     :except(inner, _) => inner.first_defying_bounds(name)
   }

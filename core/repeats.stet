@@ -13,7 +13,7 @@ pub fn Plan.gives(self, settings: [Setting]) -> Bool {
     :cross(left, right) => left.gives(settings) and right.gives(settings)
     :chain(left, right) => @gives_by(left, settings) or @gives_by(right, settings)
     :except(inner, condition) => inner.gives(settings) and not condition.holds(settings)
-    :choice(condition, then, otherwise) => if condition.holds(settings) {
+    :conditional(condition, then, otherwise) => if condition.holds(settings) {
       @gives_by(then, settings)
     } else {
       @gives_by(otherwise, settings)
@@ -49,7 +49,7 @@ pub fn Plan.find_route(self, case: [Setting]) -> List<Choice> {
       [Choice { index: 1, count: 2 }] + right.find_route(case)
     }
     :except(inner, _) => inner.find_route(case)
-    :choice(condition, then, otherwise) => if condition.holds(case) {
+    :conditional(condition, then, otherwise) => if condition.holds(case) {
       then.find_route(case)
     } else {
       otherwise.find_route(case)
@@ -90,7 +90,7 @@ fn Plan.find_row(self, settings: [Setting], start: Int) -> Int? {
       row = try right.find_row(settings, max(start - left.row_count(), 0))
       if @stays_within(right, settings) { left.row_count() + row } else { none }
     }
-    :except(_, _) | :choice(_, _, _) => no_rows()
+    :except(_, _) | :conditional(_, _, _) => no_rows()
   }
 }
 

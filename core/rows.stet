@@ -34,6 +34,6 @@ fn Plan.add_row(self, index: Int, edit settings: List<Setting>) {
     } else {
       right.add_row(index - left.row_count(), edit settings)
     }
-    :except(_, _) | :choice(_, _, _) => no_rows()
+    :except(_, _) | :conditional(_, _, _) => no_rows()
   }
 }

@@ -93,11 +93,11 @@ fn Plan.may_reach(self, block: Block, edit probe: Probe, edit effort: Int) -> Bo
     }
     :except(inner, condition) =>
       inner.may_reach(block, edit probe, edit effort) and condition.verdict(probe.facts) != true
-    :choice(condition, then, otherwise) if condition.verdict(probe.facts) is some(holds) =>
+    :conditional(condition, then, otherwise) if condition.verdict(probe.facts) is some(holds) =>
       @may_reach_by(if holds { then } else { otherwise }, block, edit probe, edit effort)
 
     // The runs part ways here, so there's nothing more to follow.
-    :chain(_, _) | :choice(_, _, _) => {
+    :chain(_, _) | :conditional(_, _, _) => {
       probe.made = block.choices.size
       @may_give(probe.facts, edit effort)
     }
@@ -148,7 +148,7 @@ fn Plan.common_facts(self) -> List<Fact> {
     :axis(_, _) | :pair(_, _) => @row_facts(0, @row_count() - 1)
     :cross(left, right) => left.common_facts() + right.common_facts()
     :except(inner, _) => inner.common_facts()
-    :nothing | :chain(_, _) | :choice(_, _, _) => []
+    :nothing | :chain(_, _) | :conditional(_, _, _) => []
   }
 }
 
@@ -182,7 +182,7 @@ fn Plan.row_facts(self, first: Int, last: Int) -> List<Fact> {
       if first < split { return [] }
       @missing_from(right) + right.row_facts(first - split, last - split)
     }
-    :except(_, _) | :choice(_, _, _) => no_rows()
+    :except(_, _) | :conditional(_, _, _) => no_rows()
   }
 }
 

@@ -27,7 +27,7 @@ fn Plan.has_distinct_rows(self) -> Bool {
     :axis(_, values) => not values.has_repeats()
     :cross(left, right) => left.has_distinct_rows() and right.has_distinct_rows()
     :pair(left, right) => left.has_distinct_rows() or right.has_distinct_rows()
-    :chain(_, _) | :except(_, _) | :choice(_, _, _) => false
+    :chain(_, _) | :except(_, _) | :conditional(_, _, _) => false
   }
 }
 
@@ -37,7 +37,7 @@ fn Plan.cuts(self, tester: Plan) -> List<Int>? {
   match @shape {
     :axis(name, values) => values.cuts(try tester.thresholds(name))
     :pair(left, right) => (try left.cuts(tester)) + (try right.cuts(tester))
-    :nothing | :cross(_, _) | :chain(_, _) | :except(_, _) | :choice(_, _, _) => none
+    :nothing | :cross(_, _) | :chain(_, _) | :except(_, _) | :conditional(_, _, _) => none
   }
 }
 
@@ -49,7 +49,7 @@ fn Plan.thresholds(self, name: Str) -> List<i128>? {
     :cross(left, right) | :chain(left, right) =>
       (try left.thresholds(name)) + (try right.thresholds(name))
     :except(inner, condition) => (try inner.thresholds(name)) + (try condition.thresholds(name))
-    :choice(condition, then, otherwise) => (try condition.thresholds(name))
+    :conditional(condition, then, otherwise) => (try condition.thresholds(name))
       + (try then.thresholds(name))
       + (try otherwise.thresholds(name))
   }

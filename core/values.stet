@@ -10,11 +10,11 @@ import ./value { Number, Value, looks_like_version }
 pub type Item = single(Value) | range(Range)
 
 // An item, and the index that its first value has in the whole list.
-type Run { start: Int, item: Item }
+type Entry { start: Int, item: Item }
 
 // The ranges are never spelled out. The last five fields save searching a long list.
 pub type Values {
-  runs: List<Run>,
+  entries: List<Entry>,
   pub readonly size: Count,
   indexes_of_singles: Map<Value, List<Int>>,
   ranks_of_singles: Map<Unbounded, i128>,
@@ -22,24 +22,24 @@ pub type Values {
   ranks_of_ranges: List<Rungs>,
   pub readonly first_defying_bounds: Value?,
 }
-  claim are_laid_out(@runs, @size)
-  claim lists_singles(@indexes_of_singles, @runs)
-  claim lists_ranges(@ranges, @runs)
+  claim are_laid_out(@entries, @size)
+  claim lists_singles(@indexes_of_singles, @entries)
+  claim lists_ranges(@ranges, @entries)
 
 // Returns none if there are no values, or too many to count in an Int.
 pub fn Values.of(items: [Item]) -> Values? {
-  claim if result is some(values) { values.runs.map(run => run.item) == items }
+  claim if result is some(values) { values.entries.map(entry => entry.item) == items }
 
-  var runs = List<Run>(), ranges = List<(Int, Range)>(), size = 0
+  var entries = List<Entry>(), ranges = List<(Int, Range)>(), size = 0
   var indexes_of_singles = Map<Value, List<Int>>(), ranks_of_singles = Map<Unbounded, i128>()
   var first_defying_bounds: Value? = none
   for at, item in items {
-    invariant runs.map(run => run.item) == items[..at]
-    invariant are_laid_out(runs, size)
-    invariant lists_singles(indexes_of_singles, runs)
-    invariant lists_ranges(ranges, runs)
+    invariant entries.map(entry => entry.item) == items[..at]
+    invariant are_laid_out(entries, size)
+    invariant lists_singles(indexes_of_singles, entries)
+    invariant lists_ranges(ranges, entries)
 
-    runs.push(Run { start: size, item })
+    entries.push(Entry { start: size, item })
     match item {
       :single(value) => {
         indexes_of_singles.get_or_insert(value, []).push(size)
@@ -59,7 +59,7 @@ pub fn Values.of(items: [Item]) -> Values? {
   }
 
   Values {
-    runs,
+    entries,
     size: try Count.of(size),
     indexes_of_singles,
     ranks_of_singles,
@@ -74,31 +74,31 @@ pub fn Values.at(self, index: Int) -> Value { @get(index) else panic("the index 
 pub fn Values.get(self, index: Int) -> Value? {
   claim (result is none) == not (0 <= index < @size)
   claim if result is not none {
-    any run in @runs { run.start <= index < run.end() }
+    any entry in @entries { entry.start <= index < entry.end() }
   }
 
-  claim every run in @runs {
-    if run.start <= index < run.end() {
-      match run.item {
+  claim every entry in @entries {
+    if entry.start <= index < entry.end() {
+      match entry.item {
         :single(value) => result == value
-        :range(range) => result is some(:number(number)) and number == range.at(index - run.start)
+        :range(range) => result is some(:number(number)) and number == range.at(index - entry.start)
       }
     }
   }
 
   if not (0 <= index < @size) { return none }
 
-  run = @run_at(index)
-  match run.item {
+  entry = @entry_at(index)
+  match entry.item {
     :single(value) => some(value)
-    :range(range) => :number(range.at(index - run.start))
+    :range(range) => :number(range.at(index - entry.start))
   }
 }
 
-fn Values.run_at(self, index: Int) -> read Run {
+fn Values.entry_at(self, index: Int) -> read Entry {
   from self
 
-  @runs[@runs.partition_point(each => each.start <= index) - 1]
+  @entries[@entries.partition_point(each => each.start <= index) - 1]
 }
 
 // Returns what the values from one index to another have in common, if they're all of one item.
@@ -111,10 +111,10 @@ pub fn Values.known_of(self, first: Int, last: Int) -> Known? {
 
   if first == last { return :exactly(@at(first)) }
 
-  run = @run_at(first)
-  :range(range) = run.item else return none
-  if last - run.start >= range.size { return none }
-  :among(range.ranks(first - run.start, last - run.start))
+  entry = @entry_at(first)
+  :range(range) = entry.item else return none
+  if last - entry.start >= range.size { return none }
+  :among(range.ranks(first - entry.start, last - entry.start))
 }
 
 // Whether the list has this value. A number may be spelled another way, unless it's a version.
@@ -146,7 +146,7 @@ pub fn Values.may_match(self, ranks: Rungs) -> Bool {
 
 // Whether the list has one of the range's amounts.
 pub fn Values.overlaps(self, range: Range) -> Bool {
-  @runs.any(run => match run.item {
+  @entries.any(entry => match entry.item {
     :single(value) => value is :number(number) and range.find(number) is not none
     :range(own) => own.overlaps(range)
   })
@@ -154,7 +154,7 @@ pub fn Values.overlaps(self, range: Range) -> Bool {
 
 // Whether the list has a number that's in the interval.
 pub fn Values.enters(self, interval: Interval) -> Bool {
-  @runs.any(run => match run.item {
+  @entries.any(entry => match entry.item {
     :single(value) => value is :number(number) and interval.has(number)
     :range(range) => range.enters(interval)
   })
@@ -165,7 +165,7 @@ pub fn Values.has_amounts(self) -> Bool {
   not (@ranges.is_empty() and @ranks_of_singles.is_empty())
 }
 
-pub fn Values.items(self) -> List<Item> { @runs.map(run => run.item) }
+pub fn Values.items(self) -> List<Item> { @entries.map(entry => entry.item) }
 
 // Returns the ranks of the list's amounts, or none if it has a range.
 pub fn Values.ranks(self) -> List<i128>? {
@@ -181,7 +181,7 @@ pub fn Values.ranks(self) -> List<i128>? {
 // Returns the indexes at which an item starts, or a range reaches or leaves one of these ranks.
 // They're in no order, and may be repeated.
 pub fn Values.cuts(self, thresholds: [i128]) -> List<Int> {
-  var cuts = @runs.map(run => run.start)
+  var cuts = @entries.map(entry => entry.start)
   for at, (start, range) in @ranges {
     own = @ranks_of_ranges[at]
     for rank in thresholds {
@@ -195,7 +195,7 @@ pub fn Values.cuts(self, thresholds: [i128]) -> List<Int> {
 
 // Whether the list has a value twice, spelled the same way.
 pub fn Values.has_repeats(self) -> Bool {
-  if @indexes_of_singles.size + @ranges.size < @runs.size { return true }
+  if @indexes_of_singles.size + @ranges.size < @entries.size { return true }
   if @ranges.is_empty() { return false }
 
   @indexes_of_singles.any((value, _) => @is_in_ranges(value)) or @has_overlapping_ranges()
@@ -229,7 +229,7 @@ pub fn Values.only(self) -> Value? {
 
   if @ranges.any(((_, range)) => range.size > 1) { return none }
   first = @at(0)
-  if @runs.all(run => @at(run.start) == first) { first } else { none }
+  if @entries.all(entry => @at(entry.start) == first) { first } else { none }
 }
 
 // Returns the first index from `start` on that has this value, spelled the same way.
@@ -244,12 +244,12 @@ pub fn Values.find(self, value: Value, start: Int) -> Int? {
 
 fn Values.find_single(self, value: Value, start: Int) -> Int? {
   claim if result is some(index) {
-    index >= start and @runs.has(Run { start: index, item: :single(value) })
+    index >= start and @entries.has(Entry { start: index, item: :single(value) })
   }
 
-  claim every run in @runs {
-    if run.item == :single(value) and run.start >= start {
-      result is some(index) and index <= run.start
+  claim every entry in @entries {
+    if entry.item == :single(value) and entry.start >= start {
+      result is some(index) and index <= entry.start
     }
   }
 
@@ -259,8 +259,8 @@ fn Values.find_single(self, value: Value, start: Int) -> Int? {
 
 fn Values.find_in_ranges(self, value: Value, start: Int) -> Int? {
   claim if result is some(index) { index >= start and @get(index) == value }
-  claim every entry in @ranges {
-    every index in max(start, entry.0)..entry.0 + entry.1.size {
+  claim every placed in @ranges {
+    every index in max(start, placed.0)..placed.0 + placed.1.size {
       if @get(index) == value { result is some(found) and found <= index }
     }
   }

@@ -2,49 +2,51 @@
 
 part of values
 
-// The runs cover the indexes from 0 up to `size`, with no gaps or overlaps.
-spec fn are_laid_out(runs: [Run], size: Int) -> Bool {
-  (every i, run in runs {
-    run.start == end_of(runs, i) and 0 <= run.start and run.end() <= size
+// The entries cover the indexes from 0 up to `size`, with no gaps or overlaps.
+spec fn are_laid_out(entries: [Entry], size: Int) -> Bool {
+  (every i, entry in entries {
+    entry.start == end_of(entries, i) and 0 <= entry.start and entry.end() <= size
   })
-    and (every j, later in runs {
-      every i in 0..j { runs[i].end() <= later.start }
+    and (every j, later in entries {
+      every i in 0..j { entries[i].end() <= later.start }
     })
-    and size == end_of(runs, runs.size)
+    and size == end_of(entries, entries.size)
 }
 
-// The index that comes after the first few runs.
-spec fn end_of(runs: [Run], count: Int) -> Int {
-  previous = runs.get(count - 1) else return 0
+// The index that comes after the first few entries.
+spec fn end_of(entries: [Entry], count: Int) -> Int {
+  previous = entries.get(count - 1) else return 0
   previous.end()
 }
 
-spec fn Run.end(self) -> Int {
+spec fn Entry.end(self) -> Int {
   @start + if @item is :range(range) { range.size } else { 1 }
 }
 
 // Each single value has just its own indexes, in order.
-spec fn lists_singles(singles: Map<Value, List<Int>>, runs: [Run]) -> Bool {
-  (every run in runs {
-    if run.item is :single(value) {
-      singles.get(value) is some(indexes) and indexes.has(run.start)
+spec fn lists_singles(singles: Map<Value, List<Int>>, entries: [Entry]) -> Bool {
+  (every entry in entries {
+    if entry.item is :single(value) {
+      singles.get(value) is some(indexes) and indexes.has(entry.start)
     }
   })
     and every value: Value {
       if singles.get(value) is some(indexes) {
         (every j in 0..indexes.size {
           every i in 0..j { indexes[i] < indexes[j] }
-        }) and every index in indexes { runs.has(Run { start: index, item: :single(value) }) }
+        }) and every index in indexes { entries.has(Entry { start: index, item: :single(value) }) }
       }
     }
 }
 
-// The ranges are just those of the runs, in order.
-spec fn lists_ranges(ranges: [(Int, Range)], runs: [Run]) -> Bool {
-  (every run in runs {
-    if run.item is :range(range) { ranges.has((run.start, range)) }
+// The ranges are just those of the entries, in order.
+spec fn lists_ranges(ranges: [(Int, Range)], entries: [Entry]) -> Bool {
+  (every entry in entries {
+    if entry.item is :range(range) { ranges.has((entry.start, range)) }
   })
-    and (every entry in ranges { runs.has(Run { start: entry.0, item: :range(entry.1) }) })
+    and (every placed in ranges {
+      entries.has(Entry { start: placed.0, item: :range(placed.1) })
+    })
     and every j, later in ranges {
       every i in 0..j { ranges[i].0 + ranges[i].1.size <= later.0 }
     }

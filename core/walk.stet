@@ -51,14 +51,14 @@ pub fn Plan.walk(self, edit odometer: Odometer, edit settings: List<Setting>) ->
       proof except_walk(self, start, progress(odometer, settings), is_case)
       is_case and not condition.holds(settings)
     }
-    :choice(condition, then, otherwise) => {
+    :conditional(condition, then, otherwise) => {
       is_case = if condition.holds(settings) {
         then.walk(edit odometer, edit settings)
       } else {
         otherwise.walk(edit odometer, edit settings)
       }
 
-      proof choice_walk(self, start, progress(odometer, settings), is_case)
+      proof conditional_walk(self, start, progress(odometer, settings), is_case)
       is_case
     }
   }

@@ -162,16 +162,16 @@ proof fn except_walk(plan: Plan, start: Progress, end: Progress, is_case: Bool) 
   }
 }
 
-proof fn choice_walk(plan: Plan, start: Progress, end: Progress, is_case: Bool) {
+proof fn conditional_walk(plan: Plan, start: Progress, end: Progress, is_case: Bool) {
   require plan.can_extend(start.settings)
-  require plan.shape is :choice(condition, then, otherwise)
+  require plan.shape is :conditional(condition, then, otherwise)
     and (if condition.is_met(start.settings) { then } else { otherwise }).is_walk(
       start, end, is_case,
     )
 
   claim plan.is_walk(start, end, is_case)
 
-  :choice(condition, then, otherwise) = plan.shape else return
+  :conditional(condition, then, otherwise) = plan.shape else return
   branch = if condition.is_met(start.settings) { then } else { otherwise }
   branch_stays_within(plan, branch, start.settings, end.settings)
   other_settings_stay(branch, start.settings, end.settings)

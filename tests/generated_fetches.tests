@@ -96,8 +96,8 @@ fn Drafter.numeric_name(edit self) -> Text {
   name
 }
 
-// These sweeps are mostly too small for an ordinary seeker to look for a block to pass. This one
-// looks at every miss.
+// These sweeps are mostly too small for an ordinary seeker to search for a block to pass. This one
+// searches at every miss.
 fn check_impatient_seeker(text: Str, stride: Int) {
   plan = parser.parse(text)
   var cursor = Cursor.new(), seeker = Seeker.new(plan, patience: 1), position = 0

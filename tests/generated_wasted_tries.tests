@@ -57,7 +57,7 @@ fn needed_tries(values: List<Int>, lists: Int, exclusions: [Exclusion]) -> Int {
   List.filled_by(list_size, i => needed_tries(values + [i + 1], lists, exclusions)).sum()
 }
 
-// The cursor never looks for a block to pass, so this counts what the plan's own layout saves.
+// The cursor never searches for a block to pass, so this counts what the plan's layout saves.
 fn tries(text: Str) -> Int {
   plan = parser.parse(text)
   var cursor = Cursor.new(patience: Int.max_value()), count = 0

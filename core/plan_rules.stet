@@ -6,7 +6,7 @@ spec fn Shape.may_set(self, name: Text) -> Bool {
   match self {
     :nothing => false
     :axis(own, _) => name == own
-    :cross(left, right) | :pair(left, right) | :chain(left, right) | :choice(_, left, right) =>
+    :cross(left, right) | :pair(left, right) | :chain(left, right) | :conditional(_, left, right) =>
       left.names.has(name) or right.names.has(name)
     :except(inner, _) => inner.names.has(name)
   }
@@ -18,7 +18,7 @@ spec fn Shape.may_test(self, name: Text) -> Bool {
     :cross(left, right) | :pair(left, right) | :chain(left, right) =>
       left.tested.has(name) or right.tested.has(name)
     :except(inner, condition) => inner.tested.has(name) or condition.mentions(name)
-    :choice(condition, then, otherwise) =>
+    :conditional(condition, then, otherwise) =>
       condition.mentions(name) or then.tested.has(name) or otherwise.tested.has(name)
   }
 }
@@ -28,7 +28,7 @@ spec fn Shape.may_test(self, name: Text) -> Bool {
 spec fn Shape.sets_before_testing(self) -> Bool {
   match self {
     :cross(left, right) | :pair(left, right) => are_apart(left.tested, right.names)
-    :choice(condition, _, _) => every name: Text {
+    :conditional(condition, _, _) => every name: Text {
       not (condition.mentions(name) and @may_set(name))
     }
     :nothing | :axis(_, _) | :chain(_, _) | :except(_, _) => true
@@ -39,7 +39,7 @@ spec fn Shape.sets_before_testing(self) -> Bool {
 spec fn Shape.keeps_names_apart(self) -> Bool {
   match self {
     :cross(left, right) | :pair(left, right) => are_apart(left.names, right.names)
-    :nothing | :axis(_, _) | :chain(_, _) | :except(_, _) | :choice(_, _, _) => true
+    :nothing | :axis(_, _) | :chain(_, _) | :except(_, _) | :conditional(_, _, _) => true
   }
 }
 
@@ -58,7 +58,7 @@ spec fn Shape.has_rows(self, count: Int) -> Bool {
     :cross(left, right) => left.length is some(a) and right.length is some(b) and count == a * b
     :pair(left, right) => left.length is some(a) and right.length is some(b) and count == a == b
     :chain(left, right) => left.length is some(a) and right.length is some(b) and count == a + b
-    :except(_, _) | :choice(_, _, _) => false
+    :except(_, _) | :conditional(_, _, _) => false
   }
 }
 
@@ -81,7 +81,7 @@ pub spec fn Plan.allows(self, settings: [Setting]) -> Bool {
     :chain(left, right) => (left.allows(settings) and @has_only(left, settings))
       or (right.allows(settings) and @has_only(right, settings))
     :except(inner, condition) => inner.allows(settings) and not condition.is_met(settings)
-    :choice(condition, then, otherwise) => if condition.is_met(settings) {
+    :conditional(condition, then, otherwise) => if condition.is_met(settings) {
       then.allows(settings) and @has_only(then, settings)
     } else {
       otherwise.allows(settings) and @has_only(otherwise, settings)
@@ -101,7 +101,7 @@ pub spec fn Plan.route(self, settings: [Setting]) -> [Choice] {
       [side(1)] + right.route(settings)
     }
     :except(inner, _) => inner.route(settings)
-    :choice(condition, then, otherwise) => if condition.is_met(settings) {
+    :conditional(condition, then, otherwise) => if condition.is_met(settings) {
       then.route(settings)
     } else {
       otherwise.route(settings)
@@ -142,7 +142,7 @@ spec fn Plan.is_row(self, index: Int, settings: [Setting]) -> Bool {
       } else {
         right.is_row(index - length, settings) and @has_only(right, settings)
       }
-    :except(_, _) | :choice(_, _, _) => false
+    :except(_, _) | :conditional(_, _, _) => false
   }
 }
 

@@ -89,7 +89,7 @@ proof fn case_stays(plan: Plan, a: [Setting], b: [Setting]) {
       case_stays(inner, a, b)
       only_mentions_matter(condition, a, b)
     }
-    :choice(condition, then, otherwise) => {
+    :conditional(condition, then, otherwise) => {
       case_stays(then, a, b)
       case_stays(otherwise, a, b)
       only_mentions_matter(condition, a, b)
