@@ -1,8 +1,9 @@
 // Neighboring factors that have no bearing on the rest of a sweep. Their combinations are numbered
 // by arithmetic, so they count as one list, however many they are.
 
+import ./count { Count }
 import ./plan { Listing, Plan }
-import ./range { Count, Range }
+import ./range { Range }
 import ./setting { Setting }
 import ./value { Number }
 import ./values { Values }

@@ -2,9 +2,9 @@
 // one that's excluded or repeated. After many such misses, it searches for a way past the rest of
 // them.
 
+import ./count { Count }
 import ./odometer { Odometer, Route, forks, precedes }
 import ./plan { Plan, progress, whole_walk }
-import ./range { Count }
 import ./setting { Setting, are_distinct, are_same }
 
 // The odometer is none once every combination has been tried.

@@ -1,6 +1,6 @@
 // What's known of a setting in a whole group of cases, without making any of them.
 
-import ./range { Rungs }
+import ./rungs { Rungs }
 import ./setting { Setting, value_of }
 import ./value { Value }
 

@@ -1,6 +1,6 @@
 // The case numbers that are dealt to one worker. They end with the last that fits in an Int.
 
-import ./range { Count }
+import ./count { Count }
 
 pub type Hand { workers: Count, upcoming: Count? }
 

@@ -2,7 +2,7 @@
 // fastest. The code is run once for each series. Which choices it makes may depend on the earlier
 // ones, so nothing is spent on the choices that it never reaches.
 
-import ./range { Count }
+import ./count { Count }
 
 pub data Choice { index: Int, count: Count } where 0 <= index < count
 

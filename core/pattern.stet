@@ -1,6 +1,7 @@
 // What comes after the sign of an `=` or `!=` test, such as `auto,0.5..2,10..100 by 10`.
 
-import ./range { Interval, Rungs }
+import ./interval { Interval }
+import ./rungs { Rungs }
 import ./value { Value, looks_like_version }
 import ./values { Values }
 

@@ -5,10 +5,10 @@ part walk, plan_rules, plan_lemmas, walk_lemmas
 
 import ./blur { blur_value }
 import ./condition { Condition, Part, any_is_met, any_mentions, only_mentions_matter }
+import ./count { Count }
 import ./fact { Fact, fits }
 import ./odometer { Block, Choice, Odometer, Route, forks, options_fork, stay_forked }
 import ./pattern { Pattern }
-import ./range { Count }
 import ./setting { Setting, agree_on, are_distinct, are_same, lookup, value_of }
 import ./trail { Trail }
 import ./value { Value }

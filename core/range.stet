@@ -1,22 +1,18 @@
 // Evenly spaced numbers, such as `0..1 by 0.25`. They're counted in whole units of the last decimal
 // place, so no error builds up and the end is never missed by a rounding.
 
-import decimal
-import ./rank { rank_of_units, unit_rank }
-import ./value { Number, looks_like_version }
+part range_overlaps, range_lemmas
 
-pub type Count = Int where it >= 1
+import decimal
+import ./count { Count }
+import ./interval { Interval }
+import ./rank { rank_of_units, unit_rank }
+import ./rungs { Rungs }
+import ./value { Number, looks_like_version }
 
 pub type Range { first: Int, step: Int, places: decimal.Places, pub readonly size: Count }
   where step != 0
   claim Int.min_value() <= @first + @step * (@size - 1) <= Int.max_value()
-
-// Every number between two ends, both included.
-pub data Interval { low: Number, high: Number }
-
-pub fn Interval.has(self, number: Number) -> Bool {
-  @low.compare(number) <= 0 and number.compare(@high) <= 0
-}
 
 pub table RangeError | message: Str {
   zero_step          | "a range's step can't be 0"
@@ -127,136 +123,8 @@ pub fn Range.cut_below(self, rank: i128) -> Int {
   cut
 }
 
-// Whether the two ranges have an amount in common. Neither is spelled out.
-pub fn Range.overlaps(self, other: Range) -> Bool {
-  places = max(@places, other.places)
-  (own, others) = (@rungs(places), other.rungs(places))
-  if @places < other.places { own.meets(others) } else { others.meets(own) }
-}
-
-// A range's amounts in rising order, as ranks or in units that may be finer than its own.
-pub data Rungs { low: i128, high: i128, gap: i128 }
-  where gap > 0 and -(1 << 125) < low <= high < 1 << 125
-
-pub fn Rungs.has(self, rung: i128) -> Bool { @low <= rung <= @high and (rung - @low) % @gap == 0 }
-
-// The number could be one of those of a range that has these ranks.
-pub spec fn Rungs.covers(self, number: Number) -> Bool {
-  @holds(number.rank) and not looks_like_version(number.spelling)
-}
-
-pub spec fn Rungs.holds(self, rung: Int) -> Bool {
-  @low <= rung <= @high and (rung - @low) % @gap == 0
-}
-
-// Whether there's a rung from `low` to `high`, both included.
-pub fn Rungs.has_between(self, low: i128, high: i128) -> Bool {
-  claim every rung: i128 {
-    if @holds(rung) and low <= rung <= high { result }
-  }
-
-  first = if @low >= low { @low } else { low + (@low - low).floor_mod(@gap) }
-  first <= min(@high, high)
-}
-
-// Whether every one of the other's rungs is among these, going by its ends and its gap.
-pub fn Rungs.includes(self, other: Rungs) -> Bool {
-  claim every rung: i128 {
-    if result and other.holds(rung) { @holds(rung) }
-  }
-
-  @has(other.low) and other.high <= @high and other.gap % @gap == 0
-}
-
-fn Range.rungs(self, places: decimal.Places) -> Rungs {
-  scale = i128(10.pow(places - @places))
-  (first, last) = (i128(@first), i128(@first) + i128(@step) * (@size - 1))
-  Rungs {
-    low: min(first, last) * scale,
-    high: max(first, last) * scale,
-    gap: i128(@step).abs() * scale,
-  }
-}
-
-// `fine` has to be in its range's own units. Its gap then has 64 bits, so no product overflows.
-fn Rungs.meets(self, fine: Rungs) -> Bool {
-  start = if @low >= fine.low { @low } else { fine.low + (@low - fine.low).floor_mod(@gap) }
-  end = min(@high, fine.high)
-  start <= end
-    and steps_to_reach((fine.low - start).floor_mod(fine.gap), @gap, fine.gap) is some(steps)
-    and steps <= (end - start) / @gap
-}
-
-// Returns the fewest steps that lead from 0 to the goal around a circle, or none if they never land
-// on it. This is the extended Euclidean algorithm, in which `a_steps` steps lead to `a`.
-fn steps_to_reach(goal: i128, step: i128, circle: i128) -> i128? {
-  var a = circle, b = step % circle, a_steps = i128(0), b_steps = i128(1)
-  while b > 0 {
-    decreases b
-
-    (a, b, a_steps, b_steps) = (b, a % b, b_steps, a_steps - a / b * b_steps)
-  }
-
-  if goal % a == 0 { (goal / a * a_steps).floor_mod(circle / a) } else { none }
-}
-
 // `decimal.read` takes an exponent of three digits at most, so a spelling such as 1e0000 has to be
 // put in its standard form.
 fn units(number: Number, places: decimal.Places) -> Int? {
   decimal.read(number.spelling, places) else decimal.read("{number.amount}", places)
-}
-
-proof fn steps_are_rungs(
-  rungs: Rungs,
-  start: Int,
-  step: Int,
-  unit: Int,
-  first: Int,
-  index: Int,
-  last: Int,
-) {
-  spec a = (start + step * first) * unit
-  spec b = (start + step * last) * unit
-
-  require unit > 0, first <= index <= last
-  require rungs.low == min(a, b), rungs.high == max(a, b), rungs.gap == step.abs() * unit
-
-  claim rungs.holds((start + step * index) * unit)
-
-  rung = (start + step * index) * unit
-  if step > 0 {
-    prove rung - a == (index - first) * rungs.gap and b - rung == (last - index) * rungs.gap
-  } else {
-    prove a - rung == (index - first) * rungs.gap and rung - b == (last - index) * rungs.gap
-  }
-}
-
-proof fn rungs_below(
-  rungs: Rungs,
-  start: Int,
-  step: Int,
-  unit: Int,
-  size: Int,
-  index: Int,
-  rank: Int,
-  below: Int,
-) {
-  spec a = start * unit
-  spec b = (start + step * (size - 1)) * unit
-  spec height = if step > 0 { index } else { size - 1 - index }
-
-  require unit > 0, 0 <= index < size
-  require rungs.low == min(a, b), rungs.high == max(a, b), rungs.gap == step.abs() * unit
-  require below
-    == if rank <= rungs.low {
-      0
-    } else if rank > rungs.high {
-      size
-    } else {
-      (rank - 1 - rungs.low) / rungs.gap + 1
-    }
-
-  claim ((start + step * index) * unit < rank) == (height < below)
-
-  prove (start + step * index) * unit == rungs.low + height * rungs.gap
 }

@@ -2,11 +2,11 @@
 // would. But once it has counted the cases that one option leads to, it passes the options that are
 // like it by multiplying. So it never has to look beyond the case that it's going to.
 
+import ./count { Count }
 import ./cursor { Skipper, usual_patience }
 import ./odometer { Block, Choice, Odometer }
 import ./outline { Outline, Run }
 import ./plan { Plan }
-import ./range { Count }
 import ./setting { Setting }
 
 // What the latest try came to.

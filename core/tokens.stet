@@ -2,8 +2,9 @@
 
 import scan { ParseError, Scanner }
 import unicode
+import ./interval { Interval }
 import ./pattern { Pattern }
-import ./range { Interval, Range }
+import ./range { Range }
 import ./value { Number, Value, is_word_char }
 import ./values { Item, Values }
 

@@ -3,8 +3,11 @@
 part values_rules
 
 import decimal { Unbounded }
+import ./count { Count }
 import ./fact { Known }
-import ./range { Count, Interval, Range, Rungs }
+import ./interval { Interval }
+import ./range { Range }
+import ./rungs { Rungs }
 import ./value { Number, Value, looks_like_version }
 
 pub type Item = single(Value) | range(Range)
