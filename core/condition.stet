@@ -6,6 +6,7 @@ import ./fact { Fact, Known, fits, recall }
 import ./pattern { Pattern, separates }
 import ./setting { Setting, lookup, value_of }
 import ./value { Value }
+import ./values { Item, Values }
 
 // A pattern may have thousands of values, so it's shared, and copying a test is cheap.
 pub type Condition =
@@ -124,6 +125,26 @@ pub fn Condition.alternatives(self) -> List<Part> {
     :all(parts) if parts.size == 1 => parts[0].alternatives()
     else => [Frozen.of(self)]
   }
+}
+
+// Returns the same condition, with `a=1 or b>1 or a=2` written as `b>1 or a=1,2`. That's quicker to
+// test, since a list finds a value in one lookup, however many it has.
+pub fn Condition.with_lists_joined(self) -> Condition {
+  var parts = List<Part>(), singles_by_name = Map<Text, List<Item>>()
+  for part in @alternatives() {
+    if part is :one_of(name, pattern) and pattern.only_singles() is some(singles) {
+      singles_by_name.get_or_insert(name, []).append(singles)
+    } else {
+      parts.push(part)
+    }
+  }
+
+  for name, singles in singles_by_name {
+    joined = Pattern { listed: Values.of(singles), intervals: [] }
+    parts.push(Frozen.of(Condition.one_of(name, Frozen.of(joined))))
+  }
+
+  :any(parts)
 }
 
 // Only numbers have an order, so no other value is less or greater than anything.

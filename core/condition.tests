@@ -53,6 +53,26 @@ test "a condition knows the settings that it looks at" {
   expect nested.looks_at(Set.of([name])) == (name != "d")
 }
 
+test "joining lists leaves one test of single values for each setting, and changes no answer" {
+  parts: List<Condition> = [
+    :one_of("a", list("1,x")),
+    :one_of("b", list("2")),
+    :one_of("a", list("3.10")),
+    :one_of("a", list("4..5,6")),
+    :one_of("a", list("7..9 by 2")),
+    :none_of("b", list("1,2")),
+    :one_of("a", list("2.0")),
+  ]
+
+  whole = Condition.any(parts.map(part => Frozen.of(part)))
+  joined = whole.with_lists_joined()
+  expect joined.alternatives().size == 5
+
+  a = each("0", "1.0", "2", "3.1", "3.10", "4.5", "6", "7", "8", "x", "y")
+  settings = case([("a", a), ("b", each("1", "2", "3"))])
+  expect joined.holds(settings) == whole.holds(settings)
+}
+
 // What's known of a setting called `a` that has any of these values.
 fn stretch(text: Str) -> List<Fact> {
   var input = scan.new(text)

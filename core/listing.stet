@@ -10,31 +10,19 @@ data Stretch { row: Int, position: Int }
 // Returns none if the factor's cases have to be tried one by one. Its conditions may test only its
 // own settings.
 pub fn Listing.of(factor: Plan) -> Listing? {
-  bounds = try factor.stretch_bounds(factor)
-  var listing = Listing { rows: factor.without_exclusions() }
-  exclusion: Condition = if factor.shape is :except(_, own) { merged(own) } else { :any([]) }
+  rows = factor.without_exclusions()
+  bounds = try rows.stretch_bounds(tester: factor)
+
+  // Each value of a written-out list is a stretch, which is tested against the whole exclusion.
+  exclusion: Condition = if factor.shape is :except(_, own) {
+    own.with_lists_joined()
+  } else {
+    :any([])
+  }
+
+  var listing = Listing { rows }
   listing.keep(bounds, Frozen.of(exclusion))
   listing
-}
-
-// Joins the alternatives that list values for the same setting. Then a row of a list that's written
-// out, which can't be narrowed by, is looked up once and not tested against each of them.
-fn merged(exclusion: Condition) -> Condition {
-  var parts = List<Part>(), items_by_name = Map<Text, List<Item>>()
-  for part in exclusion.alternatives() {
-    if part is :one_of(name, pattern) and pattern.intervals.is_empty() {
-      items_by_name.get_or_insert(name, []).append(pattern.listed?.items() else [])
-    } else {
-      parts.push(part)
-    }
-  }
-
-  for name, items in items_by_name {
-    listed = Values.of(items) else panic("a listing's tests have only single values to count")
-    parts.push(Frozen.of(Condition.one_of(name, Frozen.of(Pattern { listed, intervals: [] }))))
-  }
-
-  :any(parts)
 }
 
 // Adds the stretches between these bounds that aren't excluded. It halves them, and hands on just
@@ -71,10 +59,4 @@ pub fn Listing.position(self, case: [Setting]) -> Int {
   row = @rows.row_of(case)
   stretch = @kept[@kept.partition_point(each => each.row <= row) - 1]
   stretch.position + (row - stretch.row)
-}
-
-fn Plan.row(self, index: Int) -> List<Setting> {
-  var settings = List<Setting>()
-  @add_row(index, edit settings)
-  settings
 }

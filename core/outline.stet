@@ -35,7 +35,7 @@ pub fn Outline.new(whole: Plan) -> Outline {
     }
 
     if not listings.is_empty() { stages.push(:free(Bundle.new(replace(edit listings, [])))) }
-    bounds = factor.stretch_bounds(whole)
+    bounds = factor.without_exclusions().stretch_bounds(tester: whole)
     stages.push(:tied(factor, bounds))
   }
 

@@ -3,7 +3,7 @@
 import ./interval { Interval }
 import ./rungs { Rungs }
 import ./value { Value, looks_like_version }
-import ./values { Values }
+import ./values { Item, Values }
 
 // A range with no step is an interval here. The other items make a list, if there are any.
 pub data Pattern { listed: Values?, intervals: List<Interval> }
@@ -11,6 +11,13 @@ pub data Pattern { listed: Values?, intervals: List<Interval> }
 pub fn Pattern.matches(self, value: Value) -> Bool {
   (@listed is some(values) and values.has_match(value))
     or (value is :number(number) and @intervals.any(interval => interval.has(number)))
+}
+
+// Returns its items, or none if it has a range of either kind.
+pub fn Pattern.only_singles(self) -> List<Item>? {
+  if not @intervals.is_empty() { return none }
+  items = (try @listed).items()
+  if items.all(item => item is :single(_)) { items } else { none }
 }
 
 // Returns whether it matches the numbers of a range that has these ranks, if that's sure to be the

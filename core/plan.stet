@@ -8,7 +8,6 @@ import ./condition { Condition, Part, any_is_met, any_mentions, only_mentions_ma
 import ./count { Count }
 import ./fact { Fact, fits }
 import ./odometer { Block, Choice, Odometer, Route, forks, options_fork, stay_forked }
-import ./pattern { Pattern }
 import ./setting { Setting, agree_on, are_distinct, are_same, lookup, value_of }
 import ./trail { Trail }
 import ./value { Value }

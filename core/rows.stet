@@ -7,6 +7,12 @@ fn Plan.row_count(self) -> Count { @length else no_rows() }
 
 fn no_rows() -> never { panic("only a plan with a length has rows") }
 
+fn Plan.row(self, index: Int) -> List<Setting> {
+  var settings = List<Setting>()
+  @add_row(index, edit settings)
+  settings
+}
+
 // Adds the settings of one row.
 fn Plan.add_row(self, index: Int, edit settings: List<Setting>) {
   require 0 <= index < @row_count()

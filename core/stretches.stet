@@ -2,19 +2,19 @@
 
 part of plan
 
-// Returns the row at which each stretch starts, in order, and then the number of rows. Returns none
-// if the rows have to be tried one by one. The tester has to include the plan's own exclusions.
+// Divides the plan's rows into stretches that the tester's conditions can't tell apart. Returns the
+// row at which each starts, in order, and then the number of rows. Returns none if the rows have to
+// be tried one by one.
 pub fn Plan.stretch_bounds(self, tester: Plan) -> List<Int>? {
-  rows = @without_exclusions()
-  if not rows.has_distinct_rows() { return none }
+  if not @has_distinct_rows() { return none }
 
-  var bounds = (try rows.cuts(tester)) + [0, rows.row_count()]
+  var bounds = (try @cuts(tester)) + [0, @row_count()]
   bounds.sort()
   bounds.dedup()
   bounds
 }
 
-fn Plan.without_exclusions(self) -> read Plan {
+pub fn Plan.without_exclusions(self) -> read Plan {
   from self
 
   if @shape is :except(inner, _) { inner } else { self }
