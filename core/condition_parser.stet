@@ -100,9 +100,8 @@ fn Parser.never_between(self, name: Str, offset: Size, first: Number, last: Numb
 
 // A bound or a range can only test a setting that has numbers, and no value that it would misjudge.
 fn Parser.check_has_order(self, name: Str, offset: Size) {
-  for plan in @earlier {
-    if plan.first_defying_bounds(name) is some(value) { fail cannot_bound(@input, value, offset) }
-  }
+  defiant = @first_earlier_list(name, list => list.first_defying_bounds() is not none)
+  if defiant?.first_defying_bounds() is some(value) { fail cannot_bound(@input, value, offset) }
 
   if not @any_earlier_list(name, list => list.has_amounts()) {
     fail @input.error_at(offset, "{name} is never a number")
@@ -110,5 +109,15 @@ fn Parser.check_has_order(self, name: Str, offset: Size) {
 }
 
 fn Parser.any_earlier_list(self, name: Str, passes: fn(Values) -> Bool) -> Bool {
-  @earlier.any(plan => plan.any_list(name, passes))
+  @first_earlier_list(name, passes) is not none
+}
+
+fn Parser.first_earlier_list(self, name: Str, passes: fn(Values) -> Bool) -> read Values? {
+  from self
+
+  for plan in @earlier {
+    if plan.first_list(name, passes) is some(list) { return list }
+  }
+
+  none
 }

@@ -162,40 +162,30 @@ fn branched(take condition: Condition, take then: Plan, take otherwise: Plan) ->
 
 pub fn Plan.has_conditions(self) -> Bool { not @tested.is_empty() }
 
-// Whether one of the lists that the plan has for this setting passes the test.
-pub fn Plan.any_list(self, name: Str, passes: fn(Values) -> Bool) -> Bool {
-  if not @names.has(name) { return false }
-  match @shape {
-    :nothing => false
-    :axis(_, values) => passes(values)
-    :cross(left, right) | :pair(left, right) | :chain(left, right) | :conditional(_, left, right) =>
-      left.any_list(name, passes) or right.any_list(name, passes)
-    :except(inner, _) => inner.any_list(name, passes)
-  }
-}
+// Goes through the lists that the plan has for this setting, in the order they're written, and
+// returns the first that passes the test.
+pub fn Plan.first_list(self, name: Str, passes: fn(Values) -> Bool) -> read Values? {
+  from self
 
-// Returns the items of all the lists that the plan has for this setting.
-pub fn Plan.items_of(self, name: Str) -> List<Item> {
-  if not @names.has(name) { return [] }
-  match @shape {
-    :nothing => []
-    :axis(_, values) => values.items()
-    :cross(left, right) | :pair(left, right) | :chain(left, right) | :conditional(_, left, right) =>
-      left.items_of(name) + right.items_of(name)
-    :except(inner, _) => inner.items_of(name)
-  }
-}
-
-// Returns the first value that defies bounds, in the lists that the plan has for this setting.
-pub fn Plan.first_defying_bounds(self, name: Str) -> Value? {
   if not @names.has(name) { return none }
   match @shape {
     :nothing => none
-    :axis(_, values) => values.first_defying_bounds
+    :axis(_, values) => if passes(values) { values } else { none }
     :cross(left, right) | :pair(left, right) | :chain(left, right) | :conditional(_, left, right) =>
-      left.first_defying_bounds(name) else right.first_defying_bounds(name)
-    :except(inner, _) => inner.first_defying_bounds(name)
+      left.first_list(name, passes) else right.first_list(name, passes)
+    :except(inner, _) => inner.first_list(name, passes)
   }
+}
+
+// Returns the items of all those lists.
+pub fn Plan.items_of(self, name: Str) -> List<Item> {
+  var items = List<Item>()
+  _ = @first_list(name, list => {
+    items.append(list.items())
+    false
+  })
+
+  items
 }
 
 fn total(first: Count?, second: Count?) -> Count? {

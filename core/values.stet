@@ -15,61 +15,62 @@ pub type Item = single(Value) | range(Range)
 // An item, and the index that its first value has in the whole list.
 type Entry { start: Int, item: Item }
 
-// The ranges are never spelled out. The last five fields save searching a long list.
+// The entries are the list as it's written, and its ranges are never spelled out. Each entry is
+// also filed under `singles` or `ranges`, to save searching a long list.
 pub type Values {
   entries: List<Entry>,
   pub readonly size: Count,
-  indexes_of_singles: Map<Value, List<Int>>,
-  ranks_of_singles: Map<Unbounded, i128>,
-  ranges: List<(Int, Range)>,
-  ranks_of_ranges: List<Rungs>,
-  pub readonly first_defying_bounds: Value?,
+  singles: Singles,
+  ranges: List<PlacedRange>,
 }
   claim are_laid_out(@entries, @size)
-  claim lists_singles(@indexes_of_singles, @entries)
+  claim lists_singles(@singles.indexes, @entries)
   claim lists_ranges(@ranges, @entries)
+
+// Each single value has its indexes, in order. One that's an amount has its rank too.
+type Singles {
+  indexes: Map<Value, List<Int>> = Map(),
+  ranks: Map<Unbounded, i128> = Map(),
+  first_defying_bounds: Value? = none,
+}
+
+fn Singles.add(edit self, value: Value, index: Int) {
+  @indexes.get_or_insert(value, []).push(index)
+  if value.defies_bounds() {
+    @first_defying_bounds = @first_defying_bounds else value
+  } else if value is :number(number) {
+    @ranks[number.amount] = number.rank
+  }
+}
+
+// A range, the index of its first value, and the ranks of all its values.
+type PlacedRange { start: Int, range: Range, ranks: Rungs }
 
 // Returns none if there are no values, or too many to count in an Int.
 pub fn Values.of(items: [Item]) -> Values? {
   claim if result is some(values) { values.entries.map(entry => entry.item) == items }
 
-  var entries = List<Entry>(), ranges = List<(Int, Range)>(), size = 0
-  var indexes_of_singles = Map<Value, List<Int>>(), ranks_of_singles = Map<Unbounded, i128>()
-  var first_defying_bounds: Value? = none
+  var entries = List<Entry>(), singles = Singles {}, ranges = List<PlacedRange>(), size = 0
   for at, item in items {
     invariant entries.map(entry => entry.item) == items[..at]
     invariant are_laid_out(entries, size)
-    invariant lists_singles(indexes_of_singles, entries)
+    invariant lists_singles(singles.indexes, entries)
     invariant lists_ranges(ranges, entries)
 
     entries.push(Entry { start: size, item })
     match item {
       :single(value) => {
-        indexes_of_singles.get_or_insert(value, []).push(size)
-        if value.defies_bounds() {
-          first_defying_bounds = first_defying_bounds else value
-        } else if value is :number(number) {
-          ranks_of_singles[number.amount] = number.rank
-        }
-
+        singles.add(value, size)
         size = try size.checked_add(1)
       }
       :range(range) => {
-        ranges.push((size, range))
+        ranges.push(PlacedRange { start: size, range, ranks: range.all_ranks() })
         size = try size.checked_add(range.size)
       }
     }
   }
 
-  Values {
-    entries,
-    size: try Count.of(size),
-    indexes_of_singles,
-    ranks_of_singles,
-    ranks_of_ranges: ranges.map(((_, range)) => range.all_ranks()),
-    ranges,
-    first_defying_bounds,
-  }
+  Values { entries, size: try Count.of(size), singles, ranges }
 }
 
 pub fn Values.at(self, index: Int) -> Value { @get(index) else panic("the index is out of range") }
@@ -122,10 +123,9 @@ pub fn Values.known_of(self, first: Int, last: Int) -> Known? {
 
 // Whether the list has this value. A number may be spelled another way, unless it's a version.
 pub fn Values.has_match(self, value: Value) -> Bool {
-  :number(number) = value else return @indexes_of_singles.has(value)
-  if number.is_version() { return @indexes_of_singles.has(value) }
-  @ranks_of_singles.get(number.amount) == number.rank
-    or @ranks_of_ranges.any(own => own.has(number.rank))
+  :number(number) = value else return @singles.indexes.has(value)
+  if number.is_version() { return @singles.indexes.has(value) }
+  @singles.ranks.get(number.amount) == number.rank or @ranges.any(own => own.ranks.has(number.rank))
 }
 
 // Whether one of the list's ranges is sure to have every number that has one of these ranks.
@@ -134,7 +134,7 @@ pub fn Values.matches_all(self, ranks: Rungs) -> Bool {
     if result and ranks.covers(number) { @has_match(:number(number)) }
   }
 
-  @ranks_of_ranges.any(own => own.includes(ranks))
+  @ranges.any(own => own.ranks.includes(ranks))
 }
 
 // Whether the list might match a number of a range that has these ranks.
@@ -143,8 +143,8 @@ pub fn Values.may_match(self, ranks: Rungs) -> Bool {
     if ranks.covers(number) and @has_match(:number(number)) { result }
   }
 
-  @ranks_of_singles.any((_, rank) => ranks.has(rank))
-    or @ranks_of_ranges.any(own => own.has_between(ranks.low, ranks.high))
+  @singles.ranks.any((_, rank) => ranks.has(rank))
+    or @ranges.any(own => own.ranks.has_between(ranks.low, ranks.high))
 }
 
 // Whether the list has one of the range's amounts.
@@ -164,8 +164,13 @@ pub fn Values.enters(self, interval: Interval) -> Bool {
 }
 
 // Whether the list has a number that isn't a version.
-pub fn Values.has_amounts(self) -> Bool {
-  not (@ranges.is_empty() and @ranks_of_singles.is_empty())
+pub fn Values.has_amounts(self) -> Bool { not (@ranges.is_empty() and @singles.ranks.is_empty()) }
+
+// Returns the first value that a bound or a range would misjudge.
+pub fn Values.first_defying_bounds(self) -> read Value? {
+  from self
+
+  @singles.first_defying_bounds
 }
 
 pub fn Values.items(self) -> List<Item> { @entries.map(entry => entry.item) }
@@ -178,17 +183,16 @@ pub fn Values.ranks(self) -> List<i128>? {
     }
   }
 
-  if @ranks_of_ranges.is_empty() { @ranks_of_singles.values() } else { none }
+  if @ranges.is_empty() { @singles.ranks.values() } else { none }
 }
 
 // Returns the indexes at which an item starts, or a range reaches or leaves one of these ranks.
 // They're in no order, and may be repeated.
 pub fn Values.cuts(self, thresholds: [i128]) -> List<Int> {
   var cuts = @entries.map(entry => entry.start)
-  for at, (start, range) in @ranges {
-    own = @ranks_of_ranges[at]
+  for PlacedRange { start, range, ranks } in @ranges {
     for rank in thresholds {
-      if not (own.low <= rank <= own.high) { continue }
+      if not (ranks.low <= rank <= ranks.high) { continue }
       cuts.extend([start + range.cut_below(rank), start + range.cut_below(rank + 1)])
     }
   }
@@ -198,26 +202,26 @@ pub fn Values.cuts(self, thresholds: [i128]) -> List<Int> {
 
 // Whether the list has a value twice, spelled the same way.
 pub fn Values.has_repeats(self) -> Bool {
-  if @indexes_of_singles.size + @ranges.size < @entries.size { return true }
+  if @singles.indexes.size + @ranges.size < @entries.size { return true }
   if @ranges.is_empty() { return false }
 
-  @indexes_of_singles.any((value, _) => @is_in_ranges(value)) or @has_overlapping_ranges()
+  @singles.indexes.any((value, _) => @is_in_ranges(value)) or @has_overlapping_ranges()
 }
 
 // A rank is much quicker to test than a spelling, and rules out most values.
 fn Values.is_in_ranges(self, value: Value) -> Bool {
   value is :number(number)
-    and @ranks_of_ranges.any(own => own.has(number.rank))
+    and @ranges.any(own => own.ranks.has(number.rank))
     and @find_in_ranges(value, 0) is not none
 }
 
 // Each range is compared with just those that start within it.
 fn Values.has_overlapping_ranges(self) -> Bool {
-  rising = @ranges.map(((_, range)) => (range.all_ranks(), range)).sorted_by(each => each.0.low)
-  for at, (ranks, range) in rising {
-    for (later_ranks, later) in rising[at + 1..] {
-      if later_ranks.low > ranks.high { break }
-      if range.overlaps(later) { return true }
+  rising = @ranges.sorted_by(own => own.ranks.low)
+  for at, earlier in rising {
+    for later in rising[at + 1..] {
+      if later.ranks.low > earlier.ranks.high { break }
+      if earlier.range.overlaps(later.range) { return true }
     }
   }
 
@@ -230,7 +234,7 @@ pub fn Values.only(self) -> Value? {
     every index in 0..@size { @get(index) == result }
   }
 
-  if @ranges.any(((_, range)) => range.size > 1) { return none }
+  if @ranges.any(own => own.range.size > 1) { return none }
   first = @at(0)
   if @entries.all(entry => @at(entry.start) == first) { first } else { none }
 }
@@ -256,20 +260,20 @@ fn Values.find_single(self, value: Value, start: Int) -> Int? {
     }
   }
 
-  indexes = try @indexes_of_singles.get(value)
+  indexes = try @singles.indexes.get(value)
   indexes.get(indexes.partition_point(index => index < start))
 }
 
 fn Values.find_in_ranges(self, value: Value, start: Int) -> Int? {
   claim if result is some(index) { index >= start and @get(index) == value }
   claim every placed in @ranges {
-    every index in max(start, placed.0)..placed.0 + placed.1.size {
+    every index in max(start, placed.start)..placed.start + placed.range.size {
       if @get(index) == value { result is some(found) and found <= index }
     }
   }
 
   :number(number) = value else return none
-  for (offset, range) in @ranges {
+  for PlacedRange { start: offset, range, .. } in @ranges {
     index = range.find(number) else continue
     if offset + index >= start and range.at(index) == number { return offset + index }
   }

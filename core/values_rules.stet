@@ -40,14 +40,16 @@ spec fn lists_singles(singles: Map<Value, List<Int>>, entries: [Entry]) -> Bool 
 }
 
 // The ranges are just those of the entries, in order.
-spec fn lists_ranges(ranges: [(Int, Range)], entries: [Entry]) -> Bool {
+spec fn lists_ranges(ranges: [PlacedRange], entries: [Entry]) -> Bool {
   (every entry in entries {
-    if entry.item is :range(range) { ranges.has((entry.start, range)) }
+    if entry.item is :range(range) {
+      any placed in ranges { placed.start == entry.start and placed.range == range }
+    }
   })
     and (every placed in ranges {
-      entries.has(Entry { start: placed.0, item: :range(placed.1) })
+      entries.has(Entry { start: placed.start, item: :range(placed.range) })
     })
     and every j, later in ranges {
-      every i in 0..j { ranges[i].0 + ranges[i].1.size <= later.0 }
+      every i in 0..j { ranges[i].start + ranges[i].range.size <= later.start }
     }
 }
