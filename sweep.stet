@@ -4,7 +4,8 @@ pub module
 
 import scan
 import ./core/cursor { Cursor }
-import ./core/folders { Address, FolderLabeler, is_folder_name }
+import ./core/folder_reader { Address }
+import ./core/folders { FolderLabeler, is_folder_name }
 import ./core/hand { Hand, dealt_to }
 import ./core/labels { Labeler }
 import ./core/odometer { precedes }
@@ -45,9 +46,9 @@ pub fn parse(text: Str, look_ahead: Size = 100_000, folder_labels: Bool = false)
   claim if succeeds { (result.folders is not none) == folder_labels }
 
   root = Frozen.of(parser.parse(text))
-  labeler = Labeler.new(root, look_ahead)
+  labeler = Frozen.of(Labeler.new(root, look_ahead))
   folders = if folder_labels { some(Frozen.of(FolderLabeler.new(root, labeler))) } else { none }
-  Sweep { plan: root, labeler: Frozen.of(labeler), folders }
+  Sweep { plan: root, labeler, folders }
 }
 
 // Returns an iterator over the cases, which makes each one only when it's asked for.
@@ -140,7 +141,7 @@ pub fn Sweep.case_labeled(self, label: Str) -> Case fails CaseError uses nothing
 }
 
 fn Sweep.address_of(self, label: Str) -> Address? {
-  if @folders is some(folders) { return folders.address_of(label) }
+  if @folders is some(folders) { return folders.reader.address_of(label) }
   :settings(try @labeler.settings_for(label))
 }
 

@@ -94,7 +94,8 @@ pub spec fn Labeler.suits(self, plan: Plan) -> Bool {
 pub fn Labeler.label(self, settings: [Setting]) -> Text {
   claim @is_label(result, settings)
 
-  parts = @parts(settings)
+  parts = @parts(settings, spelled)
+  prove @are_parts(parts, settings)
   if parts.is_empty() { bare_label } else { parts.join(" ") }
 }
 
@@ -121,11 +122,9 @@ fn read_parts(label: Str) -> List<Setting> fails ParseError {
   settings
 }
 
-fn Labeler.parts(self, settings: [Setting]) -> List<Text> {
-  claim @are_parts(result, settings)
-
-  var parts =
-    settings.filter_map(setting => (try @varying.position(setting.name), spelled(setting)))
+// Writes each of the settings that vary, in the order that every label has them.
+pub fn Labeler.parts(self, settings: [Setting], write: fn(Setting) -> Text) -> List<Text> {
+  var parts = settings.filter_map(setting => (try @varying.position(setting.name), write(setting)))
   parts.sort_by(((position, _)) => position)
   parts.map(((_, text)) => text)
 }
