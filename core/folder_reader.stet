@@ -1,9 +1,10 @@
 // Reads a folder label, to find the case that it belongs to.
 
-import ./blur { blur, blur_value }
+import ./blur { blur }
 import ./labels { Labeler, bare_label }
+import ./lookalikes { Clue, find_settings }
 import ./originals { Originals }
-import ./plan { Clue, Plan }
+import ./plan { BlurredPlan, Plan }
 import ./setting { Setting }
 import ./value { Value }
 
@@ -13,25 +14,21 @@ pub const max_bytes = 100
 pub const number_prefix = "case"
 
 pub type FolderReader {
-  plan: Frozen<Plan>,
-  blurred: Plan,
+  plan: BlurredPlan,
   labeler: Frozen<Labeler>,
-  names_by_look: Map<Text, List<Text>>,
+  names_by_blurred: Map<Text, List<Text>>,
   originals: Map<Text, Originals>,
-  fixed_looks: List<Setting>,
 }
 
-pub fn FolderReader.new(plan: Frozen<Plan>, labeler: Frozen<Labeler>) -> FolderReader {
-  var names_by_look = Map<Text, List<Text>>()
-  for name in labeler.varying { names_by_look.get_or_insert(blur(name), []).push(name) }
+pub fn FolderReader.new(plan: Plan, labeler: Frozen<Labeler>) -> FolderReader {
+  var names_by_blurred = Map<Text, List<Text>>()
+  for name in labeler.varying { names_by_blurred.get_or_insert(blur(name), []).push(name) }
 
   FolderReader {
-    plan,
-    blurred: plan.blurred(),
+    plan: plan.blurred(labeler.varying),
     labeler,
-    names_by_look,
+    names_by_blurred,
     originals: Map.of(labeler.varying.keys(), name => (name, Originals.of(plan.items_of(name)))),
-    fixed_looks: labeler.fixed.map(fixed => Setting { ..fixed, value: blur_value(fixed.value) }),
   }
 }
 
@@ -47,7 +44,7 @@ pub fn FolderReader.address_of(self, label: Str) -> Address? {
   clues = try @clues(label)
   sure = clues.filter_map(clue => @only_setting(clue))
   if sure.size < clues.size {
-    return :settings(try @plan.first_like(@blurred, clues, @fixed_looks, sure + @labeler.fixed))
+    return :settings(try find_settings(@plan, clues, @labeler.fixed, sure + @labeler.fixed))
   }
 
   if @are_in_order(sure) { :settings(sure + @labeler.fixed) } else { none }
@@ -55,7 +52,7 @@ pub fn FolderReader.address_of(self, label: Str) -> Address? {
 
 fn FolderReader.only_setting(self, clue: Clue) -> Setting? {
   [name] = clue.names else return none
-  Setting { name, value: try (try @originals.get(name)).only(clue.look) }
+  Setting { name, value: try (try @originals.get(name)).only(clue.blurred) }
 }
 
 // Whether a label would list these settings in this order, and so has none of them twice.
@@ -74,8 +71,8 @@ fn FolderReader.clues(self, label: Str) -> List<Clue>? {
   if label == bare_label { return clues }
 
   for part in label.split(',') {
-    (name, look) = part.cut('=')
-    clues.push(Clue { names: try @names_by_look.get(name), look: Value.of_word(try look) })
+    (name, blurred) = part.cut('=')
+    clues.push(Clue { names: try @names_by_blurred.get(name), blurred: Value.of_word(try blurred) })
   }
 
   clues

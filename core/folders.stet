@@ -15,7 +15,7 @@ import ./setting { Setting, are_same, have_same_settings }
 // It reads each label back as it makes it.
 pub type FolderLabeler { labeler: Frozen<Labeler>, pub readonly reader: FolderReader }
 
-pub fn FolderLabeler.new(plan: Frozen<Plan>, labeler: Frozen<Labeler>) -> FolderLabeler {
+pub fn FolderLabeler.new(plan: Plan, labeler: Frozen<Labeler>) -> FolderLabeler {
   FolderLabeler { labeler, reader: FolderReader.new(plan, labeler) }
 }
 

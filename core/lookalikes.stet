@@ -1,61 +1,37 @@
-// Finding a case from how its settings look in a folder label, where several cases may look alike.
+// Finding a case from its folder label, where several cases may look alike.
 
-part of plan
+import ./condition { Condition }
+import ./plan { BlurredPlan, BlurredRows }
+import ./setting { Setting, lookup }
+import ./trail { Trail }
+import ./value { Value }
 
-// One of a case's settings: its blurred value, and the names that it may have, in the plan's order.
-pub data Clue { names: List<Text>, look: Value }
+// What one part of a label says about a setting: the names that it may have, in the order they were
+// first written, and its blurred value.
+pub data Clue { names: List<Text>, blurred: Value }
 
-// Returns the plan with its values blurred and its conditions left out. Each list keeps its rows,
-// and a range looks like itself, so the rows that have some look can be found at once.
-pub fn Plan.blurred(self) -> Plan {
-  claim every name in result.names { @names.has(name) }
-  claim every name: Text { not result.tested.has(name) }
-
-  match @shape {
-    :nothing => self
-    :axis(name, values) => {
-      items = values.items().map(item => match item {
-        :single(value) => Item.single(blur_value(value))
-        :range(_) => item
-      })
-
-      prove @names.has(name)
-      Plan.axis(name, Values.of(items) else panic("the list is as long as it was"))
-    }
-    :cross(left, right) => crossed(left.blurred(), right.blurred())
-    :pair(left, right) => Plan.pair(left.blurred(), right.blurred()) catch _ {
-      panic("the sides are as long as they were")
-    }
-    :chain(left, right) | :conditional(_, left, right) =>
-      Plan.chain(left.blurred(), right.blurred())
-    :except(inner, _) => inner.blurred()
-  }
-}
-
-// Returns the first case that has one setting for each clue, in the order that their names were
-// first written, and otherwise just the `known` ones, which are blurred too. If the clues leave a
-// choice of names, the earlier names come first. `sure` has the real values of the known settings,
-// and of the clues that can stand for just one.
-pub fn Plan.first_like(
-  self,
-  blurred: Plan,
+// Returns the first case that has the fixed settings, and one more for each clue, in the order that
+// their names were first written. If the clues leave a choice of names, the earlier names come
+// first. `sure` has the fixed settings, and those of the clues that can stand for just one.
+pub fn find_settings(
+  plan: BlurredPlan,
   clues: [Clue],
-  known: [Setting],
+  fixed: [Setting],
   sure: [Setting],
 ) -> List<Setting>? {
   unsure = Set.of(clues.flat_map(clue => clue.names)).filter(name => lookup(sure, name) is none)
   var search = Search { clues, target: Target { sure, unsure }, trail: Trail.new() }
   loop {
-    search.target.looks = copy known
-    if search.choose_names(@names) and search.follow(self, blurred) { return take search.settings }
+    search.target.blurred = copy fixed
+    if search.choose_names(plan.names) and search.follow(plan) { return take search.settings }
     if not search.trail.back_up() { return none }
     search.settings.clear()
     search.depths.clear()
   }
 }
 
-// A run first chooses a name for each clue, which gives its target the rest of its looks.
-// Then it chooses branches and rows. `depths` says which choice gave each of the settings.
+// A run first chooses a name for each clue, and then branches and rows. `depths` says which choice
+// gave each of the settings.
 type Search {
   clues: [Clue],
   target: Target,
@@ -75,7 +51,7 @@ fn Search.choose_names(edit self, order: Set<Text>) -> Bool {
     }
 
     previous = place_in(order, clue.names[option])
-    @target.looks.push(Setting { name: clue.names[option], value: clue.look })
+    @target.blurred.push(Setting { name: clue.names[option], value: clue.blurred })
   }
 
   true
@@ -86,54 +62,58 @@ fn place_in(order: Set<Text>, name: Text) -> Int {
 }
 
 // Adds the plan's settings, as a walk would, and returns whether they can be part of the case.
-fn Search.follow(edit self, plan: Plan, blurred: Plan) -> Bool {
-  depth = @trail.made
-  match (plan.shape, blurred.shape) {
-    (:nothing, _) => true
-    (:axis(_, _), :axis(_, _)) | (:pair(_, _), :pair(_, _)) => {
-      row = @trail.choose(start => blurred.find_row(@target.looks, start))
-        else return @blame(plan.names)
-      @settings.append(plan.row(row))
-      @depths.grow_to(@settings.size, depth)
-      true
-    }
-    (:cross(left, right), :cross(blurred_left, blurred_right)) =>
-      @follow(left, blurred_left) and @follow(right, blurred_right)
-    (:chain(left, right), :chain(blurred_left, blurred_right)) => {
-      side = @trail.choose(start => {
-        if start == 0 and @target.may_take(plan, left, blurred_left) { return 0 }
-        if start <= 1 and @target.may_take(plan, right, blurred_right) { 1 } else { none }
-      }) else return @blame(plan.names)
-
-      is_found = if side == 0 { @follow(left, blurred_left) } else { @follow(right, blurred_right) }
-      if not is_found { @trail.blame(depth) }
-      is_found
-    }
-    (:except(inner, condition), _) => {
-      if not @follow(inner, blurred) { return false }
-      if not condition.holds(@settings) { return true }
-      broken = condition.alternatives().first_where(part => part.holds(@settings))
-      @blame((broken else panic("one of the alternatives holds")).names())
-    }
-    (:conditional(condition, then, otherwise), :chain(blurred_then, blurred_otherwise)) => {
-      is_found = if condition.holds(@settings) {
-        @follow_branch(plan, then, blurred_then)
-      } else {
-        @follow_branch(plan, otherwise, blurred_otherwise)
-      }
-
-      is_found or @blame(condition.names())
-    }
-    else => panic("a blurred plan keeps its shape")
+fn Search.follow(edit self, plan: BlurredPlan) -> Bool {
+  match plan.shape {
+    :nothing => true
+    :rows(rows) => @choose_row(rows) or @blame(plan.names)
+    :cross(left, right) => @follow(left) and @follow(right)
+    :chain(left, right) => @follow_chain(plan, left, right)
+    :except(inner, exclusion) => @follow(inner) and @passes(exclusion)
+    :conditional(condition, then, otherwise) => @follow_branch(
+      plan,
+      if condition.holds(@settings) { then } else { otherwise },
+    ) or @blame(condition.names())
   }
 }
 
-fn Search.follow_branch(edit self, conditional: Plan, branch: Plan, blurred: Plan) -> Bool {
-  if conditional.stays_within(branch, @target.looks) {
-    @follow(branch, blurred)
+fn Search.choose_row(edit self, rows: BlurredRows) -> Bool {
+  depth = @trail.made
+  row = @trail.choose(start => rows.find(@target.blurred, start)) else return false
+  @settings.append(rows.real_settings(row))
+  @depths.grow_to(@settings.size, depth)
+  true
+}
+
+fn Search.follow_chain(
+  edit self,
+  chain: BlurredPlan,
+  left: BlurredPlan,
+  right: BlurredPlan,
+) -> Bool {
+  depth = @trail.made
+  side = @trail.choose(start => {
+    if start == 0 and @target.may_take(chain, left) { return 0 }
+    if start <= 1 and @target.may_take(chain, right) { 1 } else { none }
+  }) else return @blame(chain.names)
+
+  is_found = @follow(if side == 0 { left } else { right })
+  if not is_found { @trail.blame(depth) }
+  is_found
+}
+
+fn Search.follow_branch(edit self, conditional: BlurredPlan, branch: BlurredPlan) -> Bool {
+  if @target.stays_within(conditional, branch) {
+    @follow(branch)
   } else {
     @blame(conditional.names)
   }
+}
+
+// If the settings so far are excluded, just the alternative that they break is blamed.
+fn Search.passes(edit self, exclusion: Condition) -> Bool {
+  if not exclusion.holds(@settings) { return true }
+  broken = exclusion.alternatives().first_where(part => part.holds(@settings))
+  @blame((broken else panic("one of the alternatives holds")).names())
 }
 
 // Blames a dead end on the choices that decided what these settings are. Always returns false.
@@ -149,30 +129,38 @@ fn Search.blame(edit self, names: Set<Text>) -> Bool {
   false
 }
 
-// The looks that the case has to have. Of its real settings, just those that have one of the
-// `unsure` names depend on the search's choices.
-type Target { sure: [Setting], unsure: Set<Text>, looks: List<Setting> = [] }
+// What's known of the case that's wanted.
+type Target {
+  sure: [Setting],    // The real settings that it has, whatever the search chooses.
+  unsure: Set<Text>,  // The names that its other settings may have.
+  // All its settings, as a BlurredPlan has them, with this run's names.
+  blurred: List<Setting> = [],
+}
 
 // Whether the case might take this branch. It tests what conditions it can, so that the parts of a
 // long chain aren't each a dead end that costs a new run.
-fn Target.may_take(self, plan: Plan, branch: Plan, blurred: Plan) -> Bool {
-  @may_fit(branch, blurred) and plan.stays_within(branch, @looks)
+fn Target.may_take(self, plan: BlurredPlan, branch: BlurredPlan) -> Bool {
+  @may_fit(branch) and @stays_within(plan, branch)
 }
 
-fn Target.may_fit(self, plan: Plan, blurred: Plan) -> Bool {
-  match (plan.shape, blurred.shape) {
-    (:cross(left, right), :cross(blurred_left, blurred_right)) =>
-      @may_fit(left, blurred_left) and @may_fit(right, blurred_right)
-    (:chain(left, right), :chain(blurred_left, blurred_right)) =>
-      @may_take(plan, left, blurred_left) or @may_take(plan, right, blurred_right)
-    (:except(inner, condition), _) => @verdict(condition) != true and @may_fit(inner, blurred)
-    (:conditional(condition, then, otherwise), :chain(blurred_then, blurred_otherwise)) => {
+fn Target.may_fit(self, plan: BlurredPlan) -> Bool {
+  match plan.shape {
+    :nothing => true
+    :rows(rows) => rows.find(@blurred, 0) is not none
+    :cross(left, right) => @may_fit(left) and @may_fit(right)
+    :chain(left, right) => @may_take(plan, left) or @may_take(plan, right)
+    :except(inner, exclusion) => @verdict(exclusion) != true and @may_fit(inner)
+    :conditional(condition, then, otherwise) => {
       verdict = @verdict(condition)
-      (verdict != false and @may_take(plan, then, blurred_then))
-        or (verdict != true and @may_take(plan, otherwise, blurred_otherwise))
+      (verdict != false and @may_take(plan, then))
+        or (verdict != true and @may_take(plan, otherwise))
     }
-    else => blurred.gives(@looks)
   }
+}
+
+// Whether the case has no setting that only the plan's other branch could give it.
+fn Target.stays_within(self, plan: BlurredPlan, branch: BlurredPlan) -> Bool {
+  @blurred.all(setting => branch.names.has(setting.name) or not plan.names.has(setting.name))
 }
 
 // Returns none if the answer may depend on the search's choices. So no choice is to blame for one.

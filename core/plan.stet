@@ -1,6 +1,6 @@
 // A sweep as a tree. The functions that build one refuse any that could give a bad case.
 
-part dead_ends, exclusions, factors, fixed, listing, lookalikes, repeats, rows, skips, stretches
+part blurred_plan, dead_ends, exclusions, factors, fixed, listing, repeats, rows, skips, stretches
 part walk, plan_rules, plan_lemmas, walk_lemmas
 
 import ./blur { blur_value }
@@ -9,7 +9,6 @@ import ./count { Count }
 import ./fact { Fact, fits }
 import ./odometer { Block, Choice, Odometer, Route, forks, options_fork, stay_forked }
 import ./setting { Setting, agree_on, are_distinct, are_same, lookup, value_of }
-import ./trail { Trail }
 import ./value { Value }
 import ./values { Item, Values }
 

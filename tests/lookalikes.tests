@@ -1,22 +1,22 @@
 // Finding a case from how its settings look.
 
+import /core/lookalikes { Clue, find_settings }
 import /core/parser
-import /core/plan { Clue }
 import /core/value { Value }
 
 // Each clue is written with the names that it may have, as in "a/b|a_b=1".
 fn first_like(text: Str, clues: [Str]) -> Text {
   whole = parser.parse(text)
   read_clues = clues.map(clue => {
-    (names, look) = clue.cut('=')
-    Clue { names: names.split('|').map(name => "{name}"), look: Value.of_word(look else "") }
+    (names, blurred) = clue.cut('=')
+    Clue { names: names.split('|').map(name => "{name}"), blurred: Value.of_word(blurred else "") }
   })
 
-  case = whole.first_like(whole.blurred(), read_clues, [], []) else return "none"
+  case = find_settings(whole.blurred(whole.names), read_clues, [], []) else return "none"
   case.map(setting => "{setting.name}={setting.value.notation()}").join(" ")
 }
 
-test "the first case with a look is found" {
+test "the first case that fits the clues is found" {
   expect first_like(`a=x,"x y",x_y * b=1..1e18`, ["a=x_y", "b=7"]) == `a="x y" b=7`
   expect first_like(`a="7",1..9`, ["a=7"]) == `a="7"`
   expect first_like(`a=1..9,"7"`, ["a=7"]) == "a=7"
