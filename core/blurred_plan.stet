@@ -46,7 +46,7 @@ fn Plan.blurred_rows(self, shown: Set<Text>) -> Plan {
   claim if @shape is (:axis(_, _) | :pair(_, _)) { result.length is not none }
 
   match @shape {
-    :axis(name, values) if shown.has(name) => {
+    :axis(name, values) if shown.has(name) and values.has_text() => {
       items = values.items().map(item => match item {
         :single(value) => Item.single(blur_value(value))
         :range(_) => item

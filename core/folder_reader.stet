@@ -2,7 +2,7 @@
 
 import ./blur { blur }
 import ./labels { Labeler, bare_label }
-import ./lookalikes { Clue, find_settings }
+import ./lookalikes { Clue, Name, find_settings }
 import ./originals { Originals }
 import ./plan { BlurredPlan, Plan }
 import ./setting { Setting }
@@ -13,53 +13,36 @@ pub const max_bytes = 100
 // This follows a comma. It can't be mistaken for a setting, since it has no equals sign.
 pub const number_prefix = "case"
 
-pub type FolderReader {
-  plan: BlurredPlan,
-  labeler: Frozen<Labeler>,
-  names_by_blurred: Map<Text, List<Text>>,
-  originals: Map<Text, Originals>,
-}
+// There's a meaning for each blurred name that a label can have.
+pub type FolderReader { plan: BlurredPlan, labeler: Frozen<Labeler>, meanings: Map<Text, Meaning> }
+
+// The names that blur alike. If there's just one, its values can be looked up too.
+type Meaning { names: List<Name> = [], originals: Originals? = none }
 
 pub fn FolderReader.new(plan: Plan, labeler: Frozen<Labeler>) -> FolderReader {
-  var names_by_blurred = Map<Text, List<Text>>()
-  for name in labeler.varying { names_by_blurred.get_or_insert(blur(name), []).push(name) }
+  var meanings = Map<Text, Meaning>()
+  for place, text in labeler.varying.keys() {
+    edit meaning = meanings.get_or_insert(blur(text), Meaning {})
+    meaning.originals = if meaning.names.is_empty() {
+      Originals.of(plan.items_of(text))
+    } else {
+      none
+    }
 
-  FolderReader {
-    plan: plan.blurred(labeler.varying),
-    labeler,
-    names_by_blurred,
-    originals: Map.of(labeler.varying.keys(), name => (name, Originals.of(plan.items_of(name)))),
+    meaning.names.push(Name { text, place })
   }
+
+  FolderReader { plan: plan.blurred(labeler.varying), labeler, meanings }
 }
 
 // What a label says about which case it belongs to.
 pub type Address = number(Int) | settings(List<Setting>)
 
-// Returns the only case that could have this label, though the sweep may not have that case. The
-// plan is searched only if one of the label's parts could stand for several settings.
+// Returns the only case that could have this label, though the sweep may not have that case.
 pub fn FolderReader.address_of(self, label: Str) -> Address? {
   if label.size > max_bytes { return none }
   if number_in(label) is some(number) { return :number(number) }
-
-  clues = try @clues(label)
-  sure = clues.filter_map(clue => @only_setting(clue))
-  if sure.size < clues.size {
-    return :settings(try find_settings(@plan, clues, @labeler.fixed, sure + @labeler.fixed))
-  }
-
-  if @are_in_order(sure) { :settings(sure + @labeler.fixed) } else { none }
-}
-
-fn FolderReader.only_setting(self, clue: Clue) -> Setting? {
-  [name] = clue.names else return none
-  Setting { name, value: try (try @originals.get(name)).only(clue.blurred) }
-}
-
-// Whether a label would list these settings in this order, and so has none of them twice.
-fn FolderReader.are_in_order(self, settings: [Setting]) -> Bool {
-  var positions = settings.filter_map(setting => @labeler.varying.position(setting.name))
-  positions.dedup()
-  positions.size == settings.size and positions.is_sorted()
+  :settings(try find_settings(@plan, try @clues(label), @labeler.fixed))
 }
 
 pub fn number_in(label: Str) -> Int? {
@@ -67,12 +50,16 @@ pub fn number_in(label: Str) -> Int? {
 }
 
 fn FolderReader.clues(self, label: Str) -> List<Clue>? {
+  from self
+
   var clues = List<Clue>()
   if label == bare_label { return clues }
 
   for part in label.split(',') {
-    (name, blurred) = part.cut('=')
-    clues.push(Clue { names: try @names_by_blurred.get(name), blurred: Value.of_word(try blurred) })
+    (name, word) = part.cut('=')
+    meaning = try @meanings.get(name)
+    blurred = Value.of_word(try word)
+    clues.push(Clue { names: meaning.names, blurred, originals: meaning.originals })
   }
 
   clues

@@ -1,32 +1,35 @@
 // Finding a case from its folder label, where several cases may look alike.
 
 import ./condition { Condition }
+import ./originals { Originals }
 import ./plan { BlurredPlan, BlurredRows }
-import ./setting { Setting, lookup }
+import ./setting { Setting }
 import ./trail { Trail }
 import ./value { Value }
 
-// What one part of a label says about a setting: the names that it may have, in the order they were
-// first written, and its blurred value.
-pub data Clue { names: List<Text>, blurred: Value }
+// What one part of a label says about a setting.
+pub data Clue {
+  names: [Name],  // The names that it may have, earliest first.
+  blurred: Value,
+  originals: read Originals?,  // The setting's real values, if it can have just one name.
+}
 
-// Returns the first case that has the fixed settings, and one more for each clue, in the order that
-// their names were first written. If the clues leave a choice of names, the earlier names come
-// first. `sure` has the fixed settings, and those of the clues that can stand for just one.
-pub fn find_settings(
-  plan: BlurredPlan,
-  clues: [Clue],
-  fixed: [Setting],
-  sure: [Setting],
-) -> List<Setting>? {
-  unsure = Set.of(clues.flat_map(clue => clue.names)).filter(name => lookup(sure, name) is none)
-  var search = Search { clues, target: Target { sure, unsure }, trail: Trail.new() }
+// A name, and its place in the order that the names were first written.
+pub data Name { text: Text, place: Int }
+
+// Returns the settings that a label with these clues stands for, the fixed ones included. Where
+// they're in doubt, it takes the plan's first case that fits, with the earliest names. Where they
+// aren't, it tests no condition, so the plan may not have that case.
+pub fn find_settings(plan: BlurredPlan, clues: [Clue], fixed: [Setting]) -> List<Setting>? {
+  var search = Search { clues, target: Target.new(clues, fixed), trail: Trail.new() }
   loop {
-    search.target.blurred = copy fixed
-    if search.choose_names(plan.names) and search.follow(plan) { return take search.settings }
+    if search.choose_names() {
+      if search.target.unsure.is_empty() { return take search.target.sure }
+      search.start_over(fixed)
+      if search.follow(plan) { return take search.settings }
+    }
+
     if not search.trail.back_up() { return none }
-    search.settings.clear()
-    search.depths.clear()
   }
 }
 
@@ -40,25 +43,33 @@ type Search {
   depths: List<Int> = [],
 }
 
-fn Search.choose_names(edit self, order: Set<Text>) -> Bool {
+// A label has its names in the order they were first written, and so has none of them twice.
+fn Search.choose_names(edit self) -> Bool {
   var previous = -1
   for depth, clue in @clues {
     option = @trail.choose(start => {
-      start + try clue.names[start..].find_where(name => place_in(order, name) > previous)
+      start + try clue.names[start..].find_where(name => name.place > previous)
     }) else {
-      if clue.names.any(name => place_in(order, name) <= previous) { @trail.blame(depth - 1) }
+      if clue.names.any(name => name.place <= previous) { @trail.blame(depth - 1) }
       return false
     }
 
-    previous = place_in(order, clue.names[option])
-    @target.blurred.push(Setting { name: clue.names[option], value: clue.blurred })
+    previous = clue.names[option].place
   }
 
   true
 }
 
-fn place_in(order: Set<Text>, name: Text) -> Int {
-  order.position(name) else panic("a clue has only the plan's names")
+// Gets ready to follow the plan, with the names that have just been chosen.
+fn Search.start_over(edit self, fixed: [Setting]) {
+  @target.blurred = copy fixed
+  for depth, clue in @clues {
+    name = clue.names[@trail.option_at(depth)].text
+    @target.blurred.push(Setting { name, value: clue.blurred })
+  }
+
+  @settings.clear()
+  @depths.clear()
 }
 
 // Adds the plan's settings, as a walk would, and returns whether they can be part of the case.
@@ -69,10 +80,10 @@ fn Search.follow(edit self, plan: BlurredPlan) -> Bool {
     :cross(left, right) => @follow(left) and @follow(right)
     :chain(left, right) => @follow_chain(plan, left, right)
     :except(inner, exclusion) => @follow(inner) and @passes(exclusion)
-    :conditional(condition, then, otherwise) => @follow_branch(
-      plan,
-      if condition.holds(@settings) { then } else { otherwise },
-    ) or @blame(condition.names())
+    :conditional(condition, then, otherwise) => {
+      branch = if condition.holds(@settings) { then } else { otherwise }
+      @follow_branch(plan, branch) or @blame(condition.names())
+    }
   }
 }
 
@@ -119,7 +130,7 @@ fn Search.passes(edit self, exclusion: Condition) -> Bool {
 // Blames a dead end on the choices that decided what these settings are. Always returns false.
 fn Search.blame(edit self, names: Set<Text>) -> Bool {
   for depth, clue in @clues {
-    if clue.names.any(name => names.has(name)) { @trail.blame(depth) }
+    if clue.names.any(name => names.has(name.text)) { @trail.blame(depth) }
   }
 
   for at, setting in @settings {
@@ -131,10 +142,22 @@ fn Search.blame(edit self, names: Set<Text>) -> Bool {
 
 // What's known of the case that's wanted.
 type Target {
-  sure: [Setting],    // The real settings that it has, whatever the search chooses.
-  unsure: Set<Text>,  // The names that its other settings may have.
-  // All its settings, as a BlurredPlan has them, with this run's names.
-  blurred: List<Setting> = [],
+  sure: List<Setting>,          // The real settings that it has, whatever the search chooses.
+  unsure: Set<Text>,            // The names that its other settings may have.
+  blurred: List<Setting> = [],  // All its settings as a BlurredPlan has them, in this run.
+}
+
+fn Target.new(clues: [Clue], fixed: [Setting]) -> Target {
+  var sure = List<Setting>(), unsure = Set<Text>()
+  for clue in clues {
+    match clue.originals?.only(clue.blurred) {
+      some(value) => sure.push(Setting { name: clue.names[0].text, value })
+      none => for name in clue.names { unsure.add(name.text) }
+    }
+  }
+
+  sure.extend(fixed)
+  Target { sure, unsure }
 }
 
 // Whether the case might take this branch. It tests what conditions it can, so that the parts of a

@@ -1,37 +1,37 @@
-// The value that a look in a folder label stands for. Most looks can stand for only one, and then a
+// The real value that a blurred one stands for. Most can stand for only one, and then a folder
 // label can be read without a search.
 
 import ./blur { blur_value }
 import ./value { Value }
 import ./values { Item }
 
-// The looks of one setting's single values. A range's numbers aren't listed.
-pub type Originals { by_look: Map<Value, Original> }
+// It has one setting's single values. A range's numbers aren't listed.
+pub type Originals { by_blurred: Map<Value, Original> }
 
 type Original = only(Value) | several
 
 pub fn Originals.of(items: [Item]) -> Originals {
   ranges = items.filter_map(item => if item is :range(range) { range } else { none })
-  var by_look = Map<Value, Original>()
+  var by_blurred = Map<Value, Original>()
   for item in items {
     :single(value) = item else continue
-    look = blur_value(value)
+    blurred = blur_value(value)
     is_like_range = value is :text(_)
-      and look is :number(number)
+      and blurred is :number(number)
       and ranges.any(range => range.find(number) is not none)
 
-    edit original = by_look.get_or_insert(look, :only(value))
+    edit original = by_blurred.get_or_insert(blurred, :only(value))
     if is_like_range or original != :only(value) { original = :several }
   }
 
-  Originals { by_look }
+  Originals { by_blurred }
 }
 
-// Returns the only value that could have this look, if there's just one.
-pub fn Originals.only(self, look: Value) -> Value? {
-  match @by_look.get(look) {
+// Returns the only value that could blur to this one, if there's just one.
+pub fn Originals.only(self, blurred: Value) -> Value? {
+  match @by_blurred.get(blurred) {
     some(:only(value)) => value
-    none if look is :number(_) => look
+    none if blurred is :number(_) => blurred
     else => none
   }
 }

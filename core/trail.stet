@@ -24,6 +24,9 @@ pub fn Trail.choose(edit self, first_from: fn(Int) -> Int?) -> Int? {
   option
 }
 
+// Returns the option that this run took at an earlier choice.
+pub fn Trail.option_at(self, depth: Size) -> Int { @turns[depth].option }
+
 // Notes that another option at this depth might have avoided the dead end.
 pub fn Trail.blame(edit self, depth: Int) { @blamed.add(depth) }
 

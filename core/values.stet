@@ -166,6 +166,8 @@ pub fn Values.enters(self, interval: Interval) -> Bool {
 // Whether the list has a number that isn't a version.
 pub fn Values.has_amounts(self) -> Bool { not (@ranges.is_empty() and @singles.ranks.is_empty()) }
 
+pub fn Values.has_text(self) -> Bool { @singles.indexes.any((value, _) => value is :text(_)) }
+
 // Returns the first value that a bound or a range would misjudge.
 pub fn Values.first_defying_bounds(self) -> read Value? {
   from self

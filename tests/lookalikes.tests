@@ -1,19 +1,26 @@
 // Finding a case from how its settings look.
 
-import /core/lookalikes { Clue, find_settings }
+import /core/lookalikes { Clue, Name, find_settings }
 import /core/parser
+import /core/plan { Plan }
 import /core/value { Value }
 
-// Each clue is written with the names that it may have, as in "a/b|a_b=1".
-fn first_like(text: Str, clues: [Str]) -> Text {
+// Each clue is written with the names that it may have, as in "a/b|a_b=1". None of them has its
+// originals, so the plan is always searched.
+fn first_like(text: Str, parts: [Str]) -> Text {
   whole = parser.parse(text)
-  read_clues = clues.map(clue => {
-    (names, blurred) = clue.cut('=')
-    Clue { names: names.split('|').map(name => "{name}"), blurred: Value.of_word(blurred else "") }
+  names = parts.map(part => named(whole, part.cut('=').0))
+  clues = List.filled_by(parts.size, at => {
+    blurred = Value.of_word(parts[at].cut('=').1 else "")
+    Clue { names: names[at], blurred, originals: none }
   })
 
-  case = find_settings(whole.blurred(whole.names), read_clues, [], []) else return "none"
+  case = find_settings(whole.blurred(whole.names), clues, []) else return "none"
   case.map(setting => "{setting.name}={setting.value.notation()}").join(" ")
+}
+
+fn named(whole: Plan, names: Str) -> List<Name> {
+  names.split('|').filter_map(text => Name { text, place: try whole.names.position(text) })
 }
 
 test "the first case that fits the clues is found" {
