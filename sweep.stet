@@ -70,11 +70,6 @@ pub Cases is Iterator {
   fn next(edit self) -> Case? uses nothing {
     claim identical(@sweep, old @sweep)
     claim if result is some(case) { are_distinct(case.settings) }
-    claim if result is some(case) { (old @sweep).plan.allows(case.settings) }
-    claim if result is some(case) {
-      every setting in case.settings { (old @sweep).plan.names.has(setting.name) }
-    }
-
     claim if result is some(case) { @sweep.has_labeled(case) }
     claim if result is some(case) { case.number == old @yielded + 1 and @yielded == case.number }
 

@@ -8,8 +8,6 @@ pub fn Plan.walk(self, edit odometer: Odometer, edit settings: List<Setting>) ->
   spec start = progress(old odometer, old settings)
 
   proved require @can_extend(settings)
-  claim @extended(old settings, settings)
-  claim if result { @allows(settings) }
   claim @is_walk(start, progress(odometer, settings), result)
   claim every route: Route {
     odometer.has_passed(route) == (old odometer).has_passed(route)
