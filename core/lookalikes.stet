@@ -78,11 +78,20 @@ fn Search.follow(edit self, plan: BlurredPlan) -> Bool {
     :nothing => true
     :rows(rows) => @choose_row(rows) or @blame(plan.names)
     :cross(left, right) => @follow(left) and @follow(right)
-    :chain(left, right) => @follow_chain(plan, left, right)
+    :chain(left, right) => match @choose_side(plan, left, right) {
+      some(0) => @follow_side(left)
+      some(_) => @follow_side(right)
+      none => @blame(plan.names)
+    }
     :except(inner, exclusion) => @follow(inner) and @passes(exclusion)
     :conditional(condition, then, otherwise) => {
-      branch = if condition.holds(@settings) { then } else { otherwise }
-      @follow_branch(plan, branch) or @blame(condition.names())
+      is_found = if condition.holds(@settings) {
+        @follow_branch(plan, then)
+      } else {
+        @follow_branch(plan, otherwise)
+      }
+
+      is_found or @blame(condition.names())
     }
   }
 }
@@ -95,19 +104,22 @@ fn Search.choose_row(edit self, rows: BlurredRows) -> Bool {
   true
 }
 
-fn Search.follow_chain(
+fn Search.choose_side(
   edit self,
   chain: BlurredPlan,
   left: BlurredPlan,
   right: BlurredPlan,
-) -> Bool {
-  depth = @trail.made
-  side = @trail.choose(start => {
+) -> Int? {
+  @trail.choose(start => {
     if start == 0 and @target.may_take(chain, left) { return 0 }
     if start <= 1 and @target.may_take(chain, right) { 1 } else { none }
-  }) else return @blame(chain.names)
+  })
+}
 
-  is_found = @follow(if side == 0 { left } else { right })
+// Follows the side that's just been chosen. That choice shares the blame for any dead end in it.
+fn Search.follow_side(edit self, side: BlurredPlan) -> Bool {
+  depth = @trail.made - 1
+  is_found = @follow(side)
   if not is_found { @trail.blame(depth) }
   is_found
 }
