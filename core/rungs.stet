@@ -5,7 +5,10 @@ import ./value { Number, looks_like_version }
 pub data Rungs { low: i128, high: i128, gap: i128 }
   where gap > 0 and -(1 << 125) < low <= high < 1 << 125
 
-pub fn Rungs.has(self, rung: i128) -> Bool { @low <= rung <= @high and (rung - @low) % @gap == 0 }
+pub fn Rungs.has(self, rung: i128) -> Bool {
+  if rung < @low or rung > @high { return false }
+  (rung - @low) % @gap == 0
+}
 
 // The number could be one of those of a range that has these ranks.
 pub spec fn Rungs.covers(self, number: Number) -> Bool {
