@@ -1,15 +1,27 @@
 # sweep
-A Stet package that turns one short line into the cases of a benchmark, a simulation or a build matrix.
+This is a Stet package for running one program with many combinations of settings, as a benchmark, a simulation or a build matrix does. You describe the combinations in one short line, which is called a *sweep*. The package then gives you each combination as a *case*, which has a number, a readable label and its settings. It makes the cases one at a time, so a sweep can have billions of them.
+
+## Running a sweep
+Give the line to `sweep.parse`, and loop over its cases. That loop is called a *walk*. This program is demo/cells.stet:
 
 ```stet
+// Prints each case of a small experiment, with a number that's worked out from its settings.
 import local/sweep
 
+const text = "data=mnist * size=1,2,4 * (mode=a,b & depth=3,5) except size=4 and mode=b"
+
 fn main() {
-  experiment = sweep.parse("data=mnist * size=1,2,4 * (mode=a,b & depth=3,5) except size=4 and mode=b")
+  experiment = sweep.parse(text)
   for case in experiment.cases() {
     Console.print("{case.number}. {case.label} has {case.int("size") * case.int("depth")} cells")
   }
 }
+```
+To run it, give these commands in this folder:
+
+```sh
+stet build demo/cells.stet -o tmp/cells
+tmp/cells
 ```
 ```text
 1. size=1 mode=a depth=3 has 3 cells
@@ -18,10 +30,16 @@ fn main() {
 4. size=2 mode=b depth=5 has 10 cells
 5. size=4 mode=a depth=3 has 12 cells
 ```
-To use it, run `stet add FOLDER local/sweep` in your project, where FOLDER is this one. To try the notation first, build the demo:
+The `*` makes every combination, the `&` pairs each mode with one depth, and the `except` drops one case. The labels leave out `data`, since it's the same in every case.
+
+To use the package in a project of your own, run `stet add FOLDER local/sweep` there, where FOLDER is this one. Then write `import local/sweep`, as the programs on this page do. Their copies in demo/ say just `import sweep`, since they're inside the package.
+
+To see the cases of any line without writing a program, build demo/main.stet:
 
     stet build demo/main.stet -o tmp/demo
     tmp/demo 'opt=sgd,adam * momentum=0,0.9 if opt=sgd * seed=1..3'
+
+You don't have to walk the whole sweep. You can count its cases, fetch one by its number or its label, resume from a later case, or give each of several workers its *share* (see Calls). You can also ask for *folder labels*, which can name a folder for each case's results.
 
 ## The notation
 The operators are listed from the tightest to the loosest, and parentheses group them. Spaces and line breaks between them don't matter.
@@ -37,6 +55,52 @@ The operators are listed from the tightest to the loosest, and parentheses group
 | `size=1,2 + mode=a` | One sweep after another. A case that has already come isn't repeated |
 | `a=1,2 * b=1,2 except a=2 and b=1` | Only the cases that don't match. It covers all that's before it, back to its opening parenthesis, and may be repeated |
 
+The two sides of a `*` or an `&` can't set the same name. To give it different values in different cases, use `+` or `else`.
+
+## What's proved
+The compiler proves the rules in this section for every sweep. The proofs start from the sweep as the parser has read it. Reading the text is only tested, and so is how a condition compares values. The proofs are about calls that return, so they don't rule out a panic or a long wait.
+
+These hold for a walk with `cases()`, and proved.stet states those that are about a whole walk. That counting, fetching, sharing and resuming agree with that walk is only tested.
+- The two sides of a pair are equally long, and the pair is as long as each of them. Each case takes the same position from both.
+- A range has every step that doesn't pass its end, and no other.
+- No case has two settings of the same name.
+- Every case is one that the sweep describes. It breaks no exclusion that covers it, and it has the settings of an `if` or an `else` only where that branch applies.
+- The shortcuts that pass over excluded values never change which cases come, their order or their numbers.
+- When the iterator stops, it has given every case that the sweep describes, once each.
+- Cases are numbered consecutively from 1. They come in the order of their lists, with the last changing fastest and the left of a `+` first, and a repeated case comes in its first place.
+- No two cases have the same label, whatever their names and values are, and whatever `look_ahead` is (see Labels). That goes for folder labels too. An ordinary label has each of its case's settings that varies.
+- Asking for folder labels changes no case's number or settings.
+
+However a case is reached, its folder label has from 1 to 100 bytes, and nothing but letters, their combining marks, digits and `_ - . + = ,`.
+
+These hold for shares and resumed walks:
+- Each number up to 2^63 − 1 is dealt to exactly one of the workers, in turn. A share gives its numbers in order, from `start` on, and skips none until it ends. That it doesn't end too soon is only tested.
+- They're refused if the worker isn't from 1 to `workers` or the start is below 1, and never otherwise.
+
+`parse` comes to an end for any text. The compiler also checks that parsing and making cases use no clock, randomness or other outside input, so the same text always gives the same cases in the same order.
+
+## What's only tested
+Tests check these rules, but no proof covers them:
+- The text is read as this page says, and its mistakes are refused. Those include likely typos, and bounds on versions or on text such as `2k`.
+- A condition compares values as this page says, versions and ranges included, and a range's numbers are read and spelled correctly.
+- A label leaves out the settings that don't vary, and has the others in the right order.
+- A folder label has the rest of the form that's given under Folder labels. That covers its settings, the characters that it keeps or replaces, which labels end in a number, and how much a shortened one keeps.
+- A label that ends in a number doesn't pass to other settings after an edit.
+- The count is a walk's, and a case that's fetched, shared or resumed is the one that a walk gives that number.
+- `case_labeled` finds every label that the sweep gives, and counting and fetching fail only when they should.
+- The iterators and the other calls always answer, and pass at once over what's listed under Size.
+- `case.int`, `float`, `bool` and `text` give the right values.
+
+Thousands of generated sweeps, which use every operator and kind of value, are compared with a slow, plain model, with both kinds of label. They're also counted, fetched and shared, and the answers are compared with a walk. Other generated tests edit a sweep, give it huge ranges, or count the tries that its exclusions save. The scripts in test/ run a million cases, reach the last cases of the largest sweeps, time counts and folder labels against plain walks, and run the three programs on this page. Memory, and the times that this page gives in seconds, were measured by hand.
+
+To prove the claims and run the tests yourself, run `stet prove --thorough` and `stet test --thorough --scripts`.
+
+## What's checked at run time
+`case_labeled` never gives a case with another label than the one that you asked for. That's checked on every call, which would otherwise fail with `:unknown_label`.
+
+The package would panic if an index or a sum that isn't proved safe went out of range. It also checks that the iterator meets the same lists whenever it has made the same choices before them, and would panic if it didn't. The proof that no case is missed relies on that check.
+
+## Values and conditions
 **Values** are numbers (`8`, `-0.5`, `1e-3`), `true` and `false`, or text (`gcc-12`, `data/a.txt`). Text needs double quotes if it looks like another type, contains `..`, or has anything but letters, digits and `_ - . / : @ %`, even a combining mark. Quoted text has the escapes `\"`, `\\`, `\n`, `\t` and `\u{hex}`. A number keeps its spelling, so `python=3.1,3.10` is two cases.
 
 **Conditions** are tests such as `mode=a,b`, `mode!=a`, `n=1..5`, `n<4` (also `<=`, `>` and `>=`) and `low>=$high`, where `$` names another setting. Combine them with `not`, `and`, `or` and parentheses.
@@ -53,67 +117,6 @@ The operators are listed from the tightest to the loosest, and parentheses group
 **Text that starts like a number,** such as `2k`, `-1k`, `1.2.3` or `"7"`, has no amount. So a bound or a range is refused if it tests a setting with such a value, as in `size=512,2k except size>1000`. List the values, or write them as plain numbers.
 - That goes for text that begins with a digit from 0 to 9, or with a minus and such a digit.
 - Any other text is accepted, and no bound or range ever matches it. So `jobs=auto,1,8 except jobs>4` keeps `auto`, and `size=.5k,1,8 except size>4` keeps `.5k`.
-
-The two sides of a `*` or an `&` can't set the same name. To give it different values in different cases, use `+` or `else`.
-
-## Labels
-A label lists the settings that aren't the same in every case, in the order they were first written, as in `size=2 mode=a`. A case with none of those is called `default`.
-
-If conditions leave a setting with just one value, it's left out too. That holds at any size for a list that's crossed with the rest of the sweep, and is left with one value by the exclusions that name only its setting. So `mode=a,b * seed=1..1e9 except mode=a or seed=3` starts with `seed=1`. Conditions that are joined by `or` count separately, and an exclusion inside an `if` or an `else` also names the settings that the `if` tests.
-
-To find any other such setting, `parse` tries up to 100,000 combinations, or as many as its `look_ahead` argument says. If the sweep has more, such a setting stays in the labels. A stretch that's passed at once (see Size) counts as just the tries that it took. A list that no condition tests doesn't add to that count, unless it's in a `+` or an `else` whose sides set the same name, or is paired with a list that's tested, or with a setting that has one value and only some cases get.
-
-## Folder labels
-`sweep.parse(text, folder_labels: true)` gives labels that can name a folder. They're then that sweep's only labels: in a walk, a share or a fetched case, and for `case_labeled`. No case's number or settings change.
-
-A folder label has the ordinary label's settings, in the same order, and `default` stays as it is.
-- The settings are joined by commas, as in `size=2,mode=a`, and values have no quotes or escapes.
-- Names and values keep their letters and decimal digits, in any script, and `_ - . +`. They also keep a combining mark that follows a letter or a mark that's kept, so `city="दिल्ली"` gives `city=दिल्ली`. A `_` stands in for each other character.
-- If several cases would have the same label, the first keeps it. Each of the others ends in a digest and its number, so `tag="a b",a_b` gives `tag=a_b` and `tag=a_b,9ded536de4878c8c,case2`. Where it's names that look alike, such as `a/b` and `a_b`, the case with the names that were written first keeps the label.
-- A label has at most 100 bytes in UTF-8. One that would be longer is cut between characters, keeps at least its first 56 bytes, and ends in a digest and its number in the same way.
-- The digest is 16 hex digits that come from all of the case's settings, shown or not. So in another sweep, a label that ends in a number fetches a case with the same settings, or fails as unknown. The chance that other settings have the same digest is about 1 in 2^64.
-
-This program is demo/folders.stet:
-
-```stet
-// Runs each case in a folder of its own, or runs again just the cases whose folders it's given.
-import io
-import local/sweep { Case }
-
-const text = `data=sets/train.txt,sets/test.txt * tag="first try",first_try`
-
-fn run(case: Case) {
-  io.make_folders("results/{case.label}")
-  io.save("results/{case.label}/log", "{case.text("data")} with {case.text("tag")}\n")
-}
-
-fn main() {
-  experiment = sweep.parse(text, folder_labels: true)
-  names = Env.args()
-  if names.is_empty() {
-    for case in experiment.cases() { run(case) }
-  }
-
-  for name in names { run(experiment.case_labeled(name.utf8_lossy())) }
-}
-```
-```sh
-stet build demo/folders.stet -o tmp/folders
-tmp/folders && LC_ALL=C ls results
-rm results/data=sets_test.txt,tag=first_try/log
-tmp/folders data=sets_test.txt,tag=first_try  # One case, run again from its folder's name.
-cat results/data=sets_test.txt,tag=first_try/log
-```
-```text
-data=sets_test.txt,tag=first_try
-data=sets_test.txt,tag=first_try,21bf59c9d41bd3f6,case4
-data=sets_train.txt,tag=first_try
-data=sets_train.txt,tag=first_try,2cad7fa1172e017a,case2
-sets/test.txt with first try
-```
-**Keep the text with its results.** A label with no number can pass to another case, if an edit changes a setting that it doesn't show, or which of two look-alikes comes first. A label with a number doesn't, but its case gets a new one if an edit renumbers it.
-
-**Some disks take two labels for one folder,** if they differ only in case, as `mode=a` and `mode=A` do, or only in how an accent is typed, as `é` and an `e` with a combining accent do. Such labels get no number, so on those disks their cases would overwrite each other's results.
 
 ## Calls
 | Call | What it does |
@@ -201,6 +204,77 @@ A scheduler takes the loop's place, as in `sbatch --array=1-"$(tmp/job)" --wrap 
 
 **Editing the text can renumber the cases, so all workers need the same text.** So does a run that's resumed. Even one more seed here would move every case of `opt=adam`. An edit or another `look_ahead` can change the labels too.
 
+## Limits
+These may surprise you:
+- **A range's values are amounts, and not versions.** So `go=1.18..1.22 by 0.01` has 1.2, and doesn't have 1.20. List your versions one by one.
+- **A condition takes 0.10 to be 0.1.** So `v=0.1,0.9,0.10 except v=0.1` leaves only 0.9.
+- **A backslash in a quoted Windows path has to be doubled,** as in `dir="C:\\temp"`. Otherwise it starts an escape, so `dir="C:\temp\new"` is accepted, with a tab and a line break in it.
+- **The error for a bad escape is garbled when it's printed.** It spells `\u{hex}` as `\u{5c}u{hex}`, though its `message` doesn't.
+- **A value such as `g++` needs quotes,** since `+` is an operator. Write `cc="g++","clang++"`.
+- **A name can't have combining marks,** so `नाम=1,2` is refused. A value can have them if it's quoted.
+- **A shortened folder label loses its last settings, which change fastest.** Neighboring cases may then differ only in their digests and numbers.
+- **`parse` is slow if a long list excludes the start of a range.** It took 45 seconds for `seed=1..1e6 except seed=1,2,…,200000`, with that list written out. A range avoids the wait, as in `except seed=1..200000`.
+- **The look-ahead can be slow.** That's the search that `parse` makes for settings that don't vary (see Labels). It took 27 seconds for 5,000 exclusions like `m=a and seed=7` in `m=a,b * seed=1..1e6`, and 4 seconds for 100 flags whose neighbors exclude each other. A smaller `look_ahead` shortens the wait, but may leave such a setting in the labels.
+
+## Labels
+A label lists the settings that aren't the same in every case, in the order they were first written, as in `size=2 mode=a`. A case with none of those is called `default`.
+
+If conditions leave a setting with just one value, it's left out too. That holds at any size for a list that's crossed with the rest of the sweep, and is left with one value by the exclusions that name only its setting. So `mode=a,b * seed=1..1e9 except mode=a or seed=3` starts with `seed=1`. Conditions that are joined by `or` count separately, and an exclusion inside an `if` or an `else` also names the settings that the `if` tests.
+
+To find any other such setting, `parse` tries up to 100,000 combinations, or as many as its `look_ahead` argument says. This is the *look-ahead*. If the sweep has more, such a setting stays in the labels. A stretch that's passed at once (see Size) counts as just the tries that it took. A list that no condition tests doesn't add to that count, unless it's in a `+` or an `else` whose sides set the same name, or is paired with a list that's tested, or with a setting that has one value and only some cases get.
+
+## Folder labels
+`sweep.parse(text, folder_labels: true)` gives labels that can name a folder. They're then that sweep's only labels: in a walk, a share or a fetched case, and for `case_labeled`. No case's number or settings change.
+
+A folder label has the ordinary label's settings, in the same order, and `default` stays as it is.
+- The settings are joined by commas, as in `size=2,mode=a`, and values have no quotes or escapes.
+- Names and values keep their letters and decimal digits, in any script, and `_ - . +`. They also keep a combining mark that follows a letter or a mark that's kept, so `city="दिल्ली"` gives `city=दिल्ली`. A `_` stands in for each other character.
+- If several cases would have the same label, the first keeps it. Each of the others ends in a digest and its number, so `tag="a b",a_b` gives `tag=a_b` and `tag=a_b,9ded536de4878c8c,case2`. Where it's names that look alike, such as `a/b` and `a_b`, the case with the names that were written first keeps the label.
+- A label has at most 100 bytes in UTF-8. One that would be longer is cut between characters, keeps at least its first 56 bytes, and ends in a digest and its number in the same way. So it's the last settings that are lost.
+- The digest is 16 hex digits that come from all of the case's settings, shown or not. So in another sweep, a label that ends in a number fetches a case with the same settings, or fails as unknown. The chance that other settings have the same digest is about 1 in 2^64.
+
+This program is demo/folders.stet:
+
+```stet
+// Runs each case in a folder of its own, or runs again just the cases whose folders it's given.
+import io
+import local/sweep { Case }
+
+const text = `data=sets/train.txt,sets/test.txt * tag="first try",first_try`
+
+fn run(case: Case) {
+  io.make_folders("results/{case.label}")
+  io.save("results/{case.label}/log", "{case.text("data")} with {case.text("tag")}\n")
+}
+
+fn main() {
+  experiment = sweep.parse(text, folder_labels: true)
+  names = Env.args()
+  if names.is_empty() {
+    for case in experiment.cases() { run(case) }
+  }
+
+  for name in names { run(experiment.case_labeled(name.utf8_lossy())) }
+}
+```
+```sh
+stet build demo/folders.stet -o tmp/folders
+tmp/folders && LC_ALL=C ls results
+rm results/data=sets_test.txt,tag=first_try/log
+tmp/folders data=sets_test.txt,tag=first_try  # One case, run again from its folder's name.
+cat results/data=sets_test.txt,tag=first_try/log
+```
+```text
+data=sets_test.txt,tag=first_try
+data=sets_test.txt,tag=first_try,21bf59c9d41bd3f6,case4
+data=sets_train.txt,tag=first_try
+data=sets_train.txt,tag=first_try,2cad7fa1172e017a,case2
+sets/test.txt with first try
+```
+**Keep the text with its results.** A label with no number can pass to another case, if an edit changes a setting that it doesn't show, or which of two look-alikes comes first. A label with a number doesn't, but its case gets a new one if an edit renumbers it.
+
+**Some disks take two labels for one folder,** if they differ only in case, as `mode=a` and `mode=A` do, or only in how an accent is typed, as `é` and an `e` with a combining accent do. Such labels get no number, so on those disks their cases would overwrite each other's results.
+
 ## Size
 Cases are made one at a time and aren't remembered, so `a=1..1e18 * b=1..1e18` starts at once. The demo printed a million cases of five settings in about a second and under 15 MB.
 
@@ -212,7 +286,7 @@ After 200 tries in a row that make no case, the iterator looks for a way past th
 - The lists before one that has nothing left, as in `seed=1..1e9 * mode=a,b except mode=a,b`.
 - The lists before a `+`, an `if` or an `else` whose branches are excluded, as in `mode=a,b * seed=1..1e9 * (k=1 except mode=a) if mode=a`.
 
-These are still tried value by value, at some millions a second:
+These are still tried value by value. That usually goes at some millions a second, but it can be far slower if a condition is long (see Limits).
 - A stretch that only ranges with a `by` exclude between them, as in `n=1..1e9 except n=1..1e9 by 2 or n=2..1e9 by 2`. If such a list is crossed with the rest of the sweep, `parse` waits too, until it has found two of its values for the labels.
 - A `$` test of settings that change together, as in `a=1..1e9 & b=1..1e9 except a=$b`.
 - A list that leads to no case only because of how two later lists combine, as in `seed=1..1e9 * a=x,y * b=x,y except a=$b or a!=$b`. A list under an `if` combines with those that the `if` tests.
@@ -236,51 +310,11 @@ The rest is tried one by one, in every combination, and isn't held in memory:
 - The lists inside a `+`, an `if` or an `else`. So `seed=1..1e9 * (a=1 + b=1)` is quick, and `seed=1..1e9 * a=1 + seed=1..1e9 * b=1` isn't.
 - A pair with a `*` or a `+` inside it, if a condition tests a setting of that side.
 
-Even then, these calls pass over what a walk passes over, and go no further than the case that you asked for. So reaching a case never takes much longer than walking to it, nor a whole share than a whole walk. Each call first goes through the sweep's lists and conditions, which took 0.2 seconds for 20,000 exclusions, and 0.5 for a list of 5,000 interleaved ranges. A list that's written out has each of its values tested in that pass. That's quick if its exclusions just list values, but thousands of bounds, ranges or tests that are joined by `and` make it take about as long as a walk of the whole list. For many cases, use one iterator.
+Even then, these calls pass over what a walk passes over, and go no further than the case that you asked for. So apart from a first pass, reaching a case never takes much longer than walking to it, nor a whole share than a whole walk.
+
+Each call makes that first pass through the sweep's lists and conditions, which took 0.2 seconds for 20,000 exclusions, and 0.5 for a list of 5,000 interleaved ranges. A list that's written out has each of its values tested in that pass. That's quick if its exclusions just list values, but thousands of bounds, ranges or tests that are joined by `and` make it take about as long as a walk of the whole list. For many cases, use one iterator.
 
 ### With folder labels
 Each label is read back as it's made, to see whether another case has it, so a walk or a share takes up to about three times as long. No condition is tested for that, unless one of the label's names or values looks like another. No cases are remembered, and a range's length doesn't matter. A label that ends in a number takes as long to fetch, or to refuse, as that number does.
 
 A label that has a look-alike needs a search, which tests the sweep's conditions once more. That can slow a share more than a walk, since a share may not have tested them for each case. Values or names that look alike are tried one by one only where a condition rules some of them out, or where alike names share a label. That's done again for each case: with 1,998 of 2,000 alike values excluded, a case took a millisecond. Several such lists multiply their tries if the same condition tests them, or if they're in one pair. The parts of a `+` are tried in turn if their conditions test such a setting.
-
-## What's proved
-The proofs start from the sweep as the parser has read it. Reading the text is only tested, and so is how a condition compares values. The proofs are about calls that return, so they don't rule out a panic or a long wait.
-
-These hold for a walk with `cases()`, and proved.stet states those that are about a whole walk. That counting, fetching, sharing and resuming agree with that walk is only tested.
-- The two sides of a pair are equally long, and the pair is as long as each of them. Each case takes the same position from both.
-- A range has every step that doesn't pass its end, and no other.
-- No case has two settings of the same name.
-- Every case is one that the sweep describes. It breaks no exclusion that covers it, and it has the settings of an `if` or an `else` only where that branch applies.
-- The shortcuts that pass over excluded values never change which cases come, their order or their numbers.
-- When the iterator stops, it has given every case that the sweep describes, once each.
-- Cases are numbered consecutively from 1. They come in the order of their lists, with the last changing fastest and the left of a `+` first, and a repeated case comes in its first place.
-- No two cases have the same label, whatever their names and values are, and whatever `look_ahead` is. That goes for folder labels too. An ordinary label has each of its case's settings that varies.
-- Asking for folder labels changes no case's number or settings.
-
-However a case is reached, its folder label has from 1 to 100 bytes, and nothing but letters, their combining marks, digits and `_ - . + = ,`.
-
-These hold for shares and resumed walks:
-- Each number up to 2^63 − 1 is dealt to exactly one of the workers, in turn. A share gives its numbers in order, from `start` on, and skips none until it ends. That it doesn't end too soon is only tested.
-- They're refused if the worker isn't from 1 to `workers` or the start is below 1, and never otherwise.
-
-`parse` comes to an end for any text, its look-ahead included. The compiler also checks that parsing and making cases use no clock, randomness or other outside input, so the same text always gives the same cases in the same order.
-
-## What's only tested
-- Reading the text: its operators, its values, and which mistakes are refused, likely typos included, and bounds on versions or on text such as `2k`.
-- Comparing values in a condition, versions and ranges included, and how a range's numbers are read and spelled.
-- That a label leaves out the settings that don't vary, and the order of those that it has.
-- The rest of a folder label's form: its settings, which characters it keeps and what stands in for the others, which labels end in a number, and how much a shortened one keeps.
-- That a label which ends in a number doesn't pass to other settings after an edit.
-- That the count is a walk's, and that a case which is fetched, shared or resumed is the one that a walk gives that number.
-- That `case_labeled` finds every label that the sweep gives, and that counting and fetching fail only when they should.
-- That the iterators and the other calls always answer, and how soon.
-- `case.int`, `float`, `bool` and `text`.
-
-Thousands of generated sweeps are compared with a plain model in tests/model.tests, with both kinds of label. They use every operator and kind of value, mostly without needless parentheses. tests/generated_wasted_tries.tests checks that generated crosses skip what their exclusions rule out, and tests/generated_huge_ranges.tests that generated sweeps start as soon with huge ranges as with short ones. The model's sweeps, and the crosses of tests/generated_fetches.tests, are also counted, fetched and shared, and compared with a walk. Generated edits check that no numbered label changes hands. test/pace.stet times counts against walks, and folder labels against ordinary ones, with long exclusions and chains. test/million.sh runs a million cases through the demo, test/huge.stet reaches the last cases of the largest sweeps, and test/readme.sh runs the two demos above. Memory was measured by hand.
-
-## What's checked at run time
-`case_labeled` never gives a case with another label than the one that you asked for. That's checked on every call, which would otherwise fail with `:unknown_label`.
-
-These would panic if they failed:
-- Indexes and arithmetic that aren't proved safe.
-- That the iterator meets the same lists whenever it has made the same choices before them. The proof that no case is missed relies on this check.

@@ -19,5 +19,6 @@ check() {
   block "$1" text | diff - "$folder/printed"
 }
 
+check 'Running a sweep' cells
 check 'A job array' job
 check 'Folder labels' folders
